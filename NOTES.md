@@ -1,0 +1,22 @@
+# Notes
+
+## Open questions
+- **Does a freed group count as "the first piece"?** Some designs fall into two halves before any one piece is loose. As burr makers do, the program finds the fewest moves that free a piece *or a group*. If a single piece can come free in that many moves, it picks that. Otherwise it reports the group's count, and also the move of its plan on which a single piece first comes free. That second count may not be the fewest.
+- **Is the move that takes the piece out counted?** It is, as in a burr's "level", so a piece that pulls straight out takes 1 move. The report says "on move N", which reads the same either way.
+- **Is a piece that's drawn in unconnected parts a mistake?** It can't be cut from one block, but it could stand for a frame that's joined outside the drawing. It gets a warning, and moves as one rigid piece.
+
+## Rules that must always hold
+1. No piece passes through another at any point along a slide.
+2. The assembly is exactly the disassembly in reverse. It starts from loose pieces, and ends with the object that I drew.
+3. If I'm told that my design is locked, no series of straight slides takes it apart. A search that was cut short never says "locked".
+4. "Locked" always comes with what it means: locked against straight slides of one group at a time, with twisting not searched.
+5. Nobody can free a piece or a group in fewer moves than the count that I'm given.
+6. A drawing that can't be read is refused, with its line, and is never guessed at.
+
+## Other rules
+- A group is any set of pieces, whether or not they touch.
+- A group is free once it could slide on forever. Its last slide is given as far as it takes to get wholly past the rest, and is at least one cell.
+- Of the two sides of a slide, the one with fewer pieces is said to move, or with as many pieces, the one with less wood.
+- After a split, each side is worked on away from the other. Gravity, friction and room for fingers are ignored.
+- Every count after the first is the fewest from where the split before it left the pieces. The total may not be the fewest.
+- The same drawing always gets the same report, on any number of cores.
