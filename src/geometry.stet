@@ -1,0 +1,43 @@
+// Points and boxes on the grid of cells. In a drawing, x runs along a row to the right, y runs down
+// the rows toward the front, and z runs up through the layers.
+
+pub type Axis = x | y | z
+
+// A cell, or the offset from one cell to another.
+pub data Point { x: Int, y: Int, z: Int }
+
+pub const origin = Point { x: 0, y: 0, z: 0 }
+
+pub fn Point.plus(self, other: Point) -> Point {
+  Point { x: @x + other.x, y: @y + other.y, z: @z + other.z }
+}
+
+pub fn Point.minus(self, other: Point) -> Point {
+  Point { x: @x - other.x, y: @y - other.y, z: @z - other.z }
+}
+
+pub fn Point.moved(self, axis: Axis, distance: Int) -> Point {
+  match axis {
+    :x => Point { ..self, x: @x + distance }
+    :y => Point { ..self, y: @y + distance }
+    :z => Point { ..self, z: @z + distance }
+  }
+}
+
+// The smallest box around some cells. Both corners are inside it.
+pub data Bounds { low: Point, high: Point }
+
+pub fn Bounds.around(cells: [Point]) -> Bounds {
+  require not cells.is_empty()
+
+  var low = cells[0], high = cells[0]
+  for cell in cells {
+    low = Point { x: min(low.x, cell.x), y: min(low.y, cell.y), z: min(low.z, cell.z) }
+    high = Point { x: max(high.x, cell.x), y: max(high.y, cell.y), z: max(high.z, cell.z) }
+  }
+
+  Bounds { low, high }
+}
+
+// Returns how many cells long the box is on each axis.
+pub fn Bounds.size(self) -> Point { @high.minus(@low).plus(Point { x: 1, y: 1, z: 1 }) }

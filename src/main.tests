@@ -1,0 +1,46 @@
+// These tests run the real main on a simulated machine.
+import server/scenarios { CommandResult, run_command, start_command }
+
+fn with_tool(scene: fn()) {
+  scenarios.run(main, autostart: false, files: [("pair", "AB\n")], scene)
+}
+
+fn refusal(message: Str) -> CommandResult {
+  CommandResult { exit_code: 2, stderr: "apart: {message}\n" }
+}
+
+test "it reads a file or standard input" with scenarios {
+  with_tool(() => {
+    expect run_command("pair").stdout.starts_with("2 pieces, 2 wide, 1 deep and 1 high.\n")
+    expect run_command("", input: "AB\n") == run_command("pair")
+    expect run_command("--help").stdout.contains("usage")
+  })
+}
+
+test "it warns of a piece that can't be cut from one block" with scenarios {
+  with_tool(() => {
+    expect run_command("", input: "ABA").stdout.lines()[1]
+      == "Warning: A is drawn in unconnected parts, which are moved as one."
+  })
+}
+
+test "bad input is refused, with its line" with scenarios {
+  with_tool(() => {
+    expect run_command("x") == refusal(`"x": no such file or folder`)
+    expect run_command("", input: ['A', 'B', '\n', 'A', 0xff])
+      == refusal("line 2, column 2: expected a letter from A to Z or a to z, or a period")
+    expect run_command("", input: "AB\nA")
+      == refusal("line 2: this row has 1 cell, but the first has 2")
+    expect run_command("", input: "A\n\nB\nB")
+      == refusal("line 3: this layer has 2 rows, but the first has 1")
+    expect run_command("") == refusal("a puzzle needs at least two pieces")
+  })
+}
+
+test "a reader that goes away ends the tool with 141" with scenarios {
+  with_tool(() => {
+    process = start_command("pair")
+    process.close_output()
+    expect process.wait_for_exit(1m) == 141
+  })
+}

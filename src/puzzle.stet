@@ -1,0 +1,90 @@
+// A puzzle, and the reading of one from its drawing.
+import ./geometry { Axis, Bounds, Point }
+
+// The cells are where the piece sits in the finished object.
+pub data Piece { letter: Char, cells: List<Point> }
+
+// The pieces are in the order of their letters, and other modules refer to them by position. There
+// are only 52 letters, so a set of pieces fits in a word.
+pub data Puzzle { pieces: List<Piece> }
+
+// Lines and columns count from 1.
+pub type DrawingError =
+  | unknown_symbol(line: Int, column: Int)
+  | uneven_row(line: Int, width: Int, expected: Int)
+  | uneven_layer(line: Int, rows: Int, expected: Int)
+  | too_few_pieces
+
+pub fn DrawingError.message(self) -> Text {
+  match self {
+    :unknown_symbol(line, column) =>
+      "line {line}, column {column}: expected a letter from A to Z or a to z, or a period"
+    :uneven_row(line, width, expected) =>
+      "line {line}: this row has {width.with_noun("cell")}, but the first has {expected}"
+    :uneven_layer(line, rows, expected) =>
+      "line {line}: this layer has {rows.with_noun("row")}, but the first has {expected}"
+    :too_few_pieces => "a puzzle needs at least two pieces"
+  }
+}
+
+type Row { line: Int, symbols: Str }
+
+// Reads layers from the bottom up, with a blank line between them. A letter is a cell of that
+// piece, a period is empty, and a line that starts with // is a comment.
+pub fn Puzzle.parse(drawing: Str) -> Puzzle {
+  layers = split_layers(drawing)
+  var cells_by_letter = Map<Char, List<Point>>()
+  for z, layer in layers {
+    for y, row in layer {
+      for x, symbol in row.symbols.bytes {
+        if symbol == '.' { continue }
+        if not symbol.is_letter() { fail DrawingError.unknown_symbol(row.line, x + 1) }
+        cells_by_letter.get_or_insert(Char(symbol), []).push(Point { x, y, z })
+      }
+
+      width = layers[0][0].symbols.size
+      if row.symbols.size != width {
+        fail DrawingError.uneven_row(row.line, row.symbols.size, width)
+      }
+    }
+
+    if layer.size != layers[0].size {
+      fail DrawingError.uneven_layer(layer[0].line, layer.size, layers[0].size)
+    }
+  }
+
+  if cells_by_letter.size < 2 { fail DrawingError.too_few_pieces }
+  pieces = cells_by_letter.map((letter, cells) => Piece { letter, cells })
+  Puzzle { pieces: pieces.sorted_by(piece => piece.letter) }
+}
+
+fn split_layers(drawing: Str) -> List<List<Row>> {
+  var layers = List<List<Row>>(), layer = List<Row>()
+  for index, line in drawing.lines() {
+    if line.starts_with("//") { continue }
+    if not line.is_blank() {
+      layer.push(Row { line: index + 1, symbols: line.trim_end() })
+    } else if not layer.is_empty() {
+      layers.push(layer.take())
+    }
+  }
+
+  if not layer.is_empty() { layers.push(layer) }
+  layers
+}
+
+pub fn Puzzle.bounds(self) -> Bounds { Bounds.around(@pieces.flat_map(piece => piece.cells)) }
+
+// Says whether the cells are all joined face to face, so that one block of wood could make them.
+pub fn Piece.is_connected(self) -> Bool {
+  var unreached = Set.of(@cells[1..]), reached: List<Point> = [@cells[0]]
+  while reached.pop() is some(cell) {
+    for axis in Axis.all {
+      for neighbor in [cell.moved(axis, -1), cell.moved(axis, 1)] {
+        if unreached.swap_remove(neighbor) { reached.push(neighbor) }
+      }
+    }
+  }
+
+  unreached.is_empty()
+}
