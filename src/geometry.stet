@@ -24,6 +24,16 @@ pub fn Point.moved(self, axis: Axis, distance: Int) -> Point {
   }
 }
 
+// Rotates the coordinates so that the axis becomes x. Code for slides along x then serves all
+// three.
+pub fn Point.turned(self, axis: Axis) -> Point {
+  match axis {
+    :x => self
+    :y => Point { x: @y, y: @z, z: @x }
+    :z => Point { x: @z, y: @x, z: @y }
+  }
+}
+
 // The smallest box around some cells. Both corners are inside it.
 pub data Bounds { low: Point, high: Point }
 

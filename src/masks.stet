@@ -1,0 +1,130 @@
+// Collision masks, which tabulate the relative offsets at which two pieces would overlap.
+//
+// A pair of pieces has a mask for each axis, in which the offsets that one slide passes through are
+// neighboring bits. So counting zeros tells how far a piece can slide, however many cells it has.
+// Everything here is in turned coordinates, where slides run along x.
+import parallel
+import ./geometry { Axis, Bounds, Point }
+import ./puzzle { Piece, Puzzle }
+
+// The room of a piece that would never hit the other.
+pub const unlimited = Int.max_value()
+
+// How many cells a piece can slide each way before it would hit the other.
+pub data Room { ahead: Int, behind: Int }
+
+// The mask covers a box of offsets, outside which nothing collides. It has a line of bits for each
+// y and z in the box, and bit x of a line is set if that offset collides.
+pub type Mask { low: Point, size: Point, words_per_line: Size, words: List<u64> }
+
+// Returns the room that the first piece has when it's at this offset from the second. They mustn't
+// overlap there.
+pub inline fn Mask.room(self, offset: Point) -> Room {
+  at = offset.minus(@low)
+  if not (0 <= at.y < @size.y and 0 <= at.z < @size.z) {
+    return Room { ahead: unlimited, behind: unlimited }
+  }
+
+  start = @line_start(at)
+  if @words_per_line == 1 and 0 <= at.x < 64 { return room_in_word(@words[start], at.x) }
+  room_in_line(@words[start..start + @words_per_line], at.x)
+}
+
+inline fn Mask.line_start(self, at: Point) -> Int { (at.z * @size.y + at.y) * @words_per_line }
+
+inline fn room_in_word(word: u64, at: Int) -> Room {
+  require 0 <= at < 64
+
+  above = (word >> at) >> 1
+  below = (word <<% (63 - at)) <<% 1
+  Room {
+    ahead: if above == 0 { unlimited } else { above.trailing_zeros() },
+    behind: if below == 0 { unlimited } else { below.leading_zeros() },
+  }
+}
+
+// Here `at` may be beyond either end of the line.
+fn room_in_line(line: [u64], at: Int) -> Room {
+  var ahead = unlimited, behind = unlimited
+  for index, word in line {
+    if word == 0 { continue }
+    bit = at - 64 * index
+    room = if bit < 0 {
+      Room { ahead: word.trailing_zeros() - bit - 1, behind: unlimited }
+    } else if bit >= 64 {
+      Room { ahead: unlimited, behind: word.leading_zeros() + bit - 64 }
+    } else {
+      room_in_word(word, bit)
+    }
+
+    ahead = min(ahead, room.ahead)
+    behind = min(behind, room.behind)
+  }
+
+  Room { ahead, behind }
+}
+
+// A piece as straight runs of cells. Two runs collide at a whole range of offsets, so a mask takes
+// far less work to build from runs than from cells.
+type Shape { bounds: Bounds, runs: List<Run> }
+data Run { start: Point, length: Int }
+
+fn Shape.new(piece: Piece, axis: Axis) -> Shape {
+  cells = piece.cells.map(cell => cell.turned(axis)).sorted_by(cell => (cell.z, cell.y, cell.x))
+  var runs = List<Run>()
+  for index, cell in cells {
+    if index > 0 and cells[index - 1].moved(:x, 1) == cell {
+      runs[runs.size - 1].length += 1
+    } else {
+      runs.push(Run { start: cell, length: 1 })
+    }
+  }
+
+  Shape { bounds: Bounds.around(cells), runs }
+}
+
+fn Mask.new(first: Shape, second: Shape) -> Mask {
+  low = second.bounds.low.minus(first.bounds.high)
+  size = Bounds { low, high: second.bounds.high.minus(first.bounds.low) }.size()
+  words_per_line = size.x.ceil_div(64)
+  words = List.filled(size.y * size.z * words_per_line, u64(0))
+  var mask = Mask { low, size, words_per_line, words }
+  for own in first.runs {
+    for other in second.runs {
+      at = other.start.minus(own.start).minus(low)  // At this offset, the two runs start together.
+      line = 64 * mask.line_start(at)
+      set_bits(edit mask.words, line + at.x - (own.length - 1), line + at.x + (other.length - 1))
+    }
+  }
+
+  mask
+}
+
+inline fn set_bits(edit words: [u64], first: Size, last: Size) {
+  for index in first / 64..=last / 64 {
+    words[index] |= bit_range(max(first - 64 * index, 0), min(last - 64 * index, 63))
+  }
+}
+
+inline fn bit_range(first: Int, last: Int) -> u64 {
+  require 0 <= first <= last < 64
+
+  (u64.max_value() <<% first) & (u64.max_value() >> (63 - last))
+}
+
+// by_axis[axis][first][second] is there for each second piece that's before the first.
+pub type Masks { by_axis: List<List<List<Mask>>> }
+
+pub fn Masks.new(puzzle: Puzzle) -> Masks {
+  Masks { by_axis: parallel.map(Axis.all, axis => masks_along(puzzle, axis)) }
+}
+
+fn masks_along(puzzle: Puzzle, axis: Axis) -> List<List<Mask>> {
+  shapes = puzzle.pieces.map(piece => Shape.new(piece, axis))
+  parallel.filled_by(shapes.size, first => {
+    shapes[..first].map(second => Mask.new(shapes[first], second))
+  })
+}
+
+// Returns a piece's masks against each of the pieces before it.
+pub inline fn Masks.of_piece(self, piece: Int, axis: Axis) -> [Mask] { @by_axis[Int(axis)][piece] }
