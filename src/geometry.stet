@@ -16,6 +16,14 @@ pub fn Point.minus(self, other: Point) -> Point {
   Point { x: @x - other.x, y: @y - other.y, z: @z - other.z }
 }
 
+pub fn Point.along(self, axis: Axis) -> Int {
+  match axis {
+    :x => @x
+    :y => @y
+    :z => @z
+  }
+}
+
 pub fn Point.moved(self, axis: Axis, distance: Int) -> Point {
   match axis {
     :x => Point { ..self, x: @x + distance }

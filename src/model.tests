@@ -1,0 +1,39 @@
+// A slow and plain version of the rules, which moves cells one at a time and tries every subset of
+// the pieces. It calls none of the program's code.
+import ./geometry { Point }
+import ./puzzle { Puzzle }
+
+pub type Cell = (Int, Int, Int)
+
+// The cells that each piece fills.
+pub type Position = List<List<Cell>>
+
+// Two clusters that are apart by this much can't meet again, in any puzzle that the tests model.
+const far = 24
+
+pub fn position(puzzle: Puzzle, offsets: [Point]) -> Position {
+  List.filled_by(puzzle.pieces.size, i => {
+    by = offsets[i]
+    puzzle.pieces[i].cells.map(cell => (cell.x + by.x, cell.y + by.y, cell.z + by.z))
+  })
+}
+
+fn is_in(subset: u64, piece: Int) -> Bool { (subset >> piece) & 1 == 1 }
+
+fn shifted(cell: Cell, way: Cell, times: Int) -> Cell {
+  (cell.0 + way.0 * times, cell.1 + way.1 * times, cell.2 + way.2 * times)
+}
+
+// Returns how far a subset of the pieces can slide, or none if nothing ever stops it.
+pub fn reach(pieces: Position, subset: u64, way: Cell) -> Int? {
+  var moving = List<Cell>(), still = Set<Cell>()
+  for piece, cells in pieces {
+    if is_in(subset, piece) { moving.extend(cells) } else { still.extend(cells) }
+  }
+
+  for distance in 1..=far {
+    if moving.any(cell => still.has(shifted(cell, way, distance))) { return distance - 1 }
+  }
+
+  none
+}

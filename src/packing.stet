@@ -1,0 +1,103 @@
+// Packs a cluster's position, which is a list of offsets, into a few words.
+//
+// The piece with the most cells is the anchor, and the others' offsets are stored relative to it.
+// So positions that differ only in where the whole cluster is get the same key.
+//
+// How far a piece can stray is known in advance. If the cluster had a gap all the way across an
+// axis, the pieces beyond it would be free. And sliding along an axis changes neither which pieces
+// are in line on it, nor in what order. So if the start has no free group, every position that's
+// reached has overlapping extents on each axis, and is no longer than its pieces in a chain.
+import ./geometry { Axis, Bounds, Point }
+import ./group { Group }
+import ./puzzle { Puzzle }
+
+pub data Key<n> { words: [u64; n] }
+
+// The lowest bit of a key is always set, so that zero can mark an empty slot.
+const reserved_bits = 1
+
+// Where one coordinate of one piece is kept. The bits hold how far it is above `least`.
+data Field { word: Size = 0, shift: Shift = 0, mask: u64 = 0, least: Int = 0 }
+type Shift = Int where 0 <= it < 64
+
+pub type Packing {
+  anchor: Int,
+  others: Group,
+  fields: List<[Field; 3]>,  // These are by piece, and then by axis.
+  pub readonly word_count: Size,
+}
+
+pub fn Packing.new(puzzle: Puzzle, cluster: Group) -> Packing {
+  members = group.members(cluster)
+  anchor = members.max_by(piece => puzzle.pieces[piece].cells.size) else panic("an empty cluster")
+  others = cluster & ~group.only(anchor)
+  bounds = puzzle.pieces.map(piece => Bounds.around(piece.cells))
+  var fields = List.filled(puzzle.pieces.size, [Field {}; 3]), word = 0, shift = reserved_bits
+  for axis in Axis.all {
+    chain_length = 1 + members.sum(piece => bounds[piece].size().along(axis) - 1)
+    for piece in group.members(others) {
+      least = bounds[anchor].high.minus(bounds[piece].low).along(axis) - (chain_length - 1)
+      most = bounds[anchor].low.minus(bounds[piece].high).along(axis) + (chain_length - 1)
+      width = max(u64(most - least).bit_width(), 1)
+      if shift + width > 64 { (word, shift) = (word + 1, 0) }
+      fields[piece][Int(axis)] = Field { word, shift, mask: (u64(1) << width) - 1, least }
+      shift += width
+    }
+  }
+
+  Packing { anchor, others, fields, word_count: word + 1 }
+}
+
+// The position mustn't have a free group, and n must be at least the word count.
+pub fn Packing.pack<n>(self, offsets: [Point]) -> Key<n> {
+  var key = Key<n> { words: [0; n] }
+  key.words[0] = 1
+  for piece in group.members(@others) {
+    for axis in Axis.all {
+      field = @fields[piece][Int(axis)]
+      value = u64(offsets[piece].minus(offsets[@anchor]).along(axis) - field.least)
+      if value > field.mask { panic("a position with no free group fits its fields") }
+      key.words[field.word] |= value << field.shift
+    }
+  }
+
+  key
+}
+
+// Sets the offsets of the cluster's pieces, with the anchor where it was drawn.
+pub inline fn Packing.unpack<n>(self, key: Key<n>, edit offsets: [Point]) {
+  offsets[@anchor] = geometry.origin
+  group.each_member(@others, piece => {
+    fields = @fields[piece]
+    offsets[piece] = Point {
+      x: fields[0].read(key),
+      y: fields[1].read(key),
+      z: fields[2].read(key),
+    }
+  })
+}
+
+inline fn Field.read<n>(self, key: Key<n>) -> Int {
+  Int((key.words[@word] >> @shift) & @mask) + @least
+}
+
+// Returns the key after a slide, without unpacking it. The slide has to be one that's possible.
+pub inline fn Packing.slide<n>(
+  self,
+  key: Key<n>,
+  moving: Group,
+  axis: Axis,
+  distance: Int,
+) -> Key<n> {
+  // If the anchor is in the group, the rest go the other way, which wrapping adds as a negative.
+  moves_anchor = (moving & group.only(@anchor)) != 0
+  changed = if moves_anchor { @others & ~moving } else { moving }
+  change = u64.wrap(if moves_anchor { -distance } else { distance })
+  var next = key
+  group.each_member(changed, piece => {
+    field = @fields[piece][Int(axis)]
+    next.words[field.word] = next.words[field.word] +% (change <<% field.shift)
+  })
+
+  next
+}
