@@ -37,3 +37,44 @@ pub fn reach(pieces: Position, subset: u64, way: Cell) -> Int? {
 
   none
 }
+
+const ways: List<Cell> = [(1, 0, 0), (-1, 0, 0), (0, 1, 0), (0, -1, 0), (0, 0, 1), (0, 0, -1)]
+
+// The count of moves includes the one that frees something.
+pub type Answer = opens(moves: Int, frees_one_piece: Bool) | locked(positions: Int)
+
+// The first piece is held still, and any subset of the others may slide.
+pub fn answer(start: Position) -> Answer {
+  var seen = Set.of([start]), level: List<Position> = [start], moves = 1
+  while not level.is_empty() {
+    var next = List<Position>(), freed_counts = List<Int>()
+    for pieces in level {
+      for bits in 2..1 << start.size by 2 {
+        subset = u64(bits)
+        for way in ways {
+          limit = reach(pieces, subset, way) else {
+            freed_counts.push(subset.count_ones())
+            continue
+          }
+
+          for distance in 1..=limit {
+            after = List.filled_by(pieces.size, i => {
+              pieces[i].map(cell => shifted(cell, way, if is_in(subset, i) { distance } else { 0 }))
+            })
+
+            if seen.add(after) { next.push(after) }
+          }
+        }
+      }
+    }
+
+    if not freed_counts.is_empty() {
+      return :opens(moves, freed_counts.has(1) or freed_counts.has(start.size - 1))
+    }
+
+    level = next
+    moves += 1
+  }
+
+  :locked(seen.size)
+}

@@ -1,0 +1,38 @@
+// Examines one position of a cluster at a time, on all three axes.
+import ./geometry { Axis, Point }
+import ./group { Group }
+import ./masks { Masks }
+import ./survey { Survey }
+
+// The group could slide on forever in the axis's positive direction, or the rest in the other.
+pub data Exit { moving: Group, axis: Axis, frees_one_piece: Bool }
+
+pub type Scout { cluster: Group, surveys: List<Survey> }
+
+pub fn Scout.new(cluster: Group) -> Scout {
+  Scout { cluster, surveys: Axis.all.map(_ => Survey.new(cluster)) }
+}
+
+// Returns the position's best exit, if it has one. That's one that frees a single piece, and then
+// one that goes up or down, since a puzzle is easiest to build from the bench upward.
+pub fn Scout.examine(edit self, masks: Masks, offsets: [Point]) -> Exit? {
+  var best: Exit? = none
+  for axis in reverse Axis.all {
+    edit survey = @surveys[Int(axis)]
+    survey.measure(masks, offsets, axis)
+    moving = survey.free_group() else continue
+    frees_one_piece = moving.count_ones() == 1 or (@cluster & ~moving).count_ones() == 1
+    exit = Exit { moving, axis, frees_one_piece }
+    if frees_one_piece { return exit }
+    best = best else exit
+  }
+
+  best
+}
+
+// Visits each slide from the position that was just examined, which mustn't have had an exit.
+pub inline fn Scout.each_slide<E>(edit self, visit: fn(Group, Axis, Int) fails E) {
+  for axis in Axis.all {
+    @surveys[Int(axis)].each_slide((moving, distance) => visit(moving, axis, distance))
+  }
+}

@@ -1,0 +1,67 @@
+import ./model
+import ./samples
+
+fn as_drawn(puzzle: Puzzle) -> List<Point> { puzzle.pieces.map(_ => geometry.origin) }
+
+fn search(puzzle: Puzzle, max_positions: Int = Int.max_value()) -> Finding {
+  cluster = group.first(puzzle.pieces.size)
+  find_exit(puzzle, Masks.new(puzzle), cluster, as_drawn(puzzle), max_positions)
+}
+
+fn search_sealed(rows: [Str], max_positions: Int = Int.max_value()) -> Finding {
+  search(Puzzle.parse(samples.sealed(rows)), max_positions)
+}
+
+fn answer_of(finding: Finding) -> model.Answer {
+  match finding.outcome {
+    :opens(slides, exit) => :opens(slides.size + 1, exit.frees_one_piece)
+    :locked => :locked(finding.positions)
+    :cut_short => panic("the search had no limit")
+  }
+}
+
+test "it agrees with the model on the fewest moves, or on how many positions are locked" (
+  seed: u64,
+) {
+  for puzzle in [samples.random_puzzle(seed), samples.tricky_puzzle(seed)] {
+    expect answer_of(search(puzzle)) == model.answer(model.position(puzzle, as_drawn(puzzle)))
+  }
+}
+
+test "a sliding-tile puzzle reaches half of its arrangements" {
+  expect search_sealed(["ABC", "DE."]) == Finding { outcome: :locked, positions: 720 / 2 }
+}
+
+test "loose cubes reach every arrangement" {
+  expect search_sealed(["ABC..", ".....", ".....", ".....", "....."])
+    == Finding { outcome: :locked, positions: 25 * 24 * 23 }
+}
+
+test "a search that's cut short never says locked" {
+  expect search_sealed(["ABC", "DE."], max_positions: 360).outcome == :locked
+  expect search_sealed(["ABC", "DE."], max_positions: each(1, 2, 100, 359)).outcome == :cut_short
+}
+
+test "the limit stops a position that has too many slides to list" {
+  row = "ABCDEFGHIJKLMNOPQRSTUVWXYabcdefghijklmno".char_list().map(letter => "{letter}.").join("")
+  expect search_sealed([row], max_positions: 1000).outcome == :cut_short
+}
+
+// A row of cubes in a tube with one gap has a position for each place of the gap.
+test "keys of several sizes" {
+  (count, words) = each((3, 1), (9, 2), (20, 3), (30, 5), (51, 9))
+  letters = "ABCDEFGHIJKLMNOPQRSTUVWXYabcdefghijklmnopqrstuvwxyz"[..count]
+  puzzle = Puzzle.parse(samples.sealed(["{letters}."]))
+  expect Packing.new(puzzle, group.first(count + 1)).word_count == words
+  expect search(puzzle) == Finding { outcome: :locked, positions: count + 1 }
+}
+
+// The box is given a far cell, which widens every field as a very large piece would.
+test "keys of the largest size" {
+  var puzzle = Puzzle.parse(samples.sealed(["ABCDEFGHIJKLMNOPQRSTUVWXY."]))
+  masks = Masks.new(puzzle)
+  puzzle.pieces[25].cells.push(Point { x: 1 << 40, y: 1 << 40, z: 1 << 40 })
+  expect Packing.new(puzzle, group.first(26)).word_count == 75
+  expect find_exit(puzzle, masks, group.first(26), as_drawn(puzzle), 99)
+    == Finding { outcome: :locked, positions: 26 }
+}
