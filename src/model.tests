@@ -78,3 +78,19 @@ pub fn answer(start: Position) -> Answer {
 
   :locked(seen.size)
 }
+
+// Says whether slides can part every piece from every other. It doesn't split anything off. It
+// asks instead whether every subset of two or more pieces, as drawn, can free something, since a
+// subset that can't keeps the whole together, and otherwise each split leaves parts that can.
+pub fn comes_apart(start: Position) -> Bool {
+  for bits in 1..1 << start.size {
+    var subset = Position()
+    for piece, cells in start {
+      if is_in(u64(bits), piece) { subset.push(cells) }
+    }
+
+    if subset.size > 1 and answer(subset) is :locked(_) { return false }
+  }
+
+  true
+}

@@ -1,15 +1,19 @@
 // The steps of a plan, in terms of cells. Nothing here knows of masks or keys, so it can check the
 // search's answers.
-import ./geometry { Axis, Point }
-import ./puzzle { Piece }
+import ./geometry { Axis, Bounds, Point }
+import ./puzzle { Piece, Puzzle }
 
 // A piece, and how far it is from where it was drawn.
 pub data Placed { piece: Frozen<Piece>, offset: Point }
 
 pub fn Placed.cells(self) -> List<Point> { @piece.cells.map(cell => cell.plus(@offset)) }
 
-pub fn moved(pieces: [Placed], axis: Axis, distance: Int) -> List<Placed> {
-  pieces.map(placed => Placed { ..placed, offset: placed.offset.moved(axis, distance) })
+pub fn as_drawn(puzzle: Puzzle) -> List<Placed> {
+  puzzle.pieces.map(piece => Placed { piece: Frozen.of(piece), offset: geometry.origin })
+}
+
+pub fn bounds(pieces: [Placed]) -> Bounds {
+  Bounds.around(pieces.flat_map(placed => placed.cells()))
 }
 
 pub table Kind | opposite: Kind {
@@ -23,7 +27,9 @@ pub table Kind | opposite: Kind {
 pub data Step { kind: Kind, moving: List<Placed>, still: List<Placed>, axis: Axis, distance: Int }
 
 // Returns the moving pieces as they are at the end of the slide.
-pub fn Step.arrived(self) -> List<Placed> { moved(@moving, @axis, @distance) }
+pub fn Step.arrived(self) -> List<Placed> {
+  @moving.map(placed => Placed { ..placed, offset: placed.offset.moved(@axis, @distance) })
+}
 
 // No piece passes through another at any point along the slide, including both of its ends. Cubes
 // that overlap between two whole distances also overlap at one of them.

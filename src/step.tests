@@ -1,10 +1,6 @@
-import ./puzzle { Puzzle }
-
 // The first piece of the drawing slides, and the rest stay.
 fn slide(drawing: Str, axis: Axis, distance: Int) -> Step {
-  pieces = Puzzle.parse(drawing).pieces
-    .map(piece => { Placed { piece: Frozen.of(piece), offset: geometry.origin } })
-
+  pieces = as_drawn(Puzzle.parse(drawing))
   Step { kind: :remove, moving: pieces[..1], still: pieces[1..], axis, distance }
 }
 

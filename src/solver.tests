@@ -1,0 +1,71 @@
+import ./model
+import ./samples
+
+const no_limit = Int.max_value()
+
+fn letters(pieces: [Placed]) -> Text { pieces.map(placed => "{placed.piece.letter}").join("") }
+
+// Builds the object from loose pieces, and returns the clusters that there are at the end. A loose
+// piece may be picked up anywhere, but after that it stays where the steps put it.
+fn assemble(steps: [Step]) -> List<List<Placed>> {
+  var built = List<List<Placed>>()
+  for taken in steps {
+    needed: List<List<Placed>> = match taken.kind {
+      :insert => [taken.moving, taken.still]
+      :shift => [taken.moving + taken.still]
+      :remove => panic("an assembly removes nothing")
+    }
+
+    for part in needed.filter(part => part.size > 1) {
+      built.remove(built.find(by_letter(part)) else panic("this part hasn't been built"))
+    }
+
+    built.push(by_letter(taken.arrived() + taken.still))
+  }
+
+  built
+}
+
+fn by_letter(pieces: [Placed]) -> List<Placed> { pieces.sorted_by(placed => placed.piece.letter) }
+
+test "it takes apart just what the model can, and the assembly builds what was drawn" (seed: u64) {
+  for puzzle in [samples.random_puzzle(seed), samples.tricky_puzzle(seed)] {
+    solution = solve(puzzle, no_limit)
+    start = model.position(puzzle, puzzle.pieces.map(_ => geometry.origin))
+    expect solution.verdict() == if model.comes_apart(start) { :comes_apart } else { :locked }
+    if solution.verdict() == :comes_apart {
+      expect assemble(solution.plan.assembly()) == [step.as_drawn(puzzle)]
+    }
+
+    first_removal = solution.plan.disassembly.find_where(taken => taken.kind == :remove)
+    expect first_removal.map(index => index + 1) == match model.answer(start) {
+      :opens(moves, _) => some(moves)
+      :locked(_) => none
+    }
+  }
+}
+
+test "a locked part is found after other pieces have come away" {
+  solution = solve(Puzzle.parse(samples.sealed(["A."]) + "\nBB..\n....\n....\n"), no_limit)
+  expect solution.verdict() == :locked
+  expect solution.plan.disassembly.map(taken => letters(taken.moving)) == ["B"]
+  expect solution.stuck.map(stuck => (letters(stuck.pieces), stuck.positions)) == [("AZ", 2)]
+}
+
+test "a limit leaves the verdict undecided, unless another part is locked" {
+  roomy = samples.sealed(["A..."])
+  tight = samples.sealed(["BBBB"]).replace("Z", "Y")
+  expect solve(Puzzle.parse(roomy), 3).verdict() == :undecided
+  expect solve(Puzzle.parse(roomy), 4).verdict() == :locked
+  expect solve(Puzzle.parse("{roomy}\n{tight}"), 3).verdict() == :locked
+}
+
+test "all 52 letters can be pieces" {
+  puzzle = Puzzle.parse("ABCDEFGHIJKLMNOPQRSTUVWXYZ\n\nabcdefghijklmnopqrstuvwxyz")
+  expect assemble(solve(puzzle, no_limit).plan.assembly()) == [step.as_drawn(puzzle)]
+}
+
+test "pieces that are already apart still take a move" {
+  expect solve(Puzzle.parse("A\n\n.\n\n.\n\nB"), no_limit).plan.disassembly.map(s => s.distance)
+    == [1]
+}
