@@ -1,4 +1,4 @@
-// apart [FILE]
+// apart [--brief] [--max-positions N] [FILE]
 //
 // Reads the drawing of an interlocking puzzle, and reports how it comes apart.
 import cli
@@ -6,15 +6,30 @@ import io
 import system
 import ./puzzle { Puzzle }
 import ./report
+import ./solver { Verdict }
 
 // Finds how the pieces of a puzzle slide apart. FILE, or standard input, shows the finished object
 // in layers from the bottom up, with a blank line between layers. Draw each cell as its piece's
 // letter, or as a period if it's empty.
-data Options { file: cli.File? }
+data Options {
+  file: cli.File?,
+  brief: Bool,                    // leave out the drawings
+  max_positions: PositionLimit?,  // give up on a cluster that has more than N positions
+}
 
-Options is cli.Cli { file as "FILE" }
+type PositionLimit = Int where it >= 1
+
+Options is cli.Cli {
+  file as "FILE", brief as "-b --brief", max_positions as "--max-positions N"
+}
 
 const exit_trouble: u8 = 2
+
+table exit_code(verdict: Verdict) -> u8 {
+  :comes_apart => 0
+  :locked      => 1
+  :undecided   => 3
+}
 
 fn complain(message: Str) -> u8 {
   io.report(exit_trouble, "apart: {system.unquoted_line(message)}")
@@ -24,9 +39,10 @@ fn main() -> u8 {
   options = cli.read<Options>("apart") catch e { return cli.report(e) }
   drawing = io.reader_or_stdin(options.file?.path()).read_all() catch e { return complain("{e}") }
   puzzle = Puzzle.parse(drawing.utf8_lossy()) catch e { return complain(e.message()) }
-  io.with_stdout(print => print(report.introduction(puzzle))) catch e {
+  solution = solver.solve(puzzle, options.max_positions else Int.max_value())
+  io.with_stdout(print => report.write(puzzle, solution, not options.brief, print)) catch e {
     return complain("the output is incomplete: {e}")
   }
 
-  0
+  exit_code(solution.verdict())
 }

@@ -1,5 +1,6 @@
 // These tests run the real main on a simulated machine.
 import server/scenarios { CommandResult, run_command, start_command }
+import ./samples
 
 fn with_tool(scene: fn()) {
   scenarios.run(main, autostart: false, files: [("pair", "AB\n")], scene)
@@ -14,6 +15,24 @@ test "it reads a file or standard input" with scenarios {
     expect run_command("pair").stdout.starts_with("2 pieces, 2 wide, 1 deep and 1 high.\n")
     expect run_command("", input: "AB\n") == run_command("pair")
     expect run_command("--help").stdout.contains("usage")
+  })
+}
+
+test "each verdict has its own exit code" with scenarios {
+  with_tool(() => {
+    sealed = samples.sealed(["A.."])
+    expect run_command("pair").exit_code == 0
+    expect run_command("", input: sealed).exit_code == 1
+    expect run_command("--max-positions 2", input: sealed).exit_code == 3
+    expect run_command("--max-positions 0", input: sealed).exit_code == 2
+  })
+}
+
+test "--brief leaves out the drawings" with scenarios {
+  with_tool(() => {
+    expect run_command("pair").stdout.contains("layer 1")
+    expect run_command("--brief pair").stdout
+      .ends_with("\nAssembly\n   1. Slide A down 1, to join it to B.\n")
   })
 }
 

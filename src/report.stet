@@ -1,7 +1,43 @@
 // The words that the command prints.
+import ./geometry { Axis }
+import ./picture
 import ./puzzle { Puzzle }
+import ./solver { Solution, Stuck, Verdict }
+import ./step { Placed, Step }
 
-pub fn introduction(puzzle: Puzzle) -> Text {
+const picture_indent = 6
+
+pub fn write<E>(puzzle: Puzzle, solution: Solution, has_pictures: Bool, print: fn([u8]) fails E) {
+  print(introduction(puzzle))
+  print(summary(solution))
+  steps = solution.plan.disassembly
+  comes_apart = solution.verdict() == :comes_apart
+  if not steps.is_empty() {
+    print(if comes_apart { "\nDisassembly\n" } else { "\nDisassembly, as far as it goes\n" })
+    for index, taken in steps { print(instruction(index + 1, taken)) }
+  }
+
+  for stuck in solution.stuck {
+    print("\n{stuck_line(stuck)}\n")
+    if has_pictures { print(picture.draw(stuck.pieces, picture_indent)) }
+  }
+
+  if not comes_apart { return }
+  print("\nAssembly\n")
+  if has_pictures { print(picture_guide) }
+  for index, taken in solution.plan.assembly() {
+    if has_pictures { print("\n") }
+    print(instruction(index + 1, taken))
+    if has_pictures {
+      print(picture.draw(taken.arrived() + taken.still, picture_indent))
+    }
+  }
+}
+
+const picture_guide =
+  "Each drawing shows the step's result from above, with the back row first and layer 1 lowest.\n"
+
+fn introduction(puzzle: Puzzle) -> Text {
   size = puzzle.bounds().size()
   var text = "{puzzle.pieces.size} pieces, {size.x} wide, {size.y} deep and {size.z} high.\n"
   for piece in puzzle.pieces {
@@ -12,3 +48,87 @@ pub fn introduction(puzzle: Puzzle) -> Text {
 
   text
 }
+
+// This is the only place that says "locked", so that the word never appears without its meaning.
+table verdict_line(verdict: Verdict) -> Str {
+  :comes_apart => "It comes apart, so it can be assembled."
+  :locked      => "It is locked against straight slides of one group at a time. Twisting isn't searched."
+  :undecided   => "Undecided: the search reached its limit of positions."
+}
+
+fn summary(solution: Solution) -> Text {
+  steps = solution.plan.disassembly
+  var lines: List<Text> = [verdict_line(solution.verdict())]
+  lines += first_free_lines(steps)
+  if solution.verdict() == :comes_apart {
+    lines.push("This plan takes {steps.size.with_noun("move")} in all ({moves_per_split(steps)}).")
+  }
+
+  lines.push("Searched {solution.positions.with_noun("position")}.")
+  "{lines.join("\n")}\n"
+}
+
+// The side that moves is never the one with more pieces, so a piece that's freed alone is on it.
+fn first_free_lines(steps: [Step]) -> List<Text> {
+  first = steps.find_where(taken => taken.kind == :remove) else return []
+  freed = steps[first].moving
+  what = if freed.size == 1 { "piece" } else { "group" }
+  var lines: List<Text> = [
+    "The first {what}, {names(freed)}, comes free on move {first + 1}. Nothing can come free sooner.",
+  ]
+
+  single = steps.find_where(taken => taken.kind == :remove and taken.moving.size == 1)
+  if single is some(at) and at != first {
+    lines.push(
+      "In this plan the first piece, {names(steps[at].moving)}, comes free on move {at + 1}."
+    )
+  }
+
+  lines
+}
+
+// This is how burr makers write a puzzle's level, as in 5.2.1.
+fn moves_per_split(steps: [Step]) -> Text {
+  var counts = List<Text>(), start = 0
+  for index, taken in steps {
+    if taken.kind != :remove { continue }
+    counts.push("{index + 1 - start}")
+    start = index + 1
+  }
+
+  counts.join(".")
+}
+
+fn stuck_line(stuck: Stuck) -> Text {
+  together = names(stuck.pieces)
+  if not stuck.is_locked {
+    "The search of {together} was cut short, with nothing free yet."
+  } else if stuck.positions == 1 {
+    "Nothing in {together} can slide."
+  } else {
+    "{together} can reach {stuck.positions.with_commas()} positions, and none frees anything."
+  }
+}
+
+fn instruction(number: Int, taken: Step) -> Text {
+  (moving, still) = (names(taken.moving), names(taken.still))
+  way = "{direction(taken.axis, taken.distance > 0)} {taken.distance.abs()}"
+  words = match taken.kind {
+    :shift => "Slide {moving} {way}."
+    :remove => "Slide {moving} {way}, to free it from {still}."
+    :insert => "Slide {moving} {way}, to join it to {still}."
+  }
+
+  "{"{number}".pad_start(4)}. {words}\n"
+}
+
+table direction(axis: Axis, is_positive: Bool) -> Str {
+  :x | false => "left"
+  :x | true  => "right"
+  :y | false => "back"
+  :y | true  => "forward"
+  :z | false => "down"
+  :z | true  => "up"
+}
+
+fn names(pieces: [Placed]) -> Text { pieces.map(placed => "{placed.piece.letter}").join("+") }
