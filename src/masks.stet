@@ -25,12 +25,12 @@ pub inline fn Mask.room(self, offset: Point) -> Room {
     return Room { ahead: unlimited, behind: unlimited }
   }
 
-  start = @line_start(at)
+  start = @line_start(at.y, at.z)
   if @words_per_line == 1 and 0 <= at.x < 64 { return room_in_word(@words[start], at.x) }
   room_in_line(@words[start..start + @words_per_line], at.x)
 }
 
-inline fn Mask.line_start(self, at: Point) -> Int { (at.z * @size.y + at.y) * @words_per_line }
+inline fn Mask.line_start(self, y: Int, z: Int) -> Int { (z * @size.y + y) * @words_per_line }
 
 inline fn room_in_word(word: u64, at: Int) -> Room {
   require 0 <= at < 64
@@ -64,40 +64,64 @@ fn room_in_line(line: [u64], at: Int) -> Room {
   Room { ahead, behind }
 }
 
-// A piece as straight runs of cells. Two runs collide at a whole range of offsets, so a mask takes
-// far less work to build from runs than from cells.
-type Shape { bounds: Bounds, runs: List<Run> }
-data Run { start: Point, length: Int }
+// A piece as solid blocks. Two blocks collide at a whole box of offsets, so a mask takes far less
+// work to build from blocks than from cells.
+type Shape { bounds: Bounds, blocks: List<Bounds> }
 
 fn Shape.new(piece: Piece, axis: Axis) -> Shape {
-  cells = piece.cells.map(cell => cell.turned(axis)).sorted_by(cell => (cell.z, cell.y, cell.x))
-  var runs = List<Run>()
-  for index, cell in cells {
-    if index > 0 and cells[index - 1].moved(:x, 1) == cell {
-      runs[runs.size - 1].length += 1
+  cells = piece.cells.map(cell => cell.turned(axis))
+  var blocks = cells.map(cell => Bounds { low: cell, high: cell })
+  for way in Axis.all { blocks = merged(blocks, way) }
+  Shape { bounds: Bounds.around(cells), blocks }
+}
+
+// Joins the blocks that lie end to end along the axis, and have the same cross section.
+fn merged(blocks: [Bounds], axis: Axis) -> List<Bounds> {
+  var joined = List<Bounds>()
+  for block in blocks.sorted_by(block => (cross_section(block, axis), block.low.along(axis))) {
+    if joined.last() is some(last)
+        and cross_section(last, axis) == cross_section(block, axis)
+        and last.high.along(axis) + 1 == block.low.along(axis) {
+      joined[joined.size - 1].high = block.high
     } else {
-      runs.push(Run { start: cell, length: 1 })
+      joined.push(block)
     }
   }
 
-  Shape { bounds: Bounds.around(cells), runs }
+  joined
+}
+
+fn cross_section(block: Bounds, axis: Axis) -> (Int, Int, Int, Int) {
+  (low, high) = (block.low.turned(axis), block.high.turned(axis))
+  (low.y, low.z, high.y, high.z)
+}
+
+// Returns the offsets of the first box at which it overlaps the second.
+inline fn overlapping_offsets(first: Bounds, second: Bounds) -> Bounds {
+  Bounds { low: second.low.minus(first.high), high: second.high.minus(first.low) }
 }
 
 fn Mask.new(first: Shape, second: Shape) -> Mask {
-  low = second.bounds.low.minus(first.bounds.high)
-  size = Bounds { low, high: second.bounds.high.minus(first.bounds.low) }.size()
+  covered = overlapping_offsets(first.bounds, second.bounds)
+  size = covered.size()
   words_per_line = size.x.ceil_div(64)
   words = List.filled(size.y * size.z * words_per_line, u64(0))
-  var mask = Mask { low, size, words_per_line, words }
-  for own in first.runs {
-    for other in second.runs {
-      at = other.start.minus(own.start).minus(low)  // At this offset, the two runs start together.
-      line = 64 * mask.line_start(at)
-      set_bits(edit mask.words, line + at.x - (own.length - 1), line + at.x + (other.length - 1))
-    }
+  var mask = Mask { low: covered.low, size, words_per_line, words }
+  for own in first.blocks {
+    for other in second.blocks { mask.mark(overlapping_offsets(own, other)) }
   }
 
   mask
+}
+
+inline fn Mask.mark(edit self, offsets: Bounds) {
+  (low, high) = (offsets.low.minus(@low), offsets.high.minus(@low))
+  for z in low.z..=high.z {
+    for y in low.y..=high.y {
+      line = 64 * @line_start(y, z)
+      set_bits(edit @words, line + low.x, line + high.x)
+    }
+  }
 }
 
 inline fn set_bits(edit words: [u64], first: Size, last: Size) {

@@ -29,7 +29,7 @@ fn expect_plain_rooms(first: Piece, second: Piece, offsets: [Point]) {
 }
 
 fn scattered_piece(edit rng: random.Rng) -> Piece {
-  cells = List.filled_by(1 + rng.below(12), _ => {
+  cells = List.filled_by(1 + rng.below(30), _ => {
     Point { x: rng.below(4), y: rng.below(3), z: rng.below(2) }
   })
 
@@ -56,4 +56,10 @@ test "runs and gaps may be longer than a word" {
   offsets = List.filled_by(600, i => geometry.origin.moved(axis, i - 100))
   expect_plain_rooms(first, second, offsets)
   expect_plain_rooms(second, first, offsets.map(offset => geometry.origin.minus(offset)))
+}
+
+test "a hollow box takes a few blocks, however large it is" {
+  cells = List.filled_by(20 * 20 * 20, i => Point { x: i % 20, y: i / 20 % 20, z: i / 400 })
+  walls = cells.filter(cell => [cell.x, cell.y, cell.z].any(at => at == 0 or at == 19))
+  expect Shape.new(Piece { letter: 'A', cells: walls }, each(Axis.all)).blocks.size == 6
 }
