@@ -35,6 +35,18 @@ inline fn Mask.line_start(self, y: Int, z: Int) -> Int { (z * @size.y + y) * @wo
 inline fn room_in_word(word: u64, at: Int) -> Room {
   require 0 <= at < 64
 
+  // The room ends just before the nearest bit that's set, and is unlimited only if there's none.
+  claim every bit in 0..64 {
+    if is_set(word, bit) and bit > at { result.ahead < bit - at }
+  }
+
+  claim every bit in 0..64 {
+    if is_set(word, bit) and bit < at { result.behind < at - bit }
+  }
+
+  claim result.ahead == unlimited or (result.ahead >= 0 and is_set(word, at + result.ahead + 1))
+  claim result.behind == unlimited or (result.behind >= 0 and is_set(word, at - result.behind - 1))
+
   above = (word >> at) >> 1
   below = (word <<% (63 - at)) <<% 1
   Room {
@@ -42,6 +54,8 @@ inline fn room_in_word(word: u64, at: Int) -> Room {
     behind: if below == 0 { unlimited } else { below.leading_zeros() },
   }
 }
+
+spec fn is_set(word: u64, bit: Int) -> Bool { 0 <= bit < 64 and (word >> bit) & 1 == 1 }
 
 // Here `at` may be beyond either end of the line.
 fn room_in_line(line: [u64], at: Int) -> Room {
@@ -132,6 +146,7 @@ inline fn set_bits(edit words: [u64], first: Size, last: Size) {
 
 inline fn bit_range(first: Int, last: Int) -> u64 {
   require 0 <= first <= last < 64
+  claim every bit in 0..64 { is_set(result, bit) == (first <= bit <= last) }
 
   (u64.max_value() <<% first) & (u64.max_value() >> (63 - last))
 }
