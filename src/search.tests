@@ -65,3 +65,19 @@ test "keys of the largest size" {
   expect find_exit(puzzle, masks, group.first(26), as_drawn(puzzle), 99)
     == Finding { outcome: :locked, positions: 26 }
 }
+
+// Two latches, one on top of the other, can part as groups. Once B has slid, it can leave alone.
+test "a level is examined to its end for a single piece, after a group is found" {
+  latch = "AAAA\nAAAA\nAAAA\n\nAAAA\nAB.A\nAA.A\n\nAAAA\nAAAA\nAAAA\n\n"
+  puzzle = Puzzle.parse(latch + latch.replace("A", "C").replace("B", "D"))
+  (masks, cluster, offsets) = (Masks.new(puzzle), group.first(4), as_drawn(puzzle))
+  job = Job { masks, packing: Packing.new(puzzle, cluster), cluster, offsets, max_positions: 9 }
+  start = job.packing.pack<1>(offsets)
+  var level =
+    List.filled(worker_count * (positions_per_round + 1), Position { key: start, parent: 0 })
+  level.push(Position { key: job.packing.slide(start, group.only(1), :x, 1), parent: 0 })
+  workers = List.filled_by(worker_count, _ => Worker.new<1>(job))
+  var progress = Search { reached: KeySet.new<1>(), workers }
+  expect progress.next_level(job, level).is_empty()
+  expect progress.goal?.index == level.size - 1
+}

@@ -37,6 +37,7 @@ test "it takes apart just what the model can, and the assembly builds what was d
       expect assemble(solution.plan.assembly()) == [step.as_drawn(puzzle)]
     }
 
+    expect solution.plan.disassembly.all(taken => taken.moving.size <= taken.still.size)
     first_removal = solution.plan.disassembly.find_where(taken => taken.kind == :remove)
     expect first_removal.map(index => index + 1) == match model.answer(start) {
       :opens(moves, _) => some(moves)

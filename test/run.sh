@@ -18,9 +18,43 @@ expect_text() {
   grep -qF -- "$2" "$1" || { echo "expected '$2' in $1, but got: $(cat "$1")"; exit 1; }
 }
 
-echo AB > pair
-expect_exit 0 "$PROGRAM" pair
-expect_text out '2 pieces'
+examples=$(dirname "$0")/../examples
+
+expect_exit 0 "$PROGRAM" "$examples/burr.txt"
+expect_text out 'The first piece, A, comes free on move 7.'
+
+# Nine sliding tiles in a sealed tray reach half of their 10! arrangements.
+slab='ZZZZZZZ\nZZZZZZZ\nZZZZZZZ\nZZZZZZZ'
+printf "$slab\n\nZZZZZZZ\nZABCDEZ\nZFGHI.Z\nZZZZZZZ\n\n$slab\n" > tiles
+expect_exit 1 "$PROGRAM" tiles
+expect_text out 'Searched 1,814,400 positions.'
+expect_text out 'locked against straight slides of one group at a time'
+
+# Where a search stops depends on the order of its work, which mustn't depend on the cores.
+expect_exit 3 "$PROGRAM" --max-positions 300000 tiles
+if taskset -c 0 true 2> err; then
+  mv out all_cores
+  expect_exit 3 taskset -c 0 "$PROGRAM" --max-positions 300000 tiles
+  diff all_cores out
+fi
+
+# As many pieces as there are letters: 52 nested cups, in 650,000 cells.
+awk 'function min(a, b) { return a < b ? a : b }
+BEGIN {
+  letters = "abcdefghijklmnopqrstuvwxyzABCDEFGHIJKLMNOPQRSTUVWXYZ"
+  for (z = 0; z < 60; z++) {
+    for (y = 0; y < 104; y++) {
+      row = ""
+      for (x = 0; x < 104; x++) {
+        row = row substr(letters, 1 + min(z, min(min(x, 103 - x), min(y, 103 - y))), 1)
+      }
+      print row
+    }
+    print ""
+  }
+}' > cups
+expect_exit 0 "$PROGRAM" cups
+expect_text out 'This plan takes 51 moves in all'
 
 expect_exit 2 "$PROGRAM" missing
 expect_text err 'no such file or folder'
