@@ -19,4 +19,6 @@
 - Of the two sides of a slide, the one with fewer pieces is said to move, or with as many pieces, the one with less wood.
 - After a split, each side is worked on away from the other. Gravity, friction and room for fingers are ignored.
 - Every count after the first is the fewest from where the split before it left the pieces. The total may not be the fewest.
+- If one cluster is locked, the design is called locked, even if another's search was cut short. A locked or undecided design gets no assembly steps.
+- `--max-positions` is tested between batches of work, so a search can go somewhat past it. There's no limit without it.
 - The same drawing always gets the same report, on any number of cores.
