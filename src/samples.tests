@@ -1,6 +1,6 @@
 // Puzzles that several modules' tests share.
 import random
-import ./geometry { Point }
+import ./geometry { Axis, Point }
 import ./group
 import ./masks { Masks }
 import ./puzzle { Piece, Puzzle }
@@ -54,6 +54,44 @@ fn difficulty(puzzle: Puzzle, may_be_locked: Bool) -> Int {
     :opens(slides, _) => if may_be_locked { 0 } else { 20 * slides.size + finding.positions }
     :locked => finding.positions
     :cut_short => 0
+  }
+}
+
+// Drops cubes and dominoes, many of them alike, into a case. It may have a hole in its side.
+pub fn random_tray(seed: u64) -> Puzzle {
+  var rng = random.new(seed), hollow = Set<Point>(), case = List<Point>()
+  size = Point { x: 2 + rng.below(3), y: 2 + rng.below(2), z: 1 + rng.below(3) / 2 }
+  for z in -1..=size.z {
+    for y in -1..=size.y {
+      for x in -1..=size.x {
+        is_inside = 0 <= x < size.x and 0 <= y < size.y and 0 <= z < size.z
+        if is_inside { hollow.add(Point { x, y, z }) } else { case.push(Point { x, y, z }) }
+      }
+    }
+  }
+
+  // A ledge by the hole keeps pieces from starting in line with it.
+  if rng.below(2) == 0 {
+    case.retain(cell => cell != Point { x: -1, y: 0, z: 0 })
+    for x in 0..size.x { hollow.swap_remove(Point { x, y: 0, z: 0 }) }
+    case.push(Point { x: 1, y: 0, z: 0 })
+    for x in 2..size.x { hollow.add(Point { x, y: 0, z: 0 }) }
+  }
+
+  var shapes: List<List<Point>> = [case]
+  for _ in 0..2 + rng.below(7) {
+    if hollow.is_empty() { break }
+    first = hollow.keys()[rng.below(hollow.size)]
+    var cells: List<Point> = [first]
+    second = first.moved(Axis.all[rng.below(2)], 1)
+    if rng.below(2) == 0 and hollow.has(second) { cells.push(second) }
+    for cell in cells { hollow.swap_remove(cell) }
+    shapes.push(cells)
+  }
+
+  rng.shuffle(edit shapes)
+  Puzzle {
+    pieces: List.filled_by(shapes.size, i => Piece { letter: Char(u8('A' + i)), cells: shapes[i] }),
   }
 }
 

@@ -12,11 +12,18 @@ import ./packing { Key, Packing }
 import ./puzzle { Puzzle }
 import ./scout { Exit, Scout }
 
-const worker_count = 16
+// How a level is divided. It decides which shortest plan is found, and where a limit stops a
+// search, so changing a default changes reports. Tests pass small numbers, to get many rounds.
+pub data Pace {
+  share_count: Size = 16,
 
-// A worker ends its round after this many positions, or once it has this many finds to hand in.
-const positions_per_round = 1024
-const finds_per_round = 4096
+  // A share's round ends after this many positions, or once it has this many finds to hand in.
+  positions_per_round: Size = 1024,
+  finds_per_round: Size = 4096,
+
+  // The finds are only counted each time that the share has tried this many more slides.
+  slides_per_count: Size = 64,
+}
 
 // This many lookups are prefetched together, so that their cache misses overlap.
 const lookup_batch = 64
@@ -38,6 +45,7 @@ pub fn find_exit(
   cluster: Group,
   offsets: [Point],
   max_positions: Int,
+  pace: Pace = Pace {},
 ) -> Finding {
   var scout = Scout.new(cluster)
   if scout.examine(masks, offsets) is some(exit) {
@@ -46,7 +54,7 @@ pub fn find_exit(
 
   // The search is compiled for a few sizes of key. The last has a word for each coordinate of 51
   // pieces, which is the most that there can be beside the anchor.
-  job = Job { masks, packing: Packing.new(puzzle, cluster), cluster, offsets, max_positions }
+  job = Job { masks, packing: Packing.new(puzzle, cluster), cluster, offsets, max_positions, pace }
   match job.packing.word_count {
     1 => job.run<1>()
     2 => job.run<2>()
@@ -63,6 +71,7 @@ type Job {
   cluster: Group,
   offsets: [Point],
   max_positions: Int,
+  pace: Pace,
 }
 
 // `parent` is the index, in the level before, of a position that's one slide away.
@@ -86,7 +95,7 @@ type Search<n> {
 }
 
 fn Job.run<n>(self) -> Finding {
-  workers = List.filled_by(worker_count, _ => Worker.new<n>(self))
+  workers = List.filled_by(@pace.share_count, _ => Worker.new<n>(self))
   var search = Search { reached: KeySet.new<n>(), workers }
   var levels = List<List<Position<n>>>(), next = List<Position<n>>()
   admit([Position { key: @packing.pack<n>(@offsets), parent: 0 }], edit search.reached, edit next)
@@ -110,15 +119,15 @@ fn Job.run<n>(self) -> Finding {
 // an exit that's better.
 fn Search.next_level(edit self, job: Job, level: [Position<n>]) -> List<Position<n>> {
   for index, edit worker in @workers {
-    worker.next = level.size * index / worker_count
-    worker.end = level.size * (index + 1) / worker_count
+    worker.next = level.size * index / job.pace.share_count
+    worker.end = level.size * (index + 1) / job.pace.share_count
   }
 
   var next = List<Position<n>>()
   while not is_ideal(@goal) and @workers.any(worker => worker.next < worker.end) {
     wants_more = @goal is none and not @is_over_limit
     @workers.parallel_each((_, edit worker) => worker.work(job, level, @reached, wants_more))
-    for index in 0..worker_count {
+    for index in 0..@workers.size {
       admit(@workers[index].finds, edit @reached, edit next)
       @goal = better_goal(@goal, @workers[index].goal)
       if @workers[index].is_over_limit or @reached.size > job.max_positions {
@@ -160,8 +169,8 @@ fn Worker.new<n>(job: Job) -> Worker<n> {
 
 fn Worker.work(edit self, job: Job, level: [Position<n>], reached: KeySet<n>, wants_more: Bool) {
   @finds.clear()
-  stop = min(@next + positions_per_round, @end)
-  while @next < stop and @finds.size < finds_per_round {
+  stop = min(@next + job.pace.positions_per_round, @end)
+  while @next < stop and @finds.size < job.pace.finds_per_round {
     key = level[@next].key
     job.packing.unpack(key, edit @offsets)
     if @scout.examine(job.masks, @offsets) is some(exit) {
@@ -186,7 +195,9 @@ inline fn Worker.try_slides(edit self, job: Job, key: Key<n>, reached: KeySet<n>
     neighbor = job.packing.slide(key, moving, axis, distance)
     reached.prefetch(neighbor)
     @unchecked.push(Position { key: neighbor, parent: @next })
-    if @unchecked.size == lookup_batch { keep_unreached(edit @unchecked, reached, edit @finds) }
+    if @unchecked.size == job.pace.slides_per_count {
+      keep_unreached(edit @unchecked, reached, edit @finds)
+    }
   })
 }
 

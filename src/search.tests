@@ -1,4 +1,6 @@
+import random
 import ./model
+import ./plain_search
 import ./samples
 
 fn as_drawn(puzzle: Puzzle) -> List<Point> { puzzle.pieces.map(_ => geometry.origin) }
@@ -26,6 +28,41 @@ test "it agrees with the model on the fewest moves, or on how many positions are
   for puzzle in [samples.random_puzzle(seed), samples.tricky_puzzle(seed)] {
     expect answer_of(search(puzzle)) == model.answer(model.position(puzzle, as_drawn(puzzle)))
   }
+}
+
+fn expect_plain_finding(puzzle: Puzzle, max_positions: Int, pace: Pace) {
+  (masks, cluster) = (Masks.new(puzzle), group.first(puzzle.pieces.size))
+  expect find_exit(puzzle, masks, cluster, as_drawn(puzzle), max_positions, pace)
+    == plain_search.find_exit(puzzle, masks, cluster, max_positions, pace)
+}
+
+fn random_pace(edit rng: random.Rng) -> Pace {
+  Pace {
+    share_count: 1 + rng.below(5),
+    positions_per_round: 1 + rng.below(60),
+    finds_per_round: 1 + rng.below(120),
+    slides_per_count: 1 + rng.below(20),
+  }
+}
+
+test "it finds just what the plain search does, at any pace and with any limit" (seed: u64) {
+  var rng = random.new(seed)
+  for puzzle in [samples.random_tray(seed), samples.tricky_puzzle(seed)] {
+    expect_plain_finding(
+      puzzle,
+      1 + rng.below([12, 1500, 1500][rng.below(3)]),
+      random_pace(edit rng),
+    )
+  }
+}
+
+const big_burr: Str = embed "../slow/burrs/4.txt"
+const klotski: Str = embed "../slow/klotski.txt"
+const five_cubes: Str = embed "../examples/five-cubes.txt"
+
+test "it finds just what the plain search does in heavy designs" {
+  set_time_limit(120s)
+  expect_plain_finding(Puzzle.parse(each(big_burr, klotski, five_cubes)), 5000, Pace {})
 }
 
 test "a sliding-tile puzzle reaches half of its arrangements" {
@@ -71,12 +108,23 @@ test "a level is examined to its end for a single piece, after a group is found"
   latch = "AAAA\nAAAA\nAAAA\n\nAAAA\nAB.A\nAA.A\n\nAAAA\nAAAA\nAAAA\n\n"
   puzzle = Puzzle.parse(latch + latch.replace("A", "C").replace("B", "D"))
   (masks, cluster, offsets) = (Masks.new(puzzle), group.first(4), as_drawn(puzzle))
-  job = Job { masks, packing: Packing.new(puzzle, cluster), cluster, offsets, max_positions: 9 }
+  job = Job {
+    masks,
+    packing: Packing.new(puzzle, cluster),
+    cluster,
+    offsets,
+    max_positions: 9,
+    pace: Pace {},
+  }
+
   start = job.packing.pack<1>(offsets)
-  var level =
-    List.filled(worker_count * (positions_per_round + 1), Position { key: start, parent: 0 })
+  var level = List.filled(job.pace.share_count * (job.pace.positions_per_round + 1), Position {
+    key: start,
+    parent: 0,
+  })
+
   level.push(Position { key: job.packing.slide(start, group.only(1), :x, 1), parent: 0 })
-  workers = List.filled_by(worker_count, _ => Worker.new<1>(job))
+  workers = List.filled_by(job.pace.share_count, _ => Worker.new<1>(job))
   var progress = Search { reached: KeySet.new<1>(), workers }
   expect progress.next_level(job, level).is_empty()
   expect progress.goal?.index == level.size - 1
