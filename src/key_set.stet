@@ -1,68 +1,116 @@
-// The set of positions that a search has reached. It's a hash table with linear probing that keeps
-// the keys in its slots, so a lookup usually costs one cache miss, and that can be prefetched.
+// Keys, numbered in the order that they were added, with a hash table to find them by.
+//
+// The table has linear probing. A slot holds a key's place in the list and some bits of its hash,
+// so the table stays small however long the keys are, and a miss seldom reads a key.
 import ./packing { Key }
 
-const first_slot_bits = 6
+const first_slot_bits = 8
+const place_bits = 48
+const place_mask = (u64(1) << place_bits) - 1
+const vacant: u64 = 0
 
-// At most half of the slots are full. A key's home is given by the top bits of its hash, so growing
-// reads and writes both tables nearly in order.
-pub type KeySet<n> { slots: List<Key<n>>, slot_bits: SlotBits, pub readonly size: Size }
-type SlotBits = Int where first_slot_bits <= it <= 56
+// Rebuilding a table that fits in the cache costs more than its memory does.
+const small_slot_bits = 17
 
-pub fn KeySet.new<n>() -> KeySet<n> { KeySet.with_slot_bits<n>(first_slot_bits) }
-
-fn KeySet.with_slot_bits<n>(slot_bits: SlotBits) -> KeySet<n> {
-  KeySet { slots: List.filled(1 << slot_bits, Key<n> { words: [0; n] }), slot_bits, size: 0 }
+// At most half of the slots are full. `keys[0]` is the key whose number is `first`.
+pub type KeySet<n> {
+  keys: List<Key<n>>,
+  slots: List<u64>,
+  slot_bits: SlotBits,
+  first: Size = 0,
+  first_needed: Size = 0,
 }
 
-inline fn is_vacant<n>(slot: Key<n>) -> Bool { slot.words[0] == 0 }
+type SlotBits = Int where first_slot_bits <= it <= place_bits
 
-// Keys differ by small steps in a few fields, and one multiplication would leave them in clumps.
-inline fn hash<n>(key: Key<n>) -> u64 {
-  var mixed = u64(0)
-  for word in key.words {
-    mixed = (mixed ^ word) *% 0xbf58_476d_1ce4_e5b9
-    mixed ^= mixed >> 32
+pub fn KeySet.new<n>() -> KeySet<n> {
+  KeySet { keys: [], slots: List.filled(1 << first_slot_bits, vacant), slot_bits: first_slot_bits }
+}
+
+// Returns how many keys have been added.
+pub inline fn KeySet.size(self) -> Size { @first + @keys.size }
+
+pub inline fn KeySet.range(self, start: Size, end: Size) -> [Key<n>] {
+  @keys[start - @first..end - @first]
+}
+
+// Lets the set drop the keys with lower numbers, when it next needs room.
+pub fn KeySet.forget_before(edit self, number: Size) { @first_needed = number }
+
+// The weight of a sum of keys is the sum of their weights, so a neighbor's takes one addition.
+pub inline fn weight<n>(key: Key<n>) -> u64 {
+  var total = u64(0), factor: u64 = 0xbf58_476d_1ce4_e5b9
+  for i in 0..n {
+    total = total +% key.words[i] *% factor
+    factor = (factor.rotate_left(29) *% 0x9e37_79b9_7f4a_7c15) | 1
   }
 
-  mixed *% 0x94d0_49bb_1331_11eb
+  total
 }
 
-inline fn KeySet.home(self, key: Key<n>) -> Int { Int(hash(key) >> (64 - @slot_bits)) }
+// Keys differ by small steps in a few fields, and their weights alone would leave them in clumps.
+pub inline fn hash_of(weight: u64) -> u64 { (weight ^ (weight >> 32)) *% 0x94d0_49bb_1331_11eb }
+
+inline fn KeySet.home(self, hash: u64) -> Int { Int(hash >> (64 - @slot_bits)) }
+
+// Its lowest bit is set, so that no full slot looks vacant.
+inline fn tag_of(hash: u64) -> u64 { ((hash >> 16) | 1) <<% place_bits }
 
 // Returns the key's slot, or else the vacant one that it would go in.
-inline fn KeySet.slot_for(self, key: Key<n>) -> Int {
-  var slot = @home(key)
-  while @slots[slot] != key and not is_vacant(@slots[slot]) {
-    slot = (slot + 1) & (@slots.size - 1)
-  }
+inline fn KeySet.slot_for(self, key: Key<n>, hash: u64) -> Int {
+  var at = @home(hash)
+  loop {
+    slot = @slots[at]
+    if slot == vacant { return at }
+    if slot & ~place_mask == tag_of(hash) and @keys[Int(slot & place_mask)].is_same(key) {
+      return at
+    }
 
-  slot
+    at = (at + 1) & (@slots.size - 1)
+  }
 }
 
-// Starts loading the key's slot, for a `has` or an `add` that will follow soon.
-pub inline fn KeySet.prefetch(self, key: Key<n>) { @slots.prefetch(@home(key)) }
+// Starts loading a slot, for a lookup that will follow soon.
+pub inline fn KeySet.prefetch(self, hash: u64) { @slots.prefetch(@home(hash)) }
 
-pub inline fn KeySet.has(self, key: Key<n>) -> Bool { not is_vacant(@slots[@slot_for(key)]) }
-
-// Returns whether the key is new.
-pub inline fn KeySet.add(edit self, key: Key<n>) -> Bool {
-  require not is_vacant(key)
-
-  slot = @slot_for(key)
-  if not is_vacant(@slots[slot]) { return false }
-  @slots[slot] = key
-  @size += 1
-  if 2 * @size > @slots.size { @grow() }
-  true
+// Returns the key's number.
+pub inline fn KeySet.find(self, key: Key<n>, hash: u64) -> Int? {
+  slot = @slots[@slot_for(key, hash)]
+  if slot == vacant { none } else { @first + Int(slot & place_mask) }
 }
 
-fn KeySet.grow(edit self) {
-  var larger = KeySet.with_slot_bits<n>(@slot_bits + 1)
-  for key in @slots {
-    if not is_vacant(key) { larger.slots[larger.slot_for(key)] = key }
+// Finds most keys that are in the set, with no branch to mispredict. The set mustn't be empty.
+pub inline fn KeySet.is_at_home(self, key: Key<n>, hash: u64) -> Bool {
+  slot = @slots[@home(hash)] ^ tag_of(hash)
+  @keys[Int(slot * u64(slot <= place_mask))].is_same(key)
+}
+
+// Returns the key's number, which is the old size if the key is new.
+pub inline fn KeySet.add(edit self, key: Key<n>, hash: u64) -> Int {
+  at = @slot_for(key, hash)
+  if @slots[at] != vacant { return @first + Int(@slots[at] & place_mask) }
+  @slots[at] = tag_of(hash) | u64(@keys.size)
+  @keys.push(key)
+  if 2 * @keys.size > @slots.size { @make_room() }
+  @size() - 1
+}
+
+fn KeySet.make_room(edit self) {
+  @keys.remove_range(0, @first_needed - @first)
+  @first = @first_needed
+  if @slot_bits < small_slot_bits {
+    @slot_bits += 3
+  } else if 4 * @keys.size > @slots.size {
+    @slot_bits += 1
   }
 
-  larger.size = @size
-  self = larger
+  @slots = []  // The old table goes before the new one comes.
+  @slots = List.filled(1 << @slot_bits, vacant)
+  for place, key in @keys {
+    if @keys.get(place + 16) is some(later) { @prefetch(hash_of(weight(later))) }
+    hash = hash_of(weight(key))
+    var at = @home(hash)
+    while @slots[at] != vacant { at = (at + 1) & (@slots.size - 1) }
+    @slots[at] = tag_of(hash) | u64(place)
+  }
 }

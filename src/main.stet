@@ -2,6 +2,7 @@
 //
 // Reads the drawing of an interlocking puzzle, and reports how it comes apart.
 import cli
+import cores
 import io
 import system
 import ./puzzle { Puzzle }
@@ -39,7 +40,7 @@ fn main() -> u8 {
   options = cli.read<Options>("apart") catch e { return cli.report(e) }
   drawing = io.reader_or_stdin(options.file?.path()).read_all() catch e { return complain("{e}") }
   puzzle = Puzzle.parse(drawing.utf8_lossy()) catch e { return complain(e.message()) }
-  solution = solver.solve(puzzle, options.max_positions else Int.max_value())
+  solution = solver.solve(puzzle, options.max_positions else Int.max_value(), cores.count())
   io.with_stdout(print => report.write(puzzle, solution, not options.brief, print)) catch e {
     return complain("the output is incomplete: {e}")
   }

@@ -10,11 +10,22 @@
 import ./geometry { Axis, Bounds, Point }
 import ./group { Group }
 import ./puzzle { Puzzle }
+import ./scout { Slide }
 
 pub data Key<n> { words: [u64; n] }
 
-// The lowest bit of a key is always set, so that zero can mark an empty slot.
-const reserved_bits = 1
+pub inline fn Key.plus(self, change: Key<n>) -> Key<n> {
+  var sum = self
+  for i in 0..n { sum.words[i] = sum.words[i] +% change.words[i] }
+  sum
+}
+
+// This is `==` without its branches.
+pub inline fn Key.is_same(self, other: Key<n>) -> Bool {
+  var difference = u64(0)
+  for i in 0..n { difference |= @words[i] ^ other.words[i] }
+  difference == 0
+}
 
 // Where one coordinate of one piece is kept. The bits hold how far it is above `least`.
 data Field { word: Size = 0, shift: Shift = 0, mask: u64 = 0, least: Int = 0 }
@@ -32,7 +43,7 @@ pub fn Packing.new(puzzle: Puzzle, cluster: Group) -> Packing {
   anchor = members.max_by(piece => puzzle.pieces[piece].cells.size) else panic("an empty cluster")
   others = cluster & ~group.only(anchor)
   bounds = puzzle.pieces.map(piece => Bounds.around(piece.cells))
-  var fields = List.filled(puzzle.pieces.size, [Field {}; 3]), word = 0, shift = reserved_bits
+  var fields = List.filled(puzzle.pieces.size, [Field {}; 3]), word = 0, shift = 0
   for axis in Axis.all {
     chain_length = 1 + members.sum(piece => bounds[piece].size().along(axis) - 1)
     for piece in group.members(others) {
@@ -51,7 +62,6 @@ pub fn Packing.new(puzzle: Puzzle, cluster: Group) -> Packing {
 // The position mustn't have a free group, and n must be at least the word count.
 pub fn Packing.pack<n>(self, offsets: [Point]) -> Key<n> {
   var key = Key<n> { words: [0; n] }
-  key.words[0] = 1
   for piece in group.members(@others) {
     for axis in Axis.all {
       field = @fields[piece][Int(axis)]
@@ -81,23 +91,20 @@ inline fn Field.read<n>(self, key: Key<n>) -> Int {
   Int((key.words[@word] >> @shift) & @mask) + @least
 }
 
-// Returns the key after a slide, without unpacking it. The slide has to be one that's possible.
-pub inline fn Packing.slide<n>(
-  self,
-  key: Key<n>,
-  moving: Group,
-  axis: Axis,
-  distance: Int,
-) -> Key<n> {
-  // If the anchor is in the group, the rest go the other way, which wrapping adds as a negative.
-  moves_anchor = (moving & group.only(@anchor)) != 0
-  changed = if moves_anchor { @others & ~moving } else { moving }
-  change = u64.wrap(if moves_anchor { -distance } else { distance })
-  var next = key
-  group.each_member(changed, piece => {
+// Returns the same slide, as a move of the side that doesn't have the anchor.
+pub inline fn Packing.with_anchor_still(self, slide: Slide) -> Slide {
+  if slide.moving & group.only(@anchor) == 0 { return slide }
+  Slide { moving: @others & ~slide.moving, axis: slide.axis, distance: -slide.distance }
+}
+
+// Returns what a slide adds to a key. Wrapping lets it add a negative distance.
+pub inline fn Packing.change<n>(self, slide: Slide) -> Key<n> {
+  Slide { moving, axis, distance } = @with_anchor_still(slide)
+  var change = Key<n> { words: [0; n] }
+  group.each_member(moving, piece => {
     field = @fields[piece][Int(axis)]
-    next.words[field.word] = next.words[field.word] +% (change <<% field.shift)
+    change.words[field.word] = change.words[field.word] +% (u64.wrap(distance) <<% field.shift)
   })
 
-  next
+  change
 }

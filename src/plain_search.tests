@@ -5,8 +5,9 @@ import ./geometry { Point }
 import ./group { Group }
 import ./masks { Masks }
 import ./puzzle { Puzzle }
-import ./scout { Exit, Scout }
-import ./search { Finding, Outcome, Pace, Slide }
+import ./rounds { Pace }
+import ./scout { Exit, Scout, Slide }
+import ./search { Finding, Outcome }
 
 // The offsets are relative to the anchor's. `slides` lead here from the start.
 type Position { offsets: List<Point>, slides: List<Slide> }

@@ -4,6 +4,13 @@ import ./group { Group }
 import ./masks { Masks }
 import ./survey { Survey }
 
+// The distance is negative for a slide against the axis.
+pub data Slide { moving: Group, axis: Axis, distance: Int }
+
+pub fn Slide.apply(self, edit offsets: [Point]) {
+  group.each_member(@moving, piece => { offsets[piece] = offsets[piece].moved(@axis, @distance) })
+}
+
 // The group could slide on forever in the axis's positive direction, or the rest in the other.
 pub data Exit { moving: Group, axis: Axis, frees_one_piece: Bool }
 

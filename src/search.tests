@@ -32,8 +32,11 @@ test "it agrees with the model on the fewest moves, or on how many positions are
 
 fn expect_plain_finding(puzzle: Puzzle, max_positions: Int, pace: Pace) {
   (masks, cluster) = (Masks.new(puzzle), group.first(puzzle.pieces.size))
-  expect find_exit(puzzle, masks, cluster, as_drawn(puzzle), max_positions, pace)
-    == plain_search.find_exit(puzzle, masks, cluster, max_positions, pace)
+  expected = plain_search.find_exit(puzzle, masks, cluster, max_positions, pace)
+  for crew_count in [1, 3] {
+    expect find_exit(puzzle, masks, cluster, as_drawn(puzzle), max_positions, crew_count, pace)
+      == expected
+  }
 }
 
 fn random_pace(edit rng: random.Rng) -> Pace {
@@ -101,31 +104,4 @@ test "keys of the largest size" {
   expect Packing.new(puzzle, group.first(26)).word_count == 75
   expect find_exit(puzzle, masks, group.first(26), as_drawn(puzzle), 99)
     == Finding { outcome: :locked, positions: 26 }
-}
-
-// Two latches, one on top of the other, can part as groups. Once B has slid, it can leave alone.
-test "a level is examined to its end for a single piece, after a group is found" {
-  latch = "AAAA\nAAAA\nAAAA\n\nAAAA\nAB.A\nAA.A\n\nAAAA\nAAAA\nAAAA\n\n"
-  puzzle = Puzzle.parse(latch + latch.replace("A", "C").replace("B", "D"))
-  (masks, cluster, offsets) = (Masks.new(puzzle), group.first(4), as_drawn(puzzle))
-  job = Job {
-    masks,
-    packing: Packing.new(puzzle, cluster),
-    cluster,
-    offsets,
-    max_positions: 9,
-    pace: Pace {},
-  }
-
-  start = job.packing.pack<1>(offsets)
-  var level = List.filled(job.pace.share_count * (job.pace.positions_per_round + 1), Position {
-    key: start,
-    parent: 0,
-  })
-
-  level.push(Position { key: job.packing.slide(start, group.only(1), :x, 1), parent: 0 })
-  workers = List.filled_by(job.pace.share_count, _ => Worker.new<1>(job))
-  var progress = Search { reached: KeySet.new<1>(), workers }
-  expect progress.next_level(job, level).is_empty()
-  expect progress.goal?.index == level.size - 1
 }

@@ -7,8 +7,8 @@ import ./group { Group }
 import ./masks { Masks }
 import ./puzzle { Puzzle }
 import ./replay
-import ./scout { Exit }
-import ./search { Slide }
+import ./scout { Exit, Slide }
+import ./search
 import ./step { Placed, Plan, Step }
 
 pub type Verdict = comes_apart | locked | undecided
@@ -25,7 +25,7 @@ pub fn Solution.verdict(self) -> Verdict {
 }
 
 // The limit is for each cluster's search.
-pub fn solve(puzzle: Puzzle, max_positions: Int) -> Solution {
+pub fn solve(puzzle: Puzzle, max_positions: Int, core_count: Size = 1) -> Solution {
   masks = Masks.new(puzzle)
   var bench = Bench { pieces: step.as_drawn(puzzle), steps: [] }
   var waiting: List<Group> = [group.first(puzzle.pieces.size)]
@@ -33,7 +33,7 @@ pub fn solve(puzzle: Puzzle, max_positions: Int) -> Solution {
   while waiting.pop() is some(cluster) {
     if cluster.count_ones() == 1 { continue }
     offsets = bench.pieces.map(placed => placed.offset)
-    finding = search.find_exit(puzzle, masks, cluster, offsets, max_positions)
+    finding = search.find_exit(puzzle, masks, cluster, offsets, max_positions, core_count)
     positions += finding.positions
     if finding.outcome is :opens(slides, exit) {
       for slide in slides {

@@ -1,0 +1,216 @@
+// A breadth-first search whose positions are packed keys. It can search any cluster.
+import parallel
+import ./batch { Batch, Edge, lane_count }
+import ./job { Job }
+import ./key_set { KeySet }
+import ./packing { Key }
+import ./rounds { Progress, Share }
+import ./scout { Scout, Slide }
+import ./trail { Trail }
+
+// A level gets another thread for each time this many positions.
+const positions_per_crew = 24
+
+// A lookup's memory is asked for this many lookups ahead, so that their cache misses overlap.
+const prefetch_distance = 16
+
+const recent_bits = 12
+
+pub type KeySearch<n> { pub readonly progress: Progress, reached: KeySet<n>, crews: List<Crew<n>> }
+
+pub fn KeySearch.new<n>(job: Job) -> KeySearch<n> {
+  start = job.packing.pack<n>(job.offsets)
+  var reached = KeySet.new<n>()
+  _ = reached.add(start, key_set.hash_of(key_set.weight(start)))
+  KeySearch { progress: Progress.new(job.pace, job.max_positions), reached, crews: [] }
+}
+
+pub fn KeySearch.do_level(edit self, job: Job) {
+  start = @progress.level_start
+  crew_count = min(@progress.level_size().ceil_div(positions_per_crew), job.crew_count)
+  shares_each = job.pace.share_count.ceil_div(crew_count)
+  busy = job.pace.share_count.ceil_div(shares_each)
+  while @crews.size < busy { @crews.push(Crew<n> { batch: Batch.new<n>(job) }) }
+  @progress.do_level((edit shares, edit trail) => {
+    do_round(job, edit @crews[..busy], edit shares, shares_each, edit @reached, edit trail)
+  })
+
+  // Every slide can be undone, so none leads from the next level to one before this.
+  @reached.forget_before(start)
+}
+
+fn do_round<n>(
+  job: Job,
+  edit crews: [Crew<n>],
+  edit shares: [Share],
+  shares_each: Size,
+  edit reached: KeySet<n>,
+  edit trail: Trail,
+) {
+  parallel.each_index(crews.size, k => {
+    crews[k].work(job, edit shares.chunk_up_to(k, shares_each), reached)
+  })
+
+  for crew in crews { admit(crew.finds, edit reached, edit trail) }
+}
+
+// A position that hadn't been reached before this round, and how the crew got there.
+data Find<n> { key: Key<n>, hash: u64, parent: Size, choice: Size }
+
+simd fn admit<n>(finds: [Find<n>], edit reached: KeySet<n>, edit trail: Trail) {
+  for index, find in finds {
+    if finds.get(index + prefetch_distance) is some(later) { reached.prefetch(later.hash) }
+    if reached.add(find.key, find.hash) == trail.size() { trail.add(find.parent, find.choice) }
+  }
+}
+
+// An edge of the batch that may lead somewhere new. `choice` counts its lane's edges before it.
+data Lead { hash: u64 = 0, lane: u32 = 0, move: u32 = 0, choice: u32 = 0 }
+
+// What one thread needs to work on some shares, which are next to each other.
+type Crew<n> {
+  batch: Batch<n>,
+  batch_start: Size = 0,
+  batch_end: Size = 0,
+  slide_counts: [u32; lane_count] = [0; lane_count],
+  unsorted: List<Lead> = [],
+
+  // A lane's leads are from its start up to the next lane's.
+  leads: List<Lead> = [],
+  lead_starts: [u32; lane_count + 2] = [0; lane_count + 2],
+  finds: List<Find<n>> = [],
+
+  // The index in `finds` of the last one with each hash. It catches most repeats, which spares the
+  // thread that admits them.
+  recent: List<u16> = List.filled(1 << recent_bits, 0),
+}
+
+fn Crew.work(edit self, job: Job, edit shares: [Share], reached: KeySet<n>) {
+  @finds.clear()
+  (@batch_start, @batch_end) = (0, 0)
+  for index in 0..shares.size {
+    while shares[index].has_work() {
+      if shares[index].next >= @batch_end {
+        start = shares[index].next
+        keys = reached.range(start, start + @batch_size(shares[index..]))
+        @batch.examine(job, keys, shares[index..].any(share => share.wants_slides))
+        (@batch_start, @batch_end) = (start, start + @batch.openings.size)
+        @sift(keys[..@batch.openings.size], reached)
+      }
+
+      @hand_in(edit shares[index], reached.range(@batch_start, @batch_end), job.max_positions)
+    }
+  }
+}
+
+// Larger batches are cheaper for each position, but work past the end of a round is wasted. So a
+// batch runs on into the next share only if this one looks likely to be finished.
+fn Crew.batch_size(self, shares: [Share]) -> Int {
+  var size = shares[0].stop - shares[0].next
+  found = @lead_starts[@batch.openings.size]
+  likely = max(shares[0].finds_wanted, 0) * @batch.openings.size / (found + 1)
+  if found > 0 and shares[0].wants_slides and likely < size {
+    size = min(size, likely + likely / 8 + 4)
+  } else {
+    for share in shares[1..] {
+      if share.next != shares[0].next + size { break }
+      size += share.stop - share.next
+    }
+  }
+
+  size.ceil_div(size.ceil_div(lane_count))
+}
+
+// Looks up where each of the batch's edges leads, and lists those that are finds by lane.
+simd fn Crew.sift(edit self, keys: [Key<n>], reached: KeySet<n>) {
+  var weights = [u64(0); lane_count], slide_counts = [u32(0); lane_count]
+  for lane, key in keys { weights[lane] = key_set.weight(key) }
+  (edges, moves) = (@batch.edges[..], @batch.moves[..])
+  @unsorted.grow_to(edges.size, Lead {})
+  edit unsorted = @unsorted[..edges.size]
+  var doubtful = 0, found = 0
+  for part in edges.chunks(64) {
+    var hashes = [u64(0); 64]
+    for i, edge in part {
+      hashes[i] = key_set.hash_of(weights[edge.lane] +% moves[edge.move].weight)
+      reached.prefetch(hashes[i])
+    }
+
+    for i, edge in part {
+      Edge { lane, move } = edge
+      unsorted[doubtful] = Lead { hash: hashes[i], lane, move, choice: slide_counts[lane] }
+      slide_counts[lane] += 1
+      doubtful += Int(not reached.is_at_home(keys[lane].plus(moves[move].change), hashes[i]))
+    }
+
+    for index in found..doubtful {
+      lead = unsorted[index]
+      unsorted[found] = lead
+      found += Int(reached.find(keys[lead.lane].plus(moves[lead.move].change), lead.hash) is none)
+    }
+
+    doubtful = found
+  }
+
+  // This is a counting sort. Each lane's cursor ends up at the next lane's start.
+  var starts = [u32(0); lane_count + 2]
+  for lead in unsorted[..found] { starts[lead.lane + 2] += 1 }
+  for lane in 0..keys.size { starts[lane + 2] += starts[lane + 1] }
+  @leads.grow_to(found, Lead {})
+  for lead in unsorted[..found] {
+    @leads[starts[lead.lane + 1]] = lead
+    starts[lead.lane + 1] += 1
+  }
+
+  (@lead_starts, @slide_counts) = (starts, slide_counts)
+}
+
+// Takes the share through as much of the batch as it wants.
+simd fn Crew.hand_in(edit self, edit share: Share, keys: [Key<n>], max_positions: Int) {
+  while share.has_work() and share.next < @batch_end {
+    lane = share.next - @batch_start
+    if @batch.openings[lane] != :shut or not share.wants_slides {
+      share.pass(@batch.openings[lane])
+      continue
+    }
+
+    var leads = @leads[@lead_starts[lane]..@lead_starts[lane + 1]]
+    if @slide_counts[lane] > max_positions {
+      share.exceed_limit()
+      leads = leads[..leads.partition_point(lead => lead.choice < max_positions)]
+    }
+
+    for lead in leads {
+      key = keys[lane].plus(@batch.moves[lead.move].change)
+      edit recent = @recent[Int(lead.hash >> (64 - recent_bits))]
+      if @finds.get(recent) is some(find) and find.hash == lead.hash and find.key.is_same(key) {
+        continue
+      }
+
+      recent = u16.wrap(@finds.size)
+      @finds.push(Find { key, hash: lead.hash, parent: share.next, choice: lead.choice })
+    }
+
+    share.tally(min(@slide_counts[lane], max_positions), leads.size, k => leads[k].choice)
+  }
+}
+
+type Chosen { slide: Slide }
+
+// Returns the slides that lead from the start to a position.
+pub fn KeySearch.slides_to(self, job: Job, position: Size) -> List<Slide> {
+  var scout = Scout.new(job.cluster), offsets = copy job.offsets, slides = List<Slide>()
+  for choice in @progress.trail.choices_to(position) {
+    _ = scout.examine(job.masks, offsets)
+    var passed = 0
+    scout.each_slide((moving, axis, distance) => {
+      if passed == choice { fail Chosen { slide: Slide { moving, axis, distance } } }
+      passed += 1
+    }) catch chosen {
+      chosen.slide.apply(edit offsets)
+      slides.push(chosen.slide)
+    }
+  }
+
+  slides
+}

@@ -1,0 +1,124 @@
+// The order in which a breadth-first search does its work.
+//
+// Each level of positions is cut into shares, and done in rounds. In a round the shares are worked
+// on all cores, and only read the set of positions that have been reached, which weeds out most of
+// what they find. Between rounds, one thread adds the rest in the shares' order. So there are no
+// locks, and the answer is the same on any number of cores.
+import ./trail { Trail }
+
+// How a level is divided. It decides which shortest plan is found, and where a limit stops a
+// search, so changing a default changes reports. Tests pass small numbers, to get many rounds.
+pub data Pace {
+  share_count: Size = 16,
+
+  // A share's round ends after this many positions, or once it has this many finds to hand in.
+  positions_per_round: Size = 1024,
+  finds_per_round: Size = 4096,
+
+  // The finds are only counted each time that the share has tried this many more slides.
+  slides_per_count: Size = 64,
+}
+
+// What can come free in one move from a position.
+pub type Opening = shut | group | piece
+
+// A position that isn't shut.
+pub data Goal { position: Size, opening: Opening }
+
+// Keeps the earlier goal, unless the later one frees a single piece and the earlier one doesn't.
+fn better_goal(earlier: Goal?, later: Goal?) -> Goal? {
+  if is_ideal(later) and not is_ideal(earlier) { later } else { earlier else later }
+}
+
+fn is_ideal(goal: Goal?) -> Bool { goal?.opening == :piece }
+
+// The positions from `next` up to `end` are still to be examined.
+pub type Share {
+  pace: Pace,
+  pub readonly next: Size,
+  pub readonly end: Size,
+  goal: Goal? = none,
+  is_over_limit: Bool = false,
+
+  // The rest are about this round, which ends at position `stop`, or after `last_slide` slides.
+  pub readonly stop: Size = 0,
+  pub readonly wants_slides: Bool = false,
+  pub readonly finds_wanted: Int = 0,
+  slides: Int = 0,
+  last_slide: Int = 0,
+}
+
+fn Share.begin_round(edit self, wants_slides: Bool) {
+  @stop = min(@next + @pace.positions_per_round, @end)
+  @wants_slides = wants_slides
+  @finds_wanted = @pace.finds_per_round
+  (@slides, @last_slide) = (0, Int.max_value())
+}
+
+pub inline fn Share.has_work(self) -> Bool { @next < @stop and @slides < @last_slide }
+
+// Finishes the next position without trying its slides.
+pub inline fn Share.pass(edit self, opening: Opening) {
+  if opening != :shut {
+    @goal = better_goal(@goal, Goal { position: @next, opening })
+    @wants_slides = false
+  }
+
+  @next += 1
+}
+
+// Finishes the next position, some of whose slides led to finds: positions that hadn't been reached
+// before this round. `choice_of(k)` says how many slides came before its kth find.
+pub inline fn Share.tally(edit self, slides: Size, finds: Size, choice_of: fn(Int) -> Int) {
+  if 0 < @finds_wanted <= finds {
+    @last_slide = (@slides + choice_of(@finds_wanted - 1) + 1).round_up(@pace.slides_per_count)
+  }
+
+  @slides += slides
+  @finds_wanted -= finds
+  @next += 1
+}
+
+// With many loose pieces, a single position can have more slides than would fit in memory. Each
+// leads somewhere different, so they count toward the limit.
+pub fn Share.exceed_limit(edit self) { (@is_over_limit, @wants_slides) = (true, false) }
+
+// The level that's to be examined next is from position `level_start` to the end of the trail.
+pub type Progress {
+  pace: Pace,
+  max_positions: Int,
+  pub readonly trail: Trail,
+  pub readonly level_start: Size = 0,
+  pub readonly goal: Goal? = none,
+  pub readonly is_over_limit: Bool = false,
+}
+
+pub fn Progress.new(pace: Pace, max_positions: Int) -> Progress {
+  Progress { pace, max_positions, trail: Trail.new() }
+}
+
+pub fn Progress.level_size(self) -> Int { @trail.size() - @level_start }
+
+pub fn Progress.is_finished(self) -> Bool {
+  @level_size() == 0 or @goal is not none or @is_over_limit
+}
+
+// `do_round` has to work each share while it has work, and then add the new finds to the trail.
+// Once there's a goal, or no room for more positions, the rest of the level is only examined for an
+// exit that's better.
+pub fn Progress.do_level(edit self, do_round: fn(edit [Share], edit Trail)) {
+  (start, size, count) = (@level_start, @level_size(), @pace.share_count)
+  @level_start = @trail.size()
+  var shares = List.filled_by(count, i => {
+    Share { pace: @pace, next: start + size * i / count, end: start + size * (i + 1) / count }
+  })
+
+  while not is_ideal(@goal) and shares.any(share => share.next < share.end) {
+    for edit share in shares { share.begin_round(@goal is none and not @is_over_limit) }
+    do_round(edit shares, edit @trail)
+    for share in shares {
+      @goal = better_goal(@goal, share.goal)
+      if share.is_over_limit or @trail.size() > @max_positions { @is_over_limit = true }
+    }
+  }
+}
