@@ -2,14 +2,17 @@
 import ./geometry { Point }
 import ./job { Job }
 import ./key_set
+import ./lanes { Lanes }
 import ./packing { Key }
 import ./rounds { Opening }
 import ./scout { Scout, Slide }
-
-pub const lane_count = 256
+import ./wide_survey { TooLoose, WideSurvey }
 
 // A batch takes no more positions once it has this many slides.
-const ample_slides = 1 << 14
+const ample_slides = 1 << 16
+
+// A Scout is quicker for fewer positions than this.
+const fewest_for_wide = 4
 
 // A slide, and what it adds to a key and to the key's weight.
 pub data Move<n> { slide: Slide, change: Key<n>, weight: u64 }
@@ -17,30 +20,91 @@ pub data Move<n> { slide: Slide, change: Key<n>, weight: u64 }
 // The position in this lane can make this move.
 pub data Edge { lane: u32, move: u32 }
 
-// One Batch is used for run after run, so that it needn't allocate. Each lane's edges are in the
-// order that a Scout gives, but may be mixed with those of other lanes.
+// One Batch is used for run after run, so that it needn't allocate.
 pub type Batch<n> {
+  wide: WideSurvey,
   scout: Scout,
   offsets: List<Point>,
   pub readonly openings: List<Opening> = [],
   pub readonly moves: List<Move<n>> = [],
-  pub readonly edges: List<Edge> = [],
+  edge_room: List<Edge> = [],
+  edge_count: Size = 0,
 }
-
-type TooManySlides {}
 
 pub fn Batch.new<n>(job: Job) -> Batch<n> {
-  Batch<n> { scout: Scout.new(job.cluster), offsets: job.offsets }
+  Batch<n> {
+    wide: WideSurvey.new(job.cluster),
+    scout: Scout.new(job.cluster),
+    offsets: job.offsets,
+  }
 }
+
+// Each lane's edges are in the order that a Scout gives, but may be mixed with other lanes'.
+pub inline fn Batch.edges(self) -> [Edge] { @edge_room[..@edge_count] }
 
 // Examines at least the first key, and lists an opening for each one that it does. Only positions
 // that are shut get edges, and their lists may stop once they're longer than the job's limit.
 pub fn Batch.examine(edit self, job: Job, keys: [Key<n>], wants_slides: Bool) {
+  require keys.size <= lanes.lane_count
+
+  if keys.size < fewest_for_wide or not job.packing.has_places {
+    return @examine_singly(job, keys, wants_slides)
+  }
+
+  @examine_together(job, keys, wants_slides) catch _ { @examine_singly(job, keys, wants_slides) }
+}
+
+fn Batch.clear(edit self) {
   @openings.clear()
   @moves.clear()
-  @edges.clear()
+  @edge_count = 0
+}
+
+simd fn Batch.examine_together(edit self, job: Job, keys: [Key<n>], wants_slides: Bool) {
+  @clear()
+  @wide.measure(job, keys)
+  @openings.grow_to(keys.size, :shut)
+  if not @wide.frees_group.is_empty() {
+    for lane, edit opening in @openings {
+      if @wide.frees_group.has(lane) { opening = :group }
+      if @wide.frees_piece.has(lane) { opening = :piece }
+    }
+  }
+
+  if not wants_slides { return }
+  @wide.each_slide((slide, lanes) => {
+    if @edge_count > ample_slides { fail TooLoose {} }
+    @edge_room.grow_to(@edge_count + keys.size + 4, Edge { lane: 0, move: 0 })
+    @edge_count += write_edges(lanes, u32(@moves.size), edit @edge_room[@edge_count..])
+    @moves.push(Move.new<n>(job, slide))
+  })
+}
+
+// Returns how many there are. It writes four at a time, since a loop that often has the same length
+// is easier to predict, and so it may write up to four more.
+inline fn write_edges(lanes: Lanes, move: u32, edit edges: [Edge]) -> Size {
+  var count: Size = 0
+  for index, word in lanes.words {
+    var left = word, at = count
+    count += word.count_ones()
+    loop {
+      for edit edge in edges[at..at + 4] {
+        edge = Edge { lane: u32(64 * index + left.trailing_zeros()), move }
+        left &= left -% 1
+      }
+
+      at += 4
+      if left == 0 { break }
+    }
+  }
+
+  count
+}
+
+fn Batch.examine_singly(edit self, job: Job, keys: [Key<n>], wants_slides: Bool) {
+  @clear()
   for lane, key in keys {
-    if @edges.size >= ample_slides { break }
+    if @edge_count >= ample_slides { break }
     job.packing.unpack(key, edit @offsets)
     if @scout.examine(job.masks, @offsets) is some(exit) {
       @openings.push(if exit.frees_one_piece { :piece } else { :group })
@@ -53,11 +117,15 @@ pub fn Batch.examine(edit self, job: Job, keys: [Key<n>], wants_slides: Bool) {
   }
 }
 
+type TooManySlides {}
+
 fn Batch.list_slides(edit self, job: Job, lane: Size) {
-  start = @edges.size
+  start = @edge_count
+  @edge_room.truncate(start)
   @scout.each_slide((moving, axis, distance) => {
-    if @edges.size - start > job.max_positions { fail TooManySlides {} }
-    @edges.push(Edge { lane: u32(lane), move: u32(@moves.size) })
+    if @edge_count - start > job.max_positions { fail TooManySlides {} }
+    @edge_room.push(Edge { lane: u32(lane), move: u32(@moves.size) })
+    @edge_count += 1
     @moves.push(Move.new<n>(job, Slide { moving, axis, distance }))
   })
 }

@@ -8,7 +8,7 @@ pub inline fn only(piece: Int) -> Group {
 }
 
 // Returns the pieces from 0 to count - 1.
-pub fn first(count: Int) -> Group { only(count) - 1 }
+pub inline fn first(count: Int) -> Group { only(count) - 1 }
 
 pub inline fn each_member(group: Group, visit: fn(Int)) {
   var left = group

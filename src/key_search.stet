@@ -1,8 +1,9 @@
 // A breadth-first search whose positions are packed keys. It can search any cluster.
 import parallel
-import ./batch { Batch, Edge, lane_count }
+import ./batch { Batch, Edge }
 import ./job { Job }
 import ./key_set { KeySet }
+import ./lanes { lane_count }
 import ./packing { Key }
 import ./rounds { Progress, Share }
 import ./scout { Scout, Slide }
@@ -125,7 +126,7 @@ fn Crew.batch_size(self, shares: [Share]) -> Int {
 simd fn Crew.sift(edit self, keys: [Key<n>], reached: KeySet<n>) {
   var weights = [u64(0); lane_count], slide_counts = [u32(0); lane_count]
   for lane, key in keys { weights[lane] = key_set.weight(key) }
-  (edges, moves) = (@batch.edges[..], @batch.moves[..])
+  (edges, moves) = (@batch.edges(), @batch.moves[..])
   @unsorted.grow_to(edges.size, Lead {})
   edit unsorted = @unsorted[..edges.size]
   var doubtful = 0, found = 0

@@ -28,13 +28,19 @@ pub inline fn Key.is_same(self, other: Key<n>) -> Bool {
 }
 
 // Where one coordinate of one piece is kept. The bits hold how far it is above `least`.
-data Field { word: Size = 0, shift: Shift = 0, mask: u64 = 0, least: Int = 0 }
+pub type Field { word: Size = 0, shift: Shift = 0, mask: u64 = 0, least: Int = 0 }
 type Shift = Int where 0 <= it < 64
 
+// A piece's three fields are side by side, and if they're short, they can be read as one number,
+// its place. Pieces of the same shape have the same place when they fill the same cells.
+const place_bits = 32
+
 pub type Packing {
-  anchor: Int,
+  pub readonly anchor: Int,
   others: Group,
   fields: List<[Field; 3]>,  // These are by piece, and then by axis.
+  place_fields: List<Field>,
+  pub readonly has_places: Bool,
   pub readonly word_count: Size,
 }
 
@@ -43,21 +49,36 @@ pub fn Packing.new(puzzle: Puzzle, cluster: Group) -> Packing {
   anchor = members.max_by(piece => puzzle.pieces[piece].cells.size) else panic("an empty cluster")
   others = cluster & ~group.only(anchor)
   bounds = puzzle.pieces.map(piece => Bounds.around(piece.cells))
+  slack = Axis.all.map(axis => members.sum(piece => bounds[piece].size().along(axis) - 1))
   var fields = List.filled(puzzle.pieces.size, [Field {}; 3]), word = 0, shift = 0
-  for axis in Axis.all {
-    chain_length = 1 + members.sum(piece => bounds[piece].size().along(axis) - 1)
-    for piece in group.members(others) {
-      least = bounds[anchor].high.minus(bounds[piece].low).along(axis) - (chain_length - 1)
-      most = bounds[anchor].low.minus(bounds[piece].high).along(axis) + (chain_length - 1)
-      width = max(u64(most - least).bit_width(), 1)
-      if shift + width > 64 { (word, shift) = (word + 1, 0) }
-      fields[piece][Int(axis)] = Field { word, shift, mask: (u64(1) << width) - 1, least }
-      shift += width
+  var place_fields = List.filled(puzzle.pieces.size, Field {}), has_places = true
+  for piece in group.members(others) {
+    var widths = [0; 3]
+    for a, axis in Axis.all {
+      least = bounds[anchor].high.minus(bounds[piece].low).along(axis) - slack[a]
+      most = bounds[anchor].low.minus(bounds[piece].high).along(axis) + slack[a]
+      widths[a] = max(u64(most - least).bit_width(), 1)
+      fields[piece][a] = Field { mask: low_bits(widths[a]), least }
+    }
+
+    if widths.sum() <= place_bits {
+      if shift + widths.sum() > 64 { (word, shift) = (word + 1, 0) }
+      place_fields[piece] = Field { word, shift, mask: low_bits(widths.sum()) }
+    } else {
+      has_places = false
+    }
+
+    for a, edit field in fields[piece] {
+      if shift + widths[a] > 64 { (word, shift) = (word + 1, 0) }
+      (field.word, field.shift) = (word, shift)
+      shift += widths[a]
     }
   }
 
-  Packing { anchor, others, fields, word_count: word + 1 }
+  Packing { anchor, others, fields, place_fields, has_places, word_count: word + 1 }
 }
+
+fn low_bits(count: Int) -> u64 { (u64(1) << count) - 1 }
 
 // The position mustn't have a free group, and n must be at least the word count.
 pub fn Packing.pack<n>(self, offsets: [Point]) -> Key<n> {
@@ -77,14 +98,19 @@ pub fn Packing.pack<n>(self, offsets: [Point]) -> Key<n> {
 // Sets the offsets of the cluster's pieces, with the anchor where it was drawn.
 pub inline fn Packing.unpack<n>(self, key: Key<n>, edit offsets: [Point]) {
   offsets[@anchor] = geometry.origin
-  group.each_member(@others, piece => {
-    fields = @fields[piece]
-    offsets[piece] = Point {
-      x: fields[0].read(key),
-      y: fields[1].read(key),
-      z: fields[2].read(key),
-    }
-  })
+  group.each_member(@others, piece => { offsets[piece] = @offset_of(key, piece) })
+}
+
+pub inline fn Packing.offset_of<n>(self, key: Key<n>, piece: Int) -> Point {
+  fields = @fields[piece]
+  Point { x: fields[0].read(key), y: fields[1].read(key), z: fields[2].read(key) }
+}
+
+// The packing has to have places.
+pub inline fn Packing.place_field(self, piece: Int) -> Field { @place_fields[piece] }
+
+pub inline fn Field.place_in<n>(self, key: Key<n>) -> u32 {
+  u32.wrap((key.words[@word] >> @shift) & @mask)
 }
 
 inline fn Field.read<n>(self, key: Key<n>) -> Int {

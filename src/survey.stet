@@ -8,14 +8,14 @@ import ./masks { Masks, unlimited }
 
 // Says which pieces would run into which. `ahead` has those that a piece would run into, and
 // `behind` has those that would run into it.
-type Obstacles { ahead: [Group; 64] = [0; 64], behind: [Group; 64] = [0; 64] }
+pub data Obstacles { ahead: [Group; 64] = [0; 64], behind: [Group; 64] = [0; 64] }
 
 inline fn Obstacles.forget(edit self, piece: Int) {
   @ahead[piece] = 0
   @behind[piece] = 0
 }
 
-inline fn Obstacles.add(edit self, piece: Int, obstacle: Int) {
+pub inline fn Obstacles.add(edit self, piece: Int, obstacle: Int) {
   @ahead[piece] |= group.only(obstacle)
   @behind[obstacle] |= group.only(piece)
 }
@@ -31,6 +31,11 @@ inline fn spread(links: [Group; 64], piece: Int, known: Group) -> Group {
   }
 
   reached
+}
+
+// Returns the pieces that this one would run into, and that would run into it, through any others.
+pub inline fn Obstacles.cycle_through(self, piece: Int) -> Group {
+  spread(@ahead, piece, 0) & spread(@behind, piece, 0)
 }
 
 // Returns some part of the cluster that wouldn't run into the rest, if there is one.

@@ -1,0 +1,71 @@
+import random
+import ./masks { Masks }
+import ./packing { Packing }
+import ./puzzle { Puzzle }
+import ./rounds { Pace }
+import ./samples
+import ./group
+
+fn slides_by_lane<n>(batch: Batch<n>) -> List<List<Slide>> {
+  var slides = List.filled(batch.openings.size, List<Slide>())
+  for edge in batch.edges() { slides[edge.lane].push(batch.moves[edge.move].slide) }
+  slides
+}
+
+// Wanders from the drawing, and compares the two ways to examine the positions that it passes.
+// Returns whether the fast way took them.
+fn walk_and_compare(puzzle: Puzzle, seed: u64, length: Size) -> Bool {
+  (masks, cluster) = (Masks.new(puzzle), group.first(puzzle.pieces.size))
+  offsets = puzzle.pieces.map(_ => geometry.origin)
+  var scout = Scout.new(cluster)
+  if scout.examine(masks, offsets) is not none { return true }
+  packing = Packing.new(puzzle, cluster)
+  job = Job {
+    masks,
+    packing,
+    cluster,
+    offsets,
+    max_positions: 1 << 20,
+    pace: Pace {},
+    crew_count: 1,
+  }
+
+  var rng = random.new(seed), singly = Batch.new<6>(job), together = Batch.new<6>(job)
+  var here = packing.pack<6>(offsets), keys: List<Key<6>> = [here]
+  while keys.size < length {
+    singly.examine_singly(job, [here], true)
+    here = if rng.choice(singly.moves) is some(move) { here.plus(move.change) } else { keys[0] }
+    keys.push(here)
+  }
+
+  singly.examine_singly(job, keys, true)
+  together.examine(job, keys, true)
+  expect together.openings == singly.openings
+  expect slides_by_lane(together) == slides_by_lane(singly)
+  together.examine_together(job, keys, true) catch _ { return false }
+  true
+}
+
+test "positions that are examined together get the same slides, in the same order" (seed: u64) {
+  for puzzle in [samples.random_tray(seed), samples.tricky_puzzle(seed)] {
+    expect walk_and_compare(puzzle, seed, 1 + Int(seed % lanes.lane_count))
+  }
+}
+
+const burr: Str = embed "../slow/burrs/1.txt"
+
+test "a full batch of a burr's positions" {
+  expect walk_and_compare(Puzzle.parse(burr), 1, lanes.lane_count)
+}
+
+test "slides up to the horizon are listed together, and longer ones singly" {
+  gap = each(29, 30, 31, 32, 33, 300)
+  puzzle = Puzzle.parse(samples.sealed(["A" + ".".repeat(gap)]))
+  expect walk_and_compare(puzzle, 1, 9) == (gap <= 30)
+}
+
+test "a position with thousands of groups is listed singly" {
+  rows = "ABCDEFGHIJKLM".char_list().map(letter => "{letter}.")
+  walled = rows.flat_map(row => [row, "ZZ"])
+  expect not walk_and_compare(Puzzle.parse(samples.sealed(walled.map(row => row[..]))), 1, 4)
+}
