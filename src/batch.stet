@@ -5,7 +5,7 @@ import ./key_set
 import ./lanes { Lanes }
 import ./packing { Key }
 import ./rounds { Opening }
-import ./scout { Scout, Slide }
+import ./scout { Listing, Scout, Slide }
 import ./wide_survey { TooLoose, WideSurvey }
 
 // A batch takes no more positions once it has this many slides.
@@ -39,19 +39,19 @@ pub fn Batch.new<n>(job: Job) -> Batch<n> {
   }
 }
 
-// Each lane's edges are in the order that a Scout gives, but may be mixed with other lanes'.
+// Each lane's slides are in the order that a Scout gives, but may be mixed with other lanes'.
 pub inline fn Batch.edges(self) -> [Edge] { @edge_room[..@edge_count] }
 
 // Examines at least the first key, and lists an opening for each one that it does. Only positions
-// that are shut get edges, and their lists may stop once they're longer than the job's limit.
-pub fn Batch.examine(edit self, job: Job, keys: [Key<n>], wants_slides: Bool) {
+// that are shut get edges, and their slides may stop once they're longer than the job's limit.
+pub fn Batch.examine(edit self, job: Job, keys: [Key<n>], listing: Listing) {
   require keys.size <= lanes.lane_count
 
   if keys.size < fewest_for_wide or not job.packing.has_places {
-    return @examine_singly(job, keys, wants_slides)
+    return @examine_singly(job, keys, listing)
   }
 
-  @examine_together(job, keys, wants_slides) catch _ { @examine_singly(job, keys, wants_slides) }
+  @examine_together(job, keys, listing) catch _ { @examine_singly(job, keys, listing) }
 }
 
 fn Batch.clear(edit self) {
@@ -60,7 +60,7 @@ fn Batch.clear(edit self) {
   @edge_count = 0
 }
 
-simd fn Batch.examine_together(edit self, job: Job, keys: [Key<n>], wants_slides: Bool) {
+simd fn Batch.examine_together(edit self, job: Job, keys: [Key<n>], listing: Listing) {
   @clear()
   @wide.measure(job, keys)
   @openings.grow_to(keys.size, :shut)
@@ -71,8 +71,7 @@ simd fn Batch.examine_together(edit self, job: Job, keys: [Key<n>], wants_slides
     }
   }
 
-  if not wants_slides { return }
-  @wide.each_slide((slide, lanes) => {
+  @wide.each_listed(listing, (slide, lanes) => {
     if @edge_count > ample_slides { fail TooLoose {} }
     @edge_room.grow_to(@edge_count + keys.size + 4, Edge { lane: 0, move: 0 })
     @edge_count += write_edges(lanes, u32(@moves.size), edit @edge_room[@edge_count..])
@@ -101,7 +100,7 @@ inline fn write_edges(lanes: Lanes, move: u32, edit edges: [Edge]) -> Size {
   count
 }
 
-fn Batch.examine_singly(edit self, job: Job, keys: [Key<n>], wants_slides: Bool) {
+fn Batch.examine_singly(edit self, job: Job, keys: [Key<n>], listing: Listing) {
   @clear()
   for lane, key in keys {
     if @edge_count >= ample_slides { break }
@@ -110,19 +109,17 @@ fn Batch.examine_singly(edit self, job: Job, keys: [Key<n>], wants_slides: Bool)
       @openings.push(if exit.frees_one_piece { :piece } else { :group })
     } else {
       @openings.push(:shut)
-      if wants_slides {
-        @list_slides(job, lane) catch _ {}
-      }
+      @list(job, lane, listing) catch _ {}
     }
   }
 }
 
 type TooManySlides {}
 
-fn Batch.list_slides(edit self, job: Job, lane: Size) {
+fn Batch.list(edit self, job: Job, lane: Size, listing: Listing) {
   start = @edge_count
   @edge_room.truncate(start)
-  @scout.each_slide((moving, axis, distance) => {
+  @scout.each_listed(listing, (moving, axis, distance) => {
     if @edge_count - start > job.max_positions { fail TooManySlides {} }
     @edge_room.push(Edge { lane: u32(lane), move: u32(@moves.size) })
     @edge_count += 1

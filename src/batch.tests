@@ -33,16 +33,20 @@ fn walk_and_compare(puzzle: Puzzle, seed: u64, length: Size) -> Bool {
   var rng = random.new(seed), singly = Batch.new<6>(job), together = Batch.new<6>(job)
   var here = packing.pack<6>(offsets), keys: List<Key<6>> = [here]
   while keys.size < length {
-    singly.examine_singly(job, [here], true)
+    singly.examine_singly(job, [here], :slides)
     here = if rng.choice(singly.moves) is some(move) { here.plus(move.change) } else { keys[0] }
     keys.push(here)
   }
 
-  singly.examine_singly(job, keys, true)
-  together.examine(job, keys, true)
+  singly.examine_singly(job, keys, :slides)
+  together.examine(job, keys, :slides)
   expect together.openings == singly.openings
   expect slides_by_lane(together) == slides_by_lane(singly)
-  together.examine_together(job, keys, true) catch _ { return false }
+  singly.examine_singly(job, keys, :steps)
+  together.examine(job, keys, :steps)
+  expect slides_by_lane(together).map(steps => Set.of(steps))
+    == slides_by_lane(singly).map(steps => Set.of(steps))
+  together.examine_together(job, keys, :slides) catch _ { return false }
   true
 }
 

@@ -22,7 +22,7 @@ pub type KeySearch<n> { pub readonly progress: Progress, reached: KeySet<n>, cre
 pub fn KeySearch.new<n>(job: Job) -> KeySearch<n> {
   start = job.packing.pack<n>(job.offsets)
   var reached = KeySet.new<n>()
-  _ = reached.add(start, key_set.hash_of(key_set.weight(start)))
+  _ = reached.add(start, key_set.key_hash(start))
   KeySearch { progress: Progress.new(job.pace, job.max_positions), reached, crews: [] }
 }
 
@@ -39,6 +39,9 @@ pub fn KeySearch.do_level(edit self, job: Job) {
   // Every slide can be undone, so none leads from the next level to one before this.
   @reached.forget_before(start)
 }
+
+// Returns the positions that are to be examined next.
+pub fn KeySearch.level(self) -> [Key<n>] { @reached.range(@progress.level_start, @reached.size()) }
 
 fn do_round<n>(
   job: Job,
@@ -94,7 +97,8 @@ fn Crew.work(edit self, job: Job, edit shares: [Share], reached: KeySet<n>) {
       if shares[index].next >= @batch_end {
         start = shares[index].next
         keys = reached.range(start, start + @batch_size(shares[index..]))
-        @batch.examine(job, keys, shares[index..].any(share => share.wants_slides))
+        wants_slides = shares[index..].any(share => share.wants_slides)
+        @batch.examine(job, keys, if wants_slides { :slides } else { :nothing })
         (@batch_start, @batch_end) = (start, start + @batch.openings.size)
         @sift(keys[..@batch.openings.size], reached)
       }

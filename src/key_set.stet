@@ -51,6 +51,8 @@ pub inline fn weight<n>(key: Key<n>) -> u64 {
 // Keys differ by small steps in a few fields, and their weights alone would leave them in clumps.
 pub inline fn hash_of(weight: u64) -> u64 { (weight ^ (weight >> 32)) *% 0x94d0_49bb_1331_11eb }
 
+pub inline fn key_hash<n>(key: Key<n>) -> u64 { hash_of(weight(key)) }
+
 inline fn KeySet.home(self, hash: u64) -> Int { Int(hash >> (64 - @slot_bits)) }
 
 // Its lowest bit is set, so that no full slot looks vacant.
@@ -72,6 +74,11 @@ inline fn KeySet.slot_for(self, key: Key<n>, hash: u64) -> Int {
 
 // Starts loading a slot, for a lookup that will follow soon.
 pub inline fn KeySet.prefetch(self, hash: u64) { @slots.prefetch(@home(hash)) }
+
+// Starts loading the key in a slot, some time after `prefetch`.
+pub inline fn KeySet.prefetch_key(self, hash: u64) {
+  @keys.prefetch(Int(@slots[@home(hash)] & place_mask))
+}
 
 // Returns the key's number.
 pub inline fn KeySet.find(self, key: Key<n>, hash: u64) -> Int? {
@@ -107,10 +114,9 @@ fn KeySet.make_room(edit self) {
   @slots = []  // The old table goes before the new one comes.
   @slots = List.filled(1 << @slot_bits, vacant)
   for place, key in @keys {
-    if @keys.get(place + 16) is some(later) { @prefetch(hash_of(weight(later))) }
-    hash = hash_of(weight(key))
-    var at = @home(hash)
+    if @keys.get(place + 16) is some(later) { @prefetch(key_hash(later)) }
+    var at = @home(key_hash(key))
     while @slots[at] != vacant { at = (at + 1) & (@slots.size - 1) }
-    @slots[at] = tag_of(hash) | u64(place)
+    @slots[at] = tag_of(key_hash(key)) | u64(place)
   }
 }

@@ -28,7 +28,7 @@ pub inline fn Key.is_same(self, other: Key<n>) -> Bool {
 }
 
 // Where one coordinate of one piece is kept. The bits hold how far it is above `least`.
-pub type Field { word: Size = 0, shift: Shift = 0, mask: u64 = 0, least: Int = 0 }
+pub type Field { pub readonly word: Size = 0, shift: Shift = 0, mask: u64 = 0, least: Int = 0 }
 type Shift = Int where 0 <= it < 64
 
 // A piece's three fields are side by side, and if they're short, they can be read as one number,
@@ -109,8 +109,15 @@ pub inline fn Packing.offset_of<n>(self, key: Key<n>, piece: Int) -> Point {
 // The packing has to have places.
 pub inline fn Packing.place_field(self, piece: Int) -> Field { @place_fields[piece] }
 
-pub inline fn Field.place_in<n>(self, key: Key<n>) -> u32 {
-  u32.wrap((key.words[@word] >> @shift) & @mask)
+pub inline fn Packing.place<n>(self, key: Key<n>, piece: Int) -> u32 {
+  field = @place_fields[piece]
+  field.place_in_word(key.words[field.word])
+}
+
+pub inline fn Field.place_in_word(self, word: u64) -> u32 { u32.wrap((word >> @shift) & @mask) }
+
+pub inline fn Field.with_place(self, word: u64, place: u32) -> u64 {
+  (word & ~(@mask <<% @shift)) | (u64(place) <<% @shift)
 }
 
 inline fn Field.read<n>(self, key: Key<n>) -> Int {

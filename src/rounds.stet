@@ -17,6 +17,9 @@ pub data Pace {
 
   // The finds are only counted each time that the share has tried this many more slides.
   slides_per_count: Size = 64,
+
+  // A search that's this large looks for twins to take short cuts by. That changes no report.
+  positions_before_census: Size = 500,
 }
 
 // What can come free in one move from a position.

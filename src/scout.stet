@@ -11,6 +11,9 @@ pub fn Slide.apply(self, edit offsets: [Point]) {
   group.each_member(@moving, piece => { offsets[piece] = offsets[piece].moved(@axis, @distance) })
 }
 
+// Which slides to list. The steps are the smallest ones, from which the rest can be made.
+pub type Listing = nothing | steps | slides
+
 // The group could slide on forever in the axis's positive direction, or the rest in the other.
 pub data Exit { moving: Group, axis: Axis, frees_one_piece: Bool }
 
@@ -41,5 +44,19 @@ pub fn Scout.examine(edit self, masks: Masks, offsets: [Point]) -> Exit? {
 pub inline fn Scout.each_slide<E>(edit self, visit: fn(Group, Axis, Int) fails E) {
   for axis in Axis.all {
     @surveys[Int(axis)].each_slide((moving, distance) => visit(moving, axis, distance))
+  }
+}
+
+pub inline fn Scout.each_listed<E>(
+  edit self,
+  listing: Listing,
+  visit: fn(Group, Axis, Int) fails E,
+) {
+  match listing {
+    :nothing => {}
+    :steps => for axis in Axis.all {
+      @surveys[Int(axis)].each_step(moving => visit(moving, axis, 1))
+    }
+    :slides => @each_slide(visit)
   }
 }

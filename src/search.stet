@@ -1,4 +1,5 @@
 // Finds the fewest slides that free a piece or a group from a cluster, breadth first.
+import ./census { Census }
 import ./geometry { Point }
 import ./group { Group }
 import ./job { Job }
@@ -8,6 +9,14 @@ import ./packing { Packing }
 import ./puzzle { Puzzle }
 import ./rounds { Pace, Progress }
 import ./scout { Exit, Scout, Slide }
+import ./twins { Twins }
+
+// A census examines this many classes for each position that the search has reached. So whichever
+// has less to do finishes first, without much being wasted on the other.
+const census_lead = 64
+
+// This many positions of each level are looked at, to see whether twins have mixed.
+const mixing_sample = 64
 
 pub type Outcome =
   | opens(slides: List<Slide>, exit: Exit)
@@ -36,18 +45,40 @@ pub fn find_exit(
   packing = Packing.new(puzzle, cluster)
   job = Job { masks, packing, cluster, offsets, max_positions, pace, crew_count }
   match job.packing.word_count {
-    1 => run<1>(job)
-    2 => run<2>(job)
-    3..=4 => run<4>(job)
-    5..=6 => run<6>(job)
-    7..=12 => run<12>(job)
-    13..=24 => run<24>(job)
-    else => run<153>(job)
+    1 => run_with_twins<1>(job, puzzle)
+    2 => run_with_twins<2>(job, puzzle)
+    3..=4 => run_with_twins<4>(job, puzzle)
+    5..=6 => run_with_twins<6>(job, puzzle)
+    7..=12 => finish(job, KeySearch.new<12>(job))
+    13..=24 => finish(job, KeySearch.new<24>(job))
+    else => finish(job, KeySearch.new<153>(job))
   }
 }
 
-fn run<n>(job: Job) -> Finding {
-  var search = KeySearch.new<n>(job)
+fn run_with_twins<n>(job: Job, puzzle: Puzzle) -> Finding {
+  twins = Twins.new(puzzle, job.cluster, job.packing)
+  start = job.packing.pack<n>(job.offsets)
+  var search = KeySearch.new<n>(job), have_mixed = false
+  while not have_mixed or search.progress.trail.size() < job.pace.positions_before_census {
+    search.do_level(job)
+    if search.progress.is_finished() { return finish(job, search) }
+    sample = search.level().last_items(mixing_sample)
+    have_mixed = have_mixed or sample.any(key => twins.have_mixed(job.packing, start, key))
+  }
+
+  var census = Census.new<n>(job, twins)
+  while not search.progress.is_finished() {
+    match census.advance(job, twins, census_lead * search.progress.trail.size()) {
+      :locked(positions) => return Finding { outcome: :locked, positions }
+      :needs_search => break
+      :unfinished => search.do_level(job)
+    }
+  }
+
+  finish(job, search)
+}
+
+fn finish<n>(job: Job, take search: KeySearch<n>) -> Finding {
   while not search.progress.is_finished() { search.do_level(job) }
   conclude(job, search.progress, position => search.slides_to(job, position))
 }

@@ -45,6 +45,7 @@ fn random_pace(edit rng: random.Rng) -> Pace {
     positions_per_round: 1 + rng.below(60),
     finds_per_round: 1 + rng.below(120),
     slides_per_count: 1 + rng.below(20),
+    positions_before_census: rng.below(20),
   }
 }
 
@@ -75,6 +76,24 @@ test "a sliding-tile puzzle reaches half of its arrangements" {
 test "loose cubes reach every arrangement" {
   expect search_sealed(["ABC..", ".....", ".....", ".....", "....."])
     == Finding { outcome: :locked, positions: 25 * 24 * 23 }
+}
+
+test "twins are counted without visiting every position" {
+  expect search_sealed(["ABCD", "EFGH", "IJKL", "MNO."])
+    == Finding { outcome: :locked, positions: 20_922_789_888_000 / 2 }
+}
+
+test "twins that can't pass each other, or only go around a ring, reach fewer arrangements" {
+  (layer, positions) = each(
+    ("ABCD.........", 13 * 12 * 11 * 10 / 24),
+    ("ABCD .ZZ. .ZZ. ....", 12 * 11 * 10 * 9 / 6),
+    ("AB.ZCD. ...Z...", 30 * 30),
+  )
+
+  rows = layer.words().list()
+  expect search_sealed(rows) == Finding { outcome: :locked, positions }
+  expect search_sealed(rows, max_positions: positions).outcome == :locked
+  expect search_sealed(rows, max_positions: positions - 1).outcome == :cut_short
 }
 
 test "a search that's cut short never says locked" {

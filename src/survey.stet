@@ -134,3 +134,13 @@ pub inline fn Survey.each_slide<E>(edit self, visit: fn(Group, Int) fails E) {
     distance += 1
   }
 }
+
+// Visits each group that can slide one cell, and whose pieces all push each other. Any slide can be
+// made from these, by moving the groups in front first.
+pub fn Survey.each_step<E>(self, visit: fn(Group) fails E) {
+  for piece in @members {
+    moving = spread(@near.ahead, piece, 0)
+    is_first = moving.trailing_zeros() == piece
+    if is_first and moving != @cluster and @near.cycle_through(piece) == moving { visit(moving) }
+  }
+}

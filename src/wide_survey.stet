@@ -10,7 +10,7 @@ import ./job { Job }
 import ./lanes { Lanes, lane_count }
 import ./masks { Masks }
 import ./packing { Key }
-import ./scout { Slide }
+import ./scout { Listing, Slide }
 import ./survey
 
 // Collisions that are further off than this are recorded as if they were here.
@@ -92,7 +92,7 @@ simd fn WideSurvey.find_spots<n>(edit self, job: Job, keys: [Key<n>]) {
   var places = [u32(0); lane_count]
   for index, piece in @members {
     field = job.packing.place_field(piece)
-    for lane, key in keys { places[lane] = field.place_in(key) }
+    for lane, key in keys { places[lane] = field.place_in_word(key.words[field.word]) }
     var left = Lanes.first(keys.size)
     while left.lowest() is some(lane) {
       lanes = Lanes.where_equal(places, places[lane]).both(left)
@@ -257,9 +257,22 @@ simd fn Hits.follow_pushes(edit self) {
   }
 }
 
-// Visits each slide that some shut lane can make, with the lanes that can. Each lane gets its
-// slides in a Scout's order. This uses up the measurement.
-pub inline fn WideSurvey.each_slide(edit self, visit: fn(Slide, Lanes) fails TooLoose) {
+// Visits each slide or step that some shut lane can make, with the lanes that can. This uses up the
+// measurement.
+pub inline fn WideSurvey.each_listed(
+  edit self,
+  listing: Listing,
+  visit: fn(Slide, Lanes) fails TooLoose,
+) {
+  match listing {
+    :nothing => {}
+    :steps => @each_step(visit)
+    :slides => @each_slide(visit)
+  }
+}
+
+// Each lane gets its slides in a Scout's order.
+inline fn WideSurvey.each_slide(edit self, visit: fn(Slide, Lanes) fails TooLoose) {
   for axis in Axis.all {
     edit hits = @by_axis[Int(axis)]
     hits.follow_pushes()
@@ -274,6 +287,30 @@ pub inline fn WideSurvey.each_slide(edit self, visit: fn(Slide, Lanes) fails Too
       count = hits.keep_unblocked(edit @parties[..count], distance)
     }
   }
+}
+
+inline fn WideSurvey.each_step(edit self, visit: fn(Slide, Lanes) fails TooLoose) {
+  for axis in Axis.all {
+    edit hits = @by_axis[Int(axis)]
+    hits.follow_pushes()
+    count = hits.list_parties(@shut, edit @parties, edit @next_parties)
+    for party in @parties[..count] {
+      lanes = hits.lanes_where_inseparable(party)
+      if not lanes.is_empty() {
+        visit(Slide { moving: party.pieces, axis, distance: 1 }, lanes)
+      }
+    }
+  }
+}
+
+inline fn Hits.lanes_where_inseparable(self, party: Party) -> Lanes {
+  (side, pushes, first) = (@clumps.size, @table(1), party.clumps.trailing_zeros())
+  var lanes = party.lanes
+  group.each_member(party.clumps & ~group.only(first), other => {
+    lanes = lanes.both(pushes[first * side + other]).both(pushes[other * side + first])
+  })
+
+  lanes
 }
 
 // Lists the groups that can slide one cell, and returns how many there are. Each clump in turn
