@@ -17,8 +17,8 @@ const prefetch_distance = 12
 pub type Classes<n> { pub keys: KeySet<n>, explorers: List<Explorer<n>> = [], busy: Size = 0 }
 
 pub fn Classes.new<n>(job: Job, twins: Twins) -> Classes<n> {
-  var start = [job.packing.pack<n>(job.offsets)], keys = KeySet.new<n>()
-  twins.sort(job.packing, edit start)
+  var start = [job.packing.pack<n>(job.offsets)], order = [u32(0)], keys = KeySet.new<n>()
+  twins.sort(job.packing, edit start, edit order)
   _ = keys.add(start[0], key_set.key_hash(start[0]))
   Classes { keys }
 }
@@ -28,6 +28,7 @@ pub type Explorer<n> {
   pub readonly batch: Batch<n>,
   pub readonly neighbors: List<Key<n>> = [],
   pub readonly classes: List<Int> = [],
+  pub readonly orders: List<u32> = [],
   sorted: List<Key<n>> = [],
   hashes: List<u64> = [],
 
@@ -61,13 +62,14 @@ simd fn Explorer.look_up(edit self, job: Job, twins: Twins, positions: [Key<n>],
   resize(edit @neighbors, edges.size, positions[0])
   resize(edit @sorted, edges.size, positions[0])
   resize(edit @hashes, edges.size, 0)
+  resize(edit @orders, edges.size, 0)
   resize(edit @classes, edges.size, 0)
   for index, edge in edges {
     @neighbors[index] = positions[edge.lane].plus(moves[edge.move].change)
   }
 
   @sorted.copy_from(@neighbors)
-  twins.sort(job.packing, edit @sorted)
+  twins.sort(job.packing, edit @sorted, edit @orders)
   for index, key in @sorted { @hashes[index] = key_set.key_hash(key) }
   @novel.clear()
   for index, key in @sorted {

@@ -18,8 +18,9 @@ pub data Pace {
   // The finds are only counted each time that the share has tried this many more slides.
   slides_per_count: Size = 64,
 
-  // A search that's this large looks for twins to take short cuts by. That changes no report.
+  // A search with twins takes its short cuts once it's this large. That changes no report.
   positions_before_census: Size = 500,
+  positions_before_atlas: Size = 20_000,
 }
 
 // What can come free in one move from a position.

@@ -1,4 +1,6 @@
 // Finds the fewest slides that free a piece or a group from a cluster, breadth first.
+import ./atlas
+import ./atlas_search { AtlasSearch }
 import ./census { Census }
 import ./geometry { Point }
 import ./group { Group }
@@ -9,14 +11,17 @@ import ./packing { Packing }
 import ./puzzle { Puzzle }
 import ./rounds { Pace, Progress }
 import ./scout { Exit, Scout, Slide }
-import ./twins { Twins }
+import ./twins { Twins, have_mixed }
 
 // A census examines this many classes for each position that the search has reached. So whichever
 // has less to do finishes first, without much being wasted on the other.
 const census_lead = 64
 
 // This many positions of each level are looked at, to see whether twins have mixed.
-const mixing_sample = 64
+const mixing_sample = 256
+
+// An atlas doesn't pay for itself with smaller classes than this.
+const fewest_orders = 6
 
 pub type Outcome =
   | opens(slides: List<Slide>, exit: Exit)
@@ -55,27 +60,41 @@ pub fn find_exit(
   }
 }
 
+// The search starts on keys, and takes a short cut if it grows large and its twins change places.
 fn run_with_twins<n>(job: Job, puzzle: Puzzle) -> Finding {
   twins = Twins.new(puzzle, job.cluster, job.packing)
   start = job.packing.pack<n>(job.offsets)
-  var search = KeySearch.new<n>(job), have_mixed = false
-  while not have_mixed or search.progress.trail.size() < job.pace.positions_before_census {
+  var search = KeySearch.new<n>(job), mixed = Twins { sets: [] }
+  var census: Census<n>? = Census.new<n>(job, twins), may_use_atlas = true
+  loop {
     search.do_level(job)
     if search.progress.is_finished() { return finish(job, search) }
-    sample = search.level().last_items(mixing_sample)
-    have_mixed = have_mixed or sample.any(key => twins.have_mixed(job.packing, start, key))
-  }
+    for set in twins.sets {
+      if mixed.sets.has(set) { continue }
+      if have_mixed(set, job.packing, start, search.level().last_items(mixing_sample)) {
+        mixed.sets.push(set)
+      }
+    }
 
-  var census = Census.new<n>(job, twins)
-  while not search.progress.is_finished() {
-    match census.advance(job, twins, census_lead * search.progress.trail.size()) {
-      :locked(positions) => return Finding { outcome: :locked, positions }
-      :needs_search => break
-      :unfinished => search.do_level(job)
+    positions = search.progress.trail.size()
+    if mixed.sets.is_empty() or positions < job.pace.positions_before_census { continue }
+    if edit census is some(counting) {
+      match counting.advance(job, twins, census_lead * positions) {
+        :locked(count) => return Finding { outcome: :locked, positions: count }
+        :needs_search => census = none
+        :unfinished => continue
+      }
+    }
+
+    alike = mixed.limited(atlas.max_orders)
+    if may_use_atlas
+        and positions >= job.pace.positions_before_atlas
+        and (alike.class_size() else 0) >= fewest_orders {
+      may_use_atlas = false
+      walk = AtlasSearch.run<n>(job, alike) catch atlas.Full { .. } { continue }
+      return conclude(job, walk.progress, position => walk.slides_to(position))
     }
   }
-
-  finish(job, search)
 }
 
 fn finish<n>(job: Job, take search: KeySearch<n>) -> Finding {

@@ -46,6 +46,7 @@ fn random_pace(edit rng: random.Rng) -> Pace {
     finds_per_round: 1 + rng.below(120),
     slides_per_count: 1 + rng.below(20),
     positions_before_census: rng.below(20),
+    positions_before_atlas: rng.below(20),
   }
 }
 
@@ -66,7 +67,9 @@ const five_cubes: Str = embed "../examples/five-cubes.txt"
 
 test "it finds just what the plain search does in heavy designs" {
   set_time_limit(120s)
-  expect_plain_finding(Puzzle.parse(each(big_burr, klotski, five_cubes)), 5000, Pace {})
+  expect_plain_finding(Puzzle.parse(each(big_burr, klotski, five_cubes)), 5000, Pace {
+    positions_before_atlas: 0,
+  })
 }
 
 test "a sliding-tile puzzle reaches half of its arrangements" {
