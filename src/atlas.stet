@@ -3,10 +3,12 @@
 // A position is then a class and an order, which says which twin has which place. A slide leads
 // from a class to another, and reorders the twins in the same way whatever order they were in.
 import parallel
-import ./batch { Batch }
+import cpu/simd
 import ./classes { Classes, Explorer }
 import ./group { Group }
 import ./job { Job }
+import ./key_set { KeySet }
+import ./packing { Key }
 import ./rounds { Opening }
 import ./scout { Slide }
 import ./shuffles { Shuffle }
@@ -19,7 +21,9 @@ pub const max_orders = 1 << order_bits
 // a cache line of the set of positions that have been reached.
 const block_bits = 9
 const block_size = 1 << block_bits
-const order_mask = u32(max_orders - 1) << block_bits
+
+// Links are read this many at a time.
+pub const row_size = 8
 
 // An atlas gives up beyond these, and a KeySearch takes over.
 const max_classes = 1 << (32 - order_bits)
@@ -29,47 +33,43 @@ const max_distance = 1 << 10
 
 pub data Full {}
 
-// From the top, its bits are the class's block, the order, and the class's place in its block.
-pub data Position { bits: u32 }
+// Positions are numbered by their class's block, then by order, and then by class.
+pub type Position = u32
 
-inline fn Position.new(class: Int, order: Int) -> Position {
-  block = u32(class >> block_bits) << (order_bits + block_bits)
-  Position { bits: block | (u32(order) << block_bits) | u32(class & (block_size - 1)) }
-}
-
-pub inline fn Position.class(self) -> Size {
-  Int(@bits >> (order_bits + block_bits)) * block_size + Int(@bits % block_size)
-}
-
-pub inline fn Position.order(self) -> Size { Int((@bits & order_mask) >> block_bits) }
+// The class that a slide leads to, and below it, the column of `reorderings` that it uses.
+type Link = u32
 
 // A move's rank sorts it among a position's slides as a Scout does: by axis, then by distance, and
 // then by whether each piece moves, from the first piece to the last.
 const piece_bits = 52
 
 // The pieces of a move are looked up this many at a time.
-const chunk_bits = 6
+const chunk_bits = 4
 
 pub type Atlas {
   pub readonly start: Position,
-  pub readonly order_count: Size,
+  twins: Twins,
   orders: List<Shuffle>,  // Each takes a piece to the one that has its place in the class's key.
 
-  // Row a and column b have the order that a link with order b leads to from order a, shifted to
-  // its place in a Position.
+  // Row a has the orders that slides lead to from order a. A slide's column depends on the order
+  // that it leads to from order 0. Those get columns as they're met, which keeps the common ones
+  // together.
   reorderings: List<u32>,
+  columns: List<u16?>,
+  column_count: Size = 0,
 
   // This has the pieces' bits in a rank, by order, by chunk and by which of its pieces move.
   ranks: List<u64>,
   chunk_count: Size,
   moves: List<Slide> = [],
-  move_numbers: Map<Slide, u16> = Map(),
+  move_numbers: KeySet<1>,
   move_codes: List<u64> = [],  // These are ranks, but with the plain Group for their pieces.
 
-  // These are by class. A link is where a slide leads from the class's key, whose order is 0.
-  pub readonly openings: List<Opening> = [],
+  // These are by class. A class's links are in the order of its key's slides, which may not be the
+  // order for its other positions. After the last there's a row of padding.
+  openings: List<Opening> = [],
   link_starts: List<u32> = [0],
-  links: List<Position> = [],
+  links: List<Link> = List.filled(row_size, 0),
   link_moves: List<u16> = [],
 }
 
@@ -80,15 +80,13 @@ pub fn Atlas.new<n>(job: Job, twins: Twins) -> Atlas {
   var start = [job.packing.pack<n>(job.offsets)], start_order = [u32(0)]
   twins.sort(job.packing, edit start, edit start_order)
   Atlas {
-    start: Position.new(0, start_order[0]),
-    order_count: orders.size,
-    reorderings: parallel
-      .map(orders, first => {
-        orders.map(second => u32(twins.order_after(first, second)) << block_bits)
-      })
-      .flatten(),
+    start: start_order[0] << block_bits,
+    twins,
+    reorderings: List.filled(orders.size * orders.size, 0),
+    columns: List.filled(orders.size, none),
     ranks: orders.flat_map(order => piece_ranks(order, chunk_count)),
     chunk_count,
+    move_numbers: KeySet.new<1>(),
     orders,
   }
 }
@@ -104,22 +102,36 @@ fn piece_ranks(order: Shuffle, chunk_count: Size) -> List<u64> {
   ranks
 }
 
+// Returns a number that's above that of every position of this many classes.
+pub fn Atlas.position_limit(self, class_count: Size) -> Int {
+  class_count.round_up(block_size) * @orders.size
+}
+
+// Returns a position's class and order.
+inline fn Atlas.locate(self, position: Position) -> (Size, Size) {
+  (line, order_count) = (position >> block_bits, u32(@orders.size))
+  (Int(line / order_count) * block_size + Int(position % block_size), Int(line % order_count))
+}
+
+pub inline fn Atlas.opening(self, position: Position) -> Opening { @openings[@locate(position).0] }
+
 // Adds the classes that have been numbered since the last call, and numbers their neighbors.
-pub fn Atlas.add_level<n>(edit self, job: Job, twins: Twins, edit classes: Classes<n>) {
+pub fn Atlas.add_level<n>(edit self, job: Job, edit classes: Classes<n>) {
   (start, end) = (@openings.size, classes.keys.size())
   keys = copy classes.keys.range(start, end)
   while @openings.size < end {
-    classes.explore(job, twins, keys[@openings.size - start..], :slides)
+    classes.explore(job, @twins, keys[@openings.size - start..], :slides)
     if classes.keys.size() > max_classes or @links.size > max_links { fail Full {} }
     explored = classes.explored()
     var pages = parallel.map(explored, explorer => @page_for(explorer))
     for index, explorer in explored {
       if pages[index] is none {
-        @number_moves(explorer.batch)
+        for move in explorer.batch.moves { @number_move(move.slide) }
+        for order in explorer.orders { @add_column(order) }
         pages[index] = @page_for(explorer)
       }
 
-      @add_page(pages[index].take() else panic("its moves have numbers"), job.max_positions)
+      @add_page(pages[index].take() else panic("all that it needs is numbered"), job.max_positions)
       @openings.extend(explorer.batch.openings)
     }
   }
@@ -128,32 +140,52 @@ pub fn Atlas.add_level<n>(edit self, job: Job, twins: Twins, edit classes: Class
   classes.keys.forget_before(start)
 }
 
-fn Atlas.number_moves<n>(edit self, batch: Batch<n>) {
-  for move in batch.moves {
-    Slide { moving, axis, distance } = move.slide
-    if @move_numbers.has(move.slide) { continue }
-    if @moves.size == max_moves or distance >= max_distance { fail Full {} }
-    @move_numbers[move.slide] = u16(@moves.size)
-    @moves.push(move.slide)
-    @move_codes.push((u64(Int(axis) * max_distance + distance) << piece_bits) | moving)
+inline fn code_of(slide: Slide) -> Key<1> {
+  if slide.distance >= max_distance { fail Full {} }
+  Key {
+    words: [(u64(Int(slide.axis) * max_distance + slide.distance) << piece_bits) | slide.moving],
   }
 }
 
-// A batch's links, sorted by lane. `ends` says where each lane's links end.
-type Page { ends: List<u32>, links: List<Position>, moves: List<u16> }
+fn Atlas.number_move(edit self, slide: Slide) {
+  code = code_of(slide)
+  if @move_numbers.add(code, key_set.key_hash(code)) < @moves.size { return }
+  if @moves.size == max_moves { fail Full {} }
+  @moves.push(slide)
+  @move_codes.push(code.words[0])
+}
 
-// Returns none if some move has no number yet.
+fn Atlas.add_column(edit self, order: Size) {
+  if @columns[order] is not none { return }
+  for row, first in @orders {
+    @reorderings[row * @orders.size + @column_count] =
+      u32(@twins.order_after(first, @orders[order]))
+  }
+
+  @columns[order] = u16(@column_count)
+  @column_count += 1
+}
+
+// A batch's links, sorted by lane. `ends` says where each lane's links end.
+type Page { ends: List<u32>, links: List<Link>, moves: List<u16> }
+
+// Returns none if some move has no number yet, or some order has no column.
 fn Atlas.page_for<n>(self, explorer: Explorer<n>) -> Page? {
   var numbers = List<u16>()
-  for move in explorer.batch.moves { numbers.push(try @move_numbers.get(move.slide)) }
+  for move in explorer.batch.moves {
+    code = code_of(move.slide)
+    numbers.push(u16(try @move_numbers.find(code, key_set.key_hash(code))))
+  }
+
   edges = explorer.batch.edges()
   var ends = List.filled(explorer.batch.openings.size, u32(0)), total = u32(0)
   for edge in edges { ends[edge.lane] += 1 }
   for edit end in ends { (end, total) = (total, total + end) }
-  var links = List.filled(edges.size, @start), moves = List.filled(edges.size, u16(0))
+  var links = List.filled(edges.size, u32(0)), moves = List.filled(edges.size, u16(0))
   for index, edge in edges {
     at = ends[edge.lane]
-    links[at] = Position.new(explorer.classes[index], explorer.orders[index])
+    links[at] =
+      (u32(explorer.classes[index]) << order_bits) | u32(try @columns[explorer.orders[index]])
     moves[at] = numbers[edge.move]
     ends[edge.lane] += 1
   }
@@ -166,51 +198,60 @@ fn Atlas.add_page(edit self, page: Page, max_positions: Int) {
   var start = u32(0)
   for end in page.ends {
     if end - start > max_positions { fail Full {} }
-    @link_starts.push(u32(@links.size) + end)
+    @link_starts.push(u32(@link_moves.size) + end)
     start = end
   }
 
+  @links.truncate(@link_moves.size)
   @links.extend(page.links)
+  @links.grow_by(row_size, 0)
   @link_moves.extend(page.moves)
 }
 
-// Starts loading where a position's links are.
-pub inline fn Atlas.prefetch_class(self, position: Position) {
-  @link_starts.prefetch(position.class())
+// Where a position's links are, and its order.
+pub data Span { start: u32 = 0, size: u32 = 0, order: u32 = 0 }
+
+// Also starts loading the links, for a `write_neighbors` that will follow soon.
+pub inline fn Atlas.span(self, position: Position) -> Span {
+  (class, order) = @locate(position)
+  (start, end) = (@link_starts[class], @link_starts[class + 1])
+  Span { start, size: end - start, order: u32(order) }
 }
 
-// Starts loading a position's links, some time after `prefetch_class`.
-pub inline fn Atlas.prefetch_links(self, position: Position) {
-  start = Int(@link_starts[position.class()])
-  for line in 0..3 { @links.prefetch(start + 16 * line) }
-  for line in 0..2 { @link_moves.prefetch(start + 32 * line) }
+pub inline fn Atlas.prefetch_span(self, position: Position) {
+  @link_starts.prefetch(@locate(position).0)
 }
 
-// One position's slides. They're in the order of the class's key, which may not be a Scout's.
-pub type Outlook { links: [Position], moves: [u16], reorderings: [u32], ranks: [u64], codes: [u64] }
+pub inline fn Atlas.prefetch_links(self, span: Span) {
+  last = Int(span.start) + span.size
+  for at in span.start..last by 16 { @links.prefetch(at) }
+  @links.prefetch(last)
+  @link_moves.prefetch(span.start)
+  @link_moves.prefetch(last)
+}
 
-pub inline fn Atlas.outlook(self, position: Position) -> Outlook {
-  (start, end) = (@link_starts[position.class()], @link_starts[position.class() + 1])
-  Outlook {
-    links: @links[start..end],
-    moves: @link_moves[start..end],
-    reorderings: @reorderings.chunk(position.order(), @order_count),
-    ranks: @ranks.chunk(position.order(), @chunk_count << chunk_bits),
-    codes: @move_codes,
+// Writes where a row of a position's slides lead, from the choice `first` on. Those past its last
+// slide are meaningless, but are positions.
+pub inline fn Atlas.neighbors(self, span: Span, first: Size) -> [Position; row_size] {
+  simd.enable_gathers()
+  links = @links[span.start + first..][..row_size]
+  (order_count, reorderings) = (u32(@orders.size), @reorderings[span.order * @orders.size..])
+  var row = [u32(0); row_size]
+  for k in 0..row_size { row[k] = reorderings[links[k] % max_orders] }
+  for k in 0..row_size {
+    class = links[k] >> order_bits
+    line = (class >> block_bits) *% order_count +% row[k]
+    row[k] = (line <<% block_bits) | (class % block_size)
   }
+
+  row
 }
 
-pub inline fn Outlook.size(self) -> Size { @links.size }
-
-pub inline fn Outlook.neighbor(self, choice: Size) -> Position {
-  link = @links[choice]
-  Position { bits: (link.bits & ~order_mask) | @reorderings[link.order()] }
-}
-
-pub inline fn Outlook.rank(self, choice: Size) -> u64 {
-  code = @codes[@moves[choice]]
+pub inline fn Atlas.rank(self, span: Span, choice: Size) -> u64 {
+  code = @move_codes[@link_moves[span.start + choice]]
   var pieces = code & group.first(piece_bits), rank = code & ~group.first(piece_bits)
-  for chunk in 0..@ranks.size >> chunk_bits {
+  first = span.order * @chunk_count
+  for chunk in first..first + @chunk_count {
     rank |= @ranks[(chunk << chunk_bits) + Int(pieces % (1 << chunk_bits))]
     pieces >>= chunk_bits
   }
@@ -218,43 +259,12 @@ pub inline fn Outlook.rank(self, choice: Size) -> u64 {
   rank
 }
 
-pub fn Atlas.slide(self, position: Position, choice: Size) -> Slide {
-  slide = @moves[@outlook(position).moves[choice]]
+pub fn Atlas.slide(self, span: Span, choice: Size) -> Slide {
+  slide = @moves[@link_moves[span.start + choice]]
   var moving: Group = 0
-  for piece, place in @orders[position.order()].to {
+  for piece, place in @orders[span.order].to {
     if slide.moving & group.only(place) != 0 { moving |= group.only(piece) }
   }
 
   Slide { ..slide, moving }
-}
-
-// A set of positions, with a bit for each. It leaves out the orders that a Position has room for
-// and the twins don't have.
-pub type PositionSet { words: List<u64>, order_count: Size }
-
-pub fn PositionSet.new(atlas: Atlas) -> PositionSet {
-  PositionSet { words: [], order_count: atlas.order_count }
-}
-
-pub fn PositionSet.make_room(edit self, class_count: Size) {
-  @words.grow_to(class_count.round_up(block_size) * @order_count / 64, 0)
-}
-
-inline fn PositionSet.word_of(self, position: Position) -> Int {
-  block = Int(position.bits >> (order_bits + block_bits))
-  Int(position.bits / 64) - block * ((max_orders - @order_count) * (block_size / 64))
-}
-
-pub inline fn PositionSet.prefetch(self, position: Position) { @words.prefetch(@word_of(position)) }
-
-pub inline fn PositionSet.has(self, position: Position) -> Bool {
-  (@words[@word_of(position)] >> Int(position.bits % 64)) & 1 == 1
-}
-
-// Returns whether the position is new.
-pub inline fn PositionSet.add(edit self, position: Position) -> Bool {
-  edit word = @words[@word_of(position)]
-  (before, bit) = (word, u64(1) << Int(position.bits % 64))
-  word |= bit
-  before & bit == 0
 }
