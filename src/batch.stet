@@ -25,6 +25,7 @@ pub type Batch<n> {
   wide: WideSurvey,
   scout: Scout,
   offsets: List<Point>,
+  units: List<[Key<n>; 3]>,
   pub readonly openings: List<Opening> = [],
   pub readonly moves: List<Move<n>> = [],
   edge_room: List<Edge> = [],
@@ -36,6 +37,7 @@ pub fn Batch.new<n>(job: Job) -> Batch<n> {
     wide: WideSurvey.new(job.cluster),
     scout: Scout.new(job.cluster),
     offsets: job.offsets,
+    units: job.packing.units<n>(),
   }
 }
 
@@ -75,7 +77,7 @@ simd fn Batch.examine_together(edit self, job: Job, keys: [Key<n>], listing: Lis
     if @edge_count > ample_slides { fail TooLoose {} }
     @edge_room.grow_to(@edge_count + keys.size + 4, Edge { lane: 0, move: 0 })
     @edge_count += write_edges(lanes, u32(@moves.size), edit @edge_room[@edge_count..])
-    @moves.push(Move.new<n>(job, slide))
+    @moves.push(Move.new<n>(job, @units, slide))
   })
 }
 
@@ -123,11 +125,11 @@ fn Batch.list(edit self, job: Job, lane: Size, listing: Listing) {
     if @edge_count - start > job.max_positions { fail TooManySlides {} }
     @edge_room.push(Edge { lane: u32(lane), move: u32(@moves.size) })
     @edge_count += 1
-    @moves.push(Move.new<n>(job, Slide { moving, axis, distance }))
+    @moves.push(Move.new<n>(job, @units, Slide { moving, axis, distance }))
   })
 }
 
-inline fn Move.new<n>(job: Job, slide: Slide) -> Move<n> {
-  change = job.packing.change<n>(slide)
+inline fn Move.new<n>(job: Job, units: [[Key<n>; 3]], slide: Slide) -> Move<n> {
+  change = job.packing.change(units, slide)
   Move { slide, change, weight: key_set.weight(change) }
 }

@@ -1,6 +1,7 @@
 // A breadth-first search whose positions are packed keys. It can search any cluster.
 import parallel
 import ./batch { Batch, Edge }
+import ./group
 import ./job { Job }
 import ./key_set { KeySet }
 import ./lanes { lane_count }
@@ -64,12 +65,13 @@ data Find<n> { key: Key<n>, hash: u64, parent: Size, choice: Size }
 simd fn admit<n>(finds: [Find<n>], edit reached: KeySet<n>, edit trail: Trail) {
   for index, find in finds {
     if finds.get(index + prefetch_distance) is some(later) { reached.prefetch(later.hash) }
+    finds.prefetch(index + 2 * prefetch_distance)
     if reached.add(find.key, find.hash) == trail.size() { trail.add(find.parent, find.choice) }
   }
 }
 
-// An edge of the batch that may lead somewhere new. `choice` counts its lane's edges before it.
-data Lead { hash: u64 = 0, lane: u32 = 0, move: u32 = 0, choice: u32 = 0 }
+// An edge of the batch that leads somewhere new. `choice` counts its lane's edges before it.
+data Lead { lane: u32 = 0, move: u32 = 0, choice: u32 = 0 }
 
 // What one thread needs to work on some shares, which are next to each other.
 type Crew<n> {
@@ -77,6 +79,7 @@ type Crew<n> {
   batch_start: Size = 0,
   batch_end: Size = 0,
   slide_counts: [u32; lane_count] = [0; lane_count],
+  weights: [u64; lane_count] = [0; lane_count],
   unsorted: List<Lead> = [],
 
   // A lane's leads are from its start up to the next lane's.
@@ -128,41 +131,50 @@ fn Crew.batch_size(self, shares: [Share]) -> Int {
 
 // Looks up where each of the batch's edges leads, and lists those that are finds by lane.
 simd fn Crew.sift(edit self, keys: [Key<n>], reached: KeySet<n>) {
-  var weights = [u64(0); lane_count], slide_counts = [u32(0); lane_count]
-  for lane, key in keys { weights[lane] = key_set.weight(key) }
+  for lane, key in keys { @weights[lane] = key_set.weight(key) }
   (edges, moves) = (@batch.edges(), @batch.moves[..])
-  @unsorted.grow_to(edges.size, Lead {})
-  edit unsorted = @unsorted[..edges.size]
-  var doubtful = 0, found = 0
+  var slide_counts = [u32(0); lane_count], found: Size = 0
+  var hashes = [u64(0); 64], places = [0; 64], choices = [u32(0); 64]
   for part in edges.chunks(64) {
-    var hashes = [u64(0); 64]
     for i, edge in part {
-      hashes[i] = key_set.hash_of(weights[edge.lane] +% moves[edge.move].weight)
+      hashes[i] = key_set.hash_of(@weights[edge.lane] +% moves[edge.move].weight)
       reached.prefetch(hashes[i])
+      choices[i] = slide_counts[edge.lane]
+      slide_counts[edge.lane] += 1
     }
 
-    for i, edge in part {
-      Edge { lane, move } = edge
-      unsorted[doubtful] = Lead { hash: hashes[i], lane, move, choice: slide_counts[lane] }
-      slide_counts[lane] += 1
-      doubtful += Int(not reached.is_at_home(keys[lane].plus(moves[move].change), hashes[i]))
+    // Most edges lead to a key that's at its home, and those are settled without a branch.
+    var tagged = u64(0), doubtful = u64(0)
+    for i in 0..part.size {
+      (is_likely, place) = reached.guess(hashes[i])
+      places[i] = place
+      tagged |= u64(is_likely) << i
     }
 
-    for index in found..doubtful {
-      lead = unsorted[index]
-      unsorted[found] = lead
-      found += Int(reached.find(keys[lead.lane].plus(moves[lead.move].change), lead.hash) is none)
-    }
+    group.each_member(tagged, i => {
+      key = keys[part[i].lane].plus(moves[part[i].move].change)
+      doubtful |= u64(not reached.has_at(places[i], key)) << i
+    })
 
-    doubtful = found
+    @unsorted.grow_to(found + 64, Lead {})
+    edit unsorted = @unsorted[..]
+    group.each_member(doubtful | (~tagged & (u64.max_value() >> (64 - part.size))), i => {
+      Edge { lane, move } = part[i]
+      unsorted[found] = Lead { lane, move, choice: choices[i] }
+      found += Int(
+        reached.find_by(hashes[i], key => key.is_same(keys[lane].plus(moves[move].change))) is none
+      )
+    })
   }
+
+  unsorted = @unsorted[..found]
 
   // This is a counting sort. Each lane's cursor ends up at the next lane's start.
   var starts = [u32(0); lane_count + 2]
-  for lead in unsorted[..found] { starts[lead.lane + 2] += 1 }
+  for lead in unsorted { starts[lead.lane + 2] += 1 }
   for lane in 0..keys.size { starts[lane + 2] += starts[lane + 1] }
   @leads.grow_to(found, Lead {})
-  for lead in unsorted[..found] {
+  for lead in unsorted {
     @leads[starts[lead.lane + 1]] = lead
     starts[lead.lane + 1] += 1
   }
@@ -187,13 +199,14 @@ simd fn Crew.hand_in(edit self, edit share: Share, keys: [Key<n>], max_positions
 
     for lead in leads {
       key = keys[lane].plus(@batch.moves[lead.move].change)
-      edit recent = @recent[Int(lead.hash >> (64 - recent_bits))]
-      if @finds.get(recent) is some(find) and find.hash == lead.hash and find.key.is_same(key) {
+      hash = key_set.hash_of(@weights[lane] +% @batch.moves[lead.move].weight)
+      edit recent = @recent[Int(hash >> (64 - recent_bits))]
+      if @finds.get(recent) is some(find) and find.hash == hash and find.key.is_same(key) {
         continue
       }
 
       recent = u16.wrap(@finds.size)
-      @finds.push(Find { key, hash: lead.hash, parent: share.next, choice: lead.choice })
+      @finds.push(Find { key, hash, parent: share.next, choice: lead.choice })
     }
 
     share.tally(min(@slide_counts[lane], max_positions), leads.size, k => leads[k].choice)

@@ -63,3 +63,22 @@ pub inline fn Lanes.lowest(self) -> Int? {
 
   none
 }
+
+pub const rack_size = 16
+
+// Several sets of lanes, stored word by word so that all can be tested at once.
+pub data LaneRack { words: [[u64; rack_size]; word_count] = [[0; rack_size]; word_count] }
+
+pub inline fn LaneRack.set(edit self, index: Size, lanes: Lanes) {
+  for i in 0..word_count { @words[i][index] = lanes.words[i] }
+}
+
+// Returns a bit for each set, which says whether it has any of these lanes.
+pub inline fn LaneRack.sharing(self, lanes: Lanes) -> u16 {
+  var common = [u64(0); rack_size]
+  for i in 0..word_count {
+    for k in 0..rack_size { common[k] |= @words[i][k] & lanes.words[i] }
+  }
+
+  bitmasks.bitmask_x16(k => common[k] != 0)
+}

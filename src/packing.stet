@@ -34,6 +34,7 @@ type Shift = Int where 0 <= it < 64
 // A piece's three fields are side by side, and if they're short, they can be read as one number,
 // its place. Pieces of the same shape have the same place when they fill the same cells.
 const place_bits = 32
+pub const coordinate_bits = 15
 
 pub type Packing {
   pub readonly anchor: Int,
@@ -61,7 +62,7 @@ pub fn Packing.new(puzzle: Puzzle, cluster: Group) -> Packing {
       fields[piece][a] = Field { mask: low_bits(widths[a]), least }
     }
 
-    if widths.sum() <= place_bits {
+    if widths.sum() <= place_bits and widths.all(width => width <= coordinate_bits) {
       if shift + widths.sum() > 64 { (word, shift) = (word + 1, 0) }
       place_fields[piece] = Field { word, shift, mask: low_bits(widths.sum()) }
     } else {
@@ -106,6 +107,12 @@ pub inline fn Packing.offset_of<n>(self, key: Key<n>, piece: Int) -> Point {
   Point { x: fields[0].read(key), y: fields[1].read(key), z: fields[2].read(key) }
 }
 
+// Returns the offset as it's stored, which is from the least that it can be.
+pub inline fn Packing.stored_offset<n>(self, key: Key<n>, piece: Int) -> Point {
+  fields = @fields[piece]
+  @offset_of(key, piece).minus(Point { x: fields[0].least, y: fields[1].least, z: fields[2].least })
+}
+
 // The packing has to have places.
 pub inline fn Packing.place_field(self, piece: Int) -> Field { @place_fields[piece] }
 
@@ -130,14 +137,23 @@ pub inline fn Packing.with_anchor_still(self, slide: Slide) -> Slide {
   Slide { moving: @others & ~slide.moving, axis: slide.axis, distance: -slide.distance }
 }
 
-// Returns what a slide adds to a key. Wrapping lets it add a negative distance.
-pub inline fn Packing.change<n>(self, slide: Slide) -> Key<n> {
+// Returns what each piece adds to a key, as it goes one cell along each axis.
+pub fn Packing.units<n>(self) -> List<[Key<n>; 3]> {
+  var units = List.filled(@fields.size, [Key<n> { words: [0; n] }; 3])
+  for piece in group.members(@others) {
+    for a, field in @fields[piece] { units[piece][a].words[field.word] = u64(1) << field.shift }
+  }
+
+  units
+}
+
+// Returns what a slide adds to a key, given the `units`.
+pub inline fn Packing.change<n>(self, units: [[Key<n>; 3]], slide: Slide) -> Key<n> {
   Slide { moving, axis, distance } = @with_anchor_still(slide)
   var change = Key<n> { words: [0; n] }
-  group.each_member(moving, piece => {
-    field = @fields[piece][Int(axis)]
-    change.words[field.word] = change.words[field.word] +% (u64.wrap(distance) <<% field.shift)
-  })
+  group.each_member(moving, piece => { change = change.plus(units[piece][Int(axis)]) })
 
+  // Wrapping lets it add a negative distance.
+  for i in 0..n { change.words[i] = change.words[i] *% u64.wrap(distance) }
   change
 }

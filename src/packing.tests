@@ -46,7 +46,7 @@ test "sliding a key is the same as sliding the offsets" (seed: u64) {
   for _ in 0..12 {
     (moving, axis, distance) = (u64(1 + rng.below(510)), Axis.all[rng.below(3)], 1 + rng.below(4))
     for piece in group.members(moving) { offsets[piece] = offsets[piece].moved(axis, distance) }
-    key = key.plus(packing.change<4>(Slide { moving, axis, distance }))
+    key = key.plus(packing.change(packing.units<4>(), Slide { moving, axis, distance }))
     expect key == packing.pack<4>(offsets)
   }
 }

@@ -15,7 +15,13 @@ inline fn Obstacles.forget(edit self, piece: Int) {
   @behind[piece] = 0
 }
 
-pub inline fn Obstacles.add(edit self, piece: Int, obstacle: Int) {
+// This is `add` under a condition, without a branch.
+pub inline fn Obstacles.add_if(edit self, is_so: Bool, piece: Int, obstacle: Int) {
+  @ahead[piece] |= u64(is_so) << obstacle
+  @behind[obstacle] |= u64(is_so) << piece
+}
+
+inline fn Obstacles.add(edit self, piece: Int, obstacle: Int) {
   @ahead[piece] |= group.only(obstacle)
   @behind[obstacle] |= group.only(piece)
 }

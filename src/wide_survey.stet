@@ -4,17 +4,14 @@
 // once for each way that two pieces are placed anywhere in the batch, and each fact about the
 // pieces is kept as the set of lanes where it's true. One vector instruction then reasons about
 // them all.
-import ./geometry { Axis, Point }
+import ./contacts { Contacts, Distances, horizon }
+import ./geometry { Axis }
 import ./group { Group }
 import ./job { Job }
-import ./lanes { Lanes, lane_count }
-import ./masks { Masks }
+import ./lanes { Lanes }
 import ./packing { Key }
 import ./scout { Listing, Slide }
-import ./survey
-
-// Collisions that are further off than this are recorded as if they were here.
-const horizon = 32
+import ./survey { Obstacles }
 
 // The most groups that are listed for one axis.
 const max_groups = 1 << 12
@@ -22,25 +19,14 @@ const max_groups = 1 << 12
 // There are too many slides, or they're too long. A Scout has to list them.
 pub data TooLoose {}
 
-// In these lanes, a piece is at this offset.
-data Spot { lanes: Lanes = Lanes {}, offset: Point = geometry.origin }
-
-// In these lanes, the first piece of a pair would hit the second after this many cells on each
-// axis, going ahead or going behind. It's 0 if it never would.
-data Contact { lanes: Lanes = Lanes {}, ahead: [u8; 4] = [0; 4], behind: [u8; 4] = [0; 4] }
-
-// Two pieces, and where their contacts are in the list.
-data Pair { first: Size, second: Size, start: Size, end: Size }
-
 // Some clumps that can move in these lanes, and the pieces that they're made of.
 data Party { lanes: Lanes = Lanes {}, clumps: u64 = 0, pieces: Group = 0 }
 
 // What's in the way along one axis. A clump is a set of pieces that are held together on this axis
 // in every lane, and the clumps are in the order of their lowest pieces.
 type Hits {
-  touching: survey.Obstacles = survey.Obstacles {},  // These touch in every lane.
-  furthest: Size = 0,
   clumps: List<Group> = [],
+  clump_of: [u8; 64] = [0; 64],  // This is by piece.
 
   // There's a square table for each distance up to the furthest. Row a and column b have the lanes
   // where clump a would hit clump b after that distance. Table 0 has those where it ever would.
@@ -49,13 +35,10 @@ type Hits {
 
 // One WideSurvey is used for batch after batch, so that it needn't allocate.
 pub type WideSurvey {
-  members: List<Int>,
-  spots: List<Spot> = [],
-  spot_ends: [Size; 64] = [0; 64],  // These are by place in `members`, after a 0.
-  overlaps: List<Spot> = [],
-  contacts: List<Contact> = [],
-  pairs: List<Pair> = [],
-  by_axis: List<Hits>,
+  contacts: Contacts,
+  apart: List<Distances> = [],
+  cells: List<SpotCells> = [],
+  by_axis: [Hits; 3],
   parties: List<Party> = [],
   next_parties: List<Party> = [],
   pub readonly frees_group: Lanes = Lanes {},  // This includes the lanes that free a piece.
@@ -63,19 +46,25 @@ pub type WideSurvey {
   shut: Lanes = Lanes {},
 }
 
+// A contact's cell in each axis's table 0, in the order of its Distances, is the sum of its first
+// spot's `first` and its second spot's `second`.
+data SpotCells { first: [u32; 8] = [0; 8], second: [u32; 8] = [0; 8] }
+
 pub fn WideSurvey.new(cluster: Group) -> WideSurvey {
-  WideSurvey { members: group.members(cluster), by_axis: Axis.all.map(_ => Hits {}) }
+  WideSurvey {
+    contacts: Contacts.new(group.members(cluster)),
+    by_axis: [Hits {}, Hits {}, Hits {}],
+  }
 }
 
 // The job's packing has to have places.
 pub fn WideSurvey.measure<n>(edit self, job: Job, keys: [Key<n>]) {
-  @find_spots(job, keys)
-  @find_contacts(job.masks)
+  @contacts.find(job, keys)
+  @find_clumps(job.cluster)
+  @tabulate()
   lanes = Lanes.first(keys.size)
   (@frees_group, @frees_piece) = (Lanes {}, Lanes {})
-  for axis in Axis.all {
-    edit hits = @by_axis[Int(axis)]
-    hits.tabulate(job.cluster, @pairs, @contacts, Int(axis))
+  for hits in @by_axis {
     open = hits.open_lanes(lanes)
     if open.is_empty() { continue }
     @frees_group.add(open)
@@ -85,113 +74,101 @@ pub fn WideSurvey.measure<n>(edit self, job: Job, keys: [Key<n>]) {
   @shut = lanes.without(@frees_group)
 }
 
-simd fn WideSurvey.find_spots<n>(edit self, job: Job, keys: [Key<n>]) {
-  require keys.size <= lane_count
-
-  @spots.clear()
-  var places = [u32(0); lane_count]
-  for index, piece in @members {
-    field = job.packing.place_field(piece)
-    for lane, key in keys { places[lane] = field.place_in_word(key.words[field.word]) }
-    var left = Lanes.first(keys.size)
-    while left.lowest() is some(lane) {
-      lanes = Lanes.where_equal(places, places[lane]).both(left)
-      @spots.push(Spot { lanes, offset: job.packing.offset_of(keys[lane], piece) })
-      left = left.without(lanes)
-    }
-
-    @spot_ends[index + 1] = @spots.size
+simd fn WideSurvey.find_clumps(edit self, cluster: Group) {
+  // For each pair of pieces, a byte stays 0 if they touch that way in every lane.
+  (members, spots) = (@contacts.members[..], @contacts.spots[..])
+  @apart.grow_to(members.size * members.size, Distances {})
+  edit apart = @apart[..]
+  apart.fill(Distances {})
+  for contact in @contacts.all() {
+    edit pair = apart[spots[contact.first].member * members.size + spots[contact.second].member]
+    pair.bytes.store_le64(
+      0,
+      pair.bytes.load_le64(0) | (contact.distances.bytes.load_le64(0) ^ 0x0101_0101_0101_0101),
+    )
   }
-}
 
-simd fn WideSurvey.find_contacts(edit self, masks: Masks) {
-  @pairs.clear()
-  @overlaps.grow_to(lane_count + 1, Spot {})
-  for edit hits in @by_axis { hits.touching = survey.Obstacles {} }
-  var end = 0, furthest = [u8(0); 4]
-  for i, first in @members {
-    for j, second in @members[..i] {
-      count = overlap(
-        @spots[@spot_ends[i]..@spot_ends[i + 1]],
-        @spots[@spot_ends[j]..@spot_ends[j + 1]],
-        edit @overlaps,
-      )
-
-      start = end
-      @contacts.grow_to(start + count, Contact {})
-      end += count
-      for axis in Axis.all {
-        (a, mask) = (Int(axis), masks.of_piece(first, axis)[second])
-        var ahead_differs = u8(0), behind_differs = u8(0), most = furthest[a]
-        for k, edit contact in @contacts[start..end] {
-          room = mask.room(@overlaps[k].offset.turned(axis))
-          (ahead, behind) = (hit_distance(room.ahead), hit_distance(room.behind))
-          contact.lanes = @overlaps[k].lanes
-          (contact.ahead[a], contact.behind[a]) = (ahead, behind)
-          ahead_differs |= ahead ^ 1
-          behind_differs |= behind ^ 1
-          most = max(most, max(ahead, behind))
-        }
-
-        furthest[a] = most
-        if ahead_differs == 0 { @by_axis[a].touching.add(first, second) }
-        if behind_differs == 0 { @by_axis[a].touching.add(second, first) }
+  for a, edit hits in @by_axis {
+    var touching = Obstacles {}
+    for i, first in members {
+      for j, second in members[..i] {
+        pair = apart[i * members.size + j]
+        touching.add_if(pair.bytes[2 * a] == 0, first, second)
+        touching.add_if(pair.bytes[2 * a + 1] == 0, second, first)
       }
+    }
 
-      @pairs.push(Pair { first, second, start, end })
+    var left = cluster
+    hits.clumps.clear()
+    while left != 0 {
+      clump = touching.cycle_through(left.trailing_zeros())
+      group.each_member(clump, piece => { hits.clump_of[piece] = u8(hits.clumps.size) })
+      hits.clumps.push(clump)
+      left &= ~clump
     }
   }
-
-  for a, edit hits in @by_axis { hits.furthest = max(furthest[a], 1) }
 }
 
-// Lists each way that two pieces are placed in some lane, and returns how many there are.
-inline fn overlap(firsts: [Spot], seconds: [Spot], edit overlaps: [Spot]) -> Size {
-  var count: Size = 0
-  for first in firsts {
-    for second in seconds {
-      lanes = first.lanes.both(second.lanes)
-      overlaps[count] = Spot { lanes, offset: first.offset.minus(second.offset) }
-      count += Int(not lanes.is_empty())
+simd fn WideSurvey.tabulate(edit self) {
+  var areas = [u32(0); 8]
+  for a, edit hits in @by_axis {
+    area = hits.clumps.size * hits.clumps.size
+    (areas[2 * a], areas[2 * a + 1]) = (u32(area), u32(area))
+    hits.tables.clear()
+    hits.tables.grow_to((@contacts.furthest[a] + 1) * area, Lanes {})
+  }
+
+  @cells.clear()
+  for spot in @contacts.spots {
+    var cells = SpotCells {}
+    for a, hits in @by_axis {
+      column = u32(hits.clump_of[@contacts.members[spot.member]])
+      row = column * u32(hits.clumps.size)
+      (cells.first[2 * a], cells.first[2 * a + 1]) = (row, column)
+      (cells.second[2 * a], cells.second[2 * a + 1]) = (column, row)
+    }
+
+    @cells.push(cells)
+  }
+
+  @by_axis.edit_three(0, 1, 2, (edit x, edit y, edit z) => {
+    add_contacts(@contacts, @cells, areas, edit x.tables, edit y.tables, edit z.tables)
+  })
+
+  for edit hits in @by_axis {
+    area = hits.clumps.size * hits.clumps.size
+    edit tables = hits.tables[..]
+    for cell in 0..area {
+      var ever = Lanes {}
+      for at in cell + area..tables.size by area { ever.add(tables[at]) }
+      tables[cell] = ever
     }
   }
-
-  count
 }
 
-inline fn hit_distance(room: Int) -> u8 {
-  if room == masks.unlimited { 0 } else { u8(min(room + 1, horizon)) }
-}
-
-simd fn Hits.tabulate(edit self, cluster: Group, pairs: [Pair], contacts: [Contact], axis: Int) {
-  require 0 <= axis < 3
-
-  var clump_of = [u8(0); 64], left = cluster
-  @clumps.clear()
-  while left != 0 {
-    clump = @touching.cycle_through(left.trailing_zeros())
-    group.each_member(clump, piece => { clump_of[piece] = u8(@clumps.size) })
-    @clumps.push(clump)
-    left &= ~clump
-  }
-
-  (side, area) = (@clumps.size, @clumps.size * @clumps.size)
-  @tables.grow_to((@furthest + 1) * area, Lanes {})
-  edit tables = @tables[..(@furthest + 1) * area]
-  tables.fill(Lanes {})
-  for pair in pairs {
-    (a, b) = (Int(clump_of[pair.first]), Int(clump_of[pair.second]))
-    if a == b { continue }
-    for contact in contacts[pair.start..pair.end] {
-      tables[contact.ahead[axis] * area + a * side + b].add(contact.lanes)
-      tables[contact.behind[axis] * area + b * side + a].add(contact.lanes)
+// All three axes are done in one pass, since neighboring contacts often add to the same cell, and
+// each addition has to wait for the last.
+inline fn add_contacts(
+  contacts: Contacts,
+  cells: [SpotCells],
+  areas: [u32; 8],
+  edit x: [Lanes],
+  edit y: [Lanes],
+  edit z: [Lanes],
+) {
+  for contact in contacts.all() {
+    lanes = contacts.lanes[contact.first].both(contacts.lanes[contact.second])
+    (first, second) = (cells[contact.first].first, cells[contact.second].second)
+    var at = [u32(0); 8]
+    for k in 0..8 {
+      at[k] = u32(contact.distances.bytes[k]) *% areas[k] +% first[k] +% second[k]
     }
-  }
 
-  for cell in 0..area {
-    var ever = Lanes {}
-    for distance in 1..=@furthest { ever.add(tables[distance * area + cell]) }
-    tables[cell] = ever
+    for k in 0..2 {
+      x[at[k]].add(lanes)
+      y[at[2 + k]].add(lanes)
+      z[at[4 + k]].add(lanes)
+    }
   }
 }
 
@@ -313,6 +290,9 @@ inline fn Hits.lanes_where_inseparable(self, party: Party) -> Lanes {
   lanes
 }
 
+// The lanes where a clump has to go, and those where it has to stay.
+data Demand { go: Lanes = Lanes {}, stay: Lanes = Lanes {} }
+
 // Lists the groups that can slide one cell, and returns how many there are. Each clump in turn
 // stays or goes, in the lanes where that agrees with the choices before it.
 simd fn Hits.list_parties(
@@ -324,18 +304,25 @@ simd fn Hits.list_parties(
   (side, pushes) = (@clumps.size, @table(1))
   parties.grow_to(1, Party {})
   parties[0] = Party { lanes }
+  var demands = [[Demand {}; 2]; 52]  // These are by earlier clump, and by whether it goes.
   var count: Size = Int(not lanes.is_empty())
   for clump, pieces in @clumps {
     if count > max_groups { fail TooLoose {} }
+    for earlier in 0..clump {
+      demands[earlier][0].stay = pushes[clump * side + earlier]
+      demands[earlier][1].go = pushes[earlier * side + clump]
+    }
+
     spare.grow_to(2 * count, Party {})
     edit next = spare[..2 * count]
     var next_count: Size = 0
     for party in parties[..count] {
       var must_go = Lanes {}, must_stay = Lanes {}
-      group.each_member(party.clumps, going => must_go.add(pushes[going * side + clump]))
-      group.each_member(group.first(clump) & ~party.clumps, still => {
-        must_stay.add(pushes[clump * side + still])
-      })
+      for earlier in 0..clump {
+        demand = demands[earlier][Int((party.clumps >> earlier) & 1)]
+        must_go.add(demand.go)
+        must_stay.add(demand.stay)
+      }
 
       (staying, going) = (party.lanes.without(must_go), party.lanes.without(must_stay))
       next[next_count] = Party { ..party, lanes: staying }
@@ -362,12 +349,17 @@ simd fn Hits.list_parties(
 // Narrows parties that can slide one cell less than the distance to those that can go all of it.
 simd fn Hits.keep_unblocked(self, edit parties: [Party], distance: Size) -> Size {
   (side, hits) = (@clumps.size, @table(distance))
+  var sometimes = [u64(0); 64]
+  for a in 0..side {
+    for b in 0..side { sometimes[a] |= u64(not hits[a * side + b].is_empty()) << b }
+  }
+
   var count: Size = 0
   for index in 0..parties.size {
     party = parties[index]
     var blocked = Lanes {}
     group.each_member(party.clumps, going => {
-      group.each_member(group.first(side) & ~party.clumps, still => {
+      group.each_member(sometimes[going] & ~party.clumps, still => {
         blocked.add(hits[going * side + still])
       })
     })
