@@ -18,7 +18,7 @@ const fewest_for_wide = 4
 pub data Move<n> { slide: Slide, change: Key<n>, weight: u64 }
 
 // The position in this lane can make this move.
-pub data Edge { lane: u32, move: u32 }
+pub data Edge { lane: u8, move: u32 }
 
 // One Batch is used for run after run, so that it needn't allocate.
 pub type Batch<n> {
@@ -90,7 +90,7 @@ inline fn write_edges(lanes: Lanes, move: u32, edit edges: [Edge]) -> Size {
     count += word.count_ones()
     loop {
       for edit edge in edges[at..at + 4] {
-        edge = Edge { lane: u32(64 * index + left.trailing_zeros()), move }
+        edge = Edge { lane: u8.wrap(64 * index + left.trailing_zeros()), move }
         left &= left -% 1
       }
 
@@ -123,7 +123,7 @@ fn Batch.list(edit self, job: Job, lane: Size, listing: Listing) {
   @edge_room.truncate(start)
   @scout.each_listed(listing, (moving, axis, distance) => {
     if @edge_count - start > job.max_positions { fail TooManySlides {} }
-    @edge_room.push(Edge { lane: u32(lane), move: u32(@moves.size) })
+    @edge_room.push(Edge { lane: u8(lane), move: u32(@moves.size) })
     @edge_count += 1
     @moves.push(Move.new<n>(job, @units, Slide { moving, axis, distance }))
   })

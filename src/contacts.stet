@@ -1,5 +1,4 @@
 // Finds each way that two pieces are placed anywhere in a batch, and how far each can then slide.
-import hint
 import ./geometry { Axis, Point }
 import ./group
 import ./job { Job }
@@ -40,9 +39,7 @@ pub type Contacts {
   room: List<Contact> = [],
   count: Size = 0,
   memos: List<Memo> = [],
-
-  // No distance on an axis is above its item here.
-  pub readonly furthest: [Size; 3] = [1; 3],
+  furthest: Distances = Distances { bytes: [1; 8] },
 }
 
 pub fn Contacts.new(members: [Int]) -> Contacts { Contacts { members } }
@@ -123,21 +120,32 @@ simd fn Contacts.measure(edit self, job: Job) {
   @memos.grow_to(1 << memo_bits, Memo {})
   edit memos = @memos[..1 << memo_bits]
   (first_codes, second_codes) = (@first_codes[..], @second_codes[..])
-  for edit contact in @room[..@count] {
-    code = first_codes[contact.first] +% second_codes[contact.second]
-    edit memo = memos[Int(key_set.hash_of(code) >> (64 - memo_bits))]
-    if memo.code != code {
-      hint.cold_path()
-      distances = read_masks(job, @members, @spots[contact.first], @spots[contact.second])
-      for a, edit furthest in @furthest {
-        furthest = max(furthest, Int(max(distances.bytes[2 * a], distances.bytes[2 * a + 1])))
-      }
-
-      memo = Memo { code, distances }
+  for start in 0..@count by 64 {
+    edit part = @room[start..min(start + 64, @count)]
+    var unknown = u64(0)
+    for index, edit contact in part {
+      code = first_codes[contact.first] +% second_codes[contact.second]
+      memo = memos[memo_slot(code)]
+      contact.distances = memo.distances
+      unknown |= u64(memo.code != code) <<% index
     }
 
-    contact.distances = memo.distances
+    group.each_member(unknown, index => {
+      edit contact = part[index]
+      code = first_codes[contact.first] +% second_codes[contact.second]
+      distances = read_masks(job, @members, @spots[contact.first], @spots[contact.second])
+      for k, edit furthest in @furthest.bytes { furthest = max(furthest, distances.bytes[k]) }
+      contact.distances = distances
+      memos[memo_slot(code)] = Memo { code, distances }
+    })
   }
+}
+
+inline fn memo_slot(code: u64) -> Int { Int(key_set.hash_of(code) >> (64 - memo_bits)) }
+
+// No contact's distance along the axis is above this, which is at least 1.
+pub fn Contacts.furthest_along(self, a: Size) -> Size {
+  max(@furthest.bytes[2 * a], @furthest.bytes[2 * a + 1])
 }
 
 inline fn read_masks(job: Job, members: [Int], first: Spot, second: Spot) -> Distances {

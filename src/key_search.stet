@@ -11,7 +11,7 @@ import ./scout { Scout, Slide }
 import ./trail { Trail }
 
 // A level gets another thread for each time this many positions.
-const positions_per_crew = 24
+const positions_per_crew = 100
 
 // A lookup's memory is asked for this many lookups ahead, so that their cache misses overlap.
 const prefetch_distance = 16
@@ -71,7 +71,7 @@ simd fn admit<n>(finds: [Find<n>], edit reached: KeySet<n>, edit trail: Trail) {
 }
 
 // An edge of the batch that leads somewhere new. `choice` counts its lane's edges before it.
-data Lead { lane: u32 = 0, move: u32 = 0, choice: u32 = 0 }
+data Lead { lane: u8 = 0, move: u32 = 0, choice: u32 = 0 }
 
 // What one thread needs to work on some shares, which are next to each other.
 type Crew<n> {
@@ -132,10 +132,10 @@ fn Crew.batch_size(self, shares: [Share]) -> Int {
 // Looks up where each of the batch's edges leads, and lists those that are finds by lane.
 simd fn Crew.sift(edit self, keys: [Key<n>], reached: KeySet<n>) {
   for lane, key in keys { @weights[lane] = key_set.weight(key) }
-  (edges, moves) = (@batch.edges(), @batch.moves[..])
+  moves = @batch.moves[..]
   var slide_counts = [u32(0); lane_count], found: Size = 0
-  var hashes = [u64(0); 64], places = [0; 64], choices = [u32(0); 64]
-  for part in edges.chunks(64) {
+  var hashes = [u64(0); 64], choices = [u32(0); 64]
+  for part in @batch.edges().chunks(64) {
     for i, edge in part {
       hashes[i] = key_set.hash_of(@weights[edge.lane] +% moves[edge.move].weight)
       reached.prefetch(hashes[i])
@@ -143,27 +143,31 @@ simd fn Crew.sift(edit self, keys: [Key<n>], reached: KeySet<n>) {
       slide_counts[edge.lane] += 1
     }
 
-    // Most edges lead to a key that's at its home, and those are settled without a branch.
-    var tagged = u64(0), doubtful = u64(0)
-    for i in 0..part.size {
-      (is_likely, place) = reached.guess(hashes[i])
-      places[i] = place
-      tagged |= u64(is_likely) << i
+    // Sorting the edges by what's at their homes first makes the branches below predictable.
+    var likely = u64(0), vacant = u64(0)
+    for i in reverse 0..part.size {
+      (is_vacant, is_likely) = reached.glance(hashes[i])
+      likely = (likely <<% 1) | u64(is_likely)
+      vacant = (vacant <<% 1) | u64(is_vacant)
     }
 
-    group.each_member(tagged, i => {
+    var doubtful = (u64.max_value() >> (64 - part.size)) & ~(likely | vacant)
+    group.each_member(likely, i => {
       key = keys[part[i].lane].plus(moves[part[i].move].change)
-      doubtful |= u64(not reached.has_at(places[i], key)) << i
+      if not reached.is_at_home(key, hashes[i]) { doubtful |= u64(1) << i }
+    })
+
+    var missing = vacant
+    group.each_member(doubtful, i => {
+      key = keys[part[i].lane].plus(moves[part[i].move].change)
+      missing |= u64(reached.find(key, hashes[i]) is none) << i
     })
 
     @unsorted.grow_to(found + 64, Lead {})
     edit unsorted = @unsorted[..]
-    group.each_member(doubtful | (~tagged & (u64.max_value() >> (64 - part.size))), i => {
-      Edge { lane, move } = part[i]
-      unsorted[found] = Lead { lane, move, choice: choices[i] }
-      found += Int(
-        reached.find_by(hashes[i], key => key.is_same(keys[lane].plus(moves[move].change))) is none
-      )
+    group.each_member(missing, i => {
+      unsorted[found] = Lead { lane: part[i].lane, move: part[i].move, choice: choices[i] }
+      found += 1
     })
   }
 
@@ -171,12 +175,12 @@ simd fn Crew.sift(edit self, keys: [Key<n>], reached: KeySet<n>) {
 
   // This is a counting sort. Each lane's cursor ends up at the next lane's start.
   var starts = [u32(0); lane_count + 2]
-  for lead in unsorted { starts[lead.lane + 2] += 1 }
+  for lead in unsorted { starts[Int(lead.lane) + 2] += 1 }
   for lane in 0..keys.size { starts[lane + 2] += starts[lane + 1] }
   @leads.grow_to(found, Lead {})
   for lead in unsorted {
-    @leads[starts[lead.lane + 1]] = lead
-    starts[lead.lane + 1] += 1
+    @leads[starts[Int(lead.lane) + 1]] = lead
+    starts[Int(lead.lane) + 1] += 1
   }
 
   (@lead_starts, @slide_counts) = (starts, slide_counts)

@@ -59,12 +59,15 @@ inline fn KeySet.home(self, hash: u64) -> Int { Int(hash >> (64 - @slot_bits)) }
 inline fn tag_of(hash: u64) -> u64 { ((hash >> 16) | 1) <<% place_bits }
 
 // Returns the key's slot, or else the vacant one that it would go in.
-inline fn KeySet.slot_for(self, hash: u64, is_key: fn(Key<n>) -> Bool) -> Int {
+inline fn KeySet.slot_for(self, key: Key<n>, hash: u64) -> Int {
   var at = @home(hash)
   loop {
     slot = @slots[at]
     if slot == vacant { return at }
-    if slot & ~place_mask == tag_of(hash) and is_key(@keys[Int(slot & place_mask)]) { return at }
+    if slot & ~place_mask == tag_of(hash) and @keys[Int(slot & place_mask)].is_same(key) {
+      return at
+    }
+
     at = (at + 1) & (@slots.size - 1)
   }
 }
@@ -79,27 +82,25 @@ pub inline fn KeySet.prefetch_key(self, hash: u64) {
 
 // Returns the key's number.
 pub inline fn KeySet.find(self, key: Key<n>, hash: u64) -> Int? {
-  @find_by(hash, other => other.is_same(key))
-}
-
-// This is for a key that takes work to make, since one that's missing is seldom needed.
-pub inline fn KeySet.find_by(self, hash: u64, is_key: fn(Key<n>) -> Bool) -> Int? {
-  slot = @slots[@slot_for(hash, is_key)]
+  slot = @slots[@slot_for(key, hash)]
   if slot == vacant { none } else { @first + Int(slot & place_mask) }
 }
 
-// Says whether the key in the hash's home slot seems to have that hash, and if so, its place.
-pub inline fn KeySet.guess(self, hash: u64) -> (Bool, Int) {
+// Says whether the hash's home slot is vacant, and whether its key seems to have that hash.
+pub inline fn KeySet.glance(self, hash: u64) -> (Bool, Bool) {
   slot = @slots[@home(hash)]
   @keys.prefetch(Int(slot & place_mask))
-  (slot & ~place_mask == tag_of(hash), Int(slot & place_mask))
+  (slot == vacant, slot & ~place_mask == tag_of(hash))
 }
 
-pub inline fn KeySet.has_at(self, place: Int, key: Key<n>) -> Bool { @keys[place].is_same(key) }
+// The home slot mustn't be vacant.
+pub inline fn KeySet.is_at_home(self, key: Key<n>, hash: u64) -> Bool {
+  @keys[Int(@slots[@home(hash)] & place_mask)].is_same(key)
+}
 
 // Returns the key's number, which is the old size if the key is new.
 pub inline fn KeySet.add(edit self, key: Key<n>, hash: u64) -> Int {
-  at = @slot_for(hash, other => other.is_same(key))
+  at = @slot_for(key, hash)
   if @slots[at] != vacant { return @first + Int(@slots[at] & place_mask) }
   @slots[at] = tag_of(hash) | u64(@keys.size)
   @keys.push(key)

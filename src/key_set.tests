@@ -5,8 +5,9 @@ test "it agrees with a list, as it grows" (seed: u64) {
   for _ in 0..600 {
     key = Key<2> { words: [u64(rng.below(20)), u64(rng.below(20))] }
     expect set.find(key, key_hash(key)) == expected.find(key)
-    if set.guess(key_hash(key)) is (true, place) and set.has_at(place, key) {
-      expect expected.has(key)
+    match set.glance(key_hash(key)) {
+      (true, _) => expect not expected.has(key)
+      (false, _) => if set.is_at_home(key, key_hash(key)) { expect expected.has(key) }
     }
 
     expected.push_unique(key)

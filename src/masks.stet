@@ -120,7 +120,10 @@ fn Mask.new(first: Shape, second: Shape) -> Mask {
   size = covered.size()
   words_per_line = size.x.ceil_div(64)
   words = List.filled(size.y * size.z * words_per_line, u64(0))
-  var mask = Mask { low: covered.low, size, words_per_line, words }
+
+  // With a short line in the middle of its word, most offsets beyond its ends are in the word too.
+  low = covered.low.moved(:x, -((64 * words_per_line - size.x) / 2))
+  var mask = Mask { low, size, words_per_line, words }
   for own in first.blocks {
     for other in second.blocks { mask.mark(overlapping_offsets(own, other)) }
   }

@@ -1,4 +1,5 @@
 // Draws a cluster as its layers, side by side from the bottom up.
+import ./geometry { Bounds }
 import ./step { Placed }
 
 const page_width = 80
@@ -7,41 +8,47 @@ const gutter = 2
 // The layers go on as many bands as it takes to fit the page. Only the box around the pieces is
 // drawn, so layer 1 is their lowest.
 pub fn draw(pieces: [Placed], indent: Size) -> Text {
-  layers = layers_of(pieces)
-  column_width = max(layers[0][0].size, heading(layers.size - 1).size) + gutter
+  bounds = step.bounds(pieces)
+  size = bounds.size()
+  symbols = symbols_in(bounds, pieces)
+  column_width = max(size.x, heading(size.z - 1).size) + gutter
   layers_per_band = max((page_width - indent + gutter) / column_width, 1)
-  var bands = List<Text>()
-  for first in 0..layers.size by layers_per_band {
-    band = layers[first..min(first + layers_per_band, layers.size)]
-    var text = line(List.filled_by(band.size, i => heading(first + i)), indent, column_width)
-    for y in 0..layers[0].size {
-      text.add(line(band.map(layer => layer[y].utf8_lossy()), indent, column_width))
-    }
+  var text = List<u8>()
+  for first in 0..size.z by layers_per_band {
+    if first > 0 { text.push('\n') }
 
-    bands.push(text)
+    // Row -1 has the headings.
+    for y in -1..size.y {
+      start = text.size + indent
+      for z in first..min(first + layers_per_band, size.z) {
+        text.grow_to(start + (z - first) * column_width, ' ')
+        if y < 0 {
+          text.extend(heading(z))
+        } else {
+          text.extend(symbols.chunk(z * size.y + y, size.x))
+        }
+      }
+
+      text.push('\n')
+    }
   }
 
-  bands.join("\n")
+  text.into_text_lossy()
 }
 
 fn heading(z: Int) -> Text { "layer {z + 1}" }
 
-fn line(columns: [Text], indent: Size, column_width: Size) -> Text {
-  text = columns.map(column => column.pad_end(column_width)).join("")
-  "{" ".repeat(indent)}{text.trim_end()}\n"
-}
-
 // Returns each cell's symbol, by layer, row and column.
-fn layers_of(pieces: [Placed]) -> List<List<List<u8>>> {
-  bounds = step.bounds(pieces)
+fn symbols_in(bounds: Bounds, pieces: [Placed]) -> List<u8> {
   size = bounds.size()
-  var layers = List.filled(size.z, List.filled(size.y, List.filled(size.x, u8('.'))))
+  var symbols = List.filled(size.z * size.y * size.x, u8('.'))
   for placed in pieces {
-    for cell in placed.cells() {
-      at = cell.minus(bounds.low)
-      layers[at.z][at.y][at.x] = u8(Int(placed.piece.letter))
+    (shift, letter) = (placed.offset.minus(bounds.low), u8(Int(placed.piece.letter)))
+    for cell in placed.piece.cells {
+      at = cell.plus(shift)
+      symbols[(at.z * size.y + at.y) * size.x + at.x] = letter
     }
   }
 
-  layers
+  symbols
 }

@@ -1,5 +1,4 @@
 // Checks that a disassembly's steps follow on from one another, starting from the finished object.
-import ./geometry { Axis }
 import ./puzzle { Puzzle }
 import ./step { Placed, Step }
 
@@ -27,12 +26,10 @@ fn in_order(take pieces: List<Placed>) -> List<Placed> {
 
 // With a plane between the two sides, either can be carried away without touching the other.
 fn ends_past(removal: Step) -> Bool {
-  direction = removal.distance.sign()
-  hindmost = progress(removal.arrived(), removal.axis, direction).min()
-  foremost = progress(removal.still, removal.axis, direction).max()
-  hindmost is some(moved) and foremost is some(still) and moved > still
-}
-
-fn progress(pieces: [Placed], axis: Axis, direction: Int) -> List<Int> {
-  pieces.flat_map(placed => placed.cells().map(cell => direction * cell.along(axis)))
+  (moved, still, axis) = (step.bounds(removal.arrived()), step.bounds(removal.still), removal.axis)
+  if removal.distance > 0 {
+    moved.low.along(axis) > still.high.along(axis)
+  } else {
+    moved.high.along(axis) < still.low.along(axis)
+  }
 }

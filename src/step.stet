@@ -13,7 +13,14 @@ pub fn as_drawn(puzzle: Puzzle) -> List<Placed> {
 }
 
 pub fn bounds(pieces: [Placed]) -> Bounds {
-  Bounds.around(pieces.flat_map(placed => placed.cells()))
+  var corners = List<Point>()
+  for placed in pieces {
+    own = Bounds.around(placed.piece.cells)
+    corners.push(own.low.plus(placed.offset))
+    corners.push(own.high.plus(placed.offset))
+  }
+
+  Bounds.around(corners)
 }
 
 pub table Kind | opposite: Kind {

@@ -115,7 +115,7 @@ simd fn WideSurvey.tabulate(edit self) {
     area = hits.clumps.size * hits.clumps.size
     (areas[2 * a], areas[2 * a + 1]) = (u32(area), u32(area))
     hits.tables.clear()
-    hits.tables.grow_to((@contacts.furthest[a] + 1) * area, Lanes {})
+    hits.tables.grow_to((@contacts.furthest_along(a) + 1) * area, Lanes {})
   }
 
   @cells.clear()
@@ -349,17 +349,12 @@ simd fn Hits.list_parties(
 // Narrows parties that can slide one cell less than the distance to those that can go all of it.
 simd fn Hits.keep_unblocked(self, edit parties: [Party], distance: Size) -> Size {
   (side, hits) = (@clumps.size, @table(distance))
-  var sometimes = [u64(0); 64]
-  for a in 0..side {
-    for b in 0..side { sometimes[a] |= u64(not hits[a * side + b].is_empty()) << b }
-  }
-
   var count: Size = 0
   for index in 0..parties.size {
     party = parties[index]
     var blocked = Lanes {}
     group.each_member(party.clumps, going => {
-      group.each_member(sometimes[going] & ~party.clumps, still => {
+      group.each_member(group.first(side) & ~party.clumps, still => {
         blocked.add(hits[going * side + still])
       })
     })
