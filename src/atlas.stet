@@ -4,10 +4,12 @@
 // from a class to another, and reorders the twins in the same way whatever order they were in.
 import parallel
 import cpu/simd
+import ./batch { Edge }
 import ./classes { Classes, Explorer }
 import ./group { Group }
 import ./job { Job }
 import ./key_set { KeySet }
+import ./lanes { lane_count }
 import ./packing { Key }
 import ./rounds { Opening }
 import ./scout { Slide }
@@ -25,9 +27,12 @@ const block_size = 1 << block_bits
 // Links are read this many at a time.
 pub const row_size = 8
 
+// Rows that are a power of two apart would compete for the same few lines of the cache.
+const row_stride = max_orders + 16
+
 // An atlas gives up beyond these, and a KeySearch takes over.
 const max_classes = 1 << (32 - order_bits)
-const max_links = 1 << 27
+const max_entry_words = 1 << 27
 const max_moves = 1 << 16
 const max_distance = 1 << 10
 
@@ -35,9 +40,6 @@ pub data Full {}
 
 // Positions are numbered by their class's block, then by order, and then by class.
 pub type Position = u32
-
-// The class that a slide leads to, and below it, the column of `reorderings` that it uses.
-type Link = u32
 
 // A move's rank sorts it among a position's slides as a Scout does: by axis, then by distance, and
 // then by whether each piece moves, from the first piece to the last.
@@ -54,7 +56,7 @@ pub type Atlas {
   // Row a has the orders that slides lead to from order a. A slide's column depends on the order
   // that it leads to from order 0. Those get columns as they're met, which keeps the common ones
   // together.
-  reorderings: List<u32>,
+  reorderings: List<[u32; row_stride]>,
   columns: List<u16?>,
   column_count: Size = 0,
 
@@ -65,13 +67,15 @@ pub type Atlas {
   move_numbers: KeySet<1>,
   move_codes: List<u64> = [],  // These are ranks, but with the plain Group for their pieces.
 
-  // These are by class. A class's links are in the order of its key's slides, which may not be the
-  // order for its other positions. After the last there's a row of padding.
+  // These are by class. A class's entry has a link for each of its key's slides, and then the
+  // numbers of their moves, two to a word. A link has the class that the slide leads to, above the
+  // column of `reorderings` that it uses. After the last there's a row of padding.
   openings: List<Opening> = [],
-  link_starts: List<u32> = [0],
-  links: List<Link> = List.filled(row_size, 0),
-  link_moves: List<u16> = [],
+  entry_starts: List<u32> = [0],
+  entries: List<u32> = List.filled(row_size, 0),
 }
+
+inline fn entry_size(slide_count: Int) -> Int { slide_count + (slide_count + 1) / 2 }
 
 // The twins mustn't have more than `max_orders` orders.
 pub fn Atlas.new<n>(job: Job, twins: Twins) -> Atlas {
@@ -82,7 +86,7 @@ pub fn Atlas.new<n>(job: Job, twins: Twins) -> Atlas {
   Atlas {
     start: start_order[0] << block_bits,
     twins,
-    reorderings: List.filled(orders.size * orders.size, 0),
+    reorderings: List.filled(orders.size, [0; row_stride]),
     columns: List.filled(orders.size, none),
     ranks: orders.flat_map(order => piece_ranks(order, chunk_count)),
     chunk_count,
@@ -121,19 +125,8 @@ pub fn Atlas.add_level<n>(edit self, job: Job, edit classes: Classes<n>) {
   keys = copy classes.keys.range(start, end)
   while @openings.size < end {
     classes.explore(job, @twins, keys[@openings.size - start..], :slides)
-    if classes.keys.size() > max_classes or @links.size > max_links { fail Full {} }
-    explored = classes.explored()
-    var pages = parallel.map(explored, explorer => @page_for(explorer))
-    for index, explorer in explored {
-      if pages[index] is none {
-        for move in explorer.batch.moves { @number_move(move.slide) }
-        for order in explorer.orders { @add_column(order) }
-        pages[index] = @page_for(explorer)
-      }
-
-      @add_page(pages[index].take() else panic("all that it needs is numbered"), job.max_positions)
-      @openings.extend(explorer.batch.openings)
-    }
+    if classes.keys.size() > max_classes or @entries.size > max_entry_words { fail Full {} }
+    @add_entries(classes.explored(), job.max_positions)
   }
 
   // Every slide can be undone, so none leads from the next level to one before this.
@@ -158,84 +151,103 @@ fn Atlas.number_move(edit self, slide: Slide) {
 fn Atlas.add_column(edit self, order: Size) {
   if @columns[order] is not none { return }
   for row, first in @orders {
-    @reorderings[row * @orders.size + @column_count] =
-      u32(@twins.order_after(first, @orders[order]))
+    @reorderings[row][@column_count] = u32(@twins.order_after(first, @orders[order]))
   }
 
   @columns[order] = u16(@column_count)
   @column_count += 1
 }
 
-// A batch's links, sorted by lane. `ends` says where each lane's links end.
-type Page { ends: List<u32>, links: List<Link>, moves: List<u16> }
+fn Atlas.add_entries<n>(edit self, explorers: [Explorer<n>], max_positions: Int) {
+  var end = @entries.size - row_size, bounds: List<Int> = [end]
+  for explorer in explorers {
+    @openings.extend(explorer.batch.openings)
+    for count in explorer.slide_counts[..explorer.batch.openings.size] {
+      // A KeySearch deals with a position that has more slides than the limit.
+      if count > max_positions { fail Full {} }
+      end += entry_size(count)
+      @entry_starts.push(u32(end))
+    }
 
-// Returns none if some move has no number yet, or some order has no column.
-fn Atlas.page_for<n>(self, explorer: Explorer<n>) -> Page? {
-  var numbers = List<u16>()
+    bounds.push(end)
+  }
+
+  @entries.grow_to(end + row_size, 0)
+  are_written = parallel.map_parts(edit @entries, bounds, (index, edit entries) => {
+    write_entries(explorers[index], @move_numbers, @columns, edit entries) is not none
+  })
+
+  for index, explorer in explorers {
+    if are_written[index] { continue }
+    for move in explorer.batch.moves { @number_move(move.slide) }
+    for order in explorer.orders { @add_column(order) }
+    edit entries = @entries[bounds[index]..bounds[index + 1]]
+    entries.fill(0)
+    _ = write_entries(explorer, @move_numbers, @columns, edit entries)
+      else panic("all are numbered")
+  }
+}
+
+// The entries start as zeros. Returns how many slides there are, or none if some move has no number
+// yet, or some order has no column.
+simd fn write_entries<n>(
+  explorer: Explorer<n>,
+  move_numbers: KeySet<1>,
+  columns: [u16?],
+  edit entries: [u32],
+) -> Size? {
+  var numbers = List<u32>()
   for move in explorer.batch.moves {
     code = code_of(move.slide)
-    numbers.push(u16(try @move_numbers.find(code, key_set.key_hash(code))))
+    numbers.push(u32(try move_numbers.find(code, key_set.key_hash(code))))
   }
 
-  edges = explorer.batch.edges()
-  var ends = List.filled(explorer.batch.openings.size, u32(0)), total = u32(0)
-  for edge in edges { ends[edge.lane] += 1 }
-  for edit end in ends { (end, total) = (total, total + end) }
-  var links = List.filled(edges.size, u32(0)), moves = List.filled(edges.size, u16(0))
-  for index, edge in edges {
-    at = ends[edge.lane]
-    links[at] =
-      (u32(explorer.classes[index]) << order_bits) | u32(try @columns[explorer.orders[index]])
-    moves[at] = numbers[edge.move]
-    ends[edge.lane] += 1
+  // For each lane, these are the next word for a link, and the next half word for a move.
+  var link_at = [0; lane_count], move_at = [0; lane_count], start = 0
+  for lane, count in explorer.slide_counts {
+    (link_at[lane], move_at[lane]) = (start, 2 * (start + count))
+    start += entry_size(count)
   }
 
-  Page { ends, links, moves }
+  for index, edge in explorer.batch.edges() {
+    Edge { lane, move } = edge
+    column = try columns[explorer.orders[index]]
+    entries[link_at[lane]] = (u32(explorer.classes[index]) << order_bits) | u32(column)
+    entries[move_at[lane] >> 1] |= numbers[move] <<% (16 * (move_at[lane] & 1))
+    link_at[lane] += 1
+    move_at[lane] += 1
+  }
+
+  explorer.batch.edges().size
 }
 
-// A KeySearch deals with a position that has more slides than the limit.
-fn Atlas.add_page(edit self, page: Page, max_positions: Int) {
-  var start = u32(0)
-  for end in page.ends {
-    if end - start > max_positions { fail Full {} }
-    @link_starts.push(u32(@link_moves.size) + end)
-    start = end
-  }
-
-  @links.truncate(@link_moves.size)
-  @links.extend(page.links)
-  @links.grow_by(row_size, 0)
-  @link_moves.extend(page.moves)
-}
-
-// Where a position's links are, and its order.
+// Where a position's entry is, how many slides it has, and its order.
 pub data Span { start: u32 = 0, size: u32 = 0, order: u32 = 0 }
 
-// Also starts loading the links, for a `write_neighbors` that will follow soon.
 pub inline fn Atlas.span(self, position: Position) -> Span {
   (class, order) = @locate(position)
-  (start, end) = (@link_starts[class], @link_starts[class + 1])
-  Span { start, size: end - start, order: u32(order) }
+  (start, end) = (@entry_starts[class], @entry_starts[class + 1])
+  Span { start, size: 2 * (end - start) / 3, order: u32(order) }
 }
 
-pub inline fn Atlas.prefetch_span(self, position: Position) {
-  @link_starts.prefetch(@locate(position).0)
+// Starts loading what `neighbors` and `rank` will soon need.
+pub inline fn Atlas.prefetch(self, span: Span) {
+  end = span.start + entry_size(span.size)
+  for at in span.start..end by 16 { @entries.prefetch(at) }
+  @entries.prefetch(end)
+  @reorderings.prefetch(span.order)
 }
 
-pub inline fn Atlas.prefetch_links(self, span: Span) {
-  last = Int(span.start) + span.size
-  for at in span.start..last by 16 { @links.prefetch(at) }
-  @links.prefetch(last)
-  @link_moves.prefetch(span.start)
-  @link_moves.prefetch(last)
+inline fn Atlas.move_number(self, span: Span, choice: Size) -> u16 {
+  u16.wrap(@entries[span.start + span.size + choice / 2] >> (16 * (choice % 2)))
 }
 
-// Writes where a row of a position's slides lead, from the choice `first` on. Those past its last
-// slide are meaningless, but are positions.
+// Returns where a row of a position's slides lead, from the choice `first` on. Those past its last
+// slide are meaningless.
 pub inline fn Atlas.neighbors(self, span: Span, first: Size) -> [Position; row_size] {
   simd.enable_gathers()
-  links = @links[span.start + first..][..row_size]
-  (order_count, reorderings) = (u32(@orders.size), @reorderings[span.order * @orders.size..])
+  links = @entries[span.start + first..][..row_size]
+  (order_count, reorderings) = (u32(@orders.size), @reorderings[span.order])
   var row = [u32(0); row_size]
   for k in 0..row_size { row[k] = reorderings[links[k] % max_orders] }
   for k in 0..row_size {
@@ -248,7 +260,7 @@ pub inline fn Atlas.neighbors(self, span: Span, first: Size) -> [Position; row_s
 }
 
 pub inline fn Atlas.rank(self, span: Span, choice: Size) -> u64 {
-  code = @move_codes[@link_moves[span.start + choice]]
+  code = @move_codes[@move_number(span, choice)]
   var pieces = code & group.first(piece_bits), rank = code & ~group.first(piece_bits)
   first = span.order * @chunk_count
   for chunk in first..first + @chunk_count {
@@ -260,7 +272,7 @@ pub inline fn Atlas.rank(self, span: Span, choice: Size) -> u64 {
 }
 
 pub fn Atlas.slide(self, span: Span, choice: Size) -> Slide {
-  slide = @moves[@link_moves[span.start + choice]]
+  slide = @moves[@move_number(span, choice)]
   var moving: Group = 0
   for piece, place in @orders[span.order].to {
     if slide.moving & group.only(place) != 0 { moving |= group.only(piece) }

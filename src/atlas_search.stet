@@ -1,8 +1,6 @@
 // A breadth-first search that looks its slides up in an atlas. It reaches the same positions as a
 // KeySearch, in the same order, and is much quicker where many are of one class.
-import masks as bitmasks
 import parallel
-import cpu/simd
 import ./atlas { Atlas, Position, Span, row_size }
 import ./classes { Classes }
 import ./group
@@ -13,13 +11,13 @@ import ./trail { Trail }
 import ./twins { Twins }
 
 // Memory is asked for this many items ahead, so that the cache misses overlap.
-const links_ahead = 8
+const links_ahead = 12
 const finds_ahead = 32
 
 const recent_bits = 12
 
 // A walker lists about this many slides before it looks them up.
-const stretch_slides = 512
+const stretch_slides = 1024
 
 pub type AtlasSearch { pub readonly progress: Progress, atlas: Atlas }
 
@@ -60,7 +58,7 @@ fn do_round(
   edit trail: Trail,
 ) {
   parallel.each_index(shares.size, k => walkers[k].work(atlas, level, edit shares[k], reached))
-  for edit walker in walkers { walker.admit(edit reached, edit next, edit trail) }
+  for walker in walkers { walker.admit(edit reached, edit next, edit trail) }
 }
 
 // A set of positions, with a bit for each.
@@ -70,14 +68,8 @@ fn PositionSet.make_room(edit self, limit: Size) { @words.grow_to(limit.ceil_div
 
 inline fn PositionSet.prefetch(self, position: Position) { @words.prefetch(position / 32) }
 
-// Returns a bit for each of the positions, which is set if it isn't in the set.
-inline fn PositionSet.missing(self, positions: [Position]) -> u16 {
-  require positions.size == 16
-
-  simd.enable_gathers()
-  var words = [u32(0); 16]
-  for k in 0..16 { words[k] = @words[positions[k] / 32] }
-  bitmasks.bitmask_x16(k => (words[k] >> Int(positions[k] % 32)) & 1 == 0)
+inline fn PositionSet.has(self, position: Position) -> Bool {
+  (@words[position / 32] >> Int(position % 32)) & 1 == 1
 }
 
 // Returns whether the position is new.
@@ -148,10 +140,10 @@ simd fn Walker.find_spans(edit self, atlas: Atlas, positions: [Position]) {
 simd fn Walker.list_neighbors(edit self, atlas: Atlas, first: Size) -> (Size, Size) {
   var parent = first, count: Size = 0
   while count < stretch_slides and @spans.get(parent) is some(span) and span.size > 0 {
-    if @spans.get(parent + links_ahead) is some(later) { atlas.prefetch_links(later) }
-    if @sources.size < count + span.size + 16 {
-      @neighbors.grow_to(count + span.size + 16, 0)
-      @sources.grow_to(count + span.size + 16, 0)
+    if @spans.get(parent + links_ahead) is some(later) { atlas.prefetch(later) }
+    if @sources.size < count + span.size + row_size {
+      @neighbors.grow_to(count + span.size + row_size, 0)
+      @sources.grow_to(count + span.size + row_size, 0)
     }
 
     for choice in 0..span.size by row_size {
@@ -174,13 +166,12 @@ simd fn Walker.sift(edit self, slide_count: Size, reached: PositionSet) -> Size 
   var count: Size = 0
   for position in @neighbors[..slide_count] { reached.prefetch(position) }
   for start in 0..slide_count by 64 {
-    size = min(slide_count - start, 64)
-    var bits = u64(0)
-    for at in 0..size by 16 {
-      bits |= u64(reached.missing(@neighbors[start + at..][..16])) <<% at
+    var missing = u64(0)
+    for position in reverse @neighbors[start..min(start + 64, slide_count)] {
+      missing = (missing <<% 1) | u64(not reached.has(position))
     }
 
-    group.each_member(bits & (u64.max_value() >> (64 - size)), bit => {
+    group.each_member(missing, bit => {
       source = @sources[start + bit]
       @leads[count] = Find {
         position: @neighbors[start + bit],
@@ -255,21 +246,16 @@ simd fn Walker.hand_in(edit self, atlas: Atlas, lead_count: Size) {
 }
 
 simd fn Walker.admit(
-  edit self,
+  self,
   edit reached: PositionSet,
   edit next: List<Position>,
   edit trail: Trail,
 ) {
-  edit finds = @finds[..@find_count]
-  var count: Size = 0
-  for index in 0..finds.size {
+  finds = @finds[..@find_count]
+  for index, find in finds {
+    finds.prefetch(index + 4 * finds_ahead)
     if finds.get(index + finds_ahead) is some(later) { reached.prefetch(later.position) }
-    find = finds[index]
-    finds[count] = find
-    count += Int(reached.add(find.position))
-  }
-
-  for find in finds[..count] {
+    if not reached.add(find.position) { continue }
     next.push(find.position)
     trail.add(@first_parent + find.parent, find.choice)
   }

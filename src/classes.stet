@@ -23,9 +23,12 @@ pub fn Classes.new<n>(job: Job, twins: Twins) -> Classes<n> {
   Classes { keys }
 }
 
-// One thread's batch. The other lists have an item for each of its edges.
+// One thread's batch, and where its edges lead.
 pub type Explorer<n> {
   pub readonly batch: Batch<n>,
+  pub readonly slide_counts: [u32; lane_count] = [0; lane_count],
+
+  // These have an item for each of the batch's edges.
   pub readonly neighbors: List<Key<n>> = [],
   pub readonly classes: List<Int> = [],
   pub readonly orders: List<u32> = [],
@@ -64,7 +67,9 @@ simd fn Explorer.look_up(edit self, job: Job, twins: Twins, positions: [Key<n>],
   resize(edit @hashes, edges.size, 0)
   resize(edit @orders, edges.size, 0)
   resize(edit @classes, edges.size, 0)
+  @slide_counts.fill(0)
   for index, edge in edges {
+    @slide_counts[edge.lane] += 1
     @neighbors[index] = positions[edge.lane].plus(moves[edge.move].change)
   }
 
@@ -80,6 +85,9 @@ simd fn Explorer.look_up(edit self, job: Job, twins: Twins, positions: [Key<n>],
       none => @novel.push(u32(index))
     }
   }
+
+  // This gives one position's neighbors numbers that are close together.
+  @novel.sort_by_int(index => edges[index].lane)
 }
 
 inline fn resize<T: Plain>(edit items: List<T>, size: Size, filler: T) {
