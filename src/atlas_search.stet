@@ -1,7 +1,7 @@
 // A breadth-first search that looks its slides up in an atlas. It reaches the same positions as a
 // KeySearch, in the same order, and is much quicker where many are of one class.
 import parallel
-import ./atlas { Atlas, Position, Span, row_size }
+import ./atlas { Atlas, Full, Position, Span, row_size }
 import ./classes { Classes }
 import ./group
 import ./job { Job }
@@ -21,8 +21,13 @@ const stretch_slides = 1024
 
 pub type AtlasSearch { pub readonly progress: Progress, atlas: Atlas }
 
-// Runs the search to its end, or fails if the atlas fills up.
-pub fn AtlasSearch.run<n>(job: Job, twins: Twins) -> AtlasSearch {
+// An atlas takes a whole level at a time, which is wasted if the search stops early in that level.
+// So it has at most this many classes for each position that a search has finished with.
+pub const classes_per_position = 4
+
+// Runs the search to its end, or fails if the atlas fills up. A KeySearch has already finished with
+// `examined` positions.
+pub fn AtlasSearch.run<n>(job: Job, twins: Twins, examined: Size) -> AtlasSearch {
   var atlas = Atlas.new<n>(job, twins), classes = Classes.new<n>(job, twins)
   var progress = Progress.new(job.pace, job.max_positions), reached = PositionSet {}
   var level: List<Position> = [atlas.start], next = List<Position>()
@@ -30,6 +35,10 @@ pub fn AtlasSearch.run<n>(job: Job, twins: Twins) -> AtlasSearch {
   reached.make_room(atlas.position_limit(1))
   _ = reached.add(atlas.start)
   while not progress.is_finished() {
+    if classes.keys.size() > classes_per_position * max(examined, progress.level_start) {
+      fail Full {}
+    }
+
     // A position is never fewer slides from the start than its class is.
     atlas.add_level(job, edit classes)
     reached.make_room(atlas.position_limit(classes.keys.size()))

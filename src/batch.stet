@@ -9,7 +9,7 @@ import ./scout { Listing, Scout, Slide }
 import ./wide_survey { TooLoose, WideSurvey }
 
 // A batch takes no more positions once it has this many slides.
-const ample_slides = 1 << 16
+const ample_slides = 1 << 15
 
 // A Scout is quicker for fewer positions than this.
 const fewest_for_wide = 4
@@ -43,6 +43,12 @@ pub fn Batch.new<n>(job: Job) -> Batch<n> {
 
 // Each lane's slides are in the order that a Scout gives, but may be mixed with other lanes'.
 pub inline fn Batch.edges(self) -> [Edge] { @edge_room[..@edge_count] }
+
+// Returns how many positions the next run should have at most, going by the slides of the last.
+pub fn Batch.capacity(self) -> Int {
+  if @edge_count == 0 { return lanes.lane_count }
+  (ample_slides / 2 * @openings.size / @edge_count).clamp(1, lanes.lane_count)
+}
 
 // Examines at least the first key, and lists an opening for each one that it does. Only positions
 // that are shut get edges, and their slides may stop once they're longer than the job's limit.

@@ -63,9 +63,9 @@ test "a full batch of a burr's positions" {
 }
 
 test "slides up to the horizon are listed together, and longer ones singly" {
-  gap = each(29, 30, 31, 32, 33, 300)
+  gap = each(31, 252, 253, 254, 255, 256, 300)
   puzzle = Puzzle.parse(samples.sealed(["A" + ".".repeat(gap)]))
-  expect walk_and_compare(puzzle, 1, 9) == (gap <= 30)
+  expect walk_and_compare(puzzle, 1, 9) == (gap <= 253)
 }
 
 test "a position with thousands of groups is listed singly" {

@@ -8,7 +8,7 @@ import ./scout { Listing }
 import ./twins { Twins }
 
 // A thread isn't worth waking for fewer positions than this.
-const fewest_per_explorer = 32
+const fewest_per_explorer = 200
 
 // A lookup's memory is asked for this many lookups ahead, so that their cache misses overlap.
 const prefetch_distance = 12
@@ -41,13 +41,20 @@ pub type Explorer<n> {
 
 // Examines some of the positions, starting with the first, and numbers their neighbors' classes.
 pub fn Classes.explore(edit self, job: Job, twins: Twins, positions: [Key<n>], listing: Listing) {
-  wanted = min(positions.size.ceil_div(fewest_per_explorer), job.crew_count)
-  size = min(positions.size.ceil_div(wanted), lane_count)
+  capacity = @explorers.first()?.batch.capacity() else lane_count
+  wanted = min(positions.size.ceil_div(min(fewest_per_explorer, capacity)), job.crew_count)
+  size = min(positions.size.ceil_div(wanted), capacity)
   count = min(positions.size.ceil_div(size), wanted)
   while @explorers.size < count { @explorers.push(Explorer<n> { batch: Batch.new<n>(job) }) }
   @explorers[..count].parallel_each((k, edit explorer) => {
     explorer.batch.examine(job, positions.chunk_up_to(k, size), listing)
     explorer.look_up(job, twins, positions.chunk_up_to(k, size), @keys)
+
+    // An atlas is quicker to walk if one position's neighbors have numbers that are close together.
+    if listing == :slides {
+      edges = explorer.batch.edges()
+      explorer.novel.sort_by_int(index => edges[index].lane)
+    }
   })
 
   // A batch that stopped early leaves a gap, and the work beyond it is dropped.
@@ -85,9 +92,6 @@ simd fn Explorer.look_up(edit self, job: Job, twins: Twins, positions: [Key<n>],
       none => @novel.push(u32(index))
     }
   }
-
-  // This gives one position's neighbors numbers that are close together.
-  @novel.sort_by_int(index => edges[index].lane)
 }
 
 inline fn resize<T: Plain>(edit items: List<T>, size: Size, filler: T) {

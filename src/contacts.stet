@@ -8,7 +8,7 @@ import ./masks
 import ./packing { Key, coordinate_bits }
 
 // Collisions that are further off than this are recorded as if they were here.
-pub const horizon = 32
+pub const horizon = 255
 
 const memo_bits = 13
 

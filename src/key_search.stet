@@ -126,7 +126,7 @@ fn Crew.batch_size(self, shares: [Share]) -> Int {
     }
   }
 
-  size.ceil_div(size.ceil_div(lane_count))
+  size.ceil_div(size.ceil_div(@batch.capacity()))
 }
 
 // Looks up where each of the batch's edges leads, and lists those that are finds by lane.

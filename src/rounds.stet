@@ -20,7 +20,9 @@ pub data Pace {
 
   // A search with twins takes its short cuts once it's this large. That changes no report.
   positions_before_census: Size = 500,
+  census_head_start: Size = 1 << 17,  // This many classes take a few hundredths of a second.
   positions_before_atlas: Size = 20_000,
+  is_eager_for_atlas: Bool = false,  // Tests use an atlas even where it wouldn't pay.
 }
 
 // What can come free in one move from a position.

@@ -1,6 +1,6 @@
 // Finds the fewest slides that free a piece or a group from a cluster, breadth first.
 import ./atlas
-import ./atlas_search { AtlasSearch }
+import ./atlas_search { AtlasSearch, classes_per_position }
 import ./census { Census }
 import ./geometry { Point }
 import ./group { Group }
@@ -13,15 +13,18 @@ import ./rounds { Pace, Progress }
 import ./scout { Exit, Scout, Slide }
 import ./twins { Twins, have_mixed }
 
-// A census examines this many classes for each position that the search has reached. So whichever
-// has less to do finishes first, without much being wasted on the other.
-const census_lead = 64
+// After its head start, a census examines this many classes for each position that the search has
+// reached. So whichever has less to do finishes first, without much being wasted on the other.
+const census_lead = 8
 
 // This many positions of each level are looked at, to see whether twins have mixed.
 const mixing_sample = 256
 
 // An atlas doesn't pay for itself with smaller classes than this.
-const fewest_orders = 6
+const fewest_orders = 12
+
+// Counting the classes of a larger level would take too much memory.
+const largest_level_to_count = 1 << 19
 
 pub type Outcome =
   | opens(slides: List<Slide>, exit: Exit)
@@ -65,36 +68,50 @@ fn run_with_twins<n>(job: Job, puzzle: Puzzle) -> Finding {
   twins = Twins.new(puzzle, job.cluster, job.packing)
   start = job.packing.pack<n>(job.offsets)
   var search = KeySearch.new<n>(job), mixed = Twins { sets: [] }
-  var census: Census<n>? = Census.new<n>(job, twins), may_use_atlas = true
+  var census: Census<n>? = none, needs_search = false
+  var next_atlas_try = job.pace.positions_before_atlas
   loop {
     search.do_level(job)
     if search.progress.is_finished() { return finish(job, search) }
+    sample = search.level().last_items(mixing_sample)
     for set in twins.sets {
-      if mixed.sets.has(set) { continue }
-      if have_mixed(set, job.packing, start, search.level().last_items(mixing_sample)) {
+      if not mixed.sets.has(set) and have_mixed(set, job.packing, start, sample) {
         mixed.sets.push(set)
       }
     }
 
     positions = search.progress.trail.size()
     if mixed.sets.is_empty() or positions < job.pace.positions_before_census { continue }
-    if edit census is some(counting) {
-      match counting.advance(job, twins, census_lead * positions) {
+    if not needs_search {
+      var counting = census.take() else Census.new<n>(job, twins)
+      match counting.advance(job, twins, job.pace.census_head_start + census_lead * positions) {
         :locked(count) => return Finding { outcome: :locked, positions: count }
-        :needs_search => census = none
-        :unfinished => continue
+        :needs_search => needs_search = true
+        :unfinished => census = counting
       }
     }
 
-    alike = mixed.limited(atlas.max_orders)
-    if may_use_atlas
-        and positions >= job.pace.positions_before_atlas
-        and (alike.class_size() else 0) >= fewest_orders {
-      may_use_atlas = false
-      walk = AtlasSearch.run<n>(job, alike) catch atlas.Full { .. } { continue }
-      return conclude(job, walk.progress, position => walk.slides_to(position))
+    if needs_search and positions >= next_atlas_try {
+      if try_atlas(job, mixed.limited(atlas.max_orders), search) is some(finding) { return finding }
+      next_atlas_try = 4 * positions
     }
   }
+}
+
+// Starts again with an atlas, if the search so far suggests that it would pay.
+fn try_atlas<n>(job: Job, twins: Twins, search: KeySearch<n>) -> Finding? {
+  (level, examined) = (search.level(), search.progress.level_start)
+  if not job.pace.is_eager_for_atlas {
+    if (try twins.class_size()) < fewest_orders or level.size > largest_level_to_count {
+      return none
+    }
+
+    classes = twins.count_classes(job.packing, level)
+    if 2 * classes > level.size or 2 * classes > classes_per_position * examined { return none }
+  }
+
+  walk = AtlasSearch.run<n>(job, twins, examined) catch atlas.Full { .. } { return none }
+  conclude(job, walk.progress, position => walk.slides_to(position))
 }
 
 fn finish<n>(job: Job, take search: KeySearch<n>) -> Finding {

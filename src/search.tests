@@ -46,7 +46,9 @@ fn random_pace(edit rng: random.Rng) -> Pace {
     finds_per_round: 1 + rng.below(120),
     slides_per_count: 1 + rng.below(20),
     positions_before_census: rng.below(20),
+    census_head_start: rng.below(3) * 100,
     positions_before_atlas: rng.below(20),
+    is_eager_for_atlas: rng.below(4) != 0,
   }
 }
 
@@ -69,6 +71,7 @@ test "it finds just what the plain search does in heavy designs" {
   set_time_limit(120s)
   expect_plain_finding(Puzzle.parse(each(big_burr, klotski, five_cubes)), 5000, Pace {
     positions_before_atlas: 0,
+    is_eager_for_atlas: true,
   })
 }
 

@@ -1,6 +1,7 @@
 // Twins are pieces of the same shape that face the same way. Swapping two changes nothing about
 // what can slide, so positions that differ only in which twin is where form one class.
 import ./group { Group }
+import ./key_set { KeySet }
 import ./packing { Key, Packing }
 import ./puzzle { Piece, Puzzle }
 import ./shuffles { Shuffle }
@@ -102,6 +103,13 @@ pub inline fn Twins.order_after(self, first: Shuffle, second: Shuffle) -> Int {
   }
 
   order
+}
+
+pub fn Twins.count_classes<n>(self, packing: Packing, keys: [Key<n>]) -> Size {
+  var sorted = copy keys, orders = List.filled(keys.size, u32(0)), classes = KeySet.new<n>()
+  @sort(packing, edit sorted, edit orders)
+  for key in sorted { _ = classes.add(key, key_set.key_hash(key)) }
+  classes.size()
 }
 
 // The keys have to be of one class. Each piece goes to the twin that has its place in `to`.

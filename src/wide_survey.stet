@@ -16,6 +16,9 @@ import ./survey { Obstacles }
 // The most groups that are listed for one axis.
 const max_groups = 1 << 12
 
+// The most cells that one axis's tables have.
+const max_table_cells = 1 << 16
+
 // There are too many slides, or they're too long. A Scout has to list them.
 pub data TooLoose {}
 
@@ -114,8 +117,10 @@ simd fn WideSurvey.tabulate(edit self) {
   for a, edit hits in @by_axis {
     area = hits.clumps.size * hits.clumps.size
     (areas[2 * a], areas[2 * a + 1]) = (u32(area), u32(area))
+    size = (@contacts.furthest_along(a) + 1) * area
+    if size > max_table_cells { fail TooLoose {} }
     hits.tables.clear()
-    hits.tables.grow_to((@contacts.furthest_along(a) + 1) * area, Lanes {})
+    hits.tables.grow_to(size, Lanes {})
   }
 
   @cells.clear()
