@@ -174,7 +174,7 @@ fn Atlas.add_entries<n>(edit self, explorers: [Explorer<n>], max_positions: Int)
 
   @entries.grow_to(end + row_size, 0)
   are_written = parallel.map_parts(edit @entries, bounds, (index, edit entries) => {
-    write_entries(explorers[index], @move_numbers, @columns, edit entries) is not none
+    write_entries(explorers[index], @move_numbers, @columns, edit entries)
   })
 
   for index, explorer in explorers {
@@ -183,23 +183,25 @@ fn Atlas.add_entries<n>(edit self, explorers: [Explorer<n>], max_positions: Int)
     for order in explorer.orders { @add_column(order) }
     edit entries = @entries[bounds[index]..bounds[index + 1]]
     entries.fill(0)
-    _ = write_entries(explorer, @move_numbers, @columns, edit entries)
-      else panic("all are numbered")
+    if not write_entries(explorer, @move_numbers, @columns, edit entries) {
+      panic("all that it needs has been numbered")
+    }
   }
 }
 
-// The entries start as zeros. Returns how many slides there are, or none if some move has no number
+// The entries start as zeros. Returns false if some move has no number
 // yet, or some order has no column.
 simd fn write_entries<n>(
   explorer: Explorer<n>,
   move_numbers: KeySet<1>,
   columns: [u16?],
   edit entries: [u32],
-) -> Size? {
+) -> Bool {
   var numbers = List<u32>()
   for move in explorer.batch.moves {
     code = code_of(move.slide)
-    numbers.push(u32(try move_numbers.find(code, key_set.key_hash(code))))
+    number = move_numbers.find(code, key_set.key_hash(code)) else return false
+    numbers.push(u32(number))
   }
 
   // For each lane, these are the next word for a link, and the next half word for a move.
@@ -211,14 +213,14 @@ simd fn write_entries<n>(
 
   for index, edge in explorer.batch.edges() {
     Edge { lane, move } = edge
-    column = try columns[explorer.orders[index]]
+    column = columns[explorer.orders[index]] else return false
     entries[link_at[lane]] = (u32(explorer.classes[index]) << order_bits) | u32(column)
     entries[move_at[lane] >> 1] |= numbers[move] <<% (16 * (move_at[lane] & 1))
     link_at[lane] += 1
     move_at[lane] += 1
   }
 
-  explorer.batch.edges().size
+  true
 }
 
 // Where a position's entry is, how many slides it has, and its order.
@@ -243,7 +245,7 @@ inline fn Atlas.move_number(self, span: Span, choice: Size) -> u16 {
 }
 
 // Returns where a row of a position's slides lead, from the choice `first` on. Those past its last
-// slide are meaningless.
+// slide are meaningless, and may wrap.
 pub inline fn Atlas.neighbors(self, span: Span, first: Size) -> [Position; row_size] {
   simd.enable_gathers()
   links = @entries[span.start + first..][..row_size]

@@ -171,7 +171,7 @@ simd fn Walker.list_neighbors(edit self, atlas: Atlas, first: Size) -> (Size, Si
 
 // Lists the neighbors that haven't been reached as leads, and returns how many there are.
 simd fn Walker.sift(edit self, slide_count: Size, reached: PositionSet) -> Size {
-  @leads.grow_to(slide_count + 64, Find {})
+  @leads.grow_to(slide_count, Find {})
   var count: Size = 0
   for position in @neighbors[..slide_count] { reached.prefetch(position) }
   for start in 0..slide_count by 64 {

@@ -88,7 +88,7 @@ simd fn Batch.examine_together(edit self, job: Job, keys: [Key<n>], listing: Lis
 }
 
 // Returns how many there are. It writes four at a time, since a loop that often has the same length
-// is easier to predict, and so it may write up to four more.
+// is easier to predict, and so it may write up to four more, whose lanes are meaningless.
 inline fn write_edges(lanes: Lanes, move: u32, edit edges: [Edge]) -> Size {
   var count: Size = 0
   for index, word in lanes.words {

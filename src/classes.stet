@@ -58,9 +58,8 @@ pub fn Classes.explore(edit self, job: Job, twins: Twins, positions: [Key<n>], l
   })
 
   // A batch that stopped early leaves a gap, and the work beyond it is dropped.
-  @busy = 1
-    + (@explorers[..count].find_where(explorer => explorer.batch.openings.size < size)
-      else count - 1)
+  short = @explorers[..count].find_where(explorer => explorer.batch.openings.size < size)
+  @busy = if short is some(index) { index + 1 } else { count }
   for edit explorer in @explorers[..@busy] { explorer.number_novel(edit @keys) }
 }
 
@@ -94,9 +93,7 @@ simd fn Explorer.look_up(edit self, job: Job, twins: Twins, positions: [Key<n>],
   }
 }
 
-inline fn resize<T: Plain>(edit items: List<T>, size: Size, filler: T) {
-  from filler
-
+inline fn resize<T: Plain + Owned>(edit items: List<T>, size: Size, filler: T) {
   items.truncate(size)
   items.grow_to(size, filler)
 }

@@ -37,7 +37,7 @@ fn complain(message: Str) -> u8 {
 }
 
 fn main() -> u8 {
-  cores.use_huge_pages()
+  cores.use_huge_pages()  // Page faults are a good part of a burr's few milliseconds.
   options = cli.read<Options>("apart") catch e { return cli.report(e) }
   drawing = io.reader_or_stdin(options.file?.path()).read_all() catch e { return complain("{e}") }
   puzzle = Puzzle.parse(drawing.utf8_lossy()) catch e { return complain(e.message()) }

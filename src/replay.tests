@@ -1,8 +1,8 @@
-import ./geometry
+import ./geometry { Axis }
 
 const row = Puzzle.parse("AAB.C")
 
-fn removal(moving: [Placed], still: [Placed], axis: geometry.Axis, distance: Int) -> Step {
+fn removal(moving: [Placed], still: [Placed], axis: Axis, distance: Int) -> Step {
   Step { kind: :remove, moving, still, axis, distance }
 }
 

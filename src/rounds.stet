@@ -6,8 +6,9 @@
 // locks, and the answer is the same on any number of cores.
 import ./trail { Trail }
 
-// How a level is divided. It decides which shortest plan is found, and where a limit stops a
-// search, so changing a default changes reports. Tests pass small numbers, to get many rounds.
+// How a level is divided. The first four numbers decide which shortest plan is found, and where a
+// limit stops a search, so changing one changes reports. Tests pass small numbers, to get many
+// rounds.
 pub data Pace {
   share_count: Size = 16,
 
@@ -20,7 +21,7 @@ pub data Pace {
 
   // A search with twins takes its short cuts once it's this large. That changes no report.
   positions_before_census: Size = 500,
-  census_head_start: Size = 1 << 17,  // This many classes take a few hundredths of a second.
+  census_head_start: Size = 1 << 17,  // This many classes take about a tenth of a second.
   positions_before_atlas: Size = 20_000,
   is_eager_for_atlas: Bool = false,  // Tests use an atlas even where it wouldn't pay.
 }

@@ -4,6 +4,7 @@ import ./geometry { Axis, Point }
 import ./group
 import ./masks { Masks }
 import ./puzzle { Piece, Puzzle }
+import ./rounds { Pace }
 import ./search
 
 // Scatters the cells of two to four pieces over a small box. The pieces needn't be connected, so
@@ -92,6 +93,19 @@ pub fn random_tray(seed: u64) -> Puzzle {
   rng.shuffle(edit shapes)
   Puzzle {
     pieces: List.filled_by(shapes.size, i => Piece { letter: Char(u8('A' + i)), cells: shapes[i] }),
+  }
+}
+
+pub fn random_pace(edit rng: random.Rng) -> Pace {
+  Pace {
+    share_count: 1 + rng.below(5),
+    positions_per_round: 1 + rng.below(60),
+    finds_per_round: 1 + rng.below(120),
+    slides_per_count: 1 + rng.below(20),
+    positions_before_census: rng.below(20),
+    census_head_start: rng.below(3) * 100,
+    positions_before_atlas: rng.below(20),
+    is_eager_for_atlas: rng.below(4) != 0,
   }
 }
 

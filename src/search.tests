@@ -39,26 +39,13 @@ fn expect_plain_finding(puzzle: Puzzle, max_positions: Int, pace: Pace) {
   }
 }
 
-fn random_pace(edit rng: random.Rng) -> Pace {
-  Pace {
-    share_count: 1 + rng.below(5),
-    positions_per_round: 1 + rng.below(60),
-    finds_per_round: 1 + rng.below(120),
-    slides_per_count: 1 + rng.below(20),
-    positions_before_census: rng.below(20),
-    census_head_start: rng.below(3) * 100,
-    positions_before_atlas: rng.below(20),
-    is_eager_for_atlas: rng.below(4) != 0,
-  }
-}
-
 test "it finds just what the plain search does, at any pace and with any limit" (seed: u64) {
   var rng = random.new(seed)
   for puzzle in [samples.random_tray(seed), samples.tricky_puzzle(seed)] {
     expect_plain_finding(
       puzzle,
       1 + rng.below([12, 1500, 1500][rng.below(3)]),
-      random_pace(edit rng),
+      samples.random_pace(edit rng),
     )
   }
 }
@@ -114,11 +101,20 @@ test "the limit stops a position that has too many slides to list" {
 
 // A row of cubes in a tube with one gap has a position for each place of the gap.
 test "keys of several sizes" {
-  (count, words) = each((3, 1), (9, 2), (20, 3), (30, 5), (51, 9))
+  (count, words) = each((3, 1), (9, 2), (20, 3), (30, 5), (40, 7), (51, 9))
   letters = "ABCDEFGHIJKLMNOPQRSTUVWXYabcdefghijklmnopqrstuvwxyz"[..count]
   puzzle = Puzzle.parse(samples.sealed(["{letters}."]))
   expect Packing.new(puzzle, group.first(count + 1)).word_count == words
   expect search(puzzle) == Finding { outcome: :locked, positions: count + 1 }
+}
+
+test "keys of 13 to 24 words" {
+  var puzzle = Puzzle.parse(samples.sealed(["ABCDEFGHIJKLMNOPQRSTUVWXY."]))
+  masks = Masks.new(puzzle)
+  puzzle.pieces[25].cells.push(Point { x: 1 << 12, y: 1 << 12, z: 1 << 12 })
+  expect Packing.new(puzzle, group.first(26)).word_count == 19
+  expect find_exit(puzzle, masks, group.first(26), as_drawn(puzzle), 99)
+    == Finding { outcome: :locked, positions: 26 }
 }
 
 // The box is given a far cell, which widens every field as a very large piece would.

@@ -6,8 +6,6 @@ import ./puzzle { Piece, Puzzle }
 // A piece, and how far it is from where it was drawn.
 pub data Placed { piece: Frozen<Piece>, offset: Point }
 
-pub fn Placed.cells(self) -> List<Point> { @piece.cells.map(cell => cell.plus(@offset)) }
-
 pub fn as_drawn(puzzle: Puzzle) -> List<Placed> {
   puzzle.pieces.map(piece => Placed { piece: Frozen.of(piece), offset: geometry.origin })
 }

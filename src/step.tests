@@ -1,3 +1,5 @@
+fn Placed.cells(self) -> List<Point> { @piece.cells.map(cell => cell.plus(@offset)) }
+
 // The first piece of the drawing slides, and the rest stay.
 fn slide(drawing: Str, axis: Axis, distance: Int) -> Step {
   pieces = as_drawn(Puzzle.parse(drawing))

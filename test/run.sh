@@ -30,6 +30,25 @@ expect_exit 1 "$PROGRAM" tiles
 expect_text out 'Searched 1,814,400 positions.'
 expect_text out 'locked against straight slides of one group at a time'
 
+# The same tiles, but each with its own pattern of hollows, so that none can stand for another and
+# every position has to be visited.
+hollowed() { printf "ZZZZZZZ\nZ$1Z\nZ$2Z\nZZZZZZZ\n\n"; }
+{
+  printf "$slab\n\n"
+  hollowed ABCDE FGHI.
+  hollowed A.C.E .G.I.
+  hollowed .BC.. FG...
+  hollowed ...DE FG...
+  hollowed ..... ..HI.
+  hollowed ABCDE FGHI.
+  printf "$slab\n"
+} > unlike_tiles
+expect_exit 1 "$PROGRAM" unlike_tiles
+expect_text out 'Searched 1,814,400 positions.'
+
+expect_exit 1 "$PROGRAM" "$examples/five-cubes.txt"
+expect_text out 'Searched 9,687,600 positions.'
+
 # Where a search stops depends on the order of its work, which mustn't depend on the cores.
 expect_exit 3 "$PROGRAM" --max-positions 300000 tiles
 if taskset -c 0 true 2> err; then

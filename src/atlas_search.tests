@@ -1,0 +1,81 @@
+import random
+import ./masks { Masks }
+import ./packing { Packing }
+import ./plain_search
+import ./puzzle { Puzzle }
+import ./rounds { Pace }
+import ./samples
+import ./scout { Scout }
+import ./geometry
+
+// Compares an atlas's search with the plain one, however little it would pay. Returns false if the
+// atlas gave up.
+fn agrees_with_plain(puzzle: Puzzle, max_positions: Int, pace: Pace, max_orders: Int) -> Bool {
+  (masks, cluster) = (Masks.new(puzzle), group.first(puzzle.pieces.size))
+  offsets = puzzle.pieces.map(_ => geometry.origin)
+  var scout = Scout.new(cluster)
+  if scout.examine(masks, offsets) is not none { return true }
+  packing = Packing.new(puzzle, cluster)
+  job = Job { masks, packing, cluster, offsets, max_positions, pace, crew_count: 2 }
+  twins = Twins.new(puzzle, cluster, packing).limited(max_orders)
+  walk = AtlasSearch.run<2>(job, twins, 1 << 20) catch _ { return false }
+  expected = plain_search.find_exit(puzzle, masks, cluster, max_positions, pace)
+  expect walk.progress.trail.size() == expected.positions
+  match expected.outcome {
+    :opens(slides, _) => {
+      goal = walk.progress.goal else panic("there's an exit")
+      expect walk.slides_to(goal.position).map(slide => packing.with_anchor_still(slide)) == slides
+    }
+    :locked => expect walk.progress.goal is none and not walk.progress.is_over_limit
+    :cut_short => expect walk.progress.goal is none and walk.progress.is_over_limit
+  }
+
+  true
+}
+
+test "it reaches what the plain search does, whichever twins it treats as alike" (seed: u64) {
+  var rng = random.new(seed)
+  pace = samples.random_pace(edit rng)
+  expect agrees_with_plain(
+    samples.random_tray(seed),
+    500 + rng.below(1000),
+    pace,
+    1 + rng.below(150),
+  )
+}
+
+// Only the low block, X, fits through the slot at the front.
+const slotted = """
+  ZZZZZ
+  ZZZZZ
+  ZZZZZ
+  ZZZZZ
+  ZZZZZ
+
+  ZZZZZ
+  ZXABZ
+  ZCDEZ
+  Z.F.Z
+  ZZZ.Z
+
+  ZZZZZ
+  Z.ABZ
+  ZCDEZ
+  Z.F.Z
+  ZZZZZ
+
+  ZZZZZ
+  ZZZZZ
+  ZZZZZ
+  ZZZZZ
+  ZZZZZ
+  """
+
+test "it finds the plain search's plan, where twins have to get out of the way" {
+  pace = Pace { positions_per_round: 3, finds_per_round: 5, slides_per_count: 4 }
+  expect agrees_with_plain(Puzzle.parse(slotted), 99_999, each(pace, Pace {}), each(6, 720))
+}
+
+test "it gives up on a position that has more slides than the limit" {
+  expect not agrees_with_plain(Puzzle.parse(samples.sealed(["A.B.C."])), 5, Pace {}, 6)
+}

@@ -1,0 +1,20 @@
+#!/bin/sh
+# Runs the built program, $PROGRAM, on tens of millions of positions. It needs 400 MB of memory.
+set -eu
+top=$(dirname "$0")/..
+
+# Klotski is known to have 25,955 positions if blocks that look alike count as the same. It has two
+# sets of four such blocks, so with letters there are 4! * 4! times as many.
+"$PROGRAM" --brief "$top/examples/sealed-klotski.txt" | grep -F 'reach 14,950,080 positions'
+
+# The count is from a separate search in two dimensions. It's below Klotski's usual one, because
+# here several blocks can slide in one move. The limit stops the search of the blocks that are left.
+"$PROGRAM" --max-positions 20000000 "$top/slow/klotski.txt" > klotski || [ $? = 3 ]
+grep -F 'B, comes free on move 59.' klotski
+grep -F 'Searched 38,533,606 positions.' klotski
+
+# These checksums are of the reports from before the search was tuned. Take them again if the
+# report's words change.
+cksum < klotski | grep -Fx '2197109934 2115'
+for burr in "$top"/slow/burrs/*.txt; do "$PROGRAM" "$burr"; done > burrs
+cksum < burrs | grep -Fx '4058057665 585302'
