@@ -71,6 +71,10 @@ test "loose cubes reach every arrangement" {
     == Finding { outcome: :locked, positions: 25 * 24 * 23 }
 }
 
+test "a level of many rounds still knows the level before it, after older keys are dropped" {
+  expect_plain_finding(Puzzle.parse(big_burr), 2000, Pace { positions_per_round: 2 })
+}
+
 test "twins are counted without visiting every position" {
   expect search_sealed(["ABCD", "EFGH", "IJKL", "MNO."])
     == Finding { outcome: :locked, positions: 20_922_789_888_000 / 2 }
