@@ -4,6 +4,7 @@
 - **Does a freed group count as "the first piece"?** Some designs fall into two halves before any one piece is loose. As burr makers do, the program finds the fewest moves that free a piece *or a group*. If a single piece can come free in that many moves, it picks that. Otherwise it reports the group's count, and also the move of its plan on which a single piece first comes free. That second count may not be the fewest.
 - **Is the move that takes the piece out counted?** It is, as in a burr's "level", so a piece that pulls straight out takes 1 move. The report says "on move N", which reads the same either way.
 - **Is a piece that's drawn in unconnected parts a mistake?** It can't be cut from one block, but it could stand for a frame that's joined outside the drawing. It gets a warning, and moves as one rigid piece.
+- **May a faster search change the plan or the count of positions?** Which of several equally short plans is printed, and the "Searched" count of a search that stops early, come from the order of its work. They're taken to be answers, so every short cut keeps them. If they could change, a design with like pieces, such as slow/klotski.txt, could be searched by classes alone, in a small part of the time.
 
 ## Rules that must always hold
 1. No piece passes through another at any point along a slide.
@@ -21,4 +22,5 @@
 - Every count after the first is the fewest from where the split before it left the pieces. The total may not be the fewest.
 - If one cluster is locked, the design is called locked, even if another's search was cut short. A locked or undecided design gets no assembly steps.
 - `--max-positions` is tested between batches of work, so a search can go somewhat past it. There's no limit without it.
+- "Searched N positions" counts every position that a search found to be reachable, including those that were counted and not visited.
 - The same drawing always gets the same report, on any number of cores.
