@@ -150,9 +150,9 @@ pub fn Contacts.furthest_along(self, a: Size) -> Size {
 
 inline fn read_masks(job: Job, members: [Int], first: Spot, second: Spot) -> Distances {
   var distances = Distances {}
+  offset = first.offset.minus(second.offset)
   for a, axis in Axis.all {
-    mask = job.masks.of_piece(members[first.member], axis)[members[second.member]]
-    room = mask.room(first.offset.minus(second.offset).turned(axis))
+    room = job.masks.room(members[first.member], members[second.member], offset, axis)
     distances.bytes[2 * a] = hit_distance(room.ahead)
     distances.bytes[2 * a + 1] = hit_distance(room.behind)
   }

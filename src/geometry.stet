@@ -1,5 +1,6 @@
 // Points and boxes on the grid of cells. In a drawing, x runs along a row to the right, y runs down
 // the rows toward the front, and z runs up through the layers.
+import ./motion { Vector, vector }
 
 pub type Axis = x | y | z
 
@@ -45,8 +46,13 @@ pub fn Point.turned(self, axis: Axis) -> Point {
 // The smallest box around some cells. Both corners are inside it.
 pub data Bounds { low: Point, high: Point }
 
+pub spec fn Bounds.holds(self, cell: Vector) -> Bool {
+  @low.x <= cell.x <= @high.x and @low.y <= cell.y <= @high.y and @low.z <= cell.z <= @high.z
+}
+
 pub fn Bounds.around(cells: [Point]) -> Bounds {
   require not cells.is_empty()
+  claim every cell in cells { result.holds(vector(cell)) }
 
   var low = cells[0], high = cells[0]
   for cell in cells {

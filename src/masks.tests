@@ -23,7 +23,7 @@ fn expect_plain_rooms(first: Piece, second: Piece, offsets: [Point]) {
   for axis in Axis.all {
     for offset in offsets {
       expected = plain_room(first, second, offset, axis) else continue
-      expect masks.of_piece(1, axis)[0].room(offset.turned(axis)) == expected
+      expect masks.room(1, 0, offset, axis) == expected
     }
   }
 }

@@ -1,6 +1,7 @@
 // The steps of a plan, in terms of cells. Nothing here knows of masks or keys, so it can check the
 // search's answers.
 import ./geometry { Axis, Bounds, Point }
+import ./motion { share }
 import ./puzzle { Piece, Puzzle }
 
 // A piece, and how far it is from where it was drawn.
@@ -66,11 +67,6 @@ pub spec fn fills(pieces: [Placed], x: Int, y: Int, z: Int) -> Bool {
         and cell.z + placed.offset.z == z
     }
   }
-}
-
-// How much a slide changes one coordinate.
-pub spec fn share(axis: Axis, coordinate: Axis, travel: Int) -> Int {
-  if axis == coordinate { travel } else { 0 }
 }
 
 pub fn Step.is_clear(self) -> Bool {

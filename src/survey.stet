@@ -80,7 +80,6 @@ data Gap { piece: Int, obstacle: Int, room: Int }
 pub type Survey {
   cluster: Group,
   members: List<Int>,
-  turned: List<Point>,
   in_line: Obstacles = Obstacles {},  // These are in the way at any distance.
   near: Obstacles = Obstacles {},     // These are in the way at the distance that's being tried.
   gaps: List<Gap> = [],               // These are in line, but not touching.
@@ -88,7 +87,7 @@ pub type Survey {
 
 pub fn Survey.new(cluster: Group) -> Survey {
   members = group.members(cluster)
-  Survey { cluster, members, turned: members.map(_ => geometry.origin) }
+  Survey { cluster, members }
 }
 
 // `offsets` says how far each of the puzzle's pieces is from where it was drawn.
@@ -96,14 +95,11 @@ pub fn Survey.measure(edit self, masks: Masks, offsets: [Point], axis: Axis) {
   @gaps.clear()
   for index in 0..@members.size {
     piece = @members[index]
-    offset = offsets[piece].turned(axis)
-    @turned[index] = offset
     @in_line.forget(piece)
     @near.forget(piece)
-    own_masks = masks.of_piece(piece, axis)
     for earlier in 0..index {
       other = @members[earlier]
-      room = own_masks[other].room(offset.minus(@turned[earlier]))
+      room = masks.room(piece, other, offsets[piece].minus(offsets[other]), axis)
       @note(Gap { piece, obstacle: other, room: room.ahead })
       @note(Gap { piece: other, obstacle: piece, room: room.behind })
     }

@@ -1,0 +1,78 @@
+part of masks
+
+// No two lines of a mask share a word.
+proof fn lines_are_apart(rows: Int, words_per_line: Int, y: Int, z: Int, y2: Int, z2: Int) {
+  claim if 0 <= y < rows and 0 <= y2 < rows and words_per_line >= 0 and (y != y2 or z != z2) {
+    (line_of(rows, words_per_line, y, z) - line_of(rows, words_per_line, y2, z2)).abs()
+      >= words_per_line
+  }
+
+  if 0 <= y < rows and 0 <= y2 < rows and (y != y2 or z != z2) {
+    prove z * rows + y != z2 * rows + y2
+  }
+}
+
+// Returns a cell of the first block that's in the second at this offset, if they touch.
+spec fn common_cell(first: Bounds, second: Bounds, offset: Vector) -> Vector {
+  Vector {
+    x: max(first.low.x, second.low.x - offset.x),
+    y: max(first.low.y, second.low.y - offset.y),
+    z: max(first.low.z, second.low.z - offset.z),
+  }
+}
+
+proof fn blocks_stand_for_cells(own: Shape, other: Shape) {
+  spec (first, second, axis) = (own.piece, other.piece, own.axis)
+
+  require own.axis == other.axis
+
+  claim every offset: Vector {
+    if any_touch(own.blocks, other.blocks, offset) { touch(own.bounds, other.bounds, offset) }
+  } by {
+    touching_shapes_share_a_cell(own, other, offset)
+  }
+
+  claim every offset: Vector {
+    any_touch(own.blocks, other.blocks, offset.turned(axis)) == overlaps(first, second, offset)
+  } by {
+    touching_shapes_share_a_cell(own, other, offset.turned(axis))
+    prove every a in first.cells { fill(own.blocks, vector(a).turned(axis)) }
+    prove every b in second.cells { fill(other.blocks, vector(b).turned(axis)) }
+    cases axis
+  }
+}
+
+proof fn touching_shapes_share_a_cell(own: Shape, other: Shape, offset: Vector) {
+  claim if any_touch(own.blocks, other.blocks, offset) {
+    any cell: Vector {
+      fill(own.blocks, cell) and fill(other.blocks, cell.plus(offset))
+    }
+  }
+
+  prove every a in own.blocks {
+    every b in other.blocks {
+      cell = common_cell(a, b, offset)
+      if touch(a, b, offset) {
+        fill(own.blocks, cell) and fill(other.blocks, cell.plus(offset))
+      }
+    }
+  }
+}
+
+proof fn mask_has_meeting(
+  mask: Mask,
+  first: Piece,
+  second: Piece,
+  offset: Vector,
+  axis: Axis,
+  travel: Int,
+) {
+  require mask.is_of(first, second, axis)
+  claim meets(first, second, offset, axis, travel)
+    == mask.has(offset.turned(axis).moved(:x, travel))
+  claim meets(second, first, offset.opposite(), axis, -travel)
+    == meets(first, second, offset, axis, travel)
+
+  unfold mask.is_of(first, second, axis)
+  prove offset.moved(axis, travel).turned(axis) == offset.turned(axis).moved(:x, travel)
+}
