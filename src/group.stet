@@ -1,8 +1,31 @@
 // A set of a puzzle's pieces, with bit i for piece i.
 pub type Group = u64
 
+pub spec fn includes(whole: Group, part: Group) -> Bool {
+  every piece in 0..64 {
+    if has_bit(part, piece) { has_bit(whole, piece) }
+  }
+}
+
+// The group has some of the cluster's pieces but not all, and has no others.
+pub spec fn splits(cluster: Group, group: Group) -> Bool {
+  includes(cluster, group) and group != 0 and group != cluster
+}
+
+pub proof fn sides_have_pieces(cluster: Group, group: Group) {
+  claim if splits(cluster, group) {
+    has_bit(group, group.trailing_zeros())
+      and has_bit(cluster & ~group, (cluster & ~group).trailing_zeros())
+  }
+}
+
+pub proof fn same_members(first: Group, second: Group) {
+  claim if includes(first, second) and includes(second, first) { first == second } by bits
+}
+
 pub inline fn only(piece: Int) -> Group {
   require 0 <= piece < 64
+  claim every other in 0..64 { has_bit(result, other) == (other == piece) }
 
   u64(1) << piece
 }
@@ -18,8 +41,16 @@ pub inline fn each_member(group: Group, visit: fn(Int)) {
   }
 }
 
+pub spec fn are_members(members: [Int], cluster: Group) -> Bool {
+  (every piece in members { has_bit(cluster, piece) }) and every piece in 0..64 {
+    if has_bit(cluster, piece) { members.has(piece) }
+  }
+}
+
 // Returns the pieces in rising order.
 pub fn members(group: Group) -> List<Int> {
+  claim are_members(result, group)
+
   var pieces = List<Int>()
   each_member(group, piece => pieces.push(piece))
   pieces

@@ -1,6 +1,7 @@
-// What it means for pieces to collide, in terms of their cells. Only claims use these words, and
-// they owe nothing to the code that they judge.
+// What it means for pieces to collide and to slide, in terms of their cells. Only claims use these
+// words, and they owe nothing to the code that they judge.
 import ./geometry { Axis, Point }
+import ./group { Group, splits }
 import ./puzzle { Piece }
 
 // A Point whose coordinates can be of any size.
@@ -49,4 +50,61 @@ pub spec fn overlaps(first: Piece, second: Piece, offset: Vector) -> Bool {
 // From this offset, the first piece would overlap the second once it had traveled this far.
 pub spec fn meets(first: Piece, second: Piece, offset: Vector, axis: Axis, travel: Int) -> Bool {
   overlaps(first, second, offset.moved(axis, travel))
+}
+
+// A cluster of the puzzle's pieces, with how far each piece is from where it was drawn. The pieces
+// that aren't in the cluster have been taken away.
+pub spec data Position { pieces: List<Piece>, cluster: Group, offsets: List<Vector> }
+
+pub spec fn position(pieces: [Piece], cluster: Group, offsets: [Point]) -> Position {
+  Position { pieces, cluster, offsets: offsets.map(offset => vector(offset)) }
+}
+
+pub spec fn Position.has(self, piece: Int) -> Bool {
+  has_bit(@cluster, piece) and piece < @pieces.size and piece < @offsets.size
+}
+
+// If the piece traveled this far in the axis's positive direction, it would overlap the obstacle.
+pub spec fn Position.runs_into(self, piece: Int, obstacle: Int, axis: Axis, travel: Int) -> Bool {
+  piece != obstacle
+    and @has(piece)
+    and @has(obstacle)
+    and meets(
+      @pieces[piece],
+      @pieces[obstacle],
+      @offsets[piece].minus(@offsets[obstacle]),
+      axis,
+      travel,
+    )
+}
+
+pub spec fn Position.blocks(self, moving: Group, axis: Axis, travel: Int) -> Bool {
+  any piece in 0..64 {
+    any obstacle in 0..64 {
+      has_bit(moving, piece)
+        and not has_bit(moving, obstacle)
+        and @runs_into(piece, obstacle, axis, travel)
+    }
+  }
+}
+
+// Only slides in the positive direction need describing. Sliding a group the other way is the same
+// as sliding the rest of the cluster this way.
+pub spec fn Position.can_slide(self, moving: Group, axis: Axis, distance: Int) -> Bool {
+  every travel: Int {
+    if 0 < travel <= distance { not @blocks(moving, axis, travel) }
+  }
+}
+
+// The group could slide on forever, and leave the rest of the cluster behind.
+pub spec fn Position.frees(self, moving: Group, axis: Axis) -> Bool {
+  splits(@cluster, moving) and every travel: Int {
+    if travel > 0 { not @blocks(moving, axis, travel) }
+  }
+}
+
+pub spec fn Position.is_shut(self) -> Bool {
+  every moving: Group {
+    every axis: Axis { not @frees(moving, axis) }
+  }
 }

@@ -2,6 +2,7 @@
 import ./geometry { Axis, Point }
 import ./group { Group }
 import ./masks { Masks }
+import ./motion
 import ./survey { Survey }
 
 // The distance is negative for a slide against the axis.
@@ -17,19 +18,29 @@ pub type Listing = nothing | steps | slides
 // The group could slide on forever in the axis's positive direction, or the rest in the other.
 pub data Exit { moving: Group, axis: Axis, frees_one_piece: Bool }
 
-pub type Scout { cluster: Group, surveys: List<Survey> }
+pub type Scout { pub readonly cluster: Group, surveys: List<Survey> }
+  claim @surveys.size == 3
+  claim every a, survey in @surveys { survey.cluster == @cluster and Int(survey.axis) == a }
 
 pub fn Scout.new(cluster: Group) -> Scout {
-  Scout { cluster, surveys: Axis.all.map(_ => Survey.new(cluster)) }
+  claim result.cluster == cluster
+
+  Scout {
+    cluster,
+    surveys: [Survey.new(cluster, :x), Survey.new(cluster, :y), Survey.new(cluster, :z)],
+  }
 }
 
 // Returns the position's best exit, if it has one. That's one that frees a single piece, and then
 // one that goes up or down, since a puzzle is easiest to build from the bench upward.
 pub fn Scout.examine(edit self, masks: Masks, offsets: [Point]) -> Exit? {
+  spec here = motion.position(masks.pieces, old @cluster, offsets)
+  claim if result is some(exit) { here.frees(exit.moving, exit.axis) } else { here.is_shut() }
+
   var best: Exit? = none
   for axis in reverse Axis.all {
     edit survey = @surveys[Int(axis)]
-    survey.measure(masks, offsets, axis)
+    survey.measure(masks, offsets)
     moving = survey.free_group() else continue
     frees_one_piece = moving.count_ones() == 1 or (@cluster & ~moving).count_ones() == 1
     exit = Exit { moving, axis, frees_one_piece }
@@ -43,7 +54,9 @@ pub fn Scout.examine(edit self, masks: Masks, offsets: [Point]) -> Exit? {
 // Visits each slide from the position that was just examined, which mustn't have had an exit.
 pub inline fn Scout.each_slide<E>(edit self, visit: fn(Group, Axis, Int) fails E) {
   for axis in Axis.all {
-    @surveys[Int(axis)].each_slide((moving, distance) => visit(moving, axis, distance))
+    while @surveys[Int(axis)].next_slide() is some((moving, distance)) {
+      visit(moving, axis, distance)
+    }
   }
 }
 

@@ -3,137 +3,112 @@
 // Only slides in the positive direction are listed. Sliding a group the other way is the same as
 // sliding the rest of the cluster this way.
 import ./geometry { Axis, Point }
-import ./group { Group }
-import ./masks { Masks, unlimited }
-
-// Says which pieces would run into which. `ahead` has those that a piece would run into, and
-// `behind` has those that would run into it.
-pub data Obstacles { ahead: [Group; 64] = [0; 64], behind: [Group; 64] = [0; 64] }
-
-inline fn Obstacles.forget(edit self, piece: Int) {
-  @ahead[piece] = 0
-  @behind[piece] = 0
-}
-
-// This is `add` under a condition, without a branch.
-pub inline fn Obstacles.add_if(edit self, is_so: Bool, piece: Int, obstacle: Int) {
-  @ahead[piece] |= u64(is_so) << obstacle
-  @behind[obstacle] |= u64(is_so) << piece
-}
-
-inline fn Obstacles.add(edit self, piece: Int, obstacle: Int) {
-  @ahead[piece] |= group.only(obstacle)
-  @behind[obstacle] |= group.only(piece)
-}
-
-// Adds a piece to `known`, along with all that its links lead to. The links of the pieces that are
-// already known aren't followed again.
-inline fn spread(links: [Group; 64], piece: Int, known: Group) -> Group {
-  var reached = known | group.only(piece), waiting = group.only(piece)
-  while waiting != 0 {
-    fresh = links[waiting.trailing_zeros()] & ~reached
-    reached |= fresh
-    waiting = (waiting & (waiting - 1)) | fresh
-  }
-
-  reached
-}
-
-// Returns the pieces that this one would run into, and that would run into it, through any others.
-pub inline fn Obstacles.cycle_through(self, piece: Int) -> Group {
-  spread(@ahead, piece, 0) & spread(@behind, piece, 0)
-}
-
-// Returns some part of the cluster that wouldn't run into the rest, if there is one.
-inline fn Obstacles.unblocked_group(self, cluster: Group) -> Group? {
-  piece = cluster.trailing_zeros()
-  pushed = spread(@ahead, piece, 0)
-  if pushed != cluster { return pushed }
-  pushing = spread(@behind, piece, 0)
-  if pushing != cluster { cluster & ~pushing } else { none }
-}
-
-// Visits every such part that has all of `moving` and none of `still`. If a piece stays, so does
-// whatever would run into it, and if it moves, so does whatever it would run into. Neither choice
-// can be a dead end, so the work goes with the number of groups and not the number of subsets.
-fn Obstacles.each_unblocked_group<E>(
-  self,
-  cluster: Group,
-  moving: Group,
-  still: Group,
-  visit: fn(Group) fails E,
-) {
-  var going = moving
-  while (going | still) != cluster {
-    piece = (cluster & ~(going | still)).trailing_zeros()
-    @each_unblocked_group(cluster, going, spread(@behind, piece, still), visit)
-    going = spread(@ahead, piece, going)
-  }
-
-  if going != 0 and still != 0 { visit(going) }
-}
-
-// The piece can slide `room` cells before it touches the obstacle.
-data Gap { piece: Int, obstacle: Int, room: Int }
+import ./group { Group, are_members, splits }
+import ./masks { Masks }
+import ./motion { Position }
+import ./obstacles { Choice, any_allows }
+import ./ways { Ways, obstacles_are_exact }
 
 // One Survey is used for position after position, so that it needn't allocate.
 pub type Survey {
-  cluster: Group,
+  pub readonly axis: Axis,
+  pub readonly cluster: Group,
+  pub readonly position: ProofOnly<Position>,  // This is the one that was last measured.
   members: List<Int>,
-  in_line: Obstacles = Obstacles {},  // These are in the way at any distance.
-  near: Obstacles = Obstacles {},     // These are in the way at the distance that's being tried.
-  gaps: List<Gap> = [],               // These are in line, but not touching.
-}
+  ways: Ways = Ways.new(),
 
-pub fn Survey.new(cluster: Group) -> Survey {
-  members = group.members(cluster)
-  Survey { cluster, members }
+  // Of the groups that can slide this distance, those that these choices allow are still to be
+  // listed.
+  distance: Int = 1,
+  choices: List<Choice> = [],
+}
+  claim @position.cluster == @cluster, are_members(@members, @cluster), @distance > 0
+  claim @ways.describe(@position, @axis, @distance)
+  claim every choice in @choices { @ways.near.permit(@cluster, choice) }
+
+pub fn Survey.new(cluster: Group, axis: Axis) -> Survey {
+  claim result.cluster == cluster, result.axis == axis
+
+  spec empty = Position { pieces: [], cluster, offsets: [] }
+  Survey { axis, cluster, position: proof_only(empty), members: group.members(cluster) }
 }
 
 // `offsets` says how far each of the puzzle's pieces is from where it was drawn.
-pub fn Survey.measure(edit self, masks: Masks, offsets: [Point], axis: Axis) {
-  @gaps.clear()
-  for index in 0..@members.size {
-    piece = @members[index]
-    @in_line.forget(piece)
-    @near.forget(piece)
-    for earlier in 0..index {
-      other = @members[earlier]
-      room = masks.room(piece, other, offsets[piece].minus(offsets[other]), axis)
-      @note(Gap { piece, obstacle: other, room: room.ahead })
-      @note(Gap { piece: other, obstacle: piece, room: room.behind })
+pub fn Survey.measure(edit self, masks: Masks, offsets: [Point]) {
+  claim @position == motion.position(masks.pieces, @cluster, offsets)
+  claim every moving: Group {
+    every distance: Int {
+      if distance > 0 { @is_ahead(moving, distance) }
     }
   }
-}
 
-inline fn Survey.note(edit self, gap: Gap) {
-  if gap.room == unlimited { return }
-  @in_line.add(gap.piece, gap.obstacle)
-  if gap.room == 0 { @near.add(gap.piece, gap.obstacle) } else { @gaps.push(gap) }
+  @position = proof_only(motion.position(masks.pieces, @cluster, offsets))
+  @ways.measure(masks, @members, offsets, @axis, @position)
+  @distance = 1
+  @choices.clear()
+  @choices.push(Choice {})
 }
 
 // Returns a group that could slide on forever. If it can, it leaves a single piece on one side.
 pub fn Survey.free_group(self) -> Group? {
-  some_group = try @in_line.unblocked_group(@cluster)
+  claim if result is some(moving) { @position.frees(moving, @axis) }
+  claim if result is none {
+    every moving: Group { not @position.frees(moving, @axis) }
+  }
+
+  proof obstacles_are_exact(@ways, @position, @axis, @distance)
+  some_group = try @ways.in_line.unblocked_group(@cluster)
+  proof group.sides_have_pieces(@cluster, some_group)
   for piece in @members {
-    if @in_line.ahead[piece] == 0 { return group.only(piece) }
-    if @in_line.behind[piece] == 0 { return @cluster & ~group.only(piece) }
+    if @ways.in_line.lone_group(@cluster, piece) is some(moving) { return moving }
   }
 
   some_group
 }
 
-// Visits each group with each distance that it can slide, shortest first. There mustn't be a free
-// group, whose slides would never end. This uses up the measurement.
-pub inline fn Survey.each_slide<E>(edit self, visit: fn(Group, Int) fails E) {
-  var distance = 1
-  while @near.unblocked_group(@cluster) is not none {
-    @near.each_unblocked_group(@cluster, 0, 0, moving => visit(moving, distance))
-    for gap in @gaps {
-      if gap.room == distance { @near.add(gap.piece, gap.obstacle) }
+// The listing hasn't got past this slide.
+pub spec fn Survey.is_ahead(self, moving: Group, distance: Int) -> Bool {
+  distance > @distance or (distance == @distance and any_allows(@choices, moving))
+}
+
+pub spec fn Survey.is_slide(self, moving: Group, distance: Int) -> Bool {
+  splits(@cluster, moving) and distance > 0 and @position.can_slide(moving, @axis, distance)
+}
+
+// Lists each group with each distance that it can slide, shortest first. There mustn't be a free
+// group, whose slides would never end.
+pub fn Survey.next_slide(edit self) -> (Group, Int)? {
+  // It lists only real slides, and passes over none.
+  claim if result is some((moving, distance)) { @is_slide(moving, distance) }
+  claim every moving: Group {
+    every distance: Int {
+      if @is_slide(moving, distance) and (old self).is_ahead(moving, distance) {
+        result is some(slide) and (slide == (moving, distance) or @is_ahead(moving, distance))
+      }
+    }
+  }
+
+  loop {
+    invariant @distance > 0, @ways.describe(@position, @axis, @distance)
+    invariant every choice in @choices { @ways.near.permit(@cluster, choice) }
+    invariant every moving: Group {
+      every distance: Int {
+        if splits(@cluster, moving)
+            and @position.can_slide(moving, @axis, distance)
+            and (old self).is_ahead(moving, distance) {
+          distance > @distance or (distance == @distance and any_allows(@choices, moving))
+        }
+      }
     }
 
-    distance += 1
+    proof obstacles_are_exact(@ways, @position, @axis, @distance)
+    if @ways.near.next_group(@cluster, edit @choices) is some(moving) { return (moving, @distance) }
+    @ways.lengthen(@distance, @position, @axis)
+    @distance += 1
+    proof obstacles_are_exact(@ways, @position, @axis, @distance)
+    if @ways.near.unblocked_group(@cluster) is none { return none }
+    @choices.push(Choice {})
+    prove every moving: Group { @choices[@choices.size - 1].allows(moving) }
   }
 }
 
@@ -141,8 +116,10 @@ pub inline fn Survey.each_slide<E>(edit self, visit: fn(Group, Int) fails E) {
 // made from these, by moving the groups in front first.
 pub fn Survey.each_step<E>(self, visit: fn(Group) fails E) {
   for piece in @members {
-    moving = spread(@near.ahead, piece, 0)
+    moving = @ways.near.pushed_by(piece)
     is_first = moving.trailing_zeros() == piece
-    if is_first and moving != @cluster and @near.cycle_through(piece) == moving { visit(moving) }
+    if is_first and moving != @cluster and @ways.near.cycle_through(piece) == moving {
+      visit(moving)
+    }
   }
 }

@@ -3,14 +3,14 @@ import ./puzzle { Puzzle }
 import ./samples
 
 fn survey_as_drawn(puzzle: Puzzle, axis: Axis) -> Survey {
-  var survey = Survey.new(group.first(puzzle.pieces.size))
-  survey.measure(Masks.new(puzzle), puzzle.pieces.map(_ => geometry.origin), axis)
+  var survey = Survey.new(group.first(puzzle.pieces.size), axis)
+  survey.measure(Masks.new(puzzle), puzzle.pieces.map(_ => geometry.origin))
   survey
 }
 
 fn slides_of(take survey: Survey) -> List<(Group, Int)> {
   var slides = List<(Group, Int)>()
-  survey.each_slide((moving, distance) => slides.push((moving, distance)))
+  while survey.next_slide() is some(slide) { slides.push(slide) }
   slides.sorted()
 }
 

@@ -9,9 +9,9 @@ import ./geometry { Axis }
 import ./group { Group }
 import ./job { Job }
 import ./lanes { Lanes }
+import ./obstacles { Obstacles }
 import ./packing { Key }
 import ./scout { Listing, Slide }
-import ./survey { Obstacles }
 
 // The most groups that are listed for one axis.
 const max_groups = 1 << 12
@@ -92,7 +92,7 @@ simd fn WideSurvey.find_clumps(edit self, cluster: Group) {
   }
 
   for a, edit hits in @by_axis {
-    var touching = Obstacles {}
+    var touching = Obstacles.new()
     for i, first in members {
       for j, second in members[..i] {
         pair = apart[i * members.size + j]
