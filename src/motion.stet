@@ -3,6 +3,7 @@
 import ./geometry { Axis, Point }
 import ./group { Group, splits }
 import ./puzzle { Piece }
+import ./scout { Slide }
 
 // A Point whose coordinates can be of any size.
 pub spec data Vector { x: Int, y: Int, z: Int }
@@ -88,15 +89,15 @@ pub spec fn Position.blocks(self, moving: Group, axis: Axis, travel: Int) -> Boo
   }
 }
 
-// Only slides in the positive direction need describing. Sliding a group the other way is the same
-// as sliding the rest of the cluster this way.
+// The distance is negative for a slide against the axis.
 pub spec fn Position.can_slide(self, moving: Group, axis: Axis, distance: Int) -> Bool {
   every travel: Int {
-    if 0 < travel <= distance { not @blocks(moving, axis, travel) }
+    if 0 < travel <= distance or distance <= travel < 0 { not @blocks(moving, axis, travel) }
   }
 }
 
-// The group could slide on forever, and leave the rest of the cluster behind.
+// The group could slide on forever in the axis's positive direction, and leave the rest behind. A
+// group that's free the other way needs no word of its own, since the rest is then free this way.
 pub spec fn Position.frees(self, moving: Group, axis: Axis) -> Bool {
   splits(@cluster, moving) and every travel: Int {
     if travel > 0 { not @blocks(moving, axis, travel) }
@@ -106,5 +107,44 @@ pub spec fn Position.frees(self, moving: Group, axis: Axis) -> Bool {
 pub spec fn Position.is_shut(self) -> Bool {
   every moving: Group {
     every axis: Axis { not @frees(moving, axis) }
+  }
+}
+
+pub spec fn Position.after(self, slide: Slide) -> Position {
+  claim result.pieces == @pieces, result.cluster == @cluster, result.offsets.size == @offsets.size
+  claim every piece, offset in @offsets {
+    result.offsets[piece]
+      == offset.moved(slide.axis, if has_bit(slide.moving, piece) { slide.distance } else { 0 })
+  }
+
+  offsets = range_list(0, @offsets.size).map(piece => {
+    @offsets[piece].moved(slide.axis, if has_bit(slide.moving, piece) { slide.distance } else { 0 })
+  })
+
+  Position { ..self, offsets }
+}
+
+// Returns where a series of slides leads, or none if one of them is blocked.
+pub spec fn Position.after_all(self, slides: [Slide]) -> Position? {
+  last = slides.last() else return self
+  before = @after_all(slides[..slides.size - 1]) else return none
+  if before.can_slide(last.moving, last.axis, last.distance) { before.after(last) } else { none }
+}
+
+pub spec fn as_drawn(pieces: [Piece], cluster: Group) -> Position {
+  Position { pieces, cluster, offsets: pieces.map(_ => Vector { x: 0, y: 0, z: 0 }) }
+}
+
+// Nothing can come free in this many moves or fewer, counting the move that takes it out.
+pub spec fn Position.holds_for(self, moves: Int) -> Bool {
+  every slides: List<Slide> {
+    if slides.size < moves and @after_all(slides) is some(end) { end.is_shut() }
+  }
+}
+
+// No series of slides frees anything.
+pub spec fn Position.is_locked(self) -> Bool {
+  every slides: List<Slide> {
+    if @after_all(slides) is some(end) { end.is_shut() }
   }
 }

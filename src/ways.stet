@@ -178,6 +178,7 @@ proof fn hits_decide_slides(obstacles: Obstacles, position: Position, axis: Axis
     }
   }
 
+  require distance > 0
   claim obstacles.are_within(position.cluster)
   claim every moving: Group {
     obstacles.lets_go(moving) == position.can_slide(moving, axis, distance)

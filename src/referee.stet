@@ -1,0 +1,169 @@
+// A plain breadth-first search from the drawing, whose rulings are proved in terms of cells. It has
+// no keys, batches or classes, and is much slower than the search that it's there to check.
+import ./geometry { Axis, Point }
+import ./group { Group, splits }
+import ./masks { Masks }
+import ./motion { Position, as_drawn }
+import ./puzzle { Puzzle }
+import ./scout { Scout, Slide }
+import ./survey { Survey }
+
+part proofs/referee
+
+// The count of moves includes the one that frees something.
+pub type Ruling = opens(moves: Int) | locked(positions: Int)
+
+pub fn judge(puzzle: Puzzle, masks: Masks, cluster: Group) -> Ruling {
+  proved require masks.pieces == puzzle.pieces
+
+  // A cluster that's ruled locked can't be parted, and nothing comes free sooner than is ruled.
+  claim match result {
+    :opens(moves) => as_drawn(puzzle.pieces, cluster).holds_for(moves - 1)
+    :locked(_) => as_drawn(puzzle.pieces, cluster).is_locked()
+  }
+
+  spec drawn = as_drawn(puzzle.pieces, cluster)
+  start = List.filled(puzzle.pieces.size, geometry.origin)
+  var reached = Set<List<Point>>(), level: List<List<Point>> = [start], moves = 1
+  _ = reached.add(start)
+  proof start_is_reached(drawn, start, reached)
+  var scout = Scout.new(cluster)
+  loop {
+    invariant scout.cluster == cluster, moves >= 1
+    invariant drawn.holds_for(moves - 1), has_all_within(drawn, moves - 1, reached)
+    invariant every offsets in reached { level.has(offsets) or is_done(drawn, offsets, reached) }
+
+    for done, offsets in level {
+      invariant scout.cluster == cluster
+      invariant every earlier in level[..done] { placed(drawn, earlier).is_shut() }
+
+      if scout.examine(masks, offsets) is not none { return :opens(moves) }
+    }
+
+    spec before = reached
+    level = next_level(masks, cluster, level, edit reached)
+    prove every offsets in before { is_done(drawn, offsets, reached) } by {
+      neighbors_stay(drawn, offsets, before, reached)
+    }
+
+    proof level_is_done(drawn, moves - 1, before, reached)
+    if level.is_empty() {
+      proof closed_set_is_locked(drawn, reached)
+      return :locked(reached.size)
+    }
+
+    moves += 1
+  }
+}
+
+// Adds the neighbors of a level's positions to those reached, and returns the ones that are new.
+fn next_level(
+  masks: Masks,
+  cluster: Group,
+  level: [List<Point>],
+  edit reached: Set<List<Point>>,
+) -> List<List<Point>> {
+  spec drawn = as_drawn(masks.pieces, cluster)
+  claim every offsets: List<Point> {
+    reached.has(offsets) == ((old reached).has(offsets) or result.has(offsets))
+  }
+
+  claim every offsets in level { has_neighbors(drawn, offsets, reached) }
+
+  var next = List<List<Point>>()
+  for done, offsets in level {
+    invariant every any_offsets: List<Point> {
+      reached.has(any_offsets) == ((old reached).has(any_offsets) or next.has(any_offsets))
+    }
+
+    invariant every earlier in level[..done] { has_neighbors(drawn, earlier, reached) }
+
+    spec before = reached
+    found = neighbors(masks, cluster, offsets)
+    for count, neighbor in found {
+      invariant every any_offsets: List<Point> {
+        reached.has(any_offsets) == ((old reached).has(any_offsets) or next.has(any_offsets))
+      }
+
+      invariant every earlier in before { reached.has(earlier) }
+      invariant every earlier in found[..count] { reached.has(earlier) }
+
+      if reached.add(neighbor) { next.push(neighbor) }
+    }
+
+    prove every earlier in level[..done] { has_neighbors(drawn, earlier, reached) } by {
+      neighbors_stay(drawn, earlier, before, reached)
+    }
+
+    prove has_neighbors(drawn, offsets, reached) by {
+      unfold has_neighbors(drawn, offsets, reached)
+    }
+  }
+
+  next
+}
+
+// The position mustn't have a free group.
+fn neighbors(masks: Masks, cluster: Group, offsets: [Point]) -> List<List<Point>> {
+  spec drawn = as_drawn(masks.pieces, cluster)
+  spec here = placed(drawn, offsets)
+  claim every slide: Slide {
+    if is_forward(here, slide) {
+      any to in result { are_alike(placed(drawn, to), here.after(slide)) }
+    }
+  }
+
+  listed = slides(masks, cluster, offsets, :x)
+    + slides(masks, cluster, offsets, :y)
+    + slides(masks, cluster, offsets, :z)
+  var found = List<List<Point>>()
+  for done, slide in listed {
+    invariant found.size == done
+    invariant every i in 0..done { are_alike(placed(drawn, found[i]), here.after(listed[i])) }
+
+    found.push(slid(offsets, slide, cluster))
+    proof shifted_is_alike(drawn, offsets, slide, found[done])
+  }
+
+  prove every slide: Slide {
+    if is_forward(here, slide) { listed.has(slide) }
+  }
+
+  found
+}
+
+fn slides(masks: Masks, cluster: Group, offsets: [Point], axis: Axis) -> List<Slide> {
+  spec here = motion.position(masks.pieces, cluster, offsets)
+  claim every slide: Slide {
+    if slide.axis == axis and is_forward(here, slide) { result.has(slide) }
+  }
+
+  var survey = Survey.new(cluster, axis), listed = List<Slide>()
+  survey.measure(masks, offsets)
+  while survey.next_slide() is some((moving, distance)) {
+    invariant survey.position == here, survey.axis == axis, survey.cluster == cluster
+    invariant every slide: Slide {
+      if slide.axis == axis and is_forward(here, slide) {
+        listed.has(slide) or survey.is_ahead(slide.moving, slide.distance)
+      }
+    }
+
+    listed.push(Slide { moving, axis, distance })
+  }
+
+  listed
+}
+
+// The cluster's first piece is held still, or the same position would be met at ever new places.
+fn slid(offsets: [Point], slide: Slide, cluster: Group) -> List<Point> {
+  claim is_shifted(offsets, slide, cluster, result)
+
+  back = if slide.moving & group.only(cluster.trailing_zeros()) != 0 { slide.distance } else { 0 }
+  List.filled_by(offsets.size, piece => {
+    travel = if slide.moving & group.only(piece) != 0 { slide.distance } else { 0 }
+    offsets[piece].moved(
+      slide.axis,
+      if cluster & group.only(piece) != 0 { travel - back } else { 0 },
+    )
+  })
+}
