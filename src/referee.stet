@@ -1,10 +1,10 @@
 // A plain breadth-first search from the drawing, whose rulings are proved in terms of cells. It has
 // no keys, batches or classes, and is much slower than the search that it's there to check.
 import ./geometry { Axis, Point }
-import ./group { Group, splits }
+import ./group { Group, includes, splits }
 import ./masks { Masks }
 import ./motion { Position, as_drawn }
-import ./puzzle { Puzzle }
+import ./puzzle { Piece, Puzzle }
 import ./scout { Scout, Slide }
 import ./survey { Survey }
 
@@ -53,6 +53,49 @@ pub fn judge(puzzle: Puzzle, masks: Masks, cluster: Group) -> Ruling {
     }
 
     moves += 1
+  }
+}
+
+// Says whether each of the cluster's other pieces is locked with the cage, even when the two are
+// alone. That settles a sealed tray in a few positions, however many its pieces have together.
+pub fn is_caged(puzzle: Puzzle, masks: Masks, cluster: Group, cage: Int) -> Bool {
+  proved require masks.pieces == puzzle.pieces
+  claim if result { as_drawn(puzzle.pieces, cluster).is_locked() }
+
+  if cluster & group.only(cage) == 0 { return false }
+  members = group.members(cluster)
+  for done, piece in members {
+    invariant every earlier in members[..done] {
+      as_drawn(puzzle.pieces, pair(cage, earlier)).is_locked()
+    }
+
+    if judge(puzzle, masks, group.only(cage) | group.only(piece)) is :opens(_) { return false }
+  }
+
+  proof caged_pieces_are_locked(puzzle.pieces, cluster, cage)
+  true
+}
+
+// Other pieces can only get in the way. So with any others around a locked part, a group that comes
+// free has all of that part or none of it.
+pub proof fn locked_part_stays_together(
+  pieces: [Piece],
+  part: Group,
+  whole: Group,
+  slides: List<Slide>,
+  moving: Group,
+  axis: Axis,
+) {
+  require includes(whole, part), as_drawn(pieces, part).is_locked()
+  claim if as_drawn(pieces, whole).after_all(slides) is some(end) and end.frees(moving, axis) {
+    not splits(part, moving & part)
+  }
+
+  part_can_follow(as_drawn(pieces, whole), part, slides)
+  if as_drawn(pieces, whole).after_all(slides) is some(end) {
+    part_is_no_more_blocked(end, part, moving, axis)
+    prove Position { ..end, cluster: part }.is_shut()
+    prove not Position { ..end, cluster: part }.frees(moving & part, axis)
   }
 }
 

@@ -29,3 +29,12 @@ test "the pieces outside the cluster aren't in the way" {
   expect judge(puzzle, masks, 0b101) == :locked(3)
   expect judge(puzzle, masks, 0b011) == :opens(1)
 }
+
+test "pieces are caged only if none could get out by itself" {
+  tray = samples.sealed(["ABCD", "EFGH", "IJKL", "MNO."])
+  (sealed, holed) = (Puzzle.parse(tray), Puzzle.parse(tray.replace("O.Z", "O..")))
+  expect is_caged(sealed, Masks.new(sealed), group.first(16), cage: 15)
+  expect not is_caged(sealed, Masks.new(sealed), group.first(16), cage: 0)
+  expect not is_caged(sealed, Masks.new(sealed), group.first(15), cage: 15)
+  expect not is_caged(holed, Masks.new(holed), group.first(16), cage: 15)
+}

@@ -286,3 +286,62 @@ proof fn closed_set_holds(drawn: Position, count: Int, reached: Set<List<Point>>
 
   level_is_done(drawn, count, reached, reached)
 }
+
+proof fn part_is_no_more_blocked(here: Position, part: Group, moving: Group, axis: Axis) {
+  spec alone = Position { ..here, cluster: part }
+
+  require includes(here.cluster, part)
+
+  claim every travel: Int {
+    if alone.blocks(moving, axis, travel) or alone.blocks(moving & part, axis, travel) {
+      here.blocks(moving, axis, travel)
+    }
+  }
+}
+
+proof fn part_can_follow(start: Position, part: Group, slides: [Slide]) {
+  require includes(start.cluster, part)
+  claim if start.after_all(slides) is some(end) {
+    end.cluster == start.cluster
+      and Position { ..start, cluster: part }.after_all(slides) == Position { ..end, cluster: part }
+  }
+
+  if slides.last() is some(last) {
+    part_can_follow(start, part, slides[..slides.size - 1])
+    if start.after_all(slides[..slides.size - 1]) is some(before) {
+      part_is_no_more_blocked(before, part, last.moving, last.axis)
+      prove Position { ..before, cluster: part }.after(last)
+        == Position { ..before.after(last), cluster: part }
+    }
+  }
+}
+
+spec fn pair(first: Int, second: Int) -> Group {
+  if 0 <= first < 64 and 0 <= second < 64 { (u64(1) <<% first) | (u64(1) <<% second) } else { 0 }
+}
+
+proof fn caged_pieces_are_locked(pieces: [Piece], cluster: Group, cage: Int) {
+  require has_bit(cluster, cage)
+  require every piece in 0..64 {
+    if has_bit(cluster, piece) { as_drawn(pieces, pair(cage, piece)).is_locked() }
+  }
+
+  claim as_drawn(pieces, cluster).is_locked()
+
+  prove every slides: List<Slide> {
+    every moving: Group {
+      every axis: Axis {
+        if as_drawn(pieces, cluster).after_all(slides) is some(end) { not end.frees(moving, axis) }
+      }
+    }
+  } by {
+    part_can_follow(as_drawn(pieces, cluster), cluster, slides)
+    if splits(cluster, moving) {
+      group.sides_have_pieces(cluster, moving)
+      other = (if has_bit(moving, cage) { cluster & ~moving } else { moving }).trailing_zeros()
+      prove has_bit(cluster, other) and has_bit(moving, other) != has_bit(moving, cage)
+      prove splits(pair(cage, other), moving & pair(cage, other))
+      locked_part_stays_together(pieces, pair(cage, other), cluster, slides, moving, axis)
+    }
+  }
+}
