@@ -1,9 +1,14 @@
-import ./geometry { Axis }
-
 const row = Puzzle.parse("AAB.C")
 
 fn removal(moving: [Placed], still: [Placed], axis: Axis, distance: Int) -> Step {
   Step { kind: :remove, moving, still, axis, distance }
+}
+
+// Returns the clusters that the steps leave, in the order of their first pieces.
+fn leftovers(puzzle: Puzzle, steps: [Step]) -> List<List<Placed>>? {
+  last = (try layouts(puzzle, steps))[steps.size]
+  clusters = Set.of(last.map(standing => standing.cluster)).keys()
+  clusters.map(cluster => group.members(cluster).map(piece => last[piece].placed))
 }
 
 test "it follows the pieces from step to step" {
@@ -11,7 +16,7 @@ test "it follows the pieces from step to step" {
   shift = Step { ..removal(pieces[..2], pieces[2..], :x, 1), kind: :shift }
   shifted = shift.arrived()
   lift = removal(pieces[2..], shifted, :z, -1)
-  expect leftovers(row, [shift, lift]) == [lift.arrived(), shifted]
+  expect leftovers(row, [shift, lift]) == [shifted, lift.arrived()]
 
   // Here the pieces aren't where the step says that they are.
   expect leftovers(row, [lift]) is none
@@ -31,4 +36,11 @@ test "a removal has to get wholly past the rest" {
     taken = removal(pieces[..1], pieces[1..], :x, direction * distance)
     expect (leftovers(Puzzle.parse("AAA\nBBB"), [taken]) is not none) == is_past
   }
+}
+
+test "a piece can't be listed twice, or on both sides" {
+  pieces = step.as_drawn(row)
+  expect leftovers(row, [removal(pieces[..1], pieces[1..], :z, 1)]) is not none
+  expect leftovers(row, [removal(pieces[..1] + pieces[..1], pieces[1..], :z, 1)]) is none
+  expect leftovers(row, [removal(pieces[..2], pieces[1..], :z, 1)]) is none
 }

@@ -5,16 +5,17 @@
 import ./geometry { Axis, Bounds, Point }
 import ./group { Group }
 import ./masks { Masks }
+import ./plan { Plan }
 import ./puzzle { Puzzle }
-import ./replay
+import ./replay { Standing, is_as_drawn, is_loose }
 import ./scout { Exit, Slide }
 import ./search
-import ./step { Placed, Plan, Step }
+import ./step { Placed, Step }
 
 pub type Verdict = comes_apart | locked | undecided
 
 // A cluster that wasn't split. Unless it's locked, its search was cut short.
-pub data Stuck { pieces: List<Placed>, is_locked: Bool, positions: Int }
+pub data Stuck { cluster: Group, pieces: List<Placed>, is_locked: Bool, positions: Int }
 
 // If anything is stuck, the plan has only the steps that lead to it.
 pub data Solution { plan: Plan, stuck: List<Stuck>, positions: Int }
@@ -26,6 +27,10 @@ pub fn Solution.verdict(self) -> Verdict {
 
 // The limit is for each cluster's search.
 pub fn solve(puzzle: Puzzle, max_positions: Int, core_count: Size = 1) -> Solution {
+  // The disassembly starts from the drawing. If the puzzle comes apart, it ends with loose pieces.
+  claim is_as_drawn(result.plan.layouts[0], puzzle)
+  claim if result.verdict() == :comes_apart { is_loose(result.plan.last_layout()) }
+
   masks = Masks.new(puzzle)
   var bench = Bench { pieces: step.as_drawn(puzzle), steps: [] }
   var waiting: List<Group> = [group.first(puzzle.pieces.size)]
@@ -45,22 +50,44 @@ pub fn solve(puzzle: Puzzle, max_positions: Int, core_count: Size = 1) -> Soluti
       waiting += [cluster & ~removal.moving, removal.moving]
     } else {
       is_locked = finding.outcome is :locked
-      stuck.push(Stuck { pieces: bench.select(cluster), is_locked, positions: finding.positions })
+      stuck.push(Stuck {
+        cluster,
+        pieces: bench.select(cluster),
+        is_locked,
+        positions: finding.positions,
+      })
     }
   }
 
   Solution { plan: checked_plan(puzzle, take bench.steps, stuck), stuck, positions }
 }
 
-// The masks and the search aren't proved, so nothing that they find is trusted.
+// The search isn't proved, so no step that it finds is trusted.
 fn checked_plan(puzzle: Puzzle, take steps: List<Step>, stuck: [Stuck]) -> Plan {
-  leftovers = replay.leftovers(puzzle, steps) else panic("the steps don't follow on")
-  together = leftovers.filter(cluster => cluster.size > 1)
-  if together.size != stuck.size or not stuck.all(cluster => together.has(cluster.pieces)) {
+  claim is_as_drawn(result.layouts[0], puzzle)
+  claim if stuck.is_empty() { is_loose(result.last_layout()) }
+
+  plan = Plan.checked(puzzle, steps) else panic("the steps collide, or don't follow on")
+  if not leaves_just(plan.last_layout(), stuck) {
     panic("the steps don't free the pieces that they should")
   }
 
-  Plan.checked(steps) else panic("a step passes one piece through another")
+  plan
+}
+
+// Says whether the stuck clusters are in the layout, and all the other pieces are loose.
+fn leaves_just(layout: [Standing], stuck: [Stuck]) -> Bool {
+  claim if result and stuck.is_empty() { is_loose(layout) }
+
+  for piece, standing in layout {
+    invariant if stuck.is_empty() { is_loose(layout[..piece]) }
+
+    together = stuck.first_where(left => left.cluster & group.only(piece) != 0)
+    if standing.cluster != (together?.cluster else group.only(piece)) { return false }
+    if together is some(left) and not left.pieces.has(standing.placed) { return false }
+  }
+
+  true
 }
 
 // Where every piece is now, and the steps that took it there.

@@ -1,19 +1,36 @@
 // The steps of a plan, in terms of cells. Nothing here knows of masks or keys, so it can check the
 // search's answers.
 import ./geometry { Axis, Bounds, Point }
-import ./motion { share }
+import ./motion { share, vector }
 import ./puzzle { Piece, Puzzle }
 
-// A piece, and how far it is from where it was drawn.
-pub data Placed { piece: Frozen<Piece>, offset: Point }
+// One of a puzzle's pieces, and how far it is from where it was drawn.
+pub data Placed { index: Size, piece: Frozen<Piece>, offset: Point }
 
 pub fn as_drawn(puzzle: Puzzle) -> List<Placed> {
-  puzzle.pieces.map(piece => Placed { piece: Frozen.of(piece), offset: geometry.origin })
+  claim result.size == puzzle.pieces.size
+  claim every i, placed in result {
+    placed.piece == puzzle.pieces[i] and placed.offset == geometry.origin
+  }
+
+  List.filled_by(puzzle.pieces.size, index => {
+    Placed { index, piece: Frozen.of(puzzle.pieces[index]), offset: geometry.origin }
+  })
 }
 
 pub fn bounds(pieces: [Placed]) -> Bounds {
+  claim every placed in pieces {
+    every cell in placed.piece.cells { result.holds(vector(cell).plus(vector(placed.offset))) }
+  }
+
   var corners = List<Point>()
-  for placed in pieces {
+  for done, placed in pieces {
+    invariant corners.size == 2 * done
+    invariant every i in 0..done {
+      box = Bounds { low: corners[2 * i], high: corners[2 * i + 1] }
+      every cell in pieces[i].piece.cells { box.holds(vector(cell).plus(vector(pieces[i].offset))) }
+    }
+
     own = Bounds.around(placed.piece.cells)
     corners.push(own.low.plus(placed.offset))
     corners.push(own.high.plus(placed.offset))
@@ -114,7 +131,8 @@ pub spec fn undoes(back: Step, step: Step) -> Bool {
 }
 
 pub spec fn has_moved(before: Placed, after: Placed, axis: Axis, distance: Int) -> Bool {
-  after.piece == before.piece
+  after.index == before.index
+    and after.piece == before.piece
     and after.offset.x == before.offset.x + share(axis, :x, distance)
     and after.offset.y == before.offset.y + share(axis, :y, distance)
     and after.offset.z == before.offset.z + share(axis, :z, distance)
@@ -140,27 +158,4 @@ pub fn Step.undone(self) -> Step {
   }
 
   back
-}
-
-// Steps that have been checked cell by cell.
-pub type Plan { pub readonly disassembly: List<Step> }
-  claim every step in @disassembly { never_collides(step) }
-
-pub fn Plan.checked(take steps: List<Step>) -> Plan? {
-  claim (result is not none) == every step in old steps { never_collides(step) }
-  claim if result is some(plan) { plan.disassembly == old steps }
-
-  if not steps.all(step => step.is_clear()) { return none }
-  Plan { disassembly: steps }
-}
-
-pub fn Plan.assembly(self) -> List<Step> {
-  // The assembly is exactly the disassembly in reverse.
-  claim result.size == @disassembly.size
-  claim every i, step in result { undoes(step, @disassembly[result.size - 1 - i]) }
-
-  // So no piece passes through another on the way in, either.
-  claim every step in result { never_collides(step) }
-
-  List.filled_by(@disassembly.size, i => @disassembly[@disassembly.size - 1 - i].undone())
 }
