@@ -1,4 +1,4 @@
-// apart [--brief] [--max-positions N] [FILE]
+// apart [--brief] [--verify] [--max-positions N] [FILE]
 //
 // Reads the drawing of an interlocking puzzle, and reports how it comes apart.
 import cli
@@ -15,13 +15,14 @@ import ./solver { Verdict }
 data Options {
   file: cli.File?,
   brief: Bool,                    // leave out the drawings
+  verify: Bool,                   // confirm even a large search with the slow, proved one
   max_positions: PositionLimit?,  // give up on a cluster that has more than N positions
 }
 
 type PositionLimit = Int where it >= 1
 
 Options is cli.Cli {
-  file as "FILE", brief as "-b --brief", max_positions as "--max-positions N"
+  file as "FILE", brief as "-b --brief", verify as "--verify", max_positions as "--max-positions N"
 }
 
 const exit_trouble: u8 = 2
@@ -41,7 +42,9 @@ fn main() -> u8 {
   options = cli.read<Options>("apart") catch e { return cli.report(e) }
   drawing = io.reader_or_stdin(options.file?.path()).read_all() catch e { return complain("{e}") }
   puzzle = Puzzle.parse(drawing.utf8_lossy()) catch e { return complain(e.message()) }
-  solution = solver.solve(puzzle, options.max_positions else Int.max_value(), cores.count())
+  max_positions = options.max_positions else Int.max_value()
+  max_to_judge = if options.verify { Int.max_value() } else { solver.quick_to_judge }
+  solution = solver.solve(puzzle, max_positions, cores.count(), max_to_judge)
   io.with_stdout(print => report.write(puzzle, solution, not options.brief, print)) catch e {
     return complain("the output is incomplete: {e}")
   }

@@ -36,6 +36,14 @@ test "--brief leaves out the drawings" with scenarios {
   })
 }
 
+test "--verify changes no report" with scenarios {
+  with_tool(() => {
+    tray = samples.sealed(["ABCD", "EFGH", "IJKL", "MNO."])
+    expect run_command("--verify", input: tray) == run_command("", input: tray)
+    expect run_command("--verify pair") == run_command("pair")
+  })
+}
+
 test "it warns of a piece that can't be cut from one block" with scenarios {
   with_tool(() => {
     expect run_command("", input: "ABA").stdout.lines()[1]

@@ -47,7 +47,7 @@ pub type Packing {
 
 pub fn Packing.new(puzzle: Puzzle, cluster: Group) -> Packing {
   members = group.members(cluster)
-  anchor = members.max_by(piece => puzzle.pieces[piece].cells.size) else panic("an empty cluster")
+  anchor = puzzle.largest_of(cluster)
   others = cluster & ~group.only(anchor)
   bounds = puzzle.pieces.map(piece => Bounds.around(piece.cells))
   slack = Axis.all.map(axis => members.sum(piece => bounds[piece].size().along(axis) - 1))

@@ -24,6 +24,11 @@ pub fn Plan.checked(puzzle: Puzzle, take steps: List<Step>) -> Plan? {
 
 pub fn Plan.last_layout(self) -> read Layout { @layouts[@disassembly.size] }
 
+// Returns the number of the move on which something first comes free.
+pub fn Plan.moves_to_split(self) -> Int? {
+  @disassembly.find_where(taken => taken.kind == :remove).map(index => index + 1)
+}
+
 pub fn Plan.assembly(self) -> List<Step> {
   // The assembly is exactly the disassembly in reverse.
   claim result.size == @disassembly.size

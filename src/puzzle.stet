@@ -1,5 +1,6 @@
 // A puzzle, and the reading of one from its drawing.
 import ./geometry { Axis, Bounds, Point }
+import ./group { Group }
 
 // The cells are where the piece sits in the finished object.
 pub data Piece { letter: Char, cells: List<Point> }
@@ -74,6 +75,11 @@ fn split_layers(drawing: Str) -> List<List<Row>> {
 }
 
 pub fn Puzzle.bounds(self) -> Bounds { Bounds.around(@pieces.flat_map(piece => piece.cells)) }
+
+// Returns the piece with the most cells, or the first of those.
+pub fn Puzzle.largest_of(self, cluster: Group) -> Int {
+  group.members(cluster).max_by(piece => @pieces[piece].cells.size) else panic("an empty cluster")
+}
 
 // Says whether the cells are all joined face to face, so that one block of wood could make them.
 pub fn Piece.is_connected(self) -> Bool {

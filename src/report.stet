@@ -1,6 +1,7 @@
 // The words that the command prints.
 import ./geometry { Axis }
 import ./picture
+import ./plan { Plan }
 import ./puzzle { Puzzle }
 import ./solver { Solution, Stuck, Verdict }
 import ./step { Placed, Step }
@@ -59,7 +60,7 @@ table verdict_line(verdict: Verdict) -> Str {
 fn summary(solution: Solution) -> Text {
   steps = solution.plan.disassembly
   var lines: List<Text> = [verdict_line(solution.verdict())]
-  lines += first_free_lines(steps)
+  lines += first_free_lines(solution.plan)
   if solution.verdict() == :comes_apart {
     lines.push("This plan takes {steps.size.with_noun("move")} in all ({moves_per_split(steps)}).")
   }
@@ -69,16 +70,17 @@ fn summary(solution: Solution) -> Text {
 }
 
 // The side that moves is never the one with more pieces, so a piece that's freed alone is on it.
-fn first_free_lines(steps: [Step]) -> List<Text> {
-  first = steps.find_where(taken => taken.kind == :remove) else return []
-  freed = steps[first].moving
+fn first_free_lines(plan: Plan) -> List<Text> {
+  moves = plan.moves_to_split() else return []
+  steps = plan.disassembly
+  freed = steps[moves - 1].moving
   what = if freed.size == 1 { "piece" } else { "group" }
   var lines: List<Text> = [
-    "The first {what}, {names(freed)}, comes free on move {first + 1}. Nothing can come free sooner.",
+    "The first {what}, {names(freed)}, comes free on move {moves}. Nothing can come free sooner.",
   ]
 
   single = steps.find_where(taken => taken.kind == :remove and taken.moving.size == 1)
-  if single is some(at) and at != first {
+  if single is some(at) and at + 1 != moves {
     lines.push(
       "In this plan the first piece, {names(steps[at].moving)}, comes free on move {at + 1}."
     )

@@ -31,7 +31,7 @@ pub type Outcome =
   | locked     // Every position that can be reached was examined, and none has an exit.
   | cut_short  // There are more positions than the search was allowed.
 
-pub data Finding { outcome: Outcome, positions: Int }
+pub data Finding { outcome: Outcome, positions: Int } where positions >= 1
 
 // `offsets` has an item for each of the puzzle's pieces. The cluster needs at least two of them.
 pub fn find_exit(

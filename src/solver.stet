@@ -5,12 +5,18 @@
 import ./geometry { Axis, Bounds, Point }
 import ./group { Group }
 import ./masks { Masks }
+import ./motion { as_drawn }
 import ./plan { Plan }
 import ./puzzle { Puzzle }
+import ./referee
 import ./replay { Standing, is_as_drawn, is_loose }
 import ./scout { Exit, Slide }
 import ./search
 import ./step { Placed, Step }
+
+// The referee confirms any search of up to this many positions, which takes a few milliseconds as a
+// rule.
+pub const quick_to_judge = 1000
 
 pub type Verdict = comes_apart | locked | undecided
 
@@ -25,21 +31,43 @@ pub fn Solution.verdict(self) -> Verdict {
   if @stuck.any(stuck => stuck.is_locked) { :locked } else { :undecided }
 }
 
-// The limit is for each cluster's search.
-pub fn solve(puzzle: Puzzle, max_positions: Int, core_count: Size = 1) -> Solution {
+// Both limits are for each cluster's search. One that's no larger than `max_to_judge` is confirmed
+// by the referee, and this panics if they disagree.
+pub fn solve(
+  puzzle: Puzzle,
+  max_positions: Int,
+  core_count: Size = 1,
+  max_to_judge: Int = quick_to_judge,
+) -> Solution {
   // The disassembly starts from the drawing. If the puzzle comes apart, it ends with loose pieces.
   claim is_as_drawn(result.plan.layouts[0], puzzle)
   claim if result.verdict() == :comes_apart { is_loose(result.plan.last_layout()) }
 
+  // If it's called locked, no series of slides parts some two or more of its pieces.
+  claim every left in result.stuck {
+    if left.is_locked and left.positions <= max_to_judge { has_locked_part(puzzle, left.cluster) }
+  }
+
+  // Nothing can come free sooner than in the plan.
+  claim if result.positions <= max_to_judge and result.plan.moves_to_split() is some(moves) {
+    as_drawn(puzzle.pieces, group.first(puzzle.pieces.size)).holds_for(moves - 1)
+  }
+
   masks = Masks.new(puzzle)
   var bench = Bench { pieces: step.as_drawn(puzzle), steps: [] }
   var waiting: List<Group> = [group.first(puzzle.pieces.size)]
-  var stuck = List<Stuck>(), positions = 0
+  var stuck = List<Stuck>(), positions = 0, first_positions: Int? = none
   while waiting.pop() is some(cluster) {
+    invariant (first_positions else 0) <= positions
+    invariant every left in stuck {
+      if left.is_locked and left.positions <= max_to_judge { has_locked_part(puzzle, left.cluster) }
+    }
+
     if cluster.count_ones() == 1 { continue }
     offsets = bench.pieces.map(placed => placed.offset)
     finding = search.find_exit(puzzle, masks, cluster, offsets, max_positions, core_count)
     positions += finding.positions
+    first_positions = first_positions else finding.positions
     if finding.outcome is :opens(slides, exit) {
       for slide in slides {
         bench.make(:shift, cluster, bench.lighter_way(cluster, slide))
@@ -50,6 +78,10 @@ pub fn solve(puzzle: Puzzle, max_positions: Int, core_count: Size = 1) -> Soluti
       waiting += [cluster & ~removal.moving, removal.moving]
     } else {
       is_locked = finding.outcome is :locked
+      if is_locked and finding.positions <= max_to_judge {
+        confirm_locked(puzzle, masks, cluster, finding.positions)
+      }
+
       stuck.push(Stuck {
         cluster,
         pieces: bench.select(cluster),
@@ -59,7 +91,40 @@ pub fn solve(puzzle: Puzzle, max_positions: Int, core_count: Size = 1) -> Soluti
     }
   }
 
-  Solution { plan: checked_plan(puzzle, take bench.steps, stuck), stuck, positions }
+  plan = checked_plan(puzzle, take bench.steps, stuck)
+  if (first_positions else 0) <= max_to_judge and plan.moves_to_split() is some(moves) {
+    confirm_fewest(puzzle, masks, moves)
+  }
+
+  Solution { plan, stuck, positions }
+}
+
+spec fn has_locked_part(puzzle: Puzzle, part: Group) -> Bool {
+  part.count_ones() >= 2
+    and part.bit_width() <= puzzle.pieces.size
+    and as_drawn(puzzle.pieces, part).is_locked()
+}
+
+// The referee starts from the drawing, and so doesn't rely on the steps that led to the cluster.
+fn confirm_locked(puzzle: Puzzle, masks: Masks, cluster: Group, positions: Int) {
+  require cluster.count_ones() >= 2, cluster.bit_width() <= puzzle.pieces.size
+  proved require masks.pieces == puzzle.pieces
+  claim has_locked_part(puzzle, cluster)
+
+  cage = puzzle.largest_of(cluster)
+  if positions > quick_to_judge and referee.is_caged(puzzle, masks, cluster, cage) { return }
+  if referee.judge(puzzle, masks, cluster) != :locked(positions) {
+    panic("the referee doesn't agree that it's locked")
+  }
+}
+
+fn confirm_fewest(puzzle: Puzzle, masks: Masks, moves: Int) {
+  proved require masks.pieces == puzzle.pieces
+  claim as_drawn(puzzle.pieces, group.first(puzzle.pieces.size)).holds_for(moves - 1)
+
+  if referee.judge(puzzle, masks, group.first(puzzle.pieces.size)) != :opens(moves) {
+    panic("the referee doesn't agree on the fewest moves")
+  }
 }
 
 // The search isn't proved, so no step that it finds is trusted.
