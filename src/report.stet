@@ -65,8 +65,13 @@ fn summary(solution: Solution) -> Text {
     lines.push("This plan takes {steps.size.with_noun("move")} in all ({moves_per_split(steps)}).")
   }
 
-  lines.push("Searched {solution.positions.with_noun("position")}.")
+  lines.push("Searched {position_count(solution.positions)}.")
   "{lines.join("\n")}\n"
+}
+
+fn position_count(count: i128) -> Text {
+  if Int.of(count) is some(small) { return small.with_noun("position") }
+  "{Int(count / 1000).with_commas()},{Int(count % 1000).zero_pad(3)} positions"
 }
 
 // The side that moves is never the one with more pieces, so a piece that's freed alone is on it.

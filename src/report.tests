@@ -88,3 +88,9 @@ test "the burr takes as many moves as the model says" {
   expect model.answer(start) == :opens(7, true)
   expect report_on(burr).contains("The first piece, A, comes free on move 7.")
 }
+
+test position_count {
+  1                           => "1 position"
+  Int.max_value()             => "9,223,372,036,854,775,807 positions"
+  i128(Int.max_value()) + 200 => "9,223,372,036,854,776,007 positions"
+}

@@ -23,8 +23,9 @@ pub type Verdict = comes_apart | locked | undecided
 // A cluster that wasn't split. Unless it's locked, its search was cut short.
 pub data Stuck { cluster: Group, pieces: List<Placed>, is_locked: Bool, positions: Int }
 
-// If anything is stuck, the plan has only the steps that lead to it.
-pub data Solution { plan: Plan, stuck: List<Stuck>, positions: Int }
+// If anything is stuck, the plan has only the steps that lead to it. One cluster's count of
+// positions can fill an Int, so the total may not fit in one.
+pub data Solution { plan: Plan, stuck: List<Stuck>, positions: i128 }
 
 pub fn Solution.verdict(self) -> Verdict {
   if @stuck.is_empty() { return :comes_apart }
@@ -56,7 +57,7 @@ pub fn solve(
   masks = Masks.new(puzzle)
   var bench = Bench { pieces: step.as_drawn(puzzle), steps: [] }
   var waiting: List<Group> = [group.first(puzzle.pieces.size)]
-  var stuck = List<Stuck>(), positions = 0, first_positions: Int? = none
+  var stuck = List<Stuck>(), positions = i128(0), first_positions: Int? = none
   while waiting.pop() is some(cluster) {
     invariant (first_positions else 0) <= positions
     invariant every left in stuck {

@@ -49,6 +49,16 @@ expect_text out 'Searched 1,814,400 positions.'
 expect_exit 1 "$PROGRAM" "$examples/five-cubes.txt"
 expect_text out 'Searched 9,687,600 positions.'
 
+# Sixteen cubes in 23 cells have 23! / 7! positions. Two such trays, and the one position that's
+# searched to part them, have more than an Int can count.
+tray() {
+  lid='########\n########\n########\n########\n########\n########'
+  printf "$lid\n\n########\n#$2#\n#$3#\n#$4..#\n#.....##\n########\n\n$lid\n\n" | tr '#' "$1"
+}
+{ tray Z ABCDEF GHIJKL MNOP; tray z abcdef ghijkl mnop; } > two_trays
+expect_exit 1 "$PROGRAM" two_trays
+expect_text out 'Searched 10,258,736,801,144,832,001 positions.'
+
 # Where a search stops depends on the order of its work, which mustn't depend on the cores.
 expect_exit 3 "$PROGRAM" --max-positions 300000 tiles
 if taskset -c 0 true 2> err; then
