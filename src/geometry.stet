@@ -52,7 +52,7 @@ pub spec fn Bounds.holds(self, cell: Vector) -> Bool {
 
 pub fn Bounds.around(cells: [Point]) -> Bounds {
   require not cells.is_empty()
-  claim every cell in cells { result.holds(vector(cell)) }
+  claim result.holds(vector(result.low)), every cell in cells { result.holds(vector(cell)) }
 
   var low = cells[0], high = cells[0]
   for cell in cells {

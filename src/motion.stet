@@ -18,6 +18,8 @@ pub spec fn Vector.minus(self, other: Vector) -> Vector {
   Vector { x: @x - other.x, y: @y - other.y, z: @z - other.z }
 }
 
+pub spec fn Vector.along(self, axis: Axis) -> Int { @turned(axis).x }
+
 pub spec fn Vector.opposite(self) -> Vector { Vector { x: -@x, y: -@y, z: -@z } }
 
 pub spec fn Vector.moved(self, axis: Axis, distance: Int) -> Vector {
@@ -147,4 +149,27 @@ pub spec fn Position.is_locked(self) -> Bool {
   every slides: List<Slide> {
     if @after_all(slides) is some(end) { end.is_shut() }
   }
+}
+
+// The positions differ only in where the whole cluster is.
+pub spec fn are_alike(first: Position, second: Position) -> Bool {
+  opaque
+
+  first.pieces == second.pieces
+    and first.cluster == second.cluster
+    and first.offsets.size == second.offsets.size
+    and every a in 0..64 {
+      every b in 0..64 {
+        if first.has(a) and first.has(b) {
+          first.offsets[a].minus(first.offsets[b]) == second.offsets[a].minus(second.offsets[b])
+        }
+      }
+    }
+}
+
+// This is one of the slides that a survey lists.
+pub spec fn is_forward(here: Position, slide: Slide) -> Bool {
+  splits(here.cluster, slide.moving)
+    and slide.distance > 0
+    and here.can_slide(slide.moving, slide.axis, slide.distance)
 }

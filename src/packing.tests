@@ -13,7 +13,7 @@ fn cubes(lengths: [Int]) -> Puzzle {
 }
 
 fn unpacked<n>(packing: Packing, key: Key<n>) -> List<Point> {
-  var offsets = List.filled(packing.fields.size, geometry.origin)
+  var offsets = List.filled(packing.slots.size, geometry.origin)
   packing.unpack(key, edit offsets)
   offsets
 }

@@ -78,6 +78,8 @@ pub fn Puzzle.bounds(self) -> Bounds { Bounds.around(@pieces.flat_map(piece => p
 
 // Returns the piece with the most cells, or the first of those.
 pub fn Puzzle.largest_of(self, cluster: Group) -> Int {
+  claim has_bit(cluster, result)
+
   group.members(cluster).max_by(piece => @pieces[piece].cells.size) else panic("an empty cluster")
 }
 

@@ -3,7 +3,7 @@
 import ./geometry { Axis, Point }
 import ./group { Group, includes, splits }
 import ./masks { Masks }
-import ./motion { Position, as_drawn }
+import ./motion { Position, are_alike, as_drawn, is_forward }
 import ./puzzle { Piece, Puzzle }
 import ./scout { Scout, Slide }
 import ./survey { Survey }

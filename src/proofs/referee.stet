@@ -5,29 +5,6 @@ spec fn placed(drawn: Position, offsets: [Point]) -> Position {
   motion.position(drawn.pieces, drawn.cluster, offsets)
 }
 
-// The positions differ only in where the whole cluster is.
-spec fn are_alike(first: Position, second: Position) -> Bool {
-  opaque
-
-  first.pieces == second.pieces
-    and first.cluster == second.cluster
-    and first.offsets.size == second.offsets.size
-    and every a in 0..64 {
-      every b in 0..64 {
-        if first.has(a) and first.has(b) {
-          first.offsets[a].minus(first.offsets[b]) == second.offsets[a].minus(second.offsets[b])
-        }
-      }
-    }
-}
-
-// This is one of the slides that a survey lists.
-spec fn is_forward(here: Position, slide: Slide) -> Bool {
-  splits(here.cluster, slide.moving)
-    and slide.distance > 0
-    and here.can_slide(slide.moving, slide.axis, slide.distance)
-}
-
 spec fn is_among(drawn: Position, position: Position, reached: Set<List<Point>>) -> Bool {
   any offsets in reached { are_alike(placed(drawn, offsets), position) }
 }
