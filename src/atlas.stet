@@ -121,6 +121,8 @@ pub inline fn Atlas.opening(self, position: Position) -> Opening { @openings[@lo
 
 // Adds the classes that have been numbered since the last call, and numbers their neighbors.
 pub fn Atlas.add_level<n>(edit self, job: Job, edit classes: Classes<n>) {
+  from job
+
   (start, end) = (@openings.size, classes.keys.size())
   keys = copy classes.keys.range(start, end)
   while @openings.size < end {

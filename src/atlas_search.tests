@@ -1,6 +1,5 @@
 import random
 import ./masks { Masks }
-import ./packing { Packing }
 import ./plain_search
 import ./puzzle { Puzzle }
 import ./rounds { Pace }
@@ -15,8 +14,8 @@ fn agrees_with_plain(puzzle: Puzzle, max_positions: Int, pace: Pace, max_orders:
   offsets = puzzle.pieces.map(_ => geometry.origin)
   var scout = Scout.new(cluster)
   if scout.examine(masks, offsets) is not none { return true }
-  packing = Packing.new(puzzle, cluster)
-  job = Job { masks, packing, cluster, offsets, max_positions, pace, crew_count: 2 }
+  job = Job.new(puzzle, masks, cluster, offsets, max_positions, pace, crew_count: 2)
+  packing = job.packing
   twins = Twins.new(puzzle, cluster, packing).limited(max_orders)
   walk = AtlasSearch.run<2>(job, twins, 1 << 20) catch _ { return false }
   expected = plain_search.find_exit(puzzle, masks, cluster, max_positions, pace)

@@ -22,6 +22,7 @@ pub data Edge { lane: u8, move: u32 }
 
 // One Batch is used for run after run, so that it needn't allocate.
 pub type Batch<n> {
+  pub readonly job: Job,
   wide: WideSurvey,
   scout: Scout,
   offsets: List<Point>,
@@ -31,10 +32,12 @@ pub type Batch<n> {
   edge_room: List<Edge> = [],
   edge_count: Size = 0,
 }
+  claim @wide.is_for(@job.packing)
 
 pub fn Batch.new<n>(job: Job) -> Batch<n> {
   Batch<n> {
-    wide: WideSurvey.new(job.cluster),
+    job,
+    wide: WideSurvey.new(job.packing),
     scout: Scout.new(job.cluster),
     offsets: job.offsets,
     units: job.packing.units<n>(),
@@ -52,14 +55,14 @@ pub fn Batch.capacity(self) -> Int {
 
 // Examines at least the first key, and lists an opening for each one that it does. Only positions
 // that are shut get edges, and their slides may stop once they're longer than the job's limit.
-pub fn Batch.examine(edit self, job: Job, keys: [Key<n>], listing: Listing) {
+pub fn Batch.examine(edit self, keys: [Key<n>], listing: Listing) {
   require keys.size <= lanes.lane_count
 
-  if keys.size < fewest_for_wide or not job.packing.has_places {
-    return @examine_singly(job, keys, listing)
+  if keys.size < fewest_for_wide or not @job.packing.has_places {
+    return @examine_singly(keys, listing)
   }
 
-  @examine_together(job, keys, listing) catch _ { @examine_singly(job, keys, listing) }
+  @examine_together(keys, listing) catch _ { @examine_singly(keys, listing) }
 }
 
 fn Batch.clear(edit self) {
@@ -68,9 +71,11 @@ fn Batch.clear(edit self) {
   @edge_count = 0
 }
 
-simd fn Batch.examine_together(edit self, job: Job, keys: [Key<n>], listing: Listing) {
+simd fn Batch.examine_together(edit self, keys: [Key<n>], listing: Listing) {
+  proved require @job.packing.has_places
+
   @clear()
-  @wide.measure(job, keys)
+  @wide.measure(@job, keys)
   @openings.grow_to(keys.size, :shut)
   if not @wide.frees_group.is_empty() {
     for lane, edit opening in @openings {
@@ -83,7 +88,7 @@ simd fn Batch.examine_together(edit self, job: Job, keys: [Key<n>], listing: Lis
     if @edge_count > ample_slides { fail TooLoose {} }
     @edge_room.grow_to(@edge_count + keys.size + 4, Edge { lane: 0, move: 0 })
     @edge_count += write_edges(lanes, u32(@moves.size), edit @edge_room[@edge_count..])
-    @moves.push(Move.new<n>(job, @units, slide))
+    @moves.push(Move.new<n>(@job, @units, slide))
   })
 }
 
@@ -108,30 +113,30 @@ inline fn write_edges(lanes: Lanes, move: u32, edit edges: [Edge]) -> Size {
   count
 }
 
-fn Batch.examine_singly(edit self, job: Job, keys: [Key<n>], listing: Listing) {
+fn Batch.examine_singly(edit self, keys: [Key<n>], listing: Listing) {
   @clear()
   for lane, key in keys {
     if @edge_count >= ample_slides { break }
-    job.packing.unpack(key, edit @offsets)
-    if @scout.examine(job.masks, @offsets) is some(exit) {
+    @job.packing.unpack(key, edit @offsets)
+    if @scout.examine(@job.masks, @offsets) is some(exit) {
       @openings.push(if exit.frees_one_piece { :piece } else { :group })
     } else {
       @openings.push(:shut)
-      @list(job, lane, listing) catch _ {}
+      @list(lane, listing) catch _ {}
     }
   }
 }
 
 type TooManySlides {}
 
-fn Batch.list(edit self, job: Job, lane: Size, listing: Listing) {
+fn Batch.list(edit self, lane: Size, listing: Listing) {
   start = @edge_count
   @edge_room.truncate(start)
   @scout.each_listed(listing, (moving, axis, distance) => {
-    if @edge_count - start > job.max_positions { fail TooManySlides {} }
+    if @edge_count - start > @job.max_positions { fail TooManySlides {} }
     @edge_room.push(Edge { lane: u8(lane), move: u32(@moves.size) })
     @edge_count += 1
-    @moves.push(Move.new<n>(job, @units, Slide { moving, axis, distance }))
+    @moves.push(Move.new<n>(@job, @units, Slide { moving, axis, distance }))
   })
 }
 

@@ -1,6 +1,5 @@
 import random
 import ./masks { Masks }
-import ./packing { Packing }
 import ./puzzle { Puzzle }
 import ./rounds { Pace }
 import ./samples
@@ -19,34 +18,24 @@ fn walk_and_compare(puzzle: Puzzle, seed: u64, length: Size) -> Bool {
   offsets = puzzle.pieces.map(_ => geometry.origin)
   var scout = Scout.new(cluster)
   if scout.examine(masks, offsets) is not none { return true }
-  packing = Packing.new(puzzle, cluster)
-  job = Job {
-    masks,
-    packing,
-    cluster,
-    offsets,
-    max_positions: 1 << 20,
-    pace: Pace {},
-    crew_count: 1,
-  }
-
+  job = Job.new(puzzle, masks, cluster, offsets, 1 << 20, Pace {}, crew_count: 1)
   var rng = random.new(seed), singly = Batch.new<6>(job), together = Batch.new<6>(job)
-  var here = packing.pack<6>(offsets), keys: List<Key<6>> = [here]
+  var here = job.packing.pack<6>(offsets), keys: List<Key<6>> = [here]
   while keys.size < length {
-    singly.examine_singly(job, [here], :slides)
+    singly.examine_singly([here], :slides)
     here = if rng.choice(singly.moves) is some(move) { here.plus(move.change) } else { keys[0] }
     keys.push(here)
   }
 
-  singly.examine_singly(job, keys, :slides)
-  together.examine(job, keys, :slides)
+  singly.examine_singly(keys, :slides)
+  together.examine(keys, :slides)
   expect together.openings == singly.openings
   expect slides_by_lane(together) == slides_by_lane(singly)
-  singly.examine_singly(job, keys, :steps)
-  together.examine(job, keys, :steps)
+  singly.examine_singly(keys, :steps)
+  together.examine(keys, :steps)
   expect slides_by_lane(together).map(steps => Set.of(steps))
     == slides_by_lane(singly).map(steps => Set.of(steps))
-  together.examine_together(job, keys, :slides) catch _ { return false }
+  together.examine_together(keys, :slides) catch _ { return false }
   true
 }
 

@@ -36,6 +36,8 @@ pub fn Census.new<n>(job: Job, twins: Twins) -> Census<n> {
 
 // Goes on until there's an answer, or about this many classes have been examined in all.
 pub fn Census.advance(edit self, job: Job, twins: Twins, budget: Int) -> Count {
+  from job
+
   while @examined < budget {
     @classes.explore(job, twins, @firsts[@examined..], :steps)
     for explorer in @classes.explored() {

@@ -41,13 +41,15 @@ pub type Explorer<n> {
 
 // Examines some of the positions, starting with the first, and numbers their neighbors' classes.
 pub fn Classes.explore(edit self, job: Job, twins: Twins, positions: [Key<n>], listing: Listing) {
+  from job
+
   capacity = @explorers.first()?.batch.capacity() else lane_count
   wanted = min(positions.size.ceil_div(min(fewest_per_explorer, capacity)), job.crew_count)
   size = min(positions.size.ceil_div(wanted), capacity)
   count = min(positions.size.ceil_div(size), wanted)
   while @explorers.size < count { @explorers.push(Explorer<n> { batch: Batch.new<n>(job) }) }
   @explorers[..count].parallel_each((k, edit explorer) => {
-    explorer.batch.examine(job, positions.chunk_up_to(k, size), listing)
+    explorer.batch.examine(positions.chunk_up_to(k, size), listing)
     explorer.look_up(job, twins, positions.chunk_up_to(k, size), @keys)
 
     // An atlas is quicker to walk if one position's neighbors have numbers that are close together.

@@ -172,6 +172,10 @@ pub proof fn place_decides_part(place: Field, part: Field, first: u64, second: u
   }
 }
 
+pub proof fn bits_fit_width(field: Field, word: u64) {
+  claim field.bits_in(word) < 1 << field.width
+}
+
 proof fn field_bits(field: Field, word: u64) {
   claim every k in 0..64 { has_bit(field.mask, k) == (k < field.width) }
   claim every k in 0..64 {

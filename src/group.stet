@@ -33,6 +33,19 @@ pub inline fn only(piece: Int) -> Group {
 // Returns the pieces from 0 to count - 1.
 pub inline fn first(count: Int) -> Group { only(count) - 1 }
 
+// Removes the lowest member, and returns it.
+pub inline fn take_first(edit group: Group) -> Int {
+  proved require group != 0
+  claim has_bit(old group, result)
+  claim every piece in 0..64 {
+    has_bit(group, piece) == (has_bit(old group, piece) and piece != result)
+  }
+
+  piece = group.trailing_zeros()
+  group &= group - 1
+  piece
+}
+
 pub inline fn each_member(group: Group, visit: fn(Int)) {
   var left = group
   while left != 0 {
@@ -49,10 +62,13 @@ pub spec fn are_members(members: [Int], cluster: Group) -> Bool {
 
 // Returns the pieces in rising order.
 pub fn members(group: Group) -> List<Int> {
-  claim are_members(result, group)
+  claim are_members(result, group), result.size <= 64
 
   var pieces = List<Int>()
-  each_member(group, piece => pieces.push(piece))
+  for piece in 0..64 {
+    if group & only(piece) != 0 { pieces.push(piece) }
+  }
+
   pieces
 }
 

@@ -28,6 +28,8 @@ pub fn KeySearch.new<n>(job: Job) -> KeySearch<n> {
 }
 
 pub fn KeySearch.do_level(edit self, job: Job) {
+  from job
+
   start = @progress.level_start
   crew_count = min(@progress.level_size().ceil_div(positions_per_crew), job.crew_count)
   shares_each = job.pace.share_count.ceil_div(crew_count)
@@ -101,7 +103,7 @@ fn Crew.work(edit self, job: Job, edit shares: [Share], reached: KeySet<n>) {
         start = shares[index].next
         keys = reached.range(start, start + @batch_size(shares[index..]))
         wants_slides = shares[index..].any(share => share.wants_slides)
-        @batch.examine(job, keys, if wants_slides { :slides } else { :nothing })
+        @batch.examine(keys, if wants_slides { :slides } else { :nothing })
         (@batch_start, @batch_end) = (start, start + @batch.openings.size)
         @sift(keys[..@batch.openings.size], reached)
       }

@@ -151,8 +151,8 @@ fn Slot.new(least: Point, most: Point, edit cursor: Cursor) -> Slot {
     field.width_for(least.y, most.y),
     field.width_for(least.z, most.z),
   )
-  is_short = x + y + z <= place_bits and max(x, max(y, z)) <= coordinate_bits
-  place = if is_short { cursor.peek(x + y + z, 0) } else { Field.empty() }
+  has_place = x + y + z <= place_bits and max(x, max(y, z)) <= coordinate_bits
+  place = if has_place { cursor.peek(x + y + z, 0) } else { Field.empty() }
   Slot {
     fields: [cursor.place(x, least.x), cursor.place(y, least.y), cursor.place(z, least.z)],
     place,
@@ -260,9 +260,28 @@ pub inline fn Packing.offset_of<n>(self, key: Key<n>, piece: Int) -> Point {
   Point { x: x.read(key.words[x.word]), y: y.read(key.words[y.word]), z: z.read(key.words[z.word]) }
 }
 
+pub spec fn Packing.least_of(self, piece: Int) -> Vector {
+  slot = @slots.get(piece) else return Vector { x: 0, y: 0, z: 0 }
+  Vector { x: slot.fields[0].least, y: slot.fields[1].least, z: slot.fields[2].least }
+}
+
+pub spec fn is_short(stored: Vector) -> Bool {
+  limit = 1 << coordinate_bits
+  0 <= stored.x < limit and 0 <= stored.y < limit and 0 <= stored.z < limit
+}
+
 // Returns the offset as it's stored, which is from the least that it can be.
 pub inline fn Packing.stored_offset<n>(self, key: Key<n>, piece: Int) -> Point {
+  claim vector(result) == @position_of(key).offsets[piece].minus(@least_of(piece))
+  claim if @has_places { is_short(vector(result)) }
+
   [x, y, z] = @slots[piece].fields
+  proof {
+    field.bits_fit_width(x, word_of(x, key))
+    field.bits_fit_width(y, word_of(y, key))
+    field.bits_fit_width(z, word_of(z, key))
+  }
+
   @offset_of(key, piece).minus(Point { x: x.least, y: y.least, z: z.least })
 }
 
@@ -272,6 +291,26 @@ pub inline fn Packing.place_field(self, piece: Int) -> Field { @slots[piece].pla
 pub inline fn Packing.place<n>(self, key: Key<n>, piece: Int) -> u32 {
   place = @slots[piece].place
   place.place_in_word(key.words[place.word])
+}
+
+pub proof fn place_decides_offset<n>(packing: Packing, first: Key<n>, second: Key<n>, piece: Int) {
+  spec place = packing.place_field(piece)
+
+  require packing.has_places, 0 <= piece < packing.pieces.size, place.word < n
+
+  claim if place.place_in_word(first.words[place.word])
+      == place.place_in_word(second.words[place.word]) {
+    packing.position_of(first).offsets[piece] == packing.position_of(second).offsets[piece]
+  }
+
+  prove every kept in packing.slots[piece].fields {
+    if place.place_in_word(first.words[place.word])
+        == place.place_in_word(second.words[place.word]) {
+      value_in(kept, first) == value_in(kept, second)
+    }
+  } by {
+    field.place_decides_part(place, kept, first.words[place.word], second.words[place.word])
+  }
 }
 
 // Returns the same slide, as a move of the side that doesn't have the anchor.

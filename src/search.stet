@@ -7,7 +7,6 @@ import ./group { Group }
 import ./job { Job }
 import ./key_search { KeySearch }
 import ./masks { Masks }
-import ./packing { Packing }
 import ./puzzle { Puzzle }
 import ./rounds { Pace, Progress }
 import ./scout { Exit, Scout, Slide }
@@ -43,6 +42,8 @@ pub fn find_exit(
   crew_count: Size = 1,
   pace: Pace = Pace {},
 ) -> Finding {
+  proved require masks.pieces == puzzle.pieces
+
   var scout = Scout.new(cluster)
   if scout.examine(masks, offsets) is some(exit) {
     return Finding { outcome: :opens([], exit), positions: 1 }
@@ -50,8 +51,7 @@ pub fn find_exit(
 
   // The search is compiled for a few sizes of key. The last has a word for each coordinate of 51
   // pieces, which is the most that there can be beside the anchor.
-  packing = Packing.new(puzzle, cluster)
-  job = Job { masks, packing, cluster, offsets, max_positions, pace, crew_count }
+  job = Job.new(puzzle, masks, cluster, offsets, max_positions, pace, crew_count)
   match job.packing.word_count {
     1 => run_with_twins<1>(job, puzzle)
     2 => run_with_twins<2>(job, puzzle)

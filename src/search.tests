@@ -1,5 +1,6 @@
 import random
 import ./model
+import ./packing { Packing }
 import ./plain_search
 import ./samples
 

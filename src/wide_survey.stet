@@ -10,7 +10,7 @@ import ./group { Group }
 import ./job { Job }
 import ./lanes { Lanes }
 import ./obstacles { Obstacles }
-import ./packing { Key }
+import ./packing { Key, Packing }
 import ./scout { Listing, Slide }
 
 // The most groups that are listed for one axis.
@@ -53,15 +53,18 @@ pub type WideSurvey {
 // spot's `first` and its second spot's `second`.
 data SpotCells { first: [u32; 8] = [0; 8], second: [u32; 8] = [0; 8] }
 
-pub fn WideSurvey.new(cluster: Group) -> WideSurvey {
-  WideSurvey {
-    contacts: Contacts.new(group.members(cluster)),
-    by_axis: [Hits {}, Hits {}, Hits {}],
-  }
+pub spec fn WideSurvey.is_for(self, packing: Packing) -> Bool { @contacts.is_for(packing) }
+
+pub fn WideSurvey.new(packing: Packing) -> WideSurvey {
+  claim result.is_for(packing)
+
+  WideSurvey { contacts: Contacts.new(packing), by_axis: [Hits {}, Hits {}, Hits {}] }
 }
 
-// The job's packing has to have places.
 pub fn WideSurvey.measure<n>(edit self, job: Job, keys: [Key<n>]) {
+  proved require @is_for(job.packing), job.packing.has_places
+  claim @is_for(job.packing)
+
   @contacts.find(job, keys)
   @find_clumps(job.cluster)
   @tabulate()
