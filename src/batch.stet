@@ -1,12 +1,13 @@
 // Lists the slides of a run of positions. A position's place in the run is its lane.
 import ./geometry { Point }
+import ./hits { TooLoose }
 import ./job { Job }
 import ./key_set
 import ./lanes { Lanes }
 import ./packing { Key }
 import ./rounds { Opening }
 import ./scout { Listing, Scout, Slide }
-import ./wide_survey { TooLoose, WideSurvey }
+import ./wide_survey { WideSurvey }
 
 // A batch takes no more positions once it has this many slides.
 const ample_slides = 1 << 15
@@ -75,7 +76,7 @@ simd fn Batch.examine_together(edit self, keys: [Key<n>], listing: Listing) {
   proved require @job.packing.has_places
 
   @clear()
-  @wide.measure(@job, keys)
+  @wide.examine(@job, keys, listing, ample_slides)
   @openings.grow_to(keys.size, :shut)
   if not @wide.frees_group.is_empty() {
     for lane, edit opening in @openings {
@@ -84,12 +85,12 @@ simd fn Batch.examine_together(edit self, keys: [Key<n>], listing: Listing) {
     }
   }
 
-  @wide.each_listed(listing, (slide, lanes) => {
+  for offer in @wide.offers {
     if @edge_count > ample_slides { fail TooLoose {} }
     @edge_room.grow_to(@edge_count + keys.size + 4, Edge { lane: 0, move: 0 })
-    @edge_count += write_edges(lanes, u32(@moves.size), edit @edge_room[@edge_count..])
-    @moves.push(Move.new<n>(@job, @units, slide))
-  })
+    @edge_count += write_edges(offer.lanes, u32(@moves.size), edit @edge_room[@edge_count..])
+    @moves.push(Move.new<n>(@job, @units, offer.slide))
+  }
 }
 
 // Returns how many there are. It writes four at a time, since a loop that often has the same length

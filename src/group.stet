@@ -31,7 +31,11 @@ pub inline fn only(piece: Int) -> Group {
 }
 
 // Returns the pieces from 0 to count - 1.
-pub inline fn first(count: Int) -> Group { only(count) - 1 }
+pub inline fn first(count: Int) -> Group {
+  claim every piece in 0..64 { has_bit(result, piece) == (piece < count) }
+
+  only(count) - 1
+}
 
 // Removes the lowest member, and returns it.
 pub inline fn take_first(edit group: Group) -> Int {

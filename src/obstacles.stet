@@ -17,6 +17,12 @@ pub spec fn Obstacles.has(self, piece: Int, obstacle: Int) -> Bool {
 // Nothing in the group would run into a piece that's outside it.
 pub spec fn Obstacles.lets_go(self, moving: Group) -> Bool { is_closed(@ahead, moving) }
 
+pub spec fn Obstacles.hold_together(self, pieces: Group) -> Bool {
+  every moving: Group {
+    if @lets_go(moving) { includes(moving, pieces) or includes(~moving, pieces) }
+  }
+}
+
 pub spec fn Obstacles.are_within(self, cluster: Group) -> Bool {
   is_closed(@ahead, cluster) and is_closed(@behind, cluster)
 }
@@ -90,7 +96,17 @@ pub inline fn Obstacles.pushed_by(self, piece: Int) -> Group { spread(@ahead, pi
 
 // Returns the pieces that this one would run into, and that would run into it, through any others.
 pub inline fn Obstacles.cycle_through(self, piece: Int) -> Group {
-  spread(@ahead, piece, 0) & spread(@behind, piece, 0)
+  claim has_bit(result, piece), @hold_together(result)
+
+  cycle = spread(@ahead, piece, 0) & spread(@behind, piece, 0)
+  prove every moving: Group {
+    if @lets_go(moving) { includes(moving, cycle) or includes(~moving, cycle) }
+  } by {
+    others_are_held(self, moving)
+    cases has_bit(moving, piece)
+  }
+
+  cycle
 }
 
 // Returns the piece, if it would run into nothing, or else the rest if nothing would run into it.
