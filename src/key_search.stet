@@ -219,21 +219,15 @@ simd fn Crew.hand_in(edit self, edit share: Share, keys: [Key<n>], max_positions
   }
 }
 
-type Chosen { slide: Slide }
-
 // Returns the slides that lead from the start to a position.
 pub fn KeySearch.slides_to(self, job: Job, position: Size) -> List<Slide> {
-  var scout = Scout.new(job.cluster), offsets = copy job.offsets, slides = List<Slide>()
+  var scout = Scout.new(job.cluster), offsets = copy job.offsets
+  var slides = List<Slide>(), listed = List<Slide>()
   for choice in @progress.trail.choices_to(position) {
     _ = scout.examine(job.masks, offsets)
-    var passed = 0
-    scout.each_slide((moving, axis, distance) => {
-      if passed == choice { fail Chosen { slide: Slide { moving, axis, distance } } }
-      passed += 1
-    }) catch chosen {
-      chosen.slide.apply(edit offsets)
-      slides.push(chosen.slide)
-    }
+    scout.list(:slides, choice, edit listed)
+    listed[choice].apply(edit offsets)
+    slides.push(listed[choice])
   }
 
   slides

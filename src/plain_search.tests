@@ -13,7 +13,6 @@ import ./search { Finding, Outcome }
 type Position { offsets: List<Point>, slides: List<Slide> }
 type Goal { slides: List<Slide>, exit: Exit }
 type Share { next: Int, end: Int }
-type TooManySlides {}
 
 type Plain {
   masks: read Masks,
@@ -101,14 +100,9 @@ fn Plain.work(edit self, edit share: Share, level: [Position], wants_more: Bool)
 
     if not is_sliding { continue }
     var slides = List<Slide>()
-    scout.each_slide((moving, axis, distance) => {
-      if slides.size == @max_positions { fail TooManySlides {} }
-      slides.push(@with_anchor_still(Slide { moving, axis, distance }))
-    }) catch _ {
-      (is_sliding, @is_over_limit) = (false, true)
-    }
-
-    for slide in slides {
+    scout.list(:slides, @max_positions, edit slides)
+    if slides.size > @max_positions { (is_sliding, @is_over_limit) = (false, true) }
+    for slide in slides.first_items(@max_positions).map(slide => @with_anchor_still(slide)) {
       var offsets = copy position.offsets
       for piece in group.members(slide.moving) {
         offsets[piece] = offsets[piece].moved(slide.axis, slide.distance)

@@ -6,7 +6,6 @@ import ./masks { Masks }
 import ./motion { Position, are_alike, as_drawn, is_forward }
 import ./puzzle { Piece, Puzzle }
 import ./scout { Scout, Slide }
-import ./survey { Survey }
 
 part proofs/referee
 
@@ -146,7 +145,6 @@ fn next_level(
   next
 }
 
-// The position mustn't have a free group.
 fn neighbors(masks: Masks, cluster: Group, offsets: [Point]) -> List<List<Point>> {
   spec drawn = as_drawn(masks.pieces, cluster)
   spec here = placed(drawn, offsets)
@@ -156,9 +154,9 @@ fn neighbors(masks: Masks, cluster: Group, offsets: [Point]) -> List<List<Point>
     }
   }
 
-  listed = slides(masks, cluster, offsets, :x)
-    + slides(masks, cluster, offsets, :y)
-    + slides(masks, cluster, offsets, :z)
+  var scout = Scout.new(cluster), listed = List<Slide>()
+  if scout.examine(masks, offsets) is not none { panic("the level has no exit") }
+  scout.list(:slides, Int.max_value(), edit listed)
   var found = List<List<Point>>()
   for done, slide in listed {
     invariant found.size == done
@@ -173,28 +171,6 @@ fn neighbors(masks: Masks, cluster: Group, offsets: [Point]) -> List<List<Point>
   }
 
   found
-}
-
-fn slides(masks: Masks, cluster: Group, offsets: [Point], axis: Axis) -> List<Slide> {
-  spec here = motion.position(masks.pieces, cluster, offsets)
-  claim every slide: Slide {
-    if slide.axis == axis and is_forward(here, slide) { result.has(slide) }
-  }
-
-  var survey = Survey.new(cluster, axis), listed = List<Slide>()
-  survey.measure(masks, offsets)
-  while survey.next_slide() is some((moving, distance)) {
-    invariant survey.position == here, survey.axis == axis, survey.cluster == cluster
-    invariant every slide: Slide {
-      if slide.axis == axis and is_forward(here, slide) {
-        listed.has(slide) or survey.is_ahead(slide.moving, slide.distance)
-      }
-    }
-
-    listed.push(Slide { moving, axis, distance })
-  }
-
-  listed
 }
 
 // The cluster's first piece is held still, or the same position would be met at ever new places.

@@ -2,7 +2,7 @@
 import ./geometry { Axis, Point }
 import ./group { Group }
 import ./masks { Masks }
-import ./motion
+import ./motion { Position, is_forward }
 import ./survey { Survey }
 
 // The distance is negative for a slide against the axis.
@@ -35,7 +35,11 @@ pub fn Scout.new(cluster: Group) -> Scout {
 // one that goes up or down, since a puzzle is easiest to build from the bench upward.
 pub fn Scout.examine(edit self, masks: Masks, offsets: [Point]) -> Exit? {
   spec here = motion.position(masks.pieces, old @cluster, offsets)
-  claim if result is some(exit) { here.frees(exit.moving, exit.axis) } else { here.is_shut() }
+  claim if result is some(exit) {
+    here.frees(exit.moving, exit.axis)
+  } else {
+    here.is_shut() and @has_examined(here)
+  }
 
   var best: Exit? = none
   for axis in reverse Axis.all {
@@ -51,25 +55,57 @@ pub fn Scout.examine(edit self, masks: Masks, offsets: [Point]) -> Exit? {
   best
 }
 
-// Visits each slide from the position that was just examined, which mustn't have had an exit.
-pub inline fn Scout.each_slide<E>(edit self, visit: fn(Group, Axis, Int) fails E) {
-  for axis in Axis.all {
-    while @surveys[Int(axis)].next_slide() is some((moving, distance)) {
-      visit(moving, axis, distance)
+pub spec fn Scout.has_examined(self, here: Position) -> Bool {
+  every survey in @surveys { survey.position == here and survey.is_unlisted() }
+}
+
+// Lists the slides or steps from the position that was just examined, which mustn't have had an
+// exit. It stops once it has more slides than the limit, but lists all the steps.
+pub fn Scout.list(edit self, listing: Listing, limit: Int, edit slides: List<Slide>) {
+  claim every here: Position {
+    if listing == :slides and (old self).has_examined(here) and slides.size <= limit {
+      every slide: Slide {
+        if is_forward(here, slide) { slides.has(slide) }
+      }
+    }
+  }
+
+  slides.clear()
+  match listing {
+    :nothing => {}
+    :steps => for survey in @surveys {
+      survey.each_step(moving => slides.push(Slide { moving, axis: survey.axis, distance: 1 }))
+    }
+    :slides => {
+      list_along(edit @surveys[0], limit, edit slides)
+      list_along(edit @surveys[1], limit, edit slides)
+      list_along(edit @surveys[2], limit, edit slides)
     }
   }
 }
 
-pub inline fn Scout.each_listed<E>(
-  edit self,
-  listing: Listing,
-  visit: fn(Group, Axis, Int) fails E,
-) {
-  match listing {
-    :nothing => {}
-    :steps => for axis in Axis.all {
-      @surveys[Int(axis)].each_step(moving => visit(moving, axis, 1))
-    }
-    :slides => @each_slide(visit)
+fn list_along(edit survey: Survey, limit: Int, edit slides: List<Slide>) {
+  claim survey.axis == old survey.axis, survey.cluster == old survey.cluster
+  claim slides.size >= old slides.size, every slide in old slides { slides.has(slide) }
+  claim every slide: Slide {
+    if is_pending(old survey, slide) and slides.size <= limit { slides.has(slide) }
   }
+
+  while slides.size <= limit and survey.next_slide() is some((moving, distance)) {
+    invariant survey.position == old survey.position,
+      survey.axis == old survey.axis,
+      survey.cluster == old survey.cluster
+    invariant slides.size >= old slides.size, every slide in old slides { slides.has(slide) }
+    invariant every slide: Slide {
+      if is_pending(old survey, slide) { slides.has(slide) or is_pending(survey, slide) }
+    }
+
+    slides.push(Slide { moving, axis: survey.axis, distance })
+  }
+}
+
+spec fn is_pending(survey: Survey, slide: Slide) -> Bool {
+  slide.axis == survey.axis
+    and is_forward(survey.position, slide)
+    and survey.is_ahead(slide.moving, slide.distance)
 }

@@ -36,11 +36,7 @@ pub fn Survey.new(cluster: Group, axis: Axis) -> Survey {
 // `offsets` says how far each of the puzzle's pieces is from where it was drawn.
 pub fn Survey.measure(edit self, masks: Masks, offsets: [Point]) {
   claim @position == motion.position(masks.pieces, @cluster, offsets)
-  claim every moving: Group {
-    every distance: Int {
-      if distance > 0 { @is_ahead(moving, distance) }
-    }
-  }
+  claim @is_unlisted()
 
   @position = proof_only(motion.position(masks.pieces, @cluster, offsets))
   @ways.measure(masks, @members, offsets, @axis, @position)
@@ -69,6 +65,14 @@ pub fn Survey.free_group(self) -> Group? {
 // The listing hasn't got past this slide.
 pub spec fn Survey.is_ahead(self, moving: Group, distance: Int) -> Bool {
   distance > @distance or (distance == @distance and any_allows(@choices, moving))
+}
+
+pub spec fn Survey.is_unlisted(self) -> Bool {
+  every moving: Group {
+    every distance: Int {
+      if distance > 0 { @is_ahead(moving, distance) }
+    }
+  }
 }
 
 pub spec fn Survey.is_slide(self, moving: Group, distance: Int) -> Bool {
