@@ -7,7 +7,6 @@ import ./group
 import ./job { Job }
 import ./rounds { Progress, Share }
 import ./scout { Slide }
-import ./trail { Trail }
 import ./twins { Twins }
 
 // Memory is asked for this many items ahead, so that the cache misses overlap.
@@ -43,10 +42,13 @@ pub fn AtlasSearch.run<n>(job: Job, twins: Twins, examined: Size) -> AtlasSearch
     atlas.add_level(job, edit classes)
     reached.make_room(atlas.position_limit(classes.keys.size()))
     view = Level { start: progress.level_start, positions: level }
-    progress.do_level((edit shares, edit trail) => {
-      do_round(atlas, view, edit walkers, edit shares, edit reached, edit next, edit trail)
-    })
+    var shares = progress.shares()
+    while progress.begin_round(edit shares) {
+      do_round(atlas, view, edit walkers, edit shares, edit reached, edit next, edit progress)
+      progress.end_round(shares)
+    }
 
+    progress.end_level(shares, view.start + level.size)
     swap(edit level, edit next)
     next.clear()
   }
@@ -64,10 +66,10 @@ fn do_round(
   edit shares: [Share],
   edit reached: PositionSet,
   edit next: List<Position>,
-  edit trail: Trail,
+  edit progress: Progress,
 ) {
   parallel.each_index(shares.size, k => walkers[k].work(atlas, level, edit shares[k], reached))
-  for walker in walkers { walker.admit(edit reached, edit next, edit trail) }
+  for walker in walkers { walker.admit(edit reached, edit next, edit progress) }
 }
 
 // A set of positions, with a bit for each.
@@ -122,7 +124,13 @@ fn Walker.work(edit self, atlas: Atlas, level: Level, edit share: Share, reached
   while share.has_work() {
     first = share.next - @first_parent
     if not share.wants_slides or @spans[first].size == 0 {
-      share.pass(atlas.opening(positions[first]))
+      opening = atlas.opening(positions[first])
+      if share.wants_slides and opening == :shut {
+        share.tally(0, 0, k => k)
+      } else {
+        share.pass(opening)
+      }
+
       continue
     }
 
@@ -258,7 +266,7 @@ simd fn Walker.admit(
   self,
   edit reached: PositionSet,
   edit next: List<Position>,
-  edit trail: Trail,
+  edit progress: Progress,
 ) {
   finds = @finds[..@find_count]
   for index, find in finds {
@@ -266,7 +274,7 @@ simd fn Walker.admit(
     if finds.get(index + finds_ahead) is some(later) { reached.prefetch(later.position) }
     if not reached.add(find.position) { continue }
     next.push(find.position)
-    trail.add(@first_parent + find.parent, find.choice)
+    progress.add(@first_parent + find.parent, find.choice)
   }
 }
 

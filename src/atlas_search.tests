@@ -25,8 +25,12 @@ fn agrees_with_plain(puzzle: Puzzle, max_positions: Int, pace: Pace, max_orders:
       goal = walk.progress.goal else panic("there's an exit")
       expect walk.slides_to(goal.position).map(slide => packing.with_anchor_still(slide)) == slides
     }
-    :locked => expect walk.progress.goal is none and not walk.progress.is_over_limit
-    :cut_short => expect walk.progress.goal is none and walk.progress.is_over_limit
+    :locked => expect walk.progress.goal is none
+      and not walk.progress.is_over_limit
+      and walk.progress.is_exhausted()
+    :cut_short => expect walk.progress.goal is none
+      and walk.progress.is_over_limit
+      and not walk.progress.is_exhausted()
   }
 
   true

@@ -38,6 +38,11 @@ pub fn Census.new<n>(job: Job, twins: Twins) -> Census<n> {
 pub fn Census.advance(edit self, job: Job, twins: Twins, budget: Int) -> Count {
   from job
 
+  // It says "locked" only within the limit, and once it has examined every class that it has met.
+  claim if result is :locked(positions) {
+    positions <= job.max_positions and @examined == @firsts.size
+  }
+
   while @examined < budget {
     @classes.explore(job, twins, @firsts[@examined..], :steps)
     for explorer in @classes.explored() {

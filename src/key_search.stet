@@ -8,7 +8,6 @@ import ./lanes { lane_count }
 import ./packing { Key }
 import ./rounds { Progress, Share }
 import ./scout { Scout, Slide }
-import ./trail { Trail }
 
 // A level gets another thread for each time this many positions.
 const positions_per_crew = 100
@@ -35,9 +34,14 @@ pub fn KeySearch.do_level(edit self, job: Job) {
   shares_each = job.pace.share_count.ceil_div(crew_count)
   busy = job.pace.share_count.ceil_div(shares_each)
   while @crews.size < busy { @crews.push(Crew<n> { batch: Batch.new<n>(job) }) }
-  @progress.do_level((edit shares, edit trail) => {
-    do_round(job, edit @crews[..busy], edit shares, shares_each, edit @reached, edit trail)
-  })
+  end = @progress.trail.size()
+  var shares = @progress.shares()
+  while @progress.begin_round(edit shares) {
+    do_round(job, edit @crews[..busy], edit shares, shares_each, edit @reached, edit @progress)
+    @progress.end_round(shares)
+  }
+
+  @progress.end_level(shares, end)
 
   // Every slide can be undone, so none leads from the next level to one before this.
   @reached.forget_before(start)
@@ -52,23 +56,25 @@ fn do_round<n>(
   edit shares: [Share],
   shares_each: Size,
   edit reached: KeySet<n>,
-  edit trail: Trail,
+  edit progress: Progress,
 ) {
   parallel.each_index(crews.size, k => {
     crews[k].work(job, edit shares.chunk_up_to(k, shares_each), reached)
   })
 
-  for crew in crews { admit(crew.finds, edit reached, edit trail) }
+  for crew in crews { admit(crew.finds, edit reached, edit progress) }
 }
 
 // A position that hadn't been reached before this round, and how the crew got there.
 data Find<n> { key: Key<n>, hash: u64, parent: Size, choice: Size }
 
-simd fn admit<n>(finds: [Find<n>], edit reached: KeySet<n>, edit trail: Trail) {
+simd fn admit<n>(finds: [Find<n>], edit reached: KeySet<n>, edit progress: Progress) {
   for index, find in finds {
     if finds.get(index + prefetch_distance) is some(later) { reached.prefetch(later.hash) }
     finds.prefetch(index + 2 * prefetch_distance)
-    if reached.add(find.key, find.hash) == trail.size() { trail.add(find.parent, find.choice) }
+    if reached.add(find.key, find.hash) == progress.trail.size() {
+      progress.add(find.parent, find.choice)
+    }
   }
 }
 

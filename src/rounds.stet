@@ -39,13 +39,16 @@ fn better_goal(earlier: Goal?, later: Goal?) -> Goal? {
 
 fn is_ideal(goal: Goal?) -> Bool { goal?.opening == :piece }
 
-// The positions from `next` up to `end` are still to be examined.
+// The positions from `first` up to `next` have been examined, and those up to `end` are still to
+// be.
 pub type Share {
   pace: Pace,
+  pub readonly first: Size,
   pub readonly next: Size,
   pub readonly end: Size,
   goal: Goal? = none,
   is_over_limit: Bool = false,
+  pub readonly has_skipped: Bool = false,  // Some position's slides weren't all tried.
 
   // The rest are about this round, which ends at position `stop`, or after `last_slide` slides.
   pub readonly stop: Size = 0,
@@ -66,6 +69,7 @@ pub inline fn Share.has_work(self) -> Bool { @next < @stop and @slides < @last_s
 
 // Finishes the next position without trying its slides.
 pub inline fn Share.pass(edit self, opening: Opening) {
+  @has_skipped = true
   if opening != :shut {
     @goal = better_goal(@goal, Goal { position: @next, opening })
     @wants_slides = false
@@ -97,7 +101,9 @@ pub inline fn Share.tally_many(edit self, positions: Size, slides: Size, finds: 
 
 // With many loose pieces, a single position can have more slides than would fit in memory. Each
 // leads somewhere different, so they count toward the limit.
-pub fn Share.exceed_limit(edit self) { (@is_over_limit, @wants_slides) = (true, false) }
+pub fn Share.exceed_limit(edit self) {
+  (@is_over_limit, @has_skipped, @wants_slides) = (true, true, false)
+}
 
 // The level that's to be examined next is from position `level_start` to the end of the trail.
 pub type Progress {
@@ -107,9 +113,16 @@ pub type Progress {
   pub readonly level_start: Size = 0,
   pub readonly goal: Goal? = none,
   pub readonly is_over_limit: Bool = false,
+
+  // How many levels have had every slide of every position tried, and whether all so far have. The
+  // verdict goes by these, and so doesn't depend on each place that applies the limit.
+  pub readonly depth: Size = 0,
+  pub readonly is_whole: Bool = true,
 }
 
 pub fn Progress.new(pace: Pace, max_positions: Int) -> Progress {
+  claim result.trail.size() == 1, result.level_start == 0, result.depth == 0
+
   Progress { pace, max_positions, trail: Trail.new() }
 }
 
@@ -119,22 +132,71 @@ pub fn Progress.is_finished(self) -> Bool {
   @level_size() == 0 or @goal is not none or @is_over_limit
 }
 
-// `do_round` has to work each share while it has work, and then add the new finds to the trail.
-// Once there's a goal, or no room for more positions, the rest of the level is only examined for an
-// exit that's better.
-pub fn Progress.do_level(edit self, do_round: fn(edit [Share], edit Trail)) {
-  (start, size, count) = (@level_start, @level_size(), @pace.share_count)
-  @level_start = @trail.size()
-  var shares = List.filled_by(count, i => {
-    Share { pace: @pace, next: start + size * i / count, end: start + size * (i + 1) / count }
-  })
+// Every position that was reached has had all of its slides tried.
+pub fn Progress.is_exhausted(self) -> Bool { @is_whole and @level_size() == 0 }
 
-  while not is_ideal(@goal) and shares.any(share => share.next < share.end) {
-    for edit share in shares { share.begin_round(@goal is none and not @is_over_limit) }
-    do_round(edit shares, edit @trail)
-    for share in shares {
-      @goal = better_goal(@goal, share.goal)
-      if share.is_over_limit or @trail.size() > @max_positions { @is_over_limit = true }
+// Adds a position to the next level.
+pub inline fn Progress.add(edit self, parent: Size, choice: Size) { @trail.add(parent, choice) }
+
+// Cuts the level that's to be examined next into shares.
+pub fn Progress.shares(self) -> List<Share> {
+  claim every share in result { share.next == share.first }
+
+  (start, size, count) = (@level_start, @level_size(), @pace.share_count)
+  List.filled_by(count, i => {
+    first = start + size * i / count
+    Share { pace: @pace, first, next: first, end: start + size * (i + 1) / count }
+  })
+}
+
+// Returns false if the level needs no more rounds. Once there's a goal, or no room for more
+// positions, the rest of the level is only examined for an exit that's better.
+pub fn Progress.begin_round(self, edit shares: [Share]) -> Bool {
+  claim every i, share in shares {
+    before = (old shares)[i]
+    share.first == before.first
+      and share.next == before.next
+      and share.has_skipped == before.has_skipped
+  }
+
+  if is_ideal(@goal) or shares.all(share => share.next >= share.end) { return false }
+  for edit share in shares { share.begin_round(@goal is none and not @is_over_limit) }
+  true
+}
+
+// By now each share has been worked while it had work, and the new finds have been added.
+pub fn Progress.end_round(edit self, shares: [Share]) {
+  for share in shares {
+    @goal = better_goal(@goal, share.goal)
+    if share.is_over_limit or @trail.size() > @max_positions { @is_over_limit = true }
+  }
+}
+
+// `end` is the size that the trail had when the level began.
+pub fn Progress.end_level(edit self, shares: [Share], end: Size) {
+  claim @level_start == end, @depth == old @depth + Int(@is_whole)
+
+  // A search that has been cut short never counts as whole again.
+  claim if @is_whole {
+    old @is_whole and every position in old @level_start..end {
+      any share in shares {
+        not share.has_skipped and share.first <= position < share.next
+      }
     }
   }
+
+  var tried = @level_start
+  for share in shares {
+    invariant every position in @level_start..tried {
+      any earlier in shares {
+        not earlier.has_skipped and earlier.first <= position < earlier.next
+      }
+    }
+
+    if share.first == tried and not share.has_skipped { tried = share.next }
+  }
+
+  @is_whole = @is_whole and tried == end
+  @depth += Int(@is_whole)
+  @level_start = end
 }

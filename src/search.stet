@@ -120,13 +120,21 @@ fn finish<n>(job: Job, take search: KeySearch<n>) -> Finding {
 }
 
 fn conclude(job: Job, progress: Progress, slides_to: fn(Size) -> List<Slide>) -> Finding {
+  // A search that was cut short never says "locked".
+  claim (result.outcome is :locked) == (progress.goal is none and progress.is_exhausted())
+  claim if result.outcome is :opens(slides, _) { slides.size == progress.depth }
+
   positions = progress.trail.size()
   goal = progress.goal else return Finding {
-    outcome: if progress.is_over_limit { :cut_short } else { :locked },
+    outcome: if progress.is_exhausted() { :locked } else { :cut_short },
     positions,
   }
 
   slides = slides_to(goal.position).map(slide => job.packing.with_anchor_still(slide))
+  if slides.size != progress.depth {
+    panic("the goal is in the first level that wasn't searched whole")
+  }
+
   var scout = Scout.new(job.cluster), offsets = copy job.offsets
   for slide in slides { slide.apply(edit offsets) }
   exit = scout.examine(job.masks, offsets) else panic("a goal has an exit")
