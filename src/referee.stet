@@ -5,6 +5,7 @@ import ./group { Group, includes, splits }
 import ./masks { Masks }
 import ./motion { Position, are_alike, as_drawn, is_forward }
 import ./puzzle { Piece, Puzzle }
+import ./reach { is_searched }
 import ./scout { Scout, Slide }
 
 part proofs/referee
@@ -25,32 +26,31 @@ pub fn judge(puzzle: Puzzle, masks: Masks, cluster: Group) -> Ruling {
   start = List.filled(puzzle.pieces.size, geometry.origin)
   var reached = Set<List<Point>>(), level: List<List<Point>> = [start], moves = 1
   _ = reached.add(start)
-  proof start_is_reached(drawn, start, reached)
+  spec var earlier = List<List<Point>>()
+  prove are_alike(all_placed(drawn, earlier + level)[0], drawn) by {
+    unfold are_alike(placed(drawn, start), drawn)
+  }
+
+  proof reach.search_begins(drawn, all_placed(drawn, earlier + level))
   var scout = Scout.new(cluster)
   loop {
     invariant scout.cluster == cluster, moves >= 1
-    invariant drawn.holds_for(moves - 1), has_all_within(drawn, moves - 1, reached)
-    invariant every offsets in reached { level.has(offsets) or is_done(drawn, offsets, reached) }
+    invariant is_searched(drawn, moves - 1, all_placed(drawn, earlier + level), earlier.size)
+    invariant every offsets in reached { (earlier + level).has(offsets) }
 
+    proof reach.search_is_right(drawn, moves - 1, all_placed(drawn, earlier + level), earlier.size)
+    if level.is_empty() { return :locked(reached.size) }
     for done, offsets in level {
       invariant scout.cluster == cluster
-      invariant every earlier in level[..done] { placed(drawn, earlier).is_shut() }
+      invariant every passed in level[..done] { placed(drawn, passed).is_shut() }
 
       if scout.examine(masks, offsets) is not none { return :opens(moves) }
     }
 
-    spec before = reached
-    level = next_level(masks, cluster, level, edit reached)
-    prove every offsets in before { is_done(drawn, offsets, reached) } by {
-      neighbors_stay(drawn, offsets, before, reached)
-    }
-
-    proof level_is_done(drawn, moves - 1, before, reached)
-    if level.is_empty() {
-      proof closed_set_is_locked(drawn, reached)
-      return :locked(reached.size)
-    }
-
+    next = next_level(masks, cluster, level, edit reached, proof_only(earlier + level))
+    proof level_is_expanded(drawn, moves - 1, earlier, level, next)
+    spec earlier = earlier + level
+    level = next
     moves += 1
   }
 }
@@ -104,42 +104,29 @@ fn next_level(
   cluster: Group,
   level: [List<Point>],
   edit reached: Set<List<Point>>,
+  known: ProofOnly<List<List<Point>>>,
 ) -> List<List<Point>> {
   spec drawn = as_drawn(masks.pieces, cluster)
-  claim every offsets: List<Point> {
-    reached.has(offsets) == ((old reached).has(offsets) or result.has(offsets))
-  }
-
-  claim every offsets in level { has_neighbors(drawn, offsets, reached) }
+  proved require every offsets in reached { known.has(offsets) }
+  claim every offsets in reached { (known + result).has(offsets) }
+  claim are_expanded(drawn, level, known + result)
 
   var next = List<List<Point>>()
   for done, offsets in level {
-    invariant every any_offsets: List<Point> {
-      reached.has(any_offsets) == ((old reached).has(any_offsets) or next.has(any_offsets))
-    }
+    invariant every other in reached { (known + next).has(other) }
+    invariant are_expanded(drawn, level[..done], known + next)
 
-    invariant every earlier in level[..done] { has_neighbors(drawn, earlier, reached) }
-
-    spec before = reached
+    spec before = known + next
     found = neighbors(masks, cluster, offsets)
     for count, neighbor in found {
-      invariant every any_offsets: List<Point> {
-        reached.has(any_offsets) == ((old reached).has(any_offsets) or next.has(any_offsets))
-      }
-
-      invariant every earlier in before { reached.has(earlier) }
-      invariant every earlier in found[..count] { reached.has(earlier) }
+      invariant every other in reached { (known + next).has(other) }
+      invariant every other in before { (known + next).has(other) }
+      invariant every other in found[..count] { (known + next).has(other) }
 
       if reached.add(neighbor) { next.push(neighbor) }
     }
 
-    prove every earlier in level[..done] { has_neighbors(drawn, earlier, reached) } by {
-      neighbors_stay(drawn, earlier, before, reached)
-    }
-
-    prove has_neighbors(drawn, offsets, reached) by {
-      unfold has_neighbors(drawn, offsets, reached)
-    }
+    prove lead_to(drawn, placed(drawn, offsets), known + next)
   }
 
   next
@@ -148,11 +135,7 @@ fn next_level(
 fn neighbors(masks: Masks, cluster: Group, offsets: [Point]) -> List<List<Point>> {
   spec drawn = as_drawn(masks.pieces, cluster)
   spec here = placed(drawn, offsets)
-  claim every slide: Slide {
-    if is_forward(here, slide) {
-      any to in result { are_alike(placed(drawn, to), here.after(slide)) }
-    }
-  }
+  claim lead_to(drawn, here, result)
 
   var scout = Scout.new(cluster), listed = List<Slide>()
   if scout.examine(masks, offsets) is not none { panic("the level has no exit") }
