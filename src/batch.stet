@@ -39,8 +39,8 @@ pub type Batch<n> {
   claim @edge_count <= @edge_room.size
   claim every move in @moves { @job.packing.is_change(move.change, move.slide) }
 
-pub fn Batch.new<n>(job: Job) -> Batch<n> {
-  claim result.job.packing == job.packing, result.job.max_positions == job.max_positions
+pub fn Batch.new<n>(take job: Job) -> Batch<n> {
+  claim result.job.packing == old job.packing
 
   Batch<n> {
     job,

@@ -47,7 +47,10 @@ pub fn Classes.explore(edit self, job: Job, twins: Twins, positions: [Key<n>], l
   wanted = min(positions.size.ceil_div(min(fewest_per_explorer, capacity)), job.crew_count)
   size = min(positions.size.ceil_div(wanted), capacity)
   count = min(positions.size.ceil_div(size), wanted)
-  while @explorers.size < count { @explorers.push(Explorer<n> { batch: Batch.new<n>(job) }) }
+  while @explorers.size < count {
+    @explorers.push(Explorer<n> { batch: Batch.new<n>(copy job) })
+  }
+
   @explorers[..count].parallel_each((k, edit explorer) => {
     explorer.batch.examine(positions.chunk_up_to(k, size), listing)
     explorer.look_up(job, twins, positions.chunk_up_to(k, size), @keys)

@@ -2,6 +2,7 @@
 import ./geometry { Point }
 import ./group { Group }
 import ./masks { Masks }
+import ./motion { Position }
 import ./packing { Packing }
 import ./puzzle { Puzzle }
 import ./rounds { Pace }
@@ -29,7 +30,10 @@ pub fn Job.new(
   crew_count: Size,
 ) -> Job {
   proved require masks.pieces == puzzle.pieces
+  claim result.start() == motion.position(puzzle.pieces, cluster, offsets)
 
   packing = Packing.new(puzzle, cluster)
   Job { masks, packing, cluster, offsets, max_positions, pace, crew_count }
 }
+
+pub spec fn Job.start(self) -> Position { motion.position(@packing.pieces, @cluster, @offsets) }

@@ -1,13 +1,17 @@
 // A breadth-first search whose positions are packed keys. It can search any cluster.
 import parallel
-import ./batch { Batch, Edge }
-import ./group
+import ./batch { Batch, Move, edges_from }
+import ./contacts { positions_of }
 import ./job { Job }
 import ./key_set { KeySet }
-import ./lanes { lane_count }
-import ./packing { Key }
+import ./motion { Position, are_alike, is_forward }
+import ./packing { Key, Packing }
+import ./reach { is_searched }
 import ./rounds { Progress, Share }
-import ./scout { Scout, Slide }
+import ./scout { Listing, Scout, Slide }
+import ./sieve { Lead, Sieve }
+
+part proofs/key_search
 
 // A level gets another thread for each time this many positions.
 const positions_per_crew = 100
@@ -17,31 +21,73 @@ const prefetch_distance = 16
 
 const recent_bits = 12
 
-pub type KeySearch<n> { pub readonly progress: Progress, reached: KeySet<n>, crews: List<Crew<n>> }
+pub type KeySearch<n> {
+  pub readonly job: Job,
+  pub readonly progress: Progress,
+  reached: KeySet<n>,
+  crews: List<Crew<n>>,
+}
+  // Nothing comes free within the levels that it has finished, or ever, if it's exhausted.
+  claim @job.start().holds_for(@progress.depth)
+  claim if @progress.is_exhausted() { @job.start().is_locked() }
+
+  claim @reached.all.size == @progress.trail.size(), are_for(@crews, @job.packing)
+  claim if @progress.is_whole {
+    is_searched(
+      @job.start(),
+      @progress.depth,
+      positions_of(@job.packing, @reached.all),
+      @progress.level_start,
+    )
+  }
 
 pub fn KeySearch.new<n>(job: Job) -> KeySearch<n> {
+  claim result.job.start() == job.start()
+
   start = job.packing.pack<n>(job.offsets)
   var reached = KeySet.new<n>()
   _ = reached.add(start, key_set.key_hash(start))
-  KeySearch { progress: Progress.new(job.pace, job.max_positions), reached, crews: [] }
+  prove are_alike(positions_of(job.packing, reached.all)[0], job.start())
+  proof reach.search_begins(job.start(), positions_of(job.packing, reached.all))
+  KeySearch { job, progress: Progress.new(job.pace, job.max_positions), reached, crews: [] }
 }
 
-pub fn KeySearch.do_level(edit self, job: Job) {
-  from job
+pub fn KeySearch.do_level(edit self) {
+  (start, end, share_count) = (@progress.level_start, @reached.size(), @job.pace.share_count)
+  crew_count = min(@progress.level_size().ceil_div(positions_per_crew), @job.crew_count)
+  shares_each = share_count.ceil_div(crew_count)
+  busy = share_count.ceil_div(shares_each)
+  while @crews.size < busy {
+    invariant are_for(@crews, @job.packing)
 
-  start = @progress.level_start
-  crew_count = min(@progress.level_size().ceil_div(positions_per_crew), job.crew_count)
-  shares_each = job.pace.share_count.ceil_div(crew_count)
-  busy = job.pace.share_count.ceil_div(shares_each)
-  while @crews.size < busy { @crews.push(Crew<n> { batch: Batch.new<n>(job) }) }
-  end = @progress.trail.size()
+    @crews.push(Crew<n> { batch: Batch.new<n>(@job) })
+  }
+
+  spec (packing, known) = (@job.packing, @reached.all)
   var shares = @progress.shares()
   while @progress.begin_round(edit shares) {
-    do_round(job, edit @crews[..busy], edit shares, shares_each, edit @reached, edit @progress)
+    invariant @reached.all.size == @progress.trail.size(), are_for(@crews, packing)
+    invariant known.is_prefix_of(@reached.all), are_worked(shares, packing, @reached.all)
+    invariant @progress.level_start == start,
+      @progress.depth == old @progress.depth,
+      @progress.is_whole == old @progress.is_whole
+
+    do_round(
+      edit @crews[..busy],
+      edit shares,
+      shares_each,
+      edit @reached,
+      edit @progress,
+      proof_only(packing),
+    )
     @progress.end_round(shares)
   }
 
   @progress.end_level(shares, end)
+  proof if @progress.is_whole {
+    level_is_worked(@job.start(), old @progress.depth, packing, known, start, @reached.all, shares)
+    reach.search_is_right(@job.start(), @progress.depth, positions_of(packing, @reached.all), end)
+  }
 
   // Every slide can be undone, so none leads from the next level to one before this.
   @reached.forget_before(start)
@@ -51,25 +97,64 @@ pub fn KeySearch.do_level(edit self, job: Job) {
 pub fn KeySearch.level(self) -> [Key<n>] { @reached.range(@progress.level_start, @reached.size()) }
 
 fn do_round<n>(
-  job: Job,
   edit crews: [Crew<n>],
   edit shares: [Share],
   shares_each: Size,
   edit reached: KeySet<n>,
   edit progress: Progress,
+  packing: ProofOnly<Packing>,
 ) {
+  proved require are_for(crews, packing),
+    are_worked(shares, packing, reached.all),
+    reached.all.size == progress.trail.size()
+  claim are_for(crews, packing),
+    are_worked(shares, packing, reached.all),
+    reached.all.size == progress.trail.size()
+  claim (old reached.all).is_prefix_of(reached.all), has_same_level(progress, old progress)
+
+  spec known = reached.all
   parallel.each_index(crews.size, k => {
-    crews[k].work(job, edit shares.chunk_up_to(k, shares_each), reached)
+    invariant are_for(crews, packing), are_worked_by(crews[..k], shares, packing, known)
+
+    spec (crews_before, shares_before) = (crews, shares)
+    edit own = shares.chunk_up_to(k, shares_each)
+    crews[k].work(edit own, reached)
+    prove every i, share in shares {
+      goes_on(shares_before[i], share, packing, known, crews[k].finds)
+    }
+
+    prove crews[..k + 1] == crews_before[..k] + [crews[k]]
+    proof one_more_crew_worked(crews_before[..k], crews[k], shares_before, shares, packing, known)
   })
 
-  for crew in crews { admit(crew.finds, edit reached, edit progress) }
+  for done, crew in crews {
+    invariant reached.all.size == progress.trail.size(),
+      known.is_prefix_of(reached.all),
+      has_same_level(progress, old progress)
+    invariant every earlier in crews[..done] {
+      every find in earlier.finds { reached.all.has(find.key) }
+    }
+
+    admit(crew.finds, edit reached, edit progress)
+  }
+
+  proof finds_are_admitted(crews, shares, packing, known, reached.all)
 }
 
 // A position that hadn't been reached before this round, and how the crew got there.
 data Find<n> { key: Key<n>, hash: u64, parent: Size, choice: Size }
 
 simd fn admit<n>(finds: [Find<n>], edit reached: KeySet<n>, edit progress: Progress) {
+  proved require reached.all.size == progress.trail.size()
+  claim reached.all.size == progress.trail.size(), has_same_level(progress, old progress)
+  claim (old reached.all).is_prefix_of(reached.all),
+    every find in finds { reached.all.has(find.key) }
+
   for index, find in finds {
+    invariant reached.all.size == progress.trail.size(), has_same_level(progress, old progress)
+    invariant (old reached.all).is_prefix_of(reached.all),
+      every earlier in finds[..index] { reached.all.has(earlier.key) }
+
     if finds.get(index + prefetch_distance) is some(later) { reached.prefetch(later.hash) }
     finds.prefetch(index + 2 * prefetch_distance)
     if reached.add(find.key, find.hash) == progress.trail.size() {
@@ -78,21 +163,13 @@ simd fn admit<n>(finds: [Find<n>], edit reached: KeySet<n>, edit progress: Progr
   }
 }
 
-// An edge of the batch that leads somewhere new. `choice` counts its lane's edges before it.
-data Lead { lane: u8 = 0, move: u32 = 0, choice: u32 = 0 }
-
 // What one thread needs to work on some shares, which are next to each other.
 type Crew<n> {
   batch: Batch<n>,
   batch_start: Size = 0,
   batch_end: Size = 0,
-  slide_counts: [u32; lane_count] = [0; lane_count],
-  weights: [u64; lane_count] = [0; lane_count],
-  unsorted: List<Lead> = [],
-
-  // A lane's leads are from its start up to the next lane's.
-  leads: List<Lead> = [],
-  lead_starts: [u32; lane_count + 2] = [0; lane_count + 2],
+  listing: Listing = :nothing,
+  sieve: Sieve = Sieve {},
   finds: List<Find<n>> = [],
 
   // The index in `finds` of the last one with each hash. It catches most repeats, which spares the
@@ -100,30 +177,57 @@ type Crew<n> {
   recent: List<u16> = List.filled(1 << recent_bits, 0),
 }
 
-fn Crew.work(edit self, job: Job, edit shares: [Share], reached: KeySet<n>) {
+fn Crew.work(edit self, edit shares: [Share], reached: KeySet<n>) {
+  spec packing = old @batch.job.packing
+  claim @batch.job.packing == packing
+  claim every i, share in shares {
+    goes_on((old shares)[i], share, packing, reached.all, @finds)
+  }
+
   @finds.clear()
   (@batch_start, @batch_end) = (0, 0)
   for index in 0..shares.size {
+    invariant @batch.job.packing == packing, @is_loaded(reached.all)
+    invariant every i, share in shares {
+      goes_on((old shares)[i], share, packing, reached.all, @finds)
+    }
+
     while shares[index].has_work() {
-      if shares[index].next >= @batch_end {
-        start = shares[index].next
-        keys = reached.range(start, start + @batch_size(shares[index..]))
-        wants_slides = shares[index..].any(share => share.wants_slides)
-        @batch.examine(keys, if wants_slides { :slides } else { :nothing })
-        (@batch_start, @batch_end) = (start, start + @batch.openings.size)
-        @sift(keys[..@batch.openings.size], reached)
+      invariant @batch.job.packing == packing, @is_loaded(reached.all)
+      invariant every i, share in shares {
+        goes_on((old shares)[i], share, packing, reached.all, @finds)
       }
 
-      @hand_in(edit shares[index], reached.range(@batch_start, @batch_end), job.max_positions)
+      if shares[index].next >= @batch_end { @load(shares[index..], reached) }
+      spec (finds, before) = (@finds, shares)
+      @hand_in(edit shares[index], reached)
+      prove every i, share in shares {
+        goes_on((old shares)[i], share, packing, reached.all, @finds)
+      } by {
+        going_on_adds_up((old shares)[i], before[i], share, packing, reached.all, finds, @finds)
+      }
     }
   }
+}
+
+// Examines a batch of positions, from the first share's next one on.
+fn Crew.load(edit self, shares: [Share], reached: KeySet<n>) {
+  claim @batch.job.packing == old @batch.job.packing, @is_loaded(reached.all)
+
+  start = shares[0].next
+  keys = reached.range(start, start + @batch_size(shares))
+  @listing = if shares.any(share => share.wants_slides) { :slides } else { :nothing }
+  @batch.examine(keys, @listing)
+  (@batch_start, @batch_end) = (start, start + @batch.openings.size)
+  @sieve.sift(keys[..@batch.openings.size], @batch.edges(), @batch.moves, reached)
+  prove every position in start..@batch_end { reached.all[position] == keys[position - start] }
 }
 
 // Larger batches are cheaper for each position, but work past the end of a round is wasted. So a
 // batch runs on into the next share only if this one looks likely to be finished.
 fn Crew.batch_size(self, shares: [Share]) -> Int {
   var size = shares[0].stop - shares[0].next
-  found = @lead_starts[@batch.openings.size]
+  found = @sieve.lead_starts[@batch.openings.size]
   likely = max(shares[0].finds_wanted, 0) * @batch.openings.size / (found + 1)
   if found > 0 and shares[0].wants_slides and likely < size {
     size = min(size, likely + likely / 8 + 4)
@@ -137,100 +241,68 @@ fn Crew.batch_size(self, shares: [Share]) -> Int {
   size.ceil_div(size.ceil_div(@batch.capacity()))
 }
 
-// Looks up where each of the batch's edges leads, and lists those that are finds by lane.
-simd fn Crew.sift(edit self, keys: [Key<n>], reached: KeySet<n>) {
-  for lane, key in keys { @weights[lane] = key_set.weight(key) }
-  moves = @batch.moves[..]
-  var slide_counts = [u32(0); lane_count], found: Size = 0
-  var hashes = [u64(0); 64], choices = [u32(0); 64]
-  for part in @batch.edges().chunks(64) {
-    for i, edge in part {
-      hashes[i] = key_set.hash_of(@weights[edge.lane] +% moves[edge.move].weight)
-      reached.prefetch(hashes[i])
-      choices[i] = slide_counts[edge.lane]
-      slide_counts[edge.lane] += 1
-    }
-
-    // Sorting the edges by what's at their homes first makes the branches below predictable.
-    var likely = u64(0), vacant = u64(0)
-    for i in reverse 0..part.size {
-      (is_vacant, is_likely) = reached.glance(hashes[i])
-      likely = (likely <<% 1) | u64(is_likely)
-      vacant = (vacant <<% 1) | u64(is_vacant)
-    }
-
-    var doubtful = (u64.max_value() >> (64 - part.size)) & ~(likely | vacant)
-    group.each_member(likely, i => {
-      key = keys[part[i].lane].plus(moves[part[i].move].change)
-      if not reached.is_at_home(key, hashes[i]) { doubtful |= u64(1) << i }
-    })
-
-    var missing = vacant
-    group.each_member(doubtful, i => {
-      key = keys[part[i].lane].plus(moves[part[i].move].change)
-      missing |= u64(reached.find(key, hashes[i]) is none) << i
-    })
-
-    @unsorted.grow_to(found + 64, Lead {})
-    edit unsorted = @unsorted[..]
-    group.each_member(missing, i => {
-      unsorted[found] = Lead { lane: part[i].lane, move: part[i].move, choice: choices[i] }
-      found += 1
-    })
-  }
-
-  unsorted = @unsorted[..found]
-
-  // This is a counting sort. Each lane's cursor ends up at the next lane's start.
-  var starts = [u32(0); lane_count + 2]
-  for lead in unsorted { starts[Int(lead.lane) + 2] += 1 }
-  for lane in 0..keys.size { starts[lane + 2] += starts[lane + 1] }
-  @leads.grow_to(found, Lead {})
-  for lead in unsorted {
-    @leads[starts[Int(lead.lane) + 1]] = lead
-    starts[Int(lead.lane) + 1] += 1
-  }
-
-  (@lead_starts, @slide_counts) = (starts, slide_counts)
-}
-
 // Takes the share through as much of the batch as it wants.
-simd fn Crew.hand_in(edit self, edit share: Share, keys: [Key<n>], max_positions: Int) {
+simd fn Crew.hand_in(edit self, edit share: Share, reached: KeySet<n>) {
+  spec packing = old @batch.job.packing
+  proved require @is_loaded(reached.all)
+  claim (old @finds).is_prefix_of(@finds), goes_on(old share, share, packing, reached.all, @finds)
+
+  (keys, max_positions) = (reached.range(@batch_start, @batch_end), @batch.job.max_positions)
   while share.has_work() and share.next < @batch_end {
+    invariant (old @finds).is_prefix_of(@finds),
+      goes_on(old share, share, packing, reached.all, @finds)
+
+    spec (finds, before) = (@finds, share)
     lane = share.next - @batch_start
-    if @batch.openings[lane] != :shut or not share.wants_slides {
+    if @batch.openings[lane] != :shut or not share.wants_slides or @listing != :slides {
       share.pass(@batch.openings[lane])
       continue
     }
 
-    var leads = @leads[@lead_starts[lane]..@lead_starts[lane + 1]]
-    if @slide_counts[lane] > max_positions {
+    var leads = @sieve.leads_of(lane)
+    if @sieve.slide_counts[lane] > max_positions {
       share.exceed_limit()
       leads = leads[..leads.partition_point(lead => lead.choice < max_positions)]
     }
 
-    for lead in leads {
-      key = keys[lane].plus(@batch.moves[lead.move].change)
-      hash = key_set.hash_of(@weights[lane] +% @batch.moves[lead.move].weight)
-      edit recent = @recent[Int(hash >> (64 - recent_bits))]
-      if @finds.get(recent) is some(find) and find.hash == hash and find.key.is_same(key) {
-        continue
-      }
+    parent = Parent { number: share.next, key: keys[lane], weight: @sieve.weights[lane] }
+    add_finds(parent, leads, @batch.moves, edit @finds, edit @recent)
+    proof if not share.has_skipped { lane_is_tried(self, lane, reached.all, leads) }
+    share.tally(min(@sieve.slide_counts[lane], max_positions), leads.size, k => leads[k].choice)
+    proof going_on_adds_up(old share, before, share, packing, reached.all, finds, @finds)
+  }
+}
 
-      recent = u16.wrap(@finds.size)
-      @finds.push(Find { key, hash, parent: share.next, choice: lead.choice })
-    }
+data Parent<n> { number: Size, key: Key<n>, weight: u64 }
 
-    share.tally(min(@slide_counts[lane], max_positions), leads.size, k => leads[k].choice)
+inline fn add_finds<n>(
+  parent: Parent<n>,
+  leads: [Lead],
+  moves: [Move<n>],
+  edit finds: List<Find<n>>,
+  edit recents: [u16],
+) {
+  claim (old finds).is_prefix_of(finds), are_found(parent.key, leads, moves, finds)
+
+  for done, lead in leads {
+    invariant (old finds).is_prefix_of(finds), are_found(parent.key, leads[..done], moves, finds)
+
+    key = parent.key.plus(moves[lead.move].change)
+    hash = key_set.hash_of(parent.weight +% moves[lead.move].weight)
+    edit recent = recents[Int(hash >> (64 - recent_bits))]
+    if finds.get(recent) is some(find) and find.hash == hash and find.key.is_same(key) { continue }
+    recent = u16.wrap(finds.size)
+    finds.push(Find { key, hash, parent: parent.number, choice: lead.choice })
+    prove finds[finds.size - 1].key == key
   }
 }
 
 // Returns the slides that lead from the start to a position.
-pub fn KeySearch.slides_to(self, job: Job, position: Size) -> List<Slide> {
-  var scout = Scout.new(job.cluster), offsets = copy job.offsets
+pub fn KeySearch.slides_to(self, position: Size) -> List<Slide> {
+  var scout = Scout.new(@job.cluster), offsets = copy @job.offsets
   var slides = List<Slide>(), listed = List<Slide>()
   for choice in @progress.trail.choices_to(position) {
-    _ = scout.examine(job.masks, offsets)
+    _ = scout.examine(@job.masks, offsets)
     scout.list(:slides, choice, edit listed)
     listed[choice].apply(edit offsets)
     slides.push(listed[choice])

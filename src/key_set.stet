@@ -2,6 +2,9 @@
 //
 // The table has linear probing. A slot holds a key's place in the list and some bits of its hash,
 // so the table stays small however long the keys are, and a miss seldom reads a key.
+//
+// The claims say that a key is never taken for another, which could make a search miss a position.
+// That the table finds every key that it has is only tested.
 import ./packing { Key }
 
 const first_slot_bits = 8
@@ -19,18 +22,29 @@ pub type KeySet<n> {
   slot_bits: SlotBits,
   first: Size = 0,
   first_needed: Size = 0,
+  // This includes those that were dropped.
+  pub readonly all: ProofOnly<List<Key<n>>> = proof_only([]),
 }
+  claim @all.size == @first + @keys.size, every place, key in @keys { @all[@first + place] == key }
 
 type SlotBits = Int where first_slot_bits <= it <= place_bits
 
 pub fn KeySet.new<n>() -> KeySet<n> {
+  claim result.all.is_empty()
+
   KeySet { keys: [], slots: List.filled(1 << first_slot_bits, vacant), slot_bits: first_slot_bits }
 }
 
 // Returns how many keys have been added.
-pub inline fn KeySet.size(self) -> Size { @first + @keys.size }
+pub inline fn KeySet.size(self) -> Size {
+  claim result == @all.size
+
+  @first + @keys.size
+}
 
 pub inline fn KeySet.range(self, start: Size, end: Size) -> [Key<n>] {
+  claim start <= end <= @all.size, result == @all[start..end]
+
   @keys[start - @first..end - @first]
 }
 
@@ -60,6 +74,9 @@ inline fn tag_of(hash: u64) -> u64 { ((hash >> 16) | 1) <<% place_bits }
 
 // Returns the key's slot, or else the vacant one that it would go in.
 inline fn KeySet.slot_for(self, key: Key<n>, hash: u64) -> Int {
+  claim 0 <= result < @slots.size
+  claim @slots[result] == vacant or @keys.get(Int(@slots[result] & place_mask)) == key
+
   var at = @home(hash)
   loop {
     slot = @slots[at]
@@ -82,6 +99,8 @@ pub inline fn KeySet.prefetch_key(self, hash: u64) {
 
 // Returns the key's number.
 pub inline fn KeySet.find(self, key: Key<n>, hash: u64) -> Int? {
+  claim if result is some(number) { @all.get(number) == key }
+
   slot = @slots[@slot_for(key, hash)]
   if slot == vacant { none } else { @first + Int(slot & place_mask) }
 }
@@ -95,15 +114,21 @@ pub inline fn KeySet.glance(self, hash: u64) -> (Bool, Bool) {
 
 // The home slot mustn't be vacant.
 pub inline fn KeySet.is_at_home(self, key: Key<n>, hash: u64) -> Bool {
+  claim if result { @all.has(key) }
+
   @keys[Int(@slots[@home(hash)] & place_mask)].is_same(key)
 }
 
 // Returns the key's number, which is the old size if the key is new.
 pub inline fn KeySet.add(edit self, key: Key<n>, hash: u64) -> Int {
+  claim @all.get(result) == key
+  claim @all == if result == old @all.size { old @all + [key] } else { old @all }
+
   at = @slot_for(key, hash)
   if @slots[at] != vacant { return @first + Int(@slots[at] & place_mask) }
   @slots[at] = tag_of(hash) | u64(@keys.size)
   @keys.push(key)
+  @all = proof_only(@all + [key])
   if 2 * @keys.size > @slots.size { @make_room() }
   @size() - 1
 }

@@ -28,6 +28,8 @@ pub inline fn Key.plus(self, change: Key<n>) -> Key<n> {
 
 // This is `==` without its branches.
 pub inline fn Key.is_same(self, other: Key<n>) -> Bool {
+  claim result == (self == other)
+
   var difference = u64(0)
   for i in 0..n { difference |= @words[i] ^ other.words[i] }
   difference == 0

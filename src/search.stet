@@ -71,7 +71,7 @@ fn run_with_twins<n>(job: Job, puzzle: Puzzle) -> Finding {
   var census: Census<n>? = none, needs_search = false
   var next_atlas_try = job.pace.positions_before_atlas
   loop {
-    search.do_level(job)
+    search.do_level()
     if search.progress.is_finished() { return finish(job, search) }
     sample = search.level().last_items(mixing_sample)
     for set in twins.sets {
@@ -115,8 +115,8 @@ fn try_atlas<n>(job: Job, twins: Twins, search: KeySearch<n>) -> Finding? {
 }
 
 fn finish<n>(job: Job, take search: KeySearch<n>) -> Finding {
-  while not search.progress.is_finished() { search.do_level(job) }
-  conclude(job, search.progress, position => search.slides_to(job, position))
+  while not search.progress.is_finished() { search.do_level() }
+  conclude(job, search.progress, position => search.slides_to(position))
 }
 
 fn conclude(job: Job, progress: Progress, slides_to: fn(Size) -> List<Slide>) -> Finding {
