@@ -30,7 +30,7 @@ pub fn Job.new(
   crew_count: Size,
 ) -> Job {
   proved require masks.pieces == puzzle.pieces
-  claim result.start() == motion.position(puzzle.pieces, cluster, offsets)
+  claim result.start() == motion.position(puzzle.pieces, cluster, offsets), result.pace == pace
 
   packing = Packing.new(puzzle, cluster)
   Job { masks, packing, cluster, offsets, max_positions, pace, crew_count }

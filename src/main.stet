@@ -15,7 +15,7 @@ import ./solver { Verdict }
 data Options {
   file: cli.File?,
   brief: Bool,                    // leave out the drawings
-  verify: Bool,                   // confirm even a large search with the slow, proved one
+  verify: Bool,                   // confirm a short cut's answer, however long that takes
   max_positions: PositionLimit?,  // give up on a cluster that has more than N positions
 }
 
@@ -43,8 +43,8 @@ fn main() -> u8 {
   drawing = io.reader_or_stdin(options.file?.path()).read_all() catch e { return complain("{e}") }
   puzzle = Puzzle.parse(drawing.utf8_lossy()) catch e { return complain(e.message()) }
   max_positions = options.max_positions else Int.max_value()
-  max_to_judge = if options.verify { Int.max_value() } else { solver.quick_to_judge }
-  solution = solver.solve(puzzle, max_positions, cores.count(), max_to_judge)
+  max_to_confirm = if options.verify { Int.max_value() } else { solver.quick_to_confirm }
+  solution = solver.solve(puzzle, max_positions, cores.count(), max_to_confirm)
   io.with_stdout(print => report.write(puzzle, solution, not options.brief, print)) catch e {
     return complain("the output is incomplete: {e}")
   }

@@ -137,17 +137,24 @@ pub spec fn as_drawn(pieces: [Piece], cluster: Group) -> Position {
   Position { pieces, cluster, offsets: pieces.map(_ => Vector { x: 0, y: 0, z: 0 }) }
 }
 
+pub spec fn whole_drawing(pieces: [Piece]) -> Position {
+  as_drawn(pieces, if pieces.size < 64 { (u64(1) <<% pieces.size) -% 1 } else { u64.max_value() })
+}
+
+// A series of slides, of any length.
+pub spec data Route { slides: List<Slide> }
+
 // Nothing can come free in this many moves or fewer, counting the move that takes it out.
 pub spec fn Position.holds_for(self, moves: Int) -> Bool {
-  every slides: List<Slide> {
-    if slides.size < moves and @after_all(slides) is some(end) { end.is_shut() }
+  every route: Route {
+    if route.slides.size < moves and @after_all(route.slides) is some(end) { end.is_shut() }
   }
 }
 
 // No series of slides frees anything.
 pub spec fn Position.is_locked(self) -> Bool {
-  every slides: List<Slide> {
-    if @after_all(slides) is some(end) { end.is_shut() }
+  every route: Route {
+    if @after_all(route.slides) is some(end) { end.is_shut() }
   }
 }
 

@@ -1,7 +1,7 @@
 // Why a breadth-first search is right, whatever it keeps its positions as. This has only proofs.
 import ./geometry { Axis }
 import ./group { Group }
-import ./motion { Position, are_alike, is_forward }
+import ./motion { Position, Route, are_alike, is_forward }
 import ./scout { Slide }
 
 pub spec fn is_among(position: Position, known: [Position]) -> Bool {
@@ -29,8 +29,10 @@ pub spec fn is_searched(start: Position, depth: Int, known: [Position], done: In
 
 // Every series of up to this many slides ends at a position that's known.
 spec fn has_all_within(start: Position, count: Int, known: [Position]) -> Bool {
-  every slides: List<Slide> {
-    if slides.size <= count and start.after_all(slides) is some(end) { is_among(end, known) }
+  every route: Route {
+    if route.slides.size <= count and start.after_all(route.slides) is some(end) {
+      is_among(end, known)
+    }
   }
 }
 
@@ -76,10 +78,10 @@ pub proof fn search_is_right(start: Position, depth: Int, known: [Position], don
 
   unfold is_searched(start, depth, known, done)
   if done == known.size {
-    prove every slides: List<Slide> {
-      if start.after_all(slides) is some(end) { end.is_shut() }
+    prove every route: Route {
+      if start.after_all(route.slides) is some(end) { end.is_shut() }
     } by {
-      closed_set_holds(start, slides.size, known)
+      closed_set_holds(start, route.slides.size, known)
     }
   }
 }
@@ -103,18 +105,23 @@ proof fn one_slide_further(start: Position, count: Int, known: [Position], more:
     every here in known { more.has(here) and is_done(here, more) }
   claim start.holds_for(count + 1), has_all_within(start, count + 1, more)
 
-  prove every slides: List<Slide> {
-    if slides.size <= count and start.after_all(slides) is some(end) { end.is_shut() }
+  prove every route: Route {
+    if route.slides.size <= count and start.after_all(route.slides) is some(end) { end.is_shut() }
   } by {
-    if start.after_all(slides) is some(end) {
+    if start.after_all(route.slides) is some(end) {
       slide_stays_among(end, Slide { moving: 0, axis: :x, distance: 0 }, known, more)
     }
   }
 
-  prove every slides: List<Slide> {
-    if slides.size <= count + 1 and start.after_all(slides) is some(end) { is_among(end, more) }
+  prove every route: Route {
+    if route.slides.size <= count + 1 and start.after_all(route.slides) is some(end) {
+      is_among(end, more)
+    }
   } by {
-    if slides.last() is some(last) and start.after_all(slides[..slides.size - 1]) is some(from) {
+    if route.slides.last() is some(last)
+        and start.after_all(route.slides[..route.slides.size - 1]) is some(from) {
+      earlier = Route { slides: route.slides[..route.slides.size - 1] }
+      prove start.after_all(earlier.slides) == from, is_among(from, known)
       slide_stays_among(from, last, known, more)
     }
   }
@@ -197,7 +204,7 @@ spec fn forward(here: Position, slide: Slide) -> Slide {
   Slide { moving: here.cluster & ~slide.moving, axis: slide.axis, distance }
 }
 
-proof fn collisions_are_mutual(here: Position, a: Int, b: Int, axis: Axis, travel: Int) {
+pub proof fn collisions_are_mutual(here: Position, a: Int, b: Int, axis: Axis, travel: Int) {
   claim here.runs_into(a, b, axis, travel) == here.runs_into(b, a, axis, -travel)
 }
 

@@ -1,78 +1,32 @@
-// A plain breadth-first search from the drawing, whose rulings are proved in terms of cells. It has
-// no keys, batches or classes, and is much slower than the search that it's there to check.
+// Turns what a search found into a fact about the drawing. The answer of a short cut, which isn't
+// proved, is confirmed by a search that takes none.
 import ./geometry { Axis, Point }
 import ./group { Group, includes, splits }
 import ./masks { Masks }
-import ./motion { Position, are_alike, as_drawn, is_forward }
+import ./motion { Position, Route, as_drawn }
 import ./puzzle { Piece, Puzzle }
-import ./reach { is_searched }
-import ./scout { Scout, Slide }
+import ./reach
+import ./rounds { Pace }
+import ./scout { Slide }
+import ./search { Finding }
 
 part proofs/referee
 
-// The count of moves includes the one that frees something.
-pub type Ruling = opens(moves: Int) | locked(positions: Int)
+pub type Referee { pub readonly puzzle: read Puzzle, masks: read Masks, core_count: Size }
+  claim @masks.pieces == @puzzle.pieces
 
-pub fn judge(puzzle: Puzzle, masks: Masks, cluster: Group) -> Ruling {
+pub fn Referee.new(puzzle: Puzzle, masks: Masks, core_count: Size) -> Referee {
   proved require masks.pieces == puzzle.pieces
+  claim result.puzzle == puzzle
 
-  // A cluster that's ruled locked can't be parted, and nothing comes free sooner than is ruled.
-  claim match result {
-    :opens(moves) => as_drawn(puzzle.pieces, cluster).holds_for(moves - 1)
-    :locked(_) => as_drawn(puzzle.pieces, cluster).is_locked()
-  }
-
-  spec drawn = as_drawn(puzzle.pieces, cluster)
-  start = List.filled(puzzle.pieces.size, geometry.origin)
-  var reached = Set<List<Point>>(), level: List<List<Point>> = [start], moves = 1
-  _ = reached.add(start)
-  spec var earlier = List<List<Point>>()
-  prove are_alike(all_placed(drawn, earlier + level)[0], drawn) by {
-    unfold are_alike(placed(drawn, start), drawn)
-  }
-
-  proof reach.search_begins(drawn, all_placed(drawn, earlier + level))
-  var scout = Scout.new(cluster)
-  loop {
-    invariant scout.cluster == cluster, moves >= 1
-    invariant is_searched(drawn, moves - 1, all_placed(drawn, earlier + level), earlier.size)
-    invariant every offsets in reached { (earlier + level).has(offsets) }
-
-    proof reach.search_is_right(drawn, moves - 1, all_placed(drawn, earlier + level), earlier.size)
-    if level.is_empty() { return :locked(reached.size) }
-    for done, offsets in level {
-      invariant scout.cluster == cluster
-      invariant every passed in level[..done] { placed(drawn, passed).is_shut() }
-
-      if scout.examine(masks, offsets) is not none { return :opens(moves) }
-    }
-
-    next = next_level(masks, cluster, level, edit reached, proof_only(earlier + level))
-    proof level_is_expanded(drawn, moves - 1, earlier, level, next)
-    spec earlier = earlier + level
-    level = next
-    moves += 1
-  }
+  Referee { puzzle, masks, core_count }
 }
 
-// Says whether each of the cluster's other pieces is locked with the cage, even when the two are
-// alone. That settles a sealed tray in a few positions, however many its pieces have together.
-pub fn is_caged(puzzle: Puzzle, masks: Masks, cluster: Group, cage: Int) -> Bool {
-  proved require masks.pieces == puzzle.pieces
-  claim if result { as_drawn(puzzle.pieces, cluster).is_locked() }
-
-  if cluster & group.only(cage) == 0 { return false }
-  members = group.members(cluster)
-  for done, piece in members {
-    invariant every earlier in members[..done] {
-      as_drawn(puzzle.pieces, pair(cage, earlier)).is_locked()
-    }
-
-    if judge(puzzle, masks, group.only(cage) | group.only(piece)) is :opens(_) { return false }
-  }
-
-  proof caged_pieces_are_locked(puzzle.pieces, cluster, cage)
-  true
+// No series of slides from the drawing parts these pieces, of which there are two or more.
+pub spec fn is_locked_part(puzzle: Puzzle, part: Group) -> Bool {
+  part.count_ones() >= 2
+    and part.bit_width() <= puzzle.pieces.size
+    and as_drawn(puzzle.pieces, part).is_locked()
 }
 
 // Other pieces can only get in the way. So with any others around a locked part, a group that comes
@@ -81,7 +35,7 @@ pub proof fn locked_part_stays_together(
   pieces: [Piece],
   part: Group,
   whole: Group,
-  slides: List<Slide>,
+  slides: [Slide],
   moving: Group,
   axis: Axis,
 ) {
@@ -93,79 +47,127 @@ pub proof fn locked_part_stays_together(
   part_can_follow(as_drawn(pieces, whole), part, slides)
   if as_drawn(pieces, whole).after_all(slides) is some(end) {
     part_is_no_more_blocked(end, part, moving, axis)
+    route = Route { slides }
+    prove as_drawn(pieces, part).after_all(route.slides) == Position { ..end, cluster: part }
     prove Position { ..end, cluster: part }.is_shut()
     prove not Position { ..end, cluster: part }.frees(moving & part, axis)
   }
 }
 
-// Adds the neighbors of a level's positions to those reached, and returns the ones that are new.
-fn next_level(
-  masks: Masks,
+// The finding is of a search from these offsets, which the `past` slides led to. This panics if
+// it's wrong.
+pub fn Referee.confirm_locked(
+  self,
   cluster: Group,
-  level: [List<Point>],
-  edit reached: Set<List<Point>>,
-  known: ProofOnly<List<List<Point>>>,
-) -> List<List<Point>> {
-  spec drawn = as_drawn(masks.pieces, cluster)
-  proved require every offsets in reached { known.has(offsets) }
-  claim every offsets in reached { (known + result).has(offsets) }
-  claim are_expanded(drawn, level, known + result)
+  finding: Finding,
+  offsets: [Point],
+  past: [Slide],
+) {
+  require finding.outcome is :locked,
+    cluster.count_ones() >= 2,
+    cluster.bit_width() <= @puzzle.pieces.size
+  proved require finding.took_short_cut
+    or finding.is_true_of(motion.position(@puzzle.pieces, cluster, offsets))
+  claim is_locked_part(@puzzle, cluster)
 
-  var next = List<List<Point>>()
-  for done, offsets in level {
-    invariant every other in reached { (known + next).has(other) }
-    invariant are_expanded(drawn, level[..done], known + next)
+  if not finding.took_short_cut {
+    if not @leads_back(cluster, offsets, past) { panic("the slides so far can be undone") }
+  } else if not @is_caged(cluster, finding.positions) {
+    if @search(cluster, finding.positions).outcome is not :locked {
+      panic("a short cut called it locked")
+    }
+  }
+}
 
-    spec before = known + next
-    found = neighbors(masks, cluster, offsets)
-    for count, neighbor in found {
-      invariant every other in reached { (known + next).has(other) }
-      invariant every other in before { (known + next).has(other) }
-      invariant every other in found[..count] { (known + next).has(other) }
+// This panics if a short cut, which reached this many positions, was wrong about the fewest slides.
+pub fn Referee.confirm_fewest(self, slide_count: Size, positions: Int) {
+  claim motion.whole_drawing(@puzzle.pieces).holds_for(slide_count)
 
-      if reached.add(neighbor) { next.push(neighbor) }
+  outcome = @search(group.first(@puzzle.pieces.size), positions).outcome
+  if not (outcome is :opens(slides, _) and slides.size == slide_count) {
+    panic("a short cut miscounted the moves")
+  }
+}
+
+fn Referee.search(self, cluster: Group, max_positions: Int) -> Finding {
+  claim result.is_true_of(as_drawn(@puzzle.pieces, cluster))
+
+  offsets = List.filled(@puzzle.pieces.size, geometry.origin)
+  prove motion.position(@puzzle.pieces, cluster, offsets) == as_drawn(@puzzle.pieces, cluster)
+  search.find_exit(@puzzle, @masks, cluster, offsets, max_positions, @core_count, Pace {
+    takes_short_cuts: false,
+  })
+}
+
+// Says whether each piece is locked with the cluster's largest, even when the two are alone. That
+// settles a sealed tray in a few positions, however many its pieces have together.
+fn Referee.is_caged(self, cluster: Group, max_positions: Int) -> Bool {
+  claim if result { as_drawn(@puzzle.pieces, cluster).is_locked() }
+
+  cage = @puzzle.largest_of(cluster)
+  others = group.members(cluster & ~group.only(cage))
+  for done, piece in others {
+    invariant every earlier in others[..done] {
+      as_drawn(@puzzle.pieces, pair(cage, earlier)).is_locked()
     }
 
-    prove lead_to(drawn, placed(drawn, offsets), known + next)
+    if @search(group.only(cage) | group.only(piece), max_positions).outcome is not :locked {
+      return false
+    }
   }
 
-  next
+  proof caged_pieces_are_locked(@puzzle.pieces, cluster, cage)
+  true
 }
 
-fn neighbors(masks: Masks, cluster: Group, offsets: [Point]) -> List<List<Point>> {
-  spec drawn = as_drawn(masks.pieces, cluster)
-  spec here = placed(drawn, offsets)
-  claim lead_to(drawn, here, result)
+// Says whether undoing the slides takes the cluster from these offsets to where it was drawn.
+fn Referee.leads_back(self, cluster: Group, offsets: [Point], slides: [Slide]) -> Bool {
+  spec was_locked = motion.position(@puzzle.pieces, cluster, offsets).is_locked()
+  require offsets.size == @puzzle.pieces.size
+  claim if result and was_locked { as_drawn(@puzzle.pieces, cluster).is_locked() }
 
-  var scout = Scout.new(cluster), listed = List<Slide>()
-  if scout.examine(masks, offsets) is not none { panic("the level has no exit") }
-  scout.list(:slides, Int.max_value(), edit listed)
-  var found = List<List<Point>>()
-  for done, slide in listed {
-    invariant found.size == done
-    invariant every i in 0..done { are_alike(placed(drawn, found[i]), here.after(listed[i])) }
+  var now = copy offsets
+  for slide in reverse slides {
+    invariant now.size == offsets.size,
+      if was_locked { motion.position(@puzzle.pieces, cluster, now).is_locked() }
 
-    found.push(slid(offsets, slide, cluster))
-    proof shifted_is_alike(drawn, offsets, slide, found[done])
+    back = Slide { ..slide, distance: -slide.distance }
+    if not @has_room(cluster, now, back) { return false }
+    spec before = motion.position(@puzzle.pieces, cluster, now)
+    proof slide_keeps_it_locked(before, back)
+    back.apply(edit now)
+    prove motion.position(@puzzle.pieces, cluster, now) == before.after(back)
   }
 
-  prove every slide: Slide {
-    if is_forward(here, slide) { listed.has(slide) }
-  }
-
-  found
+  if now.any(offset => offset != geometry.origin) { return false }
+  prove motion.position(@puzzle.pieces, cluster, now) == as_drawn(@puzzle.pieces, cluster)
+  true
 }
 
-// The cluster's first piece is held still, or the same position would be met at ever new places.
-fn slid(offsets: [Point], slide: Slide, cluster: Group) -> List<Point> {
-  claim is_shifted(offsets, slide, cluster, result)
+fn Referee.has_room(self, cluster: Group, offsets: [Point], slide: Slide) -> Bool {
+  spec here = motion.position(@puzzle.pieces, cluster, offsets)
+  claim if result { here.can_slide(slide.moving, slide.axis, slide.distance) }
 
-  back = if slide.moving & group.only(cluster.trailing_zeros()) != 0 { slide.distance } else { 0 }
-  List.filled_by(offsets.size, piece => {
-    travel = if slide.moving & group.only(piece) != 0 { slide.distance } else { 0 }
-    offsets[piece].moved(
-      slide.axis,
-      if cluster & group.only(piece) != 0 { travel - back } else { 0 },
-    )
-  })
+  for piece in 0..offsets.size {
+    invariant every a in 0..piece {
+      every b in 0..a { pass(here, slide, a, b) }
+    }
+
+    for earlier in 0..piece {
+      invariant every b in 0..earlier { pass(here, slide, piece, b) }
+
+      both = group.only(piece) | group.only(earlier)
+      is_moving = slide.moving & group.only(piece) != 0
+      if cluster & both != both or is_moving == (slide.moving & group.only(earlier) != 0) {
+        continue
+      }
+
+      room = @masks.room(piece, earlier, offsets[piece].minus(offsets[earlier]), slide.axis)
+      travel = if is_moving { slide.distance } else { -slide.distance }
+      if not -room.behind <= travel <= room.ahead { return false }
+      proof room_lets_them_pass(here, slide, piece, earlier, room)
+    }
+  }
+
+  true
 }

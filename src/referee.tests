@@ -1,40 +1,39 @@
-import ./model
 import ./samples
 
-fn ruling_on(puzzle: Puzzle) -> Ruling {
-  judge(puzzle, Masks.new(puzzle), group.first(puzzle.pieces.size))
+fn with_referee(drawing: Str, scene: fn(Referee)) {
+  puzzle = Puzzle.parse(drawing)
+  masks = Masks.new(puzzle)
+  scene(Referee.new(puzzle, masks, 1))
 }
 
-// The claims would allow a ruling that's too cautious, such as that everything opens on move 1.
-test "its rulings are the model's" (seed: u64) {
-  for puzzle in [samples.random_puzzle(seed), samples.tricky_puzzle(seed)] {
-    start = model.position(puzzle, puzzle.pieces.map(_ => geometry.origin))
-    expect ruling_on(puzzle) == match model.answer(start) {
-      :opens(moves, _) => Ruling.opens(moves)
-      :locked(positions) => Ruling.locked(positions)
-    }
-  }
-}
+const tray = samples.sealed(["ABCD", "EFGH", "IJKL", "MNO."])
 
-const burr: Str = embed "../examples/burr.txt"
+test "pieces are caged only if none could get out by itself" {
+  with_referee(tray, referee => {
+    expect referee.is_caged(group.first(16), 16)
+    expect not referee.is_caged(group.first(16), 15)
+    expect not referee.is_caged(group.first(15), 99)
+  })
 
-test "a burr opens on its seventh move, and sliding tiles reach half of their arrangements" {
-  expect ruling_on(Puzzle.parse(burr)) == :opens(7)
-  expect ruling_on(Puzzle.parse(samples.sealed(["ABC", "DE."]))) == :locked(720 / 2)
+  with_referee(tray.replace("O.Z", "O.."), referee => {
+    expect not referee.is_caged(group.first(16), 99)
+  })
 }
 
 test "the pieces outside the cluster aren't in the way" {
-  puzzle = Puzzle.parse(samples.sealed(["AB."]))
-  masks = Masks.new(puzzle)
-  expect judge(puzzle, masks, 0b101) == :locked(3)
-  expect judge(puzzle, masks, 0b011) == :opens(1)
+  with_referee(samples.sealed(["AB."]), referee => {
+    expect referee.search(0b101, 99) == Finding { outcome: :locked, positions: 3 }
+    expect referee.search(0b011, 99).outcome is :opens([], _)
+  })
 }
 
-test "pieces are caged only if none could get out by itself" {
-  tray = samples.sealed(["ABCD", "EFGH", "IJKL", "MNO."])
-  (sealed, holed) = (Puzzle.parse(tray), Puzzle.parse(tray.replace("O.Z", "O..")))
-  expect is_caged(sealed, Masks.new(sealed), group.first(16), cage: 15)
-  expect not is_caged(sealed, Masks.new(sealed), group.first(16), cage: 0)
-  expect not is_caged(sealed, Masks.new(sealed), group.first(15), cage: 15)
-  expect not is_caged(holed, Masks.new(holed), group.first(16), cage: 15)
+test "slides lead back only if they're clear, and end at the drawing" {
+  with_referee(samples.sealed(["A.B."]), referee => {
+    (origin, slide) = (geometry.origin, Slide { moving: 0b001, axis: :x, distance: 1 })
+    expect referee.leads_back(0b111, [origin.moved(:x, 1), origin, origin], [slide])
+    expect not referee.leads_back(0b111, [origin.moved(:x, 1), origin, origin], [])
+    (past_b, jump) = ([origin.moved(:x, 3), origin, origin], Slide { ..slide, distance: 3 })
+    expect not referee.leads_back(0b111, past_b, [jump])
+    expect referee.leads_back(0b101, past_b, [jump])
+  })
 }

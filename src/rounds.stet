@@ -20,6 +20,7 @@ pub data Pace {
   slides_per_count: Size = 64,
 
   // A search with twins takes its short cuts once it's this large. That changes no report.
+  takes_short_cuts: Bool = true,
   positions_before_census: Size = 500,
   census_head_start: Size = 1 << 17,  // This many classes take about a tenth of a second.
   positions_before_atlas: Size = 20_000,

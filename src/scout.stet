@@ -2,14 +2,21 @@
 import ./geometry { Axis, Point }
 import ./group { Group }
 import ./masks { Masks }
-import ./motion { Position, is_forward }
+import ./motion { Position, is_forward, vector }
 import ./survey { Survey }
 
 // The distance is negative for a slide against the axis.
 pub data Slide { moving: Group, axis: Axis, distance: Int }
 
 pub fn Slide.apply(self, edit offsets: [Point]) {
-  group.each_member(@moving, piece => { offsets[piece] = offsets[piece].moved(@axis, @distance) })
+  claim every piece, offset in offsets {
+    vector(offset) == vector((old offsets)[piece])
+      .moved(@axis, if has_bit(@moving, piece) { @distance } else { 0 })
+  }
+
+  for piece, edit offset in offsets {
+    if @moving & group.only(piece) != 0 { offset = offset.moved(@axis, @distance) }
+  }
 }
 
 // Which slides to list. The steps are the smallest ones, from which the rest can be made.

@@ -7,6 +7,7 @@ import ./group { Group }
 import ./job { Job }
 import ./key_search { KeySearch }
 import ./masks { Masks }
+import ./motion { Position }
 import ./puzzle { Puzzle }
 import ./rounds { Pace, Progress }
 import ./scout { Exit, Scout, Slide }
@@ -30,7 +31,19 @@ pub type Outcome =
   | locked     // Every position that can be reached was examined, and none has an exit.
   | cut_short  // There are more positions than the search was allowed.
 
-pub data Finding { outcome: Outcome, positions: Int } where positions >= 1
+// A short cut is a census or an atlas, which are for pieces that are alike. They aren't proved.
+pub data Finding { outcome: Outcome, positions: Int, took_short_cut: Bool = false }
+  where positions >= 1
+
+// If the cluster is said to be locked it is, and nothing comes free with fewer slides than were
+// found.
+pub spec fn Finding.is_true_of(self, start: Position) -> Bool {
+  match @outcome {
+    :opens(slides, _) => start.holds_for(slides.size)
+    :locked => start.is_locked()
+    :cut_short => true
+  }
+}
 
 // `offsets` has an item for each of the puzzle's pieces. The cluster needs at least two of them.
 pub fn find_exit(
@@ -43,6 +56,8 @@ pub fn find_exit(
   pace: Pace = Pace {},
 ) -> Finding {
   proved require masks.pieces == puzzle.pieces
+  claim result.took_short_cut or result.is_true_of(motion.position(puzzle.pieces, cluster, offsets))
+  claim if result.took_short_cut { pace.takes_short_cuts }
 
   var scout = Scout.new(cluster)
   if scout.examine(masks, offsets) is some(exit) {
@@ -65,12 +80,21 @@ pub fn find_exit(
 
 // The search starts on keys, and takes a short cut if it grows large and its twins change places.
 fn run_with_twins<n>(job: Job, puzzle: Puzzle) -> Finding {
+  claim if result.took_short_cut {
+    job.pace.takes_short_cuts
+  } else {
+    result.is_true_of(job.start())
+  }
+
+  if not job.pace.takes_short_cuts { return finish(job, KeySearch.new<n>(job)) }
   twins = Twins.new(puzzle, job.cluster, job.packing)
   start = job.packing.pack<n>(job.offsets)
   var search = KeySearch.new<n>(job), mixed = Twins { sets: [] }
   var census: Census<n>? = none, needs_search = false
   var next_atlas_try = job.pace.positions_before_atlas
   loop {
+    invariant search.job.start() == job.start()
+
     search.do_level()
     if search.progress.is_finished() { return finish(job, search) }
     sample = search.level().last_items(mixing_sample)
@@ -85,7 +109,11 @@ fn run_with_twins<n>(job: Job, puzzle: Puzzle) -> Finding {
     if not needs_search {
       var counting = census.take() else Census.new<n>(job, twins)
       match counting.advance(job, twins, job.pace.census_head_start + census_lead * positions) {
-        :locked(count) => return Finding { outcome: :locked, positions: count }
+        :locked(count) => return Finding {
+          outcome: :locked,
+          positions: count,
+          took_short_cut: true,
+        }
         :needs_search => needs_search = true
         :unfinished => census = counting
       }
@@ -100,6 +128,8 @@ fn run_with_twins<n>(job: Job, puzzle: Puzzle) -> Finding {
 
 // Starts again with an atlas, if the search so far suggests that it would pay.
 fn try_atlas<n>(job: Job, twins: Twins, search: KeySearch<n>) -> Finding? {
+  claim if result is some(finding) { finding.took_short_cut }
+
   (level, examined) = (search.level(), search.progress.level_start)
   if not job.pace.is_eager_for_atlas {
     if (try twins.class_size()) < fewest_orders or level.size > largest_level_to_count {
@@ -111,10 +141,15 @@ fn try_atlas<n>(job: Job, twins: Twins, search: KeySearch<n>) -> Finding? {
   }
 
   walk = AtlasSearch.run<n>(job, twins, examined) catch atlas.Full { .. } { return none }
-  conclude(job, walk.progress, position => walk.slides_to(position))
+  Finding {
+    ..conclude(job, walk.progress, position => walk.slides_to(position)),
+    took_short_cut: true,
+  }
 }
 
 fn finish<n>(job: Job, take search: KeySearch<n>) -> Finding {
+  claim not result.took_short_cut, result.is_true_of(old search.job.start())
+
   while not search.progress.is_finished() { search.do_level() }
   conclude(job, search.progress, position => search.slides_to(position))
 }
@@ -123,6 +158,7 @@ fn conclude(job: Job, progress: Progress, slides_to: fn(Size) -> List<Slide>) ->
   // A search that was cut short never says "locked".
   claim (result.outcome is :locked) == (progress.goal is none and progress.is_exhausted())
   claim if result.outcome is :opens(slides, _) { slides.size == progress.depth }
+  claim not result.took_short_cut
 
   positions = progress.trail.size()
   goal = progress.goal else return Finding {

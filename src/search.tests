@@ -35,8 +35,8 @@ fn expect_plain_finding(puzzle: Puzzle, max_positions: Int, pace: Pace) {
   (masks, cluster) = (Masks.new(puzzle), group.first(puzzle.pieces.size))
   expected = plain_search.find_exit(puzzle, masks, cluster, max_positions, pace)
   for crew_count in [1, 3] {
-    expect find_exit(puzzle, masks, cluster, as_drawn(puzzle), max_positions, crew_count, pace)
-      == expected
+    finding = find_exit(puzzle, masks, cluster, as_drawn(puzzle), max_positions, crew_count, pace)
+    expect (finding.outcome, finding.positions) == (expected.outcome, expected.positions)
   }
 }
 
@@ -69,7 +69,7 @@ test "a sliding-tile puzzle reaches half of its arrangements" {
 
 test "loose cubes reach every arrangement" {
   expect search_sealed(["ABC..", ".....", ".....", ".....", "....."])
-    == Finding { outcome: :locked, positions: 25 * 24 * 23 }
+    == Finding { outcome: :locked, positions: 25 * 24 * 23, took_short_cut: true }
 }
 
 test "a level of many rounds still knows the level before it, after older keys are dropped" {
@@ -78,7 +78,7 @@ test "a level of many rounds still knows the level before it, after older keys a
 
 test "twins are counted without visiting every position" {
   expect search_sealed(["ABCD", "EFGH", "IJKL", "MNO."])
-    == Finding { outcome: :locked, positions: 20_922_789_888_000 / 2 }
+    == Finding { outcome: :locked, positions: 20_922_789_888_000 / 2, took_short_cut: true }
 }
 
 test "twins that can't pass each other, or only go around a ring, reach fewer arrangements" {
@@ -89,7 +89,7 @@ test "twins that can't pass each other, or only go around a ring, reach fewer ar
   )
 
   rows = layer.words().list()
-  expect search_sealed(rows) == Finding { outcome: :locked, positions }
+  expect search_sealed(rows) == Finding { outcome: :locked, positions, took_short_cut: true }
   expect search_sealed(rows, max_positions: positions).outcome == :locked
   expect search_sealed(rows, max_positions: positions - 1).outcome == :cut_short
 }

@@ -5,18 +5,18 @@
 import ./geometry { Axis, Bounds, Point }
 import ./group { Group }
 import ./masks { Masks }
-import ./motion { as_drawn }
+import ./motion
 import ./plan { Plan }
 import ./puzzle { Puzzle }
-import ./referee
+import ./referee { Referee, is_locked_part }
 import ./replay { Standing, is_as_drawn, is_loose }
 import ./scout { Exit, Slide }
 import ./search
 import ./step { Placed, Step }
 
-// The referee confirms any search of up to this many positions, which takes a few milliseconds as a
-// rule.
-pub const quick_to_judge = 1000
+// A short cut's answer is confirmed if it's about no more positions than this, which takes up to a
+// few hundredths of a second.
+pub const quick_to_confirm = 100_000
 
 pub type Verdict = comes_apart | locked | undecided
 
@@ -24,111 +24,118 @@ pub type Verdict = comes_apart | locked | undecided
 pub data Stuck { cluster: Group, pieces: List<Placed>, is_locked: Bool, positions: Int }
 
 // If anything is stuck, the plan has only the steps that lead to it. One cluster's count of
-// positions can fill an Int, so the total may not fit in one.
-pub data Solution { plan: Plan, stuck: List<Stuck>, positions: i128 }
+// positions can fill an Int, so the total may not fit in one. `is_proved` is false if "locked" or
+// the first count of moves came from a short cut, and wasn't confirmed.
+pub data Solution { plan: Plan, stuck: List<Stuck>, positions: i128, is_proved: Bool }
 
 pub fn Solution.verdict(self) -> Verdict {
   if @stuck.is_empty() { return :comes_apart }
   if @stuck.any(stuck => stuck.is_locked) { :locked } else { :undecided }
 }
 
-// Both limits are for each cluster's search. One that's no larger than `max_to_judge` is confirmed
-// by the referee, and this panics if they disagree.
+// Both limits are for each cluster's search.
 pub fn solve(
   puzzle: Puzzle,
   max_positions: Int,
   core_count: Size = 1,
-  max_to_judge: Int = quick_to_judge,
+  max_to_confirm: Int = quick_to_confirm,
 ) -> Solution {
+  spec drawn = motion.whole_drawing(puzzle.pieces)
+
   // The disassembly starts from the drawing. If the puzzle comes apart, it ends with loose pieces.
   claim is_as_drawn(result.plan.layouts[0], puzzle)
   claim if result.verdict() == :comes_apart { is_loose(result.plan.last_layout()) }
 
   // If it's called locked, no series of slides parts some two or more of its pieces.
+  claim if result.is_proved and result.verdict() == :locked {
+    any left in result.stuck { is_locked_part(puzzle, left.cluster) }
+  }
+
   claim every left in result.stuck {
-    if left.is_locked and left.positions <= max_to_judge { has_locked_part(puzzle, left.cluster) }
+    if result.is_proved and left.is_locked { is_locked_part(puzzle, left.cluster) }
   }
 
   // Nothing can come free sooner than in the plan.
-  claim if result.positions <= max_to_judge and result.plan.moves_to_split() is some(moves) {
-    as_drawn(puzzle.pieces, group.first(puzzle.pieces.size)).holds_for(moves - 1)
+  claim if result.is_proved and result.plan.moves_to_split() is some(moves) {
+    drawn.holds_for(moves - 1)
+  }
+
+  // Only a short cut through more positions than this leaves either of those unproved.
+  claim if result.positions <= max_to_confirm or max_to_confirm == Int.max_value() {
+    result.is_proved
+  }
+
+  claim if not result.is_proved {
+    any search.find_exit returned finding { finding.took_short_cut }
   }
 
   masks = Masks.new(puzzle)
-  var bench = Bench { pieces: step.as_drawn(puzzle), steps: [] }
-  var waiting: List<Group> = [group.first(puzzle.pieces.size)]
-  var stuck = List<Stuck>(), positions = i128(0), first_positions: Int? = none
+  referee = Referee.new(puzzle, masks, core_count)
+  whole = group.first(puzzle.pieces.size)
+  var bench = Bench { pieces: step.as_drawn(puzzle) }, waiting: List<Group> = [whole]
+  var stuck = List<Stuck>(), positions = i128(0), is_proved = true, fewest_moves = 0
   while waiting.pop() is some(cluster) {
-    invariant (first_positions else 0) <= positions
+    invariant positions >= 0,
+      is_proved or (positions > max_to_confirm and max_to_confirm != Int.max_value())
+    invariant is_proved or any search.find_exit returned finding { finding.took_short_cut }
     invariant every left in stuck {
-      if left.is_locked and left.positions <= max_to_judge { has_locked_part(puzzle, left.cluster) }
+      if is_proved and left.is_locked { is_locked_part(puzzle, left.cluster) }
     }
+
+    invariant drawn.holds_for(fewest_moves - 1), bench.pieces.size == puzzle.pieces.size
 
     if cluster.count_ones() == 1 { continue }
     offsets = bench.pieces.map(placed => placed.offset)
     finding = search.find_exit(puzzle, masks, cluster, offsets, max_positions, core_count)
     positions += finding.positions
-    first_positions = first_positions else finding.positions
-    if finding.outcome is :opens(slides, exit) {
-      for slide in slides {
-        bench.make(:shift, cluster, bench.lighter_way(cluster, slide))
-      }
+    can_confirm = not finding.took_short_cut or finding.positions <= max_to_confirm
+    match finding.outcome {
+      :opens(slides, exit) => {
+        if cluster == whole and offsets.all(offset => offset == geometry.origin) {
+          prove motion.position(puzzle.pieces, cluster, offsets) == drawn
+          if can_confirm {
+            if finding.took_short_cut { referee.confirm_fewest(slides.size, finding.positions) }
+            fewest_moves = slides.size + 1
+          } else {
+            is_proved = false
+          }
+        }
 
-      removal = bench.lighter_way(cluster, bench.slide_out(cluster, exit))
-      bench.make(:remove, cluster, removal)
-      waiting += [cluster & ~removal.moving, removal.moving]
-    } else {
-      is_locked = finding.outcome is :locked
-      if is_locked and finding.positions <= max_to_judge {
-        confirm_locked(puzzle, masks, cluster, finding.positions)
+        freed = bench.split(cluster, slides, exit)
+        waiting += [cluster & ~freed, freed]
       }
+      :locked => {
+        if can_confirm {
+          referee.confirm_locked(cluster, finding, offsets, bench.slides)
+        } else {
+          is_proved = false
+        }
 
-      stuck.push(Stuck {
+        stuck.push(Stuck {
+          cluster,
+          pieces: bench.select(cluster),
+          is_locked: true,
+          positions: finding.positions,
+        })
+      }
+      :cut_short => stuck.push(Stuck {
         cluster,
         pieces: bench.select(cluster),
-        is_locked,
+        is_locked: false,
         positions: finding.positions,
       })
     }
   }
 
   plan = checked_plan(puzzle, take bench.steps, stuck)
-  if (first_positions else 0) <= max_to_judge and plan.moves_to_split() is some(moves) {
-    confirm_fewest(puzzle, masks, moves)
+  if is_proved and plan.moves_to_split() is some(moves) and moves != fewest_moves {
+    panic("the plan begins with the first search's slides")
   }
 
-  Solution { plan, stuck, positions }
+  Solution { plan, stuck, positions, is_proved }
 }
 
-spec fn has_locked_part(puzzle: Puzzle, part: Group) -> Bool {
-  part.count_ones() >= 2
-    and part.bit_width() <= puzzle.pieces.size
-    and as_drawn(puzzle.pieces, part).is_locked()
-}
-
-// The referee starts from the drawing, and so doesn't rely on the steps that led to the cluster.
-fn confirm_locked(puzzle: Puzzle, masks: Masks, cluster: Group, positions: Int) {
-  require cluster.count_ones() >= 2, cluster.bit_width() <= puzzle.pieces.size
-  proved require masks.pieces == puzzle.pieces
-  claim has_locked_part(puzzle, cluster)
-
-  cage = puzzle.largest_of(cluster)
-  if positions > quick_to_judge and referee.is_caged(puzzle, masks, cluster, cage) { return }
-  if referee.judge(puzzle, masks, cluster) != :locked(positions) {
-    panic("the referee doesn't agree that it's locked")
-  }
-}
-
-fn confirm_fewest(puzzle: Puzzle, masks: Masks, moves: Int) {
-  proved require masks.pieces == puzzle.pieces
-  claim as_drawn(puzzle.pieces, group.first(puzzle.pieces.size)).holds_for(moves - 1)
-
-  if referee.judge(puzzle, masks, group.first(puzzle.pieces.size)) != :opens(moves) {
-    panic("the referee doesn't agree on the fewest moves")
-  }
-}
-
-// The search isn't proved, so no step that it finds is trusted.
+// The search isn't proved to find only real slides, so none of its steps is trusted.
 fn checked_plan(puzzle: Puzzle, take steps: List<Step>, stuck: [Stuck]) -> Plan {
   claim is_as_drawn(result.layouts[0], puzzle)
   claim if stuck.is_empty() { is_loose(result.last_layout()) }
@@ -157,7 +164,17 @@ fn leaves_just(layout: [Standing], stuck: [Stuck]) -> Bool {
 }
 
 // Where every piece is now, and the steps that took it there.
-type Bench { pieces: List<Placed>, steps: List<Step> }
+type Bench { pieces: List<Placed>, steps: List<Step> = [], slides: List<Slide> = [] }
+
+// Makes the slides, and then takes the exit. Returns the side that's taken away.
+fn Bench.split(edit self, cluster: Group, slides: [Slide], exit: Exit) -> Group {
+  claim @pieces.size == old @pieces.size
+
+  for slide in slides { @make(:shift, cluster, @lighter_way(cluster, slide)) }
+  removal = @lighter_way(cluster, @slide_out(cluster, exit))
+  @make(:remove, cluster, removal)
+  removal.moving
+}
 
 fn Bench.select(self, pieces: Group) -> List<Placed> {
   group.members(pieces).map(piece => @pieces[piece])
@@ -184,6 +201,7 @@ fn Bench.slide_out(self, cluster: Group, exit: Exit) -> Slide {
 fn Bench.make(edit self, kind: step.Kind, cluster: Group, slide: Slide) {
   Slide { moving, axis, distance } = slide
   still = @select(cluster & ~moving)
+  @slides.push(slide)
   @steps.push(Step { kind, moving: @select(moving), still, axis, distance })
   for piece in group.members(moving) {
     @pieces[piece].offset = @pieces[piece].offset.moved(axis, distance)

@@ -37,6 +37,7 @@ test "it takes apart just what the model can, and the assembly builds what was d
       expect assemble(solution.plan.assembly()) == [step.as_drawn(puzzle)]
     }
 
+    expect solution.is_proved
     expect solution.plan.disassembly.all(taken => taken.moving.size <= taken.still.size)
     first_removal = solution.plan.disassembly.find_where(taken => taken.kind == :remove)
     expect first_removal.map(index => index + 1) == match model.answer(start) {
@@ -70,3 +71,12 @@ test "pieces that are already apart still take a move" {
   expect solve(Puzzle.parse("A\n\n.\n\n.\n\nB"), no_limit).plan.disassembly.map(s => s.distance)
     == [1]
 }
+
+test "only a large search with pieces that change places is left unconfirmed" {
+  cubes = Puzzle.parse(samples.sealed(["ABC..", ".....", ".....", ".....", "....."]))
+  expect solve(cubes, no_limit, max_to_confirm: 25 * 24 * 23).is_proved
+  expect not solve(cubes, no_limit, max_to_confirm: 25 * 24 * 23 - 1).is_proved
+  expect solve(Puzzle.parse(burr), no_limit, max_to_confirm: 0).is_proved
+}
+
+const burr: Str = embed "../slow/burrs/4.txt"

@@ -19,9 +19,7 @@ cksum < klotski | grep -Fx '2197109934 2115'
 for burr in "$top"/slow/burrs/*.txt; do "$PROGRAM" "$burr"; done > burrs
 cksum < burrs | grep -Fx '4058057665 585302'
 
-# The proved search confirms each burr's count of moves, and that the sealed trays are locked.
-for burr in "$top"/slow/burrs/*.txt; do "$PROGRAM" --verify "$burr"; done > verified
-cmp burrs verified
+# The proved search confirms what the short cuts say of the sealed trays.
 for tray in sealed-klotski five-cubes; do
   "$PROGRAM" --verify --brief "$top/examples/$tray.txt" | grep -F 'It is locked'
 done

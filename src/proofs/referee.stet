@@ -1,28 +1,5 @@
 part of referee
 
-// The drawing's cluster, with its pieces at these offsets.
-spec fn placed(drawn: Position, offsets: [Point]) -> Position {
-  motion.position(drawn.pieces, drawn.cluster, offsets)
-}
-
-// These are the offsets after the slide, with the whole cluster moved back if its first piece went.
-spec fn is_shifted(offsets: [Point], slide: Slide, cluster: Group, after: [Point]) -> Bool {
-  back = if has_bit(slide.moving, cluster.trailing_zeros()) { slide.distance } else { 0 }
-  after.size == offsets.size and every piece, offset in offsets {
-    travel = if has_bit(slide.moving, piece) { slide.distance } else { 0 }
-    if has_bit(cluster, piece) {
-      motion.vector(after[piece]) == motion.vector(offset).moved(slide.axis, travel - back)
-    }
-  }
-}
-
-proof fn shifted_is_alike(drawn: Position, offsets: [Point], slide: Slide, after: [Point]) {
-  require is_shifted(offsets, slide, drawn.cluster, after)
-  claim are_alike(placed(drawn, after), placed(drawn, offsets).after(slide))
-
-  unfold are_alike(placed(drawn, after), placed(drawn, offsets).after(slide))
-}
-
 proof fn part_is_no_more_blocked(here: Position, part: Group, moving: Group, axis: Axis) {
   spec alone = Position { ..here, cluster: part }
 
@@ -59,76 +36,87 @@ spec fn pair(first: Int, second: Int) -> Group {
 proof fn caged_pieces_are_locked(pieces: [Piece], cluster: Group, cage: Int) {
   require has_bit(cluster, cage)
   require every piece in 0..64 {
-    if has_bit(cluster, piece) { as_drawn(pieces, pair(cage, piece)).is_locked() }
+    if has_bit(cluster, piece) and piece != cage { as_drawn(pieces, pair(cage, piece)).is_locked() }
   }
 
   claim as_drawn(pieces, cluster).is_locked()
 
-  prove every slides: List<Slide> {
+  prove every route: Route {
     every moving: Group {
       every axis: Axis {
-        if as_drawn(pieces, cluster).after_all(slides) is some(end) { not end.frees(moving, axis) }
+        if as_drawn(pieces, cluster).after_all(route.slides) is some(end) {
+          not end.frees(moving, axis)
+        }
       }
     }
   } by {
-    part_can_follow(as_drawn(pieces, cluster), cluster, slides)
+    part_can_follow(as_drawn(pieces, cluster), cluster, route.slides)
     if splits(cluster, moving) {
       group.sides_have_pieces(cluster, moving)
       other = (if has_bit(moving, cage) { cluster & ~moving } else { moving }).trailing_zeros()
       prove has_bit(cluster, other) and has_bit(moving, other) != has_bit(moving, cage)
       prove splits(pair(cage, other), moving & pair(cage, other))
-      locked_part_stays_together(pieces, pair(cage, other), cluster, slides, moving, axis)
+      locked_part_stays_together(pieces, pair(cage, other), cluster, route.slides, moving, axis)
     }
   }
 }
 
-spec fn lead_to(drawn: Position, here: Position, found: [List<Point>]) -> Bool {
-  every slide: Slide {
-    if is_forward(here, slide) {
-      any to in found { are_alike(placed(drawn, to), here.after(slide)) }
+proof fn route_after_slide(start: Position, first: Slide, slides: [Slide]) {
+  require start.can_slide(first.moving, first.axis, first.distance)
+  claim start.after(first).after_all(slides) == start.after_all([first] + slides)
+
+  if slides.size > 0 {
+    route_after_slide(start, first, slides[..slides.size - 1])
+    prove ([first] + slides)[..slides.size] == [first] + slides[..slides.size - 1]
+  }
+}
+
+proof fn slide_keeps_it_locked(start: Position, slide: Slide) {
+  require start.can_slide(slide.moving, slide.axis, slide.distance)
+  claim if start.is_locked() { start.after(slide).is_locked() }
+
+  prove every route: Route {
+    if start.is_locked() and start.after(slide).after_all(route.slides) is some(end) {
+      end.is_shut()
+    }
+  } by {
+    route_after_slide(start, slide, route.slides)
+    longer = Route { slides: [slide] + route.slides }
+    prove start.after_all(longer.slides) == start.after(slide).after_all(route.slides)
+  }
+}
+
+// Neither of the two pieces runs into the other during the slide.
+spec fn pass(here: Position, slide: Slide, a: Int, b: Int) -> Bool {
+  every travel: Int {
+    if 0 < travel <= slide.distance or slide.distance <= travel < 0 {
+      not (has_bit(slide.moving, a)
+          and not has_bit(slide.moving, b)
+          and here.runs_into(a, b, slide.axis, travel))
+        and not (has_bit(slide.moving, b)
+          and not has_bit(slide.moving, a)
+          and here.runs_into(b, a, slide.axis, travel))
     }
   }
 }
 
-spec fn all_placed(drawn: Position, level: [List<Point>]) -> [Position] {
-  claim result.size == level.size, every i, offsets in level { result[i] == placed(drawn, offsets) }
+proof fn room_lets_them_pass(here: Position, slide: Slide, a: Int, b: Int, room: masks.Room) {
+  spec offset = here.offsets[a].minus(here.offsets[b])
 
-  level.map(offsets => placed(drawn, offsets))
-}
+  require here.has(a), here.has(b)
+  require masks.is_room(room.ahead, here.pieces[a], here.pieces[b], offset, slide.axis)
+  require masks.is_room(room.behind, here.pieces[b], here.pieces[a], offset.opposite(), slide.axis)
+  require -room.behind
+    <= (if has_bit(slide.moving, a) { slide.distance } else { -slide.distance })
+    <= room.ahead
 
-// Each of the level's slides leads to a position that has been reached.
-spec fn are_expanded(drawn: Position, level: [List<Point>], reached: [List<Point>]) -> Bool {
-  every offsets in level { lead_to(drawn, placed(drawn, offsets), reached) }
-}
+  claim pass(here, slide, a, b)
 
-proof fn level_is_expanded(
-  drawn: Position,
-  depth: Int,
-  earlier: [List<Point>],
-  level: [List<Point>],
-  next: [List<Point>],
-) {
-  spec before = earlier + level
-
-  require depth >= 0, is_searched(drawn, depth, all_placed(drawn, before), earlier.size)
-  require are_expanded(drawn, level, before + next),
-    every offsets in level { placed(drawn, offsets).is_shut() }
-
-  claim is_searched(drawn, depth + 1, all_placed(drawn, before + next), before.size)
-
-  (known, more) = (all_placed(drawn, before), all_placed(drawn, before + next))
-  prove every i, offsets in level { reach.is_done(known[earlier.size + i], more) } by {
-    here = placed(drawn, offsets)
-    prove every slide: Slide {
-      if is_forward(here, slide) { reach.is_among(here.after(slide), more) }
+  prove every travel: Int {
+    if travel != 0 and -room.behind <= travel <= room.ahead {
+      not here.runs_into(a, b, slide.axis, travel) and not here.runs_into(b, a, slide.axis, -travel)
     }
-
-    unfold reach.is_done(here, more)
+  } by {
+    reach.collisions_are_mutual(here, a, b, slide.axis, travel)
   }
-
-  prove every i in earlier.size..known.size { reach.is_done(known[i], more) } by {
-    prove level[i - earlier.size] == before[i]
-  }
-
-  reach.level_is_done(drawn, depth, known, earlier.size, more)
 }
