@@ -47,38 +47,26 @@ test "it reaches what the plain search does, whichever twins it treats as alike"
   )
 }
 
-// Only the low block, X, fits through the slot at the front.
-const slotted = """
-  ZZZZZ
-  ZZZZZ
-  ZZZZZ
-  ZZZZZ
-  ZZZZZ
-
-  ZZZZZ
-  ZXABZ
-  ZCDEZ
-  Z.F.Z
-  ZZZ.Z
-
-  ZZZZZ
-  Z.ABZ
-  ZCDEZ
-  Z.F.Z
-  ZZZZZ
-
-  ZZZZZ
-  ZZZZZ
-  ZZZZZ
-  ZZZZZ
-  ZZZZZ
-  """
+test "it reaches what the plain search does in mazes, where twins have several cells" (seed: u64) {
+  var rng = random.new(seed)
+  pace = samples.random_pace(edit rng)
+  expect agrees_with_plain(samples.twin_maze(seed), 700, pace, 1 + rng.below(150))
+}
 
 test "it finds the plain search's plan, where twins have to get out of the way" {
   pace = Pace { positions_per_round: 3, finds_per_round: 5, slides_per_count: 4 }
-  expect agrees_with_plain(Puzzle.parse(slotted), 99_999, each(pace, Pace {}), each(6, 720))
+  expect agrees_with_plain(Puzzle.parse(samples.slotted), 99_999, each(pace, Pace {}), each(6, 720))
 }
 
 test "it gives up on a position that has more slides than the limit" {
   expect not agrees_with_plain(Puzzle.parse(samples.sealed(["A.B.C."])), 5, Pace {}, 6)
+}
+
+test "it gives up on a slide that's too long for it to number" {
+  puzzle = Puzzle.parse(samples.sealed(["A" + ".".repeat(1024)]))
+  expect not agrees_with_plain(puzzle, 9999, Pace {}, 6)
+}
+
+test "a cluster that can't move at all is searched whole" {
+  expect agrees_with_plain(Puzzle.parse(samples.sealed(["AB"])), 9, Pace {}, 6)
 }

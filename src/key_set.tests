@@ -31,6 +31,14 @@ test "keys keep their numbers after earlier ones are dropped" {
   expect set.keys.size < 1000 and set.range(1950, 2000) == keys[1950..]
 }
 
+test "a large table still finds every key" {
+  var set = KeySet.new<1>()
+  keys = List.filled_by(140_000, i => Key<1> { words: [u64(i)] })
+  for key in keys { _ = set.add(key, key_hash(key)) }
+  expect set.slot_bits > small_slot_bits
+  for number, key in keys { expect set.find(key, key_hash(key)) == number }
+}
+
 test "a probe goes on from the last slot to the first" {
   var set = KeySet.new<1>()
   keys = List.filled_by(9999, i => Key<1> { words: [u64(i)] })

@@ -37,3 +37,18 @@ test "slides lead back only if they're clear, and end at the drawing" {
     expect referee.leads_back(0b101, past_b, [jump])
   })
 }
+
+const latch: Str = embed "../examples/latch.txt"
+
+// The claims would allow a referee that refused everything.
+test "true answers from a short cut are confirmed" {
+  with_referee(latch, referee => referee.confirm_fewest(1, 2))
+
+  // Each cube could get out by itself, but the bar, A, is too wide to, and can't leave the hole.
+  with_referee(samples.sealed(["AA", "BC"]).replace("ZZZZ\nZAAZ", "Z.ZZ\nZAAZ"), referee => {
+    expect not referee.is_caged(0b1111, 99)
+    finding = Finding { outcome: :locked, positions: 1, took_short_cut: true }
+    referee.confirm_locked(0b1111, finding, [], [])
+    expect referee.search(0b1111, 1).outcome == :locked
+  })
+}

@@ -94,3 +94,66 @@ test position_count {
   Int.max_value()             => "9,223,372,036,854,775,807 positions"
   i128(Int.max_value()) + 200 => "9,223,372,036,854,776,007 positions"
 }
+
+const ways = Map.of_pairs([
+  ("right", (1, 0, 0)),
+  ("left", (-1, 0, 0)),
+  ("forward", (0, 1, 0)),
+  ("back", (0, -1, 0)),
+  ("up", (0, 0, 1)),
+  ("down", (0, 0, -1)),
+])
+
+type Bench = Map<Text, List<model.Cell>>
+
+// Does as one line of a report says, a cell at a time, and expects nothing to be in the way.
+// `clusters` has the letters of the pieces that are together.
+fn follow(line: Str, edit cells: Bench, edit clusters: List<List<Text>>) {
+  words = line.trim_chars(".").words().map(word => word.trim_chars(","))
+  [_, "Slide", names, way, length, ..] = words else panic("this isn't a step")
+  moving = names.split('+').map(name => "{name}")
+  named = words[words.size - 1].split('+').map(name => "{name}")
+  if line.contains("to join it to") { regroup([moving, named], [moving + named], edit clusters) }
+  cluster = clusters.first_where(letters => letters.has(moving[0])) else panic("it's in no cluster")
+  expect moving.all(name => cluster.has(name))
+  still = Set.of(cluster.filter(name => not moving.has(name)).flat_map(name => cells[name]))
+  (x, y, z) = ways[way]
+  for _ in 0..(length.to_int() else panic("this isn't a distance")) {
+    for name in moving {
+      cells[name] = cells[name].map(cell => (cell.0 + x, cell.1 + y, cell.2 + z))
+      expect not cells[name].any(cell => still.has(cell))
+    }
+  }
+
+  if line.contains("to free it from") { regroup([moving + named], [moving, named], edit clusters) }
+}
+
+fn regroup(before: [List<Text>], after: [List<Text>], edit clusters: List<List<Text>>) {
+  for letters in before {
+    clusters.remove(clusters.find(letters.sorted()) else panic("they aren't a cluster"))
+  }
+
+  for letters in after { clusters.push(letters.sorted()) }
+}
+
+test "following the printed steps takes the drawing apart, and then builds it again" (seed: u64) {
+  for puzzle in [samples.tricky_puzzle(seed), samples.twin_maze(seed), Puzzle.parse(burr)] {
+    solution = solver.solve(puzzle, 9999)
+    if solution.verdict() != :comes_apart { continue }
+    var printed = List<u8>()
+    write(puzzle, solution, false, text => printed.extend(text))
+    [_, disassembly, assembly] = printed.utf8_lossy().split_text("\n\n").map(part => "{part}")
+      else panic("a report has three parts")
+
+    letters = puzzle.pieces.map(piece => "{piece.letter}")
+    drawn = Map.of(
+      puzzle.pieces,
+      piece => ("{piece.letter}", piece.cells.map(cell => (cell.x, cell.y, cell.z))),
+    )
+    var cells = copy drawn, clusters: List<List<Text>> = [letters]
+    for line in disassembly.lines()[1..] { follow(line, edit cells, edit clusters) }
+    expect clusters.size == letters.size
+    for line in assembly.lines()[1..] { follow(line, edit cells, edit clusters) }
+    expect clusters == [letters] and cells == drawn
+  }
+}

@@ -91,6 +91,84 @@ pub fn random_tray(seed: u64) -> Puzzle {
   }
 
   rng.shuffle(edit shapes)
+  lettered(shapes)
+}
+
+// The shapes that a maze is filled with. The last is in two parts, so that others can hook into it.
+const maze_shapes: List<List<(Int, Int, Int)>> = [
+  [(0, 0, 0)],
+  [(0, 0, 0), (0, 0, 1)],
+  [(0, 0, 0), (1, 0, 0)],
+  [(0, 0, 0), (0, 1, 0)],
+  [(0, 0, 0), (1, 0, 0), (0, 1, 0)],
+  [(0, 0, 0), (2, 0, 0)],
+]
+
+// Puts several pieces of two shapes in a case with pillars, and opens a window in a wall. Whether
+// any can reach the window, and fits through it, depends on the others.
+fn random_maze(edit rng: random.Rng) -> Puzzle {
+  var hollow = Set<Point>(), case = List<Point>()
+  size = Point { x: 3 + rng.below(2), y: 2 + rng.below(2), z: 1 + rng.below(2) }
+  window = Point { x: rng.below(size.x), y: -1, z: 0 }
+  for z in -1..=size.z {
+    for y in -1..=size.y {
+      for x in -1..=size.x {
+        is_inside = 0 <= x < size.x and 0 <= y < size.y and 0 <= z < size.z
+        cell = Point { x, y, z }
+        if is_inside and rng.below(8) != 0 {
+          hollow.add(cell)
+        } else if cell != window {
+          case.push(cell)
+        }
+      }
+    }
+  }
+
+  kinds = [maze_shapes[rng.below(maze_shapes.size)], maze_shapes[rng.below(maze_shapes.size)]]
+  var shapes: List<List<Point>> = [case]
+  spare = 1 + rng.below(5)
+  for _ in 0..30 {
+    if hollow.size <= spare or shapes.size == 8 { break }
+    corner = hollow.keys()[rng.below(hollow.size)]
+    cells = kinds[rng.below(2)].map(((x, y, z)) => corner.plus(Point { x, y, z }))
+    is_in_line = cells.size == 1 and corner.x == window.x and corner.z == window.z
+    if is_in_line or not cells.all(cell => hollow.has(cell)) { continue }
+    for cell in cells { hollow.swap_remove(cell) }
+    shapes.push(cells)
+  }
+
+  if shapes.size == 1 { shapes.push([window]) }
+  rng.shuffle(edit shapes)
+  lettered(shapes)
+}
+
+// Most random mazes fall apart at once or can hardly move, so this is the hardest of several.
+pub fn twin_maze(seed: u64) -> Puzzle {
+  var rng = random.new(seed), best = random_maze(edit rng), best_score = 0
+  may_be_locked = rng.below(2) == 0
+  for _ in 0..30 {
+    maze = random_maze(edit rng)
+    score = maze_difficulty(maze, may_be_locked)
+    if score > best_score { (best, best_score) = (maze, score) }
+  }
+
+  best
+}
+
+fn maze_difficulty(maze: Puzzle, may_be_locked: Bool) -> Int {
+  (whole, offsets) = (group.first(maze.pieces.size), maze.pieces.map(_ => geometry.origin))
+  finding = search.find_exit(maze, Masks.new(maze), whole, offsets, 600, 1, Pace {
+    takes_short_cuts: false,
+  })
+
+  match finding.outcome {
+    :opens(slides, _) => if may_be_locked { 0 } else { slides.size }
+    :locked => if may_be_locked { finding.positions } else { 0 }
+    :cut_short => 0
+  }
+}
+
+fn lettered(shapes: [List<Point>]) -> Puzzle {
   Puzzle {
     pieces: List.filled_by(shapes.size, i => Piece { letter: Char(u8('A' + i)), cells: shapes[i] }),
   }
@@ -115,3 +193,30 @@ pub fn sealed(rows: [Str]) -> Text {
   slab = wall.repeat(rows.size + 2)
   "{slab}\n{wall}{rows.map(row => "Z{row}Z\n").join("")}{wall}\n{slab}"
 }
+
+// Only the low block, X, fits through the slot at the front.
+pub const slotted = """
+  ZZZZZ
+  ZZZZZ
+  ZZZZZ
+  ZZZZZ
+  ZZZZZ
+
+  ZZZZZ
+  ZXABZ
+  ZCDEZ
+  Z.F.Z
+  ZZZ.Z
+
+  ZZZZZ
+  Z.ABZ
+  ZCDEZ
+  Z.F.Z
+  ZZZZZ
+
+  ZZZZZ
+  ZZZZZ
+  ZZZZZ
+  ZZZZZ
+  ZZZZZ
+  """

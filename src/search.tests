@@ -51,6 +51,28 @@ test "it finds just what the plain search does, at any pace and with any limit" 
   }
 }
 
+test "short cuts change no finding, even for part of a puzzle that has been moved" (seed: u64) {
+  var rng = random.new(seed)
+  puzzle = samples.twin_maze(seed)
+  masks = Masks.new(puzzle)
+  left_out = rng.below(2 * puzzle.pieces.size)
+  cluster = group.first(puzzle.pieces.size) & ~group.only(left_out)
+  if cluster.count_ones() < 2 { return }
+  var offsets = List.filled(puzzle.pieces.size, Point { x: 40, y: -7, z: 3 })
+  var scout = Scout.new(cluster), slides = List<Slide>()
+  for _ in 0..rng.below(4) {
+    if scout.examine(masks, offsets) is not none { break }
+    scout.list(:slides, 999, edit slides)
+    if rng.choice(slides) is some(slide) { slide.apply(edit offsets) }
+  }
+
+  (pace, limit) = (samples.random_pace(edit rng), 1 + rng.below(3000))
+  proved =
+    find_exit(puzzle, masks, cluster, offsets, limit, 2, Pace { ..pace, takes_short_cuts: false })
+  finding = find_exit(puzzle, masks, cluster, offsets, limit, 2, pace)
+  expect (finding.outcome, finding.positions) == (proved.outcome, proved.positions)
+}
+
 const big_burr: Str = embed "../slow/burrs/4.txt"
 const klotski: Str = embed "../slow/klotski.txt"
 const five_cubes: Str = embed "../examples/five-cubes.txt"
@@ -99,6 +121,27 @@ test "a search that's cut short never says locked" {
   expect search_sealed(["ABC", "DE."], max_positions: each(1, 2, 100, 359)).outcome == :cut_short
 }
 
+test "at every limit, a design that opens is never called locked, and its count of moves is the same" {
+  puzzle = Puzzle.parse(samples.slotted)
+  (masks, cluster) = (Masks.new(puzzle), group.first(puzzle.pieces.size))
+  eager = Pace {
+    positions_before_census: 0,
+    census_head_start: 0,
+    positions_before_atlas: 0,
+    is_eager_for_atlas: true,
+    finds_per_round: 3,
+  }
+
+  pace = each(Pace {}, eager)
+  :opens(fewest, _) = search(puzzle).outcome else panic("the low block gets out")
+  for limit in List.filled_by(40, i => 1 + i * i * i / 8) {
+    match find_exit(puzzle, masks, cluster, as_drawn(puzzle), limit, 2, pace).outcome {
+      :opens(slides, _) => expect slides.size == fewest.size
+      outcome => expect outcome == :cut_short
+    }
+  }
+}
+
 test "the limit stops a position that has too many slides to list" {
   row = "ABCDEFGHIJKLMNOPQRSTUVWXYabcdefghijklmno".char_list().map(letter => "{letter}.").join("")
   expect search_sealed([row], max_positions: 1000).outcome == :cut_short
@@ -130,4 +173,15 @@ test "keys of the largest size" {
   expect Packing.new(puzzle, group.first(26)).word_count == 75
   expect find_exit(puzzle, masks, group.first(26), as_drawn(puzzle), 99)
     == Finding { outcome: :locked, positions: 26 }
+}
+
+const sealed_klotski: Str = embed "../examples/sealed-klotski.txt"
+
+test "a census that's resumed level after level gets the known count of Klotski" {
+  set_time_limit(120s)
+  puzzle = Puzzle.parse(sealed_klotski)
+  (masks, cluster) = (Masks.new(puzzle), group.first(puzzle.pieces.size))
+  expect find_exit(puzzle, masks, cluster, as_drawn(puzzle), 1 << 30, 2, Pace {
+    census_head_start: 0,
+  }) == Finding { outcome: :locked, positions: 25_955 * 24 * 24, took_short_cut: true }
 }

@@ -1,0 +1,80 @@
+import random
+import ./masks { Masks }
+import ./puzzle { Puzzle }
+import ./rounds { Pace }
+import ./samples
+import ./search { Finding }
+import ./group
+import ./geometry
+
+// Returns what a census says of the cluster, and what the proved search does. The census is stopped
+// and resumed every few classes.
+fn both_answers(
+  puzzle: Puzzle,
+  cluster: group.Group,
+  limit: Int,
+  stride: Int,
+) -> (Count, Finding)? {
+  (masks, offsets) = (Masks.new(puzzle), puzzle.pieces.map(_ => geometry.origin))
+  pace = Pace { takes_short_cuts: false }
+  proved = search.find_exit(puzzle, masks, cluster, offsets, limit, 1, pace)
+  if proved.outcome is :opens([], _) { return none }
+  job = Job.new(puzzle, masks, cluster, offsets, limit, pace, crew_count: 2)
+  twins = Twins.new(puzzle, cluster, job.packing)
+  var census = Census.new<4>(job, twins), count = Count.unfinished, budget = 0
+  while count == :unfinished {
+    budget += stride
+    count = census.advance(job, twins, budget)
+  }
+
+  (count, proved)
+}
+
+fn expect_proved_answer(puzzle: Puzzle, cluster: group.Group, limit: Int, stride: Int = 1) {
+  (count, proved) = both_answers(puzzle, cluster, limit, stride) else return
+  expect count
+    == if proved.outcome == :locked { :locked(proved.positions) } else { Count.needs_search }
+}
+
+test "it says locked just when the proved search does, and with the same count" (seed: u64) {
+  var rng = random.new(seed)
+  for puzzle in [samples.random_tray(seed), samples.twin_maze(seed), samples.twin_maze(~seed)] {
+    whole = group.first(puzzle.pieces.size)
+    expect_proved_answer(
+      puzzle,
+      whole,
+      1 + rng.below([20, 3000, 3000][rng.below(3)]),
+      1 + rng.below(9),
+    )
+
+    // A cluster that's left after a split has gaps among its pieces' numbers.
+    part = whole & ~group.only(rng.below(puzzle.pieces.size))
+    if part.count_ones() > 1 { expect_proved_answer(puzzle, part, 3000) }
+  }
+}
+
+test "a piece isn't the twin of one that's turned another way" {
+  puzzle = Puzzle.parse(samples.sealed(["AAB", "..B", "CD."]))
+  expect Twins.new(puzzle, 0b11111, packing.Packing.new(puzzle, 0b11111)).sets == [[2, 3]]
+  expect_proved_answer(puzzle, 0b11111, 9999)
+}
+
+// A generator that drifted toward easy designs would leave the test above with nothing to compare.
+test "the mazes include locked ones whose twins change places, and ones that take moves to open" {
+  var shuffled = 0, opened = 0
+  for seed in 0..20 {
+    puzzle = samples.twin_maze(u64(seed))
+    whole = group.first(puzzle.pieces.size)
+    (_, proved) = both_answers(puzzle, whole, 3000, 99) else continue
+    if proved.outcome is :opens(slides, _) and slides.size > 1 { opened += 1 }
+    if proved.outcome == :locked and takes_short_cut(puzzle) { shuffled += 1 }
+  }
+
+  expect shuffled >= 5 and opened >= 5
+}
+
+fn takes_short_cut(puzzle: Puzzle) -> Bool {
+  (whole, offsets) = (group.first(puzzle.pieces.size), puzzle.pieces.map(_ => geometry.origin))
+  pace = Pace { positions_before_census: 0 }
+  search.find_exit(puzzle, Masks.new(puzzle), whole, offsets, 3000, 1, pace).took_short_cut
+}
