@@ -70,3 +70,7 @@ test "it gives up on a slide that's too long for it to number" {
 test "a cluster that can't move at all is searched whole" {
   expect agrees_with_plain(Puzzle.parse(samples.sealed(["AB"])), 9, Pace {}, 6)
 }
+
+test "it finds an exit that frees only a group" {
+  expect agrees_with_plain(samples.cored_block(), 99_999, Pace {}, 6)
+}

@@ -51,6 +51,10 @@ test "a full batch of a burr's positions" {
   expect walk_and_compare(Puzzle.parse(burr), 1, lanes.lane_count)
 }
 
+test "a group that's held together isn't taken for a single piece" {
+  expect walk_and_compare(samples.cored_block(), 1, lanes.lane_count)
+}
+
 test "slides up to the horizon are listed together, and longer ones singly" {
   gap = each(31, 252, 253, 254, 255, 256, 300)
   puzzle = Puzzle.parse(samples.sealed(["A" + ".".repeat(gap)]))

@@ -21,7 +21,7 @@ fn both_answers(
   if proved.outcome is :opens([], _) { return none }
   job = Job.new(puzzle, masks, cluster, offsets, limit, pace, crew_count: 2)
   twins = Twins.new(puzzle, cluster, job.packing)
-  var census = Census.new<4>(job, twins), count = Count.unfinished, budget = 0
+  var census = Census.new<6>(job, twins), count = Count.unfinished, budget = 0
   while count == :unfinished {
     budget += stride
     count = census.advance(job, twins, budget)
@@ -57,6 +57,33 @@ test "a piece isn't the twin of one that's turned another way" {
   puzzle = Puzzle.parse(samples.sealed(["AAB", "..B", "CD."]))
   expect Twins.new(puzzle, 0b11111, packing.Packing.new(puzzle, 0b11111)).sets == [[2, 3]]
   expect_proved_answer(puzzle, 0b11111, 9999)
+}
+
+test "a design isn't locked if a group can come free, though no single piece can" {
+  puzzle = samples.cored_block()
+  (count, proved) = both_answers(puzzle, 0b11111, 99_999, 1) else panic("it takes some moves")
+  expect proved.outcome is :opens(_, exit) and not exit.frees_one_piece
+  expect count == :needs_search
+}
+
+fn census_of(rows: [Str], words: Int) -> Count {
+  puzzle = Puzzle.parse(samples.sealed(rows))
+  (masks, offsets) = (Masks.new(puzzle), puzzle.pieces.map(_ => geometry.origin))
+  job = Job.new(puzzle, masks, group.first(offsets.size), offsets, Int.max_value(), Pace {}, 1)
+  expect job.packing.word_count == words
+  twins = Twins.new(puzzle, job.cluster, job.packing)
+  var census = Census.new<6>(job, twins)
+  census.advance(job, twins, 9999)
+}
+
+test "twins are sorted in every word of a long key" {
+  expect census_of(["ABCDEFGHIJKLMNOPQRSTUVWXYabcde."], 5) == :locked(31)
+}
+
+// These have 24! / 2 orders, and 20! orders in each of 231 classes.
+test "it gives no count that's too large for an Int" {
+  expect census_of(["ABCDE", "FGHIJ", "KLMNO", "PQRST", "UVWX."], 3) == :needs_search
+  expect census_of(["ABCDEFGHIJK", "LMNOPQRST.."], 3) == :needs_search
 }
 
 // A generator that drifted toward easy designs would leave the test above with nothing to compare.

@@ -38,6 +38,13 @@ fn complain(message: Str) -> u8 {
 }
 
 fn main() -> u8 {
+  // With --verify, it reports no answer that's unproved.
+  claim before report.write(_, solution, _, _) {
+    any cli.read<Options>(_, _, _, _, _) returned options {
+      solution.is_proved or not options.verify
+    }
+  }
+
   cores.use_huge_pages()  // Page faults are a good part of a burr's few milliseconds.
   options = cli.read<Options>("apart") catch e { return cli.report(e) }
   drawing = io.reader_or_stdin(options.file?.path()).read_all() catch e { return complain("{e}") }

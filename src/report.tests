@@ -71,6 +71,9 @@ test "a search that was cut short isn't called locked" {
     The search of A+Z was cut short, with nothing free yet.
 
     """
+
+  expect report_on(samples.sealed(["A."]), max_positions: 1)
+    .ends_with("\nThe search of A+Z was cut short, with nothing free yet.\n")
 }
 
 test "a group that comes free first is told apart from a piece" {

@@ -220,3 +220,21 @@ pub const slotted = """
   ZZZZZ
   ZZZZZ
   """
+
+// The low block, X, has to get to the slot, and takes along a core that can never leave it. So a
+// group comes free, but no single piece does. It's drawn three times the size, to make room.
+pub fn cored_block() -> Puzzle {
+  slab = "ZZZZ\n".repeat(4)
+  small = Puzzle.parse("{slab}\nZZZZ\nZXAZ\nZB.Z\nZZ.Z\n\nZZZZ\nZ.AZ\nZB.Z\nZZZZ\n\n{slab}")
+  var shapes = small.pieces.map(piece => piece.cells.flat_map(cell => {
+    List.filled_by(27, i => Point {
+      x: 3 * cell.x + i % 3,
+      y: 3 * cell.y + i / 3 % 3,
+      z: 3 * cell.z + i / 9,
+    })
+  }))
+
+  core = shapes[2].remove(13)
+  shapes.push([core])
+  lettered(shapes)
+}

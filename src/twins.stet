@@ -2,6 +2,7 @@
 // what can slide, so positions that differ only in which twin is where form one class.
 import ./group { Group }
 import ./key_set { KeySet }
+import ./motion { vector }
 import ./packing { Key, Packing }
 import ./puzzle { Piece, Puzzle }
 import ./shuffles { Shuffle }
@@ -13,10 +14,16 @@ const row_size = 32
 pub data Twins { sets: List<List<Int>> }
 
 pub fn Twins.new(puzzle: Puzzle, cluster: Group, packing: Packing) -> Twins {
+  claim packing.has_places or result.sets.is_empty()
+  claim every set in result.sets { are_twins(set, puzzle, packing.anchor) }
+
   var sets = List<List<Int>>()
   if not packing.has_places { return Twins { sets } }
   for piece in group.members(cluster & ~group.only(packing.anchor)) {
-    match sets.find_where(set => is_same_shape(puzzle.pieces[set[0]], puzzle.pieces[piece])) {
+    invariant every set in sets { are_twins(set, puzzle, packing.anchor) }
+
+    shape = puzzle.pieces[piece]
+    match sets.find_where(set => is_same_shape(puzzle.pieces[set[0]], shape)) {
       some(index) => sets[index].push(piece)
       none => sets.push([piece])
     }
@@ -25,8 +32,23 @@ pub fn Twins.new(puzzle: Puzzle, cluster: Group, packing: Packing) -> Twins {
   Twins { sets: sets.filter(set => set.size > 1) }
 }
 
+spec fn are_twins(set: [Int], puzzle: Puzzle, anchor: Int) -> Bool {
+  (every piece in set { 0 <= piece < puzzle.pieces.size and piece != anchor })
+    and every piece in set { is_shifted_copy(puzzle.pieces[set[0]], puzzle.pieces[piece]) }
+}
+
+// One shift takes each cell of the first piece to the same cell of the second.
+spec fn is_shifted_copy(first: Piece, second: Piece) -> Bool {
+  first.cells.size == second.cells.size and every i, cell in first.cells {
+    vector(second.cells[i]).minus(vector(cell))
+      == vector(second.cells[0]).minus(vector(first.cells[0]))
+  }
+}
+
 // A drawing lists the cells of twins in the same order.
 fn is_same_shape(first: Piece, second: Piece) -> Bool {
+  claim result == is_shifted_copy(first, second)
+
   if first.cells.size != second.cells.size { return false }
   apart = second.cells[0].minus(first.cells[0])
   for index, cell in first.cells {
