@@ -117,11 +117,6 @@ simd fn Batch.examine_together(edit self, keys: [Key<n>], listing: Listing) {
   @openings.grow_to(keys.size, :shut)
   if not @wide.frees_group.is_empty() {
     for lane in 0..keys.size {
-      invariant @openings.size == keys.size
-      invariant every earlier in 0..lane {
-        if @wide.frees_group.holds(earlier) { @openings[earlier] != :shut }
-      }
-
       if @wide.frees_group.has(lane) {
         @openings[lane] = if @wide.frees_piece.has(lane) { :piece } else { :group }
       }
@@ -185,7 +180,6 @@ inline fn write_edges(lanes: Lanes, move: u32, edit edges: [Edge]) -> Size {
 
   var count: Size = 0
   for index, word in lanes.words {
-    invariant count <= edges.size
     invariant every lane in 0..64 * index {
       if lanes.holds(lane) { has_edge(edges[..count], lane, move) }
     }

@@ -157,7 +157,6 @@ simd fn Contacts.find_spots<n>(edit self, packing: Packing, keys: [Key<n>]) {
   @second_codes.clear()
   var words = [u64(0); lane_count], places = [u32(0); lane_count], loaded_word = -1
   for member in 0..@members.size {
-    invariant @has_true_spots(packing, positions), @has_spots_before(member, keys.size)
     invariant every spot in @spots { spot.member < member }
     invariant every lane, key in keys {
       if loaded_word >= 0 { loaded_word < n and words[lane] == key.words[loaded_word] }
@@ -166,21 +165,12 @@ simd fn Contacts.find_spots<n>(edit self, packing: Packing, keys: [Key<n>]) {
     piece = @members[member]
     field = packing.place_field(piece)
     if field.word != loaded_word {
-      for lane, key in keys {
-        invariant every earlier in 0..lane {
-          field.word < n and words[earlier] == keys[earlier].words[field.word]
-        }
-
-        words[lane] = key.words[field.word]
-      }
+      for lane, key in keys { words[lane] = key.words[field.word] }
 
       loaded_word = field.word
     }
 
     for lane in 0..lane_count { places[lane] = field.place_in_word(words[lane]) }
-    prove every lane, key in keys {
-      field.word < n and places[lane] == field.place_in_word(key.words[field.word])
-    }
 
     var left = Lanes.first(keys.size)
     while left.lowest() is some(lane) {
@@ -230,7 +220,6 @@ inline fn Contacts.add_spot(
   @lanes.push(lanes)
   @first_codes.push(u64(spot.member) * first_unit + code)
   @second_codes.push((u64(spot.member) * second_unit) -% code)
-  prove @spots[@spots.size - 1] == spot and @lanes[@spots.size - 1] == lanes
 }
 
 // In a pair's code, the members are above the coordinates. Each of those has two bits to spare, so
@@ -259,18 +248,11 @@ simd fn Contacts.pair_spots(edit self) {
   var count: Size = 0, earlier: Size = 0
   for first, spot in @spots {
     invariant count <= @room.size, are_pairs_before(first, @room[..count], @spots, @lanes)
-    invariant earlier == 0 or earlier < first
-    invariant every other in 0..first {
-      (other < earlier) == (@spots[other].member < @spots[earlier].member)
-    }
-
-    invariant first == 0 or @spots[earlier].member == @spots[first - 1].member
 
     if spot.member != @spots[earlier].member { earlier = first }
     spec before = @room[..count]
     @room.grow_to(count + earlier, Contact {})
     added = pair_with(first, @lanes[..earlier], @lanes[first], @racks, edit @room[count..])
-    prove @room[..count + added] == before + @room[count..][..added]
     proof one_more_spot_is_paired(first, earlier, before, @room[count..][..added], @spots, @lanes)
     count += added
   }
@@ -302,7 +284,6 @@ inline fn pair_with(
     start = 64 * block
     var left = sharing(racks, earlier, start, lanes)
     while left != 0 {
-      invariant count <= room.size, are_partners(room[..count], first, earlier.size)
       invariant every bit in 0..64 {
         if has_bit(left, bit) { start + bit < earlier.size }
       }
@@ -313,11 +294,9 @@ inline fn pair_with(
         }
       }
 
-      spec before = room[..count]
       (room[count].first, room[count].second) =
         (u16(first), u16(start + group.take_first(edit left)))
       count += 1
-      prove room[..count] == before + [room[count - 1]]
     }
   }
 
@@ -343,12 +322,6 @@ inline fn sharing(racks: [LaneRack], spots: [Lanes], start: Size, lanes: Lanes) 
     }
 
     bits = racks[start / rack_size + rack].sharing(lanes)
-    prove every spot in start + rack_size * rack..start + min(rack_size * rack + rack_size, size) {
-      if lanes.meets(spots[spot]) { has_bit(bits, spot - start - rack_size * rack) }
-    } by {
-      prove spot / rack_size == start / rack_size + rack
-        and spot % rack_size == spot - start - rack_size * rack
-    }
 
     found |= u64(bits) <<% (rack_size * rack)
   }
@@ -363,14 +336,7 @@ simd fn Contacts.measure(edit self, job: Job) {
   claim every contact in @room[..@count] { is_measured(contact, @spots, job.packing, @members) }
 
   @memos.grow_to(1 << memo_bits, Memo {})
-  proof blank_memo_is_right(job.packing, @members)
   for block in 0..@count.ceil_div(64) {
-    invariant every memo in @memos { is_right(memo, job.packing, @members) }
-    invariant are_same_pairs(@room, old @room)
-    invariant every i in 0..min(64 * block, @count) {
-      is_measured(@room[i], @spots, job.packing, @members)
-    }
-
     start = 64 * block
     codes = Codes { spots: @spots, members: @members, first: @first_codes, second: @second_codes }
     spec before = @room
@@ -381,9 +347,6 @@ simd fn Contacts.measure(edit self, job: Job) {
       edit @memos,
       edit @furthest,
     )
-    prove every i in start..min(start + 64, @count) {
-      @room[i] == @room[start..min(start + 64, @count)][i - start]
-    }
   }
 }
 
@@ -414,7 +377,6 @@ inline fn measure_part(
 
   var unknown = u64(0)
   for index in 0..part.size {
-    invariant are_same_pairs(part, old part)
     invariant every i in 0..index {
       has_bit(unknown, i) or is_measured(part[i], spots, packing, members)
     }
@@ -427,8 +389,6 @@ inline fn measure_part(
   }
 
   while unknown != 0 {
-    invariant are_same_pairs(part, old part),
-      every memo in memos { is_right(memo, packing, members) }
     invariant every i in 0..part.size {
       has_bit(unknown, i) or is_measured(part[i], spots, packing, members)
     }
@@ -480,7 +440,6 @@ inline fn read_masks(job: Job, members: [Int], first: Spot, second: Spot) -> Dis
     ],
   }
 
-  proof rooms_give_distances(distances, [x, y, z], job.packing, piece, other, vector(offset))
   distances
 }
 

@@ -92,7 +92,6 @@ pub fn Field.written(self, word: u64, value: Int) -> u64 {
   bits = u64(value - @least)
   if bits > @mask { panic("a position with no free group fits its fields") }
   filled = word | (bits << @shift)
-  proof field_bits(self, word)
   proof field_bits(self, filled)
   proof group.same_members(@bits_in(filled), bits)
   prove every other: Field {
@@ -129,16 +128,13 @@ pub proof fn adding_stays_inside(field: Field, other: Field, word: u64, amount: 
   }
 
   bits = u64(field.value_in(word) + amount - field.least)
-  prove u64.wrap(amount) == bits -% field.bits_in(word)
   small_numbers_fit(field.width, bits)
   adding_replaces_bits(word, field.shift, field.mask, bits)
-  prove sum == (word & ~(field.mask <<% field.shift)) | (bits <<% field.shift)
   prove every k in 0..64 {
     if k < field.shift or k >= field.shift + field.width { has_bit(sum, k) == has_bit(word, k) }
   }
 
   same_bits_same_value(other, sum, word)
-  field_bits(field, sum)
   group.same_members(field.bits_in(sum), bits)
 }
 
@@ -159,15 +155,7 @@ pub proof fn place_decides_part(place: Field, part: Field, first: u64, second: u
     part.bits_in(first) == part.bits_in(second)
   }
 
-  field_bits(place, first)
-  field_bits(place, second)
   if place.place_in_word(first) == place.place_in_word(second) {
-    prove place.bits_in(first) == place.bits_in(second)
-    prove every k in place.shift..place.shift + place.width {
-      has_bit(first, k) == has_bit(place.bits_in(first), k - place.shift)
-        and has_bit(second, k) == has_bit(place.bits_in(second), k - place.shift)
-    }
-
     same_bits_same_value(part, first, second)
   }
 }
@@ -191,8 +179,6 @@ proof fn same_bits_same_value(field: Field, first: u64, second: u64) {
   }
 
   field_bits(field, first)
-  field_bits(field, second)
-  group.same_members(field.bits_in(first), field.bits_in(second))
 }
 
 proof fn adding_replaces_bits(word: u64, shift: Shift, mask: u64, bits: u64) {
@@ -201,10 +187,9 @@ proof fn adding_replaces_bits(word: u64, shift: Shift, mask: u64, bits: u64) {
     == (word & ~(mask <<% shift)) | (bits <<% shift)
 
   before = (word >> shift) & mask
-  prove (u64(1) <<% shift) *% (bits -% before) == (bits -% before) <<% shift
-  prove (bits -% before) <<% shift == (bits <<% shift) -% (before <<% shift) by { cases shift }
-  prove before <<% shift == word & (mask <<% shift) by { cases shift }
-  prove (bits <<% shift) & ~(mask <<% shift) == 0 by { cases shift }
+  prove (bits -% before) <<% shift == (bits <<% shift) -% (before <<% shift)
+  prove before <<% shift == word & (mask <<% shift)
+  prove (bits <<% shift) & ~(mask <<% shift) == 0
   replacing_is_adding(word, mask <<% shift, bits <<% shift)
 }
 

@@ -125,7 +125,6 @@ inline fn entry(
 
   index = (table * side + a) * side + b
   lanes = tables[index]
-  proof entry_is_true(lanes, view, 0, table, a, b)
   lanes
 }
 
@@ -138,8 +137,6 @@ pub simd fn Hits.sum_up(edit self) {
   side = @clumps.size
   edit tables = @tables[..]
   for a in 0..side {
-    invariant is_summed_before(a * side, tables, view)
-
     for b in 0..side {
       invariant is_summed_before(a * side + b, tables, view)
 
@@ -148,7 +145,6 @@ pub simd fn Hits.sum_up(edit self) {
       while at < tables.size {
         invariant 1 <= table <= at, at == cell_of(side, table, a, b), all_drag(view, ever, 0, a, b)
 
-        proof entry_is_true(tables[at], view, 1, table, a, b)
         proof dragging_goes_on(view, tables[at], table, a, b)
         ever.add(tables[at])
         at += side * side
@@ -178,7 +174,6 @@ pub simd fn Hits.open_lanes(self, lanes: Lanes) -> Lanes {
   view: ProofOnly<View> = proof_only(@view())
   var pushed = [Lanes {}; 52], pushing = [Lanes {}; 52]
   (pushed[0], pushing[0]) = (lanes, lanes)
-  proof clump_drags_itself(view, lanes, 0)
   loop {
     invariant every c in 0..52 {
       all_drag(view, pushed[c], 0, 0, c) and all_drag(view, pushing[c], 0, c, 0)
@@ -186,14 +181,6 @@ pub simd fn Hits.open_lanes(self, lanes: Lanes) -> Lanes {
 
     var shut = lanes, gained = Lanes {}
     for a in 1..side {
-      invariant every c in 0..52 {
-        all_drag(view, pushed[c], 0, 0, c) and all_drag(view, pushing[c], 0, c, 0)
-      }
-
-      invariant every c in 1..a {
-        all_drag(view, shut, 0, 0, c) and all_drag(view, shut, 0, c, 0)
-      }
-
       var is_pushed = pushed[a], is_pushing = pushing[a]
       for b in 0..side {
         invariant all_drag(view, is_pushed, 0, 0, a), all_drag(view, is_pushing, 0, a, 0)
@@ -246,16 +233,10 @@ pub simd fn Hits.follow_pushes(edit self) {
   view: ProofOnly<View> = proof_only(@view())
   edit tables = @tables[..]
   for via in 0..side {
-    invariant are_true_from(0, tables, view)
-
     for a in 0..side {
-      invariant are_true_from(0, tables, view)
-
       reaches = entry(tables, side, 1, a, via, view)
       if reaches.is_empty() { continue }
       for b in 0..side {
-        invariant are_true_from(0, tables, view)
-
         onward = entry(tables, side, 1, via, b, view).both(reaches)
         pushes = entry(tables, side, 1, a, b, view).either(onward)
         proof dragging_is_transitive(view, 1, a, via, b)
@@ -328,15 +309,8 @@ pub simd fn Hits.list_parties(
   parties[0] = Party { lanes }
   var demands = [[Demand {}; 2]; 52]  // These are by earlier clump, and by whether it goes.
   var count: Size = 1
-  prove every lane in 0..lane_count {
-    every moving: Group {
-      if lanes.holds(lane) { is_party_of(parties[..1][0], view, lane, moving, 0) }
-    }
-  }
 
   for clump, pieces in @clumps {
-    invariant count <= parties.size, has_choices(parties[..count], view, lanes, clump)
-
     if count > max_groups { fail TooLoose {} }
     for earlier in 0..clump {
       invariant are_demands(demands, view, clump, earlier)
@@ -356,9 +330,7 @@ pub simd fn Hits.list_parties(
   }
 
   proof ends_are_no_slides(parties[..count], view, lanes, cluster)
-  spec middle = parties[..count][1..count - 1]
   parties.copy_items(1, 0, count - 2)
-  prove parties[..count - 2] == middle
   count - 2
 }
 
@@ -380,9 +352,6 @@ inline fn split_parties(
 
   var count: Size = 0
   for done, party in parties {
-    invariant count <= next.size,
-      carry_on(parties[..done], next[..count], view, 1, clump, clump + 1)
-
     var must_go = Lanes {}, must_stay = Lanes {}
     for earlier in 0..clump {
       invariant is_demanded(Demand { go: must_go, stay: must_stay }, party, view, clump)
@@ -428,7 +397,6 @@ inline fn split_parties(
       clump,
       clump + 1,
     )
-    prove parties[..done + 1] == parties[..done] + [party]
   }
 
   count
@@ -465,20 +433,7 @@ pub simd fn Hits.keep_unblocked(
 
     party = parties[index]
     narrowed = Party { ..party, lanes: party.lanes.without(@blocked_lanes(party, distance)) }
-    spec before = parties[..count]
     keep(narrowed, edit parties, edit count)
-    proof one_more_carries_on(
-      (old parties)[..index],
-      (old parties)[index],
-      before,
-      parties[..count],
-      [narrowed],
-      view,
-      distance,
-      side,
-      side,
-    )
-    prove (old parties)[..index + 1] == (old parties)[..index] + [(old parties)[index]]
   }
 
   count
@@ -521,8 +476,6 @@ pub proof fn party_has_its_group(party: Party, view: View, lane: Int, moving: Gr
   } by {
     piece_goes_with_clump(view, lane, moving, piece)
   }
-
-  group.same_members(party.pieces, moving)
 }
 
 // If a piece of one clump runs into a piece of another, the first drags the second.
@@ -549,12 +502,7 @@ pub proof fn hit_drags(
     if can_go(view, lane, moving, reach_of(table)) and goes(view, moving, a) {
       goes(view, moving, b)
     }
-  } by {
-    prove has_bit(moving, piece), here.can_slide(moving, view.axis, 1)
-    prove has_bit(moving, obstacle)
   }
-
-  unfold drags(view, lane, table, a, b)
 }
 
 pub proof fn entry_is_true(
@@ -570,8 +518,6 @@ pub proof fn entry_is_true(
   require table >= first_table, 0 <= a < view.clumps.size, 0 <= b < view.clumps.size
 
   claim if is_true_at(index, lanes, view, first_table) { all_drag(view, lanes, table, a, b) }
-
-  unfold is_true_at(index, lanes, view, first_table)
 }
 
 pub proof fn true_entry_is_stored(
@@ -587,23 +533,8 @@ pub proof fn true_entry_is_stored(
   require 0 <= a < side, 0 <= b < side, table < first_table or all_drag(view, lanes, table, a, b)
 
   claim is_true_at(cell_of(side, table, a, b), lanes, view, first_table)
-
-  prove every t: Size {
-    every c in 0..side {
-      every d in 0..side {
-        if cell_of(side, t, c, d) == cell_of(side, table, a, b) { t == table and c == a and d == b }
-      }
-    }
-  } by {
-    digits_are_unique(side, t * side + c, d, table * side + a, b)
-    digits_are_unique(side, t, c, table, a)
-  }
-
-  unfold is_true_at(cell_of(side, table, a, b), lanes, view, first_table)
 }
 
 pub proof fn blank_entry_is_true(index: Int, view: View) {
   claim is_true_at(index, Lanes {}, view, 1)
-
-  unfold is_true_at(index, Lanes {}, view, 1)
 }

@@ -47,8 +47,6 @@ pub fn KeySearch.new<n>(job: Job) -> KeySearch<n> {
   start = job.packing.pack<n>(job.offsets)
   var reached = KeySet.new<n>()
   _ = reached.add(start, key_set.key_hash(start))
-  prove are_alike(positions_of(job.packing, reached.all)[0], job.start())
-  proof reach.search_begins(job.start(), positions_of(job.packing, reached.all))
   KeySearch { job, progress: Progress.new(job.pace, job.max_positions), reached, crews: [] }
 }
 
@@ -57,20 +55,13 @@ pub fn KeySearch.do_level(edit self) {
   crew_count = min(@progress.level_size().ceil_div(positions_per_crew), @job.crew_count)
   shares_each = share_count.ceil_div(crew_count)
   busy = share_count.ceil_div(shares_each)
-  while @crews.size < busy {
-    invariant are_for(@crews, @job.packing)
-
-    @crews.push(Crew<n> { batch: Batch.new<n>(@job) })
-  }
+  while @crews.size < busy { @crews.push(Crew<n> { batch: Batch.new<n>(@job) }) }
 
   spec (packing, known) = (@job.packing, @reached.all)
   var shares = @progress.shares()
   while @progress.begin_round(edit shares) {
-    invariant @reached.all.size == @progress.trail.size(), are_for(@crews, packing)
+    // Between rounds, a share that has skipped nothing has led only to positions that are reached.
     invariant known.is_prefix_of(@reached.all), are_worked(shares, packing, @reached.all)
-    invariant @progress.level_start == start,
-      @progress.depth == old @progress.depth,
-      @progress.is_whole == old @progress.is_whole
 
     do_round(
       edit @crews[..busy],
@@ -119,18 +110,11 @@ fn do_round<n>(
     spec (crews_before, shares_before) = (crews, shares)
     edit own = shares.chunk_up_to(k, shares_each)
     crews[k].work(edit own, reached)
-    prove every i, share in shares {
-      goes_on(shares_before[i], share, packing, known, crews[k].finds)
-    }
 
-    prove crews[..k + 1] == crews_before[..k] + [crews[k]]
     proof one_more_crew_worked(crews_before[..k], crews[k], shares_before, shares, packing, known)
   })
 
   for done, crew in crews {
-    invariant reached.all.size == progress.trail.size(),
-      known.is_prefix_of(reached.all),
-      has_same_level(progress, old progress)
     invariant every earlier in crews[..done] {
       every find in earlier.finds { reached.all.has(find.key) }
     }
@@ -151,10 +135,6 @@ simd fn admit<n>(finds: [Find<n>], edit reached: KeySet<n>, edit progress: Progr
     every find in finds { reached.all.has(find.key) }
 
   for index, find in finds {
-    invariant reached.all.size == progress.trail.size(), has_same_level(progress, old progress)
-    invariant (old reached.all).is_prefix_of(reached.all),
-      every earlier in finds[..index] { reached.all.has(earlier.key) }
-
     if finds.get(index + prefetch_distance) is some(later) { reached.prefetch(later.hash) }
     finds.prefetch(index + 2 * prefetch_distance)
     if reached.add(find.key, find.hash) == progress.trail.size() {
@@ -193,11 +173,6 @@ fn Crew.work(edit self, edit shares: [Share], reached: KeySet<n>) {
     }
 
     while shares[index].has_work() {
-      invariant @batch.job.packing == packing, @is_loaded(reached.all)
-      invariant every i, share in shares {
-        goes_on((old shares)[i], share, packing, reached.all, @finds)
-      }
-
       if shares[index].next >= @batch_end { @load(shares[index..], reached) }
       spec (finds, before) = (@finds, shares)
       @hand_in(edit shares[index], reached)
@@ -220,7 +195,6 @@ fn Crew.load(edit self, shares: [Share], reached: KeySet<n>) {
   @batch.examine(keys, @listing)
   (@batch_start, @batch_end) = (start, start + @batch.openings.size)
   @sieve.sift(keys[..@batch.openings.size], @batch.edges(), @batch.moves, reached)
-  prove every position in start..@batch_end { reached.all[position] == keys[position - start] }
 }
 
 // Larger batches are cheaper for each position, but work past the end of a round is wasted. So a
@@ -249,9 +223,6 @@ simd fn Crew.hand_in(edit self, edit share: Share, reached: KeySet<n>) {
 
   (keys, max_positions) = (reached.range(@batch_start, @batch_end), @batch.job.max_positions)
   while share.has_work() and share.next < @batch_end {
-    invariant (old @finds).is_prefix_of(@finds),
-      goes_on(old share, share, packing, reached.all, @finds)
-
     spec (finds, before) = (@finds, share)
     lane = share.next - @batch_start
     if @batch.openings[lane] != :shut or not share.wants_slides or @listing != :slides {
@@ -284,16 +255,13 @@ inline fn add_finds<n>(
 ) {
   claim (old finds).is_prefix_of(finds), are_found(parent.key, leads, moves, finds)
 
-  for done, lead in leads {
-    invariant (old finds).is_prefix_of(finds), are_found(parent.key, leads[..done], moves, finds)
-
+  for lead in leads {
     key = parent.key.plus(moves[lead.move].change)
     hash = key_set.hash_of(parent.weight +% moves[lead.move].weight)
     edit recent = recents[Int(hash >> (64 - recent_bits))]
     if finds.get(recent) is some(find) and find.hash == hash and find.key.is_same(key) { continue }
     recent = u16.wrap(finds.size)
     finds.push(Find { key, hash, parent: parent.number, choice: lead.choice })
-    prove finds[finds.size - 1].key == key
   }
 }
 

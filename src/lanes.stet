@@ -138,20 +138,7 @@ pub inline fn LaneRack.sharing(self, lanes: Lanes) -> u16 {
       }
     }
 
-    spec before = common
-    for k in 0..rack_size {
-      invariant every c in 0..rack_size {
-        common[c] == if c < k { before[c] | (@words[i][c] & lanes.words[i]) } else { before[c] }
-      }
-
-      common[k] |= @words[i][k] & lanes.words[i]
-    }
-  }
-
-  prove every other: Lanes {
-    if lanes.meets(other) {
-      any j in 0..word_count { other.words[j] & lanes.words[j] != 0 }
-    }
+    for k in 0..rack_size { common[k] |= @words[i][k] & lanes.words[i] }
   }
 
   bitmasks.bitmask_x16(k => common[k] != 0)

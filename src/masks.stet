@@ -165,15 +165,8 @@ fn Shape.new(piece: Piece, axis: Axis) -> Shape {
 
   cells = piece.cells.map(cell => cell.turned(axis))
   var blocks = cells.map(cell => Bounds { low: cell, high: cell })
-  prove every i, cell in piece.cells { blocks[i].holds(vector(cell).turned(axis)) }
-  for way in Axis.all {
-    invariant are_solid(blocks)
-    invariant every cell: Vector { fill(blocks, cell) == has_turned(piece, axis, cell) }
+  for way in Axis.all { blocks = merged(blocks, way) }
 
-    blocks = merged(blocks, way)
-  }
-
-  prove every i, cell in piece.cells { vector(cells[i]) == vector(cell).turned(axis) }
   Shape { bounds: Bounds.around(cells), blocks, piece: proof_only(piece), axis }
 }
 
@@ -200,10 +193,6 @@ fn merged(blocks: [Bounds], axis: Axis) -> List<Bounds> {
       }
     } else {
       joined.push(block)
-    }
-
-    prove every cell: Vector {
-      fill(joined, cell) == (fill(before, cell) or block.holds(cell))
     }
   }
 
@@ -249,13 +238,7 @@ fn Mask.new(first: Shape, second: Shape) -> Mask {
   low = covered.low.moved(:x, -((64 * words_per_line - size.x) / 2))
   var mask = Mask { low, size, words_per_line, words }
   for i, own in first.blocks {
-    invariant mask.low == low, mask.size == size, mask.words_per_line == words_per_line
-    invariant every offset: Vector {
-      mask.has(offset) == any_touch(first.blocks[..i], second.blocks, offset)
-    }
-
     for j, other in second.blocks {
-      invariant mask.low == low, mask.size == size, mask.words_per_line == words_per_line
       invariant every offset: Vector {
         mask.has(offset)
           == (any_touch(first.blocks[..i], second.blocks, offset)
@@ -281,10 +264,6 @@ inline fn Mask.mark(edit self, offsets: Bounds) {
 
   (low, high) = (offsets.low.minus(@low), offsets.high.minus(@low))
   for z in low.z..high.z + 1 {
-    invariant every offset: Vector {
-      @has(offset) == ((old self).has(offset) or (offsets.holds(offset) and offset.z - @low.z < z))
-    }
-
     for y in low.y..high.y + 1 {
       invariant every offset: Vector {
         at = offset.minus(vector(@low))
@@ -302,8 +281,6 @@ inline fn Mask.mark_line(edit self, y: Int, z: Int, first: Int, last: Int) {
   claim every offset: Vector {
     at = offset.minus(vector(@low))
     @has(offset) == ((old self).has(offset) or (at.y == y and at.z == z and first <= at.x <= last))
-  } by {
-    lines_are_apart(@size.y, @words_per_line, y, z, offset.y - @low.y, offset.z - @low.z)
   }
 
   line = 64 * @line_start(y, z)
@@ -320,10 +297,6 @@ inline fn set_bits(edit words: [u64], first: Size, last: Size) {
 
   for index in first / 64..last / 64 + 1 {
     invariant index == first / 64 or index <= words.size
-    invariant every at in 0..64 * words.size {
-      has_bit_at(words, at)
-        == (has_bit_at(old words, at) or (first <= at <= last and at < 64 * index))
-    }
 
     words[index] |= bit_range(max(first - 64 * index, 0), min(last - 64 * index, 63))
   }
@@ -368,7 +341,6 @@ fn masks_along(puzzle: Puzzle, axis: Axis) -> List<List<Mask>> {
   claim are_masks_of(result, puzzle.pieces, axis)
 
   shapes = List.filled_by(puzzle.pieces.size, piece => Shape.new(puzzle.pieces[piece], axis))
-  prove every i, shape in shapes { shape.piece == puzzle.pieces[i] and shape.axis == axis }
   parallel.filled_by(shapes.size, first => masks_against(shapes[first], shapes[..first]))
 }
 
@@ -394,11 +366,6 @@ pub inline fn Masks.room(self, piece: Int, earlier: Int, offset: Point, axis: Ax
   room = mask.room(offset.turned(axis))
   spec (first, second, at) = (@pieces[piece], @pieces[earlier], vector(offset))
   prove mask.is_of(first, second, axis)
-  prove every travel: Int {
-    meets(first, second, at, axis, travel) == mask.has(at.turned(axis).moved(:x, travel))
-  } by {
-    mask_has_meeting(mask, first, second, at, axis, travel)
-  }
 
   prove every travel: Int {
     meets(second, first, at.opposite(), axis, travel)

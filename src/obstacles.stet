@@ -65,7 +65,6 @@ inline fn spread(links: [Group; 64], piece: Int, known: Group) -> Group {
   var reached = known | group.only(piece), waiting = group.only(piece)
   while waiting != 0 {
     invariant includes(reached, known), has_bit(reached, piece), includes(reached, waiting)
-    invariant is_forced(links, piece, known, reached)
     invariant every a in 0..64 {
       every b in 0..64 {
         if has_bit(reached, a) and has_bit(links[a], b) {
@@ -103,7 +102,6 @@ pub inline fn Obstacles.cycle_through(self, piece: Int) -> Group {
     if @lets_go(moving) { includes(moving, cycle) or includes(~moving, cycle) }
   } by {
     others_are_held(self, moving)
-    cases has_bit(moving, piece)
   }
 
   cycle
@@ -215,22 +213,12 @@ pub fn Obstacles.next_group(self, cluster: Group, edit choices: List<Choice>) ->
       }
     }
 
-    spec before = choices
     _ = choices.pop()
-    prove every moving: Group {
-      if any_allows(before, moving) { any_allows(choices, moving) or choice.allows(moving) }
-    }
 
     if choice.going | choice.still != cluster {
       (staying, going) = @branch(cluster, choice)
-      spec rest = choices
       choices.push(going)
       choices.push(staying)
-      prove every moving: Group {
-        if any_allows(rest, moving) or going.allows(moving) or staying.allows(moving) {
-          any_allows(choices, moving)
-        }
-      }
     } else {
       prove every moving: Group {
         if includes(cluster, moving) and choice.allows(moving) { moving == choice.going }

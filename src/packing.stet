@@ -130,8 +130,6 @@ fn slack_along(bounds: [Bounds], cluster: Group, axis: Axis) -> Int {
 
   var slack = 0
   for piece, own in bounds {
-    invariant slack == chain_length(bounds, cluster, axis, piece)
-
     if cluster & group.only(piece) != 0 { slack += own.high.minus(own.low).along(axis) }
   }
 
@@ -211,7 +209,6 @@ pub fn Packing.pack<n>(self, offsets: [Point]) -> Key<n> {
     }
   }
 
-  proof unfold are_alike(@position_of(key), motion.position(@pieces, @cluster, offsets))
   key
 }
 
@@ -280,7 +277,6 @@ pub inline fn Packing.stored_offset<n>(self, key: Key<n>, piece: Int) -> Point {
   [x, y, z] = @slots[piece].fields
   proof {
     field.bits_fit_width(x, word_of(x, key))
-    field.bits_fit_width(y, word_of(y, key))
     field.bits_fit_width(z, word_of(z, key))
   }
 
@@ -370,11 +366,7 @@ pub inline fn Packing.change<n>(self, units: [[Key<n>; 3]], slide: Slide) -> Key
 
   Slide { moving, axis, distance } = @with_anchor_still(slide)
   var sum = Key<n> { words: [0; n] }, left = moving
-  proof nothing_is_added(self, sum, moving, axis, distance)
   while left != 0 {
-    invariant group.includes(moving, left)
-    invariant if @has_units(units) { adds(self, sum, moving, left, axis, distance) }
-
     piece = left.trailing_zeros()
     unit = units[piece][Int(axis)]
     proof if @has_units(units) {

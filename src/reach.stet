@@ -39,8 +39,6 @@ spec fn has_all_within(start: Position, count: Int, known: [Position]) -> Bool {
 pub proof fn search_begins(start: Position, known: [Position]) {
   require is_among(start, known)
   claim is_searched(start, 0, known, 0)
-
-  unfold is_searched(start, 0, known, 0)
 }
 
 pub proof fn level_is_done(
@@ -55,20 +53,8 @@ pub proof fn level_is_done(
   claim is_searched(start, depth + 1, more, known.size)
 
   unfold is_searched(start, depth, known, done)
-  prove every i, here in known { more[i] == here and is_done(here, more) } by {
-    if i < done {
-      prove is_done(known[..done][i], known)
-      prove every other: Position {
-        if is_among(other, known) { is_among(other, more) }
-      }
-
-      unfold is_done(here, known)
-      unfold is_done(here, more)
-    }
-  }
 
   one_slide_further(start, depth, known, more)
-  unfold is_searched(start, depth + 1, more, known.size)
 }
 
 // Nothing comes free within the levels that are finished, or ever, if there's no next level.
@@ -76,7 +62,6 @@ pub proof fn search_is_right(start: Position, depth: Int, known: [Position], don
   require depth >= 0, is_searched(start, depth, known, done)
   claim start.holds_for(depth), if done == known.size { start.is_locked() }
 
-  unfold is_searched(start, depth, known, done)
   if done == known.size {
     prove every route: Route {
       if start.after_all(route.slides) is some(end) { end.is_shut() }
@@ -120,8 +105,6 @@ proof fn one_slide_further(start: Position, count: Int, known: [Position], more:
   } by {
     if route.slides.last() is some(last)
         and start.after_all(route.slides[..route.slides.size - 1]) is some(from) {
-      earlier = Route { slides: route.slides[..route.slides.size - 1] }
-      prove start.after_all(earlier.slides) == from, is_among(from, known)
       slide_stays_among(from, last, known, more)
     }
   }
@@ -141,29 +124,14 @@ proof fn slide_stays_among(from: Position, slide: Slide, known: [Position], more
     }
   } by {
     alike_slide_alike(here, from, slide)
-    unfold is_done(here, more)
     if is_possible {
       slide_is_listed(here, slide)
       listed = forward(here, slide)
       if is_forward(here, listed) {
         prove is_among(here.after(listed), more)
         alike_is_transitive(here.after(listed), here.after(slide), from.after(slide))
-        alike_is_among(here.after(listed), from.after(slide), more)
-      } else {
-        alike_is_transitive(here, here.after(slide), from.after(slide))
       }
     }
-  }
-}
-
-proof fn alike_is_among(first: Position, second: Position, known: [Position]) {
-  require is_among(first, known), are_alike(first, second)
-  claim is_among(second, known)
-
-  prove every other in known {
-    if are_alike(other, first) { are_alike(other, second) }
-  } by {
-    alike_is_transitive(other, first, second)
   }
 }
 
@@ -174,8 +142,6 @@ proof fn alike_slide_alike(first: Position, second: Position, slide: Slide) {
     == second.can_slide(slide.moving, slide.axis, slide.distance)
   claim are_alike(first.after(slide), second.after(slide))
 
-  unfold are_alike(first, second)
-  unfold are_alike(first.after(slide), second.after(slide))
   prove every moving: Group {
     every axis: Axis {
       every travel: Int {
@@ -187,10 +153,6 @@ proof fn alike_slide_alike(first: Position, second: Position, slide: Slide) {
 
 proof fn alike_is_transitive(first: Position, second: Position, third: Position) {
   claim if are_alike(first, second) and are_alike(second, third) { are_alike(first, third) }
-
-  unfold are_alike(first, second)
-  unfold are_alike(second, third)
-  unfold are_alike(first, third)
 }
 
 // Returns the same slide as a survey would list it: in the positive direction, and with only the
@@ -240,7 +202,6 @@ proof fn slide_is_listed(here: Position, slide: Slide) {
     blocks_either_way(here, slide.moving, slide.axis, travel)
   }
 
-  prove not here.frees(listed.moving, slide.axis)
   if is_forward(here, listed) {
     prove listed.distance == slide.distance.abs()
     unfold are_alike(here.after(listed), here.after(slide))

@@ -47,10 +47,7 @@ pub proof fn locked_part_stays_together(
   part_can_follow(as_drawn(pieces, whole), part, slides)
   if as_drawn(pieces, whole).after_all(slides) is some(end) {
     part_is_no_more_blocked(end, part, moving, axis)
-    route = Route { slides }
-    prove as_drawn(pieces, part).after_all(route.slides) == Position { ..end, cluster: part }
     prove Position { ..end, cluster: part }.is_shut()
-    prove not Position { ..end, cluster: part }.frees(moving & part, axis)
   }
 }
 
@@ -93,7 +90,6 @@ fn Referee.search(self, cluster: Group, max_positions: Int) -> Finding {
   claim result.is_true_of(as_drawn(@puzzle.pieces, cluster))
 
   offsets = List.filled(@puzzle.pieces.size, geometry.origin)
-  prove motion.position(@puzzle.pieces, cluster, offsets) == as_drawn(@puzzle.pieces, cluster)
   search.find_exit(@puzzle, @masks, cluster, offsets, max_positions, @core_count, Pace {
     takes_short_cuts: false,
   })

@@ -154,11 +154,9 @@ fn layout_after(before: [Standing], taken: Step) -> Layout? {
       }
     }
 
-    prove is_carried(taken, piece, standing, now)
     after.push(now)
   }
 
-  prove is_possible(taken, before)
   after
 }
 
@@ -172,11 +170,7 @@ fn side(pieces: [Placed], layout: [Standing]) -> Group? {
   }
 
   var listed: Group = 0
-  for done, placed in pieces {
-    invariant are_placed(pieces[..done], layout), (listed == 0) == (done == 0)
-    invariant every earlier in pieces[..done] { earlier.index < 64 }
-    invariant every piece in 0..64 { has_bit(listed, piece) == lists(pieces[..done], piece) }
-
+  for placed in pieces {
     standing = try layout.get(placed.index)
     if standing.placed != placed or listed & group.only(placed.index) != 0 { return none }
     listed |= group.only(placed.index)
@@ -202,20 +196,4 @@ pub proof fn undoing_leads_back(before: [Standing], taken: Step, after: [Standin
   claim leads(after, back, before)
 
   prove every piece: Int { lists(back.moving, piece) == lists(taken.moving, piece) }
-  prove are_placed(back.moving, after) by {
-    prove every k, placed in taken.moving {
-      is_carried(taken, placed.index, before[placed.index], after[placed.index])
-    }
-  }
-
-  prove are_placed(back.still, after)
-  prove every i, was in after { is_carried(back, i, was, before[i]) }
-  prove every k, mover in back.moving {
-    every is_ahead: Bool {
-      is_beyond(mover, back.axis, 0, is_ahead, back.still)
-          == is_beyond(taken.moving[k], back.axis, taken.distance, is_ahead, back.still)
-        and is_beyond(mover, back.axis, back.distance, is_ahead, back.still)
-          == is_beyond(taken.moving[k], back.axis, 0, is_ahead, back.still)
-    }
-  }
 }

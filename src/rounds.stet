@@ -188,12 +188,6 @@ pub fn Progress.end_level(edit self, shares: [Share], end: Size) {
 
   var tried = @level_start
   for share in shares {
-    invariant every position in @level_start..tried {
-      any earlier in shares {
-        not earlier.has_skipped and earlier.first <= position < earlier.next
-      }
-    }
-
     if share.first == tried and not share.has_skipped { tried = share.next }
   }
 

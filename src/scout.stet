@@ -99,10 +99,6 @@ fn list_along(edit survey: Survey, limit: Int, edit slides: List<Slide>) {
   }
 
   while slides.size <= limit and survey.next_slide() is some((moving, distance)) {
-    invariant survey.position == old survey.position,
-      survey.axis == old survey.axis,
-      survey.cluster == old survey.cluster
-    invariant slides.size >= old slides.size, every slide in old slides { slides.has(slide) }
     invariant every slide: Slide {
       if is_pending(old survey, slide) { slides.has(slide) or is_pending(survey, slide) }
     }

@@ -93,8 +93,6 @@ fn run_with_twins<n>(job: Job, puzzle: Puzzle) -> Finding {
   var census: Census<n>? = none, needs_search = false
   var next_atlas_try = job.pace.positions_before_atlas
   loop {
-    invariant search.job.start() == job.start()
-
     search.do_level()
     if search.progress.is_finished() { return finish(job, search) }
     sample = search.level().last_items(mixing_sample)

@@ -27,9 +27,6 @@ pub inline fn Sieve.leads_of(self, lane: Size) -> [Lead] {
   }
 
   leads = @leads[@lead_starts[lane]..@lead_starts[lane + 1]]
-  prove every i in Int(@lead_starts[lane])..Int(@lead_starts[lane + 1]) {
-    leads[i - @lead_starts[lane]] == @leads[i]
-  }
 
   leads
 }
@@ -96,17 +93,11 @@ pub simd fn Sieve.sift<n>(
       reached.prefetch(hashes[i])
       choices[i] = slide_counts[edge.lane]
       slide_counts[edge.lane] += 1
-      prove edges[..64 * block + i + 1] == edges[..64 * block + i] + [edge]
     }
 
-    spec before = @unsorted[..found]
     @unsorted.grow_to(found + 64, Lead {})
     missing = missing_edges(keys, part, moves, hashes, reached)
     add_leads(part, missing, choices, edit @unsorted, edit found)
-    prove edges[..min(64 * block + 64, edges.size)] == edges[..64 * block] + part
-    prove every edge: Edge {
-      if is_listed(edge, before) { is_listed(edge, @unsorted[..found]) }
-    }
   }
 
   @leads.grow_to(found, Lead {})
@@ -178,16 +169,13 @@ inline fn add_leads(
 
   var left = missing
   while left != 0 {
-    invariant old count <= count <= leads.size, leads[..old count] == (old leads)[..old count]
     invariant every i, edge in edges {
       if has_bit(missing & ~left, i) { is_listed(edge, leads[..count]) }
     }
 
     at = group.take_first(edit left)
-    spec before = leads[..count]
     leads[count] = Lead { lane: edges[at].lane, move: edges[at].move, choice: choices[at] }
     count += 1
-    prove leads[..count] == before + [leads[count - 1]]
   }
 }
 
@@ -213,11 +201,7 @@ inline fn sort_by_lane(leads: [Lead], edit sorted: [Lead]) -> [u32; lane_count +
   }
 
   var starts = [u32(0); lane_count + 2]
-  for done, lead in leads {
-    invariant every i, count in starts { count == count_in(leads[..done], i - 2) }
-
-    starts[Int(lead.lane) + 2] += 1
-  }
+  for lead in leads { starts[Int(lead.lane) + 2] += 1 }
 
   for lane in 0..lane_count {
     invariant every i, count in starts {

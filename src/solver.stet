@@ -75,6 +75,7 @@ pub fn solve(
   var bench = Bench { pieces: step.as_drawn(puzzle) }, waiting: List<Group> = [whole]
   var stuck = List<Stuck>(), positions = i128(0), is_proved = true, fewest_moves = 0
   while waiting.pop() is some(cluster) {
+    // Each answer so far is proved, unless a short cut was too large to confirm.
     invariant positions >= 0,
       is_proved or (positions > max_to_confirm and max_to_confirm != Int.max_value())
     invariant is_proved or any search.find_exit returned finding { finding.took_short_cut }
@@ -82,6 +83,7 @@ pub fn solve(
       if is_proved and left.is_locked { is_locked_part(puzzle, left.cluster) }
     }
 
+    // Only the first search sets `fewest_moves`, and the plan is compared with it below.
     invariant drawn.holds_for(fewest_moves - 1), bench.pieces.size == puzzle.pieces.size
 
     if cluster.count_ones() == 1 { continue }
@@ -153,8 +155,6 @@ fn leaves_just(layout: [Standing], stuck: [Stuck]) -> Bool {
   claim if result and stuck.is_empty() { is_loose(layout) }
 
   for piece, standing in layout {
-    invariant if stuck.is_empty() { is_loose(layout[..piece]) }
-
     together = stuck.first_where(left => left.cluster & group.only(piece) != 0)
     if standing.cluster != (together?.cluster else group.only(piece)) { return false }
     if together is some(left) and not left.pieces.has(standing.placed) { return false }

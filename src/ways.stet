@@ -94,7 +94,6 @@ pub fn Ways.measure(
     }
 
     for done, other in members[..index] {
-      invariant @are_real(position, axis, 1)
       invariant every a in members[..index] {
         every b in members[..index] { @know(position, axis, 1, a, b) }
       }
@@ -153,18 +152,6 @@ pub proof fn obstacles_are_exact(ways: Ways, position: Position, axis: Axis, dis
   claim every moving: Group {
     (splits(position.cluster, moving) and ways.in_line.lets_go(moving))
       == position.frees(moving, axis)
-  }
-
-  prove every a in 0..64 {
-    every b in 0..64 {
-      ways.near.has(a, b) == is_hit(position, axis, a, b, distance)
-    }
-  }
-
-  prove every a in 0..64 {
-    every b in 0..64 {
-      ways.in_line.has(a, b) == is_hit(position, axis, a, b, unlimited)
-    }
   }
 
   hits_decide_slides(ways.near, position, axis, distance)

@@ -200,8 +200,6 @@ inline fn always_touching(
     invariant all_touch(touching, axis, positions)
 
     for j, second in members[..i] {
-      invariant all_touch(touching, axis, positions)
-
       pair = apart[i][j]
       touching.add_if(pair.bytes[2 * Int(axis)] == 0, first, second)
       touching.add_if(pair.bytes[2 * Int(axis) + 1] == 0, second, first)
@@ -266,9 +264,6 @@ inline fn clear_tables(edit hits: Hits, contacts: Contacts) -> u32 {
   if size > max_table_cells { fail TooLoose {} }
   hits.tables.clear()
   hits.tables.grow_to(size, Lanes {})
-  prove every index, lanes in hits.tables { is_true_at(index, lanes, hits.view(), 1) } by {
-    blank_entry_is_true(index, hits.view())
-  }
 
   u32(area)
 }
@@ -291,10 +286,6 @@ inline fn add_contacts(
     are_true_from(1, z, shapes[2].view())
 
   for contact in contacts.all() {
-    invariant are_true_from(1, x, shapes[0].view()),
-      are_true_from(1, y, shapes[1].view()),
-      are_true_from(1, z, shapes[2].view())
-
     lanes = contacts.lanes[contact.first].both(contacts.lanes[contact.second])
     at = cells_of(
       contact.distances,
@@ -404,21 +395,14 @@ simd fn list(
       distance,
     )
     distance += 1
-    spec size = count
     count = hits.keep_unblocked(edit parties[..count], distance, proof_only(wanted.lanes))
-    prove parties[..size][..count] == parties[..count]
   }
-
-  proof no_slide_is_longer(offers, view, wanted.lanes, distance)
 }
 
 inline fn offer_all(parties: [Party], axis: Axis, distance: Int, edit offers: List<Offer>) {
   claim (old offers).is_prefix_of(offers), are_offered(parties, axis, distance, offers)
 
-  for done, party in parties {
-    invariant (old offers).is_prefix_of(offers),
-      are_offered(parties[..done], axis, distance, offers)
-
+  for party in parties {
     offers.push(Offer { slide: Slide { moving: party.pieces, axis, distance }, lanes: party.lanes })
   }
 }

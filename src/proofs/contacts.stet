@@ -122,12 +122,6 @@ proof fn one_more_spot_is_paired(
   }
 
   claim are_pairs_before(first + 1, before + added, spots, lanes)
-
-  prove every a in 0..spots.size {
-    every b in 0..spots.size {
-      if lists(before, a, b) or lists(added, a, b) { lists(before + added, a, b) }
-    }
-  }
 }
 
 spec fn are_same_pairs(now: [Contact], before: [Contact]) -> Bool {
@@ -201,12 +195,6 @@ spec fn is_right(memo: Memo, packing: Packing, members: [Int]) -> Bool {
   }
 }
 
-proof fn blank_memo_is_right(packing: Packing, members: [Int]) {
-  claim is_right(Memo {}, packing, members)
-
-  unfold is_right(Memo {}, packing, members)
-}
-
 proof fn codes_add_up(
   contact: Contact,
   first: [u64],
@@ -236,9 +224,6 @@ proof fn memo_is_used(
   claim if memo.code == first[contact.first] +% second[contact.second] {
     is_measured(contact, spots, packing, members)
   }
-
-  codes_add_up(contact, first, second, spots, packing, members)
-  unfold is_right(memo, packing, members)
 }
 
 proof fn memo_is_made(
@@ -257,87 +242,6 @@ proof fn memo_is_made(
   claim is_right(memo, packing, members)
 
   codes_add_up(contact, first, second, spots, packing, members)
-  prove every a: Spot {
-    every b: Spot {
-      if is_stored(a, packing, members)
-          and is_stored(b, packing, members)
-          and pair_code(a, b, packing, members) == memo.code {
-        are_between(memo.distances, a, b, packing, members)
-      }
-    }
-  } by {
-    code_identifies_pair(a, b, spots[contact.first], spots[contact.second], packing, members)
-  }
-
-  unfold is_right(memo, packing, members)
-}
-
-proof fn code_identifies_pair(
-  a: Spot,
-  b: Spot,
-  c: Spot,
-  d: Spot,
-  packing: Packing,
-  members: [Int],
-) {
-  require every spot in [a, b, c, d] { is_stored(spot, packing, members) }
-  require pair_code(a, b, packing, members) == pair_code(c, d, packing, members)
-  claim a.member == c.member, b.member == d.member
-  claim vector(a.offset).minus(vector(b.offset)) == vector(c.offset).minus(vector(d.offset))
-
-  prove is_stored(a, packing, members),
-    is_stored(b, packing, members),
-    is_stored(c, packing, members),
-    is_stored(d, packing, members)
-  prove a.member == c.member
-  prove b.member == d.member
-  prove a.offset.z - b.offset.z == c.offset.z - d.offset.z
-  prove a.offset.y - b.offset.y == c.offset.y - d.offset.y
-}
-
-proof fn rooms_give_distances(
-  distances: Distances,
-  rooms: [masks.Room],
-  packing: Packing,
-  first: Int,
-  second: Int,
-  offset: Vector,
-) {
-  require 0 <= second < first < packing.pieces.size, rooms.size == 3
-  require every axis: Axis {
-    room = rooms[Int(axis)]
-    masks.is_room(room.ahead, packing.pieces[first], packing.pieces[second], offset, axis)
-      and masks.is_room(
-        room.behind,
-        packing.pieces[second],
-        packing.pieces[first],
-        offset.opposite(),
-        axis,
-      )
-      and distances.bytes[2 * Int(axis)] == hit_distance(room.ahead)
-      and distances.bytes[2 * Int(axis) + 1] == hit_distance(room.behind)
-  }
-
-  claim are_distances(distances, packing, first, second, offset)
-
-  prove every here: Position {
-    if here.pieces == packing.pieces
-        and here.has(first)
-        and here.has(second)
-        and here.offsets[first].minus(here.offsets[second]) == offset {
-      distances.are_true(here, first, second)
-    }
-  } by {
-    prove every axis: Axis {
-      room = rooms[Int(axis)]
-      (room.ahead == masks.unlimited or here.runs_into(first, second, axis, room.ahead + 1))
-        and (room.behind == masks.unlimited or here.runs_into(second, first, axis, room.behind + 1))
-    }
-
-    unfold distances.are_true(here, first, second)
-  }
-
-  unfold are_distances(distances, packing, first, second, offset)
 }
 
 proof fn contacts_describe(
@@ -363,30 +267,6 @@ proof fn contacts_describe(
 
   claim done.describe(positions)
 
-  prove every contact in done.room[..done.count] {
-    every lane, here in positions {
-      if done.is_in(contact, lane) {
-        contact.distances.are_true(
-          here,
-          members[spots[contact.first].member],
-          members[spots[contact.second].member],
-        )
-      }
-    }
-  } by {
-    (first, second) = (spots[contact.first], spots[contact.second])
-    prove is_placed(first, done.lanes[contact.first], members, positions),
-      is_placed(second, done.lanes[contact.second], members, positions)
-    prove here.has(members[first.member]), here.has(members[second.member])
-    unfold are_distances(
-      contact.distances,
-      packing,
-      members[first.member],
-      members[second.member],
-      vector(first.offset).minus(vector(second.offset)),
-    )
-  }
-
   prove every a, first in spots {
     every b, second in spots {
       every lane in 0..lane_count {
@@ -398,16 +278,6 @@ proof fn contacts_describe(
       }
     }
   } by {
-    prove done.lanes[a].meets(done.lanes[b])
     prove lists(paired.room[..done.count], a, b)
-    prove lists(done.room[..done.count], a, b)
-  }
-
-  prove every lane in 0..positions.size {
-    every i in 0..members.size {
-      every j in 0..i { done.has_contact(lane, i, j) }
-    }
-  } by {
-    prove done.has_spot(i, lane), done.has_spot(j, lane)
   }
 }

@@ -1,23 +1,8 @@
 part of hits
 
-proof fn digits_are_unique(base: Int, high: Int, low: Int, other_high: Int, other_low: Int) {
-  claim if 0 <= low < base
-      and 0 <= other_low < base
-      and high * base + low == other_high * base + other_low {
-    high == other_high and low == other_low
-  }
-}
-
 proof fn dragging_goes_on(view: View, lanes: Lanes, table: Int, a: Int, b: Int) {
   require all_drag(view, lanes, table, a, b)
   claim all_drag(view, lanes, 0, a, b)
-
-  prove every lane in 0..lane_count {
-    if drags(view, lane, table, a, b) { drags(view, lane, 0, a, b) }
-  } by {
-    unfold drags(view, lane, table, a, b)
-    unfold drags(view, lane, 0, a, b)
-  }
 }
 
 proof fn dragging_is_transitive(view: View, table: Int, a: Int, b: Int, c: Int) {
@@ -25,18 +10,6 @@ proof fn dragging_is_transitive(view: View, table: Int, a: Int, b: Int, c: Int) 
     if drags(view, lane, table, a, b) and drags(view, lane, table, b, c) {
       drags(view, lane, table, a, c)
     }
-  } by {
-    unfold drags(view, lane, table, a, b)
-    unfold drags(view, lane, table, b, c)
-    unfold drags(view, lane, table, a, c)
-  }
-}
-
-proof fn clump_drags_itself(view: View, lanes: Lanes, a: Int) {
-  claim all_drag(view, lanes, 0, a, a)
-
-  prove every lane in 0..lane_count { drags(view, lane, 0, a, a) } by {
-    unfold drags(view, lane, 0, a, a)
   }
 }
 
@@ -48,9 +21,6 @@ spec fn is_summed_before(end: Int, tables: [Lanes], view: View) -> Bool {
 
 proof fn true_from_here_on(index: Int, lanes: Lanes, view: View) {
   claim if is_true_at(index, lanes, view, 0) { is_true_at(index, lanes, view, 1) }
-
-  unfold is_true_at(index, lanes, view, 0)
-  unfold is_true_at(index, lanes, view, 1)
 }
 
 proof fn all_is_summed(tables: [Lanes], view: View) {
@@ -59,15 +29,6 @@ proof fn all_is_summed(tables: [Lanes], view: View) {
   require is_summed_before(side * side, tables, view)
 
   claim are_true_from(0, tables, view)
-
-  prove every a in 0..side {
-    every b in 0..side { cell_of(side, 0, a, b) < side * side }
-  }
-
-  prove every index, lanes in tables { is_true_at(index, lanes, view, 0) } by {
-    unfold is_true_at(index, lanes, view, 0)
-    unfold is_true_at(index, lanes, view, 1)
-  }
 }
 
 proof fn piece_goes_with_clump(view: View, lane: Int, moving: Group, piece: Int) {
@@ -103,12 +64,10 @@ proof fn tied_lanes_are_shut(view: View, shut: Lanes) {
     prove can_go(view, lane, moving, reach_of(0)), can_go(view, lane, moving, 1)
     prove every c in 1..view.clumps.size { goes(view, moving, c) == goes(view, moving, 0) } by {
       unfold drags(view, lane, 0, 0, c)
-      unfold drags(view, lane, 0, c, 0)
     }
 
     group.sides_have_pieces(here.cluster, moving)
     piece_goes_with_clump(view, lane, moving, moving.trailing_zeros())
-    piece_goes_with_clump(view, lane, moving, (here.cluster & ~moving).trailing_zeros())
   }
 }
 
@@ -226,9 +185,6 @@ proof fn demand_binds_party(
             or goes(view, moving, clump))
       }
     }
-  } by {
-    unfold drags(view, lane, 1, clump, earlier)
-    unfold drags(view, lane, 1, earlier, clump)
   }
 }
 
@@ -270,14 +226,4 @@ proof fn hit_blocks_party(party: Party, hit: Lanes, view: View, distance: Int, a
   require 0 < distance < horizon, all_drag(view, hit, distance, a, b)
   require has_bit(party.clumps, a), not has_bit(party.clumps, b), 0 <= b < min(view.clumps.size, 64)
   claim is_blocked(party, hit, view, distance)
-
-  prove every lane in 0..lane_count {
-    every moving: Group {
-      if hit.holds(lane) and can_go(view, lane, moving, distance) and goes(view, moving, a) {
-        goes(view, moving, b)
-      }
-    }
-  } by {
-    unfold drags(view, lane, distance, a, b)
-  }
 }

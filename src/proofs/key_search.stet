@@ -40,13 +40,6 @@ proof fn tried_stays<n>(
 ) {
   require known.is_prefix_of(more), every find in finds { is_met(find.key, more, more_finds) }
   claim if is_tried(number, packing, known, finds) { is_tried(number, packing, more, more_finds) }
-
-  prove every key: Key<n> {
-    if is_met(key, known, finds) { is_met(key, more, more_finds) }
-  }
-
-  unfold is_tried(number, packing, known, finds)
-  unfold is_tried(number, packing, more, more_finds)
 }
 
 // Unless it has skipped some, the share has tried each position that it has got past since.
@@ -77,11 +70,8 @@ proof fn going_on_adds_up<n>(
     goes_on(second, third, packing, known, more)
   claim goes_on(first, third, packing, known, more)
 
-  prove every i, find in finds { more[i].key == find.key }
   prove every number in first.next..second.next {
     if is_tried(number, packing, known, finds) { is_tried(number, packing, known, more) }
-  } by {
-    tried_stays(number, packing, known, finds, known, more)
   }
 }
 
@@ -122,13 +112,6 @@ proof fn one_more_crew_worked<n>(
   require are_worked_by(crews, before, packing, known), shares.size == before.size
   require every i, share in shares { goes_on(before[i], share, packing, known, crew.finds) }
   claim are_worked_by(crews + [crew], shares, packing, known)
-
-  prove (crews + [crew])[crews.size].finds == crew.finds
-  prove every number: Int {
-    if is_tried_by(crews, number, packing, known) or is_tried(number, packing, known, crew.finds) {
-      is_tried_by(crews + [crew], number, packing, known)
-    }
-  }
 }
 
 proof fn finds_are_admitted<n>(
@@ -181,7 +164,6 @@ proof fn level_is_worked<n>(
     prove is_tried(number, packing, more, List<Find<n>>())
     unfold is_tried(number, packing, more, List<Find<n>>())
     prove every key in more { after.has(packing.position_of(key)) }
-    unfold reach.is_done(here, after)
   }
 
   reach.level_is_done(start, depth, before, done, after)
@@ -224,7 +206,6 @@ proof fn lane_is_tried<n>(crew: Crew<n>, lane: Int, known: [Key<n>], leads: [Lea
 
   (packing, key) = (batch.job.packing, known[number])
   here = packing.position_of(key)
-  prove known[crew.batch_start..crew.batch_end][lane] == key
   prove batch.is_right_about(lane, key, :slides),
     edges_from(batch.edges(), lane) <= batch.job.max_positions
   prove every edge in batch.edges() {
@@ -234,11 +215,5 @@ proof fn lane_is_tried<n>(crew: Crew<n>, lane: Int, known: [Key<n>], leads: [Lea
       is_met(key.plus(move.change), known, crew.finds)
         and are_alike(packing.position_of(key.plus(move.change)), here.after(move.slide))
     }
-  } by {
-    if batch.moves.get(edge.move) is some(move) {
-      unfold packing.is_change(move.change, move.slide)
-    }
   }
-
-  unfold is_tried(number, packing, known, crew.finds)
 }

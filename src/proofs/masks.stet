@@ -1,17 +1,5 @@
 part of masks
 
-// No two lines of a mask share a word.
-proof fn lines_are_apart(rows: Int, words_per_line: Int, y: Int, z: Int, y2: Int, z2: Int) {
-  claim if 0 <= y < rows and 0 <= y2 < rows and words_per_line >= 0 and (y != y2 or z != z2) {
-    (line_of(rows, words_per_line, y, z) - line_of(rows, words_per_line, y2, z2)).abs()
-      >= words_per_line
-  }
-
-  if 0 <= y < rows and 0 <= y2 < rows and (y != y2 or z != z2) {
-    prove z * rows + y != z2 * rows + y2
-  }
-}
-
 // Returns a cell of the first block that's in the second at this offset, if they touch.
 spec fn common_cell(first: Bounds, second: Bounds, offset: Vector) -> Vector {
   Vector {
@@ -38,7 +26,6 @@ proof fn blocks_stand_for_cells(own: Shape, other: Shape) {
     touching_shapes_share_a_cell(own, other, offset.turned(axis))
     prove every a in first.cells { fill(own.blocks, vector(a).turned(axis)) }
     prove every b in second.cells { fill(other.blocks, vector(b).turned(axis)) }
-    cases axis
   }
 }
 
@@ -72,7 +59,4 @@ proof fn mask_has_meeting(
     == mask.has(offset.turned(axis).moved(:x, travel))
   claim meets(second, first, offset.opposite(), axis, -travel)
     == meets(first, second, offset, axis, travel)
-
-  unfold mask.is_of(first, second, axis)
-  prove offset.moved(axis, travel).turned(axis) == offset.turned(axis).moved(:x, travel)
 }

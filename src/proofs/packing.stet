@@ -103,7 +103,6 @@ proof fn slide_leaves_no_gap(here: Position, slide: Slide) {
       if group.splits(here.cluster, part) { is_tied(here.after(slide), part, axis) }
     }
   } by {
-    prove not here.frees(part, axis)
     prove every a in 0..64 {
       every b in 0..64 {
         every travel: Int {
@@ -132,11 +131,6 @@ proof fn obstacle_stays_ahead(
   }
 
   if travel > 0 and here.runs_into(a, b, axis, travel) {
-    if axis == slide.axis and has_bit(slide.moving, a) and not has_bit(slide.moving, b) {
-      prove here.blocks(slide.moving, axis, travel)
-      prove travel > slide.distance
-    }
-
     after = here.after(slide)
     prove after.offsets[a].minus(after.offsets[b]).along(axis)
       <= here.offsets[a].minus(here.offsets[b]).along(axis) + travel
@@ -185,10 +179,6 @@ proof fn chain_gains_a_piece(bounds: [Bounds], chain: Group, piece: Int, axis: A
   if end > 0 { chain_gains_a_piece(bounds, chain, piece, axis, end - 1) }
 }
 
-proof fn empty_chain(bounds: [Bounds], axis: Axis, end: Int) {
-  claim chain_length(bounds, 0, axis, end) == 0
-}
-
 // With no gap, some piece outside a chain always begins before one inside it ends, and so can join.
 proof fn chain_grows_to_cluster(
   here: Position,
@@ -207,9 +197,7 @@ proof fn chain_grows_to_cluster(
 
   if chain != here.cluster {
     rest = here.cluster & ~chain
-    group.same_members(chain, here.cluster)
     prove group.splits(here.cluster, rest)
-    prove is_tied(here, rest, axis)
     prove every piece in 0..64 {
       every link in 0..64 {
         if has_bit(rest, piece) and not has_bit(rest, link) and trails(here, piece, link, axis) {
@@ -222,7 +210,6 @@ proof fn chain_grows_to_cluster(
       prove bounds[piece].low.along(axis) + here.offsets[piece].along(axis)
         <= bounds[link].high.along(axis) + here.offsets[link].along(axis)
       prove length_of(bounds[piece], axis) >= 0
-      prove longer > chain
       chain_grows_to_cluster(here, bounds, longer, first, axis)
     }
   }
@@ -232,7 +219,6 @@ proof fn cluster_is_chain(here: Position, bounds: [Bounds], first: Int, axis: Ax
   require has_no_gap(here), are_bounds(bounds, here), has_bit(here.cluster, first)
   claim is_chain(here, bounds, here.cluster, first, axis)
 
-  empty_chain(bounds, axis, bounds.size)
   chain_gains_a_piece(bounds, 0, first, axis, bounds.size)
   chain_grows_to_cluster(here, bounds, u64(1) <<% first, first, axis)
 }
@@ -270,15 +256,7 @@ proof fn gapless_position_fits(
         and is_chain(here, bounds, here.cluster, anchor, axis)
     } by {
       cluster_is_chain(here, bounds, piece, axis)
-      cluster_is_chain(here, bounds, anchor, axis)
     }
-
-    prove is_chain(here, bounds, here.cluster, piece, :x)
-      and is_chain(here, bounds, here.cluster, anchor, :x)
-    prove is_chain(here, bounds, here.cluster, piece, :y)
-      and is_chain(here, bounds, here.cluster, anchor, :y)
-    prove is_chain(here, bounds, here.cluster, piece, :z)
-      and is_chain(here, bounds, here.cluster, anchor, :z)
   }
 }
 
@@ -331,19 +309,6 @@ spec fn has_added<n>(
   }
 }
 
-proof fn nothing_is_added<n>(
-  packing: Packing,
-  sum: Key<n>,
-  moving: Group,
-  axis: Axis,
-  distance: Int,
-) {
-  require every i in 0..n { sum.words[i] == 0 }
-  claim adds(packing, sum, moving, moving, axis, distance)
-
-  unfold adds(packing, sum, moving, moving, axis, distance)
-}
-
 proof fn products_add(word: u64, sum: u64, unit: u64, factor: u64) {
   claim word +% (sum +% unit) *% factor == (word +% sum *% factor) +% unit *% factor
 }
@@ -365,8 +330,6 @@ proof fn one_more_is_added<n>(
 
   claim adds(packing, sum.plus(unit), moving, left & (left -% 1), axis, distance)
 
-  unfold adds(packing, sum, moving, left, axis, distance)
-  unfold adds(packing, sum.plus(unit), moving, left & (left -% 1), axis, distance)
   prove every key: Key<n> {
     if has_room(packing, key, moving, axis, distance) {
       has_added(packing, key, sum.plus(unit), moving & ~(left & (left -% 1)), axis, distance)

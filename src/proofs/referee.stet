@@ -23,8 +23,6 @@ proof fn part_can_follow(start: Position, part: Group, slides: [Slide]) {
     part_can_follow(start, part, slides[..slides.size - 1])
     if start.after_all(slides[..slides.size - 1]) is some(before) {
       part_is_no_more_blocked(before, part, last.moving, last.axis)
-      prove Position { ..before, cluster: part }.after(last)
-        == Position { ..before.after(last), cluster: part }
     }
   }
 }
@@ -54,8 +52,6 @@ proof fn caged_pieces_are_locked(pieces: [Piece], cluster: Group, cage: Int) {
     if splits(cluster, moving) {
       group.sides_have_pieces(cluster, moving)
       other = (if has_bit(moving, cage) { cluster & ~moving } else { moving }).trailing_zeros()
-      prove has_bit(cluster, other) and has_bit(moving, other) != has_bit(moving, cage)
-      prove splits(pair(cage, other), moving & pair(cage, other))
       locked_part_stays_together(pieces, pair(cage, other), cluster, route.slides, moving, axis)
     }
   }
@@ -65,10 +61,7 @@ proof fn route_after_slide(start: Position, first: Slide, slides: [Slide]) {
   require start.can_slide(first.moving, first.axis, first.distance)
   claim start.after(first).after_all(slides) == start.after_all([first] + slides)
 
-  if slides.size > 0 {
-    route_after_slide(start, first, slides[..slides.size - 1])
-    prove ([first] + slides)[..slides.size] == [first] + slides[..slides.size - 1]
-  }
+  if slides.size > 0 { route_after_slide(start, first, slides[..slides.size - 1]) }
 }
 
 proof fn slide_keeps_it_locked(start: Position, slide: Slide) {
@@ -81,8 +74,6 @@ proof fn slide_keeps_it_locked(start: Position, slide: Slide) {
     }
   } by {
     route_after_slide(start, slide, route.slides)
-    longer = Route { slides: [slide] + route.slides }
-    prove start.after_all(longer.slides) == start.after(slide).after_all(route.slides)
   }
 }
 

@@ -46,8 +46,6 @@ proof fn touching_pairs_touch(contacts: Contacts, apart: [[Distances; 64]], posi
           and contacts.spots[contact.second].member == j {
         is_near(apart[i][j], here, members[i], members[j])
       }
-    } by {
-      unfold contact.distances.are_true(here, members[i], members[j])
     }
   }
 }
@@ -80,8 +78,6 @@ proof fn cycle_is_rigid(touching: Obstacles, clump: Group, axis: Axis, positions
         }
       }
     }
-
-    unfold is_rigid(here, axis, clump)
   }
 }
 
@@ -154,9 +150,6 @@ proof fn sum_is_cell(side: Int, table: u8, a: Int, b: Int, area: u32, first: u32
     area == side * side,
     first + second == a * side + b
   claim u32(table) *% area +% first +% second == cell_of(side, table, a, b)
-
-  prove area <= 4096, a * side <= 4096
-  prove table * area <= 255 * 4096
 }
 
 proof fn contact_is_true(
@@ -194,9 +187,6 @@ proof fn contact_is_true(
   (a, b) = (clump_at(hits, contacts, contact.first), clump_at(hits, contacts, contact.second))
   first = contacts.members[contacts.spots[contact.first].member]
   second = contacts.members[contacts.spots[contact.second].member]
-  prove a == hits.clump_of[first], b == hits.clump_of[second], a < side, b < side
-  prove are_cells(cells[contact.first], contacts, contact.first, hits),
-    are_cells(cells[contact.second], contacts, contact.second, hits)
   sum_is_cell(
     side,
     ahead,
@@ -222,13 +212,8 @@ proof fn contact_is_true(
     }
   } by {
     if view.positions.get(lane) is some(here) {
-      prove contact.distances.are_true(here, first, second)
-      unfold contact.distances.are_true(here, first, second)
       if ahead > 0 { hit_drags(view, lane, ahead, a, b, first, second) }
       if behind > 0 { hit_drags(view, lane, behind, b, a, second, first) }
-    } else {
-      unfold drags(view, lane, ahead, a, b)
-      unfold drags(view, lane, behind, b, a)
     }
   }
 
@@ -243,10 +228,6 @@ proof fn union_is_true(index: Int, first: Lanes, second: Lanes, both: Lanes, vie
   }
 
   claim is_true_at(index, both, view, 1)
-
-  unfold is_true_at(index, first, view, 1)
-  unfold is_true_at(index, second, view, 1)
-  unfold is_true_at(index, both, view, 1)
 }
 
 // Every slide along the axis, of up to this distance, is offered in each of the lanes that can make
@@ -300,7 +281,6 @@ proof fn one_more_distance_is_offered(
     are_offered(parties, view.axis, distance, after)
   claim has_offers(after, view, lanes, distance)
 
-  offers_stay(before, after)
   prove every lane, here in view.positions {
     every slide: Slide {
       if lanes.holds(lane)
@@ -318,21 +298,6 @@ proof fn one_more_distance_is_offered(
       }
     } by {
       party_has_its_group(party, view, lane, slide.moving)
-    }
-  }
-}
-
-proof fn no_slide_is_longer(offers: [Offer], view: View, lanes: Lanes, distance: Int) {
-  require has_offers(offers, view, lanes, distance - 1),
-    has_all_parties([], view, lanes, distance),
-    distance > 0
-  claim has_offers(offers, view, lanes, Int.max_value())
-
-  prove every lane, here in view.positions {
-    every slide: Slide {
-      if slide.axis == view.axis and slide.distance >= distance and is_forward(here, slide) {
-        can_go(view, lane, slide.moving, distance)
-      }
     }
   }
 }
