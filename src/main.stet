@@ -38,10 +38,10 @@ fn complain(message: Str) -> u8 {
 }
 
 fn main() -> u8 {
-  // With --verify, it reports no answer that's unproved.
+  // It reports an unproved answer only after a large search, and never with --verify.
   claim before report.write(_, solution, _, _) {
     any cli.read<Options>(_, _, _, _, _) returned options {
-      solution.is_proved or not options.verify
+      solution.is_proved or (not options.verify and solution.positions > 100_000)
     }
   }
 

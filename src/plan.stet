@@ -22,7 +22,11 @@ pub fn Plan.checked(puzzle: Puzzle, take steps: List<Step>) -> Plan? {
   Plan { disassembly: steps, layouts }
 }
 
-pub fn Plan.last_layout(self) -> read Layout { @layouts[@disassembly.size] }
+pub fn Plan.last_layout(self) -> read Layout {
+  claim result == @layouts[@layouts.size - 1]
+
+  @layouts[@disassembly.size]
+}
 
 // Returns the number of the move on which something first comes free.
 pub fn Plan.moves_to_split(self) -> Int? {

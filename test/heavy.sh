@@ -1,5 +1,5 @@
 #!/bin/sh
-# Runs the built program, $PROGRAM, on tens of millions of positions. It needs 400 MB of memory.
+# Runs the built program, $PROGRAM, on tens of millions of positions. It needs 500 MB of memory.
 set -eu
 top=$(dirname "$0")/..
 
@@ -19,7 +19,9 @@ cksum < klotski | grep -Fx '2197109934 2115'
 for burr in "$top"/slow/burrs/*.txt; do "$PROGRAM" "$burr"; done > burrs
 cksum < burrs | grep -Fx '4058057665 585302'
 
-# The proved search confirms what the short cuts say of the sealed trays.
+# The proved search confirms what the short cuts say of Klotski, and of the sealed trays.
+"$PROGRAM" --verify --max-positions 20000000 "$top/slow/klotski.txt" > verified || [ $? = 3 ]
+cmp klotski verified
 for tray in sealed-klotski five-cubes; do
   "$PROGRAM" --verify --brief "$top/examples/$tray.txt" | grep -F 'It is locked'
 done
