@@ -5,6 +5,7 @@
 - **Is the move that takes the piece out counted?** It is, as in a burr's "level", so a piece that pulls straight out takes 1 move. The report says "on move N", which reads the same either way.
 - **Is a piece that's drawn in unconnected parts a mistake?** It can't be cut from one block, but it could stand for a frame that's joined outside the drawing. It gets a warning, and moves as one rigid piece.
 - **May a faster search change the plan or the count of positions?** Which of several equally short plans is printed, and the "Searched" count of a search that stops early, come from the order of its work. They're taken to be answers, so every short cut keeps them. If they could change, a design with like pieces, such as slow/klotski.txt, could be searched by classes alone, in a small part of the time.
+- **Should every answer be confirmed, however long that takes?** A short cut for pieces that are alike can count trillions of positions, which no other search could visit. To keep that speed, its answer is confirmed only up to 100,000 positions, unless `--verify` is given. The report doesn't say whether it was.
 
 ## Rules that must always hold
 1. No piece passes through another at any point along a slide.
