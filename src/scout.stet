@@ -49,12 +49,25 @@ pub fn Scout.examine(edit self, masks: Masks, offsets: [Point]) -> Exit? {
   }
 
   var best: Exit? = none
-  for axis in reverse Axis.all {
-    edit survey = @surveys[Int(axis)]
+  for a in reverse 0..3 {
+    // Until an exit is found, each axis that has been surveyed is shut.
+    invariant every i, survey in @surveys {
+      survey.cluster == @cluster
+        and Int(survey.axis) == i
+        and (i < a
+          or best is not none
+          or (survey.position == here
+            and survey.is_unlisted()
+            and every moving: Group { not here.frees(moving, survey.axis) }))
+    }
+
+    invariant @surveys.size == 3, if best is some(exit) { here.frees(exit.moving, exit.axis) }
+
+    edit survey = @surveys[a]
     survey.measure(masks, offsets)
     moving = survey.free_group() else continue
     frees_one_piece = moving.count_ones() == 1 or (@cluster & ~moving).count_ones() == 1
-    exit = Exit { moving, axis, frees_one_piece }
+    exit = Exit { moving, axis: survey.axis, frees_one_piece }
     if frees_one_piece { return exit }
     best = best else exit
   }
