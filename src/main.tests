@@ -44,6 +44,16 @@ test "--verify changes no report" with scenarios {
   })
 }
 
+// Twenty sliding tiles reach half of their 21! arrangements.
+test "a tray is found to be locked though it has more positions than fit in an Int" with scenarios {
+  with_tool(() => {
+    ran = run_command("--brief", input: samples.sealed(["ABCDEFG", "HIJKLMN", "OPQRST."]))
+    expect ran.exit_code == 1
+    expect ran.stdout.contains("Searched 25,545,471,085,854,720,000 positions.")
+    expect ran.stdout.contains("can reach 25,545,471,085,854,720,000 positions, and none frees")
+  })
+}
+
 test "it warns of a piece that can't be cut from one block" with scenarios {
   with_tool(() => {
     expect run_command("", input: "ABA").stdout.lines()[1]
