@@ -43,6 +43,13 @@ pub fn Census.advance(edit self, job: Job, twins: Twins, budget: Int) -> Count {
     positions <= job.max_positions and @examined == @firsts.size
   }
 
+  // A search might never finish what a census can. So with no limit, only an exit makes it give up.
+  claim if result == :needs_search and job.max_positions == Int.max_value() {
+    any explorer in @classes.explored() {
+      any opening in explorer.batch.openings { opening != :shut }
+    }
+  }
+
   while @examined < budget {
     @classes.explore(job, twins, @firsts[@examined..], :steps)
     for explorer in @classes.explored() {
