@@ -19,7 +19,7 @@ fn agrees_with_plain(puzzle: Puzzle, max_positions: Int, pace: Pace, max_orders:
   twins = Twins.new(puzzle, cluster, packing).limited(max_orders)
   walk = AtlasSearch.run<2>(job, twins, 1 << 20) catch _ { return false }
   expected = plain_search.find_exit(puzzle, masks, cluster, max_positions, pace)
-  expect walk.progress.trail.size() == expected.positions
+  expect walk.progress.trail.size() == expected.positions.to_int()
   match expected.outcome {
     :opens(slides, _) => {
       goal = walk.progress.goal else panic("there's an exit")

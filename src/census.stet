@@ -5,14 +5,16 @@
 // twins can be shuffled from one to the other. Those shuffles make all that can be made, and every
 // class has one reachable position for each. The order of the visits doesn't matter here, so they
 // use only the smallest steps, of which every other slide is a series.
+import big
 import ./classes { Classes }
+import ./counts { is_within, no_limit }
 import ./job { Job }
 import ./packing { Key }
 import ./shuffles { Repertoire, Shuffle }
 import ./twins { Twins }
 
 pub type Count =
-  | locked(positions: Int)
+  | locked(positions: big.Integer)
   | needs_search  // There's an exit, or there are more positions than the limit.
   | unfinished
 
@@ -22,7 +24,7 @@ pub type Census<n> {
   examined: Size = 0,
   repertoire: Repertoire,
   tried: Set<Shuffle>,
-  shuffle_count: Int = 1,
+  shuffle_count: big.Integer = big.Integer.from_int(1),
 }
 
 pub fn Census.new<n>(job: Job, twins: Twins) -> Census<n> {
@@ -40,11 +42,12 @@ pub fn Census.advance(edit self, job: Job, twins: Twins, budget: Int) -> Count {
 
   // It says "locked" only within the limit, and once it has examined every class that it has met.
   claim if result is :locked(positions) {
-    positions <= job.max_positions and @examined == @firsts.size
+    (job.max_positions == no_limit or positions.value() <= job.max_positions)
+      and @examined == @firsts.size
   }
 
   // A search might never finish what a census can. So with no limit, only an exit makes it give up.
-  claim if result == :needs_search and job.max_positions == Int.max_value() {
+  claim if result == :needs_search and job.max_positions == no_limit {
     any explorer in @classes.explored() {
       any opening in explorer.batch.openings { opening != :shut }
     }
@@ -64,14 +67,14 @@ pub fn Census.advance(edit self, job: Job, twins: Twins, budget: Int) -> Count {
         first = @firsts[explorer.classes[edge]]
         if neighbor == first { continue }
         shuffle = twins.shuffle_between(job.packing, neighbor, first)
-        if not @tried.add(shuffle) { continue }
-        @repertoire.add(shuffle)
-        @shuffle_count = @repertoire.size() else return :needs_search
+        if @tried.add(shuffle) { @repertoire.add(shuffle) }
       }
+
+      @shuffle_count = @repertoire.size()
     }
 
-    positions = @firsts.size.checked_mul(@shuffle_count) else return :needs_search
-    if positions > job.max_positions { return :needs_search }
+    positions = @shuffle_count.mul_int(@firsts.size)
+    if not is_within(positions, job.max_positions) { return :needs_search }
     if @examined == @firsts.size { return :locked(positions) }
   }
 

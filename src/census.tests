@@ -77,13 +77,14 @@ fn census_of(rows: [Str], words: Int) -> Count {
 }
 
 test "twins are sorted in every word of a long key" {
-  expect census_of(["ABCDEFGHIJKLMNOPQRSTUVWXYabcde."], 5) == :locked(31)
+  expect census_of(["ABCDEFGHIJKLMNOPQRSTUVWXYabcde."], 5) == :locked(big.Integer.from_int(31))
 }
 
-// These have 24! / 2 orders, and 20! orders in each of 231 classes.
-test "it gives no count that's too large for an Int" {
-  expect census_of(["ABCDE", "FGHIJ", "KLMNO", "PQRST", "UVWX."], 3) == :needs_search
-  expect census_of(["ABCDEFGHIJK", "LMNOPQRST.."], 3) == :needs_search
+// These have 24! / 2 orders in each of 25 classes, and 20! orders in each of 231.
+test "it gives counts that are too large for an Int" {
+  expect census_of(["ABCDE", "FGHIJ", "KLMNO", "PQRST", "UVWX."], 3)
+    == :locked(samples.factorial(25).shr(1))
+  expect census_of(["ABCDEFGHIJK", "LMNOPQRST.."], 3) == :locked(samples.factorial(20).mul_int(231))
 }
 
 // A generator that drifted toward easy designs would leave the test above with nothing to compare.

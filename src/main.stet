@@ -5,6 +5,7 @@ import cli
 import cores
 import io
 import system
+import ./counts { no_limit }
 import ./puzzle { Puzzle }
 import ./report
 import ./solver { Verdict }
@@ -41,7 +42,7 @@ fn main() -> u8 {
   // It reports an unproved answer only after a large search, and never with --verify.
   claim before report.write(_, solution, _, _) {
     any cli.read<Options>(_, _, _, _, _) returned options {
-      solution.is_proved or (not options.verify and solution.positions > 100_000)
+      solution.is_proved or (not options.verify and solution.positions.value() > 100_000)
     }
   }
 
@@ -49,8 +50,8 @@ fn main() -> u8 {
   options = cli.read<Options>("apart") catch e { return cli.report(e) }
   drawing = io.reader_or_stdin(options.file?.path()).read_all() catch e { return complain("{e}") }
   puzzle = Puzzle.parse(drawing.utf8_lossy()) catch e { return complain(e.message()) }
-  max_positions = options.max_positions else Int.max_value()
-  max_to_confirm = if options.verify { Int.max_value() } else { solver.quick_to_confirm }
+  max_positions = options.max_positions else no_limit
+  max_to_confirm = if options.verify { no_limit } else { solver.quick_to_confirm }
   solution = solver.solve(puzzle, max_positions, cores.count(), max_to_confirm)
   io.with_stdout(print => report.write(puzzle, solution, not options.brief, print)) catch e {
     return complain("the output is incomplete: {e}")

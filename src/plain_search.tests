@@ -1,6 +1,7 @@
 // The search, written as plainly as its order of work allows. That order decides which of several
 // shortest plans is found, and how many positions have been reached by then, so the fast search has
 // to give exactly the same Finding.
+import big
 import ./geometry { Point }
 import ./group { Group }
 import ./masks { Masks }
@@ -57,7 +58,7 @@ pub fn find_exit(
     :locked
   }
 
-  Finding { outcome, positions: plain.reached.size }
+  Finding { outcome, positions: big.Integer.from_int(plain.reached.size) }
 }
 
 fn Plain.has_ideal_goal(self) -> Bool { @goal?.exit.frees_one_piece else false }

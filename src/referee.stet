@@ -1,5 +1,7 @@
 // Turns what a search found into a fact about the drawing. The answer of a short cut, which isn't
 // proved, is confirmed by a search that takes none.
+import big
+import ./counts { as_limit }
 import ./geometry { Axis, Point }
 import ./group { Group, includes, splits }
 import ./masks { Masks }
@@ -69,18 +71,18 @@ pub fn Referee.confirm_locked(
 
   if not finding.took_short_cut {
     if not @leads_back(cluster, offsets, past) { panic("the slides so far can be undone") }
-  } else if not @is_caged(cluster, finding.positions) {
-    if @search(cluster, finding.positions).outcome is not :locked {
+  } else if not @is_caged(cluster, as_limit(finding.positions)) {
+    if @search(cluster, as_limit(finding.positions)).outcome is not :locked {
       panic("a short cut called it locked")
     }
   }
 }
 
 // This panics if a short cut, which reached this many positions, was wrong about the fewest slides.
-pub fn Referee.confirm_fewest(self, slide_count: Size, positions: Int) {
+pub fn Referee.confirm_fewest(self, slide_count: Size, positions: big.Integer) {
   claim motion.whole_drawing(@puzzle.pieces).holds_for(slide_count)
 
-  outcome = @search(group.first(@puzzle.pieces.size), positions).outcome
+  outcome = @search(group.first(@puzzle.pieces.size), as_limit(positions)).outcome
   if not (outcome is :opens(slides, _) and slides.size == slide_count) {
     panic("a short cut miscounted the moves")
   }

@@ -22,7 +22,7 @@ test "pieces are caged only if none could get out by itself" {
 
 test "the pieces outside the cluster aren't in the way" {
   with_referee(samples.sealed(["AB."]), referee => {
-    expect referee.search(0b101, 99) == Finding { outcome: :locked, positions: 3 }
+    expect referee.search(0b101, 99) == samples.locked(3)
     expect referee.search(0b011, 99).outcome is :opens([], _)
   })
 }
@@ -42,12 +42,12 @@ const latch: Str = embed "../examples/latch.txt"
 
 // The claims would allow a referee that refused everything.
 test "true answers from a short cut are confirmed" {
-  with_referee(latch, referee => referee.confirm_fewest(1, 2))
+  with_referee(latch, referee => referee.confirm_fewest(1, big.Integer.from_int(2)))
 
   // Each cube could get out by itself, but the bar, A, is too wide to, and can't leave the hole.
   with_referee(samples.sealed(["AA", "BC"]).replace("ZZZZ\nZAAZ", "Z.ZZ\nZAAZ"), referee => {
     expect not referee.is_caged(0b1111, 99)
-    finding = Finding { outcome: :locked, positions: 1, took_short_cut: true }
+    finding = samples.locked(1, took_short_cut: true)
     referee.confirm_locked(0b1111, finding, [], [])
     expect referee.search(0b1111, 1).outcome == :locked
   })

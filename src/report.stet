@@ -1,4 +1,5 @@
 // The words that the command prints.
+import big
 import ./geometry { Axis }
 import ./picture
 import ./plan { Plan }
@@ -69,9 +70,16 @@ fn summary(solution: Solution) -> Text {
   "{lines.join("\n")}\n"
 }
 
-fn position_count(count: i128) -> Text {
-  if Int.of(count) is some(small) { return small.with_noun("position") }
-  "{Int(count / 1000).with_commas()},{Int(count % 1000).zero_pad(3)} positions"
+fn position_count(count: big.Integer) -> Text {
+  var digits = count.decimal()
+  if digits == "1" { return "1 position" }
+  var at = digits.size - 3
+  while at > 0 {
+    digits.insert(at, ",")
+    at -= 3
+  }
+
+  "{digits} positions"
 }
 
 // The side that moves is never the one with more pieces, so a piece that's freed alone is on it.
@@ -110,10 +118,10 @@ fn stuck_line(stuck: Stuck) -> Text {
   together = names(stuck.pieces)
   if not stuck.is_locked {
     "The search of {together} was cut short, with nothing free yet."
-  } else if stuck.positions == 1 {
+  } else if stuck.positions.to_int() == 1 {
     "Nothing in {together} can slide."
   } else {
-    "{together} can reach {stuck.positions.with_commas()} positions, and none frees anything."
+    "{together} can reach {position_count(stuck.positions)}, and none frees anything."
   }
 }
 

@@ -93,9 +93,11 @@ test "the burr takes as many moves as the model says" {
 }
 
 test position_count {
-  1                           => "1 position"
-  Int.max_value()             => "9,223,372,036,854,775,807 positions"
-  i128(Int.max_value()) + 200 => "9,223,372,036,854,776,007 positions"
+  big.Integer.from_int(1)                            => "1 position"
+  big.Integer.from_int(999)                          => "999 positions"
+  big.Integer.from_int(1000)                         => "1,000 positions"
+  big.Integer.from_int(Int.max_value())              => "9,223,372,036,854,775,807 positions"
+  big.Integer.from_int(Int.max_value()).add_int(200) => "9,223,372,036,854,776,007 positions"
 }
 
 const ways = Map.of_pairs([

@@ -1,11 +1,12 @@
 // Puzzles that several modules' tests share.
+import big
 import random
 import ./geometry { Axis, Point }
 import ./group
 import ./masks { Masks }
 import ./puzzle { Piece, Puzzle }
 import ./rounds { Pace }
-import ./search
+import ./search { Finding }
 
 // Scatters the cells of two to four pieces over a small box. The pieces needn't be connected, so
 // they often interlock. The box's size and fullness vary, to give both loose and tight designs.
@@ -52,8 +53,8 @@ fn difficulty(puzzle: Puzzle, may_be_locked: Bool) -> Int {
   offsets = puzzle.pieces.map(_ => geometry.origin)
   finding = search.find_exit(puzzle, Masks.new(puzzle), group.first(offsets.size), offsets, 200)
   match finding.outcome {
-    :opens(slides, _) => if may_be_locked { 0 } else { 20 * slides.size + finding.positions }
-    :locked => finding.positions
+    :opens(slides, _) => if may_be_locked { 0 } else { 20 * slides.size + small_count(finding) }
+    :locked => small_count(finding)
     :cut_short => 0
   }
 }
@@ -163,7 +164,7 @@ fn maze_difficulty(maze: Puzzle, may_be_locked: Bool) -> Int {
 
   match finding.outcome {
     :opens(slides, _) => if may_be_locked { 0 } else { slides.size }
-    :locked => if may_be_locked { finding.positions } else { 0 }
+    :locked => if may_be_locked { small_count(finding) } else { 0 }
     :cut_short => 0
   }
 }
@@ -185,6 +186,18 @@ pub fn random_pace(edit rng: random.Rng) -> Pace {
     positions_before_atlas: rng.below(20),
     is_eager_for_atlas: rng.below(4) != 0,
   }
+}
+
+pub fn small_count(finding: Finding) -> Int {
+  finding.positions.to_int() else panic("there are few positions")
+}
+
+pub fn locked(positions: Int, took_short_cut: Bool = false) -> Finding {
+  Finding { outcome: :locked, positions: big.Integer.from_int(positions), took_short_cut }
+}
+
+pub fn factorial(n: Int) -> big.Integer {
+  if n == 0 { big.Integer.from_int(1) } else { factorial(n - 1).mul_int(n) }
 }
 
 // Puts a floor, a lid and four walls, all of piece Z, around one layer.

@@ -1,4 +1,5 @@
 // Finds the fewest slides that free a piece or a group from a cluster, breadth first.
+import big
 import ./atlas
 import ./atlas_search { AtlasSearch, classes_per_position }
 import ./census { Census }
@@ -32,8 +33,8 @@ pub type Outcome =
   | cut_short  // There are more positions than the search was allowed.
 
 // A short cut is a census or an atlas, which are for pieces that are alike. They aren't proved.
-pub data Finding { outcome: Outcome, positions: Int, took_short_cut: Bool = false }
-  where positions >= 1
+pub data Finding { outcome: Outcome, positions: big.Integer, took_short_cut: Bool = false }
+  where positions.sign() == 1
 
 // If the cluster is said to be locked it is, and nothing comes free with fewer slides than were
 // found.
@@ -61,7 +62,7 @@ pub fn find_exit(
 
   var scout = Scout.new(cluster)
   if scout.examine(masks, offsets) is some(exit) {
-    return Finding { outcome: :opens([], exit), positions: 1 }
+    return Finding { outcome: :opens([], exit), positions: big.Integer.from_int(1) }
   }
 
   // The search is compiled for a few sizes of key. The last has a word for each coordinate of 51
@@ -130,9 +131,8 @@ fn try_atlas<n>(job: Job, twins: Twins, search: KeySearch<n>) -> Finding? {
 
   (level, examined) = (search.level(), search.progress.level_start)
   if not job.pace.is_eager_for_atlas {
-    if (try twins.class_size()) < fewest_orders or level.size > largest_level_to_count {
-      return none
-    }
+    order_count = twins.class_size().to_int() else panic("the twins are limited")
+    if order_count < fewest_orders or level.size > largest_level_to_count { return none }
 
     classes = twins.count_classes(job.packing, level)
     if 2 * classes > level.size or 2 * classes > classes_per_position * examined { return none }
@@ -158,7 +158,7 @@ fn conclude(job: Job, progress: Progress, slides_to: fn(Size) -> List<Slide>) ->
   claim if result.outcome is :opens(slides, _) { slides.size == progress.depth }
   claim not result.took_short_cut
 
-  positions = progress.trail.size()
+  positions = big.Integer.from_int(progress.trail.size())
   goal = progress.goal else return Finding {
     outcome: if progress.is_exhausted() { :locked } else { :cut_short },
     positions,

@@ -18,7 +18,7 @@ fn search_sealed(rows: [Str], max_positions: Int = Int.max_value()) -> Finding {
 fn answer_of(finding: Finding) -> model.Answer {
   match finding.outcome {
     :opens(slides, exit) => :opens(slides.size + 1, exit.frees_one_piece)
-    :locked => :locked(finding.positions)
+    :locked => :locked(samples.small_count(finding))
     :cut_short => panic("the search had no limit")
   }
 }
@@ -86,12 +86,12 @@ test "it finds just what the plain search does in heavy designs" {
 }
 
 test "a sliding-tile puzzle reaches half of its arrangements" {
-  expect search_sealed(["ABC", "DE."]) == Finding { outcome: :locked, positions: 720 / 2 }
+  expect search_sealed(["ABC", "DE."]) == samples.locked(720 / 2)
 }
 
 test "loose cubes reach every arrangement" {
   expect search_sealed(["ABC..", ".....", ".....", ".....", "....."])
-    == Finding { outcome: :locked, positions: 25 * 24 * 23, took_short_cut: true }
+    == samples.locked(25 * 24 * 23, took_short_cut: true)
 }
 
 test "a level of many rounds still knows the level before it, after older keys are dropped" {
@@ -100,7 +100,7 @@ test "a level of many rounds still knows the level before it, after older keys a
 
 test "twins are counted without visiting every position" {
   expect search_sealed(["ABCD", "EFGH", "IJKL", "MNO."])
-    == Finding { outcome: :locked, positions: 20_922_789_888_000 / 2, took_short_cut: true }
+    == samples.locked(20_922_789_888_000 / 2, took_short_cut: true)
 }
 
 test "twins that can't pass each other, or only go around a ring, reach fewer arrangements" {
@@ -111,7 +111,7 @@ test "twins that can't pass each other, or only go around a ring, reach fewer ar
   )
 
   rows = layer.words().list()
-  expect search_sealed(rows) == Finding { outcome: :locked, positions, took_short_cut: true }
+  expect search_sealed(rows) == samples.locked(positions, took_short_cut: true)
   expect search_sealed(rows, max_positions: positions).outcome == :locked
   expect search_sealed(rows, max_positions: positions - 1).outcome == :cut_short
 }
@@ -153,7 +153,7 @@ test "keys of several sizes" {
   letters = "ABCDEFGHIJKLMNOPQRSTUVWXYabcdefghijklmnopqrstuvwxyz"[..count]
   puzzle = Puzzle.parse(samples.sealed(["{letters}."]))
   expect Packing.new(puzzle, group.first(count + 1)).word_count == words
-  expect search(puzzle) == Finding { outcome: :locked, positions: count + 1 }
+  expect search(puzzle) == samples.locked(count + 1)
 }
 
 test "keys of 13 to 24 words" {
@@ -161,8 +161,7 @@ test "keys of 13 to 24 words" {
   masks = Masks.new(puzzle)
   puzzle.pieces[25].cells.push(Point { x: 1 << 12, y: 1 << 12, z: 1 << 12 })
   expect Packing.new(puzzle, group.first(26)).word_count == 19
-  expect find_exit(puzzle, masks, group.first(26), as_drawn(puzzle), 99)
-    == Finding { outcome: :locked, positions: 26 }
+  expect find_exit(puzzle, masks, group.first(26), as_drawn(puzzle), 99) == samples.locked(26)
 }
 
 // The box is given a far cell, which widens every field as a very large piece would.
@@ -171,8 +170,7 @@ test "keys of the largest size" {
   masks = Masks.new(puzzle)
   puzzle.pieces[25].cells.push(Point { x: 1 << 40, y: 1 << 40, z: 1 << 40 })
   expect Packing.new(puzzle, group.first(26)).word_count == 75
-  expect find_exit(puzzle, masks, group.first(26), as_drawn(puzzle), 99)
-    == Finding { outcome: :locked, positions: 26 }
+  expect find_exit(puzzle, masks, group.first(26), as_drawn(puzzle), 99) == samples.locked(26)
 }
 
 const sealed_klotski: Str = embed "../examples/sealed-klotski.txt"
@@ -183,5 +181,5 @@ test "a census that's resumed level after level gets the known count of Klotski"
   (masks, cluster) = (Masks.new(puzzle), group.first(puzzle.pieces.size))
   expect find_exit(puzzle, masks, cluster, as_drawn(puzzle), 1 << 30, 2, Pace {
     census_head_start: 0,
-  }) == Finding { outcome: :locked, positions: 25_955 * 24 * 24, took_short_cut: true }
+  }) == samples.locked(25_955 * 24 * 24, took_short_cut: true)
 }

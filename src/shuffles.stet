@@ -1,4 +1,5 @@
 // Shuffles of pieces among each other's places, and how many can be made by repeating some of them.
+import big
 
 // Item i says where piece i goes.
 pub data Shuffle { to: [u8; 52] }
@@ -39,10 +40,9 @@ pub fn Repertoire.new() -> Repertoire {
   Repertoire { stages }
 }
 
-// Returns none if there are too many to count.
-pub fn Repertoire.size(self) -> Int? {
-  var size = 1
-  for stage in @stages { size = try size.checked_mul(stage.examples.size) }
+pub fn Repertoire.size(self) -> big.Integer {
+  var size = big.Integer.from_int(1)
+  for stage in @stages { size = size.mul_int(stage.examples.size) }
   size
 }
 

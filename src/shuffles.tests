@@ -1,4 +1,5 @@
 import random
+import ./samples
 
 fn plain_size(generators: [Shuffle]) -> Int {
   var made = Set.of([unshuffled]), waiting: List<Shuffle> = [unshuffled]
@@ -25,14 +26,14 @@ test "it counts what making every shuffle does" (seed: u64) {
     cut = rng.below(5)
     generators.push(cycle(pieces[..cut]).then(cycle(pieces[cut..cut + rng.below(3)])))
     repertoire.add(generators[generators.size - 1])
-    expect repertoire.size() == plain_size(generators)
+    expect repertoire.size().to_int() == plain_size(generators)
   }
 }
 
-test "cycles of three make half of all the shuffles, until those are too many to count" {
+test "cycles of three make half of all the shuffles" {
   var repertoire = Repertoire.new()
-  for piece in 0..18 { repertoire.add(cycle([piece, piece + 1, piece + 2])) }
-  expect repertoire.size() == 2_432_902_008_176_640_000 / 2
-  repertoire.add(cycle([18, 19, 20]))
-  expect repertoire.size() is none
+  for piece in 0..50 {
+    repertoire.add(cycle([piece, piece + 1, piece + 2]))
+    expect repertoire.size() == samples.factorial(piece + 3).shr(1)
+  }
 }

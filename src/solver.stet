@@ -2,6 +2,8 @@
 //
 // The first split that's found is as good as any. Every slide can be undone, and taking pieces away
 // never blocks one, so a puzzle that could come apart still can after any split.
+import big
+import ./counts { is_within, no_limit }
 import ./geometry { Axis, Bounds, Point }
 import ./group { Group }
 import ./masks { Masks }
@@ -21,12 +23,11 @@ pub const quick_to_confirm = 100_000
 pub type Verdict = comes_apart | locked | undecided
 
 // A cluster that wasn't split. Unless it's locked, its search was cut short.
-pub data Stuck { cluster: Group, pieces: List<Placed>, is_locked: Bool, positions: Int }
+pub data Stuck { cluster: Group, pieces: List<Placed>, is_locked: Bool, positions: big.Integer }
 
-// If anything is stuck, the plan has only the steps that lead to it. One cluster's count of
-// positions can fill an Int, so the total may not fit in one. `is_proved` is false if "locked" or
-// the first count of moves came from a short cut, and wasn't confirmed.
-pub data Solution { plan: Plan, stuck: List<Stuck>, positions: i128, is_proved: Bool }
+// If anything is stuck, the plan has only the steps that lead to it. `is_proved` is false if
+// "locked" or the first count of moves came from a short cut, and wasn't confirmed.
+pub data Solution { plan: Plan, stuck: List<Stuck>, positions: big.Integer, is_proved: Bool }
 
 pub fn Solution.verdict(self) -> Verdict {
   if @stuck.is_empty() { return :comes_apart }
@@ -61,7 +62,7 @@ pub fn solve(
   }
 
   // Only a short cut through more positions than this leaves either of those unproved.
-  claim if result.positions <= max_to_confirm or max_to_confirm == Int.max_value() {
+  claim if result.positions.value() <= max_to_confirm or max_to_confirm == no_limit {
     result.is_proved
   }
 
@@ -73,11 +74,11 @@ pub fn solve(
   referee = Referee.new(puzzle, masks, core_count)
   whole = group.first(puzzle.pieces.size)
   var bench = Bench { pieces: step.as_drawn(puzzle) }, waiting: List<Group> = [whole]
-  var stuck = List<Stuck>(), positions = i128(0), is_proved = true, fewest_moves = 0
+  var stuck = List<Stuck>(), positions = big.Integer.from_int(0), is_proved = true, fewest_moves = 0
   while waiting.pop() is some(cluster) {
     // Each answer so far is proved, unless a short cut was too large to confirm.
-    invariant positions >= 0,
-      is_proved or (positions > max_to_confirm and max_to_confirm != Int.max_value())
+    invariant positions.value() >= 0,
+      is_proved or (positions.value() > max_to_confirm and max_to_confirm != no_limit)
     invariant is_proved or any search.find_exit returned finding { finding.took_short_cut }
     invariant every left in stuck {
       if is_proved and left.is_locked { is_locked_part(puzzle, left.cluster) }
@@ -89,8 +90,8 @@ pub fn solve(
     if cluster.count_ones() == 1 { continue }
     offsets = bench.pieces.map(placed => placed.offset)
     finding = search.find_exit(puzzle, masks, cluster, offsets, max_positions, core_count)
-    positions += finding.positions
-    can_confirm = not finding.took_short_cut or finding.positions <= max_to_confirm
+    positions = positions.add(finding.positions)
+    can_confirm = not finding.took_short_cut or is_within(finding.positions, max_to_confirm)
     match finding.outcome {
       :opens(slides, exit) => {
         if cluster == whole and offsets.all(offset => offset == geometry.origin) {

@@ -1,8 +1,6 @@
 import ./model
 import ./samples
 
-const no_limit = Int.max_value()
-
 fn letters(pieces: [Placed]) -> Text { pieces.map(placed => "{placed.piece.letter}").join("") }
 
 // Builds the object from loose pieces, and returns the clusters that there are at the end. A loose
@@ -51,7 +49,7 @@ test "a locked part is found after other pieces have come away" {
   solution = solve(Puzzle.parse(samples.sealed(["A."]) + "\nBB..\n....\n....\n"), no_limit)
   expect solution.verdict() == :locked
   expect solution.plan.disassembly.map(taken => letters(taken.moving)) == ["B"]
-  expect solution.stuck.map(stuck => (letters(stuck.pieces), stuck.positions)) == [("AZ", 2)]
+  expect solution.stuck.map(stuck => (letters(stuck.pieces), "{stuck.positions}")) == [("AZ", "2")]
 }
 
 test "a limit leaves the verdict undecided, unless another part is locked" {

@@ -1,5 +1,6 @@
 // Twins are pieces of the same shape that face the same way. Swapping two changes nothing about
 // what can slide, so positions that differ only in which twin is where form one class.
+import big
 import ./group { Group }
 import ./key_set { KeySet }
 import ./motion { vector }
@@ -58,11 +59,11 @@ fn is_same_shape(first: Piece, second: Piece) -> Bool {
   true
 }
 
-// Returns how many positions a class has, or none if there are too many to count.
-pub fn Twins.class_size(self) -> Int? {
-  var size = 1
+// Returns how many positions a class has.
+pub fn Twins.class_size(self) -> big.Integer {
+  var size = big.Integer.from_int(1)
   for set in @sets {
-    for count in 2..=set.size { size = try size.checked_mul(count) }
+    for count in 2..=set.size { size = size.mul_int(count) }
   }
 
   size
@@ -97,7 +98,7 @@ pub fn Twins.limited(self, max_size: Int) -> Twins {
 // Returns the shuffle that sorts a key of each order. An order has a digit for each piece of each
 // set, which counts the pieces before it that have higher places.
 pub fn Twins.orders(self) -> List<Shuffle> {
-  List.filled_by(@class_size() else panic("the twins are limited"), order => {
+  List.filled_by(@class_size().to_int() else panic("the twins are limited"), order => {
     var shuffle = shuffles.unshuffled, digits = order
     for set in @sets {
       var by_place = List<Int>()
