@@ -54,6 +54,14 @@ test "a tray is found to be locked though it has more positions than fit in an I
   })
 }
 
+// Each cell is drawn as five by five by five, which makes the keys eight words long.
+test "the 15-puzzle is found to be locked though it's drawn finely" with scenarios {
+  with_tool(() => {
+    tray = samples.enlarged(samples.sealed(["ABCD", "EFGH", "IJKL", "MNO."]), 5)
+    expect run_command("--brief", input: tray).exit_code == 1
+  })
+}
+
 test "it warns of a piece that can't be cut from one block" with scenarios {
   with_tool(() => {
     expect run_command("", input: "ABA").stdout.lines()[1]

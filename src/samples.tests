@@ -207,6 +207,17 @@ pub fn sealed(rows: [Str]) -> Text {
   "{slab}\n{wall}{rows.map(row => "Z{row}Z\n").join("")}{wall}\n{slab}"
 }
 
+// Draws each cell as a cube of this many cells a side.
+pub fn enlarged(drawing: Str, scale: Size) -> Text {
+  var layers = List<Text>()
+  for layer in drawing.split_text("\n\n") {
+    rows = layer.lines().map(row => row.char_list().map(cell => "{cell}".repeat(scale)).join(""))
+    layers.grow_by(scale, rows.map(row => "{row}\n".repeat(scale)).join(""))
+  }
+
+  layers.join("\n")
+}
+
 // Only the low block, X, fits through the slot at the front.
 pub const slotted = """
   ZZZZZ
