@@ -103,6 +103,26 @@ test "twins are counted without visiting every position" {
     == samples.locked(20_922_789_888_000 / 2, took_short_cut: true)
 }
 
+// Returns how many ways there are to share out a gap this many cells long among these places.
+fn ways_to_share(gap: Int, places: Int) -> Int {
+  if gap == 0 { 1 } else { ways_to_share(gap - 1, places) * (gap + places - 1) / gap }
+}
+
+// Between them, these have keys of every size that the search is compiled for.
+test "any tray of sliding tiles is counted, however many there are and however finely drawn" {
+  (width, depth) = each((3, 3), (4, 4), (5, 5), (7, 5), (7, 7), (13, 4))
+  scale = each(1, 2, 3)
+  tiles = "ABCDEFGHIJKLMNOPQRSTUVWXYabcdefghijklmnopqrstuvwxyz"[..width * depth - 1] + "."
+  rows = List.filled_by(depth, row => tiles[row * width..][..width])
+  finding = search(Puzzle.parse(samples.enlarged(samples.sealed(rows), scale)))
+
+  // The gap is shared out along one row or one column, and wherever it is, the tiles can be in half
+  // of their orders. A gap that's whole is in both a row and a column.
+  gaps = depth * ways_to_share(scale, width) + width * ways_to_share(scale, depth) - width * depth
+  expect finding.outcome == :locked and finding.took_short_cut
+  expect finding.positions == samples.factorial(width * depth - 1).shr(1).mul_int(gaps)
+}
+
 test "twins that can't pass each other, or only go around a ring, reach fewer arrangements" {
   (layer, positions) = each(
     ("ABCD.........", 13 * 12 * 11 * 10 / 24),
