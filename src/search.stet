@@ -73,9 +73,9 @@ pub fn find_exit(
     2 => run_with_twins<2>(job, puzzle)
     3..=4 => run_with_twins<4>(job, puzzle)
     5..=6 => run_with_twins<6>(job, puzzle)
-    7..=12 => finish(job, KeySearch.new<12>(job))
-    13..=24 => finish(job, KeySearch.new<24>(job))
-    else => finish(job, KeySearch.new<153>(job))
+    7..=12 => run_with_twins<12>(job, puzzle)
+    13..=24 => run_with_twins<24>(job, puzzle)
+    else => run_with_twins<153>(job, puzzle)
   }
 }
 
