@@ -44,6 +44,13 @@ test "--verify changes no report" with scenarios {
   })
 }
 
+test "--verify settles a sealed tray whose case isn't its largest piece" with scenarios {
+  with_tool(() => {
+    tray = samples.tiles_on_block(12, 'Z', 'z')
+    expect run_command("--verify --brief", input: tray).exit_code == 1
+  })
+}
+
 // Twenty sliding tiles reach half of their 21! arrangements.
 test "a tray is found to be locked though it has more positions than fit in an Int" with scenarios {
   with_tool(() => {
