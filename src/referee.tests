@@ -1,3 +1,4 @@
+import ./model
 import ./samples
 
 fn with_referee(drawing: Str, scene: fn(Referee)) {
@@ -18,6 +19,20 @@ test "pieces are caged only if none could get out by itself" {
   with_referee(tray.replace("O.Z", "O.."), referee => {
     expect not referee.is_caged(group.first(16), 99)
   })
+}
+
+test "pieces are caged just when the model finds that some one of them traps each other" (
+  seed: u64,
+) {
+  for puzzle in [samples.tricky_puzzle(seed), samples.pinned_blocks(seed)] {
+    pieces = model.position(puzzle, puzzle.pieces.map(_ => geometry.origin))
+    has_cage = pieces.any(cage => {
+      pieces.all(other => other == cage or model.answer([cage, other]) is :locked(_))
+    })
+
+    masks = Masks.new(puzzle)
+    expect Referee.new(puzzle, masks, 1).is_caged(group.first(pieces.size), 9999) == has_cage
+  }
 }
 
 test "the pieces outside the cluster aren't in the way" {

@@ -169,6 +169,26 @@ fn maze_difficulty(maze: Puzzle, may_be_locked: Bool) -> Int {
   }
 }
 
+// One piece has a pin against most faces of some blocks, which may be larger or smaller than it is.
+pub fn pinned_blocks(seed: u64) -> Puzzle {
+  var rng = random.new(seed), shapes = List<List<Point>>(), pins = List<Point>()
+  for block in 0..1 + rng.below(3) {
+    (corner, side) = (Point { x: 6 * block, y: 0, z: 0 }, 1 + rng.below(3))
+    shapes.push(List.filled_by(side * side * side, i => {
+      corner.plus(Point { x: i % side, y: i / side % side, z: i / side / side })
+    }))
+
+    for axis in Axis.all {
+      pins.push(corner.moved(axis, -1))
+      if rng.below(12) != 0 { pins.push(corner.moved(axis, side)) }
+    }
+  }
+
+  shapes.push(pins)
+  rng.shuffle(edit shapes)
+  lettered(shapes)
+}
+
 fn lettered(shapes: [List<Point>]) -> Puzzle {
   Puzzle {
     pieces: List.filled_by(shapes.size, i => Piece { letter: Char(u8('A' + i)), cells: shapes[i] }),
