@@ -46,7 +46,7 @@ test "--verify changes no report" with scenarios {
 
 test "--verify settles a sealed tray whose case isn't its largest piece" with scenarios {
   with_tool(() => {
-    tray = samples.tiles_on_block(12, 'Z', 'z')
+    tray = samples.tiles_on_block(12)
     expect run_command("--verify --brief", input: tray).exit_code == 1
   })
 }

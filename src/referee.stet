@@ -97,12 +97,23 @@ fn Referee.search(self, cluster: Group, max_positions: Int) -> Finding {
   })
 }
 
-// Says whether each piece is locked with the cluster's largest, even when the two are alone. That
-// settles a sealed tray in a few positions, however many its pieces have together.
+// Says whether some one piece is a cage for the rest. That settles a sealed tray in a few
+// positions, however many its pieces have together.
 fn Referee.is_caged(self, cluster: Group, max_positions: Int) -> Bool {
   claim if result { as_drawn(@puzzle.pieces, cluster).is_locked() }
 
-  cage = @puzzle.largest_of(cluster)
+  for cage in group.members(cluster) {
+    if @is_cage(cage, cluster, max_positions) { return true }
+  }
+
+  false
+}
+
+// Says whether each other piece is locked with this one, even when the two are alone.
+fn Referee.is_cage(self, cage: Int, cluster: Group, max_positions: Int) -> Bool {
+  proved require has_bit(cluster, cage)
+  claim if result { as_drawn(@puzzle.pieces, cluster).is_locked() }
+
   others = group.members(cluster & ~group.only(cage))
   for done, piece in others {
     invariant every earlier in others[..done] {

@@ -228,15 +228,14 @@ pub fn sealed(rows: [Str]) -> Text {
 }
 
 // The 15-puzzle, A to O, is sunk into a cube of this many cells a side, in a case that's one thick.
-pub fn tiles_on_block(side: Size, case: Char, block: Char) -> Text {
-  wall = "#".repeat(side + 2) + "\n"
-  plain_row = "#{"*".repeat(side)}#\n"
-  tile_rows = ["ABCD", "EFGH", "IJKL", "MNO."].map(row => "#{row}{"*".repeat(side - 4)}#\n")
+pub fn tiles_on_block(side: Size) -> Text {
+  wall = "Z".repeat(side + 2) + "\n"
+  plain_row = "Z{"z".repeat(side)}Z\n"
+  tile_rows = ["ABCD", "EFGH", "IJKL", "MNO."].map(row => "Z{row}{"z".repeat(side - 4)}Z\n")
   slab = wall.repeat(side + 2)
   plain_layer = "{wall}{plain_row.repeat(side)}{wall}\n"
   top_layer = "{wall}{tile_rows.join("")}{plain_row.repeat(side - 4)}{wall}\n"
-  drawing = "{slab}\n{plain_layer.repeat(side - 1)}{top_layer}{slab}"
-  drawing.replace("#", "{case}").replace("*", "{block}")
+  "{slab}\n{plain_layer.repeat(side - 1)}{top_layer}{slab}"
 }
 
 // Draws each cell as a cube of this many cells a side.
