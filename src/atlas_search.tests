@@ -9,7 +9,7 @@ import ./geometry
 
 // Compares an atlas's search with the plain one, however little it would pay. Returns false if the
 // atlas gave up.
-fn agrees_with_plain(puzzle: Puzzle, max_positions: Int, pace: Pace, max_orders: Int) -> Bool {
+fn agrees_with_plain<n>(puzzle: Puzzle, max_positions: Int, pace: Pace, max_orders: Int) -> Bool {
   (masks, cluster) = (Masks.new(puzzle), group.first(puzzle.pieces.size))
   offsets = puzzle.pieces.map(_ => geometry.origin)
   var scout = Scout.new(cluster)
@@ -17,7 +17,7 @@ fn agrees_with_plain(puzzle: Puzzle, max_positions: Int, pace: Pace, max_orders:
   job = Job.new(puzzle, masks, cluster, offsets, max_positions, pace, crew_count: 2)
   packing = job.packing
   twins = Twins.new(puzzle, cluster, packing).limited(max_orders)
-  walk = AtlasSearch.run<2>(job, twins, 1 << 20) catch _ { return false }
+  walk = AtlasSearch.run<n>(job, twins, 1 << 20) catch _ { return false }
   expected = plain_search.find_exit(puzzle, masks, cluster, max_positions, pace)
   expect walk.progress.trail.size() == expected.positions.to_int()
   match expected.outcome {
@@ -39,7 +39,7 @@ fn agrees_with_plain(puzzle: Puzzle, max_positions: Int, pace: Pace, max_orders:
 test "it reaches what the plain search does, whichever twins it treats as alike" (seed: u64) {
   var rng = random.new(seed)
   pace = samples.random_pace(edit rng)
-  expect agrees_with_plain(
+  expect agrees_with_plain<2>(
     samples.random_tray(seed),
     500 + rng.below(1000),
     pace,
@@ -50,27 +50,38 @@ test "it reaches what the plain search does, whichever twins it treats as alike"
 test "it reaches what the plain search does in mazes, where twins have several cells" (seed: u64) {
   var rng = random.new(seed)
   pace = samples.random_pace(edit rng)
-  expect agrees_with_plain(samples.twin_maze(seed), 700, pace, 1 + rng.below(150))
+  expect agrees_with_plain<2>(samples.twin_maze(seed), 700, pace, 1 + rng.below(150))
 }
 
 test "it finds the plain search's plan, where twins have to get out of the way" {
   pace = Pace { positions_per_round: 3, finds_per_round: 5, slides_per_count: 4 }
-  expect agrees_with_plain(Puzzle.parse(samples.slotted), 99_999, each(pace, Pace {}), each(6, 720))
+  expect agrees_with_plain<2>(
+    Puzzle.parse(samples.slotted),
+    99_999,
+    each(pace, Pace {}),
+    each(6, 720),
+  )
+}
+
+test "it reaches what the plain search does with the longest keys" {
+  expect agrees_with_plain<12>(samples.sliding_tiles(7, 7, 1), 500, Pace {}, 720)
+  expect agrees_with_plain<24>(samples.sliding_tiles(7, 7, 2), 500, Pace {}, 720)
+  expect agrees_with_plain<153>(samples.sliding_tiles(13, 4, 2), 500, Pace {}, 720)
 }
 
 test "it gives up on a position that has more slides than the limit" {
-  expect not agrees_with_plain(Puzzle.parse(samples.sealed(["A.B.C."])), 5, Pace {}, 6)
+  expect not agrees_with_plain<2>(Puzzle.parse(samples.sealed(["A.B.C."])), 5, Pace {}, 6)
 }
 
 test "it gives up on a slide that's too long for it to number" {
   puzzle = Puzzle.parse(samples.sealed(["A" + ".".repeat(1024)]))
-  expect not agrees_with_plain(puzzle, 9999, Pace {}, 6)
+  expect not agrees_with_plain<2>(puzzle, 9999, Pace {}, 6)
 }
 
 test "a cluster that can't move at all is searched whole" {
-  expect agrees_with_plain(Puzzle.parse(samples.sealed(["AB"])), 9, Pace {}, 6)
+  expect agrees_with_plain<2>(Puzzle.parse(samples.sealed(["AB"])), 9, Pace {}, 6)
 }
 
 test "it finds an exit that frees only a group" {
-  expect agrees_with_plain(samples.cored_block(), 99_999, Pace {}, 6)
+  expect agrees_with_plain<2>(samples.cored_block(), 99_999, Pace {}, 6)
 }

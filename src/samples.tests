@@ -227,6 +227,12 @@ pub fn sealed(rows: [Str]) -> Text {
   "{slab}\n{wall}{rows.map(row => "Z{row}Z\n").join("")}{wall}\n{slab}"
 }
 
+pub fn sliding_tiles(width: Size, depth: Size, scale: Size) -> Puzzle {
+  tiles = "ABCDEFGHIJKLMNOPQRSTUVWXYabcdefghijklmnopqrstuvwxyz"[..width * depth - 1] + "."
+  rows = List.filled_by(depth, row => tiles[row * width..][..width])
+  Puzzle.parse(enlarged(sealed(rows), scale))
+}
+
 // The 15-puzzle, A to O, is sunk into a cube of this many cells a side, in a case that's one thick.
 pub fn tiles_on_block(side: Size) -> Text {
   wall = "Z".repeat(side + 2) + "\n"

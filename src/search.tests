@@ -109,12 +109,10 @@ fn ways_to_share(gap: Int, places: Int) -> Int {
 }
 
 // Between them, these have keys of every size that the search is compiled for.
-test "any tray of sliding tiles is counted, however many there are and however finely drawn" {
+test "trays of up to 51 sliding tiles are counted, at several scales" {
   (width, depth) = each((3, 3), (4, 4), (5, 5), (7, 5), (7, 7), (13, 4))
   scale = each(1, 2, 3)
-  tiles = "ABCDEFGHIJKLMNOPQRSTUVWXYabcdefghijklmnopqrstuvwxyz"[..width * depth - 1] + "."
-  rows = List.filled_by(depth, row => tiles[row * width..][..width])
-  finding = search(Puzzle.parse(samples.enlarged(samples.sealed(rows), scale)))
+  finding = search(samples.sliding_tiles(width, depth, scale))
 
   // The gap is shared out along one row or one column, and wherever it is, the tiles can be in half
   // of their orders. A gap that's whole is in both a row and a column.
