@@ -89,6 +89,30 @@ test "bad input is refused, with its line" with scenarios {
   })
 }
 
+test "layers that are parted only by comments are refused" with scenarios {
+  with_tool(() => {
+    run_together =
+      "// layer 1\nAAA\nAAA\nAAA\n// layer 2\nAAA\nABA\nAAA\n// layer 3\nAAA\nAAA\nAAA\n"
+    expect run_command("--brief", input: run_together)
+      == refusal("line 5: a comment can't be between two rows. Layers are parted by a blank line")
+
+    parted = "// layer 1\nAAA\nAAA\nAAA\n// the floor\n\n"
+      + "// layer 2\n// with the bead\nAAA\nABA\nAAA\n\n"
+      + "// layer 3\nAAA\nAAA\nAAA\n// the lid\n"
+    expect run_command("--brief", input: parted) == CommandResult {
+      exit_code: 1,
+      stdout: """
+        2 pieces, 3 wide, 3 deep and 3 high.
+        It is locked against straight slides of one group at a time. Twisting isn't searched.
+        Searched 1 position.
+
+        Nothing in A+B can slide.
+
+        """,
+    }
+  })
+}
+
 test "a reader that goes away ends the tool with 141" with scenarios {
   with_tool(() => {
     process = start_command("pair")
