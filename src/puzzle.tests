@@ -35,3 +35,40 @@ test "cells that meet only at an edge aren't connected" {
   pieces = Puzzle.parse("AB\nBA\n\nAA\n.A").pieces
   expect pieces.map(piece => piece.is_connected()) == [true, false]
 }
+
+type Line = row | blank | comment
+
+fn drawn(lines: [Line]) -> Text {
+  lines
+    .map(line => match line {
+      :row => "AB\n"
+      :blank => " \r\n"
+      :comment => "// AB\n"
+    })
+    .join("")
+}
+
+// Returns how many rows each layer has, if comments are passed over.
+fn layer_sizes(lines: [Line]) -> List<Int> {
+  layers = lines.split_where(line => line == :blank)
+  layers.map(layer => layer.count(line => line == :row)).filter(size => size > 0)
+}
+
+fn reading(lines: [Line]) -> Text {
+  puzzle = Puzzle.parse(drawn(lines)) catch e { return e.message() }
+  "{puzzle}"
+}
+
+test "a drawing is refused for a comment just when that could be taken to end a layer or not" {
+  lines = List.filled_by(each(0..=7), _ => each(Line.all))
+  for index, line in lines {
+    var ended = copy lines
+    ended[index] = :blank
+    if line == :comment and layer_sizes(ended) != layer_sizes(lines) {
+      expect reading(lines).starts_with("line {index + 1}: a comment")
+      return
+    }
+  }
+
+  expect reading(lines) == reading(lines.map(line => if line == :comment { :blank } else { line }))
+}
