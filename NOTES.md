@@ -6,7 +6,6 @@
 - **Is a piece that's drawn in unconnected parts a mistake?** It can't be cut from one block, but it could stand for a frame that's joined outside the drawing. It gets a warning, and moves as one rigid piece.
 - **May a faster search change the plan or the count of positions?** Which of several equally short plans is printed, and the "Searched" count of a search that stops early, come from the order of its work. They're taken to be answers, so every short cut keeps them. If they could change, a design with like pieces, such as slow/klotski.txt, could be searched by classes alone, in a small part of the time.
 - **Should every answer be confirmed, however long that takes?** A short cut for pieces that are alike can count trillions of positions, which no other search could visit. To keep that speed, its answer is confirmed only up to 100,000 positions, unless `--verify` is given. The report doesn't say whether it was.
-- **Should a comment between two rows be refused?** A maker who puts `// layer 2` between layers, with no blank line, has drawn one flat layer, and a sealed box is then said to come apart. The only sign is "1 high" in the report's first line. It's accepted, since a comment may be about a row.
 - **Should `--max-positions` limit the positions that exist, or those that are visited?** It limits those that exist. So the 15-puzzle is called locked at once with no limit, but with a limit of a billion it visits that many, which takes gigabytes, and is undecided. The other choice is to let a census that can finish say "locked".
 - **Should "locked" be given without a count of positions?** Twenty loose cubes in a sealed tray of 64 cells use up the memory, and nothing is printed. So do 48 sliding tiles drawn 12 cells a side, which are too long for the short cuts. Trying each piece alone with the case would settle both at once, but the report couldn't say how many positions there are.
 
@@ -16,9 +15,10 @@
 3. If I'm told that my design is locked, no series of straight slides takes it apart. A search that was cut short never says "locked".
 4. "Locked" always comes with what it means: locked against straight slides of one group at a time, with twisting not searched.
 5. Nobody can free a piece or a group in fewer moves than the count that I'm given.
-6. A drawing that can't be read is refused, with its line, and is never guessed at.
+6. A drawing that can't be read, or could be read two ways, is refused, with its line, and is never guessed at.
 
 ## Other rules
+- A comment between two rows is reported before any other mistake in the drawing, since it can be the cause of an uneven layer.
 - A group is any set of pieces, whether or not they touch.
 - A group is free once it could slide on forever. Its last slide is given as far as it takes to get wholly past the rest, and is at least one cell.
 - Of the two sides of a slide, the one with fewer pieces is said to move, or with as many pieces, the one with less wood.

@@ -14,6 +14,7 @@ pub type DrawingError =
   | unknown_symbol(line: Int, column: Int)
   | uneven_row(line: Int, width: Int, expected: Int)
   | uneven_layer(line: Int, rows: Int, expected: Int)
+  | comment_between_rows(line: Int)
   | too_few_pieces
 
 pub fn DrawingError.message(self) -> Text {
@@ -24,6 +25,8 @@ pub fn DrawingError.message(self) -> Text {
       "line {line}: this row has {width.with_noun("cell")}, but the first has {expected}"
     :uneven_layer(line, rows, expected) =>
       "line {line}: this layer has {rows.with_noun("row")}, but the first has {expected}"
+    :comment_between_rows(line) =>
+      "line {line}: a comment can't be between two rows. Layers are parted by a blank line"
     :too_few_pieces => "a puzzle needs at least two pieces"
   }
 }
@@ -59,11 +62,17 @@ pub fn Puzzle.parse(drawing: Str) -> Puzzle {
   Puzzle { pieces: pieces.sorted_by(piece => piece.letter) }
 }
 
+// A comment between two rows is refused, since it may or may not be meant to end a layer.
 fn split_layers(drawing: Str) -> List<List<Row>> {
   var layers = List<List<Row>>(), layer = List<Row>()
   for index, line in drawing.lines() {
     if line.starts_with("//") { continue }
     if not line.is_blank() {
+      // Only comments can have come since the layer's last row.
+      if layer.last() is some(above) and above.line < index {
+        fail DrawingError.comment_between_rows(above.line + 1)
+      }
+
       layer.push(Row { line: index + 1, symbols: line.trim_end() })
     } else if not layer.is_empty() {
       layers.push(layer.take())

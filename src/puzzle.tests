@@ -9,7 +9,7 @@ test "each letter's cells make a piece, in the order of the letters" {
 }
 
 test "comments, extra blank lines and the ends of lines make no difference" {
-  untidy = "\u{feff}// Two bars\r\n\r\nAB \r\n// within a layer\r\nAB\t\r\n \r\n\r\nA.\r\n.."
+  untidy = "\u{feff}// Two bars\r\n\r\nAB \r\nAB\t\r\n// below a layer\r\n \r\n\r\nA.\r\n.."
   expect Puzzle.parse(untidy) == Puzzle.parse("AB\nAB\n\nA.\n..\n")
 }
 
@@ -21,6 +21,7 @@ test "a drawing that could be misread is refused" {
   expect Puzzle.parse("AB\nA") fails :uneven_row(2, 1, 2)
   expect Puzzle.parse("AB\nAB\n\nAB") fails :uneven_layer(4, 1, 2)
   expect Puzzle.parse("AB\n\nAB\nAB") fails :uneven_layer(3, 2, 1)
+  expect Puzzle.parse("AB\r\n// within a layer\r\nAB") fails :comment_between_rows(2)
   expect Puzzle.parse(each("", "..", "AA")) fails :too_few_pieces
 }
 
