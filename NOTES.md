@@ -1,11 +1,6 @@
 # Notes
 
 ## Open questions
-- **Does a freed group count as "the first piece"?** Some designs fall into two halves before any one piece is loose. As burr makers do, the program finds the fewest moves that free a piece *or a group*. If a single piece can come free in that many moves, it picks that. Otherwise it reports the group's count, and also the move of its plan on which a single piece first comes free. That second count may not be the fewest: with examples/latch.txt drawn on top of examples/burr.txt, it's 3, though the bolt could come out in 2 if the two weren't parted first.
-- **Is the move that takes the piece out counted?** It is, as in a burr's "level", so a piece that pulls straight out takes 1 move. The report says "on move N", which reads the same either way.
-- **Is a piece that's drawn in unconnected parts a mistake?** It can't be cut from one block, but it could stand for a frame that's joined outside the drawing. It gets a warning, and moves as one rigid piece.
-- **May a faster search change the plan or the count of positions?** Which of several equally short plans is printed, and the "Searched" count of a search that stops early, come from the order of its work. They're taken to be answers, so every short cut keeps them. If they could change, a design with like pieces, such as slow/klotski.txt, could be searched by classes alone, in a small part of the time.
-- **Should every answer be confirmed, however long that takes?** A short cut for pieces that are alike can count trillions of positions, which no other search could visit. To keep that speed, its answer is confirmed only up to 100,000 positions, unless `--verify` is given. The report doesn't say whether it was.
 - **Should `--max-positions` limit the positions that exist, or those that are visited?** It limits those that exist. So the 15-puzzle is called locked at once with no limit, but with a limit of a billion it visits that many, which takes gigabytes, and is undecided. The other choice is to let a census that can finish say "locked".
 - **Should "locked" be given without a count of positions?** Twenty loose cubes in a sealed tray of 64 cells use up the memory, and nothing is printed. So do 48 sliding tiles drawn 12 cells a side, which are too long for the short cuts. Trying each piece alone with the case would settle both at once, but the report couldn't say how many positions there are.
 
@@ -20,11 +15,16 @@
 ## Other rules
 - A comment between two rows is reported before any other mistake in the drawing, since it can be the cause of an uneven layer.
 - A group is any set of pieces, whether or not they touch.
+- A freed group counts as the first thing to come free. If a single piece can come free in as few moves, it's picked. Otherwise the move on which one first does is given only as "in this plan", and may not be the fewest.
+- The move that frees something is counted, so a piece that pulls straight out takes 1 move.
+- A piece that's drawn in unconnected parts gets a warning, and moves as one rigid piece.
 - A group is free once it could slide on forever. Its last slide is given as far as it takes to get wholly past the rest, and is at least one cell.
 - Of the two sides of a slide, the one with fewer pieces is said to move, or with as many pieces, the one with less wood.
 - After a split, each side is worked on away from the other. Gravity, friction and room for fingers are ignored.
 - Every count after the first is the fewest from where the split before it left the pieces. The total may not be the fewest.
 - If one cluster is locked, the design is called locked, even if another's search was cut short. A locked or undecided design gets no assembly steps.
 - `--max-positions` is tested between batches of work, so a search can go somewhat past it. There's no limit without it.
+- A faster version may change which of several equally short plans is printed, and the "Searched" count of a search that stops early.
+- A short cut's answer about more than 100,000 positions needn't be confirmed without `--verify`. The report doesn't say whether it was.
 - "Searched N positions" counts every position that a search found to be reachable, including those that were counted and not visited.
 - The same drawing always gets the same report, on any number of cores.
