@@ -69,6 +69,79 @@ test "the 15-puzzle is found to be locked though it's drawn finely" with scenari
   })
 }
 
+const locked_line =
+  "It is locked against straight slides of one group at a time. Twisting isn't searched."
+
+const twenty_cubes = samples.tray_of_eight(["ABCDEFGH", "IJKLMNOP", "QRST...."])
+
+// Each cube has 64 positions alone with the case.
+const twenty_cubes_report = """
+  21 pieces, 10 wide, 10 deep and 3 high.
+  {locked_line}
+  Searched 1,280 positions.
+
+  Each of A+B+C+D+E+F+G+H+I+J+K+L+M+N+O+P+Q+R+S+T is trapped by Z alone. Their positions weren't counted.
+
+  """
+
+const eight_unlike =
+  samples.tray_of_eight(["ABBCCC..", "DD.EE.FF", "D..EE.F.", "......F.", "GGGG.H..", "....HHH."])
+
+test "loose cubes in a sealed tray are called locked without a count" with scenarios {
+  with_tool(() => {
+    expect run_command("--brief", input: twenty_cubes)
+      == CommandResult { exit_code: 1, stdout: twenty_cubes_report }
+  })
+}
+
+test "so are unlike pieces, with --verify and their drawing" with scenarios {
+  with_tool(() => {
+    expect run_command("--verify", input: eight_unlike) == CommandResult {
+      exit_code: 1,
+      stdout: """
+        9 pieces, 10 wide, 10 deep and 3 high.
+        {locked_line}
+        Searched 390 positions.
+
+        Each of A+B+C+D+E+F+G+H is trapped by Z alone. Their positions weren't counted.
+              layer 1     layer 2     layer 3
+              ZZZZZZZZZZ  ZZZZZZZZZZ  ZZZZZZZZZZ
+              ZZZZZZZZZZ  ZABBCCC..Z  ZZZZZZZZZZ
+              ZZZZZZZZZZ  ZDD.EE.FFZ  ZZZZZZZZZZ
+              ZZZZZZZZZZ  ZD..EE.F.Z  ZZZZZZZZZZ
+              ZZZZZZZZZZ  Z......F.Z  ZZZZZZZZZZ
+              ZZZZZZZZZZ  ZGGGG.H..Z  ZZZZZZZZZZ
+              ZZZZZZZZZZ  Z....HHH.Z  ZZZZZZZZZZ
+              ZZZZZZZZZZ  Z........Z  ZZZZZZZZZZ
+              ZZZZZZZZZZ  Z........Z  ZZZZZZZZZZ
+              ZZZZZZZZZZ  ZZZZZZZZZZ  ZZZZZZZZZZ
+
+        """,
+    }
+  })
+}
+
+test "so are those that are left after one has come out through the lid" with scenarios {
+  with_tool(() => {
+    holed = eight_unlike.replace("\n\nZZZZZZZZZZ\nZZ", "\n\nZZZZZZZZZZ\nZ.")
+    expect run_command("--brief", input: holed) == CommandResult {
+      exit_code: 1,
+      stdout: """
+        9 pieces, 10 wide, 10 deep and 3 high.
+        {locked_line}
+        The first piece, A, comes free on move 1. Nothing can come free sooner.
+        Searched 327 positions.
+
+        Disassembly, as far as it goes
+           1. Slide A up 2, to free it from B+C+D+E+F+G+H+Z.
+
+        Each of B+C+D+E+F+G+H is trapped by Z alone. Their positions weren't counted.
+
+        """,
+    }
+  })
+}
+
 test "it warns of a piece that can't be cut from one block" with scenarios {
   with_tool(() => {
     expect run_command("", input: "ABA").stdout.lines()[1]

@@ -227,6 +227,11 @@ pub fn sealed(rows: [Str]) -> Text {
   "{slab}\n{wall}{rows.map(row => "Z{row}Z\n").join("")}{wall}\n{slab}"
 }
 
+// A sealed tray that's eight cells each way inside. The rows that aren't given are empty.
+pub fn tray_of_eight(rows: [Str]) -> Text {
+  sealed(List.filled_by(8, row => rows.get(row) else "........"))
+}
+
 pub fn sliding_tiles(width: Size, depth: Size, scale: Size) -> Puzzle {
   tiles = "ABCDEFGHIJKLMNOPQRSTUVWXYabcdefghijklmnopqrstuvwxyz"[..width * depth - 1] + "."
   rows = List.filled_by(depth, row => tiles[row * width..][..width])
