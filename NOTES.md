@@ -2,15 +2,15 @@
 
 ## Open questions
 - **Should `--max-positions` limit the positions that exist, or those that are visited?** It limits those that exist. So the 15-puzzle is called locked at once with no limit, but with a limit of a billion it visits that many, which takes gigabytes, and is undecided. The other choice is to let a census that can finish say "locked".
-- **Should "locked" be given without a count of positions?** Twenty loose cubes in a sealed tray of 64 cells use up the memory, and nothing is printed. So do 48 sliding tiles drawn 12 cells a side, which are too long for the short cuts. Trying each piece alone with the case would settle both at once, but the report couldn't say how many positions there are.
 
 ## Rules that must always hold
 1. No piece passes through another at any point along a slide.
 2. The assembly is exactly the disassembly in reverse. It starts from loose pieces, and ends with the object that I drew.
-3. If I'm told that my design is locked, no series of straight slides takes it apart. A search that was cut short never says "locked".
+3. If I'm told that my design is locked, no series of straight slides takes it apart, whether or not its positions were counted. A search that was cut short shows nothing by itself.
 4. "Locked" always comes with what it means: locked against straight slides of one group at a time, with twisting not searched.
 5. Nobody can free a piece or a group in fewer moves than the count that I'm given.
 6. A drawing that can't be read, or could be read two ways, is refused, with its line, and is never guessed at.
+7. The same drawing and options always get the same report, on any number of cores.
 
 ## Other rules
 - A comment between two rows is reported before any other mistake in the drawing, since it can be the cause of an uneven layer.
@@ -26,5 +26,4 @@
 - `--max-positions` is tested between batches of work, so a search can go somewhat past it. There's no limit without it.
 - A faster version may change which of several equally short plans is printed, and the "Searched" count of a search that stops early.
 - A short cut's answer about more than 100,000 positions needn't be confirmed without `--verify`. The report doesn't say whether it was.
-- "Searched N positions" counts every position that a search found to be reachable, including those that were counted and not visited.
-- The same drawing always gets the same report, on any number of cores.
+- "Searched N positions" counts every position that a search found to be reachable, including those that were counted and not visited. A cluster that's called trapped adds just the sum of the positions that each other piece has alone with the named one.

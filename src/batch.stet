@@ -67,7 +67,7 @@ pub spec fn Batch.is_right_about(self, lane: Int, key: Key<n>, listing: Listing)
   @openings.get(lane) != :shut
     or (here.is_shut()
       and (listing != :slides
-        or edges_from(@edges(), lane) > @job.max_positions
+        or edges_from(@edges(), lane) > @job.max_slides
         or lists_all(@edges(), @moves, lane, here)))
 }
 
@@ -291,7 +291,7 @@ fn Batch.examine_one(edit self, key: Key<n>, listing: Listing) {
   }
 
   @openings.push(:shut)
-  @scout.list(listing, @job.max_positions, edit @listed)
+  @scout.list(listing, @job.max_slides, edit @listed)
   @edge_room.truncate(@edge_count)
   for done, slide in @listed {
     invariant @edge_room.size == @edge_count + done,

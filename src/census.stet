@@ -15,13 +15,14 @@ import ./twins { Twins }
 
 pub type Count =
   | locked(positions: big.Integer)
-  | needs_search  // There's an exit, or there are more positions than the limit.
+  | needs_search  // There's an exit, or it has passed the job's limit or its ration.
   | unfinished
 
 pub type Census<n> {
   classes: Classes<n>,
   firsts: List<Key<n>>,  // This has the position that was first found in each class.
   examined: Size = 0,
+  steps_tried: Size = 0,
   repertoire: Repertoire,
   tried: Set<Shuffle>,
   shuffle_count: big.Integer = big.Integer.from_int(1),
@@ -46,18 +47,22 @@ pub fn Census.advance(edit self, job: Job, twins: Twins, budget: Int) -> Count {
       and @examined == @firsts.size
   }
 
-  // A search might never finish what a census can. So with no limit, only an exit makes it give up.
-  claim if result == :needs_search and job.max_positions == no_limit {
+  // A search might never finish what a census can. So with no limit and no ration, only an exit
+  // makes it give up.
+  claim if result == :needs_search
+      and job.max_positions == no_limit
+      and not job.ration.is_limited() {
     any explorer in @classes.explored() {
       any opening in explorer.batch.openings { opening != :shut }
     }
   }
 
-  while @examined < budget {
+  while @examined < min(budget, @firsts.size) {
     @classes.explore(job, twins, @firsts[@examined..], :steps)
     for explorer in @classes.explored() {
       if explorer.batch.openings.any(opening => opening != :shut) { return :needs_search }
       @examined += explorer.batch.openings.size
+      @steps_tried += explorer.neighbors.size
       for edge in explorer.novel {
         if explorer.classes[edge] == @firsts.size { @firsts.push(explorer.neighbors[edge]) }
       }
@@ -73,10 +78,17 @@ pub fn Census.advance(edit self, job: Job, twins: Twins, budget: Int) -> Count {
       @shuffle_count = @repertoire.size()
     }
 
-    positions = @shuffle_count.mul_int(@firsts.size)
-    if not is_within(positions, job.max_positions) { return :needs_search }
-    if @examined == @firsts.size { return :locked(positions) }
+    if not @is_allowed(job) { return :needs_search }
   }
 
-  :unfinished
+  // How far a batch goes past the budget depends on the cores, so that mustn't finish the count.
+  if @examined != @firsts.size or @examined > budget { return :unfinished }
+  if @is_allowed(job) { :locked(@positions()) } else { :needs_search }
+}
+
+fn Census.positions(self) -> big.Integer { @shuffle_count.mul_int(@firsts.size) }
+
+fn Census.is_allowed(self, job: Job) -> Bool {
+  is_within(@positions(), job.max_positions)
+    and job.ration.covers_census(@firsts.size, @steps_tried)
 }

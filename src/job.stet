@@ -5,6 +5,7 @@ import ./masks { Masks }
 import ./motion { Position }
 import ./packing { Packing }
 import ./puzzle { Puzzle }
+import ./ration { Ration }
 import ./rounds { Pace }
 
 // `offsets` has an item for each of the puzzle's pieces. The work is spread over `crew_count`
@@ -15,6 +16,8 @@ pub type Job {
   pub readonly cluster: Group,
   pub readonly offsets: [Point],
   pub readonly max_positions: Int,
+  pub readonly max_slides: Int,  // A position that has more than this cuts the search short.
+  pub readonly ration: Ration,
   pub readonly pace: Pace,
   pub readonly crew_count: Size,
 }
@@ -33,7 +36,27 @@ pub fn Job.new(
   claim result.start() == motion.position(puzzle.pieces, cluster, offsets), result.pace == pace
 
   packing = Packing.new(puzzle, cluster)
-  Job { masks, packing, cluster, offsets, max_positions, pace, crew_count }
+  ration = Ration {
+    work: pace.max_work,
+    piece_count: cluster.count_ones(),
+    key_words: key_size(packing.word_count),
+    has_places: packing.has_places,
+  }
+
+  max_slides = min(max_positions, ration.max_slides())
+  Job { masks, packing, cluster, offsets, max_positions, max_slides, ration, pace, crew_count }
+}
+
+// The search is compiled for a few sizes of key. The last has a word for each coordinate of 51
+// pieces, which is the most that there can be beside the anchor.
+pub table key_size(word_count: Size) -> Size {
+  1       => 1
+  2       => 2
+  3..=4   => 4
+  5..=6   => 6
+  7..=12  => 12
+  13..=24 => 24
+  else    => 153
 }
 
 pub spec fn Job.start(self) -> Position { motion.position(@packing.pieces, @cluster, @offsets) }

@@ -72,6 +72,7 @@ pub fn KeySearch.do_level(edit self) {
       proof_only(packing),
     )
     @progress.end_round(shares)
+    @progress.charge(shares, @job.ration)
   }
 
   @progress.end_level(shares, end)
@@ -221,7 +222,7 @@ simd fn Crew.hand_in(edit self, edit share: Share, reached: KeySet<n>) {
   proved require @is_loaded(reached.all)
   claim (old @finds).is_prefix_of(@finds), goes_on(old share, share, packing, reached.all, @finds)
 
-  (keys, max_positions) = (reached.range(@batch_start, @batch_end), @batch.job.max_positions)
+  (keys, max_slides) = (reached.range(@batch_start, @batch_end), @batch.job.max_slides)
   while share.has_work() and share.next < @batch_end {
     spec (finds, before) = (@finds, share)
     lane = share.next - @batch_start
@@ -231,15 +232,15 @@ simd fn Crew.hand_in(edit self, edit share: Share, reached: KeySet<n>) {
     }
 
     var leads = @sieve.leads_of(lane)
-    if @sieve.slide_counts[lane] > max_positions {
+    if @sieve.slide_counts[lane] > max_slides {
       share.exceed_limit()
-      leads = leads[..leads.partition_point(lead => lead.choice < max_positions)]
+      leads = leads[..leads.partition_point(lead => lead.choice < max_slides)]
     }
 
     parent = Parent { number: share.next, key: keys[lane], weight: @sieve.weights[lane] }
     add_finds(parent, leads, @batch.moves, edit @finds, edit @recent)
     proof if not share.has_skipped { lane_is_tried(self, lane, reached.all, leads) }
-    share.tally(min(@sieve.slide_counts[lane], max_positions), leads.size, k => leads[k].choice)
+    share.tally(min(@sieve.slide_counts[lane], max_slides), leads.size, k => leads[k].choice)
     proof going_on_adds_up(old share, before, share, packing, reached.all, finds, @finds)
   }
 }

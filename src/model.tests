@@ -94,3 +94,23 @@ pub fn comes_apart(start: Position) -> Bool {
 
   true
 }
+
+// Returns the piece that's named as trapping all the others, and the sum of the positions that they
+// have alone with it. A pair that has more positions than the limit shows nothing.
+pub fn cage(pieces: Position, limit: Int) -> (Int, Int)? {
+  var best: (Int, Int)? = none
+  for index, cells in pieces {
+    counts = pieces.filter_map(other => {
+      if other != cells and answer([cells, other]) is :locked(count) and count <= limit {
+        some(count)
+      } else {
+        none
+      }
+    })
+
+    has_most_wood = best is not some((earlier, _)) or cells.size > pieces[earlier].size
+    if counts.size == pieces.size - 1 and has_most_wood { best = (index, counts.sum()) }
+  }
+
+  best
+}

@@ -1,5 +1,6 @@
 // Turns what a search found into a fact about the drawing. The answer of a short cut, which isn't
-// proved, is confirmed by a search that takes none.
+// proved, is confirmed by a search that takes none. A cluster that's too large to search is still
+// locked if one of its pieces traps all the others.
 import big
 import ./counts { as_limit }
 import ./geometry { Axis, Point }
@@ -9,10 +10,19 @@ import ./motion { Position, Route, as_drawn }
 import ./puzzle { Piece, Puzzle }
 import ./reach
 import ./rounds { Pace }
-import ./scout { Slide }
+import ./scout { Scout, Slide }
 import ./search { Finding }
 
 part proofs/referee
+
+// A search of two pieces goes this far, to see whether they come apart at once.
+const positions_at_a_glance = 1000
+
+// A piece that traps every other in its cluster, and the sum of the positions that each has alone
+// with it.
+pub data Cage { piece: Int, positions: big.Integer } where positions.sign() >= 0
+
+pub type Ruling = found(Finding) | trapped(Cage)
 
 pub type Referee { pub readonly puzzle: read Puzzle, masks: read Masks, core_count: Size }
   claim @masks.pieces == @puzzle.pieces
@@ -29,6 +39,15 @@ pub spec fn is_locked_part(puzzle: Puzzle, part: Group) -> Bool {
   part.count_ones() >= 2
     and part.bit_width() <= puzzle.pieces.size
     and as_drawn(puzzle.pieces, part).is_locked()
+}
+
+// Each other piece of the cluster is locked with this one, even when the two are alone.
+pub spec fn traps_the_rest(puzzle: Puzzle, cluster: Group, cage: Int) -> Bool {
+  has_bit(cluster, cage) and every piece in 0..64 {
+    if has_bit(cluster, piece) and piece != cage {
+      as_drawn(puzzle.pieces, pair(cage, piece)).is_locked()
+    }
+  }
 }
 
 // Other pieces can only get in the way. So with any others around a locked part, a group that comes
@@ -53,6 +72,34 @@ pub proof fn locked_part_stays_together(
   }
 }
 
+// Searches the cluster from these offsets. If it has a cage, the search can only count positions,
+// so it's given up once it has done `max_work`.
+pub fn Referee.examine(
+  self,
+  cluster: Group,
+  offsets: [Point],
+  max_positions: Int,
+  max_work: Int,
+) -> Ruling {
+  require cluster.bit_width() <= @puzzle.pieces.size
+  claim if result is :found(finding) {
+    finding.took_short_cut or finding.is_true_of(motion.position(@puzzle.pieces, cluster, offsets))
+  }
+
+  claim if result is :found(finding) { search.find_exit returned finding }
+  claim if result is :trapped(cage) {
+    traps_the_rest(@puzzle, cluster, cage.piece) and is_locked_part(@puzzle, cluster)
+  }
+
+  if cluster.count_ones() >= 3 and @may_have_cage(cluster, offsets, max_positions) {
+    finding = @search_from(cluster, offsets, max_positions, Pace { max_work })
+    if finding.outcome is not :cut_short { return :found(finding) }
+    if @find_cage(cluster, max_positions) is some(cage) { return :trapped(cage) }
+  }
+
+  :found(@search_from(cluster, offsets, max_positions, Pace {}))
+}
+
 // The finding is of a search from these offsets, which the `past` slides led to. This panics if
 // it's wrong.
 pub fn Referee.confirm_locked(
@@ -71,7 +118,7 @@ pub fn Referee.confirm_locked(
 
   if not finding.took_short_cut {
     if not @leads_back(cluster, offsets, past) { panic("the slides so far can be undone") }
-  } else if not @is_caged(cluster, as_limit(finding.positions)) {
+  } else if @find_cage(cluster, as_limit(finding.positions)) is none {
     if @search(cluster, as_limit(finding.positions)).outcome is not :locked {
       panic("a short cut called it locked")
     }
@@ -92,41 +139,64 @@ fn Referee.search(self, cluster: Group, max_positions: Int) -> Finding {
   claim result.is_true_of(as_drawn(@puzzle.pieces, cluster))
 
   offsets = List.filled(@puzzle.pieces.size, geometry.origin)
-  search.find_exit(@puzzle, @masks, cluster, offsets, max_positions, @core_count, Pace {
-    takes_short_cuts: false,
-  })
+  @search_from(cluster, offsets, max_positions, Pace { takes_short_cuts: false })
 }
 
-// Says whether some one piece is a cage for the rest. That settles a sealed tray in a few
-// positions, however many its pieces have together.
-fn Referee.is_caged(self, cluster: Group, max_positions: Int) -> Bool {
-  claim if result { as_drawn(@puzzle.pieces, cluster).is_locked() }
+fn Referee.search_from(
+  self,
+  cluster: Group,
+  offsets: [Point],
+  max_positions: Int,
+  pace: Pace,
+) -> Finding {
+  search.find_exit(@puzzle, @masks, cluster, offsets, max_positions, @core_count, pace)
+}
 
-  for cage in group.members(cluster) {
-    if @is_cage(cage, cluster, max_positions) { return true }
+// Says whether the cluster might have a cage. It's quick, and is wrong only by saying yes.
+fn Referee.may_have_cage(self, cluster: Group, offsets: [Point], max_positions: Int) -> Bool {
+  var scout = Scout.new(cluster)
+  if scout.examine(@masks, offsets) is not none { return false }
+  (pieces, limit) = (group.members(cluster), min(max_positions, positions_at_a_glance))
+  pieces.any(cage => pieces.all(piece => {
+    piece == cage
+      or @search(group.only(cage) | group.only(piece), limit).outcome is not :opens(_, _)
+  }))
+}
+
+// Returns the cage with the most cells, or the first of those. That settles a sealed tray in a few
+// positions, however many its pieces have together. Each search of two pieces has the whole limit.
+fn Referee.find_cage(self, cluster: Group, max_positions: Int) -> Cage? {
+  claim if result is some(cage) {
+    traps_the_rest(@puzzle, cluster, cage.piece) and as_drawn(@puzzle.pieces, cluster).is_locked()
   }
 
-  false
+  for piece in group.members(cluster).sorted_by(piece => -@puzzle.pieces[piece].cells.size) {
+    if @try_cage(piece, cluster, max_positions) is some(cage) { return cage }
+  }
+
+  none
 }
 
-// Says whether each other piece is locked with this one, even when the two are alone.
-fn Referee.is_cage(self, cage: Int, cluster: Group, max_positions: Int) -> Bool {
+fn Referee.try_cage(self, cage: Int, cluster: Group, max_positions: Int) -> Cage? {
   proved require has_bit(cluster, cage)
-  claim if result { as_drawn(@puzzle.pieces, cluster).is_locked() }
+  claim if result is some(found) {
+    traps_the_rest(@puzzle, cluster, found.piece) and as_drawn(@puzzle.pieces, cluster).is_locked()
+  }
 
   others = group.members(cluster & ~group.only(cage))
+  var positions = big.Integer.from_int(0)
   for done, piece in others {
     invariant every earlier in others[..done] {
       as_drawn(@puzzle.pieces, pair(cage, earlier)).is_locked()
     }
 
-    if @search(group.only(cage) | group.only(piece), max_positions).outcome is not :locked {
-      return false
-    }
+    finding = @search(group.only(cage) | group.only(piece), max_positions)
+    if finding.outcome is not :locked { return none }
+    positions = positions.add(finding.positions)
   }
 
   proof caged_pieces_are_locked(@puzzle.pieces, cluster, cage)
-  true
+  Cage { piece: cage, positions }
 }
 
 // Says whether undoing the slides takes the cluster from these offsets to where it was drawn.

@@ -1,3 +1,4 @@
+import ./counts { no_limit }
 import ./model
 import ./samples
 
@@ -11,13 +12,14 @@ const tray = samples.sealed(["ABCD", "EFGH", "IJKL", "MNO."])
 
 test "pieces are caged only if none could get out by itself" {
   with_referee(tray, referee => {
-    expect referee.is_caged(group.first(16), 16)
-    expect not referee.is_caged(group.first(16), 15)
-    expect not referee.is_caged(group.first(15), 99)
+    expect referee.find_cage(group.first(16), 16)
+      == Cage { piece: 15, positions: big.Integer.from_int(15 * 16) }
+    expect referee.find_cage(group.first(16), 15) is none
+    expect referee.find_cage(group.first(15), 99) is none
   })
 
   with_referee(tray.replace("O.Z", "O.."), referee => {
-    expect not referee.is_caged(group.first(16), 99)
+    expect referee.find_cage(group.first(16), 99) is none
   })
 }
 
@@ -26,13 +28,58 @@ test "pieces are caged just when the model finds that some one of them traps eac
 ) {
   for puzzle in [samples.tricky_puzzle(seed), samples.pinned_blocks(seed)] {
     pieces = model.position(puzzle, puzzle.pieces.map(_ => geometry.origin))
-    has_cage = pieces.any(cage => {
-      pieces.all(other => other == cage or model.answer([cage, other]) is :locked(_))
-    })
-
     masks = Masks.new(puzzle)
-    expect Referee.new(puzzle, masks, 1).is_caged(group.first(pieces.size), 9999) == has_cage
+    cage = Referee.new(puzzle, masks, 1).find_cage(group.first(pieces.size), 9999)
+    expect cage.map(found => (found.piece, small(found.positions))) == model.cage(pieces, 9999)
   }
+}
+
+fn small(count: big.Integer) -> Int { count.to_int() else panic("there are few positions") }
+
+// Two cubes are in a hollow of this many cells, in a block that fills a case. With 24, the block
+// and the case each have 488 cells.
+fn nested_cases(inner: Str, outer: Str, hollow: Size) -> Text {
+  wall = "#".repeat(10) + "\n"
+  cells = ("AB" + ".".repeat(hollow - 2)).pad_end(36, '=')
+  rows = List.filled_by(6, row => "#={cells[6 * row..][..6]}=#\n").join("")
+  (slab, solid) = (wall.repeat(10), "#========#\n")
+  plain = "{wall}{solid.repeat(8)}{wall}\n"
+  "{slab}\n{plain}{wall}{solid}{rows}{solid}{wall}\n{plain.repeat(6)}{slab}"
+    .replace("=", inner)
+    .replace("#", outer)
+}
+
+test "of several cages it names the one with the most wood, and then the first, capitals first" {
+  (inner, outer, hollow, limit, named) = each(
+    ("y", "X", 23, 999, 'y'),
+    ("X", "y", 25, 999, 'y'),
+    ("X", "Y", 24, 999, 'X'),
+    ("Y", "X", 24, 999, 'X'),
+    ("a", "Z", 24, 999, 'Z'),
+    ("Z", "a", 24, 999, 'Z'),
+    ("X", "y", 25, 511, 'X'),  // A cube has 512 positions alone in the outer case.
+  )
+
+  with_referee(nested_cases(inner, outer, hollow), referee => {
+    cage = referee.find_cage(0b1111, limit) else panic("both cases are cages")
+    expect referee.puzzle.pieces[cage.piece].letter == named
+    expect small(cage.positions) == 1 + 2 * (if "{named}" == inner { hollow } else { 512 })
+  })
+}
+
+// The cube has to go all along a winding passage, which is too far to see at a glance.
+test "a cluster that only looks caged is searched to the end, however little work was allowed" {
+  (open, wall) = (".".repeat(40), "Z".repeat(39))
+  bends = "{open} {wall}. {open} .{wall} ".repeat(15)
+  rows = "AZB{wall[2..]} .{wall} {bends} {open} {wall}e"
+  drawing = samples.sealed(rows.words().list()).replace("eZ", "..")
+  with_referee(drawing, referee => {
+    offsets = [geometry.origin; 3]
+    expect referee.may_have_cage(0b111, offsets, 99_999)
+    :found(finding) = referee.examine(0b111, offsets, 99_999, each(0, 100_000, no_limit))
+      else panic("it has no cage")
+    expect finding.outcome is :opens(_, _) and finding == referee.search(0b111, 99_999)
+  })
 }
 
 test "the pieces outside the cluster aren't in the way" {
@@ -61,7 +108,7 @@ test "true answers from a short cut are confirmed" {
 
   // Each cube could get out by itself, but the bar, A, is too wide to, and can't leave the hole.
   with_referee(samples.sealed(["AA", "BC"]).replace("ZZZZ\nZAAZ", "Z.ZZ\nZAAZ"), referee => {
-    expect not referee.is_caged(0b1111, 99)
+    expect referee.find_cage(0b1111, 99) is none
     finding = samples.locked(1, took_short_cut: true)
     referee.confirm_locked(0b1111, finding, [], [])
     expect referee.search(0b1111, 1).outcome == :locked

@@ -118,6 +118,10 @@ fn stuck_line(stuck: Stuck) -> Text {
   together = names(stuck.pieces)
   if not stuck.is_locked {
     "The search of {together} was cut short, with nothing free yet."
+  } else if stuck.cage is some(cage) {
+    trapped = names(stuck.pieces.filter(placed => placed.index != cage))
+    letter = names(stuck.pieces.filter(placed => placed.index == cage))
+    "Each of {trapped} is trapped by {letter} alone. Their positions weren't counted."
   } else if stuck.positions.to_int() == 1 {
     "Nothing in {together} can slide."
   } else {

@@ -4,6 +4,8 @@
 // on all cores, and only read the set of positions that have been reached, which weeds out most of
 // what they find. Between rounds, one thread adds the rest in the shares' order. So there are no
 // locks, and the answer is the same on any number of cores.
+import ./counts { no_limit }
+import ./ration { Ration }
 import ./trail { Trail }
 
 // How a level is divided. The first four numbers decide which shortest plan is found, and where a
@@ -25,6 +27,9 @@ pub data Pace {
   census_head_start: Size = 1 << 17,  // This many classes take about a tenth of a second.
   positions_before_atlas: Size = 20_000,
   is_eager_for_atlas: Bool = false,  // Tests use an atlas even where it wouldn't pay.
+
+  // A search that needs more work than this is cut short. src/ration.stet has the rates.
+  max_work: Int = no_limit,
 }
 
 // What can come free in one move from a position.
@@ -114,6 +119,7 @@ pub type Progress {
   pub readonly level_start: Size = 0,
   pub readonly goal: Goal? = none,
   pub readonly is_over_limit: Bool = false,
+  slides_tried: Int = 0,
 
   // How many levels have had every slide of every position tried, and whether all so far have. The
   // verdict goes by these, and so doesn't depend on each place that applies the limit.
@@ -171,6 +177,12 @@ pub fn Progress.end_round(edit self, shares: [Share]) {
     @goal = better_goal(@goal, share.goal)
     if share.is_over_limit or @trail.size() > @max_positions { @is_over_limit = true }
   }
+}
+
+// Stops the search if the round that has just ended used up its ration.
+pub fn Progress.charge(edit self, shares: [Share], ration: Ration) {
+  @slides_tried += shares.sum(share => share.slides)
+  if not ration.covers_search(@trail.size(), @slides_tried) { @is_over_limit = true }
 }
 
 // `end` is the size that the trail had when the level began.

@@ -3,9 +3,10 @@ import big
 import ./atlas
 import ./atlas_search { AtlasSearch, classes_per_position }
 import ./census { Census }
+import ./counts { is_within, no_limit }
 import ./geometry { Point }
 import ./group { Group }
-import ./job { Job }
+import ./job { Job, key_size }
 import ./key_search { KeySearch }
 import ./masks { Masks }
 import ./motion { Position }
@@ -30,7 +31,7 @@ const largest_level_to_count = 1 << 19
 pub type Outcome =
   | opens(slides: List<Slide>, exit: Exit)
   | locked     // Every position that can be reached was examined, and none has an exit.
-  | cut_short  // There are more positions than the search was allowed.
+  | cut_short  // It needs more positions, or more work, than the search was allowed.
 
 // A short cut is a census or an atlas, which are for pieces that are alike. They aren't proved.
 pub data Finding { outcome: Outcome, positions: big.Integer, took_short_cut: Bool = false }
@@ -65,16 +66,14 @@ pub fn find_exit(
     return Finding { outcome: :opens([], exit), positions: big.Integer.from_int(1) }
   }
 
-  // The search is compiled for a few sizes of key. The last has a word for each coordinate of 51
-  // pieces, which is the most that there can be beside the anchor.
   job = Job.new(puzzle, masks, cluster, offsets, max_positions, pace, crew_count)
-  match job.packing.word_count {
+  match key_size(job.packing.word_count) {
     1 => run_with_twins<1>(job, puzzle)
     2 => run_with_twins<2>(job, puzzle)
-    3..=4 => run_with_twins<4>(job, puzzle)
-    5..=6 => run_with_twins<6>(job, puzzle)
-    7..=12 => run_with_twins<12>(job, puzzle)
-    13..=24 => run_with_twins<24>(job, puzzle)
+    4 => run_with_twins<4>(job, puzzle)
+    6 => run_with_twins<6>(job, puzzle)
+    12 => run_with_twins<12>(job, puzzle)
+    24 => run_with_twins<24>(job, puzzle)
     else => run_with_twins<153>(job, puzzle)
   }
 }
@@ -95,7 +94,7 @@ fn run_with_twins<n>(job: Job, puzzle: Puzzle) -> Finding {
   var next_atlas_try = job.pace.positions_before_atlas
   loop {
     search.do_level()
-    if search.progress.is_finished() { return finish(job, search) }
+    if search.progress.is_finished() { break }
     sample = search.level().last_items(mixing_sample)
     for set in twins.sets {
       if not mixed.sets.has(set) and have_mixed(set, job.packing, start, sample) {
@@ -108,21 +107,32 @@ fn run_with_twins<n>(job: Job, puzzle: Puzzle) -> Finding {
     if not needs_search {
       var counting = census.take() else Census.new<n>(job, twins)
       match counting.advance(job, twins, job.pace.census_head_start + census_lead * positions) {
-        :locked(count) => return Finding {
-          outcome: :locked,
-          positions: count,
-          took_short_cut: true,
-        }
+        :locked(count) => return counted(count)
         :needs_search => needs_search = true
         :unfinished => census = counting
       }
     }
 
-    if needs_search and positions >= next_atlas_try {
+    // An atlas doesn't keep to a ration.
+    if needs_search and positions >= next_atlas_try and not job.ration.is_limited() {
       if try_atlas(job, mixed.limited(atlas.max_orders), search) is some(finding) { return finding }
       next_atlas_try = 4 * positions
     }
   }
+
+  // A search that's cut short within its limit has used up its ration, but a census has its own.
+  finding = finish(job, search)
+  is_spent = finding.outcome is :cut_short and is_within(finding.positions, job.max_positions)
+  if is_spent and not needs_search and not twins.sets.is_empty() {
+    var counting = census.take() else Census.new<n>(job, twins)
+    if counting.advance(job, twins, no_limit) is :locked(count) { return counted(count) }
+  }
+
+  finding
+}
+
+fn counted(take positions: big.Integer) -> Finding {
+  Finding { outcome: :locked, positions, took_short_cut: true }
 }
 
 // Starts again with an atlas, if the search so far suggests that it would pay.
@@ -162,6 +172,11 @@ fn conclude(job: Job, progress: Progress, slides_to: fn(Size) -> List<Slide>) ->
   goal = progress.goal else return Finding {
     outcome: if progress.is_exhausted() { :locked } else { :cut_short },
     positions,
+  }
+
+  // With no ration, it might have gone on to another exit, or another count.
+  if job.ration.is_limited() and progress.is_over_limit {
+    return Finding { outcome: :cut_short, positions }
   }
 
   slides = slides_to(goal.position).map(slide => job.packing.with_anchor_still(slide))

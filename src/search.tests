@@ -160,6 +160,54 @@ test "at every limit, a design that opens is never called locked, and its count 
   }
 }
 
+// Returns the least work with which the search counts the positions.
+fn work_to_count(puzzle: Puzzle, crew_count: Size, pace: Pace) -> Int {
+  (masks, cluster) = (Masks.new(puzzle), group.first(puzzle.pieces.size))
+  var too_little = 0, enough = 1 << 28
+  while enough - too_little > 1 {
+    max_work = (too_little + enough) / 2
+    finding = find_exit(puzzle, masks, cluster, as_drawn(puzzle), no_limit, crew_count, Pace {
+      ..pace,
+      max_work,
+    })
+
+    if finding.outcome == :locked { enough = max_work } else { too_little = max_work }
+  }
+
+  enough
+}
+
+test "the work that a count takes is exactly the same on any number of cores" {
+  puzzle = Puzzle.parse(samples.sealed(["ABC..", ".....", ".....", "....."]))
+  pace = each(Pace {}, Pace { census_head_start: 0 }, Pace { takes_short_cuts: false })
+  alone = work_to_count(puzzle, 1, pace)
+  expect 1 < alone < 1 << 28
+  expect work_to_count(puzzle, each(2, 5), pace) == alone
+}
+
+test "a search with a ration is cut short, or finds just what it does with none" (seed: u64) {
+  var rng = random.new(seed)
+  puzzle = samples.twin_maze(seed)
+  (masks, cluster) = (Masks.new(puzzle), group.first(puzzle.pieces.size))
+  (pace, limit) = (samples.random_pace(edit rng), 1 + rng.below(3000))
+  full = find_exit(puzzle, masks, cluster, as_drawn(puzzle), limit, 2, pace)
+  for bits in 10..24 {
+    max_work = (1 << bits) + rng.below(1 << bits)
+    finding =
+      find_exit(puzzle, masks, cluster, as_drawn(puzzle), limit, 2, Pace { ..pace, max_work })
+    if finding.outcome == :cut_short { continue }
+    expect (finding.outcome, finding.positions) == (full.outcome, full.positions)
+  }
+}
+
+test "twins are still counted if their first position has too many slides for the ration" {
+  rows = "AB. ZZZ CD. ZZZ EF. ZZZ GH. ZZZ IJ. ZZZ KL.".words().list()
+  puzzle = Puzzle.parse(samples.sealed(rows))
+  expect find_exit(puzzle, Masks.new(puzzle), group.first(13), as_drawn(puzzle), no_limit, 1, Pace {
+    max_work: 2_000_000,
+  }) == samples.locked(3.pow(6), took_short_cut: true)
+}
+
 test "the limit stops a position that has too many slides to list" {
   row = "ABCDEFGHIJKLMNOPQRSTUVWXYabcdefghijklmno".char_list().map(letter => "{letter}.").join("")
   expect search_sealed([row], max_positions: 1000).outcome == :cut_short

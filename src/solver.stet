@@ -10,7 +10,7 @@ import ./masks { Masks }
 import ./motion
 import ./plan { Plan }
 import ./puzzle { Puzzle }
-import ./referee { Referee, is_locked_part }
+import ./referee { Referee, is_locked_part, traps_the_rest }
 import ./replay { Standing, is_as_drawn, is_loose }
 import ./scout { Exit, Slide }
 import ./search
@@ -20,10 +20,21 @@ import ./step { Placed, Step }
 // few hundredths of a second.
 pub const quick_to_confirm = 100_000
 
+// A cluster that has a cage is counted if that takes no more work than this, which is a second or
+// two. src/ration.stet has the rates.
+pub const quick_to_count = 2_000_000_000
+
 pub type Verdict = comes_apart | locked | undecided
 
-// A cluster that wasn't split. Unless it's locked, its search was cut short.
-pub data Stuck { cluster: Group, pieces: List<Placed>, is_locked: Bool, positions: big.Integer }
+// A cluster that wasn't split. Unless it's locked, its search was cut short. If it's locked by a
+// cage and wasn't counted, the positions are those that each other piece has alone with the cage.
+pub data Stuck {
+  cluster: Group,
+  pieces: List<Placed>,
+  is_locked: Bool,
+  positions: big.Integer,
+  cage: Int? = none,
+}
 
 // If anything is stuck, the plan has only the steps that lead to it. `is_proved` is false if
 // "locked" or the first count of moves came from a short cut, and wasn't confirmed.
@@ -34,12 +45,13 @@ pub fn Solution.verdict(self) -> Verdict {
   if @stuck.any(stuck => stuck.is_locked) { :locked } else { :undecided }
 }
 
-// Both limits are for each cluster's search.
+// The limits are for each cluster's search.
 pub fn solve(
   puzzle: Puzzle,
   max_positions: Int,
   core_count: Size = 1,
   max_to_confirm: Int = quick_to_confirm,
+  max_work_to_count: Int = quick_to_count,
 ) -> Solution {
   spec drawn = motion.whole_drawing(puzzle.pieces)
 
@@ -55,6 +67,9 @@ pub fn solve(
   claim every left in result.stuck {
     if result.is_proved and left.is_locked { is_locked_part(puzzle, left.cluster) }
   }
+
+  // If a cage is named, it does trap each of the others, and the cluster is locked.
+  claim every left in result.stuck { has_true_cage(puzzle, left) }
 
   // Nothing can come free sooner than in the plan.
   claim if result.is_proved and result.plan.moves_to_split() is some(moves) {
@@ -84,12 +99,29 @@ pub fn solve(
       if is_proved and left.is_locked { is_locked_part(puzzle, left.cluster) }
     }
 
+    invariant every left in stuck { has_true_cage(puzzle, left) }
+
     // Only the first search sets `fewest_moves`, and the plan is compared with it below.
     invariant drawn.holds_for(fewest_moves - 1), bench.pieces.size == puzzle.pieces.size
 
     if cluster.count_ones() == 1 { continue }
     offsets = bench.pieces.map(placed => placed.offset)
-    finding = search.find_exit(puzzle, masks, cluster, offsets, max_positions, core_count)
+    finding = match referee.examine(cluster, offsets, max_positions, max_work_to_count) {
+      :found(found) => found
+      :trapped(cage) => {
+        positions = positions.add(cage.positions)
+        stuck.push(Stuck {
+          cluster,
+          pieces: bench.select(cluster),
+          is_locked: true,
+          positions: cage.positions,
+          cage: cage.piece,
+        })
+
+        continue
+      }
+    }
+
     positions = positions.add(finding.positions)
     can_confirm = not finding.took_short_cut or is_within(finding.positions, max_to_confirm)
     match finding.outcome {
@@ -136,6 +168,14 @@ pub fn solve(
   }
 
   Solution { plan, stuck, positions, is_proved }
+}
+
+spec fn has_true_cage(puzzle: Puzzle, left: Stuck) -> Bool {
+  if left.cage is some(cage) {
+    traps_the_rest(puzzle, left.cluster, cage) and is_locked_part(puzzle, left.cluster)
+  } else {
+    true
+  }
 }
 
 // The search isn't proved to find only real slides, so none of its steps is trusted.

@@ -1,3 +1,4 @@
+import random
 import ./model
 import ./samples
 
@@ -43,6 +44,39 @@ test "it takes apart just what the model can, and the assembly builds what was d
       :locked(_) => none
     }
   }
+}
+
+test "a cluster goes uncounted only if the model finds a cage, and nothing else changes" (
+  seed: u64,
+) {
+  var rng = random.new(seed)
+  for puzzle in [samples.random_tray(seed), samples.twin_maze(seed), samples.tricky_puzzle(seed)] {
+    (limit, max_work) = (1 + rng.below([30, 3000][rng.below(2)]), rng.below(1 << rng.below(24)))
+    (rationed, full) = (
+      solve(puzzle, limit, max_work_to_count: max_work),
+      solve(puzzle, limit, max_work_to_count: no_limit),
+    )
+    expect rationed.plan.disassembly == full.plan.disassembly
+      and rationed.stuck.size == full.stuck.size
+    for index, left in rationed.stuck {
+      part = Puzzle { pieces: left.pieces.map(placed => placed.piece) }
+      cage = model.cage(model.position(part, left.pieces.map(placed => placed.offset)), limit)
+      if left.cage is some(named) {
+        (place, positions) = cage else panic("the model finds no cage")
+        expect left.is_locked and left.pieces.size >= 3
+        expect (named, left.positions.to_int()) == (left.pieces[place].index, positions)
+      } else {
+        expect left == full.stuck[index]
+        expect left.is_locked or left.pieces.size == 2 or cage is none
+      }
+    }
+  }
+}
+
+test "two pieces are counted however much work that takes, and three needn't be" {
+  (row, cage) = each(("A...", none), ("AB..", some(2)))
+  expect solve(Puzzle.parse(samples.sealed([row])), no_limit, max_work_to_count: 0).stuck[0].cage
+    == cage
 }
 
 test "a locked part is found after other pieces have come away" {

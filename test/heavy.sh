@@ -9,18 +9,18 @@ top=$(dirname "$0")/..
 
 # The count is from a separate search in two dimensions. It's below Klotski's usual one, because
 # here several blocks can slide in one move. The limit stops the search of the blocks that are left.
-"$PROGRAM" --max-positions 20000000 "$top/slow/klotski.txt" > klotski || [ $? = 3 ]
+"$PROGRAM" --max-positions 20000000 "$top/slow/klotski.txt" > klotski || [ $? = 1 ]
 grep -F 'B, comes free on move 59.' klotski
-grep -F 'Searched 38,533,606 positions.' klotski
+grep -F 'Searched 18,518,777 positions.' klotski
 
 # These checksums are of the reports from before the search was tuned. Take them again if the
 # report's words change.
-cksum < klotski | grep -Fx '2197109934 2115'
+cksum < klotski | grep -Fx '1945620336 2157'
 for burr in "$top"/slow/burrs/*.txt; do "$PROGRAM" "$burr"; done > burrs
 cksum < burrs | grep -Fx '4058057665 585302'
 
 # The proved search confirms what the short cuts say of Klotski, and of the sealed trays.
-"$PROGRAM" --verify --max-positions 20000000 "$top/slow/klotski.txt" > verified || [ $? = 3 ]
+"$PROGRAM" --verify --max-positions 20000000 "$top/slow/klotski.txt" > verified || [ $? = 1 ]
 cmp klotski verified
 for tray in sealed-klotski five-cubes; do
   "$PROGRAM" --verify --brief "$top/examples/$tray.txt" | grep -F 'It is locked'

@@ -59,11 +59,24 @@ tray() {
 expect_exit 1 "$PROGRAM" two_trays
 expect_text out 'Searched 10,258,736,801,144,832,001 positions.'
 
+# Any of these unlike tiles could get out by itself, but a plug, P, is fixed in the way.
+plugged() { printf "ZZZZZZZ\nZ$1Z\nZ$2Z\nZPZZZZZ\nZPPZZZZ\nZZ.ZZZZ\n\n"; }
+{
+  printf "$slab\nZZZZZZZ\nZZZZZZZ\n\n"
+  plugged ABCDE FGHI.
+  plugged A.C.E .G.I.
+  plugged .BC.. FG...
+  plugged ...DE FG...
+  plugged ..... ..HI.
+  plugged ABCDE FGHI.
+  printf "$slab\nZZZZZZZ\nZZZZZZZ\n"
+} > plugged_tiles
+
 # Where a search stops depends on the order of its work, which mustn't depend on the cores.
-expect_exit 3 "$PROGRAM" --max-positions 300000 tiles
+expect_exit 3 "$PROGRAM" --max-positions 300000 plugged_tiles
 if taskset -c 0 true 2> err; then
   mv out all_cores
-  expect_exit 3 taskset -c 0 "$PROGRAM" --max-positions 300000 tiles
+  expect_exit 3 taskset -c 0 "$PROGRAM" --max-positions 300000 plugged_tiles
   diff all_cores out
 fi
 
