@@ -142,6 +142,32 @@ test "so are those that are left after one has come out through the lid" with sc
   })
 }
 
+test "a generous limit doesn't stop the 15-puzzle from being counted" with scenarios {
+  with_tool(() => {
+    tray = samples.sealed(["ABCD", "EFGH", "IJKL", "MNO."])
+    expect run_command("--brief --max-positions 1000000000", input: tray) == CommandResult {
+      exit_code: 1,
+      stdout: """
+        16 pieces, 6 wide, 6 deep and 3 high.
+        {locked_line}
+        Searched 10,461,394,944,000 positions.
+
+        A+B+C+D+E+F+G+H+I+J+K+L+M+N+O+Z can reach 10,461,394,944,000 positions, and none frees anything.
+
+        """,
+    }
+  })
+}
+
+test "a cluster that reaches the limit is still locked, if one piece traps the rest"
+    with scenarios {
+  with_tool(() => {
+    expect run_command("--brief --max-positions {each(64, 1000)}", input: twenty_cubes)
+      == CommandResult { exit_code: 1, stdout: twenty_cubes_report }
+    expect run_command("--max-positions 63", input: twenty_cubes).exit_code == 3
+  })
+}
+
 test "it warns of a piece that can't be cut from one block" with scenarios {
   with_tool(() => {
     expect run_command("", input: "ABA").stdout.lines()[1]
