@@ -47,10 +47,10 @@ pub fn Census.advance(edit self, job: Job, twins: Twins, budget: Int) -> Count {
       and @examined == @firsts.size
   }
 
-  // A search might never finish what a census can. So with no limit and no ration, only an exit
-  // makes it give up.
+  // A search might never finish what a census can. So with no ration, only an exit makes it give up
+  // before it has met more classes than the limit, however many positions those stand for.
   claim if result == :needs_search
-      and job.max_positions == no_limit
+      and @firsts.size <= job.max_positions
       and not job.ration.is_limited() {
     any explorer in @classes.explored() {
       any opening in explorer.batch.openings { opening != :shut }
