@@ -1,7 +1,7 @@
 # Notes
 
 ## Open questions
-- **Should `--max-positions` limit the positions that exist, or those that are visited?** It limits those that exist. So the 15-puzzle is called locked at once with no limit, but with a limit of a billion it visits that many, which takes gigabytes, and is undecided. The other choice is to let a census that can finish say "locked".
+- **Should `--verify` go past `--max-positions`?** A census can count far more positions than the limit, and unless one piece traps the rest, confirming it means visiting them all. The limit is there to protect the machine, so it wins: that cluster is undecided with `--verify`, though it's locked without. A count of up to 100,000 positions is confirmed whatever the limit, since that's quick.
 
 ## Rules that must always hold
 1. No piece passes through another at any point along a slide.
@@ -24,6 +24,7 @@
 - Every count after the first is the fewest from where the split before it left the pieces. The total may not be the fewest.
 - If one cluster is locked, the design is called locked, even if another's search was cut short. A locked or undecided design gets no assembly steps.
 - `--max-positions` is tested between batches of work, so a search can go somewhat past it. There's no limit without it.
+- The search and the census of a cluster may each visit as many positions as the limit. A census starts only after 500, so a limit below about 1,000 can stop the search before it's tried.
 - A faster version may change which of several equally short plans is printed, and the "Searched" count of a search that stops early.
 - A short cut's answer about more than 100,000 positions needn't be confirmed without `--verify`. The report doesn't say whether it was.
 - "Searched N positions" counts every position that a search found to be reachable, including those that were counted and not visited. A cluster that's called trapped adds just the sum of the positions that each other piece has alone with the named one.

@@ -40,7 +40,7 @@ def loads(folder):
 
     return {
         "sealed": [[examples / "sealed-klotski.txt"]],
-        "klotski": [["--max-positions", "20000000", here / "klotski.txt"]],
+        "klotski": [[here / "klotski.txt"]],
         "cubes": [[examples / "five-cubes.txt"]],
         "burrs": burrs,
     }

@@ -7,7 +7,6 @@
 // use only the smallest steps, of which every other slide is a series.
 import big
 import ./classes { Classes }
-import ./counts { is_within, no_limit }
 import ./job { Job }
 import ./packing { Key }
 import ./shuffles { Repertoire, Shuffle }
@@ -41,11 +40,8 @@ pub fn Census.new<n>(job: Job, twins: Twins) -> Census<n> {
 pub fn Census.advance(edit self, job: Job, twins: Twins, budget: Int) -> Count {
   from job
 
-  // It says "locked" only within the limit, and once it has examined every class that it has met.
-  claim if result is :locked(positions) {
-    (job.max_positions == no_limit or positions.value() <= job.max_positions)
-      and @examined == @firsts.size
-  }
+  // It says "locked" only once it has examined every class that it has met, within the limit.
+  claim if result is :locked(_) { @examined == @firsts.size <= job.max_positions }
 
   // A search might never finish what a census can. So with no ration, only an exit makes it give up
   // before it has met more classes than the limit, however many positions those stand for.
@@ -83,12 +79,10 @@ pub fn Census.advance(edit self, job: Job, twins: Twins, budget: Int) -> Count {
 
   // How far a batch goes past the budget depends on the cores, so that mustn't finish the count.
   if @examined != @firsts.size or @examined > budget { return :unfinished }
-  if @is_allowed(job) { :locked(@positions()) } else { :needs_search }
+  if @is_allowed(job) { :locked(@shuffle_count.mul_int(@firsts.size)) } else { :needs_search }
 }
 
-fn Census.positions(self) -> big.Integer { @shuffle_count.mul_int(@firsts.size) }
-
+// It visits one position of each class, and the rest don't use up the limit.
 fn Census.is_allowed(self, job: Job) -> Bool {
-  is_within(@positions(), job.max_positions)
-    and job.ration.covers_census(@firsts.size, @steps_tried)
+  @firsts.size <= job.max_positions and job.ration.covers_census(@firsts.size, @steps_tried)
 }

@@ -32,6 +32,10 @@ fn both_answers(
 
 fn expect_proved_answer(puzzle: Puzzle, cluster: group.Group, limit: Int, stride: Int = 1) {
   (count, proved) = both_answers(puzzle, cluster, limit, stride) else return
+  if proved.outcome == :cut_short and count is :locked(positions) {
+    return samples.expect_true_count(puzzle, cluster, positions)
+  }
+
   expect count
     == if proved.outcome == :locked { :locked(proved.positions) } else { Count.needs_search }
 }
@@ -51,6 +55,19 @@ test "it says locked just when the proved search does, and with the same count" 
     part = whole & ~group.only(rng.below(puzzle.pieces.size))
     if part.count_ones() > 1 { expect_proved_answer(puzzle, part, 3000) }
   }
+}
+
+test "the limit is on the classes, and not on the positions that they stand for" {
+  (layer, classes, positions) = each(
+    ("ABC DE.", 6, 720 / 2),
+    ("ABC.. ..... ..... ..... .....", 25 * 24 * 23 / 6, 25 * 24 * 23),
+    ("ABCD .ZZ. .ZZ. ....", 12 * 11 * 10 * 9 / 24, 12 * 11 * 10 * 9 / 6),
+  )
+
+  puzzle = Puzzle.parse(samples.sealed(layer.words().list()))
+  whole = group.first(puzzle.pieces.size)
+  expect both_answers(puzzle, whole, classes, 99)?.0 == :locked(big.Integer.from_int(positions))
+  expect both_answers(puzzle, whole, classes - 1, 99)?.0 == :needs_search
 }
 
 test "a piece isn't the twin of one that's turned another way" {

@@ -17,7 +17,7 @@ data Options {
   file: cli.File?,
   brief: Bool,                    // leave out the drawings
   verify: Bool,                   // confirm a short cut's answer, however long that takes
-  max_positions: PositionLimit?,  // give up on a cluster that has more than N positions
+  max_positions: PositionLimit?,  // give up on a cluster after visiting N positions
 }
 
 type PositionLimit = Int where it >= 1

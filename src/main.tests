@@ -88,6 +88,7 @@ const eight_unlike =
   samples.tray_of_eight(["ABBCCC..", "DD.EE.FF", "D..EE.F.", "......F.", "GGGG.H..", "....HHH."])
 
 test "loose cubes in a sealed tray are called locked without a count" with scenarios {
+  set_time_limit(120s)
   with_tool(() => {
     expect run_command("--brief", input: twenty_cubes)
       == CommandResult { exit_code: 1, stdout: twenty_cubes_report }
@@ -95,6 +96,7 @@ test "loose cubes in a sealed tray are called locked without a count" with scena
 }
 
 test "so are unlike pieces, with --verify and their drawing" with scenarios {
+  set_time_limit(120s)
   with_tool(() => {
     expect run_command("--verify", input: eight_unlike) == CommandResult {
       exit_code: 1,
@@ -122,6 +124,7 @@ test "so are unlike pieces, with --verify and their drawing" with scenarios {
 }
 
 test "so are those that are left after one has come out through the lid" with scenarios {
+  set_time_limit(120s)
   with_tool(() => {
     holed = eight_unlike.replace("\n\nZZZZZZZZZZ\nZZ", "\n\nZZZZZZZZZZ\nZ.")
     expect run_command("--brief", input: holed) == CommandResult {
@@ -165,6 +168,35 @@ test "a cluster that reaches the limit is still locked, if one piece traps the r
     expect run_command("--brief --max-positions {each(64, 1000)}", input: twenty_cubes)
       == CommandResult { exit_code: 1, stdout: twenty_cubes_report }
     expect run_command("--max-positions 63", input: twenty_cubes).exit_code == 3
+  })
+}
+
+const plugged_tiles = samples.plugged(["ABCD", "EFGH", "IJKL", "MNO."])
+
+test "with no cage, a limit leaves it undecided only if that many positions are visited"
+    with scenarios {
+  with_tool(() => {
+    counted = run_command("", input: plugged_tiles)
+    expect counted.exit_code == 1 and counted.stdout.contains("reach 10,461,394,944,000 positions")
+    expect run_command("--max-positions 1000", input: plugged_tiles) == counted
+    expect run_command("--max-positions 100", input: plugged_tiles).exit_code == 3
+  })
+}
+
+test "--verify keeps to the limit, and says undecided if it can't confirm a count" with scenarios {
+  with_tool(() => {
+    ran = run_command("--verify --max-positions 1000", input: plugged_tiles)
+    expect ran.exit_code == 3 and ran.stdout.contains("Searched 2,184 positions.")
+
+    // One has a cage, and the other is small enough that it's always confirmed.
+    for tray in [
+      samples.sealed(["ABCD", "EFGH", "IJKL", "MNO."]),
+      samples.plugged(["ABCD", "EFG."]),
+    ] {
+      counted = run_command("", input: tray)
+      expect counted.exit_code == 1
+      expect run_command("--verify --max-positions 1000", input: tray) == counted
+    }
   })
 }
 

@@ -2,7 +2,7 @@
 // proved, is confirmed by a search that takes none. A cluster that's too large to search is still
 // locked if one of its pieces traps all the others.
 import big
-import ./counts { as_limit }
+import ./counts { as_limit, is_within }
 import ./geometry { Axis, Point }
 import ./group { Group, includes, splits }
 import ./masks { Masks }
@@ -100,29 +100,40 @@ pub fn Referee.examine(
   :found(@search_from(cluster, offsets, max_positions, Pace {}))
 }
 
-// The finding is of a search from these offsets, which the `past` slides led to. This panics if
-// it's wrong.
+// The finding is of a search from these offsets, which the `past` slides led to. This returns it,
+// or panics if it's wrong. But a census can count more positions than the limit lets a search
+// visit. Unless there's a cage, this then returns a search that was cut short.
 pub fn Referee.confirm_locked(
   self,
   cluster: Group,
-  finding: Finding,
+  take finding: Finding,
   offsets: [Point],
   past: [Slide],
-) {
+  max_positions: Int,
+) -> Finding {
   require finding.outcome is :locked,
     cluster.count_ones() >= 2,
     cluster.bit_width() <= @puzzle.pieces.size
   proved require finding.took_short_cut
     or finding.is_true_of(motion.position(@puzzle.pieces, cluster, offsets))
-  claim is_locked_part(@puzzle, cluster)
+  claim result.outcome is :cut_short or (result == old finding and is_locked_part(@puzzle, cluster))
+  claim if is_within(old finding.positions, max_positions) { result == old finding }
 
   if not finding.took_short_cut {
     if not @leads_back(cluster, offsets, past) { panic("the slides so far can be undone") }
-  } else if @find_cage(cluster, as_limit(finding.positions)) is none {
-    if @search(cluster, as_limit(finding.positions)).outcome is not :locked {
-      panic("a short cut called it locked")
-    }
+    return finding
   }
+
+  limit = min(as_limit(finding.positions), max_positions)
+  if @find_cage(cluster, limit) is not none { return finding }
+  if is_within(finding.positions, max_positions) {
+    if @search(cluster, limit).outcome is not :locked { panic("a short cut called it locked") }
+    return finding
+  }
+
+  attempt = @search_from(cluster, offsets, limit, Pace { takes_short_cuts: false })
+  if attempt.outcome is not :cut_short { panic("a short cut miscounted the positions") }
+  attempt
 }
 
 // This panics if a short cut, which reached this many positions, was wrong about the fewest slides.

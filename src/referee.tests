@@ -110,7 +110,7 @@ test "true answers from a short cut are confirmed" {
   with_referee(samples.sealed(["AA", "BC"]).replace("ZZZZ\nZAAZ", "Z.ZZ\nZAAZ"), referee => {
     expect referee.find_cage(0b1111, 99) is none
     finding = samples.locked(1, took_short_cut: true)
-    referee.confirm_locked(0b1111, finding, [], [])
+    expect referee.confirm_locked(0b1111, finding, [], [], 1) == finding
     expect referee.search(0b1111, 1).outcome == :locked
   })
 }

@@ -1,6 +1,7 @@
 // Puzzles that several modules' tests share.
 import big
 import random
+import ./counts
 import ./geometry { Axis, Point }
 import ./group
 import ./masks { Masks }
@@ -216,6 +217,21 @@ pub fn locked(positions: Int, took_short_cut: Bool = false) -> Finding {
   Finding { outcome: :locked, positions: big.Integer.from_int(positions), took_short_cut }
 }
 
+// A census has called the cluster locked, where a search was cut short. This follows it with the
+// proved search to the end, or as far as a test can afford.
+pub fn expect_true_count(puzzle: Puzzle, cluster: group.Group, count: big.Integer) {
+  (offsets, limit) = (puzzle.pieces.map(_ => geometry.origin), 50_000)
+  proved = search.find_exit(puzzle, Masks.new(puzzle), cluster, offsets, limit, 1, Pace {
+    takes_short_cuts: false,
+  })
+
+  if counts.is_within(count, limit) {
+    expect proved == Finding { outcome: :locked, positions: count }
+  } else {
+    expect proved.outcome == :cut_short
+  }
+}
+
 pub fn factorial(n: Int) -> big.Integer {
   if n == 0 { big.Integer.from_int(1) } else { factorial(n - 1).mul_int(n) }
 }
@@ -225,6 +241,15 @@ pub fn sealed(rows: [Str]) -> Text {
   wall = "Z".repeat(rows[0].size + 2) + "\n"
   slab = wall.repeat(rows.size + 2)
   "{slab}\n{wall}{rows.map(row => "Z{row}Z\n").join("")}{wall}\n{slab}"
+}
+
+// The case, Z, has a way out at the front left, which any cube could take by itself. But a plug, z,
+// is fixed in it, so the pieces move as in a sealed tray, and none traps all the rest.
+pub fn plugged(rows: [Str]) -> Text {
+  width = rows[0].size
+  plug = "z".pad_end(width, 'Z') + " " + "zz".pad_end(width, 'Z')
+  drawing = sealed("{rows.join(" ")} {plug}".words().list())
+  drawing.replace("zz{"Z".repeat(width - 1)}\nZZZ", "zz{"Z".repeat(width - 1)}\nZZ.")
 }
 
 // A sealed tray that's eight cells each way inside. The rows that aren't given are empty.

@@ -36,6 +36,15 @@ fn expect_plain_finding(puzzle: Puzzle, max_positions: Int, pace: Pace) {
   expected = plain_search.find_exit(puzzle, masks, cluster, max_positions, pace)
   for crew_count in [1, 3] {
     finding = find_exit(puzzle, masks, cluster, as_drawn(puzzle), max_positions, crew_count, pace)
+    expect_same_or_counted(finding, expected, puzzle, cluster)
+  }
+}
+
+// The short cuts change nothing, except that a census can count more positions than the limit.
+fn expect_same_or_counted(finding: Finding, expected: Finding, puzzle: Puzzle, cluster: Group) {
+  if expected.outcome == :cut_short and finding.outcome == :locked and finding.took_short_cut {
+    samples.expect_true_count(puzzle, cluster, finding.positions)
+  } else {
     expect (finding.outcome, finding.positions) == (expected.outcome, expected.positions)
   }
 }
@@ -70,7 +79,7 @@ test "short cuts change no finding, even for part of a puzzle that has been move
   proved =
     find_exit(puzzle, masks, cluster, offsets, limit, 2, Pace { ..pace, takes_short_cuts: false })
   finding = find_exit(puzzle, masks, cluster, offsets, limit, 2, pace)
-  expect (finding.outcome, finding.positions) == (proved.outcome, proved.positions)
+  expect_same_or_counted(finding, proved, puzzle, cluster)
 }
 
 const big_burr: Str = embed "../slow/burrs/4.txt"
@@ -122,16 +131,16 @@ test "trays of up to 51 sliding tiles are counted, at several scales" {
 }
 
 test "twins that can't pass each other, or only go around a ring, reach fewer arrangements" {
-  (layer, positions) = each(
-    ("ABCD.........", 13 * 12 * 11 * 10 / 24),
-    ("ABCD .ZZ. .ZZ. ....", 12 * 11 * 10 * 9 / 6),
-    ("AB.ZCD. ...Z...", 30 * 30),
+  (layer, positions, classes) = each(
+    ("ABCD.........", 13 * 12 * 11 * 10 / 24, 13 * 12 * 11 * 10 / 24),
+    ("ABCD .ZZ. .ZZ. ....", 12 * 11 * 10 * 9 / 6, 12 * 11 * 10 * 9 / 24),
+    ("AB.ZCD. ...Z...", 30 * 30, 15 * 15),
   )
 
   rows = layer.words().list()
   expect search_sealed(rows) == samples.locked(positions, took_short_cut: true)
   expect search_sealed(rows, max_positions: positions).outcome == :locked
-  expect search_sealed(rows, max_positions: positions - 1).outcome == :cut_short
+  expect search_sealed(rows, max_positions: classes - 1).outcome == :cut_short
 }
 
 test "a search that's cut short never says locked" {

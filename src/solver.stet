@@ -106,7 +106,7 @@ pub fn solve(
 
     if cluster.count_ones() == 1 { continue }
     offsets = bench.pieces.map(placed => placed.offset)
-    finding = match referee.examine(cluster, offsets, max_positions, max_work_to_count) {
+    var finding = match referee.examine(cluster, offsets, max_positions, max_work_to_count) {
       :found(found) => found
       :trapped(cage) => {
         positions = positions.add(cage.positions)
@@ -122,8 +122,14 @@ pub fn solve(
       }
     }
 
-    positions = positions.add(finding.positions)
     can_confirm = not finding.took_short_cut or is_within(finding.positions, max_to_confirm)
+    if can_confirm and finding.outcome is :locked {
+      // A small count is quick to confirm, so a low limit needn't lose it.
+      limit = if is_within(finding.positions, quick_to_confirm) { no_limit } else { max_positions }
+      finding = referee.confirm_locked(cluster, finding, offsets, bench.slides, limit)
+    }
+
+    positions = positions.add(finding.positions)
     match finding.outcome {
       :opens(slides, exit) => {
         if cluster == whole and offsets.all(offset => offset == geometry.origin) {
@@ -140,12 +146,7 @@ pub fn solve(
         waiting += [cluster & ~freed, freed]
       }
       :locked => {
-        if can_confirm {
-          referee.confirm_locked(cluster, finding, offsets, bench.slides)
-        } else {
-          is_proved = false
-        }
-
+        if not can_confirm { is_proved = false }
         stuck.push(Stuck {
           cluster,
           pieces: bench.select(cluster),

@@ -8,14 +8,15 @@ top=$(dirname "$0")/..
 "$PROGRAM" --brief "$top/examples/sealed-klotski.txt" | grep -F 'reach 14,950,080 positions'
 
 # The count is from a separate search in two dimensions. It's below Klotski's usual one, because
-# here several blocks can slide in one move. The limit stops the search of the blocks that are left.
+# here several blocks can slide in one move. The blocks that are left are only counted, so
+# they don't use up the limit.
 "$PROGRAM" --max-positions 20000000 "$top/slow/klotski.txt" > klotski || [ $? = 1 ]
 grep -F 'B, comes free on move 59.' klotski
-grep -F 'Searched 18,518,777 positions.' klotski
+grep -F 'Searched 578,805,338 positions.' klotski
 
 # These checksums are of the reports from before the search was tuned. Take them again if the
 # report's words change.
-cksum < klotski | grep -Fx '1945620336 2157'
+cksum < klotski | grep -Fx '3869601952 2154'
 for burr in "$top"/slow/burrs/*.txt; do "$PROGRAM" "$burr"; done > burrs
 cksum < burrs | grep -Fx '4058057665 585302'
 
