@@ -205,7 +205,7 @@ test "a search with a ration is cut short, or finds just what it does with none"
     finding =
       find_exit(puzzle, masks, cluster, as_drawn(puzzle), limit, 2, Pace { ..pace, max_work })
     if finding.outcome == :cut_short { continue }
-    expect (finding.outcome, finding.positions) == (full.outcome, full.positions)
+    expect_same_or_counted(finding, full, puzzle, cluster)
   }
 }
 

@@ -65,6 +65,11 @@ test "a cluster goes uncounted only if the model finds a cage, and nothing else 
         (place, positions) = cage else panic("the model finds no cage")
         expect left.is_locked and left.pieces.size >= 3
         expect (named, left.positions.to_int()) == (left.pieces[place].index, positions)
+      } else if left.is_locked
+          and (full.stuck[index].cage is not none or not full.stuck[index].is_locked) {
+        // With no ration, the search reached the limit before the census had its turn.
+        expect left.pieces == full.stuck[index].pieces and not is_within(left.positions, limit)
+        samples.expect_true_count(puzzle, left.cluster, left.positions)
       } else {
         expect left == full.stuck[index]
         expect left.is_locked or left.pieces.size == 2 or cage is none
@@ -77,6 +82,13 @@ test "two pieces are counted however much work that takes, and three needn't be"
   (row, cage) = each(("A...", none), ("AB..", some(2)))
   expect solve(Puzzle.parse(samples.sealed([row])), no_limit, max_work_to_count: 0).stuck[0].cage
     == cage
+}
+
+test "a census has its turn when the search runs out of work, but not when it reaches the limit" {
+  cubes = Puzzle.parse(samples.sealed(["AB..", "....", "....", "...."]))
+  (max_work, cage, positions) = each((60_000, none, 16 * 15), (no_limit, some(2), 16 + 16))
+  left = solve(cubes, 200, max_work_to_count: max_work).stuck[0]
+  expect left.is_locked and left.cage == cage and left.positions.to_int() == positions
 }
 
 test "a locked part is found after other pieces have come away" {
