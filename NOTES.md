@@ -1,7 +1,7 @@
 # Notes
 
 ## Open questions
-- **Should `--verify` go past `--max-positions`?** A census can count far more positions than the limit, and unless one piece traps the rest, confirming it means visiting them all. The limit is there to protect the machine, so it wins: that cluster is undecided with `--verify`, though it's locked without. A count of up to 100,000 positions is confirmed whatever the limit, since that's quick.
+- **Should the fixed amount of work cut off the drawn fit too?** `--fits` has to judge the drawn fit first, and as if I'd drawn it, so it's judged in full and outside that amount. A design that's too large for a plain run is then too large for `--fits`, unless `--max-positions` is given.
 
 ## Rules that must always hold
 1. No piece passes through another at any point along a slide.
@@ -11,6 +11,8 @@
 5. Nobody can free a piece or a group in fewer moves than the count that I'm given.
 6. A drawing that can't be read, or could be read two ways, is refused, with its line, and is never guessed at.
 7. The same drawing and options always get the same report, on any number of cores.
+8. Every fit that's counted or shown is made of exactly my pieces, and looks like my drawing from outside.
+9. If I'm told that there are no more fits, none was missed or counted twice.
 
 ## Other rules
 - A comment between two rows is reported before any other mistake in the drawing, since it can be the cause of an uneven layer.
@@ -24,7 +26,13 @@
 - Every count after the first is the fewest from where the split before it left the pieces. The total may not be the fewest.
 - If one cluster is locked, the design is called locked, even if another's search was cut short. A locked or undecided design gets no assembly steps.
 - `--max-positions` is tested between batches of work, so a search can go somewhat past it. There's no limit without it.
+- `--verify` keeps to `--max-positions`. If confirming a count would go past the limit, and no piece traps the rest, that cluster is undecided. A count of up to 100,000 positions is confirmed whatever the limit.
 - The search and the census of a cluster may each visit as many positions as the limit. They take turns, and the search goes first, for 500 positions or more. So it can reach a limit that the census would have fitted in, as the 15-puzzle's does below 727.
 - A faster version may change which of several equally short plans is printed, and the "Searched" count of a search that stops early.
 - A short cut's answer about more than 100,000 positions needn't be confirmed without `--verify`. The report doesn't say whether it was.
 - "Searched N positions" counts every position that a search found to be reachable, including those that were counted and not visited. A cluster that's called trapped adds just the sum of the positions that each other piece has alone with the named one.
+- With `--fits`, the drawn fit is judged as I drew it, and each other fit as it would be shown. That only matters near `--max-positions`, where a turn can change how far a search gets.
+- A fit that frees a piece and then sticks has no level. It's locked, or undecided.
+- `--max-fits` takes the place of the fixed amount of work, so it searches for as long as it takes to find one fit more, or to rule that out.
+- If the work runs out while a fit is being judged, that fit isn't counted. So a fit is undecided only because of `--max-positions`.
+- A run that stops early has tried the fits that share the most with the drawn one, roughly. A faster version may change which those are, and how many the work covers.
