@@ -33,6 +33,11 @@ pub fn Point.moved(self, axis: Axis, distance: Int) -> Point {
   }
 }
 
+// Returns the cells that share a face with this one.
+pub fn Point.neighbors(self) -> [Point; 6] {
+  [@moved(:x, -1), @moved(:x, 1), @moved(:y, -1), @moved(:y, 1), @moved(:z, -1), @moved(:z, 1)]
+}
+
 // Rotates the coordinates so that the axis becomes x. Code for slides along x then serves all
 // three.
 pub fn Point.turned(self, axis: Axis) -> Point {

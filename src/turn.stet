@@ -1,0 +1,70 @@
+// The ways to move a rigid piece on the grid: by quarter turns and a shift, but never a mirror.
+import ./geometry { Bounds, Point }
+import ./motion { Vector, vector }
+
+// The directions that the x, y and z axes are turned to.
+pub type Turn { pub readonly right: Point, pub readonly front: Point, pub readonly up: Point }
+  claim is_right_handed(vector(@right), vector(@front), vector(@up))
+
+// Each is one cell long, and they're at right angles. In a mirror image, `up` would be reversed.
+spec fn is_right_handed(right: Vector, front: Vector, up: Vector) -> Bool {
+  is_unit(right)
+    and is_unit(front)
+    and is_unit(up)
+    and up == Vector {
+      x: right.y * front.z - right.z * front.y,
+      y: right.z * front.x - right.x * front.z,
+      z: right.x * front.y - right.y * front.x,
+    }
+}
+
+spec fn is_unit(way: Vector) -> Bool { way.x.abs() + way.y.abs() + way.z.abs() == 1 }
+
+pub const turns: List<Turn> = every_turn()
+
+fn every_turn() -> List<Turn> {
+  var found = List<Turn>()
+  for right in geometry.origin.neighbors() {
+    for front in geometry.origin.neighbors() {
+      if Turn.of(right, front) is some(turn) { found.push(turn) }
+    }
+  }
+
+  found
+}
+
+fn Turn.of(right: Point, front: Point) -> Turn? {
+  up = Point {
+    x: right.y * front.z - right.z * front.y,
+    y: right.z * front.x - right.x * front.z,
+    z: right.x * front.y - right.y * front.x,
+  }
+
+  if [right, front, up].any(way => way.x.abs() + way.y.abs() + way.z.abs() != 1) { return none }
+  Turn { right, front, up }
+}
+
+pub fn Turn.apply(self, cell: Point) -> Point {
+  Point {
+    x: cell.x * @right.x + cell.y * @front.x + cell.z * @up.x,
+    y: cell.x * @right.y + cell.y * @front.y + cell.z * @up.y,
+    z: cell.x * @right.z + cell.y * @front.z + cell.z * @up.z,
+  }
+}
+
+// A turn about the origin, and then a shift.
+pub data Pose { turn: Turn, shift: Point }
+
+pub fn Pose.apply(self, cell: Point) -> Point { @turn.apply(cell).plus(@shift) }
+
+// Returns every pose that puts the first box exactly on the second.
+pub fn poses_between(from: Bounds, to: Bounds) -> List<Pose> {
+  turns.filter_map(turn => {
+    turned = Bounds.around([turn.apply(from.low), turn.apply(from.high)])
+    if turned.size() == to.size() {
+      some(Pose { turn, shift: to.low.minus(turned.low) })
+    } else {
+      none
+    }
+  })
+}
