@@ -70,3 +70,19 @@ pub fn Bounds.around(cells: [Point]) -> Bounds {
 
 // Returns how many cells long the box is on each axis.
 pub fn Bounds.size(self) -> Point { @high.minus(@low).plus(Point { x: 1, y: 1, z: 1 }) }
+
+pub fn Bounds.has(self, cell: Point) -> Bool {
+  @low.x <= cell.x <= @high.x and @low.y <= cell.y <= @high.y and @low.z <= cell.z <= @high.z
+}
+
+// Returns the box's cells in a drawing's order: by layer, row and column.
+pub fn Bounds.cells(self) -> List<Point> {
+  var cells = List<Point>()
+  for z in @low.z..@high.z + 1 {
+    for y in @low.y..@high.y + 1 {
+      for x in @low.x..@high.x + 1 { cells.push(Point { x, y, z }) }
+    }
+  }
+
+  cells
+}
