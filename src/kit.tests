@@ -1,0 +1,54 @@
+import ./samples
+
+fn with_kit(drawing: Str, scene: fn(Kit, Outline)) {
+  puzzle = Puzzle.parse(drawing)
+  outline = Outline.new(puzzle)
+  scene(Kit.new(outline), outline)
+}
+
+fn first_drawing_of(drawing: Str) -> Text {
+  var first = ""
+  with_kit(drawing, (kit, outline) => {
+    placements = outline.puzzle.pieces.map(piece => kit.placement(piece.cells))
+    first = kit.first_drawing(placements, outline.symmetries()).utf8_lossy()
+  })
+
+  first
+}
+
+test "pieces are of one kind if they can be turned into each other, but not if only mirrored" {
+  // A and B are screws of one hand, and C is one of the other.
+  with_kit("AA.BCC\n.ABBC.\n\n......\n.AB.C.", (kit, _) => {
+    expect kit.kinds.map(kind => kind.letters.utf8_lossy()) == ["AB", "C"]
+  })
+}
+
+test "a kind has a form for each way that it can face within the box" {
+  (drawing, counts) = each(("AAB", [1, 1]), ("AA\nAB", [4, 1]), ("AA\nAB\n\n..\n.B", [12, 3]))
+  with_kit(drawing, (kit, _) => {
+    expect [0, 1].all(kind => kit.forms.count(form => form.kind == kind) == counts[kind])
+  })
+}
+
+test first_drawing_of {
+  "BBA"      => "ABB"
+  "aZ\naZ"   => "ZZaa"
+  "...\n.BA" => "AB"
+  "CCB\nAAB" => "AABCCB"
+  "BBB\nBA." => "BBBBA."  // The shape lies as it was drawn.
+}
+
+expect first_drawing_of(samples.sealed(["A.."])).trim_chars("Z") == "..A"
+
+test "placing the pieces as they're drawn gives the puzzle back" (seed: u64) {
+  puzzle = samples.random_puzzle(seed)
+  kit = Kit.new(Outline.new(puzzle))
+  var symbols = List.filled(kit.cells.size, u8('.'))
+  for piece in puzzle.pieces {
+    kit.each_cell(kit.placement(piece.cells), number => { symbols[number] = u8(Int(piece.letter)) })
+  }
+
+  expect kit.puzzle(symbols).pieces == puzzle.pieces.map(piece => {
+    Piece { ..piece, cells: piece.cells.sorted_by(cell => (cell.z, cell.y, cell.x)) }
+  })
+}
