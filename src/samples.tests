@@ -329,3 +329,44 @@ pub fn cored_block() -> Puzzle {
   shapes.push([core])
   lettered(shapes)
 }
+
+// Cuts a small box into two to five pieces, which needn't be connected. Some cells may be left
+// empty, and those in the middle are hidden. Many such boxes are symmetric, or have like pieces.
+pub fn cut_box(seed: u64) -> Puzzle {
+  var rng = random.new(seed), shapes = List<List<Point>>(), hollow = List<Point>()
+  is_cased = rng.below(2) == 0
+  high = Point { x: 1 + rng.below(3), y: rng.below(3), z: rng.below(2) }
+  hollow.extend(geometry.Bounds { low: geometry.origin, high }.cells())
+  if is_cased {
+    walls = geometry.Bounds {
+      low: Point { x: -1, y: -1, z: -1 },
+      high: high.plus(Point { x: 1, y: 1, z: 1 }),
+    }
+
+    shapes.push(walls.cells().filter(cell => not hollow.has(cell)))
+
+    // A piece that's taken from the wall may be like one that's hidden, and may be left out.
+    if rng.below(2) == 0 {
+      plug = shapes[0].remove(rng.below(shapes[0].size))
+      if rng.below(3) != 0 { shapes.push([plug]) }
+    }
+  }
+
+  (loose, size) = (shapes.size, if is_cased { 1 + rng.below(3) } else { 2 + rng.below(4) })
+  rng.shuffle(edit hollow)
+  while shapes.size < loose + size and hollow.pop() is some(cell) { shapes.push([cell]) }
+  if rng.below(2) == 0 { hollow.truncate(rng.below(hollow.size + 1)) }
+  for _ in 0..1 + rng.below(3) {
+    for cell in hollow.take() {
+      start = loose + rng.below(shapes.size - loose)
+      if rng.below(8) == 0 or cell.neighbors().any(next => shapes[start].has(next)) {
+        shapes[start].push(cell)
+      } else {
+        hollow.push(cell)
+      }
+    }
+  }
+
+  if not is_cased and rng.below(2) == 0 { shapes[0].extend(hollow) }
+  lettered(shapes)
+}

@@ -1,0 +1,221 @@
+// Finds the fits other than the drawn one, each once, by placing one piece after another.
+//
+// At each fork it takes the need that the fewest placements could meet, such as a cell of the skin,
+// and tries each of them. Once a placement has been tried, every fit that has it has been found, so
+// it's closed for the rest of that fork, and so is each placement that it can be turned into.
+import ./fit { Fit }
+import ./geometry { Point }
+import ./kit { Kit, Placement, Symbols }
+import ./outline { Outline }
+import ./turn { Pose }
+
+// Every fit fills this cell, or has another piece of this kind.
+type Need = cell(Int) | kind(Size)
+
+// The first `open_count` of the search's placements are open here, and the choices are those that
+// are still to be tried, last first. The symmetries leave each piece so far where it is.
+type Fork { open_count: Size, choices: List<Placement>, symmetries: List<Pose> }
+
+pub type FitSearch {
+  outline: read Outline,
+  kit: Kit,
+  symmetries: List<Pose>,
+  drawn: List<Placement>,
+  found: Set<Symbols>,
+  placements: List<Placement> = [],
+  forks: List<Fork> = [],
+  placed: List<Placement> = [],  // This has the choice that's being tried at each fork.
+  pieces_left: List<Int>,        // This is by kind.
+
+  // These are by cell. A cell is taken if it's filled or outside, and its `next_taken` is the first
+  // from it on that is.
+  is_skin: List<Bool>,
+  is_taken: List<Bool>,
+  next_taken: List<Int>,
+}
+
+pub fn FitSearch.new(outline: Outline) -> FitSearch {
+  (kit, symmetries) = (Kit.new(outline), outline.symmetries())
+  drawn = outline.puzzle.pieces.map(piece => kit.placement(piece.cells))
+  var search = FitSearch {
+    outline,
+    found: Set.of([kit.first_drawing(drawn, symmetries)]),
+    pieces_left: kit.kinds.map(kind => kind.letters.size),
+    is_skin: kit.cells.map(cell => outline.skin.has(cell)),
+    is_taken: kit.cells.map(cell => outline.is_outside(cell)),
+    next_taken: List.filled(kit.cells.size, 0),
+    kit,
+    symmetries,
+    drawn,
+  }
+
+  search.list_placements()
+  search.branch(search.placements.size, outline.symmetries())
+  search
+}
+
+fn FitSearch.list_placements(edit self) {
+  @measure_room()
+  for form, shape in @kit.forms {
+    slack = @kit.bounds.size().minus(shape.size)
+    for z in 0..=slack.z {
+      for y in 0..=slack.y {
+        for x in 0..=slack.x {
+          placement = Placement { form, corner: @kit.stride(Point { x, y, z }) }
+          if has_room(@kit, @next_taken, placement) { @placements.push(placement) }
+        }
+      }
+    }
+  }
+}
+
+// Returns none once there are no more.
+pub fn FitSearch.next(edit self) -> Fit? {
+  while not @forks.is_empty() {
+    if @placed.size == @forks.size { @take_back() }
+    choice = @forks[@forks.size - 1].choices.pop() else {
+      _ = @forks.pop()
+      continue
+    }
+
+    @mark(choice, true)
+    @placed.push(choice)
+    if @placed.size < @drawn.size {
+      @go_deeper(choice)
+    } else if @new_fit() is some(fit) {
+      return fit
+    }
+  }
+
+  none
+}
+
+fn FitSearch.mark(edit self, placement: Placement, is_placed: Bool) {
+  @pieces_left[@kit.forms[placement.form].kind] += if is_placed { -1 } else { 1 }
+  @kit.each_cell(placement, number => { @is_taken[number] = is_placed })
+}
+
+fn FitSearch.take_back(edit self) {
+  tried = @placed.pop() else panic("the last fork has a piece")
+  @mark(tried, false)
+  edit fork = @forks[@forks.size - 1]
+  if fork.choices.is_empty() { return }
+  closed = images(@kit, tried, fork.symmetries)
+  fork.choices.retain(choice => not closed.has(choice))
+  fork.open_count = bring_forward(edit @placements[..fork.open_count], open => not closed.has(open))
+}
+
+// Returns where each symmetry takes the placement. If there's only one, it does nothing.
+fn images(kit: Kit, placement: Placement, symmetries: [Pose]) -> List<Placement> {
+  if symmetries.size == 1 { return [placement] }
+  symmetries.map(symmetry => kit.moved(placement, symmetry))
+}
+
+// Moves the placements that are wanted to the front, and returns how many there are.
+inline fn bring_forward(edit placements: [Placement], is_wanted: fn(Placement) -> Bool) -> Size {
+  var count: Size = 0
+  for index in 0..placements.size {
+    if is_wanted(placements[index]) {
+      placements.swap(count, index)
+      count += 1
+    }
+  }
+
+  count
+}
+
+fn FitSearch.go_deeper(edit self, choice: Placement) {
+  fork = @forks[@forks.size - 1]
+  var symmetries = List<Pose>()
+  for index, image in images(@kit, choice, fork.symmetries) {
+    if image == choice { symmetries.push(fork.symmetries[index]) }
+  }
+
+  @measure_room()
+  open_count = bring_forward(edit @placements[..fork.open_count], open => {
+    @pieces_left[@kit.forms[open.form].kind] > 0 and has_room(@kit, @next_taken, open)
+  })
+
+  @branch(open_count, symmetries)
+}
+
+fn FitSearch.measure_room(edit self) {
+  var next = @is_taken.size
+  for number in reverse 0..@is_taken.size {
+    if @is_taken[number] { next = number }
+    @next_taken[number] = next
+  }
+}
+
+inline fn has_room(kit: Kit, next_taken: [Int], placement: Placement) -> Bool {
+  corner = placement.corner
+  kit.forms[placement.form].runs.all(run => next_taken[corner + run.start] >= corner + run.end)
+}
+
+// A drawn placement is tried first, since a search that starts badly can go a long way with no fit.
+fn FitSearch.branch(edit self, open_count: Size, take symmetries: List<Pose>) {
+  open = @placements[..open_count]
+  need = @scarcest_need(open) else return
+  var choices = open.filter(placement => @meets(placement, need))
+  _ = bring_forward(edit choices, choice => not @drawn.has(choice))
+  @forks.push(Fork { open_count, choices, symmetries })
+}
+
+fn FitSearch.meets(self, placement: Placement, need: Need) -> Bool {
+  form = @kit.forms[placement.form]
+  match need {
+    :cell(number) => form.runs.any(run => run.start <= number - placement.corner < run.end)
+    :kind(kind) => form.kind == kind
+  }
+}
+
+// Returns none if these placements can't make a fit.
+fn FitSearch.scarcest_need(self, open: [Placement]) -> Need? {
+  // A cell's change is how many more placements fill it than fill the one before.
+  var changes = List.filled(@is_taken.size + 1, 0), by_kind = List.filled(@pieces_left.size, 0)
+  for placement in open {
+    form = @kit.forms[placement.form]
+    by_kind[form.kind] += 1
+    for run in form.runs {
+      changes[placement.corner + run.start] += 1
+      changes[placement.corner + run.end] -= 1
+    }
+  }
+
+  var of_skin = Scarcest {}, of_any = Scarcest {}, ways = 0, spare_cells = 0
+  for number, is_taken in @is_taken {
+    ways += changes[number]
+    if @is_skin[number] and not is_taken { of_skin.consider(:cell(number), ways) }
+    if ways > 0 {
+      of_any.consider(:cell(number), ways)
+      spare_cells += 1
+    }
+  }
+
+  for kind, left in @pieces_left {
+    if by_kind[kind] < left { return none }
+    if left > 0 { of_skin.consider(:kind(kind), by_kind[kind]) }
+    spare_cells -= left * @kit.kinds[kind].cell_count
+  }
+
+  // With no cells to spare, even a hidden one has to be filled if it can be.
+  if spare_cells < 0 or of_skin.ways == 0 { return none }
+  if spare_cells == 0 and of_any.ways < of_skin.ways { of_any.need } else { of_skin.need }
+}
+
+type Scarcest { need: Need? = none, ways: Int = Int.max_value() }
+
+inline fn Scarcest.consider(edit self, need: Need, ways: Int) {
+  if ways < @ways { (@need, @ways) = (need, ways) }
+}
+
+// Every piece has been placed. Closing placements spares most repeats of a fit, but not all.
+fn FitSearch.new_fit(edit self) -> Fit? {
+  for number, is_skin in @is_skin {
+    if is_skin and not @is_taken[number] { return none }
+  }
+
+  symbols = @kit.first_drawing(@placed, @symmetries)
+  if not @found.add(symbols) { return none }
+  Fit.checked(@outline, @kit.puzzle(symbols)) else panic("the search found something that's no fit")
+}
