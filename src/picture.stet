@@ -1,5 +1,6 @@
 // Draws a cluster as its layers, side by side from the bottom up.
 import ./geometry { Bounds }
+import ./puzzle { Puzzle }
 import ./step { Placed }
 
 const page_width = 80
@@ -31,6 +32,20 @@ pub fn draw(pieces: [Placed], indent: Size) -> Text {
 
       text.push('\n')
     }
+  }
+
+  text.into_text_lossy()
+}
+
+// Draws a puzzle in the form that it's read in, with no empty margin.
+pub fn as_input(puzzle: Puzzle) -> Text {
+  bounds = puzzle.bounds()
+  size = bounds.size()
+  var text = List<u8>()
+  for index, row in symbols_in(bounds, step.as_drawn(puzzle)).chunks(size.x) {
+    if index > 0 and index % size.y == 0 { text.push('\n') }
+    text.extend(row)
+    text.push('\n')
   }
 
   text.into_text_lossy()

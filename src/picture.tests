@@ -23,3 +23,8 @@ test "a layer that's wider than the page is drawn whole" {
   row = "AB".repeat(60)
   expect draw(step.as_drawn(Puzzle.parse(row)), 0) == "layer 1\n{row}\n"
 }
+
+test "a puzzle is drawn as it's read, without its margin or its comments" {
+  puzzle = Puzzle.parse("// Two layers\n....\n.A.B\n.AAB\n\n....\n...B\n....\n\n....\n....\n....")
+  expect as_input(puzzle) == "A.B\nAAB\n\n..B\n...\n"
+}

@@ -1,0 +1,83 @@
+import ./counts { no_limit }
+import ./fit_model
+import ./model
+import ./samples
+
+fn conclusion(drawn: Grade, others: List<Grade>, is_complete: Bool) -> Conclusion {
+  Tally { drawn, others, is_complete }.conclusion()
+}
+
+test conclusion {
+  :level(7), [:locked, :level(2)], true            => :easier_fit
+  :level(7), [:undecided, :level(6)], false        => :easier_fit
+  :locked, [:level(9)], true                       => :easier_fit
+  :undecided, [:level(1)], true                    => :undecided
+  :level(1), [:undecided], true                    => :undecided
+  :level(1), [:level(1)], false                    => :undecided
+  :locked, [:locked], false                        => :undecided
+  :locked, [:locked], true                         => :all_locked
+  :locked, [], true                                => :all_locked
+  :level(3), [:locked], true                       => :only_drawn
+  :level(3), [], true                              => :only_drawn
+  :level(3), [:locked, :level(3), :level(4)], true => :none_easier
+}
+
+fn model_grade(puzzle: Puzzle) -> Grade {
+  start = fit_model.object(puzzle)
+  if model.comes_apart(start) and model.answer(start) is :opens(moves, _) {
+    :level(moves)
+  } else {
+    :locked
+  }
+}
+
+fn sorted(grades: [Grade]) -> List<Text> { grades.map(grade => "{grade}").sorted() }
+
+test "it grades the model's fits as the model does, and picks the easiest that sorts first" (
+  seed: u64,
+) {
+  puzzle = samples.cut_box(seed)
+  drawings = fit_model.other_fits(puzzle, 2000) else return
+  grades = drawings.map(drawing => model_grade(Puzzle.parse(drawing)))
+  tally = Judge { max_positions: no_limit }.tally(puzzle, none)
+  expect tally.is_complete and tally.drawn == model_grade(puzzle)
+  expect sorted(tally.others) == sorted(grades)
+
+  var examples = List<(Int, Text)>()
+  for index, grade in grades {
+    if grade is :level(level) { examples.push((level, drawings[index])) }
+  }
+
+  expect tally.easiest.map(best => (best.level, picture.as_input(best.fit.puzzle)))
+    == examples.min()
+}
+
+// The grade of a run without --fits.
+fn plain_grade(drawing: Str, limit: Int, max_to_confirm: Int) -> Grade {
+  grade(solver.solve(Puzzle.parse(drawing), limit, 1, max_to_confirm))
+}
+
+test "under a limit, each fit gets the verdict that its drawing does" (
+  seed: u64,
+  limit: u8,
+  verify: Bool,
+) {
+  puzzle = samples.cut_box(seed)
+  drawings = fit_model.other_fits(puzzle, 2000) else return
+  (max_positions, max_to_confirm) = (1 + limit % 16, if verify { no_limit } else { 0 })
+  tally = Judge { max_positions, max_to_confirm }.tally(puzzle, none)
+  expect tally.drawn == plain_grade(picture.as_input(puzzle), max_positions, max_to_confirm)
+  expect sorted(tally.others)
+    == sorted(drawings.map(drawing => plain_grade(drawing, max_positions, max_to_confirm)))
+}
+
+test "it stops only if there are more fits than the limit" {
+  (max_fits, puzzle) = (each(1..=4), Puzzle.parse(samples.sealed(["A...."])))
+  tally = Judge { max_positions: no_limit }.tally(puzzle, max_fits)
+  expect 1 + tally.others.size == min(max_fits, 3) and tally.is_complete == (max_fits >= 3)
+}
+
+test "a fit that frees a piece and then sticks has no level" {
+  puzzle = Puzzle.parse(samples.sealed(["A."]) + "\nBB..\n....\n....\n")
+  expect Judge { max_positions: no_limit }.tally(puzzle, none).conclusion() == :all_locked
+}
