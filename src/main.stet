@@ -1,4 +1,4 @@
-// apart [--brief] [--verify] [--max-positions N] [FILE]
+// apart [--brief] [--verify] [--max-positions N] [--fits [--max-fits N]] [FILE]
 //
 // Reads the drawing of an interlocking puzzle, and reports how it comes apart.
 import cli
@@ -9,21 +9,29 @@ import ./counts { no_limit }
 import ./puzzle { Puzzle }
 import ./report
 import ./solver { Verdict }
+import ./tally { Conclusion, Judge }
 
 // Finds how the pieces of a puzzle slide apart. FILE, or standard input, shows the finished object
 // in layers from the bottom up, with a blank line between layers. Draw each cell as its piece's
 // letter, or as a period if it's empty.
 data Options {
   file: cli.File?,
-  brief: Bool,                    // leave out the drawings
-  verify: Bool,                   // confirm a short cut's answer, however long that takes
-  max_positions: PositionLimit?,  // give up on a cluster after visiting N positions
-}
+  brief: Bool,            // leave out the drawings
+  verify: Bool,           // confirm a short cut's answer, however long that takes
+  max_positions: Limit?,  // give up on a cluster after visiting N positions
+  fits: Bool,             // judge every way that the pieces make the same shape
+  max_fits: Limit?,       // with --fits, stop after N fits
+} where fits or max_fits is none, "--max-fits needs --fits"
 
-type PositionLimit = Int where it >= 1
+type Limit = Int where it >= 1
 
 Options is cli.Cli {
-  file as "FILE", brief as "-b --brief", verify as "--verify", max_positions as "--max-positions N"
+  file as "FILE",
+  brief as "-b --brief",
+  verify as "--verify",
+  max_positions as "--max-positions N",
+  fits as "--fits",
+  max_fits as "--max-fits N"
 }
 
 const exit_trouble: u8 = 2
@@ -32,6 +40,12 @@ table exit_code(verdict: Verdict) -> u8 {
   :comes_apart => 0
   :locked      => 1
   :undecided   => 3
+}
+
+table exit_code_of_fits(conclusion: Conclusion) -> u8 {
+  :easier_fit or :only_drawn or :none_easier => 0
+  :all_locked                                => 1
+  :undecided                                 => 3
 }
 
 fn complain(message: Str) -> u8 {
@@ -52,6 +66,16 @@ fn main() -> u8 {
   puzzle = Puzzle.parse(drawing.utf8_lossy()) catch e { return complain(e.message()) }
   max_positions = options.max_positions else no_limit
   max_to_confirm = if options.verify { no_limit } else { solver.quick_to_confirm }
+  if options.fits {
+    judge = Judge { max_positions, core_count: cores.count(), max_to_confirm }
+    fits = judge.tally(puzzle, options.max_fits)
+    io.with_stdout(print => print(report.on_fits(puzzle, fits, not options.brief))) catch e {
+      return complain("the output is incomplete: {e}")
+    }
+
+    return exit_code_of_fits(fits.conclusion())
+  }
+
   solution = solver.solve(puzzle, max_positions, cores.count(), max_to_confirm)
   io.with_stdout(print => report.write(puzzle, solution, not options.brief, print)) catch e {
     return complain("the output is incomplete: {e}")

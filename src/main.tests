@@ -251,3 +251,172 @@ test "a reader that goes away ends the tool with 141" with scenarios {
     expect process.wait_for_exit(1m) == 141
   })
 }
+
+const locked_fits =
+  "Locked against straight slides of one group at a time (twisting isn't searched)"
+
+// Each layer has its rows on one line.
+fn layers(lines: [Str]) -> Text { lines.map(line => line.replace(" ", "\n") + "\n").join("\n") }
+
+fn expect_fits(options: Str, drawing: Str, exit_code: Int, stdout: Str) {
+  with_tool(() => {
+    expect run_command("--fits {options}", input: drawing) == CommandResult { exit_code, stdout }
+  })
+}
+
+const burr: Str = embed "../examples/burr.txt"
+
+test "a burr that goes together in only the drawn way" with scenarios {
+  expect_fits("", burr, 0, """
+    6 pieces, 6 wide, 6 deep and 6 high.
+    Found 23 fits, and there are no more.
+    Level 7: 1 (includes the drawn fit)
+    {locked_fits}: 22
+    Only the drawn fit can be assembled.
+
+    """)
+}
+
+test "a burr that's spoiled by an easier fit, which is shown" with scenarios {
+  drawing = layers([
+    "...... ..EE.. ..EE.. ..FF.. ..FF.. ......",
+    "...... ..EE.. AAEAAA AAAAAA ..FF.. ......",
+    ".CCDD. .CCDD. AAEE.A A..A.A .C.FD. .CCDD.",
+    ".CCDD. .C.ED. BC.EDB BCFFDB .C.FD. .CCDD.",
+    "...... ..EE.. BBB.BB BBBBBB ..FF.. ......",
+    "...... ..EE.. ..EE.. ..FF.. ..FF.. ......",
+  ])
+  easier = layers([
+    "...... ..AA.. ..AA.. ..CC.. ..CC.. ......",
+    "...... ..AA.. BBBBBB BBBCBB ..CC.. ......",
+    ".FFEE. .FAAE. BFA..B BFFE.B .FCEE. .FFEE.",
+    ".FFEE. .FA.E. DD.EED D.FE.D .FC.E. .FFEE.",
+    "...... ..AA.. DD.ADD DDDDDD ..CC.. ......",
+    "...... ..AA.. ..AA.. ..CC.. ..CC.. ......",
+  ])
+  expect_fits("", drawing, 0, """
+    6 pieces, 6 wide, 6 deep and 6 high.
+    Found 25 fits, and there are no more.
+    Level 2: 2
+    Level 7: 2 (includes the drawn fit)
+    {locked_fits}: 21
+    Another fit is easier than the drawn one.
+
+    // Level 2
+    {easier}
+    """)
+}
+
+test "a design that's locked as drawn can go together another way" with scenarios {
+  drawing = layers([
+    "...... ..EE.. ..EE.. ..FF.. ..FF.. ......",
+    "...... ..EE.. AAAAAA AAAFAA ..FF.. ......",
+    ".CCDD. .C.ED. AC..DA A.ADDA .C.FD. .CCDD.",
+    ".CCDD. .CCED. BCEEDB BCC.BB .C.FD. .CCDD.",
+    "...... ..EE.. BBEEBB BBBBBB ..FF.. ......",
+    "...... ..EE.. ..EE.. ..FF.. ..FF.. ......",
+  ])
+  expect_fits("--brief", drawing, 0, """
+    6 pieces, 6 wide, 6 deep and 6 high.
+    Found 6 fits, and there are no more.
+    Level 1: 1
+    {locked_fits}: 5 (includes the drawn fit)
+    Another fit is easier than the drawn one.
+
+    """)
+}
+
+test "mirror images of the Soma cube are other fits" with scenarios {
+  drawing = layers(["VZT ZZP ZPP", "VTT VBB AAP", "LLT LAB LAB"])
+  expect_fits("--brief", drawing, 0, """
+    7 pieces, 3 wide, 3 deep and 3 high.
+    Found 480 fits, and there are no more.
+    Level 1: 480 (includes the drawn fit)
+    Other fits can be assembled, but none is easier.
+
+    """)
+}
+
+test "a hidden piece in another place is another fit" with scenarios {
+  drawing = layers(["ZZZZZ ZZZZZ ZZZZZ", "ZZZZZ Z.A.Z ZZZZZ", "ZZZZZ ZZZZZ ZZZZZ"])
+  expect_fits("", drawing, 1, """
+    2 pieces, 5 wide, 3 deep and 3 high.
+    Found 2 fits, and there are no more.
+    {locked_fits}: 2 (includes the drawn fit)
+    No fit can be assembled.
+
+    """)
+}
+
+test "with just as many fits as --max-fits, the report is complete" with scenarios {
+  drawing = layers([".... .DD. .CC.", ".... .BB. .AA."])
+  expect_fits("--max-fits 2", drawing, 0, """
+    4 pieces, 2 wide, 2 deep and 2 high.
+    Found 2 fits, and there are no more.
+    Level 1: 2 (includes the drawn fit)
+    Other fits can be assembled, but none is easier.
+
+    // Level 1
+    AA
+    BB
+
+    CD
+    CD
+
+    """)
+}
+
+test "with more fits than --max-fits, it stops" with scenarios {
+  drawing = layers(["AAB CCB", "DDE FFE"])
+  expect_fits("--brief --max-fits 3", drawing, 3, """
+    6 pieces, 3 wide, 2 deep and 2 high.
+    Found 3 fits, and stopped.
+    Level 1: 3 (includes the drawn fit)
+    Undecided: not every fit was found and judged.
+
+    """)
+}
+
+test "--max-positions applies to each fit" with scenarios {
+  drawing = layers([
+    "ZZZZZZZZ ZZZZZZZZ ZZZZZZZZ",
+    "ZZZZZZZZ ZA.....Z ZZZZZZZZ",
+    "ZZZZZZZZ ZZZZZZZZ ZZZZZZZZ",
+  ])
+  expect_fits("--max-positions 2", drawing, 3, """
+    2 pieces, 8 wide, 3 deep and 3 high.
+    Found 3 fits, and there are no more.
+    Undecided: 3 (includes the drawn fit)
+    Undecided: not every fit was found and judged.
+
+    """)
+}
+
+test "one fit is written as such, after any warning" with scenarios {
+  expect_fits(each("", "--max-fits 1", "--verify"), "ABA", 0, """
+    2 pieces, 3 wide, 1 deep and 1 high.
+    Warning: A is drawn in unconnected parts, which are moved as one.
+    Found 1 fit, and there are no more.
+    Level 1: 1 (includes the drawn fit)
+    Only the drawn fit can be assembled.
+
+    """)
+}
+
+test "--max-fits needs --fits, and a count of at least 1" with scenarios {
+  with_tool(() => {
+    ran = run_command(
+      each("--max-fits 1 pair", "--fits --max-fits 0 pair", "--fits --max-fits -1 pair")
+    )
+    expect ran.exit_code == 2 and ran.stdout == "" and ran.stderr.contains("--max-fits")
+  })
+}
+
+test "--verify applies to each fit" with scenarios {
+  with_tool(() => {
+    options = "--fits --brief --max-fits 3 --max-positions 1000"
+    expect run_command(options, input: plugged_tiles).stdout.contains("{locked_fits}: 3 (includes")
+    expect run_command("{options} --verify", input: plugged_tiles).stdout
+      .contains("Undecided: 3 (includes")
+  })
+}

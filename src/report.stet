@@ -6,6 +6,7 @@ import ./plan { Plan }
 import ./puzzle { Puzzle }
 import ./solver { Solution, Stuck, Verdict }
 import ./step { Placed, Step }
+import ./tally { Conclusion, Grade, Tally }
 
 const picture_indent = 6
 
@@ -51,7 +52,7 @@ fn introduction(puzzle: Puzzle) -> Text {
   text
 }
 
-// This is the only place that says "locked", so that the word never appears without its meaning.
+// Only this and `grade_name` say "locked", so that the word never appears without its meaning.
 table verdict_line(verdict: Verdict) -> Str {
   :comes_apart => "It comes apart, so it can be assembled."
   :locked      => "It is locked against straight slides of one group at a time. Twisting isn't searched."
@@ -151,3 +152,45 @@ table direction(axis: Axis, is_positive: Bool) -> Str {
 }
 
 fn names(pieces: [Placed]) -> Text { pieces.map(placed => "{placed.piece.letter}").join("+") }
+
+pub fn on_fits(puzzle: Puzzle, tally: Tally, has_pictures: Bool) -> Text {
+  grades = [tally.drawn] + tally.others
+  ending = if tally.is_complete { "there are no more" } else { "stopped" }
+  var text = introduction(puzzle)
+  text.add("Found {grades.size.with_noun("fit")}, and {ending}.\n")
+  for grade in Set.of(grades).keys().sorted_by(grade => rank(grade)) {
+    note = if grade == tally.drawn { " (includes the drawn fit)" } else { "" }
+    text.add("{grade_name(grade)}: {grades.count(other => other == grade).with_commas()}{note}\n")
+  }
+
+  text.add("{conclusion_line(tally.conclusion())}\n")
+  if has_pictures and tally.easiest is some(easiest) {
+    text.add("\n// {grade_name(:level(easiest.level))}\n{picture.as_input(easiest.fit.puzzle)}")
+  }
+
+  text
+}
+
+fn rank(grade: Grade) -> (Int, Int) {
+  match grade {
+    :level(level) => (0, level)
+    :locked => (1, 0)
+    :undecided => (2, 0)
+  }
+}
+
+fn grade_name(grade: Grade) -> Text {
+  match grade {
+    :level(level) => "Level {level}"
+    :locked => "Locked against straight slides of one group at a time (twisting isn't searched)"
+    :undecided => "Undecided"
+  }
+}
+
+table conclusion_line(conclusion: Conclusion) -> Str {
+  :easier_fit  => "Another fit is easier than the drawn one."
+  :undecided   => "Undecided: not every fit was found and judged."
+  :all_locked  => "No fit can be assembled."
+  :only_drawn  => "Only the drawn fit can be assembled."
+  :none_easier => "Other fits can be assembled, but none is easier."
+}

@@ -162,3 +162,19 @@ test "following the printed steps takes the drawing apart, and then builds it ag
     expect clusters == [letters] and cells == drawn
   }
 }
+
+test "fits are listed by level, then locked and undecided, with commas in their counts" {
+  others: List<Grade> = [:undecided, :level(10), :locked, :level(9)]
+  tally = Tally { drawn: :level(10), others: others + List.filled(1200, Grade.level(11)) }
+  expect on_fits(Puzzle.parse("AB"), tally, true) == """
+    2 pieces, 2 wide, 1 deep and 1 high.
+    Found 1,205 fits, and stopped.
+    Level 9: 1
+    Level 10: 2 (includes the drawn fit)
+    Level 11: 1,200
+    Locked against straight slides of one group at a time (twisting isn't searched): 1
+    Undecided: 1
+    Another fit is easier than the drawn one.
+
+    """
+}
