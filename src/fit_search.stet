@@ -3,9 +3,10 @@
 // At each fork it takes the need that the fewest placements could meet, such as a cell of the skin,
 // and tries each of them. Once a placement has been tried, every fit that has it has been found, so
 // it's closed for the rest of that fork, and so is each placement that it can be turned into.
+import ./budget { Budget }
 import ./fit { Fit }
 import ./geometry { Point }
-import ./kit { Kit, Placement, Symbols }
+import ./kit { Form, Kit, Placement, Symbols }
 import ./outline { Outline }
 import ./turn { Pose }
 
@@ -17,6 +18,7 @@ type Need = cell(Int) | kind(Size)
 type Fork { open_count: Size, choices: List<Placement>, symmetries: List<Pose> }
 
 pub type FitSearch {
+  pub budget: Budget,
   outline: read Outline,
   kit: Kit,
   symmetries: List<Pose>,
@@ -34,10 +36,11 @@ pub type FitSearch {
   next_taken: List<Int>,
 }
 
-pub fn FitSearch.new(outline: Outline) -> FitSearch {
+pub fn FitSearch.new(outline: Outline, budget: Budget) -> FitSearch {
   (kit, symmetries) = (Kit.new(outline), outline.symmetries())
   drawn = outline.puzzle.pieces.map(piece => kit.placement(piece.cells))
   var search = FitSearch {
+    budget,
     outline,
     found: Set.of([kit.first_drawing(drawn, symmetries)]),
     pieces_left: kit.kinds.map(kind => kind.letters.size),
@@ -50,7 +53,7 @@ pub fn FitSearch.new(outline: Outline) -> FitSearch {
   }
 
   search.list_placements()
-  search.branch(search.placements.size, outline.symmetries())
+  if not search.budget.is_spent() { search.branch(search.placements.size, outline.symmetries()) }
   search
 }
 
@@ -61,17 +64,21 @@ fn FitSearch.list_placements(edit self) {
     for z in 0..=slack.z {
       for y in 0..=slack.y {
         for x in 0..=slack.x {
+          if @budget.is_spent() { return }
           placement = Placement { form, corner: @kit.stride(Point { x, y, z }) }
-          if has_room(@kit, @next_taken, placement) { @placements.push(placement) }
+          if has_room(shape, placement.corner, @next_taken, edit @budget) {
+            @budget.spend(:keep_placement, 1)
+            @placements.push(placement)
+          }
         }
       }
     }
   }
 }
 
-// Returns none once there are no more.
+// Returns none once there are no more, or the budget is spent.
 pub fn FitSearch.next(edit self) -> Fit? {
-  while not @forks.is_empty() {
+  while not @forks.is_empty() and not @budget.is_spent() {
     if @placed.size == @forks.size { @take_back() }
     choice = @forks[@forks.size - 1].choices.pop() else {
       _ = @forks.pop()
@@ -80,6 +87,7 @@ pub fn FitSearch.next(edit self) -> Fit? {
 
     @mark(choice, true)
     @placed.push(choice)
+    @budget.spend(:scan_cell, @kit.cells.size)
     if @placed.size < @drawn.size {
       @go_deeper(choice)
     } else if @new_fit() is some(fit) {
@@ -100,14 +108,21 @@ fn FitSearch.take_back(edit self) {
   @mark(tried, false)
   edit fork = @forks[@forks.size - 1]
   if fork.choices.is_empty() { return }
-  closed = images(@kit, tried, fork.symmetries)
+  closed = images(@kit, tried, fork.symmetries, edit @budget)
+  @budget.spend(:try_run, fork.open_count * closed.size)
   fork.choices.retain(choice => not closed.has(choice))
   fork.open_count = bring_forward(edit @placements[..fork.open_count], open => not closed.has(open))
 }
 
 // Returns where each symmetry takes the placement. If there's only one, it does nothing.
-fn images(kit: Kit, placement: Placement, symmetries: [Pose]) -> List<Placement> {
+fn images(
+  kit: Kit,
+  placement: Placement,
+  symmetries: [Pose],
+  edit budget: Budget,
+) -> List<Placement> {
   if symmetries.size == 1 { return [placement] }
+  budget.spend(:turn_cell, symmetries.size * kit.kinds[kit.forms[placement.form].kind].cell_count)
   symmetries.map(symmetry => kit.moved(placement, symmetry))
 }
 
@@ -127,13 +142,14 @@ inline fn bring_forward(edit placements: [Placement], is_wanted: fn(Placement) -
 fn FitSearch.go_deeper(edit self, choice: Placement) {
   fork = @forks[@forks.size - 1]
   var symmetries = List<Pose>()
-  for index, image in images(@kit, choice, fork.symmetries) {
+  for index, image in images(@kit, choice, fork.symmetries, edit @budget) {
     if image == choice { symmetries.push(fork.symmetries[index]) }
   }
 
   @measure_room()
   open_count = bring_forward(edit @placements[..fork.open_count], open => {
-    @pieces_left[@kit.forms[open.form].kind] > 0 and has_room(@kit, @next_taken, open)
+    form = @kit.forms[open.form]
+    @pieces_left[form.kind] > 0 and has_room(form, open.corner, @next_taken, edit @budget)
   })
 
   @branch(open_count, symmetries)
@@ -147,9 +163,11 @@ fn FitSearch.measure_room(edit self) {
   }
 }
 
-inline fn has_room(kit: Kit, next_taken: [Int], placement: Placement) -> Bool {
-  corner = placement.corner
-  kit.forms[placement.form].runs.all(run => next_taken[corner + run.start] >= corner + run.end)
+inline fn has_room(form: Form, corner: Int, next_taken: [Int], edit budget: Budget) -> Bool {
+  blocked = form.runs.find_where(run => next_taken[corner + run.start] < corner + run.end)
+  budget.spend(:try_placement, 1)
+  budget.spend(:try_run, blocked else form.runs.size)
+  blocked is none
 }
 
 // A drawn placement is tried first, since a search that starts badly can go a long way with no fit.
@@ -216,6 +234,8 @@ fn FitSearch.new_fit(edit self) -> Fit? {
   }
 
   symbols = @kit.first_drawing(@placed, @symmetries)
+  @budget.spend(:scan_cell, symbols.size * @symmetries.size)
   if not @found.add(symbols) { return none }
+  @budget.spend(:keep_cell, symbols.size)
   Fit.checked(@outline, @kit.puzzle(symbols)) else panic("the search found something that's no fit")
 }

@@ -1,10 +1,11 @@
+import ./counts { no_limit }
 import ./fit_model
 import ./puzzle { Puzzle }
 import ./samples
 
 fn other_fits(puzzle: Puzzle) -> List<Fit> {
   outline = Outline.new(puzzle)
-  var search = FitSearch.new(outline), fits = List<Fit>()
+  var search = FitSearch.new(outline, Budget.new(no_limit)), fits = List<Fit>()
   while search.next() is some(fit) { fits.push(fit) }
   fits
 }

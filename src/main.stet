@@ -5,11 +5,12 @@ import cli
 import cores
 import io
 import system
+import ./budget
 import ./counts { no_limit }
 import ./puzzle { Puzzle }
 import ./report
 import ./solver { Verdict }
-import ./tally { Conclusion, Judge }
+import ./tally { Conclusion, Judge, Stop }
 
 // Finds how the pieces of a puzzle slide apart. FILE, or standard input, shows the finished object
 // in layers from the bottom up, with a blank line between layers. Draw each cell as its piece's
@@ -20,7 +21,7 @@ data Options {
   verify: Bool,           // confirm a short cut's answer, however long that takes
   max_positions: Limit?,  // give up on a cluster after visiting N positions
   fits: Bool,             // judge every way that the pieces make the same shape
-  max_fits: Limit?,       // with --fits, stop after N fits
+  max_fits: Limit?,       // with --fits, stop after N fits, however much work they take
 } where fits or max_fits is none, "--max-fits needs --fits"
 
 type Limit = Int where it >= 1
@@ -68,7 +69,8 @@ fn main() -> u8 {
   max_to_confirm = if options.verify { no_limit } else { solver.quick_to_confirm }
   if options.fits {
     judge = Judge { max_positions, core_count: cores.count(), max_to_confirm }
-    fits = judge.tally(puzzle, options.max_fits)
+    stop = options.max_fits.map(count => Stop.after_fits(count)) else :after_work(budget.fixed_work)
+    fits = judge.tally(puzzle, stop)
     io.with_stdout(print => print(report.on_fits(puzzle, fits, not options.brief))) catch e {
       return complain("the output is incomplete: {e}")
     }

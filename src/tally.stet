@@ -1,4 +1,6 @@
 // Judges each fit as if it had been drawn, and says what that means for the design.
+import ./budget { Budget }
+import ./counts { is_within, no_limit }
 import ./fit { Fit }
 import ./fit_search { FitSearch }
 import ./outline { Outline }
@@ -34,28 +36,67 @@ fn is_easier(other: Grade, drawn: Grade) -> Bool {
   other is :level(level) and (drawn == :locked or (drawn is :level(own) and level < own))
 }
 
-// These are as for `solver.solve`, and apply to each fit.
+// The first three are as for `solver.solve`, and apply to each fit.
 pub data Judge {
   max_positions: Int,
   core_count: Size = 1,
   max_to_confirm: Int = solver.quick_to_confirm,
+  first_limit: Int = 100_000,  // See `solve_within`. Tests pass a small number.
 }
 
-pub fn Judge.tally(self, puzzle: Puzzle, max_fits: Int?) -> Tally {
-  var tally = Tally { drawn: grade(@solve(puzzle)) }
+// What stops a tally that isn't complete. The drawn fit is judged whatever work that takes.
+pub type Stop = after_fits(Int) | after_work(Int)
+
+pub fn Judge.tally(self, puzzle: Puzzle, stop: Stop) -> Tally {
+  var tally = Tally { drawn: grade(@solve(puzzle, @max_positions)) }
   outline = Outline.new(puzzle)
-  var search = FitSearch.new(outline)
+  var search =
+    FitSearch.new(outline, Budget.new(if stop is :after_work(work) { work } else { no_limit }))
   while search.next() is some(fit) {
-    if 1 + tally.others.size == max_fits { return tally }
-    tally.add(fit, grade(@solve(fit.puzzle)))
+    if stop == :after_fits(1 + tally.others.size) { return tally }
+    solution = match stop {
+      :after_fits(_) => @solve(fit.puzzle, @max_positions)
+      :after_work(_) => @solve_within(fit.puzzle, edit search.budget) else return tally
+    }
+
+    tally.add(fit, grade(solution))
   }
 
-  Tally { ..tally, is_complete: true }
+  Tally { ..tally, is_complete: not search.budget.is_spent() }
 }
 
 // No count of positions is reported, so no work goes into one for a cluster that has a cage.
-fn Judge.solve(self, puzzle: Puzzle) -> Solution {
-  solver.solve(puzzle, @max_positions, @core_count, @max_to_confirm, max_work_to_count: 0)
+fn Judge.solve(self, puzzle: Puzzle, max_positions: Int) -> Solution {
+  solver.solve(puzzle, max_positions, @core_count, @max_to_confirm, max_work_to_count: 0)
+}
+
+// Returns none if the budget doesn't cover it. A census counts far more positions than it visits,
+// so this tries a low limit first, which shows that it visited no more than that.
+fn Judge.solve_within(self, puzzle: Puzzle, edit budget: Budget) -> Solution? {
+  var tried = 0
+  loop {
+    wanted = max(@first_limit, 8 * tried)
+    limit = min(min(wanted, budget.covers(:visit_position)), @max_positions)
+    if limit <= tried { return none }
+    solution = @solve(puzzle, limit)
+    budget.spend(:set_up_piece, puzzle.pieces.size)
+    budget.spend(:set_up_cell, puzzle.pieces.size * puzzle.pieces.sum(piece => piece.cells.size))
+    budget.spend(:visit_position, visited(solution, limit))
+    if solution.verdict() != :undecided or limit == @max_positions { return solution }
+    tried = limit
+  }
+}
+
+// Returns about how many positions were visited. Those of a locked cluster were within the limit.
+fn visited(solution: Solution, limit: Int) -> Int {
+  var positions = copy solution.positions
+  for left in solution.stuck {
+    if left.is_locked and left.cage is none and not is_within(left.positions, limit) {
+      positions = positions.sub(left.positions).add_int(limit)
+    }
+  }
+
+  positions.to_int() else panic("only a census counts more positions than fit in an Int")
 }
 
 fn grade(solution: Solution) -> Grade {

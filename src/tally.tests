@@ -3,6 +3,8 @@ import ./fit_model
 import ./model
 import ./samples
 
+const ample = Stop.after_work(budget.fixed_work)
+
 fn conclusion(drawn: Grade, others: List<Grade>, is_complete: Bool) -> Conclusion {
   Tally { drawn, others, is_complete }.conclusion()
 }
@@ -39,7 +41,7 @@ test "it grades the model's fits as the model does, and picks the easiest that s
   puzzle = samples.cut_box(seed)
   drawings = fit_model.other_fits(puzzle, 2000) else return
   grades = drawings.map(drawing => model_grade(Puzzle.parse(drawing)))
-  tally = Judge { max_positions: no_limit }.tally(puzzle, none)
+  tally = Judge { max_positions: no_limit }.tally(puzzle, ample)
   expect tally.is_complete and tally.drawn == model_grade(puzzle)
   expect sorted(tally.others) == sorted(grades)
 
@@ -65,7 +67,7 @@ test "under a limit, each fit gets the verdict that its drawing does" (
   puzzle = samples.cut_box(seed)
   drawings = fit_model.other_fits(puzzle, 2000) else return
   (max_positions, max_to_confirm) = (1 + limit % 16, if verify { no_limit } else { 0 })
-  tally = Judge { max_positions, max_to_confirm }.tally(puzzle, none)
+  tally = Judge { max_positions, max_to_confirm }.tally(puzzle, ample)
   expect tally.drawn == plain_grade(picture.as_input(puzzle), max_positions, max_to_confirm)
   expect sorted(tally.others)
     == sorted(drawings.map(drawing => plain_grade(drawing, max_positions, max_to_confirm)))
@@ -73,11 +75,60 @@ test "under a limit, each fit gets the verdict that its drawing does" (
 
 test "it stops only if there are more fits than the limit" {
   (max_fits, puzzle) = (each(1..=4), Puzzle.parse(samples.sealed(["A...."])))
-  tally = Judge { max_positions: no_limit }.tally(puzzle, max_fits)
+  tally = Judge { max_positions: no_limit }.tally(puzzle, :after_fits(max_fits))
   expect 1 + tally.others.size == min(max_fits, 3) and tally.is_complete == (max_fits >= 3)
 }
 
 test "a fit that frees a piece and then sticks has no level" {
   puzzle = Puzzle.parse(samples.sealed(["A."]) + "\nBB..\n....\n....\n")
-  expect Judge { max_positions: no_limit }.tally(puzzle, none).conclusion() == :all_locked
+  expect Judge { max_positions: no_limit }.tally(puzzle, ample).conclusion() == :all_locked
+}
+
+test "a low first limit changes no tally" (seed: u64, limit: u8?) {
+  (puzzle, judge) =
+    (samples.cut_box(seed), Judge { max_positions: limit.map(n => 1 + Int(n) % 16) else no_limit })
+  full = judge.tally(puzzle, :after_fits(300))
+  if full.is_complete {
+    expect Judge { ..judge, first_limit: 1 }.tally(puzzle, ample) == full
+  }
+}
+
+test "with less work it gives the start of the same tally, and is complete only if that's all of it" (
+  seed: u64,
+) {
+  (puzzle, judge) = (samples.cut_box(seed), Judge { max_positions: no_limit })
+  full = judge.tally(puzzle, :after_fits(300))
+  if not full.is_complete { return }
+  for bits in 0..26 {
+    tally = judge.tally(puzzle, :after_work((1 << bits) + Int(seed % 1000) * (1 << bits) / 1000))
+    expect tally.drawn == full.drawn and tally.others == full.others[..tally.others.size]
+    expect tally == full or not tally.is_complete
+  }
+}
+
+test "a fit that's too much work to judge isn't counted, unless it's the drawn one" {
+  puzzle = Puzzle.parse(samples.sealed(["A".pad_end(2000, '.')]))
+  expect Judge { max_positions: no_limit }.tally(puzzle, :after_work(0)) == Tally { drawn: :locked }
+
+  var budget = Budget.new(each(1_999_000, 2_000_000))
+  is_covered = budget.covers(:visit_position) == 2000
+  expect (Judge { max_positions: no_limit }.solve_within(puzzle, edit budget) is not none)
+    == is_covered
+  expect budget.is_spent()
+}
+
+test "positions that are only counted don't use up the work" {
+  var budget = Budget.new(200_000_000)
+  tiles = Puzzle.parse(samples.plugged(["ABCD", "EFGH", "IJKL", "MNO."]))
+  expect Judge { max_positions: no_limit }.solve_within(tiles, edit budget)?.verdict() == :locked
+  expect not budget.is_spent()
+}
+
+const big_burr: Str = embed "../slow/burrs/3.txt"
+
+test "the work runs out at the same fit on any number of cores" {
+  (puzzle, stop) = (Puzzle.parse(big_burr), Stop.after_work(100_000_000))
+  alone = Judge { max_positions: no_limit }.tally(puzzle, stop)
+  expect not alone.is_complete and not alone.others.is_empty()
+  expect Judge { max_positions: no_limit, core_count: 3 }.tally(puzzle, stop) == alone
 }
