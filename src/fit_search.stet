@@ -4,7 +4,7 @@
 // and tries each of them. Once a placement has been tried, every fit that has it has been found, so
 // it's closed for the rest of that fork, and so is each placement that it can be turned into.
 import ./budget { Budget }
-import ./fit { Fit }
+import ./fit { Fit, is_fit_of }
 import ./geometry { Point }
 import ./kit { Form, Kit, Placement, Symbols }
 import ./outline { Outline }
@@ -19,7 +19,7 @@ type Fork { open_count: Size, choices: List<Placement>, symmetries: List<Pose> }
 
 pub type FitSearch {
   pub budget: Budget,
-  outline: read Outline,
+  pub readonly outline: read Outline,
   kit: Kit,
   symmetries: List<Pose>,
   drawn: List<Placement>,
@@ -37,6 +37,8 @@ pub type FitSearch {
 }
 
 pub fn FitSearch.new(outline: Outline, budget: Budget) -> FitSearch {
+  claim result.outline.puzzle == outline.puzzle
+
   (kit, symmetries) = (Kit.new(outline), outline.symmetries())
   drawn = outline.puzzle.pieces.map(piece => kit.placement(piece.cells))
   var search = FitSearch {
@@ -78,6 +80,9 @@ fn FitSearch.list_placements(edit self) {
 
 // Returns none once there are no more, or the budget is spent.
 pub fn FitSearch.next(edit self) -> Fit? {
+  claim if result is some(fit) { is_fit_of(@outline.puzzle.pieces, fit.puzzle.pieces) }
+  claim @outline.puzzle == old @outline.puzzle
+
   while not @forks.is_empty() and not @budget.is_spent() {
     if @placed.size == @forks.size { @take_back() }
     choice = @forks[@forks.size - 1].choices.pop() else {

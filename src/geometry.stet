@@ -33,8 +33,13 @@ pub fn Point.moved(self, axis: Axis, distance: Int) -> Point {
   }
 }
 
-// Returns the cells that share a face with this one.
+pub spec fn share_a_face(first: Point, second: Point) -> Bool {
+  (first.x - second.x).abs() + (first.y - second.y).abs() + (first.z - second.z).abs() == 1
+}
+
 pub fn Point.neighbors(self) -> [Point; 6] {
+  claim every other: Point { result.has(other) == share_a_face(self, other) }
+
   [@moved(:x, -1), @moved(:x, 1), @moved(:y, -1), @moved(:y, 1), @moved(:z, -1), @moved(:z, 1)]
 }
 
@@ -58,6 +63,7 @@ pub spec fn Bounds.holds(self, cell: Vector) -> Bool {
 pub fn Bounds.around(cells: [Point]) -> Bounds {
   require not cells.is_empty()
   claim result.holds(vector(result.low)), every cell in cells { result.holds(vector(cell)) }
+  claim any cell in cells { cell.x == result.low.x }
 
   var low = cells[0], high = cells[0]
   for cell in cells {
@@ -77,10 +83,31 @@ pub fn Bounds.has(self, cell: Point) -> Bool {
 
 // Returns the box's cells in a drawing's order: by layer, row and column.
 pub fn Bounds.cells(self) -> List<Point> {
+  claim every cell: Point {
+    if @has(cell) { result.has(cell) }
+  }
+
   var cells = List<Point>()
   for z in @low.z..@high.z + 1 {
+    invariant every cell: Point {
+      if @has(cell) and cell.z < z { cells.has(cell) }
+    }
+
     for y in @low.y..@high.y + 1 {
-      for x in @low.x..@high.x + 1 { cells.push(Point { x, y, z }) }
+      invariant every cell: Point {
+        if @has(cell) and (cell.z < z or (cell.z == z and cell.y < y)) { cells.has(cell) }
+      }
+
+      for x in @low.x..@high.x + 1 {
+        invariant every cell: Point {
+          if @has(cell)
+              and (cell.z < z or (cell.z == z and (cell.y < y or (cell.y == y and cell.x < x)))) {
+            cells.has(cell)
+          }
+        }
+
+        cells.push(Point { x, y, z })
+      }
     }
   }
 

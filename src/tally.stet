@@ -1,7 +1,7 @@
 // Judges each fit as if it had been drawn, and says what that means for the design.
 import ./budget { Budget }
 import ./counts { is_within, no_limit }
-import ./fit { Fit }
+import ./fit { Fit, is_fit_of }
 import ./fit_search { FitSearch }
 import ./outline { Outline }
 import ./picture
@@ -26,6 +26,21 @@ pub data Tally {
 pub type Conclusion = easier_fit | undecided | all_locked | only_drawn | none_easier
 
 pub fn Tally.conclusion(self) -> Conclusion {
+  // A design is only cleared, or given up, if every fit was found and decided.
+  claim if result is :all_locked | :only_drawn | :none_easier {
+    @is_complete and @drawn != :undecided and not @others.has(:undecided)
+  }
+
+  // It's never cleared if another fit is easier, or given up if one can be assembled.
+  claim every other in @others {
+    if other is :level(level) {
+      result is :easier_fit | :undecided
+        or (result == :none_easier and @drawn is :level(own) and own <= level)
+    }
+  }
+
+  claim if result == :all_locked { @drawn == :locked }
+
   if @others.any(other => is_easier(other, @drawn)) { return :easier_fit }
   if not @is_complete or @drawn == :undecided or @others.has(:undecided) { return :undecided }
   if @others.any(other => other != :locked) { return :none_easier }
@@ -48,6 +63,11 @@ pub data Judge {
 pub type Stop = after_fits(Int) | after_work(Int)
 
 pub fn Judge.tally(self, puzzle: Puzzle, stop: Stop) -> Tally {
+  // Each other fit that's counted or shown is made of my pieces, and looks like my drawing.
+  claim before Tally.add(_, fit, _) { is_fit_of(puzzle.pieces, fit.puzzle.pieces) }
+  claim result.others.size == Tally.add.calls.size
+  claim if result.easiest is some(shown) { is_fit_of(puzzle.pieces, shown.fit.puzzle.pieces) }
+
   var tally = Tally { drawn: grade(@solve(puzzle, @max_positions)) }
   outline = Outline.new(puzzle)
   var search =

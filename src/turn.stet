@@ -55,7 +55,18 @@ pub fn Turn.apply(self, cell: Point) -> Point {
 // A turn about the origin, and then a shift.
 pub data Pose { turn: Turn, shift: Point }
 
-pub fn Pose.apply(self, cell: Point) -> Point { @turn.apply(cell).plus(@shift) }
+pub spec fn Pose.takes(self, from: Point, to: Point) -> Bool {
+  (right, front, up) = (@turn.right, @turn.front, @turn.up)
+  to.x == @shift.x + from.x * right.x + from.y * front.x + from.z * up.x
+    and to.y == @shift.y + from.x * right.y + from.y * front.y + from.z * up.y
+    and to.z == @shift.z + from.x * right.z + from.y * front.z + from.z * up.z
+}
+
+pub fn Pose.apply(self, cell: Point) -> Point {
+  claim @takes(cell, result)
+
+  @turn.apply(cell).plus(@shift)
+}
 
 // Returns every pose that puts the first box exactly on the second.
 pub fn poses_between(from: Bounds, to: Bounds) -> List<Pose> {
