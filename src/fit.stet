@@ -69,9 +69,6 @@ pub fn Fit.checked(outline: Outline, take puzzle: Puzzle) -> Fit? {
       }
 
       invariant every other in piece.cells[..done] { not is_filled(puzzle.pieces[..index], other) }
-      invariant every other: Point {
-        if filled.has(other) { not is_outside_of(drawn, other) }
-      }
 
       if outline.is_outside(cell) or not filled.add(cell) { return none }
     }

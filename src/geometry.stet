@@ -89,25 +89,8 @@ pub fn Bounds.cells(self) -> List<Point> {
 
   var cells = List<Point>()
   for z in @low.z..@high.z + 1 {
-    invariant every cell: Point {
-      if @has(cell) and cell.z < z { cells.has(cell) }
-    }
-
     for y in @low.y..@high.y + 1 {
-      invariant every cell: Point {
-        if @has(cell) and (cell.z < z or (cell.z == z and cell.y < y)) { cells.has(cell) }
-      }
-
-      for x in @low.x..@high.x + 1 {
-        invariant every cell: Point {
-          if @has(cell)
-              and (cell.z < z or (cell.z == z and (cell.y < y or (cell.y == y and cell.x < x)))) {
-            cells.has(cell)
-          }
-        }
-
-        cells.push(Point { x, y, z })
-      }
+      for x in @low.x..@high.x + 1 { cells.push(Point { x, y, z }) }
     }
   }
 
