@@ -17,14 +17,15 @@ import ./tally { Conclusion, Judge, Stop }
 // letter, or as a period if it's empty.
 data Options {
   file: cli.File?,
-  brief: Bool,            // leave out the drawings
-  verify: Bool,           // confirm a short cut's answer, however long that takes
-  max_positions: Limit?,  // give up on a cluster after visiting N positions
-  fits: Bool,             // judge every way that the pieces make the same shape
-  max_fits: Limit?,       // with --fits, stop after N fits, however much work they take
-} where fits or max_fits is none, "--max-fits needs --fits"
+  brief: Bool,                    // leave out the drawings
+  verify: Bool,                   // confirm a short cut's answer, however long that takes
+  max_positions: PositionLimit?,  // give up on a cluster after visiting N positions
+  fits: Bool,                     // judge every way that the pieces make the same shape
+  max_fits: FitLimit?,            // with --fits, stop after N fits, however much work they take
+}
 
-type Limit = Int where it >= 1
+type PositionLimit = Int where it >= 1
+type FitLimit = Int where it >= 1
 
 Options is cli.Cli {
   file as "FILE",
@@ -63,6 +64,10 @@ fn main() -> u8 {
 
   cores.use_huge_pages()  // Page faults are a good part of a burr's few milliseconds.
   options = cli.read<Options>("apart") catch e { return cli.report(e) }
+  if options.max_fits is not none and not options.fits {
+    return cli.report(cli.invalid("apart", "--max-fits needs --fits"))
+  }
+
   drawing = io.reader_or_stdin(options.file?.path()).read_all() catch e { return complain("{e}") }
   puzzle = Puzzle.parse(drawing.utf8_lossy()) catch e { return complain(e.message()) }
   max_positions = options.max_positions else no_limit
