@@ -35,4 +35,4 @@
 - A fit that frees a piece and then sticks has no level. It's locked, or undecided.
 - `--max-fits` takes the place of the fixed amount of work, so it searches for as long as it takes to find one fit more, or to rule that out.
 - If the work runs out while a fit is being judged, that fit isn't counted. So a fit is undecided only because of `--max-positions`.
-- A run that stops early has tried the fits that share the most with the drawn one, roughly. A faster version may change which those are, and how many the work covers.
+- The search for fits starts from the drawn one, so a run that stops early has mostly judged fits that share many pieces' places with it. A faster version may change which those are, and how many the work covers.
