@@ -1,7 +1,7 @@
 # Notes
 
 ## Open questions
-- **Should the fixed amount of work cut off the drawn fit too?** `--fits` has to judge the drawn fit first, and as if I'd drawn it, so it's judged in full and outside that amount. A design that's too large for a plain run is then too large for `--fits`, unless `--max-positions` is given.
+- **With `--merge-mirrors`, may the fit that's shown be a reflection that my pieces can't make?** The ticket picks among all the reflections that leave the shape lying as I drew it. But if I have more left-handed pieces of some shape than right-handed ones, a reflected fit isn't made of my pieces, which breaks rule 8. So for such a design only turns are used, and the fit that's shown is the same as without the option.
 
 ## Rules that must always hold
 1. No piece passes through another at any point along a slide.
@@ -13,6 +13,7 @@
 7. The same drawing and options always get the same report, on any number of cores.
 8. Every fit that's counted or shown is made of exactly my pieces, and looks like my drawing from outside.
 9. If I'm told that there are no more fits, none was missed or counted twice.
+10. With `--merge-mirrors`, a fit and its mirror image are never both counted.
 
 ## Other rules
 - A comment between two rows is reported before any other mistake in the drawing, since it can be the cause of an uneven layer.
@@ -32,6 +33,9 @@
 - A short cut's answer about more than 100,000 positions needn't be confirmed without `--verify`. The report doesn't say whether it was.
 - "Searched N positions" counts every position that a search found to be reachable, including those that were counted and not visited. A cluster that's called trapped adds just the sum of the positions that each other piece has alone with the named one.
 - With `--fits`, the drawn fit is judged as I drew it, and each other fit as it would be shown. That only matters near `--max-positions`, where a turn can change how far a search gets.
+- The drawn fit is judged in full, outside the fixed amount of work. So a design that's too large for a plain run is too large for `--fits`, unless `--max-positions` is given.
+- In a reflected fit, each piece has the letter of the drawn piece that it can be turned into, so a left-handed piece and its right-handed partner change letters.
+- `--merge-mirrors` always prints "Mirror images are counted as one.", even if no fit's mirror image is a fit.
 - A fit that frees a piece and then sticks has no level. It's locked, or undecided.
 - `--max-fits` takes the place of the fixed amount of work, so it searches for as long as it takes to find one fit more, or to rule that out.
 - If the work runs out while a fit is being judged, that fit isn't counted. So a fit is undecided only because of `--max-positions`.
