@@ -8,20 +8,20 @@ import ./fit { Fit, is_fit_of }
 import ./geometry { Point }
 import ./kit { Form, Kit, Placement, Symbols }
 import ./outline { Outline }
-import ./turn { Pose }
+import ./turn { Symmetry }
 
 // Every fit fills this cell, or has another piece of this kind.
 type Need = cell(Int) | kind(Size)
 
 // The first `open_count` of the search's placements are open here, and the choices are those that
 // are still to be tried, last first. The symmetries leave each piece so far where it is.
-type Fork { open_count: Size, choices: List<Placement>, symmetries: List<Pose> }
+type Fork { open_count: Size, choices: List<Placement>, symmetries: List<Symmetry> }
 
 pub type FitSearch {
   pub budget: Budget,
   pub readonly outline: read Outline,
   kit: Kit,
-  symmetries: List<Pose>,
+  symmetries: List<Symmetry>,
   drawn: List<Placement>,
   found: Set<Symbols>,
   placements: List<Placement> = [],
@@ -123,7 +123,7 @@ fn FitSearch.take_back(edit self) {
 fn images(
   kit: Kit,
   placement: Placement,
-  symmetries: [Pose],
+  symmetries: [Symmetry],
   edit budget: Budget,
 ) -> List<Placement> {
   if symmetries.size == 1 { return [placement] }
@@ -146,7 +146,7 @@ inline fn bring_forward(edit placements: [Placement], is_wanted: fn(Placement) -
 
 fn FitSearch.go_deeper(edit self, choice: Placement) {
   fork = @forks[@forks.size - 1]
-  var symmetries = List<Pose>()
+  var symmetries = List<Symmetry>()
   for index, image in images(@kit, choice, fork.symmetries, edit @budget) {
     if image == choice { symmetries.push(fork.symmetries[index]) }
   }
@@ -176,7 +176,7 @@ inline fn has_room(form: Form, corner: Int, next_taken: [Int], edit budget: Budg
 }
 
 // A drawn placement is tried first, since a search that starts badly can go a long way with no fit.
-fn FitSearch.branch(edit self, open_count: Size, take symmetries: List<Pose>) {
+fn FitSearch.branch(edit self, open_count: Size, take symmetries: List<Symmetry>) {
   open = @placements[..open_count]
   need = @scarcest_need(open) else return
   var choices = open.filter(placement => @meets(placement, need))

@@ -1,10 +1,11 @@
 // The loose pieces, and the ways that each can lie in the object's box.
 //
 // The box's cells are numbered in a drawing's order, so a shift just adds to a cell's number.
-import ./geometry { Bounds, Point }
+import arrays
+import ./geometry { Axis, Bounds, Point }
 import ./outline { Outline }
 import ./puzzle { Piece, Puzzle }
-import ./turn { Pose, turns }
+import ./turn { Symmetry, turns }
 
 // Pieces are of one kind if one can be turned into the other. The letters are in rising order.
 pub data Kind { letters: List<u8>, cell_count: Size }
@@ -97,7 +98,7 @@ pub inline fn Kit.each_cell(self, placement: Placement, visit: fn(Int)) {
   }
 }
 
-pub fn Kit.moved(self, placement: Placement, symmetry: Pose) -> Placement {
+pub fn Kit.moved(self, placement: Placement, symmetry: Symmetry) -> Placement {
   var cells = List<Point>()
   @each_cell(placement, number => cells.push(symmetry.apply(@cells[number])))
   @placement(cells)
@@ -105,7 +106,7 @@ pub fn Kit.moved(self, placement: Placement, symmetry: Pose) -> Placement {
 
 // Of all the drawings of a fit, returns the one that sorts first. So two fits are the same just
 // when they get the same answer.
-pub fn Kit.first_drawing(self, placements: [Placement], symmetries: [Pose]) -> Symbols {
+pub fn Kit.first_drawing(self, placements: [Placement], symmetries: [Symmetry]) -> Symbols {
   var symbols = List.filled(@cells.size, u8('.')), used = List.filled(@kinds.size, 0)
   for placement in placements {
     letter = @next_letter(@forms[placement.form].kind, edit used)
@@ -116,9 +117,12 @@ pub fn Kit.first_drawing(self, placements: [Placement], symmetries: [Pose]) -> S
     else panic("doing nothing is a symmetry")
 }
 
-fn Kit.turned(self, symbols: [u8], symmetry: Pose) -> Symbols {
-  (size, start, turn) = (@bounds.size(), @number(symmetry.apply(@bounds.low)), symmetry.turn)
-  (right, front, up) = (@stride(turn.right), @stride(turn.front), @stride(turn.up))
+fn Kit.turned(self, symbols: [u8], symmetry: Symmetry) -> Symbols {
+  (size, start) = (@bounds.size(), @number(symmetry.apply(@bounds.low)))
+  [right, front, up] = arrays.map([Axis.x, Axis.y, Axis.z], axis => {
+    @number(symmetry.apply(@bounds.low.moved(axis, 1))) - start
+  })
+
   var turned = Symbols()
   for z in 0..size.z {
     for y in 0..size.y {

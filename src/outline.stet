@@ -1,7 +1,7 @@
 // What can be seen of the drawing from outside.
 import ./geometry { Bounds, Point, share_a_face }
 import ./puzzle { Piece, Puzzle }
-import ./turn { Pose }
+import ./turn { Symmetry }
 
 pub spec fn is_filled(pieces: [Piece], cell: Point) -> Bool {
   any piece in pieces { piece.cells.has(cell) }
@@ -114,8 +114,8 @@ pub fn Outline.is_outside(self, cell: Point) -> Bool {
   not @bounds.has(cell) or @outside.has(cell)
 }
 
-// Returns the poses that leave the object looking the same. Only these can take a fit to a fit.
-pub fn Outline.symmetries(self) -> List<Pose> {
-  turn.poses_between(@bounds, @bounds)
-    .filter(pose => { @skin.all(cell => @skin.has(pose.apply(cell))) })
+// Returns the ways to leave the object looking the same. Only these can take a fit to a fit.
+pub fn Outline.symmetries(self, with_reflections: Bool = false) -> List<Symmetry> {
+  turn.symmetries_of(@bounds, with_reflections)
+    .filter(symmetry => { @skin.all(cell => @skin.has(symmetry.apply(cell))) })
 }

@@ -34,3 +34,18 @@ test "an object's symmetries go by its outside alone, and don't include mirrors"
   puzzle = Puzzle.parse(drawing)
   expect Outline.new(puzzle).symmetries().size == count
 }
+
+test "an object has as many reflections as turns, unless it's left- or right-handed" {
+  (drawing, count) = each(
+    (burr[..], 12),
+    ("AB\nCC\n\nDD\nDD", 24),
+    ("AB\nB.", 2),
+    ("AAB\n..B", 1),
+    ("AAB\n..B\n\n...\n..B", 0),
+    ("AB\n.B\n\n..\n.B", 0),
+  )
+
+  puzzle = Puzzle.parse(drawing)
+  symmetries = Outline.new(puzzle).symmetries(with_reflections: true)
+  expect symmetries.count(symmetry => symmetry.is_reflection) == count
+}

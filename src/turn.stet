@@ -1,4 +1,5 @@
 // The ways to move a rigid piece on the grid: by quarter turns and a shift, but never a mirror.
+// Only a whole object is ever mirrored, to compare it with another.
 import ./geometry { Bounds, Point }
 import ./motion { Vector, vector }
 
@@ -78,4 +79,22 @@ pub fn poses_between(from: Bounds, to: Bounds) -> List<Pose> {
       none
     }
   })
+}
+
+// Reflects left to right. Every other reflection is this one and then a pose.
+pub fn mirrored(cell: Point) -> Point { Point { ..cell, x: -cell.x } }
+
+// A way to move a whole object onto itself. If it's a reflection, the object is mirrored first.
+pub data Symmetry { is_reflection: Bool, pose: Pose }
+
+pub fn Symmetry.apply(self, cell: Point) -> Point {
+  @pose.apply(if @is_reflection { mirrored(cell) } else { cell })
+}
+
+// Returns the box's turns onto itself, and then its reflections if they're wanted.
+pub fn symmetries_of(box: Bounds, with_reflections: Bool) -> List<Symmetry> {
+  turning = poses_between(box, box).map(pose => Symmetry { is_reflection: false, pose })
+  if not with_reflections { return turning }
+  image = Bounds.around([mirrored(box.low), mirrored(box.high)])
+  turning + poses_between(image, box).map(pose => Symmetry { is_reflection: true, pose })
 }

@@ -25,3 +25,13 @@ test "a box goes onto another in as many ways as their sides allow" {
   expect poses.size == count
   expect poses.all(pose => Bounds.around([pose.apply(from.low), pose.apply(from.high)]) == to)
 }
+
+test "a cube's symmetries take a cell to 24 places, and its reflections to the 24 others" {
+  (cube, cell) = (Bounds { low: at(1, 2, 3), high: at(7, 8, 9) }, at(1, 3, 5))
+  symmetries = symmetries_of(cube, true)
+  expect symmetries.filter(symmetry => not symmetry.is_reflection) == symmetries_of(cube, false)
+  expect symmetries.size == 48 and symmetries.count(symmetry => symmetry.is_reflection) == 24
+
+  images = Set.of(symmetries.map(symmetry => symmetry.apply(cell)))
+  expect images.size == 48 and images.all(image => cube.has(image))
+}
