@@ -5,10 +5,11 @@ import arrays
 import ./geometry { Axis, Bounds, Point }
 import ./outline { Outline }
 import ./puzzle { Piece, Puzzle }
-import ./turn { Symmetry, turns }
+import ./turn { Symmetry, mirrored, turns }
 
 // Pieces are of one kind if one can be turned into the other. The letters are in rising order.
-pub data Kind { letters: List<u8>, cell_count: Size }
+// `mirror` is the kind of their mirror image, if the kit has any such piece. It's often their own.
+pub data Kind { letters: List<u8>, cell_count: Size, mirror: Size? = none }
 
 // The cells from `start` up to `end`.
 pub data Run { start: Int, end: Int }
@@ -39,14 +40,14 @@ pub fn Kit.new(outline: Outline) -> Kit {
 }
 
 fn Kit.add(edit self, piece: Piece) {
-  kind = if @forms_by_runs.get(@runs(piece.cells)) is some(form) {
-    @forms[form].kind
-  } else {
-    @add_kind(piece.cells)
-  }
-
+  kind = @kind_of(piece.cells) else @add_kind(piece.cells)
   @kinds[kind].letters.push(u8(Int(piece.letter)))
   @kinds_by_letter[Int(piece.letter)] = u8(kind)
+}
+
+// The cells have to fit in the box, facing as they do.
+fn Kit.kind_of(self, cells: [Point]) -> Size? {
+  @forms_by_runs.get(@runs(cells)).map(form => @forms[form].kind)
 }
 
 fn Kit.add_kind(edit self, cells: [Point]) -> Size {
@@ -62,7 +63,18 @@ fn Kit.add_kind(edit self, cells: [Point]) -> Size {
     @forms.push(Form { kind, size, runs })
   }
 
+  if @kind_of(cells.map(cell => mirrored(cell))) is some(mirror) {
+    @kinds[kind].mirror = mirror
+    @kinds[mirror].mirror = kind
+  }
+
   kind
+}
+
+// Says whether a mirror shows the same set of pieces. If not, no fit's mirror image is a fit, and
+// no reflection may be used on this kit.
+pub fn Kit.is_own_mirror_image(self) -> Bool {
+  @kinds.all(kind => kind.mirror is some(other) and @kinds[other].letters.size == kind.letters.size)
 }
 
 // Returns what a shift adds to a cell's number.
@@ -113,7 +125,7 @@ pub fn Kit.first_drawing(self, placements: [Placement], symmetries: [Symmetry]) 
     @each_cell(placement, number => { symbols[number] = letter })
   }
 
-  symmetries.map(symmetry => @relettered(@turned(symbols, symmetry))).min()
+  symmetries.map(symmetry => @relettered(@turned(symbols, symmetry), symmetry.is_reflection)).min()
     else panic("doing nothing is a symmetry")
 }
 
@@ -133,13 +145,19 @@ fn Kit.turned(self, symbols: [u8], symmetry: Symmetry) -> Symbols {
   turned
 }
 
-// Gives each kind's letters to its pieces in the order that they first appear.
-fn Kit.relettered(self, take symbols: Symbols) -> Symbols {
+// Gives each kind's letters to its pieces in the order that they first appear. A piece that has
+// been reflected is of its mirror image's kind.
+fn Kit.relettered(self, take symbols: Symbols, is_reflected: Bool) -> Symbols {
   var new_letters = [u8(0); 128], used = List.filled(@kinds.size, 0)
   new_letters['.'] = '.'
   for edit symbol in symbols {
     if new_letters[symbol] == 0 {
-      new_letters[symbol] = @next_letter(@kinds_by_letter[symbol], edit used)
+      var kind: Size = @kinds_by_letter[symbol]
+      if is_reflected {
+        kind = @kinds[kind].mirror else panic("the kit is its own mirror image")
+      }
+
+      new_letters[symbol] = @next_letter(kind, edit used)
     }
 
     symbol = new_letters[symbol]

@@ -6,11 +6,11 @@ fn with_kit(drawing: Str, scene: fn(Kit, Outline)) {
   scene(Kit.new(outline), outline)
 }
 
-fn first_drawing_of(drawing: Str) -> Text {
+fn first_drawing_of(drawing: Str, with_reflections: Bool = false) -> Text {
   var first = ""
   with_kit(drawing, (kit, outline) => {
     placements = outline.puzzle.pieces.map(piece => kit.placement(piece.cells))
-    first = kit.first_drawing(placements, outline.symmetries()).utf8_lossy()
+    first = kit.first_drawing(placements, outline.symmetries(with_reflections)).utf8_lossy()
   })
 
   first
@@ -21,6 +21,20 @@ test "pieces are of one kind if they can be turned into each other, but not if o
   with_kit("AA.BCC\n.ABBC.\n\n......\n.AB.C.", (kit, _) => {
     expect kit.kinds.map(kind => kind.letters.utf8_lossy()) == ["AB", "C"]
   })
+}
+
+test "a kit is its own mirror image if it has as many of each hand" {
+  (drawing, expected) = each(
+    ("AAB\nA.B", true),
+    ("AA\nBA\n\n..\n.A", false),
+    ("AA\nBA\n\nBB\nBA", false),
+    ("AA.BB\n.A.B.\n\n.....\n.A.B.", true),
+    ("AA.BCC\n.ABBC.\n\n......\n.AB.C.", false),
+    ("AA.BB.CC.DD\n.A.B...C.D.\n\n...........\n.A.B...C.D.", true),
+    ("AA.BB.CC.DD\n.A.B...C..D\n\n...........\n.A.B...C..D", false),
+  )
+
+  with_kit(drawing, (kit, _) => { expect kit.is_own_mirror_image() == expected })
 }
 
 test "a kind has a form for each way that it can face within the box" {
@@ -39,6 +53,13 @@ test first_drawing_of {
 }
 
 expect first_drawing_of(samples.sealed(["A.."])).trim_chars("Z") == "..A"
+
+test "a reflection may sort first, and pieces of opposite hands then change letters" {
+  // A and B are screws of opposite hands, and the shape's only symmetry is a reflection.
+  drawing = "AABB\n.AB.\nDDDC\n\n....\n.AB.\n...."
+  expect first_drawing_of(drawing) == "AABB.AB.DDDC.....AB....."
+  expect first_drawing_of(drawing, with_reflections: true) == "AABB.AB.CDDD.....AB....."
+}
 
 test "placing the pieces as they're drawn gives the puzzle back" (seed: u64) {
   puzzle = samples.random_puzzle(seed)
