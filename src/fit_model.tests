@@ -94,9 +94,16 @@ fn placings(drawn: Object, limit: Int) -> List<Object>? {
   partial.filter(placed => Set.of(placed.flatten()).has_all(Set.of(skin)))
 }
 
-// Two objects get the same answer just when, ignoring letters, one can be turned into the other.
-fn likeness(pieces: Object) -> Object {
-  turnings(pieces.sorted()).map(turned => turned.sorted()).min() else panic("it has a turning")
+pub fn mirror_image(pieces: Object) -> Object {
+  in_corner(pieces.map(cells => cells.map(((x, y, z)) => (y, x, z))))
+}
+
+// Two objects get the same answer just when, ignoring letters, one can be turned into the other, or
+// if mirrors are merged, turned or reflected.
+pub fn likeness(pieces: Object, merges_mirrors: Bool) -> Object {
+  var images = turnings(pieces.sorted())
+  if merges_mirrors { images += turnings(mirror_image(pieces)) }
+  images.map(image => image.sorted()).min() else panic("it has a turning")
 }
 
 pub fn drawing(pieces: Object, letters: [Char]) -> Text {
@@ -112,18 +119,18 @@ pub fn drawing(pieces: Object, letters: [Char]) -> Text {
 }
 
 // Returns the drawing that sorts first for each fit but the drawn one, in order.
-pub fn other_fits(puzzle: Puzzle, limit: Int) -> List<Text>? {
+pub fn other_fits(puzzle: Puzzle, limit: Int, merges_mirrors: Bool = false) -> List<Text>? {
   (drawn, letters) = (object(puzzle), puzzle.pieces.map(piece => piece.letter))
   var firsts = Map<Object, Text>(), likenesses = Map<Object, Object>()
   for placed in try placings(drawn, limit) {
     text = drawing(placed, letters)
     edit first = firsts.get_or_insert(
-      likenesses.get_or_insert_by(placed.sorted(), () => likeness(placed)),
+      likenesses.get_or_insert_by(placed.sorted(), () => likeness(placed, merges_mirrors)),
       text,
     )
     if text < first { first = text }
   }
 
-  _ = firsts.swap_remove(likeness(drawn)) else panic("the drawing is a fit")
+  _ = firsts.swap_remove(likeness(drawn, merges_mirrors)) else panic("the drawing is a fit")
   firsts.values().sorted()
 }

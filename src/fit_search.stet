@@ -2,7 +2,7 @@
 //
 // At each fork it takes the need that the fewest placements could meet, such as a cell of the skin,
 // and tries each of them. Once a placement has been tried, every fit that has it has been found, so
-// it's closed for the rest of that fork, and so is each placement that it can be turned into.
+// it's closed for the rest of that fork, and so is each placement that a symmetry takes it to.
 import ./budget { Budget }
 import ./fit { Fit, is_fit_of }
 import ./geometry { Point }
@@ -36,10 +36,12 @@ pub type FitSearch {
   next_taken: List<Int>,
 }
 
-pub fn FitSearch.new(outline: Outline, budget: Budget) -> FitSearch {
+// If it merges mirrors, a fit and its mirror image are the same fit.
+pub fn FitSearch.new(outline: Outline, budget: Budget, merges_mirrors: Bool = false) -> FitSearch {
   claim result.outline.puzzle == outline.puzzle
 
-  (kit, symmetries) = (Kit.new(outline), outline.symmetries())
+  kit = Kit.new(outline)
+  symmetries = outline.symmetries(with_reflections: merges_mirrors and kit.is_own_mirror_image())
   drawn = outline.puzzle.pieces.map(piece => kit.placement(piece.cells))
   var search = FitSearch {
     budget,
@@ -55,7 +57,7 @@ pub fn FitSearch.new(outline: Outline, budget: Budget) -> FitSearch {
   }
 
   search.list_placements()
-  if not search.budget.is_spent() { search.branch(search.placements.size, outline.symmetries()) }
+  if not search.budget.is_spent() { search.branch(search.placements.size, symmetries) }
   search
 }
 

@@ -1,19 +1,21 @@
 import ./counts { no_limit }
 import ./fit_model
+import ./model { Cell }
 import ./puzzle { Puzzle }
 import ./samples
 
-fn other_fits(puzzle: Puzzle) -> List<Fit> {
+fn other_fits(puzzle: Puzzle, merges_mirrors: Bool = false) -> List<Fit> {
   outline = Outline.new(puzzle)
-  var search = FitSearch.new(outline, Budget.new(no_limit)), fits = List<Fit>()
+  var search = FitSearch.new(outline, Budget.new(no_limit), merges_mirrors), fits = List<Fit>()
   while search.next() is some(fit) { fits.push(fit) }
   fits
 }
 
-fn expect_model_fits(puzzle: Puzzle) {
-  expected = fit_model.other_fits(puzzle, 20_000) else return
+fn expect_model_fits(puzzle: Puzzle, merges_mirrors: Bool = false) {
+  expected = fit_model.other_fits(puzzle, 20_000, merges_mirrors) else return
   letters = puzzle.pieces.map(piece => piece.letter)
-  drawings = other_fits(puzzle).map(fit => fit_model.drawing(fit_model.object(fit.puzzle), letters))
+  drawings = other_fits(puzzle, merges_mirrors)
+    .map(fit => fit_model.drawing(fit_model.object(fit.puzzle), letters))
   expect drawings.sorted() == expected
 }
 
@@ -23,12 +25,56 @@ test "it finds each fit that the model does, once, and as the drawing that sorts
   expect_model_fits(samples.cut_box(seed))
 }
 
-fn count(drawing: Str) -> Int { 1 + other_fits(Puzzle.parse(drawing)).size }
+test "so it does if mirrors are merged" (seed: u64) {
+  expect_model_fits(samples.cut_box(seed), merges_mirrors: true)
+}
+
+test "and with pieces of both hands" (seed: u64, merges_mirrors: Bool) {
+  expect_model_fits(samples.twin_cubes(seed), merges_mirrors)
+}
+
+// Returns each fit that's counted, with the drawn one, in a form that no turn changes.
+fn counted(puzzle: Puzzle, merges_mirrors: Bool) -> List<List<List<Cell>>> {
+  fits = [puzzle] + other_fits(puzzle, merges_mirrors).map(fit => fit.puzzle)
+  fits.map(fit => fit_model.likeness(fit_model.object(fit), false))
+}
+
+fn expect_one_of_each_pair(puzzle: Puzzle) {
+  (all, merged) = (counted(puzzle, false), counted(puzzle, true))
+  kept = Set.of(merged)
+  expect kept.size == merged.size and Set.of(all).has_all(kept)
+  for fit in all {
+    image = fit_model.likeness(fit_model.mirror_image(fit), false)
+    expect if image == fit { kept.has(fit) } else { kept.has(fit) != kept.has(image) }
+  }
+}
+
+test "of a fit and its mirror image, just one is counted" (seed: u64) {
+  expect_one_of_each_pair(samples.twin_cubes(seed))
+}
+
+const soma = "VZT\nZZP\nZPP\n\nVTT\nVBB\nAAP\n\nLLT\nLAB\nLAB"
+const burr: Str = embed "../examples/many-fits.txt"
+
+test "so it is in designs that are too large for the model" {
+  drawing = each(
+    soma[..],
+    burr,
+    "AAB\nCCB\nDDE\n\nFFG\nHHG\nIIE",
+    samples.sealed(["AB.", "...", "..C"])[..],
+  )
+  expect_one_of_each_pair(Puzzle.parse(drawing))
+}
+
+fn count(drawing: Str, merges_mirrors: Bool = false) -> Int {
+  1 + other_fits(Puzzle.parse(drawing), merges_mirrors).size
+}
 
 // The Soma cube has 240 solutions and their mirror images. The pentominoes have 2 in this strip.
 test "well-known puzzles have their well-known counts" {
-  expect count("VZT\nZZP\nZPP\n\nVTT\nVBB\nAAP\n\nLLT\nLAB\nLAB") == 480
-  expect count("UUXIIIIINNNFTWYYYYZV\nUXXXPPLNNFFFTWWYZZZV\nUUXPPPLLLLFTTTWWZVVV") == 2
+  expect count(soma) == 480 and count(soma, merges_mirrors: true) == 240
+  strip = "UUXIIIIINNNFTWYYYYZV\nUXXXPPLNNFFFTWWYZZZV\nUUXPPPLLLLFTTTWWZVVV"
+  expect count(strip) == 2 and count(strip, merges_mirrors: true) == 2
 }
 
 test count {

@@ -370,3 +370,24 @@ pub fn cut_box(seed: u64) -> Puzzle {
   if not is_cased and rng.below(2) == 0 { shapes[0].extend(hollow) }
   lettered(shapes)
 }
+
+// Two cuts of a cube that's two cells a side, which stand side by side. The second is the first
+// again, or its mirror image, so there are often left- and right-handed pieces of one shape.
+pub fn twin_cubes(seed: u64) -> Puzzle {
+  var rng = random.new(seed)
+  var cells = geometry.Bounds { low: geometry.origin, high: Point { x: 1, y: 1, z: 1 } }.cells()
+  rng.shuffle(edit cells)
+  size = 4 + rng.below(2)
+  var first: List<List<Point>> = [copy cells[..size]]
+  if rng.below(4) != 0 { first.push(copy cells[size..8 - rng.below(4) / 3]) }
+
+  (is_mirrored, is_rolled) = (rng.below(4) != 0, rng.below(3) == 0)
+  second = first.map(shape => shape.map(cell => {
+    x = if is_mirrored { 3 - cell.x } else { 2 + cell.x }
+    if is_rolled { Point { x, y: cell.z, z: 1 - cell.y } } else { Point { ..cell, x } }
+  }))
+
+  var shapes = first + second
+  rng.shuffle(edit shapes)
+  lettered(shapes)
+}
