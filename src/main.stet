@@ -1,4 +1,4 @@
-// apart [--brief] [--verify] [--max-positions N] [--fits [--max-fits N]] [FILE]
+// apart [--brief] [--verify] [--max-positions N] [--fits [--max-fits N] [--merge-mirrors]] [FILE]
 //
 // Reads the drawing of an interlocking puzzle, and reports how it comes apart.
 import cli
@@ -22,6 +22,7 @@ data Options {
   max_positions: PositionLimit?,  // give up on a cluster after visiting N positions
   fits: Bool,                     // judge every way that the pieces make the same shape
   max_fits: FitLimit?,            // with --fits, stop after N fits, however much work they take
+  merge_mirrors: Bool,            // with --fits, count a fit and its mirror image as one
 }
 
 type PositionLimit = Int where it >= 1
@@ -33,7 +34,8 @@ Options is cli.Cli {
   verify as "--verify",
   max_positions as "--max-positions N",
   fits as "--fits",
-  max_fits as "--max-fits N"
+  max_fits as "--max-fits N",
+  merge_mirrors as "--merge-mirrors"
 }
 
 const exit_trouble: u8 = 2
@@ -68,6 +70,10 @@ fn main() -> u8 {
     return cli.report(cli.invalid("apart", "--max-fits needs --fits"))
   }
 
+  if options.merge_mirrors and not options.fits {
+    return cli.report(cli.invalid("apart", "--merge-mirrors needs --fits"))
+  }
+
   drawing = io.reader_or_stdin(options.file?.path()).read_all() catch e { return complain("{e}") }
   puzzle = Puzzle.parse(drawing.utf8_lossy()) catch e { return complain(e.message()) }
   max_positions = options.max_positions else no_limit
@@ -75,7 +81,7 @@ fn main() -> u8 {
   if options.fits {
     judge = Judge { max_positions, core_count: cores.count(), max_to_confirm }
     stop = options.max_fits.map(count => Stop.after_fits(count)) else :after_work(budget.fixed_work)
-    fits = judge.tally(puzzle, stop)
+    fits = judge.tally(puzzle, stop, options.merge_mirrors)
     io.with_stdout(print => print(report.on_fits(puzzle, fits, not options.brief))) catch e {
       return complain("the output is incomplete: {e}")
     }

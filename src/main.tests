@@ -420,3 +420,148 @@ test "--verify applies to each fit" with scenarios {
       .contains("Undecided: 3 (includes")
   })
 }
+
+test "with --merge-mirrors, the Soma cube has the books' count" with scenarios {
+  drawing = layers(["VZT ZZP ZPP", "VTT VBB AAP", "LLT LAB LAB"])
+  expect_fits("--merge-mirrors --brief", drawing, 0, """
+    7 pieces, 3 wide, 3 deep and 3 high.
+    Mirror images are counted as one.
+    Found 240 fits, and there are no more.
+    Level 1: 240 (includes the drawn fit)
+    Other fits can be assembled, but none is easier.
+
+    """)
+}
+
+const two_handed_burr = layers([
+  "...... ..AA.. ..AA.. ..BB.. ..BB.. ......",
+  "...... ..AA.. EE..EE EEEEEE ..BB.. ......",
+  ".DDCC. .DAAC. ED.EEE EEDCEE .DBCC. .DDCC.",
+  ".DDCC. .DA.C. FDAACF FDDBCF .DB.C. .DDCC.",
+  "...... ..AA.. FFFFFF FF.BFF ..BB.. ......",
+  "...... ..AA.. ..AA.. ..BB.. ..BB.. ......",
+])
+
+test "with --merge-mirrors, a burr that goes together left- or right-handed is unique"
+    with scenarios {
+  expect_fits("--merge-mirrors", two_handed_burr, 0, """
+    6 pieces, 6 wide, 6 deep and 6 high.
+    Mirror images are counted as one.
+    Found 1 fit, and there are no more.
+    Level 3: 1 (includes the drawn fit)
+    Only the drawn fit can be assembled.
+
+    """)
+}
+
+test "without it, that burr's mirror image is shown as another fit" with scenarios {
+  image = layers([
+    "...... ..AA.. ..AA.. ..BB.. ..BB.. ......",
+    "...... ..AA.. CCCCCC CCB.CC ..BB.. ......",
+    ".EEFF. .EEAF. CEAA.C CEBCCC .EEBF. .EEFF.",
+    ".EEFF. .EAAF. D..DFD D.EDFD .EEBF. .EEFF.",
+    "...... ..AA.. DDDDDD DDD.DD ..BB.. ......",
+    "...... ..AA.. ..AA.. ..BB.. ..BB.. ......",
+  ])
+  expect_fits("", two_handed_burr, 0, """
+    6 pieces, 6 wide, 6 deep and 6 high.
+    Found 2 fits, and there are no more.
+    Level 3: 2 (includes the drawn fit)
+    Other fits can be assembled, but none is easier.
+
+    // Level 3
+    {image}
+    """)
+}
+
+const three_blocks = layers(["ABB ACC", "AAB ACC"])
+
+test "with --merge-mirrors, the fit that's shown may be a reflection" with scenarios {
+  expect_fits("--merge-mirrors", three_blocks, 0, """
+    3 pieces, 3 wide, 2 deep and 2 high.
+    Mirror images are counted as one.
+    Found 5 fits, and there are no more.
+    Level 1: 5 (includes the drawn fit)
+    Other fits can be assembled, but none is easier.
+
+    // Level 1
+    AAC
+    AAC
+
+    ABC
+    BBC
+
+    """)
+}
+
+test "a reflection that's shown leaves the shape lying as it was drawn" with scenarios {
+  drawing = layers(["..B AAC", "..B .AC"])
+  expect_fits("--merge-mirrors", drawing, 0, """
+    3 pieces, 3 wide, 2 deep and 2 high.
+    Mirror images are counted as one.
+    Found 5 fits, and there are no more.
+    Level 1: 5 (includes the drawn fit)
+    Other fits can be assembled, but none is easier.
+
+    // Level 1
+    ..A
+    BBA
+
+    ..A
+    .CC
+
+    """)
+}
+
+test "with just as many merged fits as --max-fits, the report is complete" with scenarios {
+  expect_fits("--merge-mirrors --brief --max-fits 5", three_blocks, 0, """
+    3 pieces, 3 wide, 2 deep and 2 high.
+    Mirror images are counted as one.
+    Found 5 fits, and there are no more.
+    Level 1: 5 (includes the drawn fit)
+    Other fits can be assembled, but none is easier.
+
+    """)
+}
+
+test "with more merged fits than --max-fits, it stops" with scenarios {
+  expect_fits("--merge-mirrors --brief --max-fits 4", three_blocks, 3, """
+    3 pieces, 3 wide, 2 deep and 2 high.
+    Mirror images are counted as one.
+    Found 4 fits, and stopped.
+    Level 1: 4 (includes the drawn fit)
+    Undecided: not every fit was found and judged.
+
+    """)
+}
+
+test "--merge-mirrors needs --fits, and is in the help" with scenarios {
+  with_tool(() => {
+    ran = run_command("--merge-mirrors", input: three_blocks)
+    expect ran.exit_code == 2 and ran.stdout == "" and ran.stderr.contains("--fits")
+    expect run_command("--help").stdout.contains("--merge-mirrors")
+  })
+}
+
+test "the line on mirror images comes after any warning" with scenarios {
+  expect_fits("--merge-mirrors", "ABA", 0, """
+    2 pieces, 3 wide, 1 deep and 1 high.
+    Warning: A is drawn in unconnected parts, which are moved as one.
+    Mirror images are counted as one.
+    Found 1 fit, and there are no more.
+    Level 1: 1 (includes the drawn fit)
+    Only the drawn fit can be assembled.
+
+    """)
+}
+
+test "a piece with no partner of the other hand is never shown mirrored" with scenarios {
+  with_tool(() => {
+    // A and C are screws of the same hand. The second drawing is the first in a mirror.
+    drawing = each(layers(["AAB CAB", "CCB CAD"]), layers(["BAA BAC", "BCC DAC"]))
+    plain = run_command("--fits", input: drawing).stdout
+    expect plain.contains("// Level")
+    expect run_command("--fits --merge-mirrors", input: drawing).stdout
+      == plain.replace("Found", "Mirror images are counted as one.\nFound")
+  })
+}

@@ -157,6 +157,7 @@ pub fn on_fits(puzzle: Puzzle, tally: Tally, has_pictures: Bool) -> Text {
   grades = [tally.drawn] + tally.others
   ending = if tally.is_complete { "there are no more" } else { "stopped" }
   var text = introduction(puzzle)
+  if tally.merges_mirrors { text.add("Mirror images are counted as one.\n") }
   text.add("Found {grades.size.with_noun("fit")}, and {ending}.\n")
   for grade in Set.of(grades).keys().sorted_by(grade => rank(grade)) {
     note = if grade == tally.drawn { " (includes the drawn fit)" } else { "" }

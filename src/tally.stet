@@ -21,6 +21,7 @@ pub data Tally {
   others: List<Grade> = [],
   easiest: Example? = none,
   is_complete: Bool = false,
+  merges_mirrors: Bool = false,  // A fit and its mirror image were counted as one.
 }
 
 pub type Conclusion = easier_fit | undecided | all_locked | only_drawn | none_easier
@@ -62,16 +63,16 @@ pub data Judge {
 // What stops a tally that isn't complete. The drawn fit is judged whatever work that takes.
 pub type Stop = after_fits(Int) | after_work(Int)
 
-pub fn Judge.tally(self, puzzle: Puzzle, stop: Stop) -> Tally {
+pub fn Judge.tally(self, puzzle: Puzzle, stop: Stop, merges_mirrors: Bool = false) -> Tally {
   // Each other fit that's counted or shown is made of my pieces, and looks like my drawing.
   claim before Tally.add(_, fit, _) { is_fit_of(puzzle.pieces, fit.puzzle.pieces) }
   claim result.others.size == Tally.add.calls.size
   claim if result.easiest is some(shown) { is_fit_of(puzzle.pieces, shown.fit.puzzle.pieces) }
 
-  var tally = Tally { drawn: grade(@solve(puzzle, @max_positions)) }
+  var tally = Tally { drawn: grade(@solve(puzzle, @max_positions)), merges_mirrors }
   outline = Outline.new(puzzle)
-  var search =
-    FitSearch.new(outline, Budget.new(if stop is :after_work(work) { work } else { no_limit }))
+  allowance = Budget.new(if stop is :after_work(work) { work } else { no_limit })
+  var search = FitSearch.new(outline, allowance, merges_mirrors)
   while search.next() is some(fit) {
     if stop == :after_fits(1 + tally.others.size) { return tally }
     solution = match stop {

@@ -35,13 +35,10 @@ fn model_grade(puzzle: Puzzle) -> Grade {
 
 fn sorted(grades: [Grade]) -> List<Text> { grades.map(grade => "{grade}").sorted() }
 
-test "it grades the model's fits as the model does, and picks the easiest that sorts first" (
-  seed: u64,
-) {
-  puzzle = samples.cut_box(seed)
-  drawings = fit_model.other_fits(puzzle, 2000) else return
+fn expect_model_tally(puzzle: Puzzle, merges_mirrors: Bool) {
+  drawings = fit_model.other_fits(puzzle, 2000, merges_mirrors) else return
   grades = drawings.map(drawing => model_grade(Puzzle.parse(drawing)))
-  tally = Judge { max_positions: no_limit }.tally(puzzle, ample)
+  tally = Judge { max_positions: no_limit }.tally(puzzle, ample, merges_mirrors)
   expect tally.is_complete and tally.drawn == model_grade(puzzle)
   expect sorted(tally.others) == sorted(grades)
 
@@ -52,6 +49,17 @@ test "it grades the model's fits as the model does, and picks the easiest that s
 
   expect tally.easiest.map(best => (best.level, picture.as_input(best.fit.puzzle)))
     == examples.min()
+}
+
+test "it grades the model's fits as the model does, and picks the easiest that sorts first" (
+  seed: u64,
+) {
+  expect_model_tally(samples.cut_box(seed), merges_mirrors: false)
+}
+
+test "so it does if mirrors are merged" (seed: u64, has_twins: Bool) {
+  puzzle = if has_twins { samples.twin_cubes(seed) } else { samples.cut_box(seed) }
+  expect_model_tally(puzzle, merges_mirrors: true)
 }
 
 // The grade of a run without --fits.
