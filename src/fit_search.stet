@@ -17,6 +17,10 @@ type Need = cell(Int) | kind(Size)
 // are still to be tried, last first. The symmetries leave each piece so far where it is.
 type Fork { open_count: Size, choices: List<Placement>, symmetries: List<Symmetry> }
 
+// Only this many forks, from the first, close placements by reflection. One that lasts longer is
+// likely to be like a flat tray's, which moves no piece, and would slow every fork for nothing.
+const reflecting_forks = 3
+
 pub type FitSearch {
   pub budget: Budget,
   pub readonly outline: read Outline,
@@ -152,6 +156,8 @@ fn FitSearch.go_deeper(edit self, choice: Placement) {
   for index, image in images(@kit, choice, fork.symmetries, edit @budget) {
     if image == choice { symmetries.push(fork.symmetries[index]) }
   }
+
+  if @forks.size >= reflecting_forks { symmetries.retain(symmetry => not symmetry.is_reflection) }
 
   @measure_room()
   open_count = bring_forward(edit @placements[..fork.open_count], open => {

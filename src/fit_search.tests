@@ -54,6 +54,7 @@ test "of a fit and its mirror image, just one is counted" (seed: u64) {
 }
 
 const soma = "VZT\nZZP\nZPP\n\nVTT\nVBB\nAAP\n\nLLT\nLAB\nLAB"
+const strip = "UUXIIIIINNNFTWYYYYZV\nUXXXPPLNNFFFTWWYZZZV\nUUXPPPLLLLFTTTWWZVVV"
 const burr: Str = embed "../examples/many-fits.txt"
 
 test "so it is in designs that are too large for the model" {
@@ -73,7 +74,6 @@ fn count(drawing: Str, merges_mirrors: Bool = false) -> Int {
 // The Soma cube has 240 solutions and their mirror images. The pentominoes have 2 in this strip.
 test "well-known puzzles have their well-known counts" {
   expect count(soma) == 480 and count(soma, merges_mirrors: true) == 240
-  strip = "UUXIIIIINNNFTWYYYYZV\nUXXXPPLNNFFFTWWYZZZV\nUUXPPPLLLLFTTTWWZVVV"
   expect count(strip) == 2 and count(strip, merges_mirrors: true) == 2
 }
 
@@ -82,4 +82,17 @@ test count {
   "AAB\nCCB"                            => 2
   samples.sealed(["A...."])             => 3
   samples.sealed(["AB.", "...", "..."]) => 8
+}
+
+fn work_to_find_all(drawing: Str, merges_mirrors: Bool) -> Int {
+  puzzle = Puzzle.parse(drawing)
+  outline = Outline.new(puzzle)
+  var search = FitSearch.new(outline, Budget.new(budget.fixed_work), merges_mirrors)
+  while search.next() is not none {}
+  budget.fixed_work - search.budget.covers(:try_run) * budget.Task.try_run.work
+}
+
+test "merging mirrors saves work, or adds little if no reflection moves a piece" {
+  expect work_to_find_all(soma, true) < work_to_find_all(soma, false) * 70 / 100
+  expect work_to_find_all(strip, true) < work_to_find_all(strip, false) * 105 / 100
 }
