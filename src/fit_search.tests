@@ -33,6 +33,12 @@ test "and with pieces of both hands" (seed: u64, merges_mirrors: Bool) {
   expect_model_fits(samples.twin_cubes(seed), merges_mirrors)
 }
 
+test "and with two screws of one hand, and only one of the other" {
+  puzzle = Puzzle.parse("AACC\nBACE\n\nBBDD\nBACD")
+  expect other_fits(puzzle, merges_mirrors: true) == other_fits(puzzle)
+  expect_one_of_each_pair(puzzle)
+}
+
 // Returns each fit that's counted, with the drawn one, in a form that no turn changes.
 fn counted(puzzle: Puzzle, merges_mirrors: Bool) -> List<List<List<Cell>>> {
   fits = [puzzle] + other_fits(puzzle, merges_mirrors).map(fit => fit.puzzle)
