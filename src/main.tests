@@ -476,7 +476,8 @@ test "without it, that burr's mirror image is shown as another fit" with scenari
 
 const three_blocks = layers(["ABB ACC", "AAB ACC"])
 
-test "with --merge-mirrors, the fit that's shown may be a reflection" with scenarios {
+test "with --merge-mirrors, eight fits are five, and the drawn one's image isn't shown"
+    with scenarios {
   expect_fits("--merge-mirrors", three_blocks, 0, """
     3 pieces, 3 wide, 2 deep and 2 high.
     Mirror images are counted as one.
@@ -494,7 +495,7 @@ test "with --merge-mirrors, the fit that's shown may be a reflection" with scena
     """)
 }
 
-test "a reflection that's shown leaves the shape lying as it was drawn" with scenarios {
+test "a shape that's left- or right-handed has nothing to merge" with scenarios {
   drawing = layers(["..B AAC", "..B .AC"])
   expect_fits("--merge-mirrors", drawing, 0, """
     3 pieces, 3 wide, 2 deep and 2 high.
