@@ -1,7 +1,6 @@
 // The loose pieces, and the ways that each can lie in the object's box.
 //
 // The box's cells are numbered in a drawing's order, so a shift just adds to a cell's number.
-import arrays
 import ./geometry { Axis, Bounds, Point }
 import ./outline { Outline }
 import ./puzzle { Piece, Puzzle }
@@ -131,10 +130,8 @@ pub fn Kit.first_drawing(self, placements: [Placement], symmetries: [Symmetry]) 
 
 fn Kit.turned(self, symbols: [u8], symmetry: Symmetry) -> Symbols {
   (size, start) = (@bounds.size(), @number(symmetry.apply(@bounds.low)))
-  [right, front, up] = arrays.map([Axis.x, Axis.y, Axis.z], axis => {
-    @number(symmetry.apply(@bounds.low.moved(axis, 1))) - start
-  })
-
+  strides = Axis.all.map(axis => @number(symmetry.apply(@bounds.low.moved(axis, 1))) - start)
+  (right, front, up) = (strides[0], strides[1], strides[2])
   var turned = Symbols()
   for z in 0..size.z {
     for y in 0..size.y {
