@@ -32,12 +32,12 @@ README.md warns that many loose pieces can use up memory. I count this all the s
 ### Known gaps, for the owner to decide
 - **`--fits` can take over a minute on a small design,** since a position's slides aren't charged for. Eighteen cubes on alternate cells of a sealed 6 by 6 tray, with the latch built onto it, took 68 s for 35 fits. Its plain run takes 1 s. README.md says only that such a design "takes longer".
 - **A limit doesn't bound the time.** Twenty-eight cubes that fill four rows of a sealed 7 by 7 tray, with the latch, took 52 s at `--max-positions 1000000`.
-- **The steps don't say to carry a freed piece away.** If it's left where its step ends, a later slide can run into it, as in 209 of the 580 designs that I followed. NOTES.md has the rule, and README.md now does, but the report doesn't.
+- **The steps don't say to carry a freed piece away.** If it's left where its step ends, a later slide can run into it, as in 209 of the 580 plans that I followed. NOTES.md has the rule, and README.md now does, but the report doesn't.
 - **`--fits` judges just 4 fits of slow/klotski.txt,** and stops after 2 s, so its fixed work can run out well before the usual ten seconds. It does say that it stopped.
 
 ### What I tried
 - About 1,200 generated burrs, boxes, trays and stretched designs, against a separate search of every subset and distance. I compared the verdict, the moves to every split, the preference for a single piece and the locked counts, and followed each step a cell at a time. On 580 more runs I checked the assembly and its drawings.
-- About 4,400 designs against a separate search for fits, with and without `--merge-mirrors`, comparing the report from its "Found" line on, and the exit code. They included hidden pieces, pieces of both hands, and `--max-fits` at the count and one below it.
+- About 4,200 designs against a separate search for fits, with and without `--merge-mirrors`, comparing the report from its "Found" line on, and the exit code. They included hidden pieces, pieces of both hands, and `--max-fits` at the count and one below it.
 - About 550 large sliding-block puzzles with like pieces, against `--verify`, and at random limits on one to four cores.
 - 357 sealed cases with up to 51 loose pieces. All were called locked, within 6.3 s and 515 MB.
 - A byte order mark, CRLF, lone CRs, odd blank lines and bytes, empty input, a folder, a full disk, the report piped back in, options at their extremes, pieces 20,000 cells long, and finely drawn balls, burrs and Soma cubes.
