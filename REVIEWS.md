@@ -41,3 +41,39 @@ README.md warns that many loose pieces can use up memory. I count this all the s
 - About 550 large sliding-block puzzles with like pieces, against `--verify`, and at random limits on one to four cores.
 - 357 sealed cases with up to 51 loose pieces. All were called locked, within 6.3 s and 515 MB.
 - A byte order mark, CRLF, lone CRs, odd blank lines and bytes, empty input, a folder, a full disk, the report piped back in, options at their extremes, pieces 20,000 cells long, and finely drawn balls, burrs and Soma cubes.
+
+## 2027-01-07, a second review, at 83e6b93
+One more bug, in time and memory. I saw no wrong verdict, count or fit. The code hasn't changed since the review above, so its two bugs stand. Times are on four cores.
+
+### Bug 3: Klotski with more small blocks runs out of memory, where a second would do
+- **Input:** slow/klotski.txt, with three of its dominoes cut in half. That's 14 pieces in 6 by 7 by 4 cells:
+
+      sed 's/DEEF/DEKF/; s/DGHF/LGHM/' slow/klotski.txt | apart --brief
+
+- **Right answer:** that B comes free on move 21 and the rest stay locked in, within seconds. Like pieces can stand for each other, so there are under 37,000 arrangements to look at. A separate search of those, with the same moves, takes 0.4 s on one core. It agrees with the program on the three rows below that the program finishes.
+- **What it did:** it had printed nothing when I ended it, at 83 s and 16 GB. Unlike in bug 1, a limit doesn't help. `--max-positions 100000000` ends undecided, after 32 s and 5.2 GB. With the slot closed, the same blocks are called locked in 0.05 s.
+
+These are all in a case like slow/klotski.txt's, where only the low block, B, fits through the slot. In the last two, the slot is one cell wide, at the front right.
+
+| The tray's rows | B is free on move | The separate search | `apart` |
+|-|-|-|-|
+| `ABBC ABBC DEKF DGHF I..J` | 23 | 0.4 s | 1.6 s, 200 MB |
+| `ABBC ABBC DEEF KGHL I..J` | 25 | 0.8 s | 50 s, 4.2 GB |
+| `ABBC NBBO DEKF LGHM I..J` | 13 | 0.03 s | Ended at 44 s and 10 GB |
+| `BACD EFGH IJKL MNO.` | 17 | 0.01 s | 15 s, 5 GB |
+| `BACDE FGHIJ KLMNO PQRS.` | 21 | 0.01 s | Ended at 34 s and 10 GB |
+
+README.md warns that many loose pieces can use up memory. I count this all the same, since these are ordinary sliding-block puzzles, they take far fewer moves than the one that it times at 0.8 s, and it says that like pieces "make a search much quicker".
+
+### Known gaps, for the owner to decide
+- **A design that's plainly locked gets no verdict if no one piece traps all the rest.** README.md says so, and a cure needs a new line in the report, so I don't count it. But two pieces that are locked by themselves already show that a design can't be assembled.
+  - A box of 9 by 9 by 4 has its lid caught under a lip by mistake, and seven unlike pieces of 1 to 4 cells inside. It had printed nothing at 120 s and 8.6 GB, and is undecided with a limit of 1000000. The empty box is called locked at once, and with the lid drawn as part of the box it takes 1 s.
+  - A chain of six links takes 93 s and 2.2 GB. Seven had printed nothing at 229 s and 16 GB. Two are called locked at once. Each link is a ring of 7 by 5 cells, 4 along from the last, and they lie flat and on edge by turns.
+- **`apart --help > /dev/full` exits with 101,** which README.md keeps for a bug. A report that can't be written exits with 2, as it should.
+
+### What I tried
+- About 1,500 generated trays and hollows, against a separate search. They had like pieces, cases of one or two pieces, pins that made up to 52 pieces, tails of up to 1,100 cells, and runs of about 64 and 255 cells. I compared the moves to 1,280 splits, 867 locked counts of up to 1.5 million positions, and the piece that's named as trapping the rest. Each ran at a random limit, on one core and on 2 to 40 (by `STET_CORES`), with the same report.
+- About 3,300 burrs, blocks and trays with `--fits`, mixing `--max-positions`, `--verify`, `--max-fits` and `--merge-mirrors`. The drawn fit and the shown one got the same grade as in a plain run. A whole tally stayed the same when the drawing was turned, mirrored and relettered, or replaced by the shown fit. Reports were the same on 1 to 16 cores, and without `--merge-mirrors` the same as at 6d3dbec. No run was much slower with that option.
+- `--fits` on each of examples/, drawn 1, 3 and 8 times as finely. All ended within 12 s.
+- A screw in a nut of 120 cells each way (4 s), a jigsaw of 48 pieces in 800 by 600 (3 s), and a bolt in a maze of 301 by 301 that takes 2,510 moves (19 s).
+- A file cut short at every byte, reached through a link, given twice, sent slowly or in UTF-16, odd file names, and a closed input or output.
