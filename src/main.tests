@@ -566,3 +566,32 @@ test "a piece with no partner of the other hand is never shown mirrored" with sc
       == plain.replace("Found", "Mirror images are counted as one.\nFound")
   })
 }
+
+// Step 1 leaves C at the mouth of the slot, where step 3 would slide B into it.
+test "the steps say to carry a freed piece away" with scenarios {
+  with_tool(() => {
+    drawing = layers(["AAAA AAAA AAAA", "AAAA ABCA AACA", "AAAA AAAA AAAA"])
+    expect run_command("--brief", input: drawing) == CommandResult {
+      exit_code: 0,
+      stdout: """
+        3 pieces, 4 wide, 3 deep and 3 high.
+        It comes apart, so it can be assembled.
+        The first piece, C, comes free on move 1. Nothing can come free sooner.
+        This plan takes 3 moves in all (1.2).
+        Searched 3 positions.
+
+        Disassembly
+        Carry each freed piece or group away before the next step.
+           1. Slide C forward 2, to free it from A+B.
+           2. Slide B right 1.
+           3. Slide B forward 2, to free it from A.
+
+        Assembly
+           1. Slide B back 2, to join it to A.
+           2. Slide B left 1.
+           3. Slide C back 2, to join it to A+B.
+
+        """,
+    }
+  })
+}
