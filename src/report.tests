@@ -111,6 +111,13 @@ const ways = Map.of_pairs([
 
 type Bench = Map<Text, List<model.Cell>>
 
+fn drawn_cells(puzzle: Puzzle) -> Bench {
+  Map.of(
+    puzzle.pieces,
+    piece => ("{piece.letter}", piece.cells.map(cell => (cell.x, cell.y, cell.z))),
+  )
+}
+
 // Does as one line of a report says, a cell at a time, and expects nothing to be in the way.
 // `clusters` has the letters of the pieces that are together.
 fn follow(line: Str, edit cells: Bench, edit clusters: List<List<Text>>) {
@@ -151,15 +158,32 @@ test "following the printed steps takes the drawing apart, and then builds it ag
       else panic("a report has three parts")
 
     letters = puzzle.pieces.map(piece => "{piece.letter}")
-    drawn = Map.of(
-      puzzle.pieces,
-      piece => ("{piece.letter}", piece.cells.map(cell => (cell.x, cell.y, cell.z))),
-    )
+    drawn = drawn_cells(puzzle)
     var cells = copy drawn, clusters: List<List<Text>> = [letters]
     for line in disassembly.lines()[1..] { follow(line, edit cells, edit clusters) }
     expect clusters.size == letters.size
     for line in assembly.lines()[1..] { follow(line, edit cells, edit clusters) }
     expect clusters == [letters] and cells == drawn
+  }
+}
+
+const carry_line = "Carry each freed piece or group away before the next step."
+
+// Unless the report says otherwise, a freed piece stays where its step left it, and is in the way.
+test "a reader who does only what the disassembly says never hits a piece" (seed: u64) {
+  for puzzle in [samples.random_puzzle(seed), samples.random_tray(seed), samples.twin_maze(seed)] {
+    parts = report_on(picture.as_input(puzzle)).split_text("\n\n").map(part => "{part}")
+    disassembly = parts.first_where(part => part.starts_with("Disassembly")) else continue
+    is_told = disassembly.lines()[1] == carry_line
+    steps = disassembly.lines()[1 + Int(is_told)..]
+    var cells = drawn_cells(puzzle), clusters: List<List<Text>> = [cells.keys()]
+    for line in steps {
+      follow(line, edit cells, edit clusters)
+      filled = cells.values().flat_map(piece => piece)
+      expect is_told or Set.of(filled).size == filled.size
+    }
+
+    expect is_told == steps[..steps.size - 1].any(line => line.contains("to free it"))
   }
 }
 
