@@ -17,6 +17,7 @@ pub fn write<E>(puzzle: Puzzle, solution: Solution, has_pictures: Bool, print: f
   comes_apart = solution.verdict() == :comes_apart
   if not steps.is_empty() {
     print(if comes_apart { "\nDisassembly\n" } else { "\nDisassembly, as far as it goes\n" })
+    if solution.plan.moves_to_split() is some(moves) and moves < steps.size { print(carry_advice) }
     for index, taken in steps { print(instruction(index + 1, taken)) }
   }
 
@@ -36,6 +37,9 @@ pub fn write<E>(puzzle: Puzzle, solution: Solution, has_pictures: Bool, print: f
     }
   }
 }
+
+// Once two sides have been parted, neither's steps allow for the other.
+const carry_advice = "Carry each freed piece or group away before the next step.\n"
 
 const picture_guide =
   "Each drawing shows the step's result from above, with the back row first and layer 1 lowest.\n"

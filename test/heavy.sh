@@ -18,7 +18,7 @@ grep -F 'Searched 578,805,338 positions.' klotski
 # report's words change.
 cksum < klotski | grep -Fx '3869601952 2154'
 for burr in "$top"/slow/burrs/*.txt; do "$PROGRAM" "$burr"; done > burrs
-cksum < burrs | grep -Fx '4058057665 585302'
+cksum < burrs | grep -Fx '3543679284 585774'
 
 # The proved search confirms what the short cuts say of Klotski, and of the sealed trays.
 "$PROGRAM" --verify --max-positions 20000000 "$top/slow/klotski.txt" > verified || [ $? = 1 ]
