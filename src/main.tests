@@ -595,3 +595,17 @@ test "the steps say to carry a freed piece away" with scenarios {
     }
   })
 }
+
+const cut_klotski = samples.slotted_tray(["ABBC", "ABBC", "DEKF", "LGHM", "I..J"], "Z..Z")
+const nineteen_tiles = samples.slotted_tray(["BACDE", "FGHIJ", "KLMNO", "PQRS."], "ZZZZ.")
+
+// test/large.sh runs these with no limit.
+test "a block gets out from among many like ones, and the rest are locked in" with scenarios {
+  set_time_limit(120s)
+  with_tool(() => {
+    ran = run_command("--brief --max-positions 1000000", input: each(cut_klotski, nineteen_tiles))
+    expect ran.exit_code == 1
+    expect ran.stdout.contains("The first piece, B, comes free on move 21. Nothing can come free")
+    expect ran.stdout.contains("\n  21. Slide B forward ")
+  })
+}

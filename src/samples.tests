@@ -391,3 +391,11 @@ pub fn twin_cubes(seed: u64) -> Puzzle {
   rng.shuffle(edit shapes)
   lettered(shapes)
 }
+
+// Puts blocks that are two cells high in a case. B is only one high, and so fits through a slot in
+// the front wall, which `front` draws.
+pub fn slotted_tray(rows: [Str], front: Str) -> Text {
+  [slab, walled, _] =
+    sealed(rows).split_text("\n\n").map(layer => "{layer}") else panic("it has three layers")
+  "{slab}\n\n{walled[..walled.size - front.size - 1]}{front}Z\n\n{walled.replace("B", ".")}\n\n{slab}\n"
+}
