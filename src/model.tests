@@ -114,3 +114,32 @@ pub fn cage(pieces: Position, limit: Int) -> (Int, Int)? {
 
   best
 }
+
+// A tray is full of tiles but for one gap, and only the low one fits through a slot at the front.
+// The others can stand for each other, so this follows just those two cells. Returns the move on
+// which the low tile first comes free.
+pub fn moves_to_slot(width: Int, depth: Int, slot: Int, low: (Int, Int), gap: (Int, Int)) -> Int {
+  mouth = (slot, depth - 1)
+  var level = Set.of([(low, gap)]), moves = 1
+  while not level.any(
+    ((tile, hole)) => tile == mouth or (tile == (slot, depth - 2) and hole == mouth)
+  ) {
+    var next = Set<((Int, Int), (Int, Int))>()
+    for (start_tile, start_hole) in level {
+      for (x, y, _) in ways[..4] {
+        var tile = start_tile, hole = start_hole
+        while 0 <= hole.0 + x < width and 0 <= hole.1 + y < depth {
+          behind = (hole.0 + x, hole.1 + y)
+          if tile == behind { tile = hole }
+          hole = behind
+          next.add((tile, hole))
+        }
+      }
+    }
+
+    level = next
+    moves += 1
+  }
+
+  moves
+}

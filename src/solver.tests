@@ -124,3 +124,21 @@ test "only a large search with pieces that change places is left unconfirmed" {
 }
 
 const burr: Str = embed "../slow/burrs/4.txt"
+
+// These trays have at most 870 arrangements, though the tiles' orders are past counting.
+test "like tiles take a search no further than their arrangements do" (seed: u64) {
+  set_time_limit(120s)
+  var rng = random.new(seed)
+  (width, depth) = (4 + rng.below(3), 4 + rng.below(2))
+  (slot, low, gap) = (rng.below(width), rng.below(width), width + rng.below(width * (depth - 1)))
+  var cells = "ACDEFGHIJKLMNOPQRSTUVWXYabcd".char_list()[..width * depth - 2].map(tile => "{tile}")
+  cells.insert(low, "B")
+  cells.insert(gap, ".")
+  rows = cells.chunks(width).map(row => row.join(""))
+  front = ("Z".repeat(slot) + ".").pad_end(width, 'Z')
+  puzzle = Puzzle.parse(samples.slotted_tray(rows.map(row => row[..]), front))
+  solution = solve(puzzle, 500_000, max_work_to_count: 0)
+  expect solution.verdict() == :locked
+  expect solution.plan.moves_to_split()
+    == model.moves_to_slot(width, depth, slot, (low, 0), (gap % width, gap / width))
+}
