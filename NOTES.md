@@ -27,8 +27,9 @@
 - Every count after the first is the fewest from where the split before it left the pieces. The total may not be the fewest.
 - If one cluster is locked, the design is called locked, even if another's search was cut short. A locked or undecided design gets no assembly steps.
 - `--max-positions` is tested between batches of work, so a search can go somewhat past it. There's no limit without it.
-- `--verify` keeps to `--max-positions`. If confirming a count would go past the limit, and no piece traps the rest, that cluster is undecided. A count of up to 100,000 positions is confirmed whatever the limit.
+- `--verify` keeps to `--max-positions`. If confirming a count of moves would go past the limit, the design is undecided. If confirming a count of positions would, and no piece traps the rest, that cluster is undecided. A count of up to 100,000 positions is confirmed whatever the limit.
 - The search and the census of a cluster may each visit as many positions as the limit. They take turns, and the search goes first, for 500 positions or more. So it can reach a limit that the census would have fitted in, as the 15-puzzle's does below 727.
+- A search by classes may visit that many too. It starts only once the search has finished a level with over 100,000 positions reached and the limit not passed, so it's no help under a lower limit. It adds one position to "Searched" for each class beyond that level.
 - A faster version may change which of several equally short plans is printed, and the "Searched" count of a search that stops early.
 - A short cut's answer about more than 100,000 positions needn't be confirmed without `--verify`. The report doesn't say whether it was.
 - "Searched N positions" counts every position that a search found to be reachable, including those that were counted and not visited. A cluster that's called trapped adds just the sum of the positions that each other piece has alone with the named one.

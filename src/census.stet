@@ -14,7 +14,8 @@ import ./twins { Twins }
 
 pub type Count =
   | locked(positions: big.Integer)
-  | needs_search  // There's an exit, or it has passed the job's limit or its ration.
+  | has_exit
+  | cut_short  // It has passed the job's limit or its ration.
   | unfinished
 
 pub type Census<n> {
@@ -45,9 +46,8 @@ pub fn Census.advance(edit self, job: Job, twins: Twins, budget: Int) -> Count {
 
   // A search might never finish what a census can. So with no ration, only an exit makes it give up
   // before it has met more classes than the limit, however many positions those stand for.
-  claim if result == :needs_search
-      and @firsts.size <= job.max_positions
-      and not job.ration.is_limited() {
+  claim if result == :cut_short { @firsts.size > job.max_positions or job.ration.is_limited() }
+  claim if result == :has_exit {
     any explorer in @classes.explored() {
       any opening in explorer.batch.openings { opening != :shut }
     }
@@ -56,7 +56,7 @@ pub fn Census.advance(edit self, job: Job, twins: Twins, budget: Int) -> Count {
   while @examined < min(budget, @firsts.size) {
     @classes.explore(job, twins, @firsts[@examined..], :steps)
     for explorer in @classes.explored() {
-      if explorer.batch.openings.any(opening => opening != :shut) { return :needs_search }
+      if explorer.batch.openings.any(opening => opening != :shut) { return :has_exit }
       @examined += explorer.batch.openings.size
       @steps_tried += explorer.neighbors.size
       for edge in explorer.novel {
@@ -74,12 +74,12 @@ pub fn Census.advance(edit self, job: Job, twins: Twins, budget: Int) -> Count {
       @shuffle_count = @repertoire.size()
     }
 
-    if not @is_allowed(job) { return :needs_search }
+    if not @is_allowed(job) { return :cut_short }
   }
 
   // How far a batch goes past the budget depends on the cores, so that mustn't finish the count.
   if @examined != @firsts.size or @examined > budget { return :unfinished }
-  if @is_allowed(job) { :locked(@shuffle_count.mul_int(@firsts.size)) } else { :needs_search }
+  if @is_allowed(job) { :locked(@shuffle_count.mul_int(@firsts.size)) } else { :cut_short }
 }
 
 // It visits one position of each class, and the rest don't use up the limit.

@@ -36,8 +36,11 @@ fn expect_proved_answer(puzzle: Puzzle, cluster: group.Group, limit: Int, stride
     return samples.expect_true_count(puzzle, cluster, positions)
   }
 
-  expect count
-    == if proved.outcome == :locked { :locked(proved.positions) } else { Count.needs_search }
+  if proved.outcome == :locked {
+    expect count == :locked(proved.positions)
+  } else {
+    expect count is :has_exit | :cut_short
+  }
 }
 
 test "it says locked just when the proved search does, and with the same count" (seed: u64) {
@@ -67,7 +70,7 @@ test "the limit is on the classes, and not on the positions that they stand for"
   puzzle = Puzzle.parse(samples.sealed(layer.words().list()))
   whole = group.first(puzzle.pieces.size)
   expect both_answers(puzzle, whole, classes, 99)?.0 == :locked(big.Integer.from_int(positions))
-  expect both_answers(puzzle, whole, classes - 1, 99)?.0 == :needs_search
+  expect both_answers(puzzle, whole, classes - 1, 99)?.0 == :cut_short
 }
 
 test "a piece isn't the twin of one that's turned another way" {
@@ -80,7 +83,7 @@ test "a design isn't locked if a group can come free, though no single piece can
   puzzle = samples.cored_block()
   (count, proved) = both_answers(puzzle, 0b11111, 99_999, 1) else panic("it takes some moves")
   expect proved.outcome is :opens(_, exit) and not exit.frees_one_piece
-  expect count == :needs_search
+  expect count == :has_exit
 }
 
 fn census_of(rows: [Str], words: Int) -> Count {

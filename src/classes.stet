@@ -55,7 +55,7 @@ pub fn Classes.explore(edit self, job: Job, twins: Twins, positions: [Key<n>], l
     explorer.batch.examine(positions.chunk_up_to(k, size), listing)
     explorer.look_up(job, twins, positions.chunk_up_to(k, size), @keys)
 
-    // An atlas is quicker to walk if one position's neighbors have numbers that are close together.
+    // In this order, which slide first reaches a class doesn't depend on where the batches are cut.
     if listing == :slides {
       edges = explorer.batch.edges()
       explorer.novel.sort_by_int(index => edges[index].lane)

@@ -609,3 +609,15 @@ test "a block gets out from among many like ones, and the rest are locked in" wi
     expect ran.stdout.contains("\n  21. Slide B forward ")
   })
 }
+
+const fifteen_tiles = samples.slotted_tray(["BACD", "EFGH", "IJKL", "MNO."], "ZZZ.")
+
+test "--verify says undecided if it can't confirm a count of moves within the limit"
+    with scenarios {
+  set_time_limit(120s)
+  with_tool(() => {
+    expect run_command("--brief --max-positions 300000", input: fifteen_tiles).exit_code == 1
+    ran = run_command("--brief --max-positions 300000 --verify", input: fifteen_tiles)
+    expect ran.exit_code == 3 and not ran.stdout.contains("comes free on move")
+  })
+}

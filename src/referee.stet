@@ -136,13 +136,21 @@ pub fn Referee.confirm_locked(
   attempt
 }
 
-// This panics if a short cut, which reached this many positions, was wrong about the fewest slides.
-pub fn Referee.confirm_fewest(self, slide_count: Size, positions: big.Integer) {
-  claim motion.whole_drawing(@puzzle.pieces).holds_for(slide_count)
+// A short cut has found this many slides to an exit from the drawing. This panics if that isn't the
+// fewest. If it takes more positions than the limit to tell, it returns the search that was cut
+// short.
+pub fn Referee.confirm_fewest(self, slide_count: Size, max_positions: Int) -> Finding? {
+  claim if result is some(attempt) {
+    attempt.outcome is :cut_short
+  } else {
+    motion.whole_drawing(@puzzle.pieces).holds_for(slide_count)
+  }
 
-  outcome = @search(group.first(@puzzle.pieces.size), as_limit(positions)).outcome
-  if not (outcome is :opens(slides, _) and slides.size == slide_count) {
-    panic("a short cut miscounted the moves")
+  attempt = @search(group.first(@puzzle.pieces.size), max_positions)
+  match attempt.outcome {
+    :opens(slides, _) if slides.size == slide_count => none
+    :cut_short => attempt
+    else => panic("a short cut miscounted the moves")
   }
 }
 

@@ -104,7 +104,10 @@ const latch: Str = embed "../examples/latch.txt"
 
 // The claims would allow a referee that refused everything.
 test "true answers from a short cut are confirmed" {
-  with_referee(latch, referee => referee.confirm_fewest(1, big.Integer.from_int(2)))
+  with_referee(latch, referee => {
+    expect referee.confirm_fewest(1, 2) is none
+    expect referee.confirm_fewest(1, 1)?.outcome == :cut_short
+  })
 
   // Each cube could get out by itself, but the bar, A, is too wide to, and can't leave the hole.
   with_referee(samples.sealed(["AA", "BC"]).replace("ZZZZ\nZAAZ", "Z.ZZ\nZAAZ"), referee => {

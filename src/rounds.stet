@@ -21,12 +21,13 @@ pub data Pace {
   // The finds are only counted each time that the share has tried this many more slides.
   slides_per_count: Size = 64,
 
-  // A search with twins takes its short cuts once it's this large. That changes no report.
+  // A search with twins takes its short cuts once it's this large. A census changes no report. A
+  // search by classes does, so it waits until the answer is too large to be confirmed quickly.
   takes_short_cuts: Bool = true,
   positions_before_census: Size = 500,
   census_head_start: Size = 1 << 17,  // This many classes take about a tenth of a second.
-  positions_before_atlas: Size = 20_000,
-  is_eager_for_atlas: Bool = false,  // Tests use an atlas even where it wouldn't pay.
+  positions_before_classes: Size = 100_000,
+  is_eager_for_classes: Bool = false,  // Tests search by classes even where it wouldn't pay.
 
   // A search that needs more work than this is cut short. src/ration.stet has the rates.
   max_work: Int = no_limit,
@@ -39,11 +40,11 @@ pub type Opening = shut | group | piece
 pub data Goal { position: Size, opening: Opening }
 
 // Keeps the earlier goal, unless the later one frees a single piece and the earlier one doesn't.
-fn better_goal(earlier: Goal?, later: Goal?) -> Goal? {
+pub fn better_goal(earlier: Goal?, later: Goal?) -> Goal? {
   if is_ideal(later) and not is_ideal(earlier) { later } else { earlier else later }
 }
 
-fn is_ideal(goal: Goal?) -> Bool { goal?.opening == :piece }
+pub fn is_ideal(goal: Goal?) -> Bool { goal?.opening == :piece }
 
 // The positions from `first` up to `next` have been examined, and those up to `end` are still to
 // be.

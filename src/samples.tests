@@ -204,8 +204,8 @@ pub fn random_pace(edit rng: random.Rng) -> Pace {
     slides_per_count: 1 + rng.below(20),
     positions_before_census: rng.below(20),
     census_head_start: rng.below(3) * 100,
-    positions_before_atlas: rng.below(20),
-    is_eager_for_atlas: rng.below(4) != 0,
+    positions_before_classes: rng.below(20),
+    is_eager_for_classes: rng.below(4) != 0,
   }
 }
 

@@ -1,8 +1,7 @@
 // Finds the fewest slides that free a piece or a group from a cluster, breadth first.
 import big
-import ./atlas
-import ./atlas_search { AtlasSearch, classes_per_position }
-import ./census { Census }
+import ./census { Census, Count }
+import ./class_search
 import ./counts { is_within, no_limit }
 import ./geometry { Point }
 import ./group { Group }
@@ -11,7 +10,7 @@ import ./key_search { KeySearch }
 import ./masks { Masks }
 import ./motion { Position }
 import ./puzzle { Puzzle }
-import ./rounds { Pace, Progress }
+import ./rounds { Pace }
 import ./scout { Exit, Scout, Slide }
 import ./twins { Twins, have_mixed }
 
@@ -22,18 +21,15 @@ const census_lead = 8
 // This many positions of each level are looked at, to see whether twins have mixed.
 const mixing_sample = 256
 
-// An atlas doesn't pay for itself with smaller classes than this.
-const fewest_orders = 12
-
-// Counting the classes of a larger level would take too much memory.
-const largest_level_to_count = 1 << 19
+// Counting the classes of more positions would take too much memory.
+const class_sample = 1 << 19
 
 pub type Outcome =
   | opens(slides: List<Slide>, exit: Exit)
   | locked     // Every position that can be reached was examined, and none has an exit.
   | cut_short  // It needs more positions, or more work, than the search was allowed.
 
-// A short cut is a census or an atlas, which are for pieces that are alike. They aren't proved.
+// A short cut is a census or a search by classes, which are for twins. They aren't proved.
 pub data Finding { outcome: Outcome, positions: big.Integer, took_short_cut: Bool = false }
   where positions.sign() == 1
 
@@ -90,8 +86,8 @@ fn run_with_twins<n>(job: Job, puzzle: Puzzle) -> Finding {
   twins = Twins.new(puzzle, job.cluster, job.packing)
   start = job.packing.pack<n>(job.offsets)
   var search = KeySearch.new<n>(job), mixed = Twins { sets: [] }
-  var census: Census<n>? = none, needs_search = false
-  var next_atlas_try = job.pace.positions_before_atlas
+  var census: Census<n>? = none, count = Count.unfinished
+  var next_class_try = job.pace.positions_before_classes
   loop {
     search.do_level()
     if search.progress.is_finished() { break }
@@ -104,28 +100,26 @@ fn run_with_twins<n>(job: Job, puzzle: Puzzle) -> Finding {
 
     positions = search.progress.trail.size()
     if mixed.sets.is_empty() or positions < job.pace.positions_before_census { continue }
-    if not needs_search {
+    if count == :unfinished {
       var counting = census.take() else Census.new<n>(job, twins)
-      match counting.advance(job, twins, job.pace.census_head_start + census_lead * positions) {
-        :locked(count) => return counted(count)
-        :needs_search => needs_search = true
-        :unfinished => census = counting
-      }
+      count = counting.advance(job, twins, job.pace.census_head_start + census_lead * positions)
+      if count is :locked(total) { return counted(total) }
+      if count == :unfinished { census = counting }
     }
 
-    // An atlas doesn't keep to a ration.
-    if needs_search and positions >= next_atlas_try and not job.ration.is_limited() {
-      if try_atlas(job, mixed.limited(atlas.max_orders), search) is some(finding) { return finding }
-      next_atlas_try = 4 * positions
+    // A cluster with an exit has to be searched whatever work that takes, so no ration applies.
+    if count == :has_exit and positions > next_class_try {
+      if try_classes(job, twins, search) is some(finding) { return finding }
+      next_class_try = 4 * positions
     }
   }
 
   // A search that's cut short within its limit has used up its ration, but a census has its own.
   finding = finish(job, search)
   is_spent = finding.outcome is :cut_short and is_within(finding.positions, job.max_positions)
-  if is_spent and not needs_search and not twins.sets.is_empty() {
+  if is_spent and count == :unfinished and not twins.sets.is_empty() {
     var counting = census.take() else Census.new<n>(job, twins)
-    if counting.advance(job, twins, no_limit) is :locked(count) { return counted(count) }
+    if counting.advance(job, twins, no_limit) is :locked(total) { return counted(total) }
   }
 
   finding
@@ -135,22 +129,20 @@ fn counted(take positions: big.Integer) -> Finding {
   Finding { outcome: :locked, positions, took_short_cut: true }
 }
 
-// Starts again with an atlas, if the search so far suggests that it would pay.
-fn try_atlas<n>(job: Job, twins: Twins, search: KeySearch<n>) -> Finding? {
+// Starts again by classes, if the search so far suggests that it would pay.
+fn try_classes<n>(job: Job, twins: Twins, search: KeySearch<n>) -> Finding? {
   claim if result is some(finding) { finding.took_short_cut }
 
-  (level, examined) = (search.level(), search.progress.level_start)
-  if not job.pace.is_eager_for_atlas {
-    order_count = twins.class_size().to_int() else panic("the twins are limited")
-    if order_count < fewest_orders or level.size > largest_level_to_count { return none }
+  sample = search.level().last_items(class_sample)
+  would_pay = 2 * twins.count_classes(job.packing, sample) <= sample.size
+  if not (would_pay or job.pace.is_eager_for_classes) { return none }
 
-    classes = twins.count_classes(job.packing, level)
-    if 2 * classes > level.size or 2 * classes > classes_per_position * examined { return none }
-  }
-
-  walk = AtlasSearch.run<n>(job, twins, examined) catch atlas.Full { .. } { return none }
+  // The search by keys has already counted the positions of the first levels.
+  path = try class_search.find_path<n>(job, twins)
+  positions = search.progress.trail.size() + path.level_sizes[search.progress.depth + 1..].sum()
   Finding {
-    ..conclude(job, walk.progress, position => walk.slides_to(position)),
+    outcome: open_by(job, path.slides),
+    positions: big.Integer.from_int(positions),
     took_short_cut: true,
   }
 }
@@ -159,15 +151,17 @@ fn finish<n>(job: Job, take search: KeySearch<n>) -> Finding {
   claim not result.took_short_cut, result.is_true_of(old search.job.start())
 
   while not search.progress.is_finished() { search.do_level() }
-  conclude(job, search.progress, position => search.slides_to(position))
+  conclude(job, search)
 }
 
-fn conclude(job: Job, progress: Progress, slides_to: fn(Size) -> List<Slide>) -> Finding {
+fn conclude<n>(job: Job, search: KeySearch<n>) -> Finding {
   // A search that was cut short never says "locked".
-  claim (result.outcome is :locked) == (progress.goal is none and progress.is_exhausted())
-  claim if result.outcome is :opens(slides, _) { slides.size == progress.depth }
+  claim (result.outcome is :locked)
+    == (search.progress.goal is none and search.progress.is_exhausted())
+  claim if result.outcome is :opens(slides, _) { slides.size == search.progress.depth }
   claim not result.took_short_cut
 
+  progress = search.progress
   positions = big.Integer.from_int(progress.trail.size())
   goal = progress.goal else return Finding {
     outcome: if progress.is_exhausted() { :locked } else { :cut_short },
@@ -179,13 +173,20 @@ fn conclude(job: Job, progress: Progress, slides_to: fn(Size) -> List<Slide>) ->
     return Finding { outcome: :cut_short, positions }
   }
 
-  slides = slides_to(goal.position).map(slide => job.packing.with_anchor_still(slide))
+  slides = search.slides_to(goal.position)
   if slides.size != progress.depth {
     panic("the goal is in the first level that wasn't searched whole")
   }
 
+  Finding { outcome: open_by(job, slides), positions }
+}
+
+// The slides have to lead to an exit.
+fn open_by(job: Job, path: [Slide]) -> Outcome {
+  claim result is :opens(slides, _) and slides.size == path.size
+
+  slides = path.map(slide => job.packing.with_anchor_still(slide))
   var scout = Scout.new(job.cluster), offsets = copy job.offsets
   for slide in slides { slide.apply(edit offsets) }
-  exit = scout.examine(job.masks, offsets) else panic("a goal has an exit")
-  Finding { outcome: :opens(slides, exit), positions }
+  :opens(slides, scout.examine(job.masks, offsets) else panic("a goal has an exit"))
 }

@@ -40,10 +40,13 @@ fn expect_plain_finding(puzzle: Puzzle, max_positions: Int, pace: Pace) {
   }
 }
 
-// The short cuts change nothing, except that a census can count more positions than the limit.
+// A census changes nothing, except that it can count more positions than the limit. A search by
+// classes may find another plan that's as short, and has its own count.
 fn expect_same_or_counted(finding: Finding, expected: Finding, puzzle: Puzzle, cluster: Group) {
   if expected.outcome == :cut_short and finding.outcome == :locked and finding.took_short_cut {
     samples.expect_true_count(puzzle, cluster, finding.positions)
+  } else if finding.outcome is :opens(_, _) and finding.took_short_cut {
+    if expected.outcome != :cut_short { expect answer_of(finding) == answer_of(expected) }
   } else {
     expect (finding.outcome, finding.positions) == (expected.outcome, expected.positions)
   }
@@ -89,8 +92,8 @@ const five_cubes: Str = embed "../examples/five-cubes.txt"
 test "it finds just what the plain search does in heavy designs" {
   set_time_limit(120s)
   expect_plain_finding(Puzzle.parse(each(big_burr, klotski, five_cubes)), 5000, Pace {
-    positions_before_atlas: 0,
-    is_eager_for_atlas: true,
+    positions_before_classes: 0,
+    is_eager_for_classes: true,
   })
 }
 
@@ -154,8 +157,8 @@ test "at every limit, a design that opens is never called locked, and its count 
   eager = Pace {
     positions_before_census: 0,
     census_head_start: 0,
-    positions_before_atlas: 0,
-    is_eager_for_atlas: true,
+    positions_before_classes: 0,
+    is_eager_for_classes: true,
     finds_per_round: 3,
   }
 

@@ -129,19 +129,22 @@ pub fn solve(
       finding = referee.confirm_locked(cluster, finding, offsets, bench.slides, limit)
     }
 
+    is_first = cluster == whole and offsets.all(offset => offset == geometry.origin)
+    if is_first and finding.outcome is :opens(slides, _) {
+      prove motion.position(puzzle.pieces, cluster, offsets) == drawn
+      if not can_confirm {
+        is_proved = false
+      } else if finding.took_short_cut
+          and referee.confirm_fewest(slides.size, max_positions) is some(attempt) {
+        finding = attempt
+      } else {
+        fewest_moves = slides.size + 1
+      }
+    }
+
     positions = positions.add(finding.positions)
     match finding.outcome {
       :opens(slides, exit) => {
-        if cluster == whole and offsets.all(offset => offset == geometry.origin) {
-          prove motion.position(puzzle.pieces, cluster, offsets) == drawn
-          if can_confirm {
-            if finding.took_short_cut { referee.confirm_fewest(slides.size, finding.positions) }
-            fewest_moves = slides.size + 1
-          } else {
-            is_proved = false
-          }
-        }
-
         freed = bench.split(cluster, slides, exit)
         waiting += [cluster & ~freed, freed]
       }

@@ -12,11 +12,10 @@ top=$(dirname "$0")/..
 # they don't use up the limit.
 "$PROGRAM" --max-positions 20000000 "$top/slow/klotski.txt" > klotski || [ $? = 1 ]
 grep -F 'B, comes free on move 59.' klotski
-grep -F 'Searched 578,805,338 positions.' klotski
+grep -F 'Searched 560,440,937 positions.' klotski
 
-# These checksums are of the reports from before the search was tuned. Take them again if the
-# report's words change.
-cksum < klotski | grep -Fx '3869601952 2154'
+# Take these checksums again if the report's words change, or the order of a search's work.
+cksum < klotski | grep -Fx '2239803407 2154'
 for burr in "$top"/slow/burrs/*.txt; do "$PROGRAM" "$burr"; done > burrs
 cksum < burrs | grep -Fx '3543679284 585774'
 
