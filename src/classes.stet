@@ -17,8 +17,8 @@ const prefetch_distance = 12
 pub type Classes<n> { pub keys: KeySet<n>, explorers: List<Explorer<n>> = [], busy: Size = 0 }
 
 pub fn Classes.new<n>(job: Job, twins: Twins) -> Classes<n> {
-  var start = [job.packing.pack<n>(job.offsets)], order = [u32(0)], keys = KeySet.new<n>()
-  twins.sort(job.packing, edit start, edit order)
+  var start = [job.packing.pack<n>(job.offsets)], keys = KeySet.new<n>()
+  twins.sort(job.packing, edit start)
   _ = keys.add(start[0], key_set.key_hash(start[0]))
   Classes { keys }
 }
@@ -31,7 +31,6 @@ pub type Explorer<n> {
   // These have an item for each of the batch's edges.
   pub readonly neighbors: List<Key<n>> = [],
   pub readonly classes: List<Int> = [],
-  pub readonly orders: List<u32> = [],
   sorted: List<Key<n>> = [],
   hashes: List<u64> = [],
 
@@ -76,7 +75,6 @@ simd fn Explorer.look_up(edit self, job: Job, twins: Twins, positions: [Key<n>],
   resize(edit @neighbors, edges.size, positions[0])
   resize(edit @sorted, edges.size, positions[0])
   resize(edit @hashes, edges.size, 0)
-  resize(edit @orders, edges.size, 0)
   resize(edit @classes, edges.size, 0)
   @slide_counts.fill(0)
   for index, edge in edges {
@@ -85,7 +83,7 @@ simd fn Explorer.look_up(edit self, job: Job, twins: Twins, positions: [Key<n>],
   }
 
   @sorted.copy_from(@neighbors)
-  twins.sort(job.packing, edit @sorted, edit @orders)
+  twins.sort(job.packing, edit @sorted)
   for index, key in @sorted { @hashes[index] = key_set.key_hash(key) }
   @novel.clear()
   for index, key in @sorted {

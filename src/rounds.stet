@@ -97,15 +97,6 @@ pub inline fn Share.tally(edit self, slides: Size, finds: Size, choice_of: fn(In
   @next += 1
 }
 
-// Finishes several positions, whose finds are too few to end the round.
-pub inline fn Share.tally_many(edit self, positions: Size, slides: Size, finds: Size) {
-  require finds < @finds_wanted
-
-  @slides += slides
-  @finds_wanted -= finds
-  @next += positions
-}
-
 // With many loose pieces, a single position can have more slides than would fit in memory. Each
 // leads somewhere different, so they count toward the limit.
 pub fn Share.exceed_limit(edit self) {

@@ -79,58 +79,9 @@ pub fn have_mixed<n>(set: [Int], packing: Packing, start: Key<n>, keys: [Key<n>]
   }))
 }
 
-// Treats only some of the twins as alike, so that a class has at most this many positions.
-pub fn Twins.limited(self, max_size: Int) -> Twins {
-  var sets = List<List<Int>>(), size = 1
-  for set in @sets.sorted_by(set => -set.size) {
-    var count = 1
-    while count < set.size and size * (count + 1) <= max_size {
-      count += 1
-      size *= count
-    }
-
-    if count > 1 { sets.push(set[..count]) }
-  }
-
-  Twins { sets }
-}
-
-// Returns the shuffle that sorts a key of each order. An order has a digit for each piece of each
-// set, which counts the pieces before it that have higher places.
-pub fn Twins.orders(self) -> List<Shuffle> {
-  List.filled_by(@class_size().to_int() else panic("the twins are limited"), order => {
-    var shuffle = shuffles.unshuffled, digits = order
-    for set in @sets {
-      var by_place = List<Int>()
-      for count, piece in set {
-        by_place.insert(count - digits % (count + 1), piece)
-        digits /= count + 1
-      }
-
-      for index, piece in by_place { shuffle.to[piece] = u8(set[index]) }
-    }
-
-    shuffle
-  })
-}
-
-// Returns the order of one shuffle and then another.
-pub inline fn Twins.order_after(self, first: Shuffle, second: Shuffle) -> Int {
-  var order = 0, unit = 1
-  for set in @sets {
-    for count, piece in set {
-      place = second.to[first.to[piece]]
-      for earlier in set[..count] { order += unit * Int(second.to[first.to[earlier]] > place) }
-      unit *= count + 1
-    }
-  }
-
-  order
-}
-
 pub fn Twins.count_classes<n>(self, packing: Packing, keys: [Key<n>]) -> Size {
-  var sorted = copy keys, orders = List.filled(keys.size, u32(0)), classes = KeySet.new<n>()
-  @sort(packing, edit sorted, edit orders)
+  var sorted = copy keys, classes = KeySet.new<n>()
+  @sort(packing, edit sorted)
   for key in sorted { _ = classes.add(key, key_set.key_hash(key)) }
   classes.size()
 }
@@ -149,8 +100,8 @@ pub fn Twins.shuffle_between<n>(self, packing: Packing, from: Key<n>, to: Key<n>
 }
 
 // Gives each set's places to its pieces in rising order, so that a class's keys all become the
-// same. `orders` gets the low 32 bits of the order that each key had.
-pub simd fn Twins.sort<n>(self, packing: Packing, edit keys: [Key<n>], edit orders: [u32]) {
+// same.
+pub simd fn Twins.sort<n>(self, packing: Packing, edit keys: [Key<n>]) {
   var words = [[u64(0); row_size]; n], places = [[u32(0); row_size]; 52]
   for start in 0..keys.size by row_size {
     edit part = keys[start..min(start + row_size, keys.size)]
@@ -158,7 +109,6 @@ pub simd fn Twins.sort<n>(self, packing: Packing, edit keys: [Key<n>], edit orde
       for i in 0..n { words[i][k] = key.words[i] }
     }
 
-    var order = [u32(0); row_size], unit = u32(1)
     for set in @sets {
       // This is an insertion sort with no branches.
       for count, piece in set {
@@ -167,13 +117,11 @@ pub simd fn Twins.sort<n>(self, packing: Packing, edit keys: [Key<n>], edit orde
         for k in 0..row_size { carried[k] = field.place_in_word(words[field.word][k]) }
         for edit row in places[..count] {
           for k in 0..row_size {
-            order[k] = order[k] +% (if row[k] > carried[k] { unit } else { 0 })
             (row[k], carried[k]) = (min(row[k], carried[k]), max(row[k], carried[k]))
           }
         }
 
         places[count] = carried
-        unit = unit *% u32(count + 1)
       }
 
       for index, piece in set {
@@ -184,7 +132,6 @@ pub simd fn Twins.sort<n>(self, packing: Packing, edit keys: [Key<n>], edit orde
       }
     }
 
-    orders[start..start + part.size].copy_from(order[..part.size])
     for k, edit key in part {
       for i in 0..n { key.words[i] = words[i][k] }
     }
