@@ -399,3 +399,22 @@ pub fn slotted_tray(rows: [Str], front: Str) -> Text {
     sealed(rows).split_text("\n\n").map(layer => "{layer}") else panic("it has three layers")
   "{slab}\n\n{walled[..walled.size - front.size - 1]}{front}Z\n\n{walled.replace("B", ".")}\n\n{slab}\n"
 }
+
+// Dice fill the right of a square box, Z. Its lid, Y, has to slide forward before it lifts off.
+pub fn box_of_dice(width: Size, count: Size) -> Text {
+  dice = "abcdefghijklmnopqrstuvwxyzABCDEFGHIJKLMNOPQRSTUVWX"[..count].pad_end(width * width, '.')
+  rows = List.filled_by(width, y => {
+    "Z{List.filled_by(width, x => dice[(width - 1 - x) * width + y..][..1]).join("")}Z\n"
+  })
+
+  (wall, air) = ("Z".repeat(width + 2) + "\n", ".".repeat(width + 2) + "\n")
+  lid = "Z{"Y".repeat(width)}Z\n".repeat(width) + "Z{".".repeat(width)}Z\n"
+  layers = [
+    wall.repeat(width + 3),
+    "{wall}{rows.join("")}{wall}{wall}",
+    "{wall}{lid}{wall}",
+    "{wall}{wall}{air.repeat(width + 1)}",
+  ]
+
+  layers.join("\n")
+}

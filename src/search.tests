@@ -261,3 +261,10 @@ test "a census that's resumed level after level gets the known count of Klotski"
     census_head_start: 0,
   }) == samples.locked(25_955 * 24 * 24, took_short_cut: true)
 }
+
+test "many positions with many slides don't take a search far past its limit" {
+  set_time_limit(120s)
+  scattered = samples.sealed(["A.B.C", ".D.E.", "F.G.H", ".I.J.", "K.L.M"])
+  (drawing, limit) = each((samples.box_of_dice(6, 24), 100_000), (scattered, 20_000))
+  expect samples.small_count(search(Puzzle.parse(drawing), limit)) <= max(2 * limit, 100_000)
+}

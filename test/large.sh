@@ -48,3 +48,45 @@ tray ZZ..ZZ ABBC NBBO DEKF LGHM I..J
 expect_b_free 13
 tray ZZZZ.Z BACD EFGH IJKL MNO.
 expect_b_free 17
+
+# Draws COUNT dice in a box of WIDTH by WIDTH, whose lid, Y, slides forward and lifts off. The last
+# argument says which of the box's axes runs along a row, down the rows and up the layers. A capital
+# runs the other way.
+dice() {
+  awk -v width="$1" -v count="$2" -v axes="$3" '
+  function cell(x, y, z,  die) {
+    if (z == 3) return y < 2 ? "Z" : "."
+    if (z == 0 || x == 0 || x > width || y == 0 || y + 1 > width + z) return "Z"
+    if (z == 2) return y > width ? "." : "Y"
+    die = (width - x) * width + y
+    return die > count ? "." : substr("abcdefghijklmnopqrstuvwxyzABCDEFGHIJKLMNOPQRSTUVWX", die, 1)
+  }
+  function size(k) { return sizes[tolower(substr(axes, k, 1))] }
+  function put(k, i,  axis) {
+    axis = substr(axes, k, 1)
+    at[tolower(axis)] = axis == tolower(axis) ? i : size(k) - 1 - i
+  }
+  BEGIN {
+    sizes["x"] = width + 2; sizes["y"] = width + 3; sizes["z"] = 4
+    for (layer = 0; layer < size(3); layer++) {
+      for (row = 0; row < size(2); row++) {
+        for (column = 0; column < size(1); column++) {
+          put(1, column); put(2, row); put(3, layer)
+          printf "%s", cell(at["x"], at["y"], at["z"])
+        }
+        print ""
+      }
+      print ""
+    }
+  }' > drawing
+}
+
+# The search may end in any way, but has to keep within twice this limit.
+expect_kept_to() {
+  timeout 40 "$PROGRAM" --brief --max-positions "$1" drawing > out || [ $? = 3 ]
+  searched=$(tr -d , < out | sed -n 's/^Searched \([0-9]*\) positions\.$/\1/p')
+  [ "$searched" -le $((2 * $1)) ] || { echo "with a limit of $1: $(cat out)"; exit 1; }
+}
+
+dice 7 28 xyz
+expect_kept_to 1000000
