@@ -57,6 +57,9 @@ pub fn find_exit(
   claim result.took_short_cut or result.is_true_of(motion.position(puzzle.pieces, cluster, offsets))
   claim if result.took_short_cut { pace.takes_short_cuts }
 
+  // It visits no more than twice the limit, or 100,000 positions if that's more.
+  claim result.took_short_cut or result.positions.value() <= max(2 * max_positions, 100_000)
+
   var scout = Scout.new(cluster)
   if scout.examine(masks, offsets) is some(exit) {
     return Finding { outcome: :opens([], exit), positions: big.Integer.from_int(1) }
