@@ -14,6 +14,7 @@
 8. Every fit that's counted or shown is made of exactly my pieces, and looks like my drawing from outside.
 9. If I'm told that there are no more fits, none was missed or counted twice.
 10. With `--merge-mirrors`, a fit and its mirror image are never both counted.
+11. No search visits more than twice `--max-positions`, or 100,000 positions if that's more.
 
 ## Other rules
 - A comment between two rows is reported before any other mistake in the drawing, since it can be the cause of an uneven layer.
@@ -26,7 +27,7 @@
 - After a split, each side is worked on away from the other. Gravity, friction and room for fingers are ignored.
 - Every count after the first is the fewest from where the split before it left the pieces. The total may not be the fewest.
 - If one cluster is locked, the design is called locked, even if another's search was cut short. A locked or undecided design gets no assembly steps.
-- `--max-positions` is tested between batches of work, so a search can go somewhat past it. There's no limit without it.
+- `--max-positions` is tested between batches of work, so a search can go past it, as far as rule 11 allows. There's no limit without it.
 - `--verify` keeps to `--max-positions`. If confirming a count of moves would go past the limit, the design is undecided. If confirming a count of positions would, and no piece traps the rest, that cluster is undecided. A count of up to 100,000 positions is confirmed whatever the limit.
 - The search and the census of a cluster may each visit as many positions as the limit. They take turns, and the search goes first, for 500 positions or more. So it can reach a limit that the census would have fitted in, as the 15-puzzle's does below 727.
 - A search by classes may visit that many too. It starts only once the search has finished a level with over 100,000 positions reached and the limit not passed, so it's no help under a lower limit. It adds one position to "Searched" for each class beyond that level.

@@ -34,6 +34,7 @@ pub fn Job.new(
 ) -> Job {
   proved require masks.pieces == puzzle.pieces
   claim result.start() == motion.position(puzzle.pieces, cluster, offsets), result.pace == pace
+  claim result.max_positions == max_positions
 
   packing = Packing.new(puzzle, cluster)
   ration = Ration {

@@ -31,6 +31,8 @@ pub type KeySearch<n> {
   claim @job.start().holds_for(@progress.depth)
   claim if @progress.is_exhausted() { @job.start().is_locked() }
 
+  claim @progress.ceiling <= max(2 * @job.max_positions, 100_000)
+
   claim @reached.all.size == @progress.trail.size(), are_for(@crews, @job.packing)
   claim if @progress.is_whole {
     is_searched(
@@ -42,7 +44,7 @@ pub type KeySearch<n> {
   }
 
 pub fn KeySearch.new<n>(job: Job) -> KeySearch<n> {
-  claim result.job.start() == job.start()
+  claim result.job.start() == job.start(), result.job.max_positions == job.max_positions
 
   start = job.packing.pack<n>(job.offsets)
   var reached = KeySet.new<n>()
@@ -120,7 +122,10 @@ fn do_round<n>(
       every find in earlier.finds { reached.all.has(find.key) }
     }
 
-    admit(crew.finds, edit reached, edit progress)
+    if not admit(crew.finds, edit reached, edit progress) {
+      for edit share in shares { share.exceed_limit() }
+      return
+    }
   }
 
   proof finds_are_admitted(crews, shares, packing, known, reached.all)
@@ -129,19 +134,25 @@ fn do_round<n>(
 // A position that hadn't been reached before this round, and how the crew got there.
 data Find<n> { key: Key<n>, hash: u64, parent: Size, choice: Size }
 
-simd fn admit<n>(finds: [Find<n>], edit reached: KeySet<n>, edit progress: Progress) {
+// Returns false if there wasn't room for them all.
+simd fn admit<n>(finds: [Find<n>], edit reached: KeySet<n>, edit progress: Progress) -> Bool {
   proved require reached.all.size == progress.trail.size()
   claim reached.all.size == progress.trail.size(), has_same_level(progress, old progress)
-  claim (old reached.all).is_prefix_of(reached.all),
+  claim (old reached.all).is_prefix_of(reached.all)
+  claim if result {
     every find in finds { reached.all.has(find.key) }
+  }
 
   for index, find in finds {
+    if progress.is_full() { return false }
     if finds.get(index + prefetch_distance) is some(later) { reached.prefetch(later.hash) }
     finds.prefetch(index + 2 * prefetch_distance)
     if reached.add(find.key, find.hash) == progress.trail.size() {
       progress.add(find.parent, find.choice)
     }
   }
+
+  true
 }
 
 // What one thread needs to work on some shares, which are next to each other.
@@ -193,6 +204,7 @@ fn Crew.load(edit self, shares: [Share], reached: KeySet<n>) {
   start = shares[0].next
   keys = reached.range(start, start + @batch_size(shares))
   @listing = if shares.any(share => share.wants_slides) { :slides } else { :nothing }
+  @batch.max_slides = min(shares[0].max_slides, @batch.job.max_slides)
   @batch.examine(keys, @listing)
   (@batch_start, @batch_end) = (start, start + @batch.openings.size)
   @sieve.sift(keys[..@batch.openings.size], @batch.edges(), @batch.moves, reached)
@@ -208,7 +220,7 @@ fn Crew.batch_size(self, shares: [Share]) -> Int {
     size = min(size, likely + likely / 8 + 4)
   } else {
     for share in shares[1..] {
-      if share.next != shares[0].next + size { break }
+      if share.next != shares[0].next + size or share.max_slides != shares[0].max_slides { break }
       size += share.stop - share.next
     }
   }
@@ -222,7 +234,7 @@ simd fn Crew.hand_in(edit self, edit share: Share, reached: KeySet<n>) {
   proved require @is_loaded(reached.all)
   claim (old @finds).is_prefix_of(@finds), goes_on(old share, share, packing, reached.all, @finds)
 
-  (keys, max_slides) = (reached.range(@batch_start, @batch_end), @batch.job.max_slides)
+  (keys, max_slides) = (reached.range(@batch_start, @batch_end), @batch.max_slides)
   while share.has_work() and share.next < @batch_end {
     spec (finds, before) = (@finds, share)
     lane = share.next - @batch_start
@@ -233,6 +245,7 @@ simd fn Crew.hand_in(edit self, edit share: Share, reached: KeySet<n>) {
 
     var leads = @sieve.leads_of(lane)
     if @sieve.slide_counts[lane] > max_slides {
+      if max_slides < @batch.job.max_slides { return share.wait() }
       share.exceed_limit()
       leads = leads[..leads.partition_point(lead => lead.choice < max_slides)]
     }

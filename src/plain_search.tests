@@ -13,7 +13,7 @@ import ./search { Finding, Outcome }
 // The offsets are relative to the anchor's. `slides` lead here from the start.
 type Position { offsets: List<Point>, slides: List<Slide> }
 type Goal { slides: List<Slide>, exit: Exit }
-type Share { next: Int, end: Int }
+type Share { next: Int, end: Int, is_waiting: Bool = false }
 
 type Plain {
   masks: read Masks,
@@ -73,8 +73,14 @@ fn Plain.next_level(edit self, level: [Position]) -> List<Position> {
   while not @has_ideal_goal() and shares.any(share => share.next < share.end) {
     wants_more = @goal is none and not @is_over_limit
     var finds = List<Position>()
-    for edit share in shares { finds += @work(edit share, level, wants_more) }
+    turn = shares.find_where(share => share.is_waiting)
+    for index, edit share in shares {
+      if share.is_waiting and turn != index and wants_more { continue }
+      finds += @work(edit share, level, wants_more, has_turn: turn == index)
+    }
+
     for find in finds {
+      if @reached.size == max(2 * i128(@max_positions), @pace.least_ceiling) { break }
       if @reached.add(find.offsets) { next.push(find) }
     }
 
@@ -85,7 +91,14 @@ fn Plain.next_level(edit self, level: [Position]) -> List<Position> {
 }
 
 // Does one share's part of a round, and returns the neighbors that hadn't been reached before it.
-fn Plain.work(edit self, edit share: Share, level: [Position], wants_more: Bool) -> List<Position> {
+fn Plain.work(
+  edit self,
+  edit share: Share,
+  level: [Position],
+  wants_more: Bool,
+  has_turn: Bool,
+) -> List<Position> {
+  share.is_waiting = false
   var scout = Scout.new(@cluster), is_sliding = wants_more
   var finds = List<Position>(), slide_count = 0, counted_finds = 0
   stop = min(share.next + @pace.positions_per_round, share.end)
@@ -102,6 +115,12 @@ fn Plain.work(edit self, edit share: Share, level: [Position], wants_more: Bool)
     if not is_sliding { continue }
     var slides = List<Slide>()
     scout.list(:slides, @max_positions, edit slides)
+    uncrowded = max(@pace.crowded_slides, @max_positions / @pace.share_count)
+    if not has_turn and uncrowded < min(slides.size, @max_positions) {
+      (share.next, share.is_waiting) = (share.next - 1, true)
+      break
+    }
+
     if slides.size > @max_positions { (is_sliding, @is_over_limit) = (false, true) }
     for slide in slides.first_items(@max_positions).map(slide => @with_anchor_still(slide)) {
       var offsets = copy position.offsets

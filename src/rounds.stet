@@ -8,7 +8,7 @@ import ./counts { no_limit }
 import ./ration { Ration }
 import ./trail { Trail }
 
-// How a level is divided. The first four numbers decide which shortest plan is found, and where a
+// How a level is divided. The first six numbers decide which shortest plan is found, and where a
 // limit stops a search, so changing one changes reports. Tests pass small numbers, to get many
 // rounds.
 pub data Pace {
@@ -21,6 +21,13 @@ pub data Pace {
   // The finds are only counted each time that the share has tried this many more slides.
   slides_per_count: Size = 64,
 
+  // A position is crowded if it has more slides than this, and than its share's part of the limit.
+  // Only one share at a time may try such positions, so that a round's finds fit in memory.
+  crowded_slides: Size = 1 << 15,
+
+  // A round's finds can take a search to twice its limit, or to this many positions if that's more.
+  least_ceiling: Size where it <= 100_000 = 100_000,
+
   // A search with twins takes its short cuts once it's this large. A census changes no report. A
   // search by classes does, so it waits until the answer is too large to be confirmed quickly.
   takes_short_cuts: Bool = true,
@@ -31,6 +38,11 @@ pub data Pace {
 
   // A search that needs more work than this is cut short. src/ration.stet has the rates.
   max_work: Int = no_limit,
+}
+
+// Returns the most slides that a position can have without being crowded.
+pub fn Pace.uncrowded(self, max_positions: Int) -> Int {
+  max(@crowded_slides, max_positions / @share_count)
 }
 
 // What can come free in one move from a position.
@@ -56,18 +68,20 @@ pub type Share {
   goal: Goal? = none,
   is_over_limit: Bool = false,
   pub readonly has_skipped: Bool = false,  // Some position's slides weren't all tried.
+  is_waiting: Bool = false,                // Its next position is crowded.
 
   // The rest are about this round, which ends at position `stop`, or after `last_slide` slides.
   pub readonly stop: Size = 0,
   pub readonly wants_slides: Bool = false,
+  pub readonly max_slides: Int = 0,  // It has to wait at a position that has more.
   pub readonly finds_wanted: Int = 0,
   slides: Int = 0,
   last_slide: Int = 0,
 }
 
-fn Share.begin_round(edit self, wants_slides: Bool) {
-  @stop = min(@next + @pace.positions_per_round, @end)
-  @wants_slides = wants_slides
+fn Share.begin_round(edit self, wants_slides: Bool, max_slides: Int) {
+  @stop = if @is_waiting { @next } else { min(@next + @pace.positions_per_round, @end) }
+  (@wants_slides, @max_slides) = (wants_slides, max_slides)
   @finds_wanted = @pace.finds_per_round
   (@slides, @last_slide) = (0, Int.max_value())
 }
@@ -97,6 +111,9 @@ pub inline fn Share.tally(edit self, slides: Size, finds: Size, choice_of: fn(In
   @next += 1
 }
 
+// Ends the share's round before its next position, until it has a turn at crowded ones.
+pub fn Share.wait(edit self) { (@is_waiting, @stop) = (true, @next) }
+
 // With many loose pieces, a single position can have more slides than would fit in memory. Each
 // leads somewhere different, so they count toward the limit.
 pub fn Share.exceed_limit(edit self) {
@@ -107,6 +124,7 @@ pub fn Share.exceed_limit(edit self) {
 pub type Progress {
   pace: Pace,
   max_positions: Int,
+  pub readonly ceiling: Int,  // No round takes it past this many positions.
   pub readonly trail: Trail,
   pub readonly level_start: Size = 0,
   pub readonly goal: Goal? = none,
@@ -118,11 +136,15 @@ pub type Progress {
   pub readonly depth: Size = 0,
   pub readonly is_whole: Bool = true,
 }
+  claim @trail.size() <= @ceiling
 
 pub fn Progress.new(pace: Pace, max_positions: Int) -> Progress {
+  require max_positions >= 1
   claim result.trail.size() == 1, result.level_start == 0, result.depth == 0
+  claim result.ceiling <= max(2 * max_positions, 100_000)
 
-  Progress { pace, max_positions, trail: Trail.new() }
+  twice = if max_positions > no_limit / 2 { no_limit } else { 2 * max_positions }
+  Progress { pace, max_positions, ceiling: max(twice, pace.least_ceiling), trail: Trail.new() }
 }
 
 pub fn Progress.level_size(self) -> Int { @trail.size() - @level_start }
@@ -134,8 +156,14 @@ pub fn Progress.is_finished(self) -> Bool {
 // Every position that was reached has had all of its slides tried.
 pub fn Progress.is_exhausted(self) -> Bool { @is_whole and @level_size() == 0 }
 
+pub inline fn Progress.is_full(self) -> Bool { @trail.size() >= @ceiling }
+
 // Adds a position to the next level.
-pub inline fn Progress.add(edit self, parent: Size, choice: Size) { @trail.add(parent, choice) }
+pub inline fn Progress.add(edit self, parent: Size, choice: Size) {
+  proved require not @is_full()
+
+  @trail.add(parent, choice)
+}
 
 // Cuts the level that's to be examined next into shares.
 pub fn Progress.shares(self) -> List<Share> {
@@ -159,7 +187,16 @@ pub fn Progress.begin_round(self, edit shares: [Share]) -> Bool {
   }
 
   if is_ideal(@goal) or shares.all(share => share.next >= share.end) { return false }
-  for edit share in shares { share.begin_round(@goal is none and not @is_over_limit) }
+  wants_slides = @goal is none and not @is_over_limit
+  turn = shares.find_where(share => share.is_waiting)
+  for index, edit share in shares {
+    if turn == index or not wants_slides { share.is_waiting = false }
+    share.begin_round(
+      wants_slides,
+      if turn == index { no_limit } else { @pace.uncrowded(@max_positions) },
+    )
+  }
+
   true
 }
 

@@ -1,7 +1,7 @@
 test "a level is examined to its end for a single piece, after a group is found" {
   pace = Pace {}
   var progress = Progress.new(pace, 9)
-  for _ in 0..pace.share_count * (pace.positions_per_round + 1) { progress.trail.add(0, 0) }
+  for _ in 0..pace.share_count * (pace.positions_per_round + 1) { progress.add(0, 0) }
   last = progress.trail.size() - 1
   var shares = progress.shares()
   while progress.begin_round(edit shares) {

@@ -83,6 +83,7 @@ fn run_with_twins<n>(job: Job, puzzle: Puzzle) -> Finding {
     job.pace.takes_short_cuts
   } else {
     result.is_true_of(job.start())
+      and result.positions.value() <= max(2 * job.max_positions, 100_000)
   }
 
   if not job.pace.takes_short_cuts { return finish(job, KeySearch.new<n>(job)) }
@@ -152,6 +153,7 @@ fn try_classes<n>(job: Job, twins: Twins, search: KeySearch<n>) -> Finding? {
 
 fn finish<n>(job: Job, take search: KeySearch<n>) -> Finding {
   claim not result.took_short_cut, result.is_true_of(old search.job.start())
+  claim result.positions.value() <= max(2 * old search.job.max_positions, 100_000)
 
   while not search.progress.is_finished() { search.do_level() }
   conclude(job, search)
@@ -162,7 +164,7 @@ fn conclude<n>(job: Job, search: KeySearch<n>) -> Finding {
   claim (result.outcome is :locked)
     == (search.progress.goal is none and search.progress.is_exhausted())
   claim if result.outcome is :opens(slides, _) { slides.size == search.progress.depth }
-  claim not result.took_short_cut
+  claim not result.took_short_cut, result.positions.value() == search.progress.trail.size()
 
   progress = search.progress
   positions = big.Integer.from_int(progress.trail.size())

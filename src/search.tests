@@ -37,6 +37,9 @@ fn expect_plain_finding(puzzle: Puzzle, max_positions: Int, pace: Pace) {
   for crew_count in [1, 3] {
     finding = find_exit(puzzle, masks, cluster, as_drawn(puzzle), max_positions, crew_count, pace)
     expect_same_or_counted(finding, expected, puzzle, cluster)
+    if finding.outcome != :locked {
+      expect samples.small_count(finding) <= max(2 * max_positions, pace.least_ceiling)
+    }
   }
 }
 
@@ -61,6 +64,15 @@ test "it finds just what the plain search does, at any pace and with any limit" 
       samples.random_pace(edit rng),
     )
   }
+}
+
+test "so it does where positions are crowded, and a round finds more than there's room for" {
+  puzzle = Puzzle.parse(each(samples.sealed(["A.B.", ".C.D", "E.F."]), samples.box_of_dice(3, 3)))
+  expect_plain_finding(puzzle, each(20, 70, 150, 400, 900), Pace {
+    crowded_slides: 10,
+    least_ceiling: 0,
+    takes_short_cuts: false,
+  })
 }
 
 test "short cuts change no finding, even for part of a puzzle that has been moved" (seed: u64) {

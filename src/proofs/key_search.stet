@@ -8,6 +8,7 @@ spec fn has_same_level(now: Progress, before: Progress) -> Bool {
   now.level_start == before.level_start
     and now.depth == before.depth
     and now.is_whole == before.is_whole
+    and now.ceiling == before.ceiling
 }
 
 spec fn is_met<n>(key: Key<n>, known: [Key<n>], finds: [Find<n>]) -> Bool {
@@ -192,7 +193,7 @@ proof fn lane_is_tried<n>(crew: Crew<n>, lane: Int, known: [Key<n>], leads: [Lea
   require crew.is_loaded(known),
     0 <= lane < min(crew.batch_end - crew.batch_start, crew.sieve.slide_counts.size),
     crew.listing == :slides
-  require batch.openings.get(lane) == :shut, crew.sieve.slide_counts[lane] <= batch.job.max_slides
+  require batch.openings.get(lane) == :shut, crew.sieve.slide_counts[lane] <= batch.max_slides
   require every move: u32 {
     if crew.sieve.has_lead(lane, move) {
       any lead in leads { lead.move == move }
@@ -206,7 +207,7 @@ proof fn lane_is_tried<n>(crew: Crew<n>, lane: Int, known: [Key<n>], leads: [Lea
   (packing, key) = (batch.job.packing, known[number])
   here = packing.position_of(key)
   prove batch.is_right_about(lane, key, :slides),
-    edges_from(batch.edges(), lane) <= batch.job.max_slides
+    edges_from(batch.edges(), lane) <= batch.max_slides
   prove every edge in batch.edges() {
     if edge.lane == lane
         and batch.moves.get(edge.move) is some(move)
