@@ -621,3 +621,14 @@ test "--verify says undecided if it can't confirm a count of moves within the li
     expect ran.exit_code == 3 and not ran.stdout.contains("comes free on move")
   })
 }
+
+// test/large.sh has larger boxes, turned every way.
+test "a box of dice is opened in two moves, with few positions searched" with scenarios {
+  set_time_limit(120s)
+  with_tool(() => {
+    ran = run_command("--brief --max-positions 1000000", input: samples.box_of_dice(6, 24))
+    expect ran.exit_code == 0 and ran.stdout.contains("The first piece, Y, comes free on move 2.")
+    searched = ran.stdout.lines()[4].replace(",", "").words().get(1)?.to_int()
+    expect searched is some(count) and count < 1_000_000
+  })
+}
