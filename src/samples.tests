@@ -420,3 +420,20 @@ pub fn box_of_dice(width: Size, count: Size) -> Text {
 
   layers.join("\n")
 }
+
+// Returns the puzzle turned or reflected in one of the 48 ways.
+pub fn turned_somehow(puzzle: Puzzle, edit rng: random.Rng) -> Puzzle {
+  var axes = copy Axis.all
+  rng.shuffle(edit axes)
+  signs = List.filled_by(3, _ => 1 - 2 * rng.below(2))
+  pieces = puzzle.pieces.map(piece => Piece {
+    ..piece,
+    cells: piece.cells.map(cell => Point {
+      x: signs[0] * cell.along(axes[0]),
+      y: signs[1] * cell.along(axes[1]),
+      z: signs[2] * cell.along(axes[2]),
+    }),
+  })
+
+  Puzzle { pieces }
+}

@@ -280,3 +280,39 @@ test "many positions with many slides don't take a search far past its limit" {
   (drawing, limit) = each((samples.box_of_dice(6, 24), 100_000), (scattered, 20_000))
   expect samples.small_count(search(Puzzle.parse(drawing), limit)) <= max(2 * limit, 100_000)
 }
+
+// Returns how many positions are up to this many slides from the drawing.
+fn positions_within(puzzle: Puzzle, slide_count: Size) -> Size {
+  (masks, cluster) = (Masks.new(puzzle), group.first(puzzle.pieces.size))
+  packing = Packing.new(puzzle, cluster)
+  var reached = Set.of([as_drawn(puzzle)]), scout = Scout.new(cluster), slides = List<Slide>()
+  for _ in 0..slide_count {
+    for position in reached.keys() {
+      _ = scout.examine(masks, position)
+      scout.list(:slides, no_limit, edit slides)
+      for slide in slides {
+        var offsets = copy position
+        packing.with_anchor_still(slide).apply(edit offsets)
+        reached.add(offsets)
+      }
+    }
+  }
+
+  reached.size
+}
+
+test "a search goes little past the level that has the exit, however the design is turned" (
+  seed: u64,
+) {
+  var rng = random.new(seed)
+  dice = Puzzle.parse(samples.box_of_dice(5, 5 + rng.below(11)))
+  for design in [dice, samples.twin_maze(seed)] {
+    puzzle = samples.turned_somehow(design, edit rng)
+    (masks, cluster) = (Masks.new(puzzle), group.first(puzzle.pieces.size))
+    pace = Pace { ..samples.random_pace(edit rng), takes_short_cuts: false }
+    finding = find_exit(puzzle, masks, cluster, as_drawn(puzzle), 50_000, 2, pace)
+    :opens(slides, _) = finding.outcome else continue
+    round = pace.share_count * (pace.finds_per_round + pace.slides_per_count + pace.crowded_slides)
+    expect samples.small_count(finding) <= 9 * positions_within(puzzle, slides.size) + 2 * round
+  }
+}
