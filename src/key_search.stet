@@ -4,6 +4,7 @@ import ./batch { Batch, Move, edges_from }
 import ./contacts { positions_of }
 import ./job { Job }
 import ./key_set { KeySet }
+import ./lookout
 import ./motion { Position, are_alike, is_forward }
 import ./packing { Key, Packing }
 import ./reach { is_searched }
@@ -75,6 +76,9 @@ pub fn KeySearch.do_level(edit self) {
     )
     @progress.end_round(shares)
     @progress.charge(shares, @job.ration)
+    if @progress.should_look(shares) {
+      @progress.end_look(lookout.best_goal(@job, @reached.range(start, end), start))
+    }
   }
 
   @progress.end_level(shares, end)

@@ -13,7 +13,7 @@ import ./search { Finding, Outcome }
 // The offsets are relative to the anchor's. `slides` lead here from the start.
 type Position { offsets: List<Point>, slides: List<Slide> }
 type Goal { slides: List<Slide>, exit: Exit }
-type Share { next: Int, end: Int, is_waiting: Bool = false }
+type Share { next: Int, end: Int, waits_at: Int? = none }
 
 type Plain {
   masks: read Masks,
@@ -69,14 +69,20 @@ fn Plain.next_level(edit self, level: [Position]) -> List<Position> {
     Share { next: level.size * i / count, end: level.size * (i + 1) / count }
   })
 
-  var next = List<Position>()
+  var next = List<Position>(), has_looked = false
   while not @has_ideal_goal() and shares.any(share => share.next < share.end) {
     wants_more = @goal is none and not @is_over_limit
     var finds = List<Position>()
-    turn = shares.find_where(share => share.is_waiting)
+    allowed = max(@pace.crowded_slides, if has_looked { @max_positions / count } else { 0 })
+    turn = shares.find_where(share => share.waits_at is not none)
     for index, edit share in shares {
-      if share.is_waiting and turn != index and wants_more { continue }
-      finds += @work(edit share, level, wants_more, has_turn: turn == index)
+      if share.waits_at == allowed and turn != index and wants_more { continue }
+      finds += @work(
+        edit share,
+        level,
+        wants_more,
+        if turn == index { @max_positions } else { allowed },
+      )
     }
 
     for find in finds {
@@ -85,9 +91,26 @@ fn Plain.next_level(edit self, level: [Position]) -> List<Position> {
     }
 
     if @reached.size > @max_positions { @is_over_limit = true }
+    if has_looked or @goal is not none or @is_over_limit { continue }
+    is_growing = next.size > max(8 * level.size, count * @pace.finds_per_round)
+    if is_growing or shares.any(share => share.waits_at is not none) {
+      has_looked = true
+      var scout = Scout.new(@cluster)
+      for position in level { _ = @finds_exit(position, edit scout) }
+      if @goal is not none { break }
+    }
   }
 
   next
+}
+
+fn Plain.finds_exit(edit self, position: Position, edit scout: Scout) -> Bool {
+  exit = scout.examine(@masks, position.offsets) else return false
+  if @goal is none or (exit.frees_one_piece and not @has_ideal_goal()) {
+    @goal = Goal { slides: position.slides, exit }
+  }
+
+  true
 }
 
 // Does one share's part of a round, and returns the neighbors that hadn't been reached before it.
@@ -96,28 +119,21 @@ fn Plain.work(
   edit share: Share,
   level: [Position],
   wants_more: Bool,
-  has_turn: Bool,
+  allowed: Int,
 ) -> List<Position> {
-  share.is_waiting = false
+  share.waits_at = none
   var scout = Scout.new(@cluster), is_sliding = wants_more
   var finds = List<Position>(), slide_count = 0, counted_finds = 0
   stop = min(share.next + @pace.positions_per_round, share.end)
   while share.next < stop and counted_finds < @pace.finds_per_round {
     position = level[share.next]
     share.next += 1
-    if scout.examine(@masks, position.offsets) is some(exit) {
-      is_sliding = false
-      if @goal is none or (exit.frees_one_piece and not @has_ideal_goal()) {
-        @goal = Goal { slides: position.slides, exit }
-      }
-    }
-
+    if @finds_exit(position, edit scout) { is_sliding = false }
     if not is_sliding { continue }
     var slides = List<Slide>()
     scout.list(:slides, @max_positions, edit slides)
-    uncrowded = max(@pace.crowded_slides, @max_positions / @pace.share_count)
-    if not has_turn and uncrowded < min(slides.size, @max_positions) {
-      (share.next, share.is_waiting) = (share.next - 1, true)
+    if allowed < min(slides.size, @max_positions) {
+      (share.next, share.waits_at) = (share.next - 1, allowed)
       break
     }
 

@@ -8,6 +8,9 @@ import ./counts { no_limit }
 import ./ration { Ration }
 import ./trail { Trail }
 
+// A level is looked through for an exit once it has led to more than this many times its size.
+const growth_before_look = 8
+
 // How a level is divided. The first six numbers decide which shortest plan is found, and where a
 // limit stops a search, so changing one changes reports. Tests pass small numbers, to get many
 // rounds.
@@ -21,8 +24,9 @@ pub data Pace {
   // The finds are only counted each time that the share has tried this many more slides.
   slides_per_count: Size = 64,
 
-  // A position is crowded if it has more slides than this, and than its share's part of the limit.
-  // Only one share at a time may try such positions, so that a round's finds fit in memory.
+  // A position that has more slides than this waits until its level has been looked through for an
+  // exit. It's crowded if it also has more than its share's part of the limit. Only one share at a
+  // time may try such positions, so that a round's finds fit in memory.
   crowded_slides: Size = 1 << 15,
 
   // A round's finds can take a search to twice its limit, or to this many positions if that's more.
@@ -68,7 +72,7 @@ pub type Share {
   goal: Goal? = none,
   is_over_limit: Bool = false,
   pub readonly has_skipped: Bool = false,  // Some position's slides weren't all tried.
-  is_waiting: Bool = false,                // Its next position is crowded.
+  is_waiting: Bool = false,                // Its next position has too many slides.
 
   // The rest are about this round, which ends at position `stop`, or after `last_slide` slides.
   pub readonly stop: Size = 0,
@@ -111,7 +115,7 @@ pub inline fn Share.tally(edit self, slides: Size, finds: Size, choice_of: fn(In
   @next += 1
 }
 
-// Ends the share's round before its next position, until it has a turn at crowded ones.
+// Ends the share's round before its next position, until it's allowed more slides.
 pub fn Share.wait(edit self) { (@is_waiting, @stop) = (true, @next) }
 
 // With many loose pieces, a single position can have more slides than would fit in memory. Each
@@ -130,6 +134,7 @@ pub type Progress {
   pub readonly goal: Goal? = none,
   pub readonly is_over_limit: Bool = false,
   slides_tried: Int = 0,
+  has_looked: Bool = false,  // All of this level has been looked through for an exit.
 
   // How many levels have had every slide of every position tried, and whether all so far have. The
   // verdict goes by these, and so doesn't depend on each place that applies the limit.
@@ -186,15 +191,14 @@ pub fn Progress.begin_round(self, edit shares: [Share]) -> Bool {
       and share.has_skipped == before.has_skipped
   }
 
-  if is_ideal(@goal) or shares.all(share => share.next >= share.end) { return false }
+  has_best_goal = is_ideal(@goal) or (@has_looked and @goal is not none)
+  if has_best_goal or shares.all(share => share.next >= share.end) { return false }
   wants_slides = @goal is none and not @is_over_limit
+  allowed = if @has_looked { @pace.uncrowded(@max_positions) } else { @pace.crowded_slides }
   turn = shares.find_where(share => share.is_waiting)
   for index, edit share in shares {
-    if turn == index or not wants_slides { share.is_waiting = false }
-    share.begin_round(
-      wants_slides,
-      if turn == index { no_limit } else { @pace.uncrowded(@max_positions) },
-    )
+    if turn == index or allowed > share.max_slides or not wants_slides { share.is_waiting = false }
+    share.begin_round(wants_slides, if turn == index { no_limit } else { allowed })
   }
 
   true
@@ -207,6 +211,17 @@ pub fn Progress.end_round(edit self, shares: [Share]) {
     if share.is_over_limit or @trail.size() > @max_positions { @is_over_limit = true }
   }
 }
+
+// Says whether to look through the level before the next round. Its slides are wasted if it has an
+// exit, but looking costs more than it saves unless they lead to many positions.
+pub fn Progress.should_look(self, shares: [Share]) -> Bool {
+  if @has_looked or @goal is not none or @is_over_limit { return false }
+  end = shares[shares.size - 1].end
+  ample = max(growth_before_look * (end - @level_start), @pace.share_count * @pace.finds_per_round)
+  shares.any(share => share.is_waiting or (share.next < share.end and @trail.size() - end > ample))
+}
+
+pub fn Progress.end_look(edit self, best: Goal?) { (@goal, @has_looked) = (best, true) }
 
 // Stops the search if the round that has just ended used up its ration.
 pub fn Progress.charge(edit self, shares: [Share], ration: Ration) {
@@ -234,5 +249,5 @@ pub fn Progress.end_level(edit self, shares: [Share], end: Size) {
 
   @is_whole = @is_whole and tried == end
   @depth += Int(@is_whole)
-  @level_start = end
+  (@level_start, @has_looked) = (end, false)
 }
