@@ -93,6 +93,9 @@ spec fn is_forced(links: [Group; 64], piece: Int, known: Group, reached: Group) 
 // Returns the piece, with all that it would push along.
 pub inline fn Obstacles.pushed_by(self, piece: Int) -> Group { spread(@ahead, piece, 0) }
 
+// Returns the piece, with all that would push it along.
+pub inline fn Obstacles.pushing(self, piece: Int) -> Group { spread(@behind, piece, 0) }
+
 // Returns the pieces that this one would run into, and that would run into it, through any others.
 pub inline fn Obstacles.cycle_through(self, piece: Int) -> Group {
   claim has_bit(result, piece), @hold_together(result)

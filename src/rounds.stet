@@ -32,6 +32,9 @@ pub data Pace {
   // A round's finds can take a search to twice its limit, or to this many positions if that's more.
   least_ceiling: Size where it <= 100_000 = 100_000,
 
+  // If the start has more slides than this, its pushes are tried before any search.
+  slides_before_pushes: Size = 1 << 15,
+
   // A search with twins takes its short cuts once it's this large. A census changes no report. A
   // search by classes does, so it waits until the answer is too large to be confirmed quickly.
   takes_short_cuts: Bool = true,

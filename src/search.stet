@@ -9,6 +9,7 @@ import ./job { Job, key_size }
 import ./key_search { KeySearch }
 import ./masks { Masks }
 import ./motion { Position }
+import ./pushes
 import ./puzzle { Puzzle }
 import ./rounds { Pace }
 import ./scout { Exit, Scout, Slide }
@@ -23,6 +24,9 @@ const mixing_sample = 256
 
 // Counting the classes of more positions would take too much memory.
 const class_sample = 1 << 19
+
+// With 52 pieces, trying this many pushes takes about a tenth of a second.
+const max_pushes = 10_000
 
 pub type Outcome =
   | opens(slides: List<Slide>, exit: Exit)
@@ -66,6 +70,9 @@ pub fn find_exit(
   }
 
   job = Job.new(puzzle, masks, cluster, offsets, max_positions, pace, crew_count)
+  var slides = List<Slide>()
+  scout.list(:slides, pace.slides_before_pushes, edit slides)
+  if slides.size > pace.slides_before_pushes and try_pushes(job) is some(finding) { return finding }
   match key_size(job.packing.word_count) {
     1 => run_with_twins<1>(job, puzzle)
     2 => run_with_twins<2>(job, puzzle)
@@ -75,6 +82,29 @@ pub fn find_exit(
     24 => run_with_twins<24>(job, puzzle)
     else => run_with_twins<153>(job, puzzle)
   }
+}
+
+// Looks for a push from the start after which a single piece comes free. As the start is shut, no
+// search could do better.
+fn try_pushes(job: Job) -> Finding? {
+  claim if result is some(finding) {
+    not finding.took_short_cut
+      and finding.positions.value() <= 1 + max_pushes
+      and finding.outcome is :opens(slides, _)
+      and slides.size == 1
+  }
+
+  var scout = Scout.new(job.cluster)
+  listed = pushes.list(job.masks, job.cluster, job.offsets)
+  for earlier, push in listed.first_items(min(max_pushes, job.max_positions)) {
+    var offsets = copy job.offsets
+    push.apply(edit offsets)
+    if scout.examine(job.masks, offsets) is some(exit) and exit.frees_one_piece {
+      return Finding { outcome: open_by(job, [push]), positions: big.Integer.from_int(earlier + 2) }
+    }
+  }
+
+  none
 }
 
 // The search starts on keys, and takes a short cut if it grows large and its twins change places.

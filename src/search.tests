@@ -281,6 +281,24 @@ test "many positions with many slides don't take a search far past its limit" {
   expect samples.small_count(search(Puzzle.parse(drawing), limit)) <= max(2 * limit, 100_000)
 }
 
+test "trying the pushes first changes no count of moves, nor whether a single piece comes free" (
+  seed: u64,
+) {
+  var rng = random.new(seed)
+  dice = samples.turned_somehow(Puzzle.parse(samples.box_of_dice(3, 1 + rng.below(8))), edit rng)
+  for puzzle in [dice, samples.tricky_puzzle(seed), samples.twin_maze(seed)] {
+    (masks, cluster) = (Masks.new(puzzle), group.first(puzzle.pieces.size))
+    pace = Pace { slides_before_pushes: 0 }
+    expect answer_of(find_exit(puzzle, masks, cluster, as_drawn(puzzle), no_limit, 1, pace))
+      == answer_of(search(puzzle))
+  }
+}
+
+test "a lid is found among hundreds of millions of slides" {
+  finding = search(Puzzle.parse(samples.box_of_dice(10, 50)), max_positions: 1000)
+  expect answer_of(finding) == :opens(2, true)
+}
+
 // Returns how many positions are up to this many slides from the drawing.
 fn positions_within(puzzle: Puzzle, slide_count: Size) -> Size {
   (masks, cluster) = (Masks.new(puzzle), group.first(puzzle.pieces.size))

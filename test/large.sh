@@ -92,7 +92,7 @@ dice 7 28 xyz
 expect_kept_to 1000000
 
 for axes in xyz Xyz xYz xyZ yxz YXz xzy XZy zxy Zyx yzx YzX zYx; do
-  for size in '6 24' '7 21' '7 28'; do
+  for size in '6 24' '7 21' '7 28' '10 50'; do
     dice $size $axes
     expect_line 0 'The first piece, Y, comes free on move 2. Nothing can come free sooner.'
   done
