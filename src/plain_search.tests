@@ -73,7 +73,12 @@ fn Plain.next_level(edit self, level: [Position]) -> List<Position> {
   while not @has_ideal_goal() and shares.any(share => share.next < share.end) {
     wants_more = @goal is none and not @is_over_limit
     var finds = List<Position>()
-    allowed = max(@pace.crowded_slides, if has_looked { @max_positions / count } else { 0 })
+    allowed = if has_looked {
+      max(@pace.crowded_slides, @max_positions / count)
+    } else {
+      @pace.slides_before_look
+    }
+
     turn = shares.find_where(share => share.waits_at is not none)
     for index, edit share in shares {
       if share.waits_at == allowed and turn != index and wants_more { continue }

@@ -11,7 +11,7 @@ import ./trail { Trail }
 // A level is looked through for an exit once it has led to more than this many times its size.
 const growth_before_look = 8
 
-// How a level is divided. The first six numbers decide which shortest plan is found, and where a
+// How a level is divided. The first seven numbers decide which shortest plan is found, and where a
 // limit stops a search, so changing one changes reports. Tests pass small numbers, to get many
 // rounds.
 pub data Pace {
@@ -25,8 +25,11 @@ pub data Pace {
   slides_per_count: Size = 64,
 
   // A position that has more slides than this waits until its level has been looked through for an
-  // exit. It's crowded if it also has more than its share's part of the limit. Only one share at a
-  // time may try such positions, so that a round's finds fit in memory.
+  // exit.
+  slides_before_look: Size = 1024,
+
+  // A position is crowded if it has more slides than this, and than its share's part of the limit.
+  // Only one share at a time may try such positions, so that a round's finds fit in memory.
   crowded_slides: Size = 1 << 15,
 
   // A round's finds can take a search to twice its limit, or to this many positions if that's more.
@@ -197,7 +200,7 @@ pub fn Progress.begin_round(self, edit shares: [Share]) -> Bool {
   has_best_goal = is_ideal(@goal) or (@has_looked and @goal is not none)
   if has_best_goal or shares.all(share => share.next >= share.end) { return false }
   wants_slides = @goal is none and not @is_over_limit
-  allowed = if @has_looked { @pace.uncrowded(@max_positions) } else { @pace.crowded_slides }
+  allowed = if @has_looked { @pace.uncrowded(@max_positions) } else { @pace.slides_before_look }
   turn = shares.find_where(share => share.is_waiting)
   for index, edit share in shares {
     if turn == index or allowed > share.max_slides or not wants_slides { share.is_waiting = false }

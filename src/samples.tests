@@ -202,7 +202,8 @@ pub fn random_pace(edit rng: random.Rng) -> Pace {
     positions_per_round: 1 + rng.below(60),
     finds_per_round: 1 + rng.below(120),
     slides_per_count: 1 + rng.below(20),
-    crowded_slides: rng.below(12),
+    slides_before_look: rng.below(12),
+    crowded_slides: 11 + rng.below(12),
     least_ceiling: rng.below(50),
     positions_before_census: rng.below(20),
     census_head_start: rng.below(3) * 100,

@@ -69,6 +69,7 @@ test "it finds just what the plain search does, at any pace and with any limit" 
 test "so it does where positions are crowded, and a round finds more than there's room for" {
   puzzle = Puzzle.parse(each(samples.sealed(["A.B.", ".C.D", "E.F."]), samples.box_of_dice(3, 3)))
   expect_plain_finding(puzzle, each(20, 70, 150, 400, 900), Pace {
+    slides_before_look: 5,
     crowded_slides: 10,
     least_ceiling: 0,
     takes_short_cuts: false,
@@ -330,7 +331,8 @@ test "a search goes little past the level that has the exit, however the design 
     pace = Pace { ..samples.random_pace(edit rng), takes_short_cuts: false }
     finding = find_exit(puzzle, masks, cluster, as_drawn(puzzle), 50_000, 2, pace)
     :opens(slides, _) = finding.outcome else continue
-    round = pace.share_count * (pace.finds_per_round + pace.slides_per_count + pace.crowded_slides)
+    round =
+      pace.share_count * (pace.finds_per_round + pace.slides_per_count + pace.slides_before_look)
     expect samples.small_count(finding) <= 9 * positions_within(puzzle, slides.size) + 2 * round
   }
 }
