@@ -632,3 +632,89 @@ test "a box of dice is opened in two moves, with few positions searched" with sc
     expect searched is some(count) and count < 1_000_000
   })
 }
+
+// A lid, Y, is caught under the lip of its box, over seven small pieces. `front` is another row for
+// each layer, if it isn't empty.
+fn caught_lid(front: [Str] = ["", "", "", ""]) -> Text {
+  wall = "ZZZZZZZZZ"
+  layers([
+    "{wall} ".repeat(8) + "{wall}{front[0]}",
+    "{wall} ZABB.CCCZ Z.......Z ZDD.EE..Z ZD..EE.FZ Z......FZ ZGGGG.FFZ Z.......Z {wall}{front[1]}",
+    "{wall} {"ZYYYYYYYZ ".repeat(7)}{wall}{front[2]}",
+    "{wall} {wall} {"ZZ.....ZZ ".repeat(5)}{wall} {wall}{front[3]}",
+  ])
+}
+
+// test/large.sh runs this and the chain with no limit.
+test "a box with a caught lid is called locked without a count" with scenarios {
+  with_tool(() => {
+    expect run_command("--brief --max-positions 1000", input: caught_lid()) == CommandResult {
+      exit_code: 1,
+      stdout: """
+        9 pieces, 9 wide, 9 deep and 4 high.
+        {locked_line}
+        Searched 2 positions.
+
+        Nothing in A+B+C+D+E+F+G+Y+Z can come free, and Y+Z are locked even by themselves. Their positions weren't counted.
+
+        """,
+    }
+  })
+}
+
+test "so it is after a peg has come out" with scenarios {
+  with_tool(() => {
+    pegged = caught_lid([" ZZZZZZZZZ", " ZZZZPZZZZ", " ZZZZZZZZZ", " ZZZZZZZZZ"])
+    expect run_command("--brief --max-positions 1000", input: pegged) == CommandResult {
+      exit_code: 1,
+      stdout: """
+        10 pieces, 9 wide, 10 deep and 4 high.
+        {locked_line}
+        The first piece, P, comes free on move 1. Nothing can come free sooner.
+        Searched 3 positions.
+
+        Disassembly, as far as it goes
+           1. Slide P forward 1, to free it from A+B+C+D+E+F+G+Y+Z.
+
+        Nothing in A+B+C+D+E+F+G+Y+Z can come free, and Y+Z are locked even by themselves. Their positions weren't counted.
+
+        """,
+    }
+  })
+}
+
+const chain_bars = "....BBBBBBB.DDDDDDD.FFFFFFF...."
+const chain_ends = "....B.....B.D.....D.F.....F...."
+
+fn on_edge(row: Str) -> Text {
+  air = ".".repeat(row.size)
+  "{air} {air} {row} {air} {air}"
+}
+
+const chain = layers([
+  on_edge(chain_bars),
+  on_edge(chain_ends),
+  "AAAAAAA.CCCCCCC.EEEEEEE.GGGGGGG A.....A.C.....C.E.....E.G.....G A...B.A.C.B.D.C.E.D.F.E.G.F...G "
+    + "A.....A.C.....C.E.....E.G.....G AAAAAAA.CCCCCCC.EEEEEEE.GGGGGGG",
+  on_edge(chain_ends),
+  on_edge(chain_bars),
+])
+
+test "so is a chain, if the limit is enough for two links" with scenarios {
+  with_tool(() => {
+    expect run_command("--brief --verify --max-positions {each(45, 1000)}", input: chain)
+      == CommandResult {
+        exit_code: 1,
+        stdout: """
+          7 pieces, 31 wide, 5 deep and 5 high.
+          {locked_line}
+          Searched 45 positions.
+
+          Nothing in A+B+C+D+E+F+G can come free, and A+B are locked even by themselves. Their positions weren't counted.
+
+          """,
+      }
+
+    expect run_command("--max-positions 44", input: chain).exit_code == 3
+  })
+}

@@ -102,3 +102,31 @@ for size in '6 24' '7 28'; do
   dice $size xyz
   expect_line 3 'Level 2: 1 (includes the drawn fit)' --fits --max-fits 1
 done
+
+# Each argument is a layer, with spaces between its rows.
+layers() { printf '%s\n\n' "$@" | tr ' ' '\n' > drawing; }
+
+# The arguments are the cluster, the pair that's named, its positions, and the options.
+expect_joined() {
+  said="Nothing in $1 can come free, and $2 are locked even by themselves." searched=$3
+  shift 3
+  expect_line 1 "$said Their positions weren't counted." "$@"
+  grep -Fx "Searched $searched positions." out
+}
+
+# A lid is caught under the lip of its box.
+layers \
+  'ZZZZZZZZZ ZZZZZZZZZ ZZZZZZZZZ ZZZZZZZZZ ZZZZZZZZZ ZZZZZZZZZ ZZZZZZZZZ ZZZZZZZZZ ZZZZZZZZZ' \
+  'ZZZZZZZZZ ZABB.CCCZ Z.......Z ZDD.EE..Z ZD..EE.FZ Z......FZ ZGGGG.FFZ Z.......Z ZZZZZZZZZ' \
+  'ZZZZZZZZZ ZYYYYYYYZ ZYYYYYYYZ ZYYYYYYYZ ZYYYYYYYZ ZYYYYYYYZ ZYYYYYYYZ ZYYYYYYYZ ZZZZZZZZZ' \
+  'ZZZZZZZZZ ZZZZZZZZZ ZZ.....ZZ ZZ.....ZZ ZZ.....ZZ ZZ.....ZZ ZZ.....ZZ ZZZZZZZZZ ZZZZZZZZZ'
+expect_joined A+B+C+D+E+F+G+Y+Z Y+Z 2
+expect_line 3 "$locked_fit" --fits --max-fits 1
+
+# The links of a chain lie flat and on edge by turns.
+air=...............................
+bars="$air $air ....BBBBBBB.DDDDDDD.FFFFFFF.... $air $air"
+ends="$air $air ....B.....B.D.....D.F.....F.... $air $air"
+side=AAAAAAA.CCCCCCC.EEEEEEE.GGGGGGG inside=A.....A.C.....C.E.....E.G.....G
+layers "$bars" "$ends" "$side $inside A...B.A.C.B.D.C.E.D.F.E.G.F...G $inside $side" "$ends" "$bars"
+expect_joined A+B+C+D+E+F+G A+B 45 --verify
