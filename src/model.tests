@@ -143,3 +143,33 @@ pub fn moves_to_slot(width: Int, depth: Int, slot: Int, low: (Int, Int), gap: (I
 
   moves
 }
+
+// If the locked pairs, and the locked threes that have such a pair, join all the pieces, this
+// returns the first locked pair and its positions. More positions than the limit show nothing.
+pub fn knot(pieces: Position, limit: Int) -> (List<Int>, Int)? {
+  var first: (List<Int>, Int)? = none, locked = Set<List<Int>>()
+  for a in 0..pieces.size {
+    for b in a + 1..pieces.size {
+      :locked(count) = answer([pieces[a], pieces[b]]) else continue
+      if count > limit { continue }
+      if first is none { first = ([a, b], count) }
+      locked.add([a, b])
+      for c in 0..pieces.size {
+        three = [a, b, c].sorted()
+        if c == a or c == b or locked.has(three) { continue }
+        if answer(three.map(piece => pieces[piece])) is :locked(more) and more <= limit {
+          locked.add(three)
+        }
+      }
+    }
+  }
+
+  var joined = Set.of([0])
+  for _ in pieces {
+    for part in locked {
+      if part.any(piece => joined.has(piece)) { joined.extend(part) }
+    }
+  }
+
+  if joined.size == pieces.size { first } else { none }
+}

@@ -438,3 +438,25 @@ pub fn turned_somehow(puzzle: Puzzle, edit rng: random.Rng) -> Puzzle {
 
   Puzzle { pieces }
 }
+
+// A few cubes are loose in a case that's made of two or three pieces, whose cells are mixed up. So
+// it often takes several pieces to trap a cube. The case may have holes.
+pub fn mixed_case(seed: u64) -> Puzzle {
+  var rng = random.new(seed), walls = List.filled(2 + rng.below(3) / 2, List<Point>())
+  high = Point { x: 1 + rng.below(2), y: 1, z: 0 }
+  hollow = geometry.Bounds { low: geometry.origin, high }
+  outer = geometry.Bounds {
+    low: Point { x: -1, y: -1, z: -1 },
+    high: high.plus(Point { x: 1, y: 1, z: 1 }),
+  }
+
+  var case = outer.cells().filter(cell => not hollow.has(cell))
+  rng.shuffle(edit case)
+  case.truncate(case.size - rng.below(4) / 2)
+  for index, cell in case { walls[index % walls.size].push(cell) }
+  var spots = hollow.cells()
+  rng.shuffle(edit spots)
+  var shapes = walls + spots[..2 + rng.below(2)].map(cell => List.filled(1, cell))
+  rng.shuffle(edit shapes)
+  lettered(shapes)
+}

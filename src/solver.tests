@@ -1,4 +1,5 @@
 import random
+import ./fit_model
 import ./model
 import ./samples
 
@@ -141,4 +142,31 @@ test "like tiles take a search no further than their arrangements do" (seed: u64
   expect solution.verdict() == :locked
   expect solution.plan.moves_to_split()
     == model.moves_to_slot(width, depth, slot, (low, 0), (gap % width, gap / width))
+}
+
+fn model_of(left: Stuck) -> model.Position {
+  part = Puzzle { pieces: left.pieces.map(placed => placed.piece) }
+  model.position(part, left.pieces.map(placed => placed.offset))
+}
+
+test "a cluster is left undecided only if its locked pairs and threes don't join it" (seed: u64) {
+  var rng = random.new(seed)
+  for puzzle in [samples.mixed_case(seed), samples.mixed_case(~seed), samples.tricky_puzzle(seed)] {
+    limit = 1 + rng.below(20)
+    for left in solve(puzzle, limit).stuck {
+      expect left.is_locked or model.knot(model_of(left), limit) is none
+    }
+  }
+}
+
+// A generator that drifted toward easy designs would leave the test above with nothing to find.
+test "the mixed cases include joined ones with no cage, and locked ones that aren't joined" {
+  var joined = 0, apart = 0
+  for seed in 0..40 {
+    pieces = fit_model.object(samples.mixed_case(u64(seed)))
+    if model.answer(pieces) is not :locked(_) or model.cage(pieces, 99) is not none { continue }
+    if model.knot(pieces, 99) is none { apart += 1 } else { joined += 1 }
+  }
+
+  expect joined >= 10 and apart >= 3
 }
