@@ -1,7 +1,7 @@
 # Notes
 
 ## Open questions
-- **With `--merge-mirrors`, may the fit that's shown be a reflection that my pieces can't make?** The ticket picks among all the reflections that leave the shape lying as I drew it. But if I have more left-handed pieces of some shape than right-handed ones, a reflected fit isn't made of my pieces, which breaks rule 8. So for such a design only turns are used, and the fit that's shown is the same as without the option.
+- **What's printed for a cluster of just three, which has a locked pair and is joined only by being a locked three itself?** Only a search of the whole cluster can show that, so it gets that search's count, however long it takes, or is undecided at the limit.
 
 ## Rules that must always hold
 1. No piece passes through another at any point along a slide.
@@ -28,14 +28,16 @@
 - Every count after the first is the fewest from where the split before it left the pieces. The total may not be the fewest.
 - If one cluster is locked, the design is called locked, even if another's search was cut short. A locked or undecided design gets no assembly steps.
 - `--max-positions` is tested between batches of work, so a search can go past it, as far as rule 11 allows. There's no limit without it.
-- `--verify` keeps to `--max-positions`. If confirming a count of moves would go past the limit, the design is undecided. If confirming a count of positions would, and no piece traps the rest, that cluster is undecided. A count of up to 100,000 positions is confirmed whatever the limit.
+- `--verify` keeps to `--max-positions`. If confirming a count of moves would go past the limit, the design is undecided. If confirming a count of positions would, and no piece traps the rest and it isn't a knot, that cluster is undecided. A count of up to 100,000 positions is confirmed whatever the limit.
 - The search and the census of a cluster may each visit as many positions as the limit. They take turns, and the search goes first, for 500 positions or more. So it can reach a limit that the census would have fitted in, as the 15-puzzle's does below 727.
 - A search by classes may visit that many too. It starts only once the search has finished a level with over 100,000 positions reached and the limit not passed, so it's no help under a lower limit. It adds one position to "Searched" for each class beyond that level.
 - A faster version may change which of several equally short plans is printed, and the "Searched" count of a search that stops early.
 - A short cut's answer about more than 100,000 positions needn't be confirmed without `--verify`. The report doesn't say whether it was.
 - "Searched N positions" counts every position that a search found to be reachable, including those that were counted and not visited. A cluster that's called trapped adds just the sum of the positions that each other piece has alone with the named one.
 - With `--fits`, the drawn fit is judged as I drew it, and each other fit as it would be shown. That only matters near `--max-positions`, where a turn can change how far a search gets.
+- With `--fits`, a knot isn't counted, and all of its small searches are charged for.
 - The drawn fit is judged in full, outside the fixed amount of work. So a design that's too large for a plain run is too large for `--fits`, unless `--max-positions` is given.
+- `--merge-mirrors` never shows a reflection that my pieces can't make. If I have more pieces of one hand than of the other in some shape, the fit that's shown is the same as without the option.
 - In a reflected fit, each piece has the letter of the drawn piece that it can be turned into, so a left-handed piece and its right-handed partner change letters.
 - `--merge-mirrors` always prints "Mirror images are counted as one.", even if no fit's mirror image is a fit.
 - A fit that frees a piece and then sticks has no level. It's locked, or undecided.

@@ -173,7 +173,7 @@ test "a cluster that reaches the limit is still locked, if one piece traps the r
 
 const plugged_tiles = samples.plugged(["ABCD", "EFGH", "IJKL", "MNO."])
 
-test "with no cage, a limit leaves it undecided only if that many positions are visited"
+test "with no cage or knot, a limit leaves it undecided only if that many positions are visited"
     with scenarios {
   with_tool(() => {
     counted = run_command("", input: plugged_tiles)
@@ -197,6 +197,22 @@ test "--verify keeps to the limit, and says undecided if it can't confirm a coun
       expect counted.exit_code == 1
       expect run_command("--verify --max-positions 1000", input: tray) == counted
     }
+  })
+}
+
+// With one plug made part of the case, each tile is locked with the case and the other plug.
+test "a knot is counted if that's quick, and --verify confirms the count within the limit"
+    with scenarios {
+  with_tool(() => {
+    knot = plugged_tiles.replace("y", "Z")
+    counted = run_command("", input: knot)
+    expect counted.exit_code == 1 and counted.stdout.contains("reach 10,461,394,944,000 positions")
+    expect run_command("--verify --max-positions 1000", input: knot) == counted
+    expect run_command("--max-positions 100", input: knot).stdout.contains(
+      "Z+z are locked even by themselves. Their positions weren't counted.\n      layer 1"
+    )
+    expect run_command("--fits --max-fits 3 --verify --max-positions 100", input: knot).stdout
+      .contains("{locked_fits}: 3 (includes")
   })
 }
 

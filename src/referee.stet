@@ -1,8 +1,8 @@
 // Turns what a search found into a fact about the drawing. The answer of a short cut, which isn't
 // proved, is confirmed by a search that takes none. A cluster that's too large to search is still
-// locked if one of its pieces traps all the others.
+// locked if one of its pieces traps all the others, or if it's a knot (src/knots.stet).
 import big
-import ./counts { as_limit, is_within }
+import ./counts { as_limit, is_within, no_limit }
 import ./geometry { Axis, Point }
 import ./group { Group, includes, splits }
 import ./masks { Masks }
@@ -13,16 +13,13 @@ import ./rounds { Pace }
 import ./scout { Scout, Slide }
 import ./search { Finding }
 
-part proofs/referee
-
-// A search of two pieces goes this far, to see whether they come apart at once.
-const positions_at_a_glance = 1000
+part knots, proofs/referee
 
 // A piece that traps every other in its cluster, and the sum of the positions that each has alone
 // with it.
 pub data Cage { piece: Int, positions: big.Integer } where positions.sign() >= 0
 
-pub type Ruling = found(Finding) | trapped(Cage)
+pub type Ruling = found(Finding) | trapped(Cage) | knotted(Knot)
 
 pub type Referee { pub readonly puzzle: read Puzzle, masks: read Masks, core_count: Size }
   claim @masks.pieces == @puzzle.pieces
@@ -72,8 +69,8 @@ pub proof fn locked_part_stays_together(
   }
 }
 
-// Searches the cluster from these offsets. If it has a cage, the search can only count positions,
-// so it's given up once it has done `max_work`.
+// Searches the cluster from these offsets. If it has a cage or is a knot, the search can only count
+// positions, so it's given up once it has done `max_work`.
 pub fn Referee.examine(
   self,
   cluster: Group,
@@ -91,10 +88,15 @@ pub fn Referee.examine(
     traps_the_rest(@puzzle, cluster, cage.piece) and is_locked_part(@puzzle, cluster)
   }
 
-  if cluster.count_ones() >= 3 and @may_have_cage(cluster, offsets, max_positions) {
+  claim if result is :knotted(knot) {
+    is_knot(@puzzle, cluster, knot.pair.pieces) and is_locked_part(@puzzle, cluster)
+  }
+
+  if cluster.count_ones() >= 3 and @may_be_knot(cluster, offsets, max_positions) {
     finding = @search_from(cluster, offsets, max_positions, Pace { max_work })
     if finding.outcome is not :cut_short { return :found(finding) }
     if @find_cage(cluster, max_positions) is some(cage) { return :trapped(cage) }
+    if @find_knot(cluster, max_positions) is some(knot) { return :knotted(knot) }
   }
 
   :found(@search_from(cluster, offsets, max_positions, Pace {}))
@@ -102,7 +104,7 @@ pub fn Referee.examine(
 
 // The finding is of a search from these offsets, which the `past` slides led to. This returns it,
 // or panics if it's wrong. But a census can count more positions than the limit lets a search
-// visit. Unless there's a cage, this then returns a search that was cut short.
+// visit. Unless there's a cage or a knot, this then returns a search that was cut short.
 pub fn Referee.confirm_locked(
   self,
   cluster: Group,
@@ -125,7 +127,10 @@ pub fn Referee.confirm_locked(
   }
 
   limit = min(as_limit(finding.positions), max_positions)
-  if @find_cage(cluster, limit) is not none { return finding }
+  if @find_cage(cluster, limit) is not none or @find_knot(cluster, limit) is not none {
+    return finding
+  }
+
   if is_within(finding.positions, max_positions) {
     if @search(cluster, limit).outcome is not :locked { panic("a short cut called it locked") }
     return finding
@@ -154,11 +159,11 @@ pub fn Referee.confirm_fewest(self, slide_count: Size, max_positions: Int) -> Fi
   }
 }
 
-fn Referee.search(self, cluster: Group, max_positions: Int) -> Finding {
+fn Referee.search(self, cluster: Group, max_positions: Int, max_work: Int = no_limit) -> Finding {
   claim result.is_true_of(as_drawn(@puzzle.pieces, cluster))
 
   offsets = List.filled(@puzzle.pieces.size, geometry.origin)
-  @search_from(cluster, offsets, max_positions, Pace { takes_short_cuts: false })
+  @search_from(cluster, offsets, max_positions, Pace { takes_short_cuts: false, max_work })
 }
 
 fn Referee.search_from(
@@ -169,17 +174,6 @@ fn Referee.search_from(
   pace: Pace,
 ) -> Finding {
   search.find_exit(@puzzle, @masks, cluster, offsets, max_positions, @core_count, pace)
-}
-
-// Says whether the cluster might have a cage. It's quick, and is wrong only by saying yes.
-fn Referee.may_have_cage(self, cluster: Group, offsets: [Point], max_positions: Int) -> Bool {
-  var scout = Scout.new(cluster)
-  if scout.examine(@masks, offsets) is not none { return false }
-  (pieces, limit) = (group.members(cluster), min(max_positions, positions_at_a_glance))
-  pieces.any(cage => pieces.all(piece => {
-    piece == cage
-      or @search(group.only(cage) | group.only(piece), limit).outcome is not :opens(_, _)
-  }))
 }
 
 // Returns the cage with the most cells, or the first of those. That settles a sealed tray in a few

@@ -1,4 +1,3 @@
-import ./counts { no_limit }
 import ./model
 import ./samples
 
@@ -75,10 +74,34 @@ test "a cluster that only looks caged is searched to the end, however little wor
   drawing = samples.sealed(rows.words().list()).replace("eZ", "..")
   with_referee(drawing, referee => {
     offsets = [geometry.origin; 3]
-    expect referee.may_have_cage(0b111, offsets, 99_999)
+    expect referee.may_be_knot(0b111, offsets, 99_999)
     :found(finding) = referee.examine(0b111, offsets, 99_999, each(0, 100_000, no_limit))
       else panic("it has no cage")
     expect finding.outcome is :opens(_, _) and finding == referee.search(0b111, 99_999)
+  })
+}
+
+test "pieces are a knot just when the model's locked pairs and threes join them" (
+  seed: u64,
+  limit: u8,
+) {
+  puzzle = samples.mixed_case(seed)
+  pieces = model.position(puzzle, puzzle.pieces.map(_ => geometry.origin))
+  (masks, cluster, max_positions) = (Masks.new(puzzle), group.first(pieces.size), 1 + Int(limit))
+  referee = Referee.new(puzzle, masks, 1)
+  knot = referee.find_knot(cluster, max_positions)
+  expect knot.map(found => (group.members(found.pair.pieces), small(found.pair.positions)))
+    == model.knot(pieces, max_positions)
+  expect knot is none
+    or referee.may_be_knot(cluster, puzzle.pieces.map(_ => geometry.origin), max_positions)
+}
+
+test "two knots that lie side by side aren't one" {
+  knot = samples.plugged(["ABC."]).replace("y", "Z")
+  other = knot.replace("Z", "Y").replace("z", "y").replace("ABC", "DEF")
+  with_referee("{knot}\n{other}", referee => {
+    expect referee.find_knot(group.first(10), 99) is none
+    expect referee.find_knot(0b10_1000_0111, 99)?.pair.pieces == 0b10_1000_0000
   })
 }
 

@@ -1,6 +1,7 @@
 // The words that the command prints.
 import big
 import ./geometry { Axis }
+import ./group
 import ./picture
 import ./plan { Plan }
 import ./puzzle { Puzzle }
@@ -56,7 +57,7 @@ fn introduction(puzzle: Puzzle) -> Text {
   text
 }
 
-// Only this and `grade_name` say "locked", so that the word never appears without its meaning.
+// A report that says "locked" has this line or a `grade_name`, to give the word's meaning.
 table verdict_line(verdict: Verdict) -> Str {
   :comes_apart => "It comes apart, so it can be assembled."
   :locked      => "It is locked against straight slides of one group at a time. Twisting isn't searched."
@@ -127,6 +128,10 @@ fn stuck_line(stuck: Stuck) -> Text {
     trapped = names(stuck.pieces.filter(placed => placed.index != cage))
     letter = names(stuck.pieces.filter(placed => placed.index == cage))
     "Each of {trapped} is trapped by {letter} alone. Their positions weren't counted."
+  } else if stuck.knot is some(knot) {
+    pair = names(stuck.pieces.filter(placed => knot.pair.pieces & group.only(placed.index) != 0))
+    "Nothing in {together} can come free, and {pair} are locked even by themselves. "
+      + "Their positions weren't counted."
   } else if stuck.positions.to_int() == 1 {
     "Nothing in {together} can slide."
   } else {

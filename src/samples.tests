@@ -246,13 +246,13 @@ pub fn sealed(rows: [Str]) -> Text {
   "{slab}\n{wall}{rows.map(row => "Z{row}Z\n").join("")}{wall}\n{slab}"
 }
 
-// The case, Z, has a way out at the front left, which any cube could take by itself. But a plug, z,
-// is fixed in it, so the pieces move as in a sealed tray, and none traps all the rest.
+// The case, Z, has a way out at each front corner, which any cube could take by itself. But plugs,
+// y and z, are fixed in them, so the pieces move as in a sealed tray, and it takes three to trap
+// one.
 pub fn plugged(rows: [Str]) -> Text {
-  width = rows[0].size
-  plug = "z".pad_end(width, 'Z') + " " + "zz".pad_end(width, 'Z')
-  drawing = sealed("{rows.join(" ")} {plug}".words().list())
-  drawing.replace("zz{"Z".repeat(width - 1)}\nZZZ", "zz{"Z".repeat(width - 1)}\nZZ.")
+  between = "Z".repeat(rows[0].size - 4)
+  drawing = sealed("{rows.join(" ")} zZ{between}Zy zz{between}yy".words().list())
+  drawing.replace("yyZ\nZZZ{between}Z", "yyZ\nZZ.{between}.")
 }
 
 // A sealed tray that's eight cells each way inside. The rows that aren't given are empty.

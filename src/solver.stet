@@ -10,7 +10,7 @@ import ./masks { Masks }
 import ./motion
 import ./plan { Plan }
 import ./puzzle { Puzzle }
-import ./referee { Referee, is_locked_part, traps_the_rest }
+import ./referee { Knot, Referee, is_knot, is_locked_part, traps_the_rest }
 import ./replay { Standing, is_as_drawn, is_loose }
 import ./scout { Exit, Slide }
 import ./search
@@ -20,20 +20,22 @@ import ./step { Placed, Step }
 // few hundredths of a second.
 pub const quick_to_confirm = 100_000
 
-// A cluster that has a cage is counted if that takes no more work than this, which is a second or
-// two. src/ration.stet has the rates.
+// A cluster that has a cage or is a knot is counted if that takes no more work than this, which is
+// a second or two. src/ration.stet has the rates.
 pub const quick_to_count = 2_000_000_000
 
 pub type Verdict = comes_apart | locked | undecided
 
 // A cluster that wasn't split. Unless it's locked, its search was cut short. If it's locked by a
 // cage and wasn't counted, the positions are those that each other piece has alone with the cage.
+// If it's a knot that wasn't counted, they're those of its pair.
 pub data Stuck {
   cluster: Group,
   pieces: List<Placed>,
   is_locked: Bool,
   positions: big.Integer,
   cage: Int? = none,
+  knot: Knot? = none,
 }
 
 // If anything is stuck, the plan has only the steps that lead to it. `is_proved` is false if
@@ -71,6 +73,9 @@ pub fn solve(
   // If a cage is named, it does trap each of the others, and the cluster is locked.
   claim every left in result.stuck { has_true_cage(puzzle, left) }
 
+  // If a pair is named, it is locked by itself, and so is the cluster.
+  claim every left in result.stuck { has_true_knot(puzzle, left) }
+
   // Nothing can come free sooner than in the plan.
   claim if result.is_proved and result.plan.moves_to_split() is some(moves) {
     drawn.holds_for(moves - 1)
@@ -99,7 +104,7 @@ pub fn solve(
       if is_proved and left.is_locked { is_locked_part(puzzle, left.cluster) }
     }
 
-    invariant every left in stuck { has_true_cage(puzzle, left) }
+    invariant every left in stuck { has_true_cage(puzzle, left) and has_true_knot(puzzle, left) }
 
     // Only the first search sets `fewest_moves`, and the plan is compared with it below.
     invariant drawn.holds_for(fewest_moves - 1), bench.pieces.size == puzzle.pieces.size
@@ -116,6 +121,18 @@ pub fn solve(
           is_locked: true,
           positions: cage.positions,
           cage: cage.piece,
+        })
+
+        continue
+      }
+      :knotted(knot) => {
+        positions = positions.add(knot.pair.positions)
+        stuck.push(Stuck {
+          cluster,
+          pieces: bench.select(cluster),
+          is_locked: true,
+          positions: knot.pair.positions,
+          knot,
         })
 
         continue
@@ -180,6 +197,10 @@ spec fn has_true_cage(puzzle: Puzzle, left: Stuck) -> Bool {
   } else {
     true
   }
+}
+
+spec fn has_true_knot(puzzle: Puzzle, left: Stuck) -> Bool {
+  left.knot is not some(knot) or is_knot(puzzle, left.cluster, knot.pair.pieces)
 }
 
 // The search isn't proved to find only real slides, so none of its steps is trusted.

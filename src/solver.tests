@@ -47,11 +47,16 @@ test "it takes apart just what the model can, and the assembly builds what was d
   }
 }
 
-test "a cluster goes uncounted only if the model finds a cage, and nothing else changes" (
+test "a cluster goes uncounted only if the model finds a cage or a knot, and nothing else changes" (
   seed: u64,
 ) {
   var rng = random.new(seed)
-  for puzzle in [samples.random_tray(seed), samples.twin_maze(seed), samples.tricky_puzzle(seed)] {
+  for puzzle in [
+    samples.random_tray(seed),
+    samples.twin_maze(seed),
+    samples.tricky_puzzle(seed),
+    samples.mixed_case(seed),
+  ] {
     (limit, max_work) = (1 + rng.below([30, 3000][rng.below(2)]), rng.below(1 << rng.below(24)))
     (rationed, full) = (
       solve(puzzle, limit, max_work_to_count: max_work),
@@ -60,14 +65,20 @@ test "a cluster goes uncounted only if the model finds a cage, and nothing else 
     expect rationed.plan.disassembly == full.plan.disassembly
       and rationed.stuck.size == full.stuck.size
     for index, left in rationed.stuck {
-      part = Puzzle { pieces: left.pieces.map(placed => placed.piece) }
-      cage = model.cage(model.position(part, left.pieces.map(placed => placed.offset)), limit)
+      cage = model.cage(model_of(left), limit)
       if left.cage is some(named) {
         (place, positions) = cage else panic("the model finds no cage")
         expect left.is_locked and left.pieces.size >= 3
         expect (named, left.positions.to_int()) == (left.pieces[place].index, positions)
+      } else if left.knot is some(knot) {
+        (places, positions) =
+          model.knot(model_of(left), limit) else panic("the model finds no knot")
+        expect left.is_locked and cage is none and left.positions.to_int() == positions
+        expect group.members(knot.pair.pieces) == places.map(place => left.pieces[place].index)
       } else if left.is_locked
-          and (full.stuck[index].cage is not none or not full.stuck[index].is_locked) {
+          and (full.stuck[index].cage is not none
+            or full.stuck[index].knot is not none
+            or not full.stuck[index].is_locked) {
         // With no ration, the search reached the limit before the census had its turn.
         expect left.pieces == full.stuck[index].pieces and not is_within(left.positions, limit)
         samples.expect_true_count(puzzle, left.cluster, left.positions)

@@ -86,7 +86,7 @@ pub fn Judge.tally(self, puzzle: Puzzle, stop: Stop, merges_mirrors: Bool = fals
   Tally { ..tally, is_complete: not search.budget.is_spent() }
 }
 
-// No count of positions is reported, so no work goes into one for a cluster that has a cage.
+// No count of positions is reported, so no work goes into one for a cage or a knot.
 fn Judge.solve(self, puzzle: Puzzle, max_positions: Int) -> Solution {
   solver.solve(puzzle, max_positions, @core_count, @max_to_confirm, max_work_to_count: 0)
 }
@@ -112,7 +112,9 @@ fn Judge.solve_within(self, puzzle: Puzzle, edit budget: Budget) -> Solution? {
 fn visited(solution: Solution, limit: Int) -> Int {
   var positions = copy solution.positions
   for left in solution.stuck {
-    if left.is_locked and left.cage is none and not is_within(left.positions, limit) {
+    if left.knot is some(knot) {
+      positions = positions.sub(left.positions).add(knot.visited)
+    } else if left.is_locked and left.cage is none and not is_within(left.positions, limit) {
       positions = positions.sub(left.positions).add_int(limit)
     }
   }

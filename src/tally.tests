@@ -132,6 +132,12 @@ test "positions that are only counted don't use up the work" {
   expect not budget.is_spent()
 }
 
+test "all of a knot's small searches use up the work, though only one is reported" {
+  knot = Puzzle.parse(samples.plugged(["ABCD", "EFG."]).replace("y", "Z"))
+  solution = Judge { max_positions: no_limit }.solve(knot, no_limit)
+  expect solution.positions.to_int() == 1 and visited(solution, no_limit) >= 1 + 7 * 8
+}
+
 const big_burr: Str = embed "../slow/burrs/3.txt"
 
 test "the work runs out at the same fit on any number of cores" {

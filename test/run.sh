@@ -59,8 +59,8 @@ tray() {
 expect_exit 1 "$PROGRAM" two_trays
 expect_text out 'Searched 10,258,736,801,144,832,001 positions.'
 
-# Any of these unlike tiles could get out by itself, but a plug, P, is fixed in the way.
-plugged() { printf "ZZZZZZZ\nZ$1Z\nZ$2Z\nZPZZZZZ\nZPPZZZZ\nZZ.ZZZZ\n\n"; }
+# Any of these unlike tiles could get out by itself, but plugs, P and Q, are fixed in the ways.
+plugged() { printf "ZZZZZZZ\nZ$1Z\nZ$2Z\nZPZZZQZ\nZPPZQQZ\nZZ.Z.ZZ\n\n"; }
 {
   printf "$slab\nZZZZZZZ\nZZZZZZZ\n\n"
   plugged ABCDE FGHI.

@@ -57,6 +57,33 @@ proof fn caged_pieces_are_locked(pieces: [Piece], cluster: Group, cage: Int) {
   }
 }
 
+// A group that came free would have all of each part or none of it, and so all of both or none.
+proof fn overlapping_parts_are_locked(pieces: [Piece], first: Group, second: Group) {
+  spec both = second | first
+
+  require first & second != 0
+  require as_drawn(pieces, first).is_locked(), as_drawn(pieces, second).is_locked()
+
+  claim as_drawn(pieces, both).is_locked()
+
+  prove every route: Route {
+    every moving: Group {
+      every axis: Axis {
+        if as_drawn(pieces, both).after_all(route.slides) is some(end) {
+          not end.frees(moving, axis)
+        }
+      }
+    }
+  } by {
+    part_can_follow(as_drawn(pieces, both), both, route.slides)
+    locked_part_stays_together(pieces, first, both, route.slides, moving, axis)
+    locked_part_stays_together(pieces, second, both, route.slides, moving, axis)
+    prove if splits(both, moving) {
+      splits(first, moving & first) or splits(second, moving & second)
+    } by bits
+  }
+}
+
 proof fn route_after_slide(start: Position, first: Slide, slides: [Slide]) {
   require start.can_slide(first.moving, first.axis, first.distance)
   claim start.after(first).after_all(slides) == start.after_all([first] + slides)
