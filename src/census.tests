@@ -126,3 +126,28 @@ fn takes_short_cut(puzzle: Puzzle) -> Bool {
   pace = Pace { positions_before_census: 0 }
   search.find_exit(puzzle, Masks.new(puzzle), whole, offsets, 3000, 1, pace).took_short_cut
 }
+
+fn meets_exit(puzzle: Puzzle, budget: Int, limit: Int, crew_count: Size) -> Bool {
+  (masks, offsets) = (Masks.new(puzzle), puzzle.pieces.map(_ => geometry.origin))
+  job = Job.new(puzzle, masks, group.first(offsets.size), offsets, limit, Pace {}, crew_count)
+  twins = Twins.new(puzzle, job.cluster, job.packing)
+  var census = Census.new<4>(job, twins)
+  census.advance(job, twins, budget) == :has_exit
+}
+
+// A search by classes starts when a census says that there's an exit, and changes the report.
+test "the budget and the limit that it takes to meet an exit are the same on any number of cores" {
+  set_time_limit(120s)
+  puzzle = Puzzle.parse(samples.slotted_tray(["BACD", "EFGH", "IJKL", "M..."], "ZZZ."))
+  (ample, is_budget) = (1 << 14, each(true, false))
+  var too_little = 0, enough = ample
+  while enough - too_little > 1 {
+    amount = (too_little + enough) / 2
+    (budget, limit) = if is_budget { (amount, ample) } else { (ample, amount) }
+    is_enough = meets_exit(puzzle, budget, limit, 1)
+    expect meets_exit(puzzle, budget, limit, 5) == is_enough
+    if is_enough { enough = amount } else { too_little = amount }
+  }
+
+  expect 1 < enough < ample
+}
