@@ -56,7 +56,6 @@ fn Referee.find_knot(self, cluster: Group, max_positions: Int) -> Knot? {
   spec pieces = @puzzle.pieces
   var parts = List<Group>(), pairs = List<LockedPair>(), visited = big.Integer.from_int(0)
   for two in @hemmed_pairs(cluster) {
-    invariant are_locked(pieces, parts)
     invariant every pair in pairs {
       is_pair_of(cluster, pair.pieces) and as_drawn(pieces, pair.pieces).is_locked()
     }
@@ -76,8 +75,6 @@ fn Referee.find_knot(self, cluster: Group, max_positions: Int) -> Knot? {
     invariant are_locked(pieces, parts)
 
     for pair in tightest {
-      invariant are_locked(pieces, parts)
-
       // If the three are the whole cluster, their search is the one that this stands in for.
       three = pair.pieces | group.only(piece)
       if three == cluster or are_in_one(parts, three) { continue }
@@ -103,8 +100,6 @@ fn Referee.hemmed_pairs(self, cluster: Group) -> List<Group> {
     invariant every pair in pairs { is_pair_of(cluster, pair) }
 
     for second in members {
-      invariant every pair in pairs { is_pair_of(cluster, pair) }
-
       if second > first and @is_hemmed_in(second, first) { pairs.push(pair_of(first, second)) }
     }
   }
@@ -144,8 +139,6 @@ fn join(edit parts: List<Group>, small: Group, pieces: ProofOnly<List<Piece>>) {
 
   var joined = small
   for part in parts {
-    invariant as_drawn(pieces, joined).is_locked()
-
     if part & joined == 0 { continue }
     proof overlapping_parts_are_locked(pieces, part, joined)
     joined |= part

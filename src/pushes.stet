@@ -18,8 +18,6 @@ pub fn list(masks: Masks, cluster: Group, offsets: [Point]) -> List<Slide> {
     ways.measure(masks, members, offsets, axis, here)
     var distance = 1
     while members.any(piece => ways.near.pushed_by(piece) != cluster) {
-      invariant ways.describe(here, axis, distance)
-
       for piece in members {
         for moving in [ways.near.pushed_by(piece), cluster & ~ways.near.pushing(piece)] {
           if moving != 0 and moving != cluster { pushes.add(Slide { moving, axis, distance }) }
