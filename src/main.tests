@@ -228,6 +228,8 @@ test "bad input is refused, with its line" with scenarios {
     expect run_command("x") == refusal(`"x": no such file or folder`)
     expect run_command("", input: ['A', 'B', '\n', 'A', 0xff])
       == refusal("line 2, column 2: expected a letter from A to Z or a to z, or a period")
+    expect run_command("", input: "AB\nA#\n")
+      == refusal("line 2, column 2: expected a letter from A to Z or a to z, or a period")
     expect run_command("", input: "AB\nA")
       == refusal("line 2: this row has 1 cell, but the first has 2")
     expect run_command("", input: "A\n\nB\nB")
@@ -733,4 +735,175 @@ test "so is a chain, if the limit is enough for two links" with scenarios {
 
     expect run_command("--max-positions 44", input: chain).exit_code == 3
   })
+}
+
+test "a group comes free first, and each side is then taken apart and drawn by itself"
+    with scenarios {
+  with_tool(() => {
+    solid = "AAAACCCC AAAACCCC AAAACCCC"
+    two_latches = layers([solid, "AAAACCCC AB.ACD.C AA.ACC.C", solid])
+    expect run_command("", input: two_latches) == CommandResult {
+      exit_code: 0,
+      stdout: """
+        4 pieces, 8 wide, 3 deep and 3 high.
+        It comes apart, so it can be assembled.
+        The first group, A+B, comes free on move 1. Nothing can come free sooner.
+        In this plan the first piece, B, comes free on move 3.
+        This plan takes 5 moves in all (1.2.2).
+        Searched 5 positions.
+
+        Disassembly
+        Carry each freed piece or group away before the next step.
+           1. Slide A+B up 3, to free it from C+D.
+           2. Slide B right 1.
+           3. Slide B forward 2, to free it from A.
+           4. Slide D right 1.
+           5. Slide D forward 2, to free it from C.
+
+        Assembly
+        Each drawing shows the step's result from above, with the back row first and layer 1 lowest.
+
+           1. Slide D back 2, to join it to C.
+              layer 1  layer 2  layer 3
+              CCCC     CCCC     CCCC
+              CCCC     C.DC     CCCC
+              CCCC     CC.C     CCCC
+
+           2. Slide D left 1.
+              layer 1  layer 2  layer 3
+              CCCC     CCCC     CCCC
+              CCCC     CD.C     CCCC
+              CCCC     CC.C     CCCC
+
+           3. Slide B back 2, to join it to A.
+              layer 1  layer 2  layer 3
+              AAAA     AAAA     AAAA
+              AAAA     A.BA     AAAA
+              AAAA     AA.A     AAAA
+
+           4. Slide B left 1.
+              layer 1  layer 2  layer 3
+              AAAA     AAAA     AAAA
+              AAAA     AB.A     AAAA
+              AAAA     AA.A     AAAA
+
+           5. Slide A+B down 3, to join it to C+D.
+              layer 1   layer 2   layer 3
+              AAAACCCC  AAAACCCC  AAAACCCC
+              AAAACCCC  AB.ACD.C  AAAACCCC
+              AAAACCCC  AA.ACC.C  AAAACCCC
+
+        """,
+    }
+  })
+}
+
+// The lid, Y, is locked in the box, Z, but it takes both to trap the cube, A.
+const cube_under_lid = layers([
+  "ZZZZZ ZZZZZ ZZZZZ ZZZZZ",
+  "ZZZZZ ZA..Z Z...Z ZZZZZ",
+  "ZZZZZ ZYYYZ ZYYYZ ZZZZZ",
+  "ZZZZZ Z..ZZ Z...Z ZZZZZ",
+])
+
+test "three pieces that are joined only by being locked together get their count" with scenarios {
+  with_tool(() => {
+    expect run_command("--brief", input: cube_under_lid) == CommandResult {
+      exit_code: 1,
+      stdout: """
+        3 pieces, 5 wide, 4 deep and 4 high.
+        {locked_line}
+        Searched 6 positions.
+
+        A+Y+Z can reach 6 positions, and none frees anything.
+
+        """,
+    }
+  })
+}
+
+test "three pieces that are joined only by being locked together are undecided at the limit"
+    with scenarios {
+  with_tool(() => {
+    expect run_command("--brief --max-positions 2", input: cube_under_lid) == CommandResult {
+      exit_code: 3,
+      stdout: """
+        3 pieces, 5 wide, 4 deep and 4 high.
+        Undecided: the search reached its limit of positions.
+        Searched 3 positions.
+
+        The search of A+Y+Z was cut short, with nothing free yet.
+
+        """,
+    }
+  })
+}
+
+test "a design is locked if one cluster is, though another's search was cut short" with scenarios {
+  with_tool(() => {
+    solid = "YYYZZZZZZ YYYZZZZZZ YYYZZZZZZ"
+    two_cases = layers([solid, "YYYZZZZZZ YBYZA...Z YYYZZZZZZ", solid])
+    expect run_command("--brief --max-positions 3", input: two_cases) == CommandResult {
+      exit_code: 1,
+      stdout: """
+        4 pieces, 9 wide, 3 deep and 3 high.
+        {locked_line}
+        The first group, B+Y, comes free on move 1. Nothing can come free sooner.
+        Searched 6 positions.
+
+        Disassembly, as far as it goes
+           1. Slide B+Y down 3, to free it from A+Z.
+
+        Nothing in B+Y can slide.
+
+        The search of A+Z was cut short, with nothing free yet.
+
+        """,
+    }
+  })
+}
+
+test "with --merge-mirrors, nothing is merged if a handed piece has no partner" with scenarios {
+  drawing = "// B is handed, and has no partner.\n" + layers(["..C BAA", "BBC BA."])
+  expect_fits("--merge-mirrors", drawing, 0, """
+    3 pieces, 3 wide, 2 deep and 2 high.
+    Mirror images are counted as one.
+    Found 8 fits, and there are no more.
+    Level 1: 8 (includes the drawn fit)
+    Other fits can be assembled, but none is easier.
+
+    // Level 1
+    ..A
+    BBA
+
+    CBA
+    CB.
+
+    """)
+}
+
+test "with --merge-mirrors, the Soma cube's shown fit is the first of its turns and reflections"
+    with scenarios {
+  drawing = layers(["VZT ZZP ZPP", "VTT VBB AAP", "LLT LAB LAB"])
+  expect_fits("--merge-mirrors", drawing, 0, """
+    7 pieces, 3 wide, 3 deep and 3 high.
+    Mirror images are counted as one.
+    Found 240 fits, and there are no more.
+    Level 1: 240 (includes the drawn fit)
+    Other fits can be assembled, but none is easier.
+
+    // Level 1
+    AAB
+    ABB
+    LLL
+
+    PAB
+    PPT
+    LZZ
+
+    VVT
+    PVT
+    ZZT
+
+    """)
 }
