@@ -19,7 +19,35 @@ part knots, proofs/referee
 // with it.
 pub data Cage { piece: Int, positions: big.Integer } where positions.sign() >= 0
 
-pub type Ruling = found(Finding) | trapped(Cage) | knotted(Knot)
+// Why a cluster wasn't split. Each case but the last means that it's locked.
+pub type Ending =
+  | counted(positions: big.Integer)  // It can reach just this many.
+  | trapped(Cage)
+  | knotted(Knot)
+  | cut_short(searched: big.Integer)
+
+pub fn Ending.is_locked(self) -> Bool { self is not :cut_short(_) }
+
+// Returns what the cluster adds to the report's total of positions.
+pub fn Ending.searched(self) -> big.Integer {
+  match self {
+    :counted(positions) | :cut_short(positions) => positions
+    :trapped(cage) => cage.positions
+    :knotted(knot) => knot.pair.positions
+  }
+}
+
+// Returns about how many positions it took to find this out, under this limit. A census can count
+// more than the limit, but never visits more.
+pub fn Ending.visited(self, limit: Int) -> big.Integer {
+  match self {
+    :counted(positions) if not is_within(positions, limit) => big.Integer.from_int(limit)
+    :knotted(knot) => knot.visited
+    :counted(_) | :trapped(_) | :cut_short(_) => @searched()
+  }
+}
+
+pub type Ruling = found(Finding) | stuck(Ending)
 
 pub type Referee { pub readonly puzzle: read Puzzle, masks: read Masks, core_count: Size }
   claim @masks.pieces == @puzzle.pieces
@@ -44,6 +72,16 @@ pub spec fn traps_the_rest(puzzle: Puzzle, cluster: Group, cage: Int) -> Bool {
     if has_bit(cluster, piece) and piece != cage {
       as_drawn(puzzle.pieces, pair(cage, piece)).is_locked()
     }
+  }
+}
+
+// A cage or a pair that the ending names is what it's said to be, and the cluster is then locked.
+pub spec fn names_truly(puzzle: Puzzle, cluster: Group, ending: Ending) -> Bool {
+  match ending {
+    :trapped(cage) =>
+      traps_the_rest(puzzle, cluster, cage.piece) and is_locked_part(puzzle, cluster)
+    :knotted(knot) => is_knot(puzzle, cluster, knot.pair.pieces) and is_locked_part(puzzle, cluster)
+    :counted(_) | :cut_short(_) => true
   }
 }
 
@@ -84,19 +122,15 @@ pub fn Referee.examine(
   }
 
   claim if result is :found(finding) { search.find_exit returned finding }
-  claim if result is :trapped(cage) {
-    traps_the_rest(@puzzle, cluster, cage.piece) and is_locked_part(@puzzle, cluster)
-  }
-
-  claim if result is :knotted(knot) {
-    is_knot(@puzzle, cluster, knot.pair.pieces) and is_locked_part(@puzzle, cluster)
+  claim if result is :stuck(ending) {
+    ending is :trapped(_) | :knotted(_) and names_truly(@puzzle, cluster, ending)
   }
 
   if cluster.count_ones() >= 3 and @may_be_knot(cluster, offsets, max_positions) {
     finding = @search_from(cluster, offsets, max_positions, Pace { max_work })
     if finding.outcome is not :cut_short { return :found(finding) }
-    if @find_cage(cluster, max_positions) is some(cage) { return :trapped(cage) }
-    if @find_knot(cluster, max_positions) is some(knot) { return :knotted(knot) }
+    if @find_cage(cluster, max_positions) is some(cage) { return :stuck(:trapped(cage)) }
+    if @find_knot(cluster, max_positions) is some(knot) { return :stuck(:knotted(knot)) }
   }
 
   :found(@search_from(cluster, offsets, max_positions, Pace {}))

@@ -122,20 +122,21 @@ fn moves_per_split(steps: [Step]) -> Text {
 
 fn stuck_line(stuck: Stuck) -> Text {
   together = names(stuck.pieces)
-  if not stuck.is_locked {
-    "The search of {together} was cut short, with nothing free yet."
-  } else if stuck.cage is some(cage) {
-    trapped = names(stuck.pieces.filter(placed => placed.index != cage))
-    letter = names(stuck.pieces.filter(placed => placed.index == cage))
-    "Each of {trapped} is trapped by {letter} alone. Their positions weren't counted."
-  } else if stuck.knot is some(knot) {
-    pair = names(stuck.pieces.filter(placed => knot.pair.pieces & group.only(placed.index) != 0))
-    "Nothing in {together} can come free, and {pair} are locked even by themselves. "
-      + "Their positions weren't counted."
-  } else if stuck.positions.to_int() == 1 {
-    "Nothing in {together} can slide."
-  } else {
-    "{together} can reach {position_count(stuck.positions)}, and none frees anything."
+  match stuck.ending {
+    :counted(positions) if positions.to_int() == 1 => "Nothing in {together} can slide."
+    :counted(positions) =>
+      "{together} can reach {position_count(positions)}, and none frees anything."
+    :trapped(cage) => {
+      trapped = names(stuck.pieces.filter(placed => placed.index != cage.piece))
+      letter = names(stuck.pieces.filter(placed => placed.index == cage.piece))
+      "Each of {trapped} is trapped by {letter} alone. Their positions weren't counted."
+    }
+    :knotted(knot) => {
+      pair = names(stuck.pieces.filter(placed => knot.pair.pieces & group.only(placed.index) != 0))
+      "Nothing in {together} can come free, and {pair} are locked even by themselves. "
+        + "Their positions weren't counted."
+    }
+    :cut_short(_) => "The search of {together} was cut short, with nothing free yet."
   }
 }
 

@@ -10,7 +10,7 @@ import ./masks { Masks }
 import ./motion
 import ./plan { Plan }
 import ./puzzle { Puzzle }
-import ./referee { Knot, Referee, is_knot, is_locked_part, traps_the_rest }
+import ./referee { Ending, Referee, is_locked_part, names_truly }
 import ./replay { Standing, is_as_drawn, is_loose }
 import ./scout { Exit, Slide }
 import ./search
@@ -26,17 +26,8 @@ pub const quick_to_count = 2_000_000_000
 
 pub type Verdict = comes_apart | locked | undecided
 
-// A cluster that wasn't split. Unless it's locked, its search was cut short. If it's locked by a
-// cage and wasn't counted, the positions are those that each other piece has alone with the cage.
-// If it's a knot that wasn't counted, they're those of its pair.
-pub data Stuck {
-  cluster: Group,
-  pieces: List<Placed>,
-  is_locked: Bool,
-  positions: big.Integer,
-  cage: Int? = none,
-  knot: Knot? = none,
-}
+// A cluster that wasn't split, with its pieces where the plan leaves them.
+pub data Stuck { cluster: Group, pieces: List<Placed>, ending: Ending }
 
 // If anything is stuck, the plan has only the steps that lead to it. `is_proved` is false if
 // "locked" or the first count of moves came from a short cut, and wasn't confirmed.
@@ -44,7 +35,7 @@ pub data Solution { plan: Plan, stuck: List<Stuck>, positions: big.Integer, is_p
 
 pub fn Solution.verdict(self) -> Verdict {
   if @stuck.is_empty() { return :comes_apart }
-  if @stuck.any(stuck => stuck.is_locked) { :locked } else { :undecided }
+  if @stuck.any(stuck => stuck.ending.is_locked()) { :locked } else { :undecided }
 }
 
 // The limits are for each cluster's search.
@@ -67,14 +58,12 @@ pub fn solve(
   }
 
   claim every left in result.stuck {
-    if result.is_proved and left.is_locked { is_locked_part(puzzle, left.cluster) }
+    if result.is_proved and left.ending.is_locked() { is_locked_part(puzzle, left.cluster) }
   }
 
-  // If a cage is named, it does trap each of the others, and the cluster is locked.
-  claim every left in result.stuck { has_true_cage(puzzle, left) }
-
-  // If a pair is named, it is locked by itself, and so is the cluster.
-  claim every left in result.stuck { has_true_knot(puzzle, left) }
+  // A cage that's named does trap each of the others, and a pair that's named is locked by itself.
+  // Either way, the cluster is locked.
+  claim every left in result.stuck { names_truly(puzzle, left.cluster, left.ending) }
 
   // Nothing can come free sooner than in the plan.
   claim if result.is_proved and result.plan.moves_to_split() is some(moves) {
@@ -101,10 +90,10 @@ pub fn solve(
       is_proved or (positions.value() > max_to_confirm and max_to_confirm != no_limit)
     invariant is_proved or any search.find_exit returned finding { finding.took_short_cut }
     invariant every left in stuck {
-      if is_proved and left.is_locked { is_locked_part(puzzle, left.cluster) }
+      if is_proved and left.ending.is_locked() { is_locked_part(puzzle, left.cluster) }
     }
 
-    invariant every left in stuck { has_true_cage(puzzle, left) and has_true_knot(puzzle, left) }
+    invariant every left in stuck { names_truly(puzzle, left.cluster, left.ending) }
 
     // Only the first search sets `fewest_moves`, and the plan is compared with it below.
     invariant drawn.holds_for(fewest_moves - 1), bench.pieces.size == puzzle.pieces.size
@@ -113,28 +102,9 @@ pub fn solve(
     offsets = bench.pieces.map(placed => placed.offset)
     var finding = match referee.examine(cluster, offsets, max_positions, max_work_to_count) {
       :found(found) => found
-      :trapped(cage) => {
-        positions = positions.add(cage.positions)
-        stuck.push(Stuck {
-          cluster,
-          pieces: bench.select(cluster),
-          is_locked: true,
-          positions: cage.positions,
-          cage: cage.piece,
-        })
-
-        continue
-      }
-      :knotted(knot) => {
-        positions = positions.add(knot.pair.positions)
-        stuck.push(Stuck {
-          cluster,
-          pieces: bench.select(cluster),
-          is_locked: true,
-          positions: knot.pair.positions,
-          knot,
-        })
-
+      :stuck(ending) => {
+        positions = positions.add(ending.searched())
+        stuck.push(Stuck { cluster, pieces: bench.select(cluster), ending })
         continue
       }
     }
@@ -160,27 +130,21 @@ pub fn solve(
     }
 
     positions = positions.add(finding.positions)
-    match finding.outcome {
-      :opens(slides, exit) => {
-        freed = bench.split(cluster, slides, exit)
-        waiting += [cluster & ~freed, freed]
-      }
-      :locked => {
-        if not can_confirm { is_proved = false }
-        stuck.push(Stuck {
-          cluster,
-          pieces: bench.select(cluster),
-          is_locked: true,
-          positions: finding.positions,
-        })
-      }
-      :cut_short => stuck.push(Stuck {
-        cluster,
-        pieces: bench.select(cluster),
-        is_locked: false,
-        positions: finding.positions,
-      })
+    if finding.outcome is :opens(slides, exit) {
+      freed = bench.split(cluster, slides, exit)
+      waiting += [cluster & ~freed, freed]
+      continue
     }
+
+    is_locked = finding.outcome is :locked
+    if is_locked and not can_confirm { is_proved = false }
+    ending: Ending = if is_locked {
+      :counted(finding.positions)
+    } else {
+      :cut_short(finding.positions)
+    }
+
+    stuck.push(Stuck { cluster, pieces: bench.select(cluster), ending })
   }
 
   plan = checked_plan(puzzle, take bench.steps, stuck)
@@ -189,18 +153,6 @@ pub fn solve(
   }
 
   Solution { plan, stuck, positions, is_proved }
-}
-
-spec fn has_true_cage(puzzle: Puzzle, left: Stuck) -> Bool {
-  if left.cage is some(cage) {
-    traps_the_rest(puzzle, left.cluster, cage) and is_locked_part(puzzle, left.cluster)
-  } else {
-    true
-  }
-}
-
-spec fn has_true_knot(puzzle: Puzzle, left: Stuck) -> Bool {
-  left.knot is not some(knot) or is_knot(puzzle, left.cluster, knot.pair.pieces)
 }
 
 // The search isn't proved to find only real slides, so none of its steps is trusted.

@@ -66,48 +66,57 @@ test "a cluster goes uncounted only if the model finds a cage or a knot, and not
       and rationed.stuck.size == full.stuck.size
     for index, left in rationed.stuck {
       cage = model.cage(model_of(left), limit)
-      if left.cage is some(named) {
-        (place, positions) = cage else panic("the model finds no cage")
-        expect left.is_locked and left.pieces.size >= 3
-        expect (named, left.positions.to_int()) == (left.pieces[place].index, positions)
-      } else if left.knot is some(knot) {
-        (places, positions) =
-          model.knot(model_of(left), limit) else panic("the model finds no knot")
-        expect left.is_locked and cage is none and left.positions.to_int() == positions
-        expect group.members(knot.pair.pieces) == places.map(place => left.pieces[place].index)
-      } else if left.is_locked
-          and (full.stuck[index].cage is not none
-            or full.stuck[index].knot is not none
-            or not full.stuck[index].is_locked) {
-        // With no ration, the search reached the limit before the census had its turn.
-        expect left.pieces == full.stuck[index].pieces and not is_within(left.positions, limit)
-        samples.expect_true_count(puzzle, left.cluster, left.positions)
-      } else {
-        expect left == full.stuck[index]
-        expect left.is_locked or left.pieces.size == 2 or cage is none
+      unrationed = full.stuck[index]
+      match left.ending {
+        :trapped(named) => {
+          (place, positions) = cage else panic("the model finds no cage")
+          expect left.pieces.size >= 3
+          expect (named.piece, named.positions.to_int()) == (left.pieces[place].index, positions)
+        }
+        :knotted(knot) => {
+          (places, positions) =
+            model.knot(model_of(left), limit) else panic("the model finds no knot")
+          expect cage is none and knot.pair.positions.to_int() == positions
+          expect group.members(knot.pair.pieces) == places.map(place => left.pieces[place].index)
+        }
+        :counted(positions) if unrationed.ending is not :counted(_) => {
+          // With no ration, the search reached the limit before the census had its turn.
+          expect left.pieces == unrationed.pieces and not is_within(positions, limit)
+          samples.expect_true_count(puzzle, left.cluster, positions)
+        }
+        :counted(_) => expect left == unrationed
+        :cut_short(_) => {
+          expect left == unrationed
+          expect left.pieces.size == 2 or cage is none
+        }
       }
     }
   }
 }
 
+fn counted(positions: Int) -> Ending { :counted(big.Integer.from_int(positions)) }
+
+fn trapped(cage: Int, positions: Int) -> Ending {
+  :trapped(referee.Cage { piece: cage, positions: big.Integer.from_int(positions) })
+}
+
 test "two pieces are counted however much work that takes, and three needn't be" {
-  (row, cage) = each(("A...", none), ("AB..", some(2)))
-  expect solve(Puzzle.parse(samples.sealed([row])), no_limit, max_work_to_count: 0).stuck[0].cage
-    == cage
+  (row, ending) = each(("A...", counted(4)), ("AB..", trapped(2, 4 + 4)))
+  solution = solve(Puzzle.parse(samples.sealed([row])), no_limit, max_work_to_count: 0)
+  expect solution.stuck[0].ending == ending
 }
 
 test "a census has its turn when the search runs out of work, but not when it reaches the limit" {
   cubes = Puzzle.parse(samples.sealed(["AB..", "....", "....", "...."]))
-  (max_work, cage, positions) = each((60_000, none, 16 * 15), (no_limit, some(2), 16 + 16))
-  left = solve(cubes, 200, max_work_to_count: max_work).stuck[0]
-  expect left.is_locked and left.cage == cage and left.positions.to_int() == positions
+  (max_work, ending) = each((60_000, counted(16 * 15)), (no_limit, trapped(2, 16 + 16)))
+  expect solve(cubes, 200, max_work_to_count: max_work).stuck[0].ending == ending
 }
 
 test "a locked part is found after other pieces have come away" {
   solution = solve(Puzzle.parse(samples.sealed(["A."]) + "\nBB..\n....\n....\n"), no_limit)
   expect solution.verdict() == :locked
   expect solution.plan.disassembly.map(taken => letters(taken.moving)) == ["B"]
-  expect solution.stuck.map(stuck => (letters(stuck.pieces), "{stuck.positions}")) == [("AZ", "2")]
+  expect solution.stuck.map(stuck => (letters(stuck.pieces), stuck.ending)) == [("AZ", counted(2))]
 }
 
 test "a limit leaves the verdict undecided, unless another part is locked" {
@@ -165,7 +174,7 @@ test "a cluster is left undecided only if its locked pairs and threes don't join
   for puzzle in [samples.mixed_case(seed), samples.mixed_case(~seed), samples.tricky_puzzle(seed)] {
     limit = 1 + rng.below(20)
     for left in solve(puzzle, limit).stuck {
-      expect left.is_locked or model.knot(model_of(left), limit) is none
+      expect left.ending.is_locked() or model.knot(model_of(left), limit) is none
     }
   }
 }

@@ -1,6 +1,6 @@
 // Judges each fit as if it had been drawn, and says what that means for the design.
 import ./budget { Budget }
-import ./counts { is_within, no_limit }
+import ./counts { no_limit }
 import ./fit { Fit, is_fit_of }
 import ./fit_search { FitSearch }
 import ./outline { Outline }
@@ -108,15 +108,11 @@ fn Judge.solve_within(self, puzzle: Puzzle, edit budget: Budget) -> Solution? {
   }
 }
 
-// Returns about how many positions were visited. Those of a locked cluster were within the limit.
+// Returns about how many positions were visited, which isn't always how many were searched.
 fn visited(solution: Solution, limit: Int) -> Int {
   var positions = copy solution.positions
   for left in solution.stuck {
-    if left.knot is some(knot) {
-      positions = positions.sub(left.positions).add(knot.visited)
-    } else if left.is_locked and left.cage is none and not is_within(left.positions, limit) {
-      positions = positions.sub(left.positions).add_int(limit)
-    }
+    positions = positions.sub(left.ending.searched()).add(left.ending.visited(limit))
   }
 
   positions.to_int() else panic("only a census counts more positions than fit in an Int")
