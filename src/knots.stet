@@ -29,13 +29,13 @@ pub spec fn is_knot(puzzle: Puzzle, cluster: Group, pair: Group) -> Bool {
 
 // Says whether each piece might be in a locked pair or three, as it is if the cluster is a knot or
 // has a cage. It's quick, and is wrong only by saying yes.
-fn Referee.may_be_knot(self, cluster: Group, offsets: [Point], max_positions: Int) -> Bool {
+fn Referee.may_have_cage_or_be_knot(self, cluster: Group, offsets: [Point]) -> Bool {
   pairs = @hemmed_pairs(cluster)
   if pairs.is_empty() { return false }
   var scout = Scout.new(cluster)
   if scout.examine(@masks, offsets) is not none { return false }
-  (for_pair, for_three) =
-    (min(max_positions, pair_at_a_glance), min(max_positions, three_at_a_glance))
+  for_pair = min(@terms.max_positions, pair_at_a_glance)
+  for_three = min(@terms.max_positions, three_at_a_glance)
   group.members(cluster).all(piece => {
     own = group.only(piece)
     pairs.any(pair => pair & own != 0 and @may_be_locked(pair, for_pair))

@@ -8,6 +8,7 @@ import system
 import ./budget
 import ./counts { no_limit }
 import ./puzzle { Puzzle }
+import ./referee
 import ./report
 import ./solver { Verdict }
 import ./tally { Conclusion, Judge, Stop }
@@ -77,7 +78,7 @@ fn main() -> u8 {
   drawing = io.reader_or_stdin(options.file?.path()).read_all() catch e { return complain("{e}") }
   puzzle = Puzzle.parse(drawing.utf8_lossy()) catch e { return complain(e.message()) }
   max_positions = options.max_positions else no_limit
-  max_to_confirm = if options.verify { no_limit } else { solver.quick_to_confirm }
+  max_to_confirm = if options.verify { no_limit } else { referee.quick_to_confirm }
   if options.fits {
     judge = Judge { max_positions, core_count: cores.count(), max_to_confirm }
     stop = options.max_fits.map(count => Stop.after_fits(count)) else :after_work(budget.fixed_work)

@@ -1,6 +1,7 @@
-// Turns what a search found into a fact about the drawing. The answer of a short cut, which isn't
-// proved, is confirmed by a search that takes none. A cluster that's too large to search is still
-// locked if one of its pieces traps all the others, or if it's a knot (src/knots.stet).
+// Rules on one cluster at a time, and turns what its search found into a fact about the drawing.
+// The answer of a short cut, which isn't proved, is confirmed by a search that takes none. A
+// cluster that's too large to search is still locked if one of its pieces traps all the others, or
+// if it's a knot (src/knots.stet).
 import big
 import ./counts { as_limit, is_within, no_limit }
 import ./geometry { Axis, Point }
@@ -10,10 +11,25 @@ import ./motion { Position, Route, as_drawn }
 import ./puzzle { Piece, Puzzle }
 import ./reach
 import ./rounds { Pace }
-import ./scout { Scout, Slide }
+import ./scout { Exit, Scout, Slide }
 import ./search { Finding }
 
 part knots, proofs/referee
+
+// A short cut's answer is confirmed if it's about no more positions than this, which takes up to a
+// few hundredths of a second.
+pub const quick_to_confirm = 100_000
+
+// A cluster that has a cage or is a knot is counted if that takes no more work than this, which is
+// a second or two. src/ration.stet has the rates.
+pub const quick_to_count = 2_000_000_000
+
+// What each cluster is allowed.
+pub data Terms {
+  max_positions: Int = no_limit,
+  max_to_confirm: Int = quick_to_confirm,
+  max_work_to_count: Int = quick_to_count,
+}
 
 // A piece that traps every other in its cluster, and the sum of the positions that each has alone
 // with it.
@@ -47,16 +63,35 @@ pub fn Ending.visited(self, limit: Int) -> big.Integer {
   }
 }
 
-pub type Ruling = found(Finding) | stuck(Ending)
+// The slides lead to the exit.
+pub data Split { slides: List<Slide>, exit: Exit, searched: big.Integer }
 
-pub type Referee { pub readonly puzzle: read Puzzle, masks: read Masks, core_count: Size }
+pub type Fate = splits(Split) | stuck(Ending)
+
+pub fn Fate.searched(self) -> big.Integer {
+  match self {
+    :splits(split) => split.searched
+    :stuck(ending) => ending.searched()
+  }
+}
+
+// `is_proved` is false if "locked", or the drawing's count of moves, came from a short cut and
+// wasn't confirmed.
+pub data Ruling { fate: Fate, is_proved: Bool = true }
+
+pub type Referee {
+  pub readonly puzzle: read Puzzle,
+  masks: read Masks,
+  core_count: Size,
+  pub readonly terms: Terms,
+}
   claim @masks.pieces == @puzzle.pieces
 
-pub fn Referee.new(puzzle: Puzzle, masks: Masks, core_count: Size) -> Referee {
+pub fn Referee.new(puzzle: Puzzle, masks: Masks, core_count: Size, terms: Terms) -> Referee {
   proved require masks.pieces == puzzle.pieces
-  claim result.puzzle == puzzle
+  claim result.puzzle == puzzle, result.terms == terms
 
-  Referee { puzzle, masks, core_count }
+  Referee { puzzle, masks, core_count, terms }
 }
 
 // No series of slides from the drawing parts these pieces, of which there are two or more.
@@ -107,42 +142,109 @@ pub proof fn locked_part_stays_together(
   }
 }
 
-// Searches the cluster from these offsets. If it has a cage or is a knot, the search can only count
-// positions, so it's given up once it has done `max_work`.
-pub fn Referee.examine(
-  self,
-  cluster: Group,
-  offsets: [Point],
-  max_positions: Int,
-  max_work: Int,
-) -> Ruling {
-  require cluster.bit_width() <= @puzzle.pieces.size
-  claim if result is :found(finding) {
-    finding.took_short_cut or finding.is_true_of(motion.position(@puzzle.pieces, cluster, offsets))
+// What a ruling promises about a cluster that starts at these offsets.
+pub spec fn Referee.is_sound(self, ruling: Ruling, cluster: Group, offsets: [Point]) -> Bool {
+  match ruling.fate {
+    :splits(split) => if ruling.is_proved and @is_drawing(cluster, offsets) {
+      motion.whole_drawing(@puzzle.pieces).holds_for(split.slides.size)
+    } else {
+      true
+    }
+    :stuck(ending) => names_truly(@puzzle, cluster, ending)
+      and (not (ruling.is_proved and ending.is_locked()) or is_locked_part(@puzzle, cluster))
   }
-
-  claim if result is :found(finding) { search.find_exit returned finding }
-  claim if result is :stuck(ending) {
-    ending is :trapped(_) | :knotted(_) and names_truly(@puzzle, cluster, ending)
-  }
-
-  if cluster.count_ones() >= 3 and @may_be_knot(cluster, offsets, max_positions) {
-    finding = @search_from(cluster, offsets, max_positions, Pace { max_work })
-    if finding.outcome is not :cut_short { return :found(finding) }
-    if @find_cage(cluster, max_positions) is some(cage) { return :stuck(:trapped(cage)) }
-    if @find_knot(cluster, max_positions) is some(knot) { return :stuck(:knotted(knot)) }
-  }
-
-  :found(@search_from(cluster, offsets, max_positions, Pace {}))
 }
 
-// The finding is of a search from these offsets, which the `past` slides led to. This returns it,
-// or panics if it's wrong. But a census can count more positions than the limit lets a search
-// visit. Unless there's a cage or a knot, this then returns a search that was cut short.
-pub fn Referee.confirm_locked(
+pub spec fn Terms.is_too_many_to_confirm(self, positions: big.Integer) -> Bool {
+  @max_to_confirm != no_limit and positions.value() > @max_to_confirm
+}
+
+// Says whether this is the whole puzzle, with every piece where it was drawn.
+pub fn Referee.is_drawing(self, cluster: Group, offsets: [Point]) -> Bool {
+  cluster == group.first(@puzzle.pieces.size) and offsets.all(offset => offset == geometry.origin)
+}
+
+// Searches the cluster from these offsets, which the `past` slides led to. If it has a cage or is a
+// knot, the search can only count positions, so its work is rationed.
+pub fn Referee.rule(self, cluster: Group, offsets: [Point], past: [Slide]) -> Ruling {
+  require cluster.count_ones() >= 2,
+    cluster.bit_width() <= @puzzle.pieces.size,
+    offsets.size == @puzzle.pieces.size
+  claim @is_sound(result, cluster, offsets), result.fate.searched().value() >= 0
+
+  // Only a short cut through too many positions leaves it unproved.
+  claim if not result.is_proved {
+    @terms.is_too_many_to_confirm(result.fate.searched())
+      and any search.find_exit returned finding { finding.took_short_cut }
+  }
+
+  Terms { max_positions, max_work_to_count, .. } = @terms
+  if cluster.count_ones() >= 3 and @may_have_cage_or_be_knot(cluster, offsets) {
+    finding = @search_from(cluster, offsets, max_positions, Pace { max_work: max_work_to_count })
+    if finding.outcome is not :cut_short { return @rule_on(finding, cluster, offsets, past) }
+    if @find_cage(cluster, max_positions) is some(cage) {
+      return Ruling { fate: :stuck(:trapped(cage)) }
+    }
+
+    if @find_knot(cluster, max_positions) is some(knot) {
+      return Ruling { fate: :stuck(:knotted(knot)) }
+    }
+  }
+
+  @rule_on(@search_from(cluster, offsets, max_positions, Pace {}), cluster, offsets, past)
+}
+
+// Confirms a finding that the cluster is locked, or of the drawing's count of moves, unless it came
+// from a short cut through too many positions. A later cluster's count of moves isn't confirmed.
+fn Referee.rule_on(
   self,
-  cluster: Group,
   take finding: Finding,
+  cluster: Group,
+  offsets: [Point],
+  past: [Slide],
+) -> Ruling {
+  proved require cluster.count_ones() >= 2,
+    cluster.bit_width() <= @puzzle.pieces.size,
+    offsets.size == @puzzle.pieces.size
+  proved require finding.took_short_cut
+    or finding.is_true_of(motion.position(@puzzle.pieces, cluster, offsets))
+  claim @is_sound(result, cluster, offsets), result.fate.searched().value() >= 0
+  claim if not result.is_proved {
+    old finding.took_short_cut and @terms.is_too_many_to_confirm(result.fate.searched())
+  }
+
+  is_first_split = finding.outcome is :opens(_, _) and @is_drawing(cluster, offsets)
+  if not (is_first_split or finding.outcome is :locked) { return Ruling { fate: fate_of(finding) } }
+  if finding.took_short_cut and not is_within(finding.positions, @terms.max_to_confirm) {
+    return Ruling { fate: fate_of(finding), is_proved: false }
+  }
+
+  if is_first_split {
+    prove motion.position(@puzzle.pieces, cluster, offsets) == motion.whole_drawing(@puzzle.pieces)
+    return Ruling { fate: fate_of(@confirm_fewest(finding, @terms.max_positions)) }
+  }
+
+  // A small count is quick to confirm, so a low limit needn't lose it.
+  is_small = is_within(finding.positions, quick_to_confirm)
+  limit = if is_small { no_limit } else { @terms.max_positions }
+  Ruling { fate: fate_of(@confirm_locked(finding, cluster, offsets, past, limit)) }
+}
+
+fn fate_of(finding: Finding) -> Fate {
+  match finding.outcome {
+    :opens(slides, exit) => :splits(Split { slides, exit, searched: finding.positions })
+    :locked => :stuck(:counted(finding.positions))
+    :cut_short => :stuck(:cut_short(finding.positions))
+  }
+}
+
+// This and `confirm_fewest` return the finding if it's right, and panic if it's wrong. If it takes
+// more positions than the limit to tell, they return the search that was cut short. Here that's
+// when a census has counted more than the limit, and there's no cage or knot.
+fn Referee.confirm_locked(
+  self,
+  take finding: Finding,
+  cluster: Group,
   offsets: [Point],
   past: [Slide],
   max_positions: Int,
@@ -175,19 +277,17 @@ pub fn Referee.confirm_locked(
   attempt
 }
 
-// A short cut has found this many slides to an exit from the drawing. This panics if that isn't the
-// fewest. If it takes more positions than the limit to tell, it returns the search that was cut
-// short.
-pub fn Referee.confirm_fewest(self, slide_count: Size, max_positions: Int) -> Finding? {
-  claim if result is some(attempt) {
-    attempt.outcome is :cut_short
-  } else {
-    motion.whole_drawing(@puzzle.pieces).holds_for(slide_count)
-  }
+// The finding is of the whole drawing.
+fn Referee.confirm_fewest(self, take finding: Finding, max_positions: Int) -> Finding {
+  spec drawn = motion.whole_drawing(@puzzle.pieces)
+  proved require finding.took_short_cut or finding.is_true_of(drawn)
+  claim result.outcome is :cut_short or (result == old finding and result.is_true_of(drawn))
 
+  if not finding.took_short_cut { return finding }
+  :opens(slides, _) = finding.outcome else panic("only an exit has a count of moves")
   attempt = @search(group.first(@puzzle.pieces.size), max_positions)
   match attempt.outcome {
-    :opens(slides, _) if slides.size == slide_count => none
+    :opens(fewest, _) if fewest.size == slides.size => finding
     :cut_short => attempt
     else => panic("a short cut miscounted the moves")
   }

@@ -1,10 +1,10 @@
 import ./model
 import ./samples
 
-fn with_referee(drawing: Str, scene: fn(Referee)) {
+fn with_referee(drawing: Str, scene: fn(Referee), terms: Terms = Terms {}) {
   puzzle = Puzzle.parse(drawing)
   masks = Masks.new(puzzle)
-  scene(Referee.new(puzzle, masks, 1))
+  scene(Referee.new(puzzle, masks, 1, terms))
 }
 
 const tray = samples.sealed(["ABCD", "EFGH", "IJKL", "MNO."])
@@ -28,7 +28,7 @@ test "pieces are caged just when the model finds that some one of them traps eac
   for puzzle in [samples.tricky_puzzle(seed), samples.pinned_blocks(seed)] {
     pieces = model.position(puzzle, puzzle.pieces.map(_ => geometry.origin))
     masks = Masks.new(puzzle)
-    cage = Referee.new(puzzle, masks, 1).find_cage(group.first(pieces.size), 9999)
+    cage = Referee.new(puzzle, masks, 1, Terms {}).find_cage(group.first(pieces.size), 9999)
     expect cage.map(found => (found.piece, small(found.positions))) == model.cage(pieces, 9999)
   }
 }
@@ -72,13 +72,14 @@ test "a cluster that only looks caged is searched to the end, however little wor
   bends = "{open} {wall}. {open} .{wall} ".repeat(15)
   rows = "AZB{wall[2..]} .{wall} {bends} {open} {wall}e"
   drawing = samples.sealed(rows.words().list()).replace("eZ", "..")
+  terms = Terms { max_positions: 99_999, max_work_to_count: each(0, 100_000, no_limit) }
   with_referee(drawing, referee => {
     offsets = [geometry.origin; 3]
-    expect referee.may_be_knot(0b111, offsets, 99_999)
-    :found(finding) = referee.examine(0b111, offsets, 99_999, each(0, 100_000, no_limit))
-      else panic("it has no cage")
-    expect finding.outcome is :opens(_, _) and finding == referee.search(0b111, 99_999)
-  })
+    expect referee.may_have_cage_or_be_knot(0b111, offsets)
+    ruling = referee.rule(0b111, offsets, [])
+    expect ruling.fate is :splits(_)
+    expect ruling == Ruling { fate: fate_of(referee.search(0b111, 99_999)) }
+  }, terms)
 }
 
 test "pieces are a knot just when the model's locked pairs and threes join them" (
@@ -88,12 +89,12 @@ test "pieces are a knot just when the model's locked pairs and threes join them"
   puzzle = samples.mixed_case(seed)
   pieces = model.position(puzzle, puzzle.pieces.map(_ => geometry.origin))
   (masks, cluster, max_positions) = (Masks.new(puzzle), group.first(pieces.size), 1 + Int(limit))
-  referee = Referee.new(puzzle, masks, 1)
+  referee = Referee.new(puzzle, masks, 1, Terms { max_positions })
   knot = referee.find_knot(cluster, max_positions)
   expect knot.map(found => (group.members(found.pair.pieces), small(found.pair.positions)))
     == model.knot(pieces, max_positions)
   expect knot is none
-    or referee.may_be_knot(cluster, puzzle.pieces.map(_ => geometry.origin), max_positions)
+    or referee.may_have_cage_or_be_knot(cluster, puzzle.pieces.map(_ => geometry.origin))
 }
 
 test "two knots that lie side by side aren't one" {
@@ -128,15 +129,16 @@ const latch: Str = embed "../examples/latch.txt"
 // The claims would allow a referee that refused everything.
 test "true answers from a short cut are confirmed" {
   with_referee(latch, referee => {
-    expect referee.confirm_fewest(1, 2) is none
-    expect referee.confirm_fewest(1, 1)?.outcome == :cut_short
+    finding = Finding { ..referee.search(0b11, 99), took_short_cut: true }
+    expect finding.outcome is :opens([_], _) and referee.confirm_fewest(finding, 2) == finding
+    expect referee.confirm_fewest(finding, 1).outcome == :cut_short
   })
 
   // Each cube could get out by itself, but the bar, A, is too wide to, and can't leave the hole.
   with_referee(samples.sealed(["AA", "BC"]).replace("ZZZZ\nZAAZ", "Z.ZZ\nZAAZ"), referee => {
     expect referee.find_cage(0b1111, 99) is none
     finding = samples.locked(1, took_short_cut: true)
-    expect referee.confirm_locked(0b1111, finding, [], [], 1) == finding
+    expect referee.confirm_locked(finding, 0b1111, [], [], 1) == finding
     expect referee.search(0b1111, 1).outcome == :locked
   })
 }

@@ -3,26 +3,18 @@
 // The first split that's found is as good as any. Every slide can be undone, and taking pieces away
 // never blocks one, so a puzzle that could come apart still can after any split.
 import big
-import ./counts { is_within, no_limit }
+import ./counts { no_limit }
 import ./geometry { Axis, Bounds, Point }
 import ./group { Group }
 import ./masks { Masks }
 import ./motion
 import ./plan { Plan }
 import ./puzzle { Puzzle }
-import ./referee { Ending, Referee, is_locked_part, names_truly }
+import ./referee { Ending, Referee, Split, Terms, is_locked_part, names_truly }
 import ./replay { Standing, is_as_drawn, is_loose }
 import ./scout { Exit, Slide }
 import ./search
 import ./step { Placed, Step }
-
-// A short cut's answer is confirmed if it's about no more positions than this, which takes up to a
-// few hundredths of a second.
-pub const quick_to_confirm = 100_000
-
-// A cluster that has a cage or is a knot is counted if that takes no more work than this, which is
-// a second or two. src/ration.stet has the rates.
-pub const quick_to_count = 2_000_000_000
 
 pub type Verdict = comes_apart | locked | undecided
 
@@ -43,8 +35,8 @@ pub fn solve(
   puzzle: Puzzle,
   max_positions: Int,
   core_count: Size = 1,
-  max_to_confirm: Int = quick_to_confirm,
-  max_work_to_count: Int = quick_to_count,
+  max_to_confirm: Int = referee.quick_to_confirm,
+  max_work_to_count: Int = referee.quick_to_count,
 ) -> Solution {
   spec drawn = motion.whole_drawing(puzzle.pieces)
 
@@ -80,14 +72,14 @@ pub fn solve(
   }
 
   masks = Masks.new(puzzle)
-  referee = Referee.new(puzzle, masks, core_count)
+  terms = Terms { max_positions, max_to_confirm, max_work_to_count }
+  referee = Referee.new(puzzle, masks, core_count, terms)
   whole = group.first(puzzle.pieces.size)
   var bench = Bench { pieces: step.as_drawn(puzzle) }, waiting: List<Group> = [whole]
   var stuck = List<Stuck>(), positions = big.Integer.from_int(0), is_proved = true, fewest_moves = 0
   while waiting.pop() is some(cluster) {
     // Each answer so far is proved, unless a short cut was too large to confirm.
-    invariant positions.value() >= 0,
-      is_proved or (positions.value() > max_to_confirm and max_to_confirm != no_limit)
+    invariant positions.value() >= 0, is_proved or terms.is_too_many_to_confirm(positions)
     invariant is_proved or any search.find_exit returned finding { finding.took_short_cut }
     invariant every left in stuck {
       if is_proved and left.ending.is_locked() { is_locked_part(puzzle, left.cluster) }
@@ -100,51 +92,20 @@ pub fn solve(
 
     if cluster.count_ones() == 1 { continue }
     offsets = bench.pieces.map(placed => placed.offset)
-    var finding = match referee.examine(cluster, offsets, max_positions, max_work_to_count) {
-      :found(found) => found
-      :stuck(ending) => {
-        positions = positions.add(ending.searched())
-        stuck.push(Stuck { cluster, pieces: bench.select(cluster), ending })
-        continue
+    ruling = referee.rule(cluster, offsets, bench.slides)
+    positions = positions.add(ruling.fate.searched())
+    if not ruling.is_proved { is_proved = false }
+    match ruling.fate {
+      :splits(split) => {
+        if ruling.is_proved and referee.is_drawing(cluster, offsets) {
+          fewest_moves = split.slides.size + 1
+        }
+
+        freed = bench.split(cluster, split)
+        waiting += [cluster & ~freed, freed]
       }
+      :stuck(ending) => stuck.push(Stuck { cluster, pieces: bench.select(cluster), ending })
     }
-
-    can_confirm = not finding.took_short_cut or is_within(finding.positions, max_to_confirm)
-    if can_confirm and finding.outcome is :locked {
-      // A small count is quick to confirm, so a low limit needn't lose it.
-      limit = if is_within(finding.positions, quick_to_confirm) { no_limit } else { max_positions }
-      finding = referee.confirm_locked(cluster, finding, offsets, bench.slides, limit)
-    }
-
-    is_first = cluster == whole and offsets.all(offset => offset == geometry.origin)
-    if is_first and finding.outcome is :opens(slides, _) {
-      prove motion.position(puzzle.pieces, cluster, offsets) == drawn
-      if not can_confirm {
-        is_proved = false
-      } else if finding.took_short_cut
-          and referee.confirm_fewest(slides.size, max_positions) is some(attempt) {
-        finding = attempt
-      } else {
-        fewest_moves = slides.size + 1
-      }
-    }
-
-    positions = positions.add(finding.positions)
-    if finding.outcome is :opens(slides, exit) {
-      freed = bench.split(cluster, slides, exit)
-      waiting += [cluster & ~freed, freed]
-      continue
-    }
-
-    is_locked = finding.outcome is :locked
-    if is_locked and not can_confirm { is_proved = false }
-    ending: Ending = if is_locked {
-      :counted(finding.positions)
-    } else {
-      :cut_short(finding.positions)
-    }
-
-    stuck.push(Stuck { cluster, pieces: bench.select(cluster), ending })
   }
 
   plan = checked_plan(puzzle, take bench.steps, stuck)
@@ -185,11 +146,11 @@ fn leaves_just(layout: [Standing], stuck: [Stuck]) -> Bool {
 type Bench { pieces: List<Placed>, steps: List<Step> = [], slides: List<Slide> = [] }
 
 // Makes the slides, and then takes the exit. Returns the side that's taken away.
-fn Bench.split(edit self, cluster: Group, slides: [Slide], exit: Exit) -> Group {
+fn Bench.split(edit self, cluster: Group, split: Split) -> Group {
   claim @pieces.size == old @pieces.size
 
-  for slide in slides { @make(:shift, cluster, @lighter_way(cluster, slide)) }
-  removal = @lighter_way(cluster, @slide_out(cluster, exit))
+  for slide in split.slides { @make(:shift, cluster, @lighter_way(cluster, slide)) }
+  removal = @lighter_way(cluster, @slide_out(cluster, split.exit))
   @make(:remove, cluster, removal)
   removal.moving
 }

@@ -6,6 +6,7 @@ import ./fit_search { FitSearch }
 import ./outline { Outline }
 import ./picture
 import ./puzzle { Puzzle }
+import ./referee
 import ./solver { Solution }
 
 // Only a fit that comes wholly apart has a level, which is the move on which something first comes
@@ -56,7 +57,7 @@ fn is_easier(other: Grade, drawn: Grade) -> Bool {
 pub data Judge {
   max_positions: Int,
   core_count: Size = 1,
-  max_to_confirm: Int = solver.quick_to_confirm,
+  max_to_confirm: Int = referee.quick_to_confirm,
   first_limit: Int = 100_000,  // See `solve_within`. Tests pass a small number.
 }
 
