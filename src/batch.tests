@@ -1,9 +1,7 @@
 import random
-import ./masks { Masks }
 import ./puzzle { Puzzle }
-import ./rounds { Pace }
 import ./samples
-import ./group
+import ./setup { Setup }
 
 fn slides_by_lane<n>(batch: Batch<n>) -> List<List<Slide>> {
   var slides = List.filled(batch.openings.size, List<Slide>())
@@ -14,13 +12,12 @@ fn slides_by_lane<n>(batch: Batch<n>) -> List<List<Slide>> {
 // Wanders from the drawing, and compares the two ways to examine the positions that it passes.
 // Returns whether the fast way took them.
 fn walk_and_compare(puzzle: Puzzle, seed: u64, length: Size) -> Bool {
-  (masks, cluster) = (Masks.new(puzzle), group.first(puzzle.pieces.size))
-  offsets = puzzle.pieces.map(_ => geometry.origin)
-  var scout = Scout.new(cluster)
-  if scout.examine(masks, offsets) is not none { return true }
-  job = Job.new(puzzle, masks, cluster, offsets, 1 << 20, Pace {}, crew_count: 1)
+  setup = Setup(puzzle)
+  var scout = Scout.new(setup.cluster)
+  if scout.examine(setup.masks, setup.offsets) is not none { return true }
+  job = setup.job(1 << 20)
   var rng = random.new(seed), singly = Batch.new<6>(job), together = Batch.new<6>(job)
-  var here = job.packing.pack<6>(offsets), keys: List<Key<6>> = [here]
+  var here = job.packing.pack<6>(job.offsets), keys: List<Key<6>> = [here]
   while keys.size < length {
     singly.examine_singly([here], :slides)
     here = if rng.choice(singly.moves) is some(move) { here.plus(move.change) } else { keys[0] }

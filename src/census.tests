@@ -1,26 +1,19 @@
 import random
-import ./masks { Masks }
+import ./counts { no_limit }
+import ./group
 import ./puzzle { Puzzle }
 import ./rounds { Pace }
 import ./samples
 import ./search { Finding }
-import ./group
-import ./geometry
+import ./setup { Setup }
 
 // Returns what a census says of the cluster, and what the proved search does. The census is stopped
 // and resumed every few classes.
-fn both_answers(
-  puzzle: Puzzle,
-  cluster: group.Group,
-  limit: Int,
-  stride: Int,
-) -> (Count, Finding)? {
-  (masks, offsets) = (Masks.new(puzzle), puzzle.pieces.map(_ => geometry.origin))
-  pace = Pace { takes_short_cuts: false }
-  proved = search.find_exit(puzzle, masks, cluster, offsets, limit, 1, pace)
+fn both_answers(setup: Setup, limit: Int, stride: Int) -> (Count, Finding)? {
+  proved = setup.proved_search(limit)
   if proved.outcome is :opens([], _) { return none }
-  job = Job.new(puzzle, masks, cluster, offsets, limit, pace, crew_count: 2)
-  twins = Twins.new(puzzle, cluster, job.packing)
+  job = setup.job(limit, crew_count: 2)
+  twins = Twins.new(setup.puzzle, job.cluster, job.packing)
   var census = Census.new<6>(job, twins), count = Count.unfinished, budget = 0
   while count == :unfinished {
     budget += stride
@@ -30,10 +23,10 @@ fn both_answers(
   (count, proved)
 }
 
-fn expect_proved_answer(puzzle: Puzzle, cluster: group.Group, limit: Int, stride: Int = 1) {
-  (count, proved) = both_answers(puzzle, cluster, limit, stride) else return
+fn expect_proved_answer(setup: Setup, limit: Int, stride: Int = 1) {
+  (count, proved) = both_answers(setup, limit, stride) else return
   if proved.outcome == :cut_short and count is :locked(positions) {
-    return samples.expect_true_count(puzzle, cluster, positions)
+    return setup.expect_true_count(positions)
   }
 
   if proved.outcome == :locked {
@@ -46,17 +39,12 @@ fn expect_proved_answer(puzzle: Puzzle, cluster: group.Group, limit: Int, stride
 test "it says locked just when the proved search does, and with the same count" (seed: u64) {
   var rng = random.new(seed)
   for puzzle in [samples.random_tray(seed), samples.twin_maze(seed), samples.twin_maze(~seed)] {
-    whole = group.first(puzzle.pieces.size)
-    expect_proved_answer(
-      puzzle,
-      whole,
-      1 + rng.below([20, 3000, 3000][rng.below(3)]),
-      1 + rng.below(9),
-    )
+    whole = Setup(puzzle)
+    expect_proved_answer(whole, 1 + rng.below([20, 3000, 3000][rng.below(3)]), 1 + rng.below(9))
 
     // A cluster that's left after a split has gaps among its pieces' numbers.
-    part = whole & ~group.only(rng.below(puzzle.pieces.size))
-    if part.count_ones() > 1 { expect_proved_answer(puzzle, part, 3000) }
+    part = whole.cluster & ~group.only(rng.below(puzzle.pieces.size))
+    if part.count_ones() > 1 { expect_proved_answer(Setup { ..whole, cluster: part }, 3000) }
   }
 }
 
@@ -67,31 +55,29 @@ test "the limit is on the classes, and not on the positions that they stand for"
     ("ABCD .ZZ. .ZZ. ....", 12 * 11 * 10 * 9 / 24, 12 * 11 * 10 * 9 / 6),
   )
 
-  puzzle = Puzzle.parse(samples.sealed(layer.words().list()))
-  whole = group.first(puzzle.pieces.size)
-  expect both_answers(puzzle, whole, classes, 99)?.0 == :locked(big.Integer.from_int(positions))
-  expect both_answers(puzzle, whole, classes - 1, 99)?.0 == :cut_short
+  setup = Setup.parse(samples.sealed(layer.words().list()))
+  expect both_answers(setup, classes, 99)?.0 == :locked(big.Integer.from_int(positions))
+  expect both_answers(setup, classes - 1, 99)?.0 == :cut_short
 }
 
 test "a piece isn't the twin of one that's turned another way" {
   puzzle = Puzzle.parse(samples.sealed(["AAB", "..B", "CD."]))
   expect Twins.new(puzzle, 0b11111, packing.Packing.new(puzzle, 0b11111)).sets == [[2, 3]]
-  expect_proved_answer(puzzle, 0b11111, 9999)
+  expect_proved_answer(Setup(puzzle), 9999)
 }
 
 test "a design isn't locked if a group can come free, though no single piece can" {
-  puzzle = samples.cored_block()
-  (count, proved) = both_answers(puzzle, 0b11111, 99_999, 1) else panic("it takes some moves")
+  setup = Setup(samples.cored_block())
+  (count, proved) = both_answers(setup, 99_999, 1) else panic("it takes some moves")
   expect proved.outcome is :opens(_, exit) and not exit.frees_one_piece
   expect count == :has_exit
 }
 
 fn census_of(rows: [Str], words: Int) -> Count {
-  puzzle = Puzzle.parse(samples.sealed(rows))
-  (masks, offsets) = (Masks.new(puzzle), puzzle.pieces.map(_ => geometry.origin))
-  job = Job.new(puzzle, masks, group.first(offsets.size), offsets, Int.max_value(), Pace {}, 1)
+  setup = Setup.parse(samples.sealed(rows))
+  job = setup.job(no_limit)
   expect job.packing.word_count == words
-  twins = Twins.new(puzzle, job.cluster, job.packing)
+  twins = Twins.new(setup.puzzle, job.cluster, job.packing)
   var census = Census.new<6>(job, twins)
   census.advance(job, twins, 9999)
 }
@@ -111,26 +97,22 @@ test "it gives counts that are too large for an Int" {
 test "the mazes include locked ones whose twins change places, and ones that take moves to open" {
   var shuffled = 0, opened = 0
   for seed in 0..20 {
-    puzzle = samples.twin_maze(u64(seed))
-    whole = group.first(puzzle.pieces.size)
-    (_, proved) = both_answers(puzzle, whole, 3000, 99) else continue
+    setup = Setup(samples.twin_maze(u64(seed)))
+    (_, proved) = both_answers(setup, 3000, 99) else continue
     if proved.outcome is :opens(slides, _) and slides.size > 1 { opened += 1 }
-    if proved.outcome == :locked and takes_short_cut(puzzle) { shuffled += 1 }
+    if proved.outcome == :locked and takes_short_cut(setup) { shuffled += 1 }
   }
 
   expect shuffled >= 5 and opened >= 5
 }
 
-fn takes_short_cut(puzzle: Puzzle) -> Bool {
-  (whole, offsets) = (group.first(puzzle.pieces.size), puzzle.pieces.map(_ => geometry.origin))
-  pace = Pace { positions_before_census: 0 }
-  search.find_exit(puzzle, Masks.new(puzzle), whole, offsets, 3000, 1, pace).took_short_cut
+fn takes_short_cut(setup: Setup) -> Bool {
+  setup.search(3000, pace: Pace { positions_before_census: 0 }).took_short_cut
 }
 
-fn meets_exit(puzzle: Puzzle, budget: Int, limit: Int, crew_count: Size) -> Bool {
-  (masks, offsets) = (Masks.new(puzzle), puzzle.pieces.map(_ => geometry.origin))
-  job = Job.new(puzzle, masks, group.first(offsets.size), offsets, limit, Pace {}, crew_count)
-  twins = Twins.new(puzzle, job.cluster, job.packing)
+fn meets_exit(setup: Setup, budget: Int, limit: Int, crew_count: Size) -> Bool {
+  job = setup.job(limit, crew_count)
+  twins = Twins.new(setup.puzzle, job.cluster, job.packing)
   var census = Census.new<4>(job, twins)
   census.advance(job, twins, budget) == :has_exit
 }
@@ -138,14 +120,14 @@ fn meets_exit(puzzle: Puzzle, budget: Int, limit: Int, crew_count: Size) -> Bool
 // A search by classes starts when a census says that there's an exit, and changes the report.
 test "the budget and the limit that it takes to meet an exit are the same on any number of cores" {
   set_time_limit(120s)
-  puzzle = Puzzle.parse(samples.slotted_tray(["BACD", "EFGH", "IJKL", "M..."], "ZZZ."))
+  setup = Setup.parse(samples.slotted_tray(["BACD", "EFGH", "IJKL", "M..."], "ZZZ."))
   (ample, is_budget) = (1 << 14, each(true, false))
   var too_little = 0, enough = ample
   while enough - too_little > 1 {
     amount = (too_little + enough) / 2
     (budget, limit) = if is_budget { (amount, ample) } else { (ample, amount) }
-    is_enough = meets_exit(puzzle, budget, limit, 1)
-    expect meets_exit(puzzle, budget, limit, 5) == is_enough
+    is_enough = meets_exit(setup, budget, limit, 1)
+    expect meets_exit(setup, budget, limit, 5) == is_enough
     if is_enough { enough = amount } else { too_little = amount }
   }
 

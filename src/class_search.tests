@@ -1,27 +1,20 @@
 import random
-import ./geometry
-import ./group
-import ./masks { Masks }
 import ./model
 import ./puzzle { Puzzle }
-import ./rounds { Pace }
 import ./samples
 import ./scout { Scout }
-import ./search
+import ./setup { Setup, small_count }
 
 fn path_of<n>(puzzle: Puzzle, max_positions: Int, crew_count: Size = 1) -> Path? {
-  (masks, offsets) = (Masks.new(puzzle), puzzle.pieces.map(_ => geometry.origin))
-  cluster = group.first(offsets.size)
-  job = Job.new(puzzle, masks, cluster, offsets, max_positions, Pace {}, crew_count)
-  find_path<n>(job, Twins.new(puzzle, cluster, job.packing))
+  setup = Setup(puzzle)
+  job = setup.job(max_positions, crew_count)
+  find_path<n>(job, Twins.new(puzzle, job.cluster, job.packing))
 }
 
 // Compares it with the proved search, however little it would pay.
 fn expect_proved_answer(puzzle: Puzzle, limit: Int) {
-  (masks, cluster) = (Masks.new(puzzle), group.first(puzzle.pieces.size))
-  var offsets = puzzle.pieces.map(_ => geometry.origin), scout = Scout.new(cluster)
-  pace = Pace { takes_short_cuts: false }
-  proved = search.find_exit(puzzle, masks, cluster, offsets, 20_000, 1, pace)
+  setup = Setup(puzzle)
+  proved = setup.proved_search(20_000)
   if proved.outcome is :opens([], _) | :cut_short { return }
   path = path_of<4>(puzzle, limit)
   expect path_of<4>(puzzle, limit, crew_count: 3) == path
@@ -31,20 +24,20 @@ fn expect_proved_answer(puzzle: Puzzle, limit: Int) {
   }
 
   Path { slides, level_sizes } = path else {
-    expect samples.small_count(proved) > limit
+    expect small_count(proved) > limit
     return
   }
 
   expect slides.size == fewest.size and level_sizes.sum() <= limit
-  var listed = List<Slide>()
+  var scout = Scout.new(setup.cluster), offsets = copy setup.offsets, listed = List<Slide>()
   for slide in slides {
-    expect scout.examine(masks, offsets) is none
+    expect scout.examine(setup.masks, offsets) is none
     scout.list(:slides, 9999, edit listed)
     expect listed.has(slide)
     slide.apply(edit offsets)
   }
 
-  expect scout.examine(masks, offsets)?.frees_one_piece == exit.frees_one_piece
+  expect scout.examine(setup.masks, offsets)?.frees_one_piece == exit.frees_one_piece
 }
 
 test "it frees as much as the proved search does, in as few slides, on any number of cores" (

@@ -18,6 +18,10 @@ pub fn position(puzzle: Puzzle, offsets: [Point]) -> Position {
   })
 }
 
+pub fn as_drawn(puzzle: Puzzle) -> Position {
+  puzzle.pieces.map(piece => piece.cells.map(cell => (cell.x, cell.y, cell.z)))
+}
+
 fn is_in(subset: u64, piece: Int) -> Bool { (subset >> piece) & 1 == 1 }
 
 fn shifted(cell: Cell, way: Cell, times: Int) -> Cell {

@@ -1,12 +1,12 @@
 import ./samples
 import ./scout { Scout }
+import ./setup { Setup }
 
 test "the pushes are the least slides that move each piece, each way and by each distance" (
   seed: u64,
 ) {
   for puzzle in [samples.random_tray(seed), samples.twin_maze(seed)] {
-    (masks, offsets) = (Masks.new(puzzle), puzzle.pieces.map(_ => geometry.origin))
-    cluster = group.first(offsets.size)
+    Setup { masks, cluster, offsets, .. } = Setup(puzzle)
     var scout = Scout.new(cluster), slides = List<Slide>(), least = Set<Slide>()
     if scout.examine(masks, offsets) is not none { continue }
     scout.list(:slides, 99_999, edit slides)

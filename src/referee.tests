@@ -1,10 +1,14 @@
 import ./model
 import ./samples
+import ./setup { Setup, locked }
 
-fn with_referee(drawing: Str, scene: fn(Referee), terms: Terms = Terms {}) {
-  puzzle = Puzzle.parse(drawing)
-  masks = Masks.new(puzzle)
-  scene(Referee.new(puzzle, masks, 1, terms))
+fn Setup.referee(self, terms: Terms = Terms {}) -> Referee {
+  Referee.new(@puzzle, @masks, 1, terms)
+}
+
+fn with_referee(drawing: Str, scene: fn(Referee)) {
+  setup = Setup.parse(drawing)
+  scene(setup.referee())
 }
 
 const tray = samples.sealed(["ABCD", "EFGH", "IJKL", "MNO."])
@@ -26,9 +30,8 @@ test "pieces are caged just when the model finds that some one of them traps eac
   seed: u64,
 ) {
   for puzzle in [samples.tricky_puzzle(seed), samples.pinned_blocks(seed)] {
-    pieces = model.position(puzzle, puzzle.pieces.map(_ => geometry.origin))
-    masks = Masks.new(puzzle)
-    cage = Referee.new(puzzle, masks, 1, Terms {}).find_cage(group.first(pieces.size), 9999)
+    (setup, pieces) = (Setup(puzzle), model.as_drawn(puzzle))
+    cage = setup.referee().find_cage(setup.cluster, 9999)
     expect cage.map(found => (found.piece, small(found.positions))) == model.cage(pieces, 9999)
   }
 }
@@ -71,30 +74,25 @@ test "a cluster that only looks caged is searched to the end, however little wor
   (open, wall) = (".".repeat(40), "Z".repeat(39))
   bends = "{open} {wall}. {open} .{wall} ".repeat(15)
   rows = "AZB{wall[2..]} .{wall} {bends} {open} {wall}e"
-  drawing = samples.sealed(rows.words().list()).replace("eZ", "..")
+  setup = Setup.parse(samples.sealed(rows.words().list()).replace("eZ", ".."))
   terms = Terms { max_positions: 99_999, max_work_to_count: each(0, 100_000, no_limit) }
-  with_referee(drawing, referee => {
-    offsets = [geometry.origin; 3]
-    expect referee.may_have_cage_or_be_knot(0b111, offsets)
-    ruling = referee.rule(0b111, offsets, [])
-    expect ruling.fate is :splits(_)
-    expect ruling == Ruling { fate: fate_of(referee.search(0b111, 99_999)) }
-  }, terms)
+  referee = setup.referee(terms)
+  expect referee.may_have_cage_or_be_knot(setup.cluster, setup.offsets)
+  ruling = referee.rule(setup.cluster, setup.offsets, [])
+  expect ruling.fate is :splits(_)
+  expect ruling == Ruling { fate: fate_of(setup.proved_search(99_999)) }
 }
 
 test "pieces are a knot just when the model's locked pairs and threes join them" (
   seed: u64,
   limit: u8,
 ) {
-  puzzle = samples.mixed_case(seed)
-  pieces = model.position(puzzle, puzzle.pieces.map(_ => geometry.origin))
-  (masks, cluster, max_positions) = (Masks.new(puzzle), group.first(pieces.size), 1 + Int(limit))
-  referee = Referee.new(puzzle, masks, 1, Terms { max_positions })
-  knot = referee.find_knot(cluster, max_positions)
+  (setup, max_positions) = (Setup(samples.mixed_case(seed)), 1 + Int(limit))
+  referee = setup.referee(Terms { max_positions })
+  knot = referee.find_knot(setup.cluster, max_positions)
   expect knot.map(found => (group.members(found.pair.pieces), small(found.pair.positions)))
-    == model.knot(pieces, max_positions)
-  expect knot is none
-    or referee.may_have_cage_or_be_knot(cluster, puzzle.pieces.map(_ => geometry.origin))
+    == model.knot(model.as_drawn(setup.puzzle), max_positions)
+  expect knot is none or referee.may_have_cage_or_be_knot(setup.cluster, setup.offsets)
 }
 
 test "two knots that lie side by side aren't one" {
@@ -108,7 +106,7 @@ test "two knots that lie side by side aren't one" {
 
 test "the pieces outside the cluster aren't in the way" {
   with_referee(samples.sealed(["AB."]), referee => {
-    expect referee.search(0b101, 99) == samples.locked(3)
+    expect referee.search(0b101, 99) == locked(3)
     expect referee.search(0b011, 99).outcome is :opens([], _)
   })
 }
@@ -137,7 +135,7 @@ test "true answers from a short cut are confirmed" {
   // Each cube could get out by itself, but the bar, A, is too wide to, and can't leave the hole.
   with_referee(samples.sealed(["AA", "BC"]).replace("ZZZZ\nZAAZ", "Z.ZZ\nZAAZ"), referee => {
     expect referee.find_cage(0b1111, 99) is none
-    finding = samples.locked(1, took_short_cut: true)
+    finding = locked(1, took_short_cut: true)
     expect referee.confirm_locked(finding, 0b1111, [], [], 1) == finding
     expect referee.search(0b1111, 1).outcome == :locked
   })

@@ -87,7 +87,7 @@ test "a group that comes free first is told apart from a piece" {
 
 test "the burr takes as many moves as the model says" {
   puzzle = Puzzle.parse(burr)
-  start = model.position(puzzle, puzzle.pieces.map(_ => geometry.origin))
+  start = model.as_drawn(puzzle)
   expect model.answer(start) == :opens(7, true)
   expect report_on(burr).contains("The first piece, A, comes free on move 7.")
 }

@@ -1,13 +1,10 @@
 // Puzzles that several modules' tests share.
 import big
 import random
-import ./counts
 import ./geometry { Axis, Point }
-import ./group
-import ./masks { Masks }
 import ./puzzle { Piece, Puzzle }
 import ./rounds { Pace }
-import ./search { Finding }
+import ./setup { Setup, small_count }
 
 // Scatters the cells of two to four pieces over a small box. The pieces needn't be connected, so
 // they often interlock. The box's size and fullness vary, to give both loose and tight designs.
@@ -51,8 +48,7 @@ pub fn tricky_puzzle(seed: u64) -> Puzzle {
 }
 
 fn difficulty(puzzle: Puzzle, may_be_locked: Bool) -> Int {
-  offsets = puzzle.pieces.map(_ => geometry.origin)
-  finding = search.find_exit(puzzle, Masks.new(puzzle), group.first(offsets.size), offsets, 200)
+  finding = Setup(puzzle).search(200)
   match finding.outcome {
     :opens(slides, _) => if may_be_locked { 0 } else { 20 * slides.size + small_count(finding) }
     :locked => small_count(finding)
@@ -158,11 +154,7 @@ pub fn twin_maze(seed: u64) -> Puzzle {
 }
 
 fn maze_difficulty(maze: Puzzle, may_be_locked: Bool) -> Int {
-  (whole, offsets) = (group.first(maze.pieces.size), maze.pieces.map(_ => geometry.origin))
-  finding = search.find_exit(maze, Masks.new(maze), whole, offsets, 600, 1, Pace {
-    takes_short_cuts: false,
-  })
-
+  finding = Setup(maze).proved_search(600)
   match finding.outcome {
     :opens(slides, _) => if may_be_locked { 0 } else { slides.size }
     :locked => if may_be_locked { small_count(finding) } else { 0 }
@@ -209,29 +201,6 @@ pub fn random_pace(edit rng: random.Rng) -> Pace {
     census_head_start: rng.below(3) * 100,
     positions_before_classes: rng.below(20),
     is_eager_for_classes: rng.below(4) != 0,
-  }
-}
-
-pub fn small_count(finding: Finding) -> Int {
-  finding.positions.to_int() else panic("there are few positions")
-}
-
-pub fn locked(positions: Int, took_short_cut: Bool = false) -> Finding {
-  Finding { outcome: :locked, positions: big.Integer.from_int(positions), took_short_cut }
-}
-
-// A census has called the cluster locked, where a search was cut short. This follows it with the
-// proved search to the end, or as far as a test can afford.
-pub fn expect_true_count(puzzle: Puzzle, cluster: group.Group, count: big.Integer) {
-  (offsets, limit) = (puzzle.pieces.map(_ => geometry.origin), 50_000)
-  proved = search.find_exit(puzzle, Masks.new(puzzle), cluster, offsets, limit, 1, Pace {
-    takes_short_cuts: false,
-  })
-
-  if counts.is_within(count, limit) {
-    expect proved == Finding { outcome: :locked, positions: count }
-  } else {
-    expect proved.outcome == :cut_short
   }
 }
 

@@ -3,22 +3,16 @@ import ./model
 import ./packing { Packing }
 import ./plain_search
 import ./samples
+import ./setup { Setup, locked, small_count }
 
-fn as_drawn(puzzle: Puzzle) -> List<Point> { puzzle.pieces.map(_ => geometry.origin) }
-
-fn search(puzzle: Puzzle, max_positions: Int = Int.max_value()) -> Finding {
-  cluster = group.first(puzzle.pieces.size)
-  find_exit(puzzle, Masks.new(puzzle), cluster, as_drawn(puzzle), max_positions)
-}
-
-fn search_sealed(rows: [Str], max_positions: Int = Int.max_value()) -> Finding {
-  search(Puzzle.parse(samples.sealed(rows)), max_positions)
+fn search_sealed(rows: [Str], max_positions: Int = no_limit) -> Finding {
+  Setup.parse(samples.sealed(rows)).search(max_positions)
 }
 
 fn answer_of(finding: Finding) -> model.Answer {
   match finding.outcome {
     :opens(slides, exit) => :opens(slides.size + 1, exit.frees_one_piece)
-    :locked => :locked(samples.small_count(finding))
+    :locked => :locked(small_count(finding))
     :cut_short => panic("the search had no limit")
   }
 }
@@ -27,27 +21,27 @@ test "it agrees with the model on the fewest moves, or on how many positions are
   seed: u64,
 ) {
   for puzzle in [samples.random_puzzle(seed), samples.tricky_puzzle(seed)] {
-    expect answer_of(search(puzzle)) == model.answer(model.position(puzzle, as_drawn(puzzle)))
+    expect answer_of(Setup(puzzle).search()) == model.answer(model.as_drawn(puzzle))
   }
 }
 
 fn expect_plain_finding(puzzle: Puzzle, max_positions: Int, pace: Pace) {
-  (masks, cluster) = (Masks.new(puzzle), group.first(puzzle.pieces.size))
-  expected = plain_search.find_exit(puzzle, masks, cluster, max_positions, pace)
+  setup = Setup(puzzle)
+  expected = plain_search.find_exit(puzzle, setup.masks, setup.cluster, max_positions, pace)
   for crew_count in [1, 3] {
-    finding = find_exit(puzzle, masks, cluster, as_drawn(puzzle), max_positions, crew_count, pace)
-    expect_same_or_counted(finding, expected, puzzle, cluster)
+    finding = setup.search(max_positions, crew_count, pace)
+    expect_same_or_counted(finding, expected, setup)
     if finding.outcome != :locked {
-      expect samples.small_count(finding) <= max(2 * max_positions, pace.least_ceiling)
+      expect small_count(finding) <= max(2 * max_positions, pace.least_ceiling)
     }
   }
 }
 
 // A census changes nothing, except that it can count more positions than the limit. A search by
 // classes may find another plan that's as short, and has its own count.
-fn expect_same_or_counted(finding: Finding, expected: Finding, puzzle: Puzzle, cluster: Group) {
+fn expect_same_or_counted(finding: Finding, expected: Finding, setup: Setup) {
   if expected.outcome == :cut_short and finding.outcome == :locked and finding.took_short_cut {
-    samples.expect_true_count(puzzle, cluster, finding.positions)
+    setup.expect_true_count(finding.positions)
   } else if finding.outcome is :opens(_, _) and finding.took_short_cut {
     if expected.outcome != :cut_short { expect answer_of(finding) == answer_of(expected) }
   } else {
@@ -78,24 +72,20 @@ test "so it does where positions are crowded, and a round finds more than there'
 
 test "short cuts change no finding, even for part of a puzzle that has been moved" (seed: u64) {
   var rng = random.new(seed)
-  puzzle = samples.twin_maze(seed)
-  masks = Masks.new(puzzle)
-  left_out = rng.below(2 * puzzle.pieces.size)
-  cluster = group.first(puzzle.pieces.size) & ~group.only(left_out)
-  if cluster.count_ones() < 2 { return }
-  var offsets = List.filled(puzzle.pieces.size, Point { x: 40, y: -7, z: 3 })
-  var scout = Scout.new(cluster), slides = List<Slide>()
+  var setup = Setup(samples.twin_maze(seed))
+  setup.cluster &= ~group.only(rng.below(2 * setup.offsets.size))
+  if setup.cluster.count_ones() < 2 { return }
+  setup.offsets.fill(Point { x: 40, y: -7, z: 3 })
+  var scout = Scout.new(setup.cluster), slides = List<Slide>()
   for _ in 0..rng.below(4) {
-    if scout.examine(masks, offsets) is not none { break }
+    if scout.examine(setup.masks, setup.offsets) is not none { break }
     scout.list(:slides, 999, edit slides)
-    if rng.choice(slides) is some(slide) { slide.apply(edit offsets) }
+    if rng.choice(slides) is some(slide) { slide.apply(edit setup.offsets) }
   }
 
   (pace, limit) = (samples.random_pace(edit rng), 1 + rng.below(3000))
-  proved =
-    find_exit(puzzle, masks, cluster, offsets, limit, 2, Pace { ..pace, takes_short_cuts: false })
-  finding = find_exit(puzzle, masks, cluster, offsets, limit, 2, pace)
-  expect_same_or_counted(finding, proved, puzzle, cluster)
+  proved = setup.search(limit, 2, Pace { ..pace, takes_short_cuts: false })
+  expect_same_or_counted(setup.search(limit, 2, pace), proved, setup)
 }
 
 const big_burr: Str = embed "../slow/burrs/4.txt"
@@ -111,12 +101,12 @@ test "it finds just what the plain search does in heavy designs" {
 }
 
 test "a sliding-tile puzzle reaches half of its arrangements" {
-  expect search_sealed(["ABC", "DE."]) == samples.locked(720 / 2)
+  expect search_sealed(["ABC", "DE."]) == locked(720 / 2)
 }
 
 test "loose cubes reach every arrangement" {
   expect search_sealed(["ABC..", ".....", ".....", ".....", "....."])
-    == samples.locked(25 * 24 * 23, took_short_cut: true)
+    == locked(25 * 24 * 23, took_short_cut: true)
 }
 
 test "a level of many rounds still knows the level before it, after older keys are dropped" {
@@ -125,7 +115,7 @@ test "a level of many rounds still knows the level before it, after older keys a
 
 test "twins are counted without visiting every position" {
   expect search_sealed(["ABCD", "EFGH", "IJKL", "MNO."])
-    == samples.locked(20_922_789_888_000 / 2, took_short_cut: true)
+    == locked(20_922_789_888_000 / 2, took_short_cut: true)
 }
 
 // Returns how many ways there are to share out a gap this many cells long among these places.
@@ -137,7 +127,7 @@ fn ways_to_share(gap: Int, places: Int) -> Int {
 test "trays of up to 51 sliding tiles are counted, at several scales" {
   (width, depth) = each((3, 3), (4, 4), (5, 5), (7, 5), (7, 7), (13, 4))
   scale = each(1, 2, 3)
-  finding = search(samples.sliding_tiles(width, depth, scale))
+  finding = Setup(samples.sliding_tiles(width, depth, scale)).search()
 
   // The gap is shared out along one row or one column, and wherever it is, the tiles can be in half
   // of their orders. A gap that's whole is in both a row and a column.
@@ -154,7 +144,7 @@ test "twins that can't pass each other, or only go around a ring, reach fewer ar
   )
 
   rows = layer.words().list()
-  expect search_sealed(rows) == samples.locked(positions, took_short_cut: true)
+  expect search_sealed(rows) == locked(positions, took_short_cut: true)
   expect search_sealed(rows, max_positions: positions).outcome == :locked
   expect search_sealed(rows, max_positions: classes - 1).outcome == :cut_short
 }
@@ -165,8 +155,7 @@ test "a search that's cut short never says locked" {
 }
 
 test "at every limit, a design that opens is never called locked, and its count of moves is the same" {
-  puzzle = Puzzle.parse(samples.slotted)
-  (masks, cluster) = (Masks.new(puzzle), group.first(puzzle.pieces.size))
+  setup = Setup.parse(samples.slotted)
   eager = Pace {
     positions_before_census: 0,
     census_head_start: 0,
@@ -176,9 +165,9 @@ test "at every limit, a design that opens is never called locked, and its count 
   }
 
   pace = each(Pace {}, eager)
-  :opens(fewest, _) = search(puzzle).outcome else panic("the low block gets out")
+  :opens(fewest, _) = setup.search().outcome else panic("the low block gets out")
   for limit in List.filled_by(40, i => 1 + i * i * i / 8) {
-    match find_exit(puzzle, masks, cluster, as_drawn(puzzle), limit, 2, pace).outcome {
+    match setup.search(limit, 2, pace).outcome {
       :opens(slides, _) => expect slides.size == fewest.size
       outcome => expect outcome == :cut_short
     }
@@ -186,16 +175,11 @@ test "at every limit, a design that opens is never called locked, and its count 
 }
 
 // Returns the least work with which the search counts the positions.
-fn work_to_count(puzzle: Puzzle, crew_count: Size, pace: Pace) -> Int {
-  (masks, cluster) = (Masks.new(puzzle), group.first(puzzle.pieces.size))
+fn work_to_count(setup: Setup, crew_count: Size, pace: Pace) -> Int {
   var too_little = 0, enough = 1 << 28
   while enough - too_little > 1 {
     max_work = (too_little + enough) / 2
-    finding = find_exit(puzzle, masks, cluster, as_drawn(puzzle), no_limit, crew_count, Pace {
-      ..pace,
-      max_work,
-    })
-
+    finding = setup.search(no_limit, crew_count, Pace { ..pace, max_work })
     if finding.outcome == :locked { enough = max_work } else { too_little = max_work }
   }
 
@@ -203,34 +187,30 @@ fn work_to_count(puzzle: Puzzle, crew_count: Size, pace: Pace) -> Int {
 }
 
 test "the work that a count takes is exactly the same on any number of cores" {
-  puzzle = Puzzle.parse(samples.sealed(["ABC..", ".....", ".....", "....."]))
+  setup = Setup.parse(samples.sealed(["ABC..", ".....", ".....", "....."]))
   pace = each(Pace {}, Pace { census_head_start: 0 }, Pace { takes_short_cuts: false })
-  alone = work_to_count(puzzle, 1, pace)
+  alone = work_to_count(setup, 1, pace)
   expect 1 < alone < 1 << 28
-  expect work_to_count(puzzle, each(2, 5), pace) == alone
+  expect work_to_count(setup, each(2, 5), pace) == alone
 }
 
 test "a search with a ration is cut short, or finds just what it does with none" (seed: u64) {
   var rng = random.new(seed)
-  puzzle = samples.twin_maze(seed)
-  (masks, cluster) = (Masks.new(puzzle), group.first(puzzle.pieces.size))
+  setup = Setup(samples.twin_maze(seed))
   (pace, limit) = (samples.random_pace(edit rng), 1 + rng.below(3000))
-  full = find_exit(puzzle, masks, cluster, as_drawn(puzzle), limit, 2, pace)
+  full = setup.search(limit, 2, pace)
   for bits in 10..24 {
     max_work = (1 << bits) + rng.below(1 << bits)
-    finding =
-      find_exit(puzzle, masks, cluster, as_drawn(puzzle), limit, 2, Pace { ..pace, max_work })
+    finding = setup.search(limit, 2, Pace { ..pace, max_work })
     if finding.outcome == :cut_short { continue }
-    expect_same_or_counted(finding, full, puzzle, cluster)
+    expect_same_or_counted(finding, full, setup)
   }
 }
 
 test "twins are still counted if their first position has too many slides for the ration" {
   rows = "AB. ZZZ CD. ZZZ EF. ZZZ GH. ZZZ IJ. ZZZ KL.".words().list()
-  puzzle = Puzzle.parse(samples.sealed(rows))
-  expect find_exit(puzzle, Masks.new(puzzle), group.first(13), as_drawn(puzzle), no_limit, 1, Pace {
-    max_work: 2_000_000,
-  }) == samples.locked(3.pow(6), took_short_cut: true)
+  expect Setup.parse(samples.sealed(rows)).search(pace: Pace { max_work: 2_000_000 })
+    == locked(3.pow(6), took_short_cut: true)
 }
 
 test "the limit stops a position that has too many slides to list" {
@@ -244,42 +224,31 @@ test "keys of several sizes" {
   letters = "ABCDEFGHIJKLMNOPQRSTUVWXYabcdefghijklmnopqrstuvwxyz"[..count]
   puzzle = Puzzle.parse(samples.sealed(["{letters}."]))
   expect Packing.new(puzzle, group.first(count + 1)).word_count == words
-  expect search(puzzle) == samples.locked(count + 1)
-}
-
-test "keys of 13 to 24 words" {
-  var puzzle = Puzzle.parse(samples.sealed(["ABCDEFGHIJKLMNOPQRSTUVWXY."]))
-  masks = Masks.new(puzzle)
-  puzzle.pieces[25].cells.push(Point { x: 1 << 12, y: 1 << 12, z: 1 << 12 })
-  expect Packing.new(puzzle, group.first(26)).word_count == 19
-  expect find_exit(puzzle, masks, group.first(26), as_drawn(puzzle), 99) == samples.locked(26)
+  expect Setup(puzzle).search() == locked(count + 1)
 }
 
 // The box is given a far cell, which widens every field as a very large piece would.
-test "keys of the largest size" {
-  var puzzle = Puzzle.parse(samples.sealed(["ABCDEFGHIJKLMNOPQRSTUVWXY."]))
-  masks = Masks.new(puzzle)
-  puzzle.pieces[25].cells.push(Point { x: 1 << 40, y: 1 << 40, z: 1 << 40 })
-  expect Packing.new(puzzle, group.first(26)).word_count == 75
-  expect find_exit(puzzle, masks, group.first(26), as_drawn(puzzle), 99) == samples.locked(26)
+test "keys of 13 to 24 words, and of the largest size" {
+  (far, words) = each((1 << 12, 19), (1 << 40, 75))
+  var setup = Setup.parse(samples.sealed(["ABCDEFGHIJKLMNOPQRSTUVWXY."]))
+  setup.puzzle.pieces[25].cells.push(Point { x: far, y: far, z: far })
+  expect Packing.new(setup.puzzle, setup.cluster).word_count == words
+  expect setup.search(99) == locked(26)
 }
 
 const sealed_klotski: Str = embed "../examples/sealed-klotski.txt"
 
 test "a census that's resumed level after level gets the known count of Klotski" {
   set_time_limit(120s)
-  puzzle = Puzzle.parse(sealed_klotski)
-  (masks, cluster) = (Masks.new(puzzle), group.first(puzzle.pieces.size))
-  expect find_exit(puzzle, masks, cluster, as_drawn(puzzle), 1 << 30, 2, Pace {
-    census_head_start: 0,
-  }) == samples.locked(25_955 * 24 * 24, took_short_cut: true)
+  expect Setup.parse(sealed_klotski).search(1 << 30, 2, Pace { census_head_start: 0 })
+    == locked(25_955 * 24 * 24, took_short_cut: true)
 }
 
 test "many positions with many slides don't take a search far past its limit" {
   set_time_limit(120s)
   scattered = samples.sealed(["A.B.C", ".D.E.", "F.G.H", ".I.J.", "K.L.M"])
   (drawing, limit) = each((samples.box_of_dice(6, 24), 100_000), (scattered, 20_000))
-  expect samples.small_count(search(Puzzle.parse(drawing), limit)) <= max(2 * limit, 100_000)
+  expect small_count(Setup.parse(drawing).search(limit)) <= max(2 * limit, 100_000)
 }
 
 test "trying the pushes first changes no count of moves, nor whether a single piece comes free" (
@@ -288,26 +257,23 @@ test "trying the pushes first changes no count of moves, nor whether a single pi
   var rng = random.new(seed)
   dice = samples.turned_somehow(Puzzle.parse(samples.box_of_dice(3, 1 + rng.below(8))), edit rng)
   for puzzle in [dice, samples.tricky_puzzle(seed), samples.twin_maze(seed)] {
-    (masks, cluster) = (Masks.new(puzzle), group.first(puzzle.pieces.size))
-    pace = Pace { slides_before_pushes: 0 }
-    expect answer_of(find_exit(puzzle, masks, cluster, as_drawn(puzzle), no_limit, 1, pace))
-      == answer_of(search(puzzle))
+    (setup, pace) = (Setup(puzzle), Pace { slides_before_pushes: 0 })
+    expect answer_of(setup.search(pace: pace)) == answer_of(setup.search())
   }
 }
 
 test "a lid is found among hundreds of millions of slides" {
-  finding = search(Puzzle.parse(samples.box_of_dice(10, 50)), max_positions: 1000)
+  finding = Setup.parse(samples.box_of_dice(10, 50)).search(max_positions: 1000)
   expect answer_of(finding) == :opens(2, true)
 }
 
 // Returns how many positions are up to this many slides from the drawing.
-fn positions_within(puzzle: Puzzle, slide_count: Size) -> Size {
-  (masks, cluster) = (Masks.new(puzzle), group.first(puzzle.pieces.size))
-  packing = Packing.new(puzzle, cluster)
-  var reached = Set.of([as_drawn(puzzle)]), scout = Scout.new(cluster), slides = List<Slide>()
+fn positions_within(setup: Setup, slide_count: Size) -> Size {
+  packing = Packing.new(setup.puzzle, setup.cluster)
+  var reached = Set.of([setup.offsets]), scout = Scout.new(setup.cluster), slides = List<Slide>()
   for _ in 0..slide_count {
     for position in reached.keys() {
-      _ = scout.examine(masks, position)
+      _ = scout.examine(setup.masks, position)
       scout.list(:slides, no_limit, edit slides)
       for slide in slides {
         var offsets = copy position
@@ -326,13 +292,12 @@ test "a search goes little past the level that has the exit, however the design 
   var rng = random.new(seed)
   dice = Puzzle.parse(samples.box_of_dice(5, 5 + rng.below(11)))
   for design in [dice, samples.twin_maze(seed)] {
-    puzzle = samples.turned_somehow(design, edit rng)
-    (masks, cluster) = (Masks.new(puzzle), group.first(puzzle.pieces.size))
+    setup = Setup(samples.turned_somehow(design, edit rng))
     pace = Pace { ..samples.random_pace(edit rng), takes_short_cuts: false }
-    finding = find_exit(puzzle, masks, cluster, as_drawn(puzzle), 50_000, 2, pace)
+    finding = setup.search(50_000, 2, pace)
     :opens(slides, _) = finding.outcome else continue
     round =
       pace.share_count * (pace.finds_per_round + pace.slides_per_count + pace.slides_before_look)
-    expect samples.small_count(finding) <= 9 * positions_within(puzzle, slides.size) + 2 * round
+    expect small_count(finding) <= 9 * positions_within(setup, slides.size) + 2 * round
   }
 }

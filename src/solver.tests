@@ -2,6 +2,7 @@ import random
 import ./fit_model
 import ./model
 import ./samples
+import ./setup { Setup }
 
 fn letters(pieces: [Placed]) -> Text { pieces.map(placed => "{placed.piece.letter}").join("") }
 
@@ -31,7 +32,7 @@ fn by_letter(pieces: [Placed]) -> List<Placed> { pieces.sorted_by(placed => plac
 test "it takes apart just what the model can, and the assembly builds what was drawn" (seed: u64) {
   for puzzle in [samples.random_puzzle(seed), samples.tricky_puzzle(seed)] {
     solution = solve(puzzle, no_limit)
-    start = model.position(puzzle, puzzle.pieces.map(_ => geometry.origin))
+    start = model.as_drawn(puzzle)
     expect solution.verdict() == if model.comes_apart(start) { :comes_apart } else { :locked }
     if solution.verdict() == :comes_apart {
       expect assemble(solution.plan.assembly()) == [step.as_drawn(puzzle)]
@@ -82,7 +83,7 @@ test "a cluster goes uncounted only if the model finds a cage or a knot, and not
         :counted(positions) if unrationed.ending is not :counted(_) => {
           // With no ration, the search reached the limit before the census had its turn.
           expect left.pieces == unrationed.pieces and not counts.is_within(positions, limit)
-          samples.expect_true_count(puzzle, left.cluster, positions)
+          Setup { ..Setup(puzzle), cluster: left.cluster }.expect_true_count(positions)
         }
         :counted(_) => expect left == unrationed
         :cut_short(_) => {

@@ -1,10 +1,12 @@
 import ./model
 import ./puzzle { Puzzle }
 import ./samples
+import ./setup { Setup }
 
 fn survey_as_drawn(puzzle: Puzzle, axis: Axis) -> Survey {
-  var survey = Survey.new(group.first(puzzle.pieces.size), axis)
-  survey.measure(Masks.new(puzzle), puzzle.pieces.map(_ => geometry.origin))
+  setup = Setup(puzzle)
+  var survey = Survey.new(setup.cluster, axis)
+  survey.measure(setup.masks, setup.offsets)
   survey
 }
 
@@ -42,7 +44,7 @@ test "a single piece is freed in preference to a group" {
 
 fn expect_model_slides(puzzle: Puzzle, axis: Axis) {
   survey = survey_as_drawn(puzzle, axis)
-  position = model.position(puzzle, puzzle.pieces.map(_ => geometry.origin))
+  position = model.as_drawn(puzzle)
   way = [(1, 0, 0), (0, 1, 0), (0, 0, 1)][Int(axis)]
   var free = List<Group>(), slides = List<(Group, Int)>()
   for bits in 1..(1 << puzzle.pieces.size) - 1 {
