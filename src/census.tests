@@ -1,11 +1,11 @@
 import random
-import ./counts { no_limit }
+import ./limits { no_limit }
 import ./group
 import ./puzzle { Puzzle }
-import ./rounds { Pace }
 import ./samples
-import ./search { Finding }
+import ./search { Finding, Tactics }
 import ./setup { Setup }
+import ./short_cuts { Timing }
 
 // Returns what a census says of the cluster, and what the proved search does. The census is stopped
 // and resumed every few classes.
@@ -107,7 +107,9 @@ test "the mazes include locked ones whose twins change places, and ones that tak
 }
 
 fn takes_short_cut(setup: Setup) -> Bool {
-  setup.search(3000, pace: Pace { positions_before_census: 0 }).took_short_cut
+  setup.search(3000, 1, Tactics {
+    short_cuts: Timing { positions_before_census: 0 },
+  }).took_short_cut
 }
 
 fn meets_exit(setup: Setup, budget: Int, limit: Int, crew_count: Size) -> Bool {

@@ -1,6 +1,7 @@
 // What a search of one cluster is given.
 import ./geometry { Point }
 import ./group { Group }
+import ./limits { Limits }
 import ./masks { Masks }
 import ./motion { Position }
 import ./packing { Packing }
@@ -28,17 +29,18 @@ pub fn Job.new(
   masks: Masks,
   cluster: Group,
   offsets: [Point],
-  max_positions: Int,
+  limits: Limits,
   pace: Pace,
   crew_count: Size,
 ) -> Job {
   proved require masks.pieces == puzzle.pieces
   claim result.start() == motion.position(puzzle.pieces, cluster, offsets), result.pace == pace
-  claim result.max_positions == max_positions
+  claim result.max_positions == limits.max_positions
 
+  Limits { max_positions, max_work } = limits
   packing = Packing.new(puzzle, cluster)
   ration = Ration {
-    work: pace.max_work,
+    work: max_work,
     piece_count: cluster.count_ones(),
     key_words: key_size(packing.word_count),
     has_places: packing.has_places,

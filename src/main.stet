@@ -6,7 +6,7 @@ import cores
 import io
 import system
 import ./budget
-import ./counts { no_limit }
+import ./limits { no_limit }
 import ./puzzle { Puzzle }
 import ./referee
 import ./report

@@ -3,7 +3,7 @@
 // Work goes by what the search has met, and by the size of the cluster, so it's the same on any
 // machine and any number of cores. The rates were fitted to many sealed trays, so that a unit takes
 // up to about a nanosecond on four cores, and a quarter of a byte.
-import ./counts { no_limit }
+import ./limits { no_limit }
 
 // The work may be `no_limit`. A search by keys and a census each get all of it.
 pub data Ration { work: Int, piece_count: Int, key_words: Int, has_places: Bool }

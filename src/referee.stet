@@ -3,16 +3,15 @@
 // cluster that's too large to search is still locked if one of its pieces traps all the others, or
 // if it's a knot (src/knots.stet).
 import big
-import ./counts { as_limit, is_within, no_limit }
+import ./limits { Limits, as_limit, is_within, no_limit }
 import ./geometry { Axis, Point }
 import ./group { Group, includes, splits }
 import ./masks { Masks }
 import ./motion { Position, Route, as_drawn }
 import ./puzzle { Piece, Puzzle }
 import ./reach
-import ./rounds { Pace }
 import ./scout { Exit, Scout, Slide }
-import ./search { Finding }
+import ./search { Finding, Tactics, without_short_cuts }
 
 part knots, proofs/referee
 
@@ -178,9 +177,9 @@ pub fn Referee.rule(self, cluster: Group, offsets: [Point], past: [Slide]) -> Ru
       and any search.find_exit returned finding { finding.took_short_cut }
   }
 
-  Terms { max_positions, max_work_to_count, .. } = @terms
+  (max_positions, max_work) = (@terms.max_positions, @terms.max_work_to_count)
   if cluster.count_ones() >= 3 and @may_have_cage_or_be_knot(cluster, offsets) {
-    finding = @search_from(cluster, offsets, max_positions, Pace { max_work: max_work_to_count })
+    finding = @search_from(cluster, offsets, Limits { max_positions, max_work })
     if finding.outcome is not :cut_short { return @rule_on(finding, cluster, offsets, past) }
     if @find_cage(cluster, max_positions) is some(cage) {
       return Ruling { fate: :stuck(:trapped(cage)) }
@@ -191,7 +190,7 @@ pub fn Referee.rule(self, cluster: Group, offsets: [Point], past: [Slide]) -> Ru
     }
   }
 
-  @rule_on(@search_from(cluster, offsets, max_positions, Pace {}), cluster, offsets, past)
+  @rule_on(@search_from(cluster, offsets, Limits { max_positions }), cluster, offsets, past)
 }
 
 // Confirms a finding that the cluster is locked, or of the drawing's count of moves, unless it came
@@ -272,7 +271,7 @@ fn Referee.confirm_locked(
     return finding
   }
 
-  attempt = @search_from(cluster, offsets, limit, Pace { takes_short_cuts: false })
+  attempt = @search_from(cluster, offsets, Limits { max_positions: limit }, without_short_cuts)
   if attempt.outcome is not :cut_short { panic("a short cut miscounted the positions") }
   attempt
 }
@@ -297,17 +296,17 @@ fn Referee.search(self, cluster: Group, max_positions: Int, max_work: Int = no_l
   claim result.is_true_of(as_drawn(@puzzle.pieces, cluster))
 
   offsets = List.filled(@puzzle.pieces.size, geometry.origin)
-  @search_from(cluster, offsets, max_positions, Pace { takes_short_cuts: false, max_work })
+  @search_from(cluster, offsets, Limits { max_positions, max_work }, without_short_cuts)
 }
 
 fn Referee.search_from(
   self,
   cluster: Group,
   offsets: [Point],
-  max_positions: Int,
-  pace: Pace,
+  limits: Limits,
+  tactics: Tactics = Tactics {},
 ) -> Finding {
-  search.find_exit(@puzzle, @masks, cluster, offsets, max_positions, @core_count, pace)
+  search.find_exit(@puzzle, @masks, cluster, offsets, limits, @core_count, tactics)
 }
 
 // Returns the cage with the most cells, or the first of those. That settles a sealed tray in a few

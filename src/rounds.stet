@@ -4,15 +4,15 @@
 // on all cores, and only read the set of positions that have been reached, which weeds out most of
 // what they find. Between rounds, one thread adds the rest in the shares' order. So there are no
 // locks, and the answer is the same on any number of cores.
-import ./counts { no_limit }
+import ./limits { no_limit }
 import ./ration { Ration }
 import ./trail { Trail }
 
 // A level is looked through for an exit once it has led to more than this many times its size.
 const growth_before_look = 8
 
-// How a level is divided. The first seven numbers decide which shortest plan is found, and where a
-// limit stops a search, so changing one changes reports. Tests pass small numbers, to get many
+// How a level is divided into rounds. Each number can decide which shortest plan is found, or where
+// a limit stops a search, so changing any changes reports. Tests pass small ones, to get many
 // rounds.
 pub data Pace {
   share_count: Size = 16,
@@ -34,20 +34,6 @@ pub data Pace {
 
   // A round's finds can take a search to twice its limit, or to this many positions if that's more.
   least_ceiling: Size where it <= 100_000 = 100_000,
-
-  // If the start has more slides than this, its pushes are tried before any search.
-  slides_before_pushes: Size = 1 << 15,
-
-  // A search with twins takes its short cuts once it's this large. A census changes no report. A
-  // search by classes does, so it waits until the answer is too large to be confirmed quickly.
-  takes_short_cuts: Bool = true,
-  positions_before_census: Size = 500,
-  census_head_start: Size = 1 << 17,  // This many classes take about a tenth of a second.
-  positions_before_classes: Size = 100_000,
-  is_eager_for_classes: Bool = false,  // Tests search by classes even where it wouldn't pay.
-
-  // A search that needs more work than this is cut short. src/ration.stet has the rates.
-  max_work: Int = no_limit,
 }
 
 // Returns the most slides that a position can have without being crowded.

@@ -4,7 +4,9 @@ import random
 import ./geometry { Axis, Point }
 import ./puzzle { Piece, Puzzle }
 import ./rounds { Pace }
+import ./search { Tactics }
 import ./setup { Setup, small_count }
+import ./short_cuts { Timing }
 
 // Scatters the cells of two to four pieces over a small box. The pieces needn't be connected, so
 // they often interlock. The box's size and fullness vary, to give both loose and tight designs.
@@ -188,8 +190,8 @@ fn lettered(shapes: [List<Point>]) -> Puzzle {
   }
 }
 
-pub fn random_pace(edit rng: random.Rng) -> Pace {
-  Pace {
+pub fn random_tactics(edit rng: random.Rng) -> Tactics {
+  pace = Pace {
     share_count: 1 + rng.below(5),
     positions_per_round: 1 + rng.below(60),
     finds_per_round: 1 + rng.below(120),
@@ -197,11 +199,16 @@ pub fn random_pace(edit rng: random.Rng) -> Pace {
     slides_before_look: rng.below(12),
     crowded_slides: 11 + rng.below(12),
     least_ceiling: rng.below(50),
+  }
+
+  timing = Timing {
     positions_before_census: rng.below(20),
     census_head_start: rng.below(3) * 100,
     positions_before_classes: rng.below(20),
     is_eager_for_classes: rng.below(4) != 0,
   }
+
+  Tactics { pace, short_cuts: timing }
 }
 
 pub fn factorial(n: Int) -> big.Integer {

@@ -2,17 +2,18 @@
 import big
 import ./census { Census, Count }
 import ./class_search
-import ./counts { is_within, no_limit }
 import ./geometry { Point }
 import ./group { Group }
 import ./job { Job, key_size }
 import ./key_search { KeySearch }
+import ./limits { Limits, is_within, no_limit }
 import ./masks { Masks }
 import ./motion { Position }
 import ./pushes
 import ./puzzle { Puzzle }
 import ./rounds { Pace }
 import ./scout { Exit, Scout, Slide }
+import ./short_cuts { Timing }
 import ./twins { Twins, have_mixed }
 
 // After its head start, a census examines this many classes for each position that the search has
@@ -27,6 +28,18 @@ const class_sample = 1 << 19
 
 // With 52 pieces, trying this many pushes takes about a tenth of a second.
 const max_pushes = 10_000
+
+// How a search goes about its work, within its limits.
+pub data Tactics {
+  pace: Pace = Pace {},
+
+  // If the start has more slides than this, its pushes are tried first. That may find another plan.
+  slides_before_pushes: Size = 1 << 15,
+  short_cuts: Timing? = Timing {},
+}
+
+// A search that goes by these is proved throughout.
+pub const without_short_cuts = Tactics { short_cuts: none }
 
 pub type Outcome =
   | opens(slides: List<Slide>, exit: Exit)
@@ -53,34 +66,37 @@ pub fn find_exit(
   masks: Masks,
   cluster: Group,
   offsets: [Point],
-  max_positions: Int,
-  crew_count: Size = 1,
-  pace: Pace = Pace {},
+  limits: Limits,
+  crew_count: Size,
+  tactics: Tactics,
 ) -> Finding {
   proved require masks.pieces == puzzle.pieces
   claim result.took_short_cut or result.is_true_of(motion.position(puzzle.pieces, cluster, offsets))
-  claim if result.took_short_cut { pace.takes_short_cuts }
+  claim if result.took_short_cut { tactics.short_cuts is not none }
 
   // It visits no more than twice the limit, or 100,000 positions if that's more.
-  claim result.took_short_cut or result.positions.value() <= max(2 * max_positions, 100_000)
+  claim result.took_short_cut or result.positions.value() <= max(2 * limits.max_positions, 100_000)
 
   var scout = Scout.new(cluster)
   if scout.examine(masks, offsets) is some(exit) {
     return Finding { outcome: :opens([], exit), positions: big.Integer.from_int(1) }
   }
 
-  job = Job.new(puzzle, masks, cluster, offsets, max_positions, pace, crew_count)
+  job = Job.new(puzzle, masks, cluster, offsets, limits, tactics.pace, crew_count)
   var slides = List<Slide>()
-  scout.list(:slides, pace.slides_before_pushes, edit slides)
-  if slides.size > pace.slides_before_pushes and try_pushes(job) is some(finding) { return finding }
+  scout.list(:slides, tactics.slides_before_pushes, edit slides)
+  if slides.size > tactics.slides_before_pushes and try_pushes(job) is some(finding) {
+    return finding
+  }
+
   match key_size(job.packing.word_count) {
-    1 => run_with_twins<1>(job, puzzle)
-    2 => run_with_twins<2>(job, puzzle)
-    4 => run_with_twins<4>(job, puzzle)
-    6 => run_with_twins<6>(job, puzzle)
-    12 => run_with_twins<12>(job, puzzle)
-    24 => run_with_twins<24>(job, puzzle)
-    else => run_with_twins<153>(job, puzzle)
+    1 => run_with_twins<1>(job, puzzle, tactics.short_cuts)
+    2 => run_with_twins<2>(job, puzzle, tactics.short_cuts)
+    4 => run_with_twins<4>(job, puzzle, tactics.short_cuts)
+    6 => run_with_twins<6>(job, puzzle, tactics.short_cuts)
+    12 => run_with_twins<12>(job, puzzle, tactics.short_cuts)
+    24 => run_with_twins<24>(job, puzzle, tactics.short_cuts)
+    else => run_with_twins<153>(job, puzzle, tactics.short_cuts)
   }
 }
 
@@ -108,20 +124,20 @@ fn try_pushes(job: Job) -> Finding? {
 }
 
 // The search starts on keys, and takes a short cut if it grows large and its twins change places.
-fn run_with_twins<n>(job: Job, puzzle: Puzzle) -> Finding {
+fn run_with_twins<n>(job: Job, puzzle: Puzzle, short_cuts: Timing?) -> Finding {
   claim if result.took_short_cut {
-    job.pace.takes_short_cuts
+    short_cuts is not none
   } else {
     result.is_true_of(job.start())
       and result.positions.value() <= max(2 * job.max_positions, 100_000)
   }
 
-  if not job.pace.takes_short_cuts { return finish(job, KeySearch.new<n>(job)) }
+  timing = short_cuts else return finish(job, KeySearch.new<n>(job))
   twins = Twins.new(puzzle, job.cluster, job.packing)
   start = job.packing.pack<n>(job.offsets)
   var search = KeySearch.new<n>(job), mixed = Twins { sets: [] }
   var census: Census<n>? = none, count = Count.unfinished
-  var next_class_try = job.pace.positions_before_classes
+  var next_class_try = timing.positions_before_classes
   loop {
     search.do_level()
     if search.progress.is_finished() { break }
@@ -133,17 +149,17 @@ fn run_with_twins<n>(job: Job, puzzle: Puzzle) -> Finding {
     }
 
     positions = search.progress.trail.size()
-    if mixed.sets.is_empty() or positions < job.pace.positions_before_census { continue }
+    if mixed.sets.is_empty() or positions < timing.positions_before_census { continue }
     if count == :unfinished {
       var counting = census.take() else Census.new<n>(job, twins)
-      count = counting.advance(job, twins, job.pace.census_head_start + census_lead * positions)
+      count = counting.advance(job, twins, timing.census_head_start + census_lead * positions)
       if count is :locked(total) { return counted(total) }
       if count == :unfinished { census = counting }
     }
 
     // A cluster with an exit has to be searched whatever work that takes, so no ration applies.
     if count == :has_exit and positions > next_class_try {
-      if try_classes(job, twins, search) is some(finding) { return finding }
+      if try_classes(job, twins, timing, search) is some(finding) { return finding }
       next_class_try = 4 * positions
     }
   }
@@ -164,12 +180,12 @@ fn counted(take positions: big.Integer) -> Finding {
 }
 
 // Starts again by classes, if the search so far suggests that it would pay.
-fn try_classes<n>(job: Job, twins: Twins, search: KeySearch<n>) -> Finding? {
+fn try_classes<n>(job: Job, twins: Twins, timing: Timing, search: KeySearch<n>) -> Finding? {
   claim if result is some(finding) { finding.took_short_cut }
 
   sample = search.level().last_items(class_sample)
   would_pay = 2 * twins.count_classes(job.packing, sample) <= sample.size
-  if not (would_pay or job.pace.is_eager_for_classes) { return none }
+  if not (would_pay or timing.is_eager_for_classes) { return none }
 
   // The search by keys has already counted the positions of the first levels.
   path = try class_search.find_path<n>(job, twins)

@@ -25,14 +25,14 @@ test "it agrees with the model on the fewest moves, or on how many positions are
   }
 }
 
-fn expect_plain_finding(puzzle: Puzzle, max_positions: Int, pace: Pace) {
+fn expect_plain_finding(puzzle: Puzzle, max_positions: Int, tactics: Tactics) {
   setup = Setup(puzzle)
-  expected = plain_search.find_exit(puzzle, setup.masks, setup.cluster, max_positions, pace)
+  expected = plain_search.find_exit(puzzle, setup.masks, setup.cluster, max_positions, tactics.pace)
   for crew_count in [1, 3] {
-    finding = setup.search(max_positions, crew_count, pace)
+    finding = setup.search(max_positions, crew_count, tactics)
     expect_same_or_counted(finding, expected, setup)
     if finding.outcome != :locked {
-      expect small_count(finding) <= max(2 * max_positions, pace.least_ceiling)
+      expect small_count(finding) <= max(2 * max_positions, tactics.pace.least_ceiling)
     }
   }
 }
@@ -55,19 +55,15 @@ test "it finds just what the plain search does, at any pace and with any limit" 
     expect_plain_finding(
       puzzle,
       1 + rng.below([12, 1500, 1500][rng.below(3)]),
-      samples.random_pace(edit rng),
+      samples.random_tactics(edit rng),
     )
   }
 }
 
 test "so it does where positions are crowded, and a round finds more than there's room for" {
   puzzle = Puzzle.parse(each(samples.sealed(["A.B.", ".C.D", "E.F."]), samples.box_of_dice(3, 3)))
-  expect_plain_finding(puzzle, each(20, 70, 150, 400, 900), Pace {
-    slides_before_look: 5,
-    crowded_slides: 10,
-    least_ceiling: 0,
-    takes_short_cuts: false,
-  })
+  pace = Pace { slides_before_look: 5, crowded_slides: 10, least_ceiling: 0 }
+  expect_plain_finding(puzzle, each(20, 70, 150, 400, 900), Tactics { pace, short_cuts: none })
 }
 
 test "short cuts change no finding, even for part of a puzzle that has been moved" (seed: u64) {
@@ -83,9 +79,9 @@ test "short cuts change no finding, even for part of a puzzle that has been move
     if rng.choice(slides) is some(slide) { slide.apply(edit setup.offsets) }
   }
 
-  (pace, limit) = (samples.random_pace(edit rng), 1 + rng.below(3000))
-  proved = setup.search(limit, 2, Pace { ..pace, takes_short_cuts: false })
-  expect_same_or_counted(setup.search(limit, 2, pace), proved, setup)
+  (tactics, limit) = (samples.random_tactics(edit rng), 1 + rng.below(3000))
+  proved = setup.search(limit, 2, Tactics { ..tactics, short_cuts: none })
+  expect_same_or_counted(setup.search(limit, 2, tactics), proved, setup)
 }
 
 const big_burr: Str = embed "../slow/burrs/4.txt"
@@ -94,9 +90,8 @@ const five_cubes: Str = embed "../examples/five-cubes.txt"
 
 test "it finds just what the plain search does in heavy designs" {
   set_time_limit(120s)
-  expect_plain_finding(Puzzle.parse(each(big_burr, klotski, five_cubes)), 5000, Pace {
-    positions_before_classes: 0,
-    is_eager_for_classes: true,
+  expect_plain_finding(Puzzle.parse(each(big_burr, klotski, five_cubes)), 5000, Tactics {
+    short_cuts: Timing { positions_before_classes: 0, is_eager_for_classes: true },
   })
 }
 
@@ -110,7 +105,9 @@ test "loose cubes reach every arrangement" {
 }
 
 test "a level of many rounds still knows the level before it, after older keys are dropped" {
-  expect_plain_finding(Puzzle.parse(big_burr), 2000, Pace { positions_per_round: 2 })
+  expect_plain_finding(Puzzle.parse(big_burr), 2000, Tactics {
+    pace: Pace { positions_per_round: 2 },
+  })
 }
 
 test "twins are counted without visiting every position" {
@@ -156,30 +153,31 @@ test "a search that's cut short never says locked" {
 
 test "at every limit, a design that opens is never called locked, and its count of moves is the same" {
   setup = Setup.parse(samples.slotted)
-  eager = Pace {
+  eager = Timing {
     positions_before_census: 0,
     census_head_start: 0,
     positions_before_classes: 0,
     is_eager_for_classes: true,
-    finds_per_round: 3,
   }
 
-  pace = each(Pace {}, eager)
+  tactics = each(Tactics {}, Tactics { pace: Pace { finds_per_round: 3 }, short_cuts: eager })
   :opens(fewest, _) = setup.search().outcome else panic("the low block gets out")
   for limit in List.filled_by(40, i => 1 + i * i * i / 8) {
-    match setup.search(limit, 2, pace).outcome {
+    match setup.search(limit, 2, tactics).outcome {
       :opens(slides, _) => expect slides.size == fewest.size
       outcome => expect outcome == :cut_short
     }
   }
 }
 
+const without_head_start = Tactics { short_cuts: Timing { census_head_start: 0 } }
+
 // Returns the least work with which the search counts the positions.
-fn work_to_count(setup: Setup, crew_count: Size, pace: Pace) -> Int {
+fn work_to_count(setup: Setup, crew_count: Size, tactics: Tactics) -> Int {
   var too_little = 0, enough = 1 << 28
   while enough - too_little > 1 {
     max_work = (too_little + enough) / 2
-    finding = setup.search(no_limit, crew_count, Pace { ..pace, max_work })
+    finding = setup.search(no_limit, crew_count, tactics, max_work)
     if finding.outcome == :locked { enough = max_work } else { too_little = max_work }
   }
 
@@ -188,20 +186,20 @@ fn work_to_count(setup: Setup, crew_count: Size, pace: Pace) -> Int {
 
 test "the work that a count takes is exactly the same on any number of cores" {
   setup = Setup.parse(samples.sealed(["ABC..", ".....", ".....", "....."]))
-  pace = each(Pace {}, Pace { census_head_start: 0 }, Pace { takes_short_cuts: false })
-  alone = work_to_count(setup, 1, pace)
+  tactics = each(Tactics {}, without_head_start, without_short_cuts)
+  alone = work_to_count(setup, 1, tactics)
   expect 1 < alone < 1 << 28
-  expect work_to_count(setup, each(2, 5), pace) == alone
+  expect work_to_count(setup, each(2, 5), tactics) == alone
 }
 
 test "a search with a ration is cut short, or finds just what it does with none" (seed: u64) {
   var rng = random.new(seed)
   setup = Setup(samples.twin_maze(seed))
-  (pace, limit) = (samples.random_pace(edit rng), 1 + rng.below(3000))
-  full = setup.search(limit, 2, pace)
+  (tactics, limit) = (samples.random_tactics(edit rng), 1 + rng.below(3000))
+  full = setup.search(limit, 2, tactics)
   for bits in 10..24 {
     max_work = (1 << bits) + rng.below(1 << bits)
-    finding = setup.search(limit, 2, Pace { ..pace, max_work })
+    finding = setup.search(limit, 2, tactics, max_work)
     if finding.outcome == :cut_short { continue }
     expect_same_or_counted(finding, full, setup)
   }
@@ -209,7 +207,7 @@ test "a search with a ration is cut short, or finds just what it does with none"
 
 test "twins are still counted if their first position has too many slides for the ration" {
   rows = "AB. ZZZ CD. ZZZ EF. ZZZ GH. ZZZ IJ. ZZZ KL.".words().list()
-  expect Setup.parse(samples.sealed(rows)).search(pace: Pace { max_work: 2_000_000 })
+  expect Setup.parse(samples.sealed(rows)).search(max_work: 2_000_000)
     == locked(3.pow(6), took_short_cut: true)
 }
 
@@ -240,7 +238,7 @@ const sealed_klotski: Str = embed "../examples/sealed-klotski.txt"
 
 test "a census that's resumed level after level gets the known count of Klotski" {
   set_time_limit(120s)
-  expect Setup.parse(sealed_klotski).search(1 << 30, 2, Pace { census_head_start: 0 })
+  expect Setup.parse(sealed_klotski).search(1 << 30, 2, without_head_start)
     == locked(25_955 * 24 * 24, took_short_cut: true)
 }
 
@@ -257,8 +255,8 @@ test "trying the pushes first changes no count of moves, nor whether a single pi
   var rng = random.new(seed)
   dice = samples.turned_somehow(Puzzle.parse(samples.box_of_dice(3, 1 + rng.below(8))), edit rng)
   for puzzle in [dice, samples.tricky_puzzle(seed), samples.twin_maze(seed)] {
-    (setup, pace) = (Setup(puzzle), Pace { slides_before_pushes: 0 })
-    expect answer_of(setup.search(pace: pace)) == answer_of(setup.search())
+    (setup, tactics) = (Setup(puzzle), Tactics { slides_before_pushes: 0 })
+    expect answer_of(setup.search(tactics: tactics)) == answer_of(setup.search())
   }
 }
 
@@ -293,8 +291,8 @@ test "a search goes little past the level that has the exit, however the design 
   dice = Puzzle.parse(samples.box_of_dice(5, 5 + rng.below(11)))
   for design in [dice, samples.twin_maze(seed)] {
     setup = Setup(samples.turned_somehow(design, edit rng))
-    pace = Pace { ..samples.random_pace(edit rng), takes_short_cuts: false }
-    finding = setup.search(50_000, 2, pace)
+    pace = samples.random_tactics(edit rng).pace
+    finding = setup.search(50_000, 2, Tactics { pace, short_cuts: none })
     :opens(slides, _) = finding.outcome else continue
     round =
       pace.share_count * (pace.finds_per_round + pace.slides_per_count + pace.slides_before_look)

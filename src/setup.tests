@@ -1,13 +1,13 @@
 // What a test needs to search a puzzle.
 import big
-import ./counts { is_within, no_limit }
+import ./limits { Limits, is_within, no_limit }
 import ./geometry { Point }
 import ./group { Group }
 import ./job { Job }
 import ./masks { Masks }
 import ./puzzle { Puzzle }
 import ./rounds { Pace }
-import ./search { Finding }
+import ./search { Finding, Tactics, without_short_cuts }
 
 pub data Setup { puzzle: Puzzle, masks: Masks, cluster: Group, offsets: List<Point> }
 
@@ -24,21 +24,23 @@ pub fn Setup.new(puzzle: Puzzle) -> Setup {
 pub fn Setup.parse(drawing: Str) -> Setup { Setup(Puzzle.parse(drawing)) }
 
 pub fn Setup.job(self, max_positions: Int, crew_count: Size = 1) -> Job {
-  Job.new(@puzzle, @masks, @cluster, @offsets, max_positions, Pace {}, crew_count)
+  Job.new(@puzzle, @masks, @cluster, @offsets, Limits { max_positions }, Pace {}, crew_count)
 }
 
 pub fn Setup.search(
   self,
   max_positions: Int = no_limit,
   crew_count: Size = 1,
-  pace: Pace = Pace {},
+  tactics: Tactics = Tactics {},
+  max_work: Int = no_limit,
 ) -> Finding {
-  search.find_exit(@puzzle, @masks, @cluster, @offsets, max_positions, crew_count, pace)
+  limits = Limits { max_positions, max_work }
+  search.find_exit(@puzzle, @masks, @cluster, @offsets, limits, crew_count, tactics)
 }
 
 // Searches with no short cuts.
 pub fn Setup.proved_search(self, max_positions: Int) -> Finding {
-  @search(max_positions, pace: Pace { takes_short_cuts: false })
+  @search(max_positions, tactics: without_short_cuts)
 }
 
 // A census has called the cluster locked, where a search was cut short. This follows it with the

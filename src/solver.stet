@@ -3,7 +3,7 @@
 // The first split that's found is as good as any. Every slide can be undone, and taking pieces away
 // never blocks one, so a puzzle that could come apart still can after any split.
 import big
-import ./counts { no_limit }
+import ./limits { no_limit }
 import ./geometry { Axis, Bounds, Point }
 import ./group { Group }
 import ./masks { Masks }

@@ -82,7 +82,7 @@ test "a cluster goes uncounted only if the model finds a cage or a knot, and not
         }
         :counted(positions) if unrationed.ending is not :counted(_) => {
           // With no ration, the search reached the limit before the census had its turn.
-          expect left.pieces == unrationed.pieces and not counts.is_within(positions, limit)
+          expect left.pieces == unrationed.pieces and not limits.is_within(positions, limit)
           Setup { ..Setup(puzzle), cluster: left.cluster }.expect_true_count(positions)
         }
         :counted(_) => expect left == unrationed

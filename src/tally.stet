@@ -1,6 +1,6 @@
 // Judges each fit as if it had been drawn, and says what that means for the design.
 import ./budget { Budget }
-import ./counts { no_limit }
+import ./limits { no_limit }
 import ./fit { Fit, is_fit_of }
 import ./fit_search { FitSearch }
 import ./outline { Outline }

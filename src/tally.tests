@@ -1,4 +1,4 @@
-import ./counts { no_limit }
+import ./limits { no_limit }
 import ./fit_model
 import ./model
 import ./samples
