@@ -25,7 +25,7 @@ pub data Edge { lane: u8, move: u32 }
 // One Batch is used for run after run, so that it needn't allocate.
 pub type Batch<n> {
   pub readonly job: Job,
-  pub max_slides: Int,  // A position that has more may not have them all listed.
+  pub max_listed: Int,  // A position that has more may not have them all listed.
   wide: WideSurvey,
   scout: Scout,
   listed: List<Slide> = [],
@@ -45,7 +45,7 @@ pub fn Batch.new<n>(take job: Job) -> Batch<n> {
 
   Batch<n> {
     job,
-    max_slides: min(job.max_slides, job.pace.uncrowded(job.max_positions)),
+    max_listed: min(job.slides_before_cutoff, job.pace.uncrowded(job.max_positions)),
     wide: WideSurvey.new(job.packing),
     scout: Scout.new(job.cluster),
     offsets: job.offsets,
@@ -63,13 +63,13 @@ pub fn Batch.capacity(self) -> Int {
 }
 
 // If the lane is said to be shut, it is. Then all of its slides are listed, if they were asked for,
-// unless it has more edges than `max_slides`.
+// unless it has more edges than `max_listed`.
 pub spec fn Batch.is_right_about(self, lane: Int, key: Key<n>, listing: Listing) -> Bool {
   here = @job.packing.position_of(key)
   @openings.get(lane) != :shut
     or (here.is_shut()
       and (listing != :slides
-        or edges_from(@edges(), lane) > @max_slides
+        or edges_from(@edges(), lane) > @max_listed
         or lists_all(@edges(), @moves, lane, here)))
 }
 
@@ -293,7 +293,7 @@ fn Batch.examine_one(edit self, key: Key<n>, listing: Listing) {
   }
 
   @openings.push(:shut)
-  @scout.list(listing, @max_slides, edit @listed)
+  @scout.list(listing, @max_listed, edit @listed)
   @edge_room.truncate(@edge_count)
   for done, slide in @listed {
     invariant @edge_room.size == @edge_count + done,

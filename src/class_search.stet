@@ -54,7 +54,7 @@ fn do_level<n>(
     if classes.keys.size() > job.max_positions { return false }
     for explorer in classes.explored() {
       // Such a position's slides may not all have been listed.
-      if explorer.slide_counts.any(count => count > explorer.batch.max_slides) { return false }
+      if explorer.slide_counts.any(count => count > explorer.batch.max_listed) { return false }
       for index in explorer.novel {
         if explorer.classes[index] <= links.size { continue }
         edge = explorer.batch.edges()[index]

@@ -17,7 +17,7 @@ pub type Job {
   pub readonly cluster: Group,
   pub readonly offsets: [Point],
   pub readonly max_positions: Int,
-  pub readonly max_slides: Int,  // A position that has more than this cuts the search short.
+  pub readonly slides_before_cutoff: Int,  // A position that has more cuts the search short.
   pub readonly ration: Ration,
   pub readonly pace: Pace,
   pub readonly crew_count: Size,
@@ -46,8 +46,17 @@ pub fn Job.new(
     has_places: packing.has_places,
   }
 
-  max_slides = min(max_positions, ration.max_slides())
-  Job { masks, packing, cluster, offsets, max_positions, max_slides, ration, pace, crew_count }
+  Job {
+    masks,
+    packing,
+    cluster,
+    offsets,
+    max_positions,
+    slides_before_cutoff: min(max_positions, ration.slides_per_position()),
+    ration,
+    pace,
+    crew_count,
+  }
 }
 
 // The search is compiled for a few sizes of key. The last has a word for each coordinate of 51

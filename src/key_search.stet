@@ -127,7 +127,7 @@ fn do_round<n>(
     }
 
     if not admit(crew.finds, edit reached, edit progress) {
-      for edit share in shares { share.exceed_limit() }
+      for edit share in shares { share.cut_short() }
       return
     }
   }
@@ -208,7 +208,7 @@ fn Crew.load(edit self, shares: [Share], reached: KeySet<n>) {
   start = shares[0].next
   keys = reached.range(start, start + @batch_size(shares))
   @listing = if shares.any(share => share.wants_slides) { :slides } else { :nothing }
-  @batch.max_slides = min(shares[0].max_slides, @batch.job.max_slides)
+  @batch.max_listed = min(shares[0].slides_before_wait, @batch.job.slides_before_cutoff)
   @batch.examine(keys, @listing)
   (@batch_start, @batch_end) = (start, start + @batch.openings.size)
   @sieve.sift(keys[..@batch.openings.size], @batch.edges(), @batch.moves, reached)
@@ -224,7 +224,8 @@ fn Crew.batch_size(self, shares: [Share]) -> Int {
     size = min(size, likely + likely / 8 + 4)
   } else {
     for share in shares[1..] {
-      if share.next != shares[0].next + size or share.max_slides != shares[0].max_slides { break }
+      is_alike = share.slides_before_wait == shares[0].slides_before_wait
+      if share.next != shares[0].next + size or not is_alike { break }
       size += share.stop - share.next
     }
   }
@@ -238,7 +239,7 @@ simd fn Crew.hand_in(edit self, edit share: Share, reached: KeySet<n>) {
   proved require @is_loaded(reached.all)
   claim (old @finds).is_prefix_of(@finds), goes_on(old share, share, packing, reached.all, @finds)
 
-  (keys, max_slides) = (reached.range(@batch_start, @batch_end), @batch.max_slides)
+  (keys, max_listed) = (reached.range(@batch_start, @batch_end), @batch.max_listed)
   while share.has_work() and share.next < @batch_end {
     spec (finds, before) = (@finds, share)
     lane = share.next - @batch_start
@@ -248,16 +249,16 @@ simd fn Crew.hand_in(edit self, edit share: Share, reached: KeySet<n>) {
     }
 
     var leads = @sieve.leads_of(lane)
-    if @sieve.slide_counts[lane] > max_slides {
-      if max_slides < @batch.job.max_slides { return share.wait() }
-      share.exceed_limit()
-      leads = leads[..leads.partition_point(lead => lead.choice < max_slides)]
+    if @sieve.slide_counts[lane] > max_listed {
+      if max_listed < @batch.job.slides_before_cutoff { return share.wait() }
+      share.cut_short()
+      leads = leads[..leads.partition_point(lead => lead.choice < max_listed)]
     }
 
     parent = Parent { number: share.next, key: keys[lane], weight: @sieve.weights[lane] }
     add_finds(parent, leads, @batch.moves, edit @finds, edit @recent)
     proof if not share.has_skipped { lane_is_tried(self, lane, reached.all, leads) }
-    share.tally(min(@sieve.slide_counts[lane], max_slides), leads.size, k => leads[k].choice)
+    share.tally(min(@sieve.slide_counts[lane], max_listed), leads.size, k => leads[k].choice)
     proof going_on_adds_up(old share, before, share, packing, reached.all, finds, @finds)
   }
 }

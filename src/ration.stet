@@ -19,7 +19,7 @@ pub fn Ration.covers_search(self, positions: Size, slides: Int) -> Bool {
 
 // Returns how many slides one position may have. Every share may hold that many at once, so this
 // has to stop a search before a round's work is added up.
-pub fn Ration.max_slides(self) -> Int {
+pub fn Ration.slides_per_position(self) -> Int {
   if @is_limited() { @work / (2000 * @per_slide()) } else { no_limit }
 }
 

@@ -69,15 +69,15 @@ pub type Share {
   // The rest are about this round, which ends at position `stop`, or after `last_slide` slides.
   pub readonly stop: Size = 0,
   pub readonly wants_slides: Bool = false,
-  pub readonly max_slides: Int = 0,  // It has to wait at a position that has more.
+  pub readonly slides_before_wait: Int = 0,  // It has to wait at a position that has more.
   pub readonly finds_wanted: Int = 0,
   slides: Int = 0,
   last_slide: Int = 0,
 }
 
-fn Share.begin_round(edit self, wants_slides: Bool, max_slides: Int) {
+fn Share.begin_round(edit self, wants_slides: Bool, slides_before_wait: Int) {
   @stop = if @is_waiting { @next } else { min(@next + @pace.positions_per_round, @end) }
-  (@wants_slides, @max_slides) = (wants_slides, max_slides)
+  (@wants_slides, @slides_before_wait) = (wants_slides, slides_before_wait)
   @finds_wanted = @pace.finds_per_round
   (@slides, @last_slide) = (0, Int.max_value())
 }
@@ -112,7 +112,7 @@ pub fn Share.wait(edit self) { (@is_waiting, @stop) = (true, @next) }
 
 // With many loose pieces, a single position can have more slides than would fit in memory. Each
 // leads somewhere different, so they count toward the limit.
-pub fn Share.exceed_limit(edit self) {
+pub fn Share.cut_short(edit self) {
   (@is_over_limit, @has_skipped, @wants_slides) = (true, true, false)
 }
 
@@ -189,7 +189,10 @@ pub fn Progress.begin_round(self, edit shares: [Share]) -> Bool {
   allowed = if @has_looked { @pace.uncrowded(@max_positions) } else { @pace.slides_before_look }
   turn = shares.find_where(share => share.is_waiting)
   for index, edit share in shares {
-    if turn == index or allowed > share.max_slides or not wants_slides { share.is_waiting = false }
+    if turn == index or allowed > share.slides_before_wait or not wants_slides {
+      share.is_waiting = false
+    }
+
     share.begin_round(wants_slides, if turn == index { no_limit } else { allowed })
   }
 

@@ -28,7 +28,7 @@ test "a search is exhausted only if its last position had all of its slides trie
     :tried => share.tally(0, 0, k => k)
     :passed => share.pass(:shut)
     :over_limit => {
-      share.exceed_limit()
+      share.cut_short()
       share.tally(9, 0, k => k)
     }
     :left => {}

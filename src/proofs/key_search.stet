@@ -193,7 +193,7 @@ proof fn lane_is_tried<n>(crew: Crew<n>, lane: Int, known: [Key<n>], leads: [Lea
   require crew.is_loaded(known),
     0 <= lane < min(crew.batch_end - crew.batch_start, crew.sieve.slide_counts.size),
     crew.listing == :slides
-  require batch.openings.get(lane) == :shut, crew.sieve.slide_counts[lane] <= batch.max_slides
+  require batch.openings.get(lane) == :shut, crew.sieve.slide_counts[lane] <= batch.max_listed
   require every move: u32 {
     if crew.sieve.has_lead(lane, move) {
       any lead in leads { lead.move == move }
@@ -207,7 +207,7 @@ proof fn lane_is_tried<n>(crew: Crew<n>, lane: Int, known: [Key<n>], leads: [Lea
   (packing, key) = (batch.job.packing, known[number])
   here = packing.position_of(key)
   prove batch.is_right_about(lane, key, :slides),
-    edges_from(batch.edges(), lane) <= batch.max_slides
+    edges_from(batch.edges(), lane) <= batch.max_listed
   prove every edge in batch.edges() {
     if edge.lane == lane
         and batch.moves.get(edge.move) is some(move)
