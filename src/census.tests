@@ -25,7 +25,7 @@ fn both_answers(setup: Setup, limit: Int, stride: Int) -> (Count, Finding)? {
 
 fn expect_proved_answer(setup: Setup, limit: Int, stride: Int = 1) {
   (count, proved) = both_answers(setup, limit, stride) else return
-  if proved.outcome == :cut_short and count is :locked(positions) {
+  if proved.outcome == :cut_short(:positions) and count is :locked(positions) {
     return setup.expect_true_count(positions)
   }
 

@@ -15,7 +15,7 @@ fn path_of<n>(puzzle: Puzzle, max_positions: Int, crew_count: Size = 1) -> Path?
 fn expect_proved_answer(puzzle: Puzzle, limit: Int) {
   setup = Setup(puzzle)
   proved = setup.proved_search(20_000)
-  if proved.outcome is :opens([], _) | :cut_short { return }
+  if proved.outcome is :opens([], _) | :cut_short(_) { return }
   path = path_of<4>(puzzle, limit)
   expect path_of<4>(puzzle, limit, crew_count: 3) == path
   :opens(fewest, exit) = proved.outcome else {

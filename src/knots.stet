@@ -81,7 +81,7 @@ fn Referee.find_knot(self, cluster: Group, max_positions: Int) -> Knot? {
       finding = @search(three, max_positions, work)
       visited = visited.add(finding.positions)
       if finding.outcome is :locked { join(edit parts, three, proof_only(pieces)) }
-      if finding.outcome is :cut_short and is_within(finding.positions, max_positions) { work /= 2 }
+      if finding.outcome is :cut_short(:work) { work /= 2 }
     }
 
     if not are_in_one(parts, group.only(piece)) { return none }

@@ -8,6 +8,9 @@ pub const no_limit = Int.max_value()
 // own, for a search whose verdict can be had another way. src/ration.stet has its rates.
 pub data Limits { max_positions: Int, max_work: Int = no_limit }
 
+// Which of those cut a search short. If it passed both, it's the positions.
+pub type Cutoff = positions | work
+
 pub fn is_within(count: big.Integer, limit: Int) -> Bool {
   claim result == (limit == no_limit or count.value() <= limit)
 

@@ -53,7 +53,7 @@ pub fn find_exit(
   outcome: Outcome = if plain.goal is some(goal) {
     :opens(goal.slides, goal.exit)
   } else if plain.is_over_limit {
-    :cut_short
+    :cut_short(:positions)
   } else {
     :locked
   }

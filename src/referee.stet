@@ -180,7 +180,7 @@ pub fn Referee.rule(self, cluster: Group, offsets: [Point], past: [Slide]) -> Ru
   (max_positions, max_work) = (@terms.max_positions, @terms.max_work_to_count)
   if cluster.count_ones() >= 3 and @may_have_cage_or_be_knot(cluster, offsets) {
     finding = @search_from(cluster, offsets, Limits { max_positions, max_work })
-    if finding.outcome is not :cut_short { return @rule_on(finding, cluster, offsets, past) }
+    if finding.outcome is not :cut_short(_) { return @rule_on(finding, cluster, offsets, past) }
     if @find_cage(cluster, max_positions) is some(cage) {
       return Ruling { fate: :stuck(:trapped(cage)) }
     }
@@ -233,7 +233,7 @@ fn fate_of(finding: Finding) -> Fate {
   match finding.outcome {
     :opens(slides, exit) => :splits(Split { slides, exit, searched: finding.positions })
     :locked => :stuck(:counted(finding.positions))
-    :cut_short => :stuck(:cut_short(finding.positions))
+    :cut_short(_) => :stuck(:cut_short(finding.positions))
   }
 }
 
@@ -253,7 +253,8 @@ fn Referee.confirm_locked(
     cluster.bit_width() <= @puzzle.pieces.size
   proved require finding.took_short_cut
     or finding.is_true_of(motion.position(@puzzle.pieces, cluster, offsets))
-  claim result.outcome is :cut_short or (result == old finding and is_locked_part(@puzzle, cluster))
+  claim result.outcome is :cut_short(_)
+    or (result == old finding and is_locked_part(@puzzle, cluster))
   claim if is_within(old finding.positions, max_positions) { result == old finding }
 
   if not finding.took_short_cut {
@@ -272,7 +273,7 @@ fn Referee.confirm_locked(
   }
 
   attempt = @search_from(cluster, offsets, Limits { max_positions: limit }, without_short_cuts)
-  if attempt.outcome is not :cut_short { panic("a short cut miscounted the positions") }
+  if attempt.outcome is not :cut_short(_) { panic("a short cut miscounted the positions") }
   attempt
 }
 
@@ -280,14 +281,14 @@ fn Referee.confirm_locked(
 fn Referee.confirm_fewest(self, take finding: Finding, max_positions: Int) -> Finding {
   spec drawn = motion.whole_drawing(@puzzle.pieces)
   proved require finding.took_short_cut or finding.is_true_of(drawn)
-  claim result.outcome is :cut_short or (result == old finding and result.is_true_of(drawn))
+  claim result.outcome is :cut_short(_) or (result == old finding and result.is_true_of(drawn))
 
   if not finding.took_short_cut { return finding }
   :opens(slides, _) = finding.outcome else panic("only an exit has a count of moves")
   attempt = @search(group.first(@puzzle.pieces.size), max_positions)
   match attempt.outcome {
     :opens(fewest, _) if fewest.size == slides.size => finding
-    :cut_short => attempt
+    :cut_short(_) => attempt
     else => panic("a short cut miscounted the moves")
   }
 }

@@ -129,7 +129,7 @@ test "true answers from a short cut are confirmed" {
   with_referee(latch, referee => {
     finding = Finding { ..referee.search(0b11, 99), took_short_cut: true }
     expect finding.outcome is :opens([_], _) and referee.confirm_fewest(finding, 2) == finding
-    expect referee.confirm_fewest(finding, 1).outcome == :cut_short
+    expect referee.confirm_fewest(finding, 1).outcome == :cut_short(:positions)
   })
 
   // Each cube could get out by itself, but the bar, A, is too wide to, and can't leave the hole.

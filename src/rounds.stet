@@ -4,7 +4,7 @@
 // on all cores, and only read the set of positions that have been reached, which weeds out most of
 // what they find. Between rounds, one thread adds the rest in the shares' order. So there are no
 // locks, and the answer is the same on any number of cores.
-import ./limits { no_limit }
+import ./limits { Cutoff, no_limit }
 import ./ration { Ration }
 import ./trail { Trail }
 
@@ -62,7 +62,7 @@ pub type Share {
   pub readonly next: Size,
   pub readonly end: Size,
   goal: Goal? = none,
-  is_over_limit: Bool = false,
+  is_cut_short: Bool = false,
   pub readonly has_skipped: Bool = false,  // Some position's slides weren't all tried.
   is_waiting: Bool = false,                // Its next position has too many slides.
 
@@ -113,7 +113,7 @@ pub fn Share.wait(edit self) { (@is_waiting, @stop) = (true, @next) }
 // With many loose pieces, a single position can have more slides than would fit in memory. Each
 // leads somewhere different, so they count toward the limit.
 pub fn Share.cut_short(edit self) {
-  (@is_over_limit, @has_skipped, @wants_slides) = (true, true, false)
+  (@is_cut_short, @has_skipped, @wants_slides) = (true, true, false)
 }
 
 // The level that's to be examined next is from position `level_start` to the end of the trail.
@@ -124,7 +124,7 @@ pub type Progress {
   pub readonly trail: Trail,
   pub readonly level_start: Size = 0,
   pub readonly goal: Goal? = none,
-  pub readonly is_over_limit: Bool = false,
+  pub readonly cutoff: Cutoff? = none,
   slides_tried: Int = 0,
   has_looked: Bool = false,  // All of this level has been looked through for an exit.
 
@@ -147,7 +147,7 @@ pub fn Progress.new(pace: Pace, max_positions: Int) -> Progress {
 pub fn Progress.level_size(self) -> Int { @trail.size() - @level_start }
 
 pub fn Progress.is_finished(self) -> Bool {
-  @level_size() == 0 or @goal is not none or @is_over_limit
+  @level_size() == 0 or @goal is not none or @cutoff is not none
 }
 
 // Every position that was reached has had all of its slides tried.
@@ -185,7 +185,7 @@ pub fn Progress.begin_round(self, edit shares: [Share]) -> Bool {
 
   has_best_goal = is_ideal(@goal) or (@has_looked and @goal is not none)
   if has_best_goal or shares.all(share => share.next >= share.end) { return false }
-  wants_slides = @goal is none and not @is_over_limit
+  wants_slides = @goal is none and @cutoff is none
   allowed = if @has_looked { @pace.uncrowded(@max_positions) } else { @pace.slides_before_look }
   turn = shares.find_where(share => share.is_waiting)
   for index, edit share in shares {
@@ -201,16 +201,21 @@ pub fn Progress.begin_round(self, edit shares: [Share]) -> Bool {
 
 // By now each share has been worked while it had work, and the new finds have been added.
 pub fn Progress.end_round(edit self, shares: [Share]) {
-  for share in shares {
-    @goal = better_goal(@goal, share.goal)
-    if share.is_over_limit or @trail.size() > @max_positions { @is_over_limit = true }
+  for share in shares { @goal = better_goal(@goal, share.goal) }
+
+  // Too many slides for the limit, or finds for the ceiling, take the trail past the limit. So a
+  // share that's cut short within it met more slides than the ration allows.
+  if @trail.size() > @max_positions {
+    @cutoff = :positions
+  } else if shares.any(share => share.is_cut_short) {
+    @cutoff = :work
   }
 }
 
 // Says whether to look through the level before the next round. Its slides are wasted if it has an
 // exit, but looking costs more than it saves unless they lead to many positions.
 pub fn Progress.should_look(self, shares: [Share]) -> Bool {
-  if @has_looked or @goal is not none or @is_over_limit { return false }
+  if @has_looked or @goal is not none or @cutoff is not none { return false }
   end = shares[shares.size - 1].end
   ample = max(growth_before_look * (end - @level_start), @pace.share_count * @pace.finds_per_round)
   shares.any(share => share.is_waiting or (share.next < share.end and @trail.size() - end > ample))
@@ -221,7 +226,7 @@ pub fn Progress.end_look(edit self, best: Goal?) { (@goal, @has_looked) = (best,
 // Stops the search if the round that has just ended used up its ration.
 pub fn Progress.charge(edit self, shares: [Share], ration: Ration) {
   @slides_tried += shares.sum(share => share.slides)
-  if not ration.covers_search(@trail.size(), @slides_tried) { @is_over_limit = true }
+  if not ration.covers_search(@trail.size(), @slides_tried) { @cutoff = @cutoff else :work }
 }
 
 // `end` is the size that the trail had when the level began.

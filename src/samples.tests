@@ -54,7 +54,7 @@ fn difficulty(puzzle: Puzzle, may_be_locked: Bool) -> Int {
   match finding.outcome {
     :opens(slides, _) => if may_be_locked { 0 } else { 20 * slides.size + small_count(finding) }
     :locked => small_count(finding)
-    :cut_short => 0
+    :cut_short(_) => 0
   }
 }
 
@@ -160,7 +160,7 @@ fn maze_difficulty(maze: Puzzle, may_be_locked: Bool) -> Int {
   match finding.outcome {
     :opens(slides, _) => if may_be_locked { 0 } else { slides.size }
     :locked => if may_be_locked { small_count(finding) } else { 0 }
-    :cut_short => 0
+    :cut_short(_) => 0
   }
 }
 

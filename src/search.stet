@@ -6,7 +6,7 @@ import ./geometry { Point }
 import ./group { Group }
 import ./job { Job, key_size }
 import ./key_search { KeySearch }
-import ./limits { Limits, is_within, no_limit }
+import ./limits { Cutoff, Limits, no_limit }
 import ./masks { Masks }
 import ./motion { Position }
 import ./pushes
@@ -43,8 +43,8 @@ pub const without_short_cuts = Tactics { short_cuts: none }
 
 pub type Outcome =
   | opens(slides: List<Slide>, exit: Exit)
-  | locked     // Every position that can be reached was examined, and none has an exit.
-  | cut_short  // It needs more positions, or more work, than the search was allowed.
+  | locked  // Every position that can be reached was examined, and none has an exit.
+  | cut_short(Cutoff)
 
 // A short cut is a census or a search by classes, which are for twins. They aren't proved.
 pub data Finding { outcome: Outcome, positions: big.Integer, took_short_cut: Bool = false }
@@ -56,7 +56,7 @@ pub spec fn Finding.is_true_of(self, start: Position) -> Bool {
   match @outcome {
     :opens(slides, _) => start.holds_for(slides.size)
     :locked => start.is_locked()
-    :cut_short => true
+    :cut_short(_) => true
   }
 }
 
@@ -164,10 +164,9 @@ fn run_with_twins<n>(job: Job, puzzle: Puzzle, short_cuts: Timing?) -> Finding {
     }
   }
 
-  // A search that's cut short within its limit has used up its ration, but a census has its own.
+  // A census has a ration of its own.
   finding = finish(job, search)
-  is_spent = finding.outcome is :cut_short and is_within(finding.positions, job.max_positions)
-  if is_spent and count == :unfinished and not twins.sets.is_empty() {
+  if finding.outcome is :cut_short(:work) and count == :unfinished and not twins.sets.is_empty() {
     var counting = census.take() else Census.new<n>(job, twins)
     if counting.advance(job, twins, no_limit) is :locked(total) { return counted(total) }
   }
@@ -214,16 +213,17 @@ fn conclude<n>(job: Job, search: KeySearch<n>) -> Finding {
 
   progress = search.progress
   positions = big.Integer.from_int(progress.trail.size())
-  goal = progress.goal else return Finding {
-    outcome: if progress.is_exhausted() { :locked } else { :cut_short },
-    positions,
+  if progress.goal is none and progress.is_exhausted() {
+    return Finding { outcome: :locked, positions }
   }
 
-  // With no ration, it might have gone on to another exit, or another count.
-  if job.ration.is_limited() and progress.is_over_limit {
-    return Finding { outcome: :cut_short, positions }
+  // A rationed search that's cut short drops any goal, since with no ration it might have gone on
+  // to another exit, or another count.
+  if progress.cutoff is some(cutoff) and (progress.goal is none or job.ration.is_limited()) {
+    return Finding { outcome: :cut_short(cutoff), positions }
   }
 
+  goal = progress.goal else panic("a search ends when it's exhausted, is cut short or has a goal")
   slides = search.slides_to(goal.position)
   if slides.size != progress.depth {
     panic("the goal is in the first level that wasn't searched whole")

@@ -13,7 +13,7 @@ fn answer_of(finding: Finding) -> model.Answer {
   match finding.outcome {
     :opens(slides, exit) => :opens(slides.size + 1, exit.frees_one_piece)
     :locked => :locked(small_count(finding))
-    :cut_short => panic("the search had no limit")
+    :cut_short(_) => panic("the search had no limit")
   }
 }
 
@@ -40,10 +40,12 @@ fn expect_plain_finding(puzzle: Puzzle, max_positions: Int, tactics: Tactics) {
 // A census changes nothing, except that it can count more positions than the limit. A search by
 // classes may find another plan that's as short, and has its own count.
 fn expect_same_or_counted(finding: Finding, expected: Finding, setup: Setup) {
-  if expected.outcome == :cut_short and finding.outcome == :locked and finding.took_short_cut {
+  if expected.outcome == :cut_short(:positions)
+      and finding.outcome == :locked
+      and finding.took_short_cut {
     setup.expect_true_count(finding.positions)
   } else if finding.outcome is :opens(_, _) and finding.took_short_cut {
-    if expected.outcome != :cut_short { expect answer_of(finding) == answer_of(expected) }
+    if expected.outcome is not :cut_short(_) { expect answer_of(finding) == answer_of(expected) }
   } else {
     expect (finding.outcome, finding.positions) == (expected.outcome, expected.positions)
   }
@@ -143,12 +145,13 @@ test "twins that can't pass each other, or only go around a ring, reach fewer ar
   rows = layer.words().list()
   expect search_sealed(rows) == locked(positions, took_short_cut: true)
   expect search_sealed(rows, max_positions: positions).outcome == :locked
-  expect search_sealed(rows, max_positions: classes - 1).outcome == :cut_short
+  expect search_sealed(rows, max_positions: classes - 1).outcome == :cut_short(:positions)
 }
 
 test "a search that's cut short never says locked" {
   expect search_sealed(["ABC", "DE."], max_positions: 360).outcome == :locked
-  expect search_sealed(["ABC", "DE."], max_positions: each(1, 2, 100, 359)).outcome == :cut_short
+  expect search_sealed(["ABC", "DE."], max_positions: each(1, 2, 100, 359)).outcome
+    == :cut_short(:positions)
 }
 
 test "at every limit, a design that opens is never called locked, and its count of moves is the same" {
@@ -165,7 +168,7 @@ test "at every limit, a design that opens is never called locked, and its count 
   for limit in List.filled_by(40, i => 1 + i * i * i / 8) {
     match setup.search(limit, 2, tactics).outcome {
       :opens(slides, _) => expect slides.size == fewest.size
-      outcome => expect outcome == :cut_short
+      outcome => expect outcome == :cut_short(:positions)
     }
   }
 }
@@ -200,8 +203,11 @@ test "a search with a ration is cut short, or finds just what it does with none"
   for bits in 10..24 {
     max_work = (1 << bits) + rng.below(1 << bits)
     finding = setup.search(limit, 2, tactics, max_work)
-    if finding.outcome == :cut_short { continue }
-    expect_same_or_counted(finding, full, setup)
+    if finding.outcome is :cut_short(cutoff) {
+      expect cutoff == if small_count(finding) > limit { :positions } else { :work }
+    } else {
+      expect_same_or_counted(finding, full, setup)
+    }
   }
 }
 
@@ -213,7 +219,7 @@ test "twins are still counted if their first position has too many slides for th
 
 test "the limit stops a position that has too many slides to list" {
   row = "ABCDEFGHIJKLMNOPQRSTUVWXYabcdefghijklmno".char_list().map(letter => "{letter}.").join("")
-  expect search_sealed([row], max_positions: 1000).outcome == :cut_short
+  expect search_sealed([row], max_positions: 1000).outcome == :cut_short(:positions)
 }
 
 // A row of cubes in a tube with one gap has a position for each place of the gap.

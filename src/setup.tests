@@ -51,7 +51,7 @@ pub fn Setup.expect_true_count(self, count: big.Integer) {
   if is_within(count, limit) {
     expect proved == Finding { outcome: :locked, positions: count }
   } else {
-    expect proved.outcome == :cut_short
+    expect proved.outcome == :cut_short(:positions)
   }
 }
 
