@@ -1,4 +1,7 @@
-// How much work finding and judging fits may take.
+// How much work a whole run of --fits may take. Finding fits and judging them draw on one budget,
+// and the run stops when it's spent. A search never sees it, except as a limit on its positions.
+// That's unlike a ration (src/ration.stet), which is for one search, and which has rates of its
+// own.
 //
 // Work goes by what has been met, so it's the same on any machine and any number of cores. The
 // rates were fitted to burrs, boxes and trays, so that a unit takes about a nanosecond on four

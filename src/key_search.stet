@@ -4,6 +4,7 @@ import ./batch { Batch, Move, edges_from }
 import ./contacts { positions_of }
 import ./job { Job }
 import ./key_set { KeySet }
+import ./limits { most_visited }
 import ./lookout
 import ./motion { Position, are_alike, is_forward }
 import ./packing { Key, Packing }
@@ -32,7 +33,7 @@ pub type KeySearch<n> {
   claim @job.start().holds_for(@progress.depth)
   claim if @progress.is_exhausted() { @job.start().is_locked() }
 
-  claim @progress.ceiling <= max(2 * @job.max_positions, 100_000)
+  claim @progress.ceiling <= most_visited(@job.max_positions)
 
   claim @reached.all.size == @progress.trail.size(), are_for(@crews, @job.packing)
   claim if @progress.is_whole {

@@ -11,6 +11,9 @@ pub data Limits { max_positions: Int, max_work: Int = no_limit }
 // Which of those cut a search short. If it passed both, it's the positions.
 pub type Cutoff = positions | work
 
+// A round can take a search past its limit, but no search visits more positions than this.
+pub spec fn most_visited(max_positions: Int) -> Int { max(2 * max_positions, 100_000) }
+
 pub fn is_within(count: big.Integer, limit: Int) -> Bool {
   claim result == (limit == no_limit or count.value() <= limit)
 

@@ -1,4 +1,6 @@
-// How much work a search may do, when a verdict can be had without it.
+// How much work one search of one cluster may do, when a verdict can be had without it. Each search
+// gets a whole ration, and one that runs out is cut short. That's unlike the budget of --fits
+// (src/budget.stet), which a whole run shares, and which has rates of its own.
 //
 // Work goes by what the search has met, and by the size of the cluster, so it's the same on any
 // machine and any number of cores. The rates were fitted to many sealed trays, so that a unit takes

@@ -4,7 +4,7 @@
 // on all cores, and only read the set of positions that have been reached, which weeds out most of
 // what they find. Between rounds, one thread adds the rest in the shares' order. So there are no
 // locks, and the answer is the same on any number of cores.
-import ./limits { Cutoff, no_limit }
+import ./limits { Cutoff, most_visited, no_limit }
 import ./ration { Ration }
 import ./trail { Trail }
 
@@ -138,7 +138,7 @@ pub type Progress {
 pub fn Progress.new(pace: Pace, max_positions: Int) -> Progress {
   require max_positions >= 1
   claim result.trail.size() == 1, result.level_start == 0, result.depth == 0
-  claim result.ceiling <= max(2 * max_positions, 100_000)
+  claim result.ceiling <= most_visited(max_positions)
 
   twice = if max_positions > no_limit / 2 { no_limit } else { 2 * max_positions }
   Progress { pace, max_positions, ceiling: max(twice, pace.least_ceiling), trail: Trail.new() }

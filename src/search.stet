@@ -6,7 +6,7 @@ import ./geometry { Point }
 import ./group { Group }
 import ./job { Job, key_size }
 import ./key_search { KeySearch }
-import ./limits { Cutoff, Limits, no_limit }
+import ./limits { Cutoff, Limits, most_visited, no_limit }
 import ./masks { Masks }
 import ./motion { Position }
 import ./pushes
@@ -74,8 +74,8 @@ pub fn find_exit(
   claim result.took_short_cut or result.is_true_of(motion.position(puzzle.pieces, cluster, offsets))
   claim if result.took_short_cut { tactics.short_cuts is not none }
 
-  // It visits no more than twice the limit, or 100,000 positions if that's more.
-  claim result.took_short_cut or result.positions.value() <= max(2 * limits.max_positions, 100_000)
+  // It keeps near its limit.
+  claim result.took_short_cut or result.positions.value() <= most_visited(limits.max_positions)
 
   var scout = Scout.new(cluster)
   if scout.examine(masks, offsets) is some(exit) {
@@ -128,8 +128,7 @@ fn run_with_twins<n>(job: Job, puzzle: Puzzle, short_cuts: Timing?) -> Finding {
   claim if result.took_short_cut {
     short_cuts is not none
   } else {
-    result.is_true_of(job.start())
-      and result.positions.value() <= max(2 * job.max_positions, 100_000)
+    result.is_true_of(job.start()) and result.positions.value() <= most_visited(job.max_positions)
   }
 
   timing = short_cuts else return finish(job, KeySearch.new<n>(job))
@@ -198,7 +197,7 @@ fn try_classes<n>(job: Job, twins: Twins, timing: Timing, search: KeySearch<n>) 
 
 fn finish<n>(job: Job, take search: KeySearch<n>) -> Finding {
   claim not result.took_short_cut, result.is_true_of(old search.job.start())
-  claim result.positions.value() <= max(2 * old search.job.max_positions, 100_000)
+  claim result.positions.value() <= most_visited(old search.job.max_positions)
 
   while not search.progress.is_finished() { search.do_level() }
   conclude(job, search)
