@@ -1,30 +1,18 @@
 // Finds the fewest slides that free a piece or a group from a cluster, breadth first.
 import big
-import ./census { Census, Count }
-import ./class_search
 import ./geometry { Point }
 import ./group { Group }
 import ./job { Job, key_size }
 import ./key_search { KeySearch }
-import ./limits { Cutoff, Limits, most_visited, no_limit }
+import ./limits { Cutoff, Limits, most_visited }
 import ./masks { Masks }
 import ./motion { Position }
 import ./pushes
 import ./puzzle { Puzzle }
 import ./rounds { Pace }
 import ./scout { Exit, Scout, Slide }
-import ./short_cuts { Timing }
-import ./twins { Twins, have_mixed }
-
-// After its head start, a census examines this many classes for each position that the search has
-// reached. So whichever has less to do finishes first, without much being wasted on the other.
-const census_lead = 8
-
-// This many positions of each level are looked at, to see whether twins have mixed.
-const mixing_sample = 256
-
-// Counting the classes of more positions would take too much memory.
-const class_sample = 1 << 19
+import ./short_cuts { Answer, ShortCuts, Timing }
+import ./twins { Twins }
 
 // With 52 pieces, trying this many pushes takes about a tenth of a second.
 const max_pushes = 10_000
@@ -90,13 +78,13 @@ pub fn find_exit(
   }
 
   match key_size(job.packing.word_count) {
-    1 => run_with_twins<1>(job, puzzle, tactics.short_cuts)
-    2 => run_with_twins<2>(job, puzzle, tactics.short_cuts)
-    4 => run_with_twins<4>(job, puzzle, tactics.short_cuts)
-    6 => run_with_twins<6>(job, puzzle, tactics.short_cuts)
-    12 => run_with_twins<12>(job, puzzle, tactics.short_cuts)
-    24 => run_with_twins<24>(job, puzzle, tactics.short_cuts)
-    else => run_with_twins<153>(job, puzzle, tactics.short_cuts)
+    1 => run<1>(job, puzzle, tactics.short_cuts)
+    2 => run<2>(job, puzzle, tactics.short_cuts)
+    4 => run<4>(job, puzzle, tactics.short_cuts)
+    6 => run<6>(job, puzzle, tactics.short_cuts)
+    12 => run<12>(job, puzzle, tactics.short_cuts)
+    24 => run<24>(job, puzzle, tactics.short_cuts)
+    else => run<153>(job, puzzle, tactics.short_cuts)
   }
 }
 
@@ -123,84 +111,56 @@ fn try_pushes(job: Job) -> Finding? {
   none
 }
 
-// The search starts on keys, and takes a short cut if it grows large and its twins change places.
-fn run_with_twins<n>(job: Job, puzzle: Puzzle, short_cuts: Timing?) -> Finding {
-  claim if result.took_short_cut {
-    short_cuts is not none
-  } else {
-    result.is_true_of(job.start()) and result.positions.value() <= most_visited(job.max_positions)
-  }
+// The keys are n words long.
+fn run<n>(job: Job, puzzle: Puzzle, short_cuts: Timing?) -> Finding {
+  claim if result.took_short_cut { short_cuts is not none } else { result.is_proved_for(job) }
 
-  timing = short_cuts else return finish(job, KeySearch.new<n>(job))
+  timing = short_cuts else return run_plainly<n>(job)
   twins = Twins.new(puzzle, job.cluster, job.packing)
-  start = job.packing.pack<n>(job.offsets)
-  var search = KeySearch.new<n>(job), mixed = Twins { sets: [] }
-  var census: Census<n>? = none, count = Count.unfinished
-  var next_class_try = timing.positions_before_classes
+  if twins.sets.is_empty() { run_plainly<n>(job) } else { run_with_twins<n>(job, twins, timing) }
+}
+
+spec fn Finding.is_proved_for(self, job: Job) -> Bool {
+  @is_true_of(job.start()) and @positions.value() <= most_visited(job.max_positions)
+}
+
+fn run_plainly<n>(job: Job) -> Finding {
+  claim not result.took_short_cut, result.is_proved_for(job)
+
+  var search = KeySearch.new<n>(job)
+  while not search.progress.is_finished() { search.do_level() }
+  conclude(job, search)
+}
+
+// The short cuts get a turn after each level.
+fn run_with_twins<n>(job: Job, twins: Twins, timing: Timing) -> Finding {
+  claim result.took_short_cut or result.is_proved_for(job)
+
+  var search = KeySearch.new<n>(job), short_cuts = ShortCuts.new<n>(job, twins, timing)
   loop {
     search.do_level()
     if search.progress.is_finished() { break }
-    sample = search.level().last_items(mixing_sample)
-    for set in twins.sets {
-      if not mixed.sets.has(set) and have_mixed(set, job.packing, start, sample) {
-        mixed.sets.push(set)
-      }
-    }
-
-    positions = search.progress.trail.size()
-    if mixed.sets.is_empty() or positions < timing.positions_before_census { continue }
-    if count == :unfinished {
-      var counting = census.take() else Census.new<n>(job, twins)
-      count = counting.advance(job, twins, timing.census_head_start + census_lead * positions)
-      if count is :locked(total) { return counted(total) }
-      if count == :unfinished { census = counting }
-    }
-
-    // A cluster with an exit has to be searched whatever work that takes, so no ration applies.
-    if count == :has_exit and positions > next_class_try {
-      if try_classes(job, twins, timing, search) is some(finding) { return finding }
-      next_class_try = 4 * positions
-    }
+    if short_cuts.take_turn(search) is some(answer) { return by_short_cut(job, answer) }
   }
 
   // A census has a ration of its own.
-  finding = finish(job, search)
-  if finding.outcome is :cut_short(:work) and count == :unfinished and not twins.sets.is_empty() {
-    var counting = census.take() else Census.new<n>(job, twins)
-    if counting.advance(job, twins, no_limit) is :locked(total) { return counted(total) }
+  finding = conclude(job, search)
+  if finding.outcome is :cut_short(:work) and short_cuts.finish_census() is some(answer) {
+    return by_short_cut(job, answer)
   }
 
   finding
 }
 
-fn counted(take positions: big.Integer) -> Finding {
-  Finding { outcome: :locked, positions, took_short_cut: true }
-}
-
-// Starts again by classes, if the search so far suggests that it would pay.
-fn try_classes<n>(job: Job, twins: Twins, timing: Timing, search: KeySearch<n>) -> Finding? {
-  claim if result is some(finding) { finding.took_short_cut }
-
-  sample = search.level().last_items(class_sample)
-  would_pay = 2 * twins.count_classes(job.packing, sample) <= sample.size
-  if not (would_pay or timing.is_eager_for_classes) { return none }
-
-  // The search by keys has already counted the positions of the first levels.
-  path = try class_search.find_path<n>(job, twins)
-  positions = search.progress.trail.size() + path.level_sizes[search.progress.depth + 1..].sum()
-  Finding {
-    outcome: open_by(job, path.slides),
-    positions: big.Integer.from_int(positions),
-    took_short_cut: true,
+fn by_short_cut(job: Job, answer: Answer) -> Finding {
+  match answer {
+    :locked(positions) => Finding { outcome: :locked, positions, took_short_cut: true }
+    :opens(slides, positions) => Finding {
+      outcome: open_by(job, slides),
+      positions: big.Integer.from_int(positions),
+      took_short_cut: true,
+    }
   }
-}
-
-fn finish<n>(job: Job, take search: KeySearch<n>) -> Finding {
-  claim not result.took_short_cut, result.is_true_of(old search.job.start())
-  claim result.positions.value() <= most_visited(old search.job.max_positions)
-
-  while not search.progress.is_finished() { search.do_level() }
-  conclude(job, search)
 }
 
 fn conclude<n>(job: Job, search: KeySearch<n>) -> Finding {

@@ -1,4 +1,5 @@
 import random
+import ./limits { no_limit }
 import ./model
 import ./packing { Packing }
 import ./plain_search
