@@ -29,24 +29,26 @@ pub spec fn is_knot(puzzle: Puzzle, cluster: Group, pair: Group) -> Bool {
 
 // Says whether each piece might be in a locked pair or three, as it is if the cluster is a knot or
 // has a cage. It's quick, and is wrong only by saying yes.
-fn Referee.may_have_cage_or_be_knot(self, cluster: Group, offsets: [Point]) -> Bool {
+fn Referee.may_have_cage_or_be_knot(edit self, cluster: Group, offsets: [Point]) -> Bool {
   pairs = @hemmed_pairs(cluster)
   if pairs.is_empty() { return false }
   var scout = Scout.new(cluster)
   if scout.examine(@masks, offsets) is not none { return false }
-  for_pair = min(@terms.max_positions, pair_at_a_glance)
-  for_three = min(@terms.max_positions, three_at_a_glance)
   group.members(cluster).all(piece => {
     own = group.only(piece)
-    pairs.any(pair => pair & own != 0 and @may_be_locked(pair, for_pair))
-      or pairs.any(
-        pair => pair & own == 0 and pair | own != cluster and @may_be_locked(pair | own, for_three)
-      )
+    pairs.any(pair => pair & own != 0 and @may_be_locked(pair))
+      or pairs.any(pair => pair & own == 0 and pair | own != cluster and @may_be_locked(pair | own))
   })
 }
 
-fn Referee.may_be_locked(self, small: Group, max_positions: Int) -> Bool {
-  @search(small, max_positions).outcome is not :opens(_, _)
+// Glances at a pair or a three, unless that has been done.
+fn Referee.may_be_locked(edit self, small: Group) -> Bool {
+  if not @glances.has(small) {
+    limit = if small.count_ones() == 2 { pair_at_a_glance } else { three_at_a_glance }
+    @glances[small] = @search(small, min(limit, @terms.max_positions))
+  }
+
+  @glances[small].outcome is not :opens(_, _)
 }
 
 // Each search has the whole limit.

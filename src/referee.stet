@@ -83,8 +83,13 @@ pub type Referee {
   masks: read Masks,
   core_count: Size,
   pub readonly terms: Terms,
+
+  // What a glance found for each pair or three. They start from the drawing, so they serve every
+  // cluster that has those pieces.
+  glances: Map<Group, Finding> = Map(),
 }
   claim @masks.pieces == @puzzle.pieces
+  claim every small, finding in @glances { finding.is_true_of(as_drawn(@puzzle.pieces, small)) }
 
 pub fn Referee.new(puzzle: Puzzle, masks: Masks, core_count: Size, terms: Terms) -> Referee {
   proved require masks.pieces == puzzle.pieces
@@ -165,7 +170,7 @@ pub fn Referee.is_drawing(self, cluster: Group, offsets: [Point]) -> Bool {
 
 // Searches the cluster from these offsets, which the `past` slides led to. If it has a cage or is a
 // knot, the search can only count positions, so its work is rationed.
-pub fn Referee.rule(self, cluster: Group, offsets: [Point], past: [Slide]) -> Ruling {
+pub fn Referee.rule(edit self, cluster: Group, offsets: [Point], past: [Slide]) -> Ruling {
   require cluster.count_ones() >= 2,
     cluster.bit_width() <= @puzzle.pieces.size,
     offsets.size == @puzzle.pieces.size
@@ -295,6 +300,14 @@ fn Referee.confirm_fewest(self, take finding: Finding, max_positions: Int) -> Fi
 
 fn Referee.search(self, cluster: Group, max_positions: Int, max_work: Int = no_limit) -> Finding {
   claim result.is_true_of(as_drawn(@puzzle.pieces, cluster))
+
+  // With no ration, any search that has room for all of a locked part's positions finds the same.
+  if max_work == no_limit
+      and @glances.get(cluster) is some(known)
+      and known.outcome is :locked
+      and is_within(known.positions, max_positions) {
+    return known
+  }
 
   offsets = List.filled(@puzzle.pieces.size, geometry.origin)
   @search_from(cluster, offsets, Limits { max_positions, max_work }, without_short_cuts)

@@ -76,7 +76,7 @@ test "a cluster that only looks caged is searched to the end, however little wor
   rows = "AZB{wall[2..]} .{wall} {bends} {open} {wall}e"
   setup = Setup.parse(samples.sealed(rows.words().list()).replace("eZ", ".."))
   terms = Terms { max_positions: 99_999, max_work_to_count: each(0, 100_000, no_limit) }
-  referee = setup.referee(terms)
+  var referee = setup.referee(terms)
   expect referee.may_have_cage_or_be_knot(setup.cluster, setup.offsets)
   ruling = referee.rule(setup.cluster, setup.offsets, [])
   expect ruling.fate is :splits(_)
@@ -88,11 +88,26 @@ test "pieces are a knot just when the model's locked pairs and threes join them"
   limit: u8,
 ) {
   (setup, max_positions) = (Setup(samples.mixed_case(seed)), 1 + Int(limit))
-  referee = setup.referee(Terms { max_positions })
+  var referee = setup.referee(Terms { max_positions })
   knot = referee.find_knot(setup.cluster, max_positions)
   expect knot.map(found => (group.members(found.pair.pieces), small(found.pair.positions)))
     == model.knot(model.as_drawn(setup.puzzle), max_positions)
   expect knot is none or referee.may_have_cage_or_be_knot(setup.cluster, setup.offsets)
+}
+
+test "what a referee remembers of its glances changes no later answer, at any limit" (
+  seed: u64,
+  limit: u8,
+) {
+  for puzzle in [samples.mixed_case(seed), samples.random_tray(seed)] {
+    (setup, max_positions) = (Setup(puzzle), 1 + Int(limit) % 32)
+    (fresh, cluster) = (setup.referee(), setup.cluster)
+    var used = setup.referee()
+    first_answer = used.may_have_cage_or_be_knot(cluster, setup.offsets)
+    expect used.may_have_cage_or_be_knot(cluster, setup.offsets) == first_answer
+    expect used.find_cage(cluster, max_positions) == fresh.find_cage(cluster, max_positions)
+    expect used.find_knot(cluster, max_positions) == fresh.find_knot(cluster, max_positions)
+  }
 }
 
 test "two knots that lie side by side aren't one" {

@@ -73,8 +73,8 @@ pub fn solve(
 
   masks = Masks.new(puzzle)
   terms = Terms { max_positions, max_to_confirm, max_work_to_count }
-  referee = Referee.new(puzzle, masks, core_count, terms)
   whole = group.first(puzzle.pieces.size)
+  var referee = Referee.new(puzzle, masks, core_count, terms)
   var bench = Bench { pieces: step.as_drawn(puzzle) }, waiting: List<Group> = [whole]
   var stuck = List<Stuck>(), positions = big.Integer.from_int(0), is_proved = true, fewest_moves = 0
   while waiting.pop() is some(cluster) {
