@@ -69,7 +69,8 @@ pub fn members(group: Group) -> List<Int> {
   claim are_members(result, group), result.size <= 64
 
   var pieces = List<Int>()
-  for piece in 0..64 {
+  pieces.reserve(group.count_ones())
+  for piece in 0..group.bit_width() {
     if group & only(piece) != 0 { pieces.push(piece) }
   }
 

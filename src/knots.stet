@@ -37,8 +37,16 @@ fn Referee.may_have_cage_or_be_knot(edit self, cluster: Group, offsets: [Point])
   group.members(cluster).all(piece => {
     own = group.only(piece)
     pairs.any(pair => pair & own != 0 and @may_be_locked(pair))
-      or pairs.any(pair => pair & own == 0 and pair | own != cluster and @may_be_locked(pair | own))
+      or pairs.any(pair => pair & own == 0 and pair | own != cluster and @may_hold(pair, own))
   })
+}
+
+// Says whether a pair and one more piece might be a locked three. Only a locked pair's threes join
+// a knot, so the others are passed over if no work goes into a count, as with --fits. Elsewhere
+// that could change a report, since even a wrong yes rations the search, which gives a census its
+// turn.
+fn Referee.may_hold(edit self, pair: Group, third: Group) -> Bool {
+  (@terms.max_work_to_count > 0 or @may_be_locked(pair)) and @may_be_locked(pair | third)
 }
 
 // Glances at a pair or a three, unless that has been done.

@@ -88,7 +88,7 @@ test "pieces are a knot just when the model's locked pairs and threes join them"
   limit: u8,
 ) {
   (setup, max_positions) = (Setup(samples.mixed_case(seed)), 1 + Int(limit))
-  var referee = setup.referee(Terms { max_positions })
+  var referee = setup.referee(Terms { max_positions, max_work_to_count: each(0, quick_to_count) })
   knot = referee.find_knot(setup.cluster, max_positions)
   expect knot.map(found => (group.members(found.pair.pieces), small(found.pair.positions)))
     == model.knot(model.as_drawn(setup.puzzle), max_positions)
