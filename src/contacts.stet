@@ -427,7 +427,7 @@ inline fn read_masks(job: Job, members: [Int], first: Spot, second: Spot) -> Dis
   x = job.masks.room(piece, other, offset, :x)
   y = job.masks.room(piece, other, offset, :y)
   z = job.masks.room(piece, other, offset, :z)
-  distances = Distances {
+  Distances {
     bytes: [
       hit_distance(x.ahead),
       hit_distance(x.behind),
@@ -439,8 +439,6 @@ inline fn read_masks(job: Job, members: [Int], first: Spot, second: Spot) -> Dis
       0,
     ],
   }
-
-  distances
 }
 
 inline fn hit_distance(room: Int) -> u8 {

@@ -7,6 +7,7 @@ import ./geometry { Axis }
 import ./group { Group, includes }
 import ./lanes { Lanes, lane_count }
 import ./motion { Position }
+import ./puzzle { max_pieces }
 
 part proofs/hits
 
@@ -123,9 +124,7 @@ inline fn entry(
   proved require are_true_from(0, tables, view), side == view.clumps.size, a < side, b < side
   claim all_drag(view, result, table, a, b)
 
-  index = (table * side + a) * side + b
-  lanes = tables[index]
-  lanes
+  tables[(table * side + a) * side + b]
 }
 
 // Fills table 0 from the others.
@@ -172,10 +171,10 @@ pub simd fn Hits.open_lanes(self, lanes: Lanes) -> Lanes {
 
   (side, ever) = (@clumps.size, @tables[..])
   view: ProofOnly<View> = proof_only(@view())
-  var pushed = [Lanes {}; 52], pushing = [Lanes {}; 52]
+  var pushed = [Lanes {}; max_pieces], pushing = [Lanes {}; max_pieces]
   (pushed[0], pushing[0]) = (lanes, lanes)
   loop {
-    invariant every c in 0..52 {
+    invariant every c in 0..max_pieces {
       all_drag(view, pushed[c], 0, 0, c) and all_drag(view, pushing[c], 0, c, 0)
     }
 
@@ -307,7 +306,7 @@ pub simd fn Hits.list_parties(
   if lanes.is_empty() { return 0 }
   parties.grow_to(1, Party {})
   parties[0] = Party { lanes }
-  var demands = [[Demand {}; 2]; 52]  // These are by earlier clump, and by whether it goes.
+  var demands = [[Demand {}; 2]; max_pieces]  // These are by earlier clump, and by whether it goes.
   var count: Size = 1
 
   for clump, pieces in @clumps {
@@ -339,7 +338,7 @@ inline fn split_parties(
   parties: [Party],
   clump: Size,
   pieces: Group,
-  demands: [[Demand; 2]; 52],
+  demands: [[Demand; 2]; max_pieces],
   edit next: [Party],
   view: ProofOnly<View>,
   lanes: ProofOnly<Lanes>,

@@ -5,7 +5,7 @@ import ./limits { Limits }
 import ./masks { Masks }
 import ./motion { Position }
 import ./packing { Packing }
-import ./puzzle { Puzzle }
+import ./puzzle { Puzzle, max_pieces }
 import ./ration { Ration }
 import ./rounds { Pace }
 
@@ -59,8 +59,10 @@ pub fn Job.new(
   }
 }
 
-// The search is compiled for a few sizes of key. The last has a word for each coordinate of 51
-// pieces, which is the most that there can be beside the anchor.
+// This is a word for each coordinate of each piece but the anchor.
+pub const longest_key = 3 * (max_pieces - 1)
+
+// The search is compiled for a few sizes of key.
 pub table key_size(word_count: Size) -> Size {
   1       => 1
   2       => 2
@@ -68,7 +70,7 @@ pub table key_size(word_count: Size) -> Size {
   5..=6   => 6
   7..=12  => 12
   13..=24 => 24
-  else    => 153
+  else    => longest_key
 }
 
 pub spec fn Job.start(self) -> Position { motion.position(@packing.pieces, @cluster, @offsets) }

@@ -177,6 +177,5 @@ pub fn Kit.puzzle(self, symbols: [u8]) -> Puzzle {
     }
   }
 
-  pieces = cells_by_letter.map((letter, cells) => Piece { letter, cells })
-  Puzzle { pieces: pieces.sorted_by(piece => piece.letter) }
+  Puzzle.from_letters(cells_by_letter)
 }

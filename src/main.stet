@@ -39,6 +39,17 @@ Options is cli.Cli {
   merge_mirrors as "--merge-mirrors"
 }
 
+// Returns the first option that was given and is only for --fits.
+fn Options.needing_fits(self) -> Str? {
+  if @max_fits is not none {
+    "--max-fits"
+  } else if @merge_mirrors {
+    "--merge-mirrors"
+  } else {
+    none
+  }
+}
+
 const exit_trouble: u8 = 2
 
 table exit_code(verdict: Verdict) -> u8 {
@@ -67,33 +78,28 @@ fn main() -> u8 {
 
   cores.use_huge_pages()  // Page faults are a good part of a burr's few milliseconds.
   options = cli.read<Options>("apart") catch e { return cli.report(e) }
-  if options.max_fits is not none and not options.fits {
-    return cli.report(cli.invalid("apart", "--max-fits needs --fits"))
-  }
-
-  if options.merge_mirrors and not options.fits {
-    return cli.report(cli.invalid("apart", "--merge-mirrors needs --fits"))
+  if not options.fits and options.needing_fits() is some(name) {
+    return cli.report(cli.invalid("apart", "{name} needs --fits"))
   }
 
   drawing = io.reader_or_stdin(options.file?.path()).read_all() catch e { return complain("{e}") }
   puzzle = Puzzle.parse(drawing.utf8_lossy()) catch e { return complain(e.message()) }
+  answer(puzzle, options) catch e { complain("the output is incomplete: {e}") }
+}
+
+// Prints the report, and returns the exit code.
+fn answer(puzzle: Puzzle, options: Options) -> u8 {
   max_positions = options.max_positions else no_limit
   max_to_confirm = if options.verify { no_limit } else { referee.quick_to_confirm }
   if options.fits {
     judge = Judge { max_positions, core_count: cores.count(), max_to_confirm }
     stop = options.max_fits.map(count => Stop.after_fits(count)) else :after_work(budget.fixed_work)
     fits = judge.tally(puzzle, stop, options.merge_mirrors)
-    io.with_stdout(print => print(report.on_fits(puzzle, fits, not options.brief))) catch e {
-      return complain("the output is incomplete: {e}")
-    }
-
+    io.with_stdout(print => print(report.on_fits(puzzle, fits, not options.brief)))
     return exit_code_of_fits(fits.conclusion())
   }
 
   solution = solver.solve(puzzle, max_positions, cores.count(), max_to_confirm)
-  io.with_stdout(print => report.write(puzzle, solution, not options.brief, print)) catch e {
-    return complain("the output is incomplete: {e}")
-  }
-
+  io.with_stdout(print => report.write(puzzle, solution, not options.brief, print))
   exit_code(solution.verdict())
 }

@@ -1,13 +1,20 @@
 // A puzzle, and the reading of one from its drawing.
-import ./geometry { Axis, Bounds, Point }
+import ./geometry { Bounds, Point }
 import ./group { Group }
 
 // The cells are where the piece sits in the finished object.
 pub data Piece { letter: Char, cells: List<Point> }
 
-// The pieces are in the order of their letters, and other modules refer to them by position. There
-// are only 52 letters, so a set of pieces fits in a word.
+// There's a piece for each letter at most, so a set of them fits in a word.
+pub const max_pieces = 52
+
+// The pieces are in the order of their letters, and other modules refer to them by position.
 pub data Puzzle { pieces: List<Piece> }
+
+pub fn Puzzle.from_letters(cells_by_letter: Map<Char, List<Point>>) -> Puzzle {
+  pieces = cells_by_letter.map((letter, cells) => Piece { letter, cells })
+  Puzzle { pieces: pieces.sorted_by(piece => piece.letter) }
+}
 
 // Lines and columns count from 1.
 pub type DrawingError =
@@ -58,8 +65,7 @@ pub fn Puzzle.parse(drawing: Str) -> Puzzle {
   }
 
   if cells_by_letter.size < 2 { fail DrawingError.too_few_pieces }
-  pieces = cells_by_letter.map((letter, cells) => Piece { letter, cells })
-  Puzzle { pieces: pieces.sorted_by(piece => piece.letter) }
+  Puzzle.from_letters(cells_by_letter)
 }
 
 // A comment between two rows is refused, since it may or may not be meant to end a layer.
@@ -96,10 +102,8 @@ pub fn Puzzle.largest_of(self, cluster: Group) -> Int {
 pub fn Piece.is_connected(self) -> Bool {
   var unreached = Set.of(@cells[1..]), reached: List<Point> = [@cells[0]]
   while reached.pop() is some(cell) {
-    for axis in Axis.all {
-      for neighbor in [cell.moved(axis, -1), cell.moved(axis, 1)] {
-        if unreached.swap_remove(neighbor) { reached.push(neighbor) }
-      }
+    for neighbor in cell.neighbors() {
+      if unreached.swap_remove(neighbor) { reached.push(neighbor) }
     }
   }
 

@@ -2,7 +2,7 @@
 import big
 import ./geometry { Point }
 import ./group { Group }
-import ./job { Job, key_size }
+import ./job { Job, key_size, longest_key }
 import ./key_search { KeySearch }
 import ./limits { Cutoff, Limits, most_visited }
 import ./masks { Masks }
@@ -14,7 +14,7 @@ import ./scout { Exit, Scout, Slide }
 import ./short_cuts { Answer, ShortCuts, Timing }
 import ./twins { Twins }
 
-// With 52 pieces, trying this many pushes takes about a tenth of a second.
+// With the most pieces, trying this many pushes takes about a tenth of a second.
 const max_pushes = 10_000
 
 // How a search goes about its work, within its limits.
@@ -84,7 +84,7 @@ pub fn find_exit(
     6 => run<6>(job, puzzle, tactics.short_cuts)
     12 => run<12>(job, puzzle, tactics.short_cuts)
     24 => run<24>(job, puzzle, tactics.short_cuts)
-    else => run<153>(job, puzzle, tactics.short_cuts)
+    else => run<longest_key>(job, puzzle, tactics.short_cuts)
   }
 }
 

@@ -1,13 +1,14 @@
 // Shuffles of pieces among each other's places, and how many can be made by repeating some of them.
 import big
+import ./puzzle { max_pieces }
 
 // Item i says where piece i goes.
-pub data Shuffle { to: [u8; 52] }
+pub data Shuffle { to: [u8; max_pieces] }
 
 pub const unshuffled = identity()
 
 fn identity() -> Shuffle {
-  var to = [u8(0); 52]
+  var to = [u8(0); max_pieces]
   for piece, edit place in to { place = u8(piece) }
   Shuffle { to }
 }

@@ -26,9 +26,7 @@ pub inline fn Sieve.leads_of(self, lane: Size) -> [Lead] {
     }
   }
 
-  leads = @leads[@lead_starts[lane]..@lead_starts[lane + 1]]
-
-  leads
+  @leads[@lead_starts[lane]..@lead_starts[lane + 1]]
 }
 
 pub spec fn Sieve.has_lead(self, lane: Int, move: u32) -> Bool {

@@ -5,7 +5,7 @@ import ./group { Group }
 import ./key_set { KeySet }
 import ./motion { vector }
 import ./packing { Key, Packing }
-import ./puzzle { Piece, Puzzle }
+import ./puzzle { Piece, Puzzle, max_pieces }
 import ./shuffles { Shuffle }
 
 // Keys are sorted this many at a time, side by side.
@@ -102,7 +102,7 @@ pub fn Twins.shuffle_between<n>(self, packing: Packing, from: Key<n>, to: Key<n>
 // Gives each set's places to its pieces in rising order, so that a class's keys all become the
 // same.
 pub simd fn Twins.sort<n>(self, packing: Packing, edit keys: [Key<n>]) {
-  var words = [[u64(0); row_size]; n], places = [[u32(0); row_size]; 52]
+  var words = [[u64(0); row_size]; n], places = [[u32(0); row_size]; max_pieces]
   for start in 0..keys.size by row_size {
     edit part = keys[start..min(start + row_size, keys.size)]
     for k, key in part {

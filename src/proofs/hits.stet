@@ -139,8 +139,8 @@ proof fn one_more_carries_on(
   }
 }
 
-spec fn are_demands(demands: [[Demand; 2]; 52], view: View, clump: Int, end: Int) -> Bool {
-  end <= 52 and every earlier in 0..end {
+spec fn are_demands(demands: [[Demand; 2]; max_pieces], view: View, clump: Int, end: Int) -> Bool {
+  end <= max_pieces and every earlier in 0..end {
     (staying, going) = (demands[earlier][0], demands[earlier][1])
     staying.go == Lanes {}
       and all_drag(view, staying.stay, 1, clump, earlier)
@@ -165,7 +165,7 @@ spec fn is_demanded(demand: Demand, party: Party, view: View, clump: Int) -> Boo
 }
 
 proof fn demand_binds_party(
-  demands: [[Demand; 2]; 52],
+  demands: [[Demand; 2]; max_pieces],
   party: Party,
   view: View,
   clump: Int,
