@@ -42,10 +42,8 @@ test "positions that are examined together get the same slides, in the same orde
   }
 }
 
-const burr: Str = embed "../slow/burrs/1.txt"
-
 test "a full batch of a burr's positions" {
-  expect walk_and_compare(Puzzle.parse(burr), 1, lanes.lane_count)
+  expect walk_and_compare(Puzzle.parse(samples.big_burr_1), 1, lanes.lane_count)
 }
 
 test "a group that's held together isn't taken for a single piece" {

@@ -50,13 +50,11 @@ test "it frees as much as the proved search does, in as few slides, on any numbe
 }
 
 test "so it does where twins have to get out of the way, or only a group comes free" {
-  expect_proved_answer(each(Puzzle.parse(samples.slotted), samples.cored_block()), 9999)
+  expect_proved_answer(each(Puzzle.parse(samples.small_slotted_tray), samples.cored_block()), 9999)
 }
 
-const klotski: Str = embed "../slow/klotski.txt"
-
 test "large levels get the same path on any number of cores, within the limit of classes" {
-  puzzle = Puzzle.parse(klotski)
+  puzzle = Puzzle.parse(samples.slotted_klotski)
   path = path_of<4>(puzzle, 99_999) else panic("the low block gets out")
   expect path.slides.size == 58 and path_of<4>(puzzle, path.level_sizes.sum(), each(2, 5)) == path
   expect path_of<4>(puzzle, path.level_sizes.sum() - 1, 3) is none

@@ -59,14 +59,12 @@ test "of a fit and its mirror image, just one is counted" (seed: u64) {
   expect_one_of_each_pair(samples.twin_cubes(seed))
 }
 
-const soma = "VZT\nZZP\nZPP\n\nVTT\nVBB\nAAP\n\nLLT\nLAB\nLAB"
 const strip = "UUXIIIIINNNFTWYYYYZV\nUXXXPPLNNFFFTWWYZZZV\nUUXPPPLLLLFTTTWWZVVV"
-const burr: Str = embed "../examples/many-fits.txt"
 
 test "so it is in designs that are too large for the model" {
   drawing = each(
-    soma[..],
-    burr,
+    samples.soma[..],
+    samples.many_fits_burr,
     "AAB\nCCB\nDDE\n\nFFG\nHHG\nIIE",
     samples.sealed(["AB.", "...", "..C"])[..],
   )
@@ -79,7 +77,7 @@ fn count(drawing: Str, merges_mirrors: Bool = false) -> Int {
 
 // The Soma cube has 240 solutions and their mirror images. The pentominoes have 2 in this strip.
 test "well-known puzzles have their well-known counts" {
-  expect count(soma) == 480 and count(soma, merges_mirrors: true) == 240
+  expect count(samples.soma) == 480 and count(samples.soma, merges_mirrors: true) == 240
   expect count(strip) == 2 and count(strip, merges_mirrors: true) == 2
 }
 
@@ -99,6 +97,6 @@ fn work_to_find_all(drawing: Str, merges_mirrors: Bool) -> Int {
 }
 
 test "merging mirrors saves work, or adds little if no reflection moves a piece" {
-  expect work_to_find_all(soma, true) < work_to_find_all(soma, false) * 70 / 100
+  expect work_to_find_all(samples.soma, true) < work_to_find_all(samples.soma, false) * 70 / 100
   expect work_to_find_all(strip, true) < work_to_find_all(strip, false) * 105 / 100
 }

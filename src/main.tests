@@ -38,7 +38,7 @@ test "--brief leaves out the drawings" with scenarios {
 
 test "--verify changes no report" with scenarios {
   with_tool(() => {
-    tray = samples.sealed(["ABCD", "EFGH", "IJKL", "MNO."])
+    tray = samples.sealed(samples.fifteen_rows)
     expect run_command("--verify", input: tray) == run_command("", input: tray)
     expect run_command("--verify pair") == run_command("pair")
   })
@@ -64,7 +64,7 @@ test "a tray is found to be locked though it has more positions than fit in an I
 // Each cell is drawn as five by five by five, which makes the keys eight words long.
 test "the 15-puzzle is found to be locked though it's drawn finely" with scenarios {
   with_tool(() => {
-    tray = samples.enlarged(samples.sealed(["ABCD", "EFGH", "IJKL", "MNO."]), 5)
+    tray = samples.enlarged(samples.sealed(samples.fifteen_rows), 5)
     expect run_command("--brief", input: tray).exit_code == 1
   })
 }
@@ -147,7 +147,7 @@ test "so are those that are left after one has come out through the lid" with sc
 
 test "a generous limit doesn't stop the 15-puzzle from being counted" with scenarios {
   with_tool(() => {
-    tray = samples.sealed(["ABCD", "EFGH", "IJKL", "MNO."])
+    tray = samples.sealed(samples.fifteen_rows)
     expect run_command("--brief --max-positions 1000000000", input: tray) == CommandResult {
       exit_code: 1,
       stdout: """
@@ -171,7 +171,7 @@ test "a cluster that reaches the limit is still locked, if one piece traps the r
   })
 }
 
-const plugged_tiles = samples.plugged(["ABCD", "EFGH", "IJKL", "MNO."])
+const plugged_tiles = samples.plugged(samples.fifteen_rows)
 
 test "with no cage or knot, a limit leaves it undecided only if that many positions are visited"
     with scenarios {
@@ -189,10 +189,7 @@ test "--verify keeps to the limit, and says undecided if it can't confirm a coun
     expect ran.exit_code == 3 and ran.stdout.contains("Searched 2,184 positions.")
 
     // One has a cage, and the other is small enough that it's always confirmed.
-    for tray in [
-      samples.sealed(["ABCD", "EFGH", "IJKL", "MNO."]),
-      samples.plugged(["ABCD", "EFG."]),
-    ] {
+    for tray in [samples.sealed(samples.fifteen_rows), samples.plugged(["ABCD", "EFG."])] {
       counted = run_command("", input: tray)
       expect counted.exit_code == 1
       expect run_command("--verify --max-positions 1000", input: tray) == counted
@@ -200,11 +197,10 @@ test "--verify keeps to the limit, and says undecided if it can't confirm a coun
   })
 }
 
-// With one plug made part of the case, each tile is locked with the case and the other plug.
 test "a knot is counted if that's quick, and --verify confirms the count within the limit"
     with scenarios {
   with_tool(() => {
-    knot = plugged_tiles.replace("y", "Z")
+    knot = samples.knotted(samples.fifteen_rows)
     counted = run_command("", input: knot)
     expect counted.exit_code == 1 and counted.stdout.contains("reach 10,461,394,944,000 positions")
     expect run_command("--verify --max-positions 1000", input: knot) == counted
@@ -282,10 +278,8 @@ fn expect_fits(options: Str, drawing: Str, exit_code: Int, stdout: Str) {
   })
 }
 
-const burr: Str = embed "../examples/burr.txt"
-
 test "a burr that goes together in only the drawn way" with scenarios {
-  expect_fits("", burr, 0, """
+  expect_fits("", samples.level_seven_burr, 0, """
     6 pieces, 6 wide, 6 deep and 6 high.
     Found 23 fits, and there are no more.
     Level 7: 1 (includes the drawn fit)
@@ -345,8 +339,7 @@ test "a design that's locked as drawn can go together another way" with scenario
 }
 
 test "mirror images of the Soma cube are other fits" with scenarios {
-  drawing = layers(["VZT ZZP ZPP", "VTT VBB AAP", "LLT LAB LAB"])
-  expect_fits("--brief", drawing, 0, """
+  expect_fits("--brief", samples.soma, 0, """
     7 pieces, 3 wide, 3 deep and 3 high.
     Found 480 fits, and there are no more.
     Level 1: 480 (includes the drawn fit)
@@ -440,8 +433,7 @@ test "--verify applies to each fit" with scenarios {
 }
 
 test "with --merge-mirrors, the Soma cube has the books' count" with scenarios {
-  drawing = layers(["VZT ZZP ZPP", "VTT VBB AAP", "LLT LAB LAB"])
-  expect_fits("--merge-mirrors --brief", drawing, 0, """
+  expect_fits("--merge-mirrors --brief", samples.soma, 0, """
     7 pieces, 3 wide, 3 deep and 3 high.
     Mirror images are counted as one.
     Found 240 fits, and there are no more.
@@ -884,8 +876,7 @@ test "with --merge-mirrors, nothing is merged if a handed piece has no partner" 
 
 test "with --merge-mirrors, the Soma cube's shown fit is the first of its turns and reflections"
     with scenarios {
-  drawing = layers(["VZT ZZP ZPP", "VTT VBB AAP", "LLT LAB LAB"])
-  expect_fits("--merge-mirrors", drawing, 0, """
+  expect_fits("--merge-mirrors", samples.soma, 0, """
     7 pieces, 3 wide, 3 deep and 3 high.
     Mirror images are counted as one.
     Found 240 fits, and there are no more.

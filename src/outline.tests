@@ -20,11 +20,9 @@ test "outside reaches in face to face, and not across an edge" {
   expect seen(tray.replace("Z..A", "...A")) == "###### ...#?# ##.#?# #?#??# ######"
 }
 
-const burr: Str = embed "../examples/burr.txt"
-
 test "an object's symmetries go by its outside alone, and don't include mirrors" {
   (drawing, count) = each(
-    (burr[..], 12),
+    (samples.level_seven_burr[..], 12),
     ("AB\nCC\n\nDD\nDD", 24),
     ("...\n.AB", 8),
     ("AB\nB.", 2),
@@ -37,7 +35,7 @@ test "an object's symmetries go by its outside alone, and don't include mirrors"
 
 test "an object has as many reflections as turns, unless it's left- or right-handed" {
   (drawing, count) = each(
-    (burr[..], 12),
+    (samples.level_seven_burr[..], 12),
     ("AB\nCC\n\nDD\nDD", 24),
     ("AB\nB.", 2),
     ("AAB\n..B", 1),

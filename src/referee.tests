@@ -11,7 +11,7 @@ fn with_referee(drawing: Str, scene: fn(Referee)) {
   scene(setup.referee())
 }
 
-const tray = samples.sealed(["ABCD", "EFGH", "IJKL", "MNO."])
+const tray = samples.sealed(samples.fifteen_rows)
 
 test "pieces are caged only if none could get out by itself" {
   with_referee(tray, referee => {
@@ -111,7 +111,7 @@ test "what a referee remembers of its glances changes no later answer, at any li
 }
 
 test "two knots that lie side by side aren't one" {
-  knot = samples.plugged(["ABC."]).replace("y", "Z")
+  knot = samples.knotted(["ABC."])
   other = knot.replace("Z", "Y").replace("z", "y").replace("ABC", "DEF")
   with_referee("{knot}\n{other}", referee => {
     expect referee.find_knot(group.first(10), 99) is none
@@ -137,11 +137,9 @@ test "slides lead back only if they're clear, and end at the drawing" {
   })
 }
 
-const latch: Str = embed "../examples/latch.txt"
-
 // The claims would allow a referee that refused everything.
 test "true answers from a short cut are confirmed" {
-  with_referee(latch, referee => {
+  with_referee(samples.latch, referee => {
     finding = Finding { ..referee.search(0b11, 99), took_short_cut: true }
     expect finding.outcome is :opens([_], _) and referee.confirm_fewest(finding, 2) == finding
     expect referee.confirm_fewest(finding, 1).outcome == :cut_short(:positions)

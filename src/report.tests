@@ -1,9 +1,6 @@
 import ./model
 import ./samples
 
-const latch: Str = embed "../examples/latch.txt"
-const burr: Str = embed "../examples/burr.txt"
-
 fn report_on(drawing: Str, has_pictures: Bool = false, max_positions: Int = 9999) -> Text {
   puzzle = Puzzle.parse(drawing)
   var printed = List<u8>()
@@ -12,7 +9,7 @@ fn report_on(drawing: Str, has_pictures: Bool = false, max_positions: Int = 9999
 }
 
 test "a puzzle that comes apart" {
-  expect report_on(latch, has_pictures: true) == """
+  expect report_on(samples.latch, has_pictures: true) == """
     2 pieces, 4 wide, 3 deep and 3 high.
     It comes apart, so it can be assembled.
     The first piece, B, comes free on move 2. Nothing can come free sooner.
@@ -77,8 +74,8 @@ test "a search that was cut short isn't called locked" {
 }
 
 test "a group that comes free first is told apart from a piece" {
-  second_latch = latch.cut('\n').1?.replace("A", "C").replace("B", "D") else ""
-  expect report_on("{latch}\n{second_latch}").lines()[2..5] == [
+  second_latch = samples.latch.cut('\n').1?.replace("A", "C").replace("B", "D") else ""
+  expect report_on("{samples.latch}\n{second_latch}").lines()[2..5] == [
     "The first group, C+D, comes free on move 1. Nothing can come free sooner.",
     "In this plan the first piece, D, comes free on move 3.",
     "This plan takes 5 moves in all (1.2.2).",
@@ -86,10 +83,10 @@ test "a group that comes free first is told apart from a piece" {
 }
 
 test "the burr takes as many moves as the model says" {
-  puzzle = Puzzle.parse(burr)
+  puzzle = Puzzle.parse(samples.level_seven_burr)
   start = model.as_drawn(puzzle)
   expect model.answer(start) == :opens(7, true)
-  expect report_on(burr).contains("The first piece, A, comes free on move 7.")
+  expect report_on(samples.level_seven_burr).contains("The first piece, A, comes free on move 7.")
 }
 
 test position_count {
@@ -149,7 +146,11 @@ fn regroup(before: [List<Text>], after: [List<Text>], edit clusters: List<List<T
 }
 
 test "following the printed steps takes the drawing apart, and then builds it again" (seed: u64) {
-  for puzzle in [samples.tricky_puzzle(seed), samples.twin_maze(seed), Puzzle.parse(burr)] {
+  for puzzle in [
+    samples.tricky_puzzle(seed),
+    samples.twin_maze(seed),
+    Puzzle.parse(samples.level_seven_burr),
+  ] {
     solution = solver.solve(puzzle, 9999)
     if solution.verdict() != :comes_apart { continue }
     var printed = List<u8>()

@@ -1,12 +1,29 @@
 // Puzzles that several modules' tests share.
 import big
 import random
-import ./geometry { Axis, Point }
+import ./geometry { Axis, Bounds, Point }
 import ./puzzle { Piece, Puzzle }
 import ./rounds { Pace }
 import ./search { Tactics }
 import ./setup { Setup, small_count }
 import ./short_cuts { Timing }
+
+pub const latch: Str = embed "../examples/latch.txt"
+pub const level_seven_burr: Str = embed "../examples/burr.txt"
+pub const many_fits_burr: Str = embed "../examples/many-fits.txt"
+pub const five_cubes: Str = embed "../examples/five-cubes.txt"
+pub const sealed_klotski: Str = embed "../examples/sealed-klotski.txt"
+pub const slotted_klotski: Str = embed "../slow/klotski.txt"
+
+// These have 18 pieces each.
+pub const big_burr_1: Str = embed "../slow/burrs/1.txt"
+pub const big_burr_3: Str = embed "../slow/burrs/3.txt"
+pub const big_burr_4: Str = embed "../slow/burrs/4.txt"
+
+pub const soma = "VZT\nZZP\nZPP\n\nVTT\nVBB\nAAP\n\nLLT\nLAB\nLAB\n"
+
+// The rows of the 15-puzzle, for `sealed`, `plugged` or `knotted`.
+pub const fifteen_rows: [Str; 4] = ["ABCD", "EFGH", "IJKL", "MNO."]
 
 // Scatters the cells of two to four pieces over a small box. The pieces needn't be connected, so
 // they often interlock. The box's size and fullness vary, to give both loose and tight designs.
@@ -32,7 +49,7 @@ pub fn random_puzzle(seed: u64) -> Puzzle {
 // by changing one cell at a time and keeping the changes that don't make it easier.
 pub fn tricky_puzzle(seed: u64) -> Puzzle {
   var rng = random.new(seed), best = random_puzzle(seed), best_score = 0
-  may_be_locked = rng.below(3) == 0
+  taste = if rng.below(3) == 0 { roomy_and_locked } else { slow_or_roomy }
   for _ in 0..150 {
     var changed = copy best
     cell = Point { x: rng.below(4), y: rng.below(4), z: rng.below(4) }
@@ -42,34 +59,44 @@ pub fn tricky_puzzle(seed: u64) -> Puzzle {
     }
 
     if changed.pieces.any(piece => piece.cells.is_empty()) { continue }
-    score = difficulty(changed, may_be_locked)
+    score = difficulty(changed, 200, taste)
     if score >= best_score { (best, best_score) = (changed, score) }
   }
 
   best
 }
 
-fn difficulty(puzzle: Puzzle, may_be_locked: Bool) -> Int {
-  finding = Setup(puzzle).search(200)
+// What a puzzle scores for each slide to its exit, and for each position if it opens or is locked.
+data Taste { slide: Int = 0, open_position: Int = 0, locked_position: Int = 0 }
+
+const roomy_and_locked = Taste { locked_position: 1 }
+const slow_to_open = Taste { slide: 1 }
+const slow_or_roomy = Taste { slide: 20, open_position: 1, locked_position: 1 }
+
+fn difficulty(puzzle: Puzzle, max_positions: Int, taste: Taste) -> Int {
+  finding = Setup(puzzle).proved_search(max_positions)
   match finding.outcome {
-    :opens(slides, _) => if may_be_locked { 0 } else { 20 * slides.size + small_count(finding) }
-    :locked => small_count(finding)
+    :opens(slides, _) => taste.slide * slides.size + taste.open_position * small_count(finding)
+    :locked => taste.locked_position * small_count(finding)
     :cut_short(_) => 0
   }
 }
 
+// A hollow that starts at the origin, and the walls around it, each in a drawing's order.
+data Case { hollow: List<Point>, walls: List<Point> }
+
+fn hollow_case(size: Point) -> Case {
+  outer = Bounds { low: Point { x: -1, y: -1, z: -1 }, high: size }
+  inner = Bounds { low: geometry.origin, high: size.plus(outer.low) }
+  Case { hollow: inner.cells(), walls: outer.cells().filter(cell => not inner.has(cell)) }
+}
+
 // Drops cubes and dominoes, many of them alike, into a case. It may have a hole in its side.
 pub fn random_tray(seed: u64) -> Puzzle {
-  var rng = random.new(seed), hollow = Set<Point>(), case = List<Point>()
+  var rng = random.new(seed)
   size = Point { x: 2 + rng.below(3), y: 2 + rng.below(2), z: 1 + rng.below(3) / 2 }
-  for z in -1..=size.z {
-    for y in -1..=size.y {
-      for x in -1..=size.x {
-        is_inside = 0 <= x < size.x and 0 <= y < size.y and 0 <= z < size.z
-        if is_inside { hollow.add(Point { x, y, z }) } else { case.push(Point { x, y, z }) }
-      }
-    }
-  }
+  empty = hollow_case(size)
+  var hollow = Set.of(empty.hollow), case = copy empty.walls
 
   // A ledge by the hole keeps pieces from starting in line with it.
   if rng.below(2) == 0 {
@@ -107,21 +134,12 @@ const maze_shapes: List<List<(Int, Int, Int)>> = [
 // Puts several pieces of two shapes in a case with pillars, and opens a window in a wall. Whether
 // any can reach the window, and fits through it, depends on the others.
 fn random_maze(edit rng: random.Rng) -> Puzzle {
-  var hollow = Set<Point>(), case = List<Point>()
   size = Point { x: 3 + rng.below(2), y: 2 + rng.below(2), z: 1 + rng.below(2) }
   window = Point { x: rng.below(size.x), y: -1, z: 0 }
-  for z in -1..=size.z {
-    for y in -1..=size.y {
-      for x in -1..=size.x {
-        is_inside = 0 <= x < size.x and 0 <= y < size.y and 0 <= z < size.z
-        cell = Point { x, y, z }
-        if is_inside and rng.below(8) != 0 {
-          hollow.add(cell)
-        } else if cell != window {
-          case.push(cell)
-        }
-      }
-    }
+  empty = hollow_case(size)
+  var hollow = Set<Point>(), case = empty.walls.filter(cell => cell != window)
+  for cell in empty.hollow {
+    if rng.below(8) != 0 { hollow.add(cell) } else { case.push(cell) }
   }
 
   kinds = [maze_shapes[rng.below(maze_shapes.size)], maze_shapes[rng.below(maze_shapes.size)]]
@@ -145,23 +163,14 @@ fn random_maze(edit rng: random.Rng) -> Puzzle {
 // Most random mazes fall apart at once or can hardly move, so this is the hardest of several.
 pub fn twin_maze(seed: u64) -> Puzzle {
   var rng = random.new(seed), best = random_maze(edit rng), best_score = 0
-  may_be_locked = rng.below(2) == 0
+  taste = if rng.below(2) == 0 { roomy_and_locked } else { slow_to_open }
   for _ in 0..30 {
     maze = random_maze(edit rng)
-    score = maze_difficulty(maze, may_be_locked)
+    score = difficulty(maze, 600, taste)
     if score > best_score { (best, best_score) = (maze, score) }
   }
 
   best
-}
-
-fn maze_difficulty(maze: Puzzle, may_be_locked: Bool) -> Int {
-  finding = Setup(maze).proved_search(600)
-  match finding.outcome {
-    :opens(slides, _) => if may_be_locked { 0 } else { slides.size }
-    :locked => if may_be_locked { small_count(finding) } else { 0 }
-    :cut_short(_) => 0
-  }
 }
 
 // One piece has a pin against most faces of some blocks, which may be larger or smaller than it is.
@@ -231,6 +240,9 @@ pub fn plugged(rows: [Str]) -> Text {
   drawing.replace("yyZ\nZZZ{between}Z", "yyZ\nZZ.{between}.")
 }
 
+// With one plug made part of the case, each tile is locked with the case and the other plug.
+pub fn knotted(rows: [Str]) -> Text { plugged(rows).replace("y", "Z") }
+
 // A sealed tray that's eight cells each way inside. The rows that aren't given are empty.
 pub fn tray_of_eight(rows: [Str]) -> Text {
   sealed(List.filled_by(8, row => rows.get(row) else "........"))
@@ -246,7 +258,7 @@ pub fn sliding_tiles(width: Size, depth: Size, scale: Size) -> Puzzle {
 pub fn tiles_on_block(side: Size) -> Text {
   wall = "Z".repeat(side + 2) + "\n"
   plain_row = "Z{"z".repeat(side)}Z\n"
-  tile_rows = ["ABCD", "EFGH", "IJKL", "MNO."].map(row => "Z{row}{"z".repeat(side - 4)}Z\n")
+  tile_rows = fifteen_rows.map(row => "Z{row}{"z".repeat(side - 4)}Z\n")
   slab = wall.repeat(side + 2)
   plain_layer = "{wall}{plain_row.repeat(side)}{wall}\n"
   top_layer = "{wall}{tile_rows.join("")}{plain_row.repeat(side - 4)}{wall}\n"
@@ -264,32 +276,8 @@ pub fn enlarged(drawing: Str, scale: Size) -> Text {
   layers.join("\n")
 }
 
-// Only the low block, X, fits through the slot at the front.
-pub const slotted = """
-  ZZZZZ
-  ZZZZZ
-  ZZZZZ
-  ZZZZZ
-  ZZZZZ
-
-  ZZZZZ
-  ZXABZ
-  ZCDEZ
-  Z.F.Z
-  ZZZ.Z
-
-  ZZZZZ
-  Z.ABZ
-  ZCDEZ
-  Z.F.Z
-  ZZZZZ
-
-  ZZZZZ
-  ZZZZZ
-  ZZZZZ
-  ZZZZZ
-  ZZZZZ
-  """
+// A tray that's small enough to search at many limits.
+pub const small_slotted_tray = slotted_tray(["BAC", "DEF", ".G."], "ZZ.")
 
 // The low block, X, has to get to the slot, and takes along a core that can never leave it. So a
 // group comes free, but no single piece does. It's drawn three times the size, to make room.
@@ -312,17 +300,12 @@ pub fn cored_block() -> Puzzle {
 // Cuts a small box into two to five pieces, which needn't be connected. Some cells may be left
 // empty, and those in the middle are hidden. Many such boxes are symmetric, or have like pieces.
 pub fn cut_box(seed: u64) -> Puzzle {
-  var rng = random.new(seed), shapes = List<List<Point>>(), hollow = List<Point>()
+  var rng = random.new(seed), shapes = List<List<Point>>()
   is_cased = rng.below(2) == 0
-  high = Point { x: 1 + rng.below(3), y: rng.below(3), z: rng.below(2) }
-  hollow.extend(geometry.Bounds { low: geometry.origin, high }.cells())
+  empty = hollow_case(Point { x: 2 + rng.below(3), y: 1 + rng.below(3), z: 1 + rng.below(2) })
+  var hollow = copy empty.hollow
   if is_cased {
-    walls = geometry.Bounds {
-      low: Point { x: -1, y: -1, z: -1 },
-      high: high.plus(Point { x: 1, y: 1, z: 1 }),
-    }
-
-    shapes.push(walls.cells().filter(cell => not hollow.has(cell)))
+    shapes.push(empty.walls)
 
     // A piece that's taken from the wall may be like one that's hidden, and may be left out.
     if rng.below(2) == 0 {
@@ -354,7 +337,7 @@ pub fn cut_box(seed: u64) -> Puzzle {
 // again, or its mirror image, so there are often left- and right-handed pieces of one shape.
 pub fn twin_cubes(seed: u64) -> Puzzle {
   var rng = random.new(seed)
-  var cells = geometry.Bounds { low: geometry.origin, high: Point { x: 1, y: 1, z: 1 } }.cells()
+  var cells = Bounds { low: geometry.origin, high: Point { x: 1, y: 1, z: 1 } }.cells()
   rng.shuffle(edit cells)
   size = 4 + rng.below(2)
   var first: List<List<Point>> = [copy cells[..size]]
@@ -419,18 +402,11 @@ pub fn turned_somehow(puzzle: Puzzle, edit rng: random.Rng) -> Puzzle {
 // it often takes several pieces to trap a cube. The case may have holes.
 pub fn mixed_case(seed: u64) -> Puzzle {
   var rng = random.new(seed), walls = List.filled(2 + rng.below(3) / 2, List<Point>())
-  high = Point { x: 1 + rng.below(2), y: 1, z: 0 }
-  hollow = geometry.Bounds { low: geometry.origin, high }
-  outer = geometry.Bounds {
-    low: Point { x: -1, y: -1, z: -1 },
-    high: high.plus(Point { x: 1, y: 1, z: 1 }),
-  }
-
-  var case = outer.cells().filter(cell => not hollow.has(cell))
+  empty = hollow_case(Point { x: 2 + rng.below(2), y: 2, z: 1 })
+  var case = copy empty.walls, spots = copy empty.hollow
   rng.shuffle(edit case)
   case.truncate(case.size - rng.below(4) / 2)
   for index, cell in case { walls[index % walls.size].push(cell) }
-  var spots = hollow.cells()
   rng.shuffle(edit spots)
   var shapes = walls + spots[..2 + rng.below(2)].map(cell => List.filled(1, cell))
   rng.shuffle(edit shapes)

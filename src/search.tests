@@ -87,15 +87,13 @@ test "short cuts change no finding, even for part of a puzzle that has been move
   expect_same_or_counted(setup.search(limit, 2, tactics), proved, setup)
 }
 
-const big_burr: Str = embed "../slow/burrs/4.txt"
-const klotski: Str = embed "../slow/klotski.txt"
-const five_cubes: Str = embed "../examples/five-cubes.txt"
-
 test "it finds just what the plain search does in heavy designs" {
   set_time_limit(120s)
-  expect_plain_finding(Puzzle.parse(each(big_burr, klotski, five_cubes)), 5000, Tactics {
-    short_cuts: Timing { positions_before_classes: 0, is_eager_for_classes: true },
-  })
+  expect_plain_finding(
+    Puzzle.parse(each(samples.big_burr_4, samples.slotted_klotski, samples.five_cubes)),
+    5000,
+    Tactics { short_cuts: Timing { positions_before_classes: 0, is_eager_for_classes: true } },
+  )
 }
 
 test "a sliding-tile puzzle reaches half of its arrangements" {
@@ -108,14 +106,13 @@ test "loose cubes reach every arrangement" {
 }
 
 test "a level of many rounds still knows the level before it, after older keys are dropped" {
-  expect_plain_finding(Puzzle.parse(big_burr), 2000, Tactics {
+  expect_plain_finding(Puzzle.parse(samples.big_burr_4), 2000, Tactics {
     pace: Pace { positions_per_round: 2 },
   })
 }
 
 test "twins are counted without visiting every position" {
-  expect search_sealed(["ABCD", "EFGH", "IJKL", "MNO."])
-    == locked(20_922_789_888_000 / 2, took_short_cut: true)
+  expect search_sealed(samples.fifteen_rows) == locked(20_922_789_888_000 / 2, took_short_cut: true)
 }
 
 // Returns how many ways there are to share out a gap this many cells long among these places.
@@ -156,7 +153,7 @@ test "a search that's cut short never says locked" {
 }
 
 test "at every limit, a design that opens is never called locked, and its count of moves is the same" {
-  setup = Setup.parse(samples.slotted)
+  setup = Setup.parse(samples.small_slotted_tray)
   eager = Timing {
     positions_before_census: 0,
     census_head_start: 0,
@@ -241,11 +238,9 @@ test "keys of 13 to 24 words, and of the largest size" {
   expect setup.search(99) == locked(26)
 }
 
-const sealed_klotski: Str = embed "../examples/sealed-klotski.txt"
-
 test "a census that's resumed level after level gets the known count of Klotski" {
   set_time_limit(120s)
-  expect Setup.parse(sealed_klotski).search(1 << 30, 2, without_head_start)
+  expect Setup.parse(samples.sealed_klotski).search(1 << 30, 2, without_head_start)
     == locked(25_955 * 24 * 24, took_short_cut: true)
 }
 

@@ -142,10 +142,8 @@ test "only a large search with pieces that change places is left unconfirmed" {
   cubes = Puzzle.parse(samples.sealed(["ABC..", ".....", ".....", ".....", "....."]))
   expect solve(cubes, no_limit, max_to_confirm: 25 * 24 * 23).is_proved
   expect not solve(cubes, no_limit, max_to_confirm: 25 * 24 * 23 - 1).is_proved
-  expect solve(Puzzle.parse(burr), no_limit, max_to_confirm: 0).is_proved
+  expect solve(Puzzle.parse(samples.big_burr_4), no_limit, max_to_confirm: 0).is_proved
 }
-
-const burr: Str = embed "../slow/burrs/4.txt"
 
 // These trays have at most 870 arrangements, though the tiles' orders are past counting.
 test "like tiles take a search no further than their arrangements do" (seed: u64) {

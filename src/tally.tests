@@ -127,21 +127,19 @@ test "a fit that's too much work to judge isn't counted, unless it's the drawn o
 
 test "positions that are only counted don't use up the work" {
   var budget = Budget.new(200_000_000)
-  tiles = Puzzle.parse(samples.plugged(["ABCD", "EFGH", "IJKL", "MNO."]))
+  tiles = Puzzle.parse(samples.plugged(samples.fifteen_rows))
   expect Judge { max_positions: no_limit }.solve_within(tiles, edit budget)?.verdict() == :locked
   expect not budget.is_spent()
 }
 
 test "all of a knot's small searches use up the work, though only one is reported" {
-  knot = Puzzle.parse(samples.plugged(["ABCD", "EFG."]).replace("y", "Z"))
+  knot = Puzzle.parse(samples.knotted(["ABCD", "EFG."]))
   solution = Judge { max_positions: no_limit }.solve(knot, no_limit)
   expect solution.positions.to_int() == 1 and visited(solution, no_limit) >= 1 + 7 * 8
 }
 
-const big_burr: Str = embed "../slow/burrs/3.txt"
-
 test "the work runs out at the same fit on any number of cores" {
-  (puzzle, stop) = (Puzzle.parse(big_burr), Stop.after_work(100_000_000))
+  (puzzle, stop) = (Puzzle.parse(samples.big_burr_3), Stop.after_work(100_000_000))
   alone = Judge { max_positions: no_limit }.tally(puzzle, stop)
   expect not alone.is_complete and not alone.others.is_empty()
   expect Judge { max_positions: no_limit, core_count: 3 }.tally(puzzle, stop) == alone
