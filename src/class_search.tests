@@ -49,7 +49,7 @@ test "it frees as much as the proved search does, in as few slides, on any numbe
   }
 }
 
-test "so it does where twins have to get out of the way, or only a group comes free" {
+test "it agrees with the proved search where twins are in the way, or only a group comes free" {
   expect_proved_answer(each(Puzzle.parse(samples.small_slotted_tray), samples.cored_block()), 9999)
 }
 

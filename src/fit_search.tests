@@ -25,15 +25,15 @@ test "it finds each fit that the model does, once, and as the drawing that sorts
   expect_model_fits(samples.cut_box(seed))
 }
 
-test "so it does if mirrors are merged" (seed: u64) {
+test "with mirrors merged, it finds just the model's fits" (seed: u64) {
   expect_model_fits(samples.cut_box(seed), merges_mirrors: true)
 }
 
-test "and with pieces of both hands" (seed: u64, merges_mirrors: Bool) {
+test "with pieces of both hands, it finds just the model's fits" (seed: u64, merges_mirrors: Bool) {
   expect_model_fits(samples.twin_cubes(seed), merges_mirrors)
 }
 
-test "and with two screws of one hand, and only one of the other" {
+test "nothing is merged with two screws of one hand, and only one of the other" {
   puzzle = Puzzle.parse("AACC\nBACE\n\nBBDD\nBACD")
   expect other_fits(puzzle, merges_mirrors: true) == other_fits(puzzle)
   expect_one_of_each_pair(puzzle)
@@ -61,7 +61,7 @@ test "of a fit and its mirror image, just one is counted" (seed: u64) {
 
 const strip = "UUXIIIIINNNFTWYYYYZV\nUXXXPPLNNFFFTWWYZZZV\nUUXPPPLLLLFTTTWWZVVV"
 
-test "so it is in designs that are too large for the model" {
+test "just one of a fit and its mirror image is counted in designs too large for the model" {
   drawing = each(
     samples.soma[..],
     samples.many_fits_burr,

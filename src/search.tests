@@ -63,7 +63,7 @@ test "it finds just what the plain search does, at any pace and with any limit" 
   }
 }
 
-test "so it does where positions are crowded, and a round finds more than there's room for" {
+test "it agrees with the plain search where positions are crowded, and a round finds too many" {
   puzzle = Puzzle.parse(each(samples.sealed(["A.B.", ".C.D", "E.F."]), samples.box_of_dice(3, 3)))
   pace = Pace { slides_before_look: 5, crowded_slides: 10, least_ceiling: 0 }
   expect_plain_finding(puzzle, each(20, 70, 150, 400, 900), Tactics { pace, short_cuts: none })

@@ -57,7 +57,10 @@ test "it grades the model's fits as the model does, and picks the easiest that s
   expect_model_tally(samples.cut_box(seed), merges_mirrors: false)
 }
 
-test "so it does if mirrors are merged" (seed: u64, has_twins: Bool) {
+test "with mirrors merged, it grades and picks fits as the model does" (
+  seed: u64,
+  has_twins: Bool,
+) {
   puzzle = if has_twins { samples.twin_cubes(seed) } else { samples.cut_box(seed) }
   expect_model_tally(puzzle, merges_mirrors: true)
 }
