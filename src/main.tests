@@ -223,7 +223,7 @@ test "a group comes free first, and each side is then taken apart and drawn by i
     """)
 }
 
-// test/large.sh has larger boxes, turned every way.
+// test/dice.sh has larger boxes, turned every way.
 test "a box of dice is opened in two moves, with few positions searched" with scenarios {
   set_time_limit(120s)
   with_tool(() => {
@@ -234,7 +234,7 @@ test "a box of dice is opened in two moves, with few positions searched" with sc
   })
 }
 
-// test/large.sh runs these with no limit.
+// test/like_blocks.sh runs these with no limit.
 test "a block gets out from among many like ones, and the rest are locked in" with scenarios {
   set_time_limit(120s)
   with_tool(() => {

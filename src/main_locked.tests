@@ -218,7 +218,7 @@ test "a knot is counted if that's quick, and --verify confirms the count within 
   })
 }
 
-// test/large.sh runs this and the chain with no limit.
+// test/knots.sh runs this and the chain with no limit.
 test "a box with a caught lid is called locked without a count" with scenarios {
   expect_report("--brief --max-positions 1000", caught_lid(), 1, """
     9 pieces, 9 wide, 9 deep and 4 high.

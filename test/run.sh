@@ -1,26 +1,8 @@
 #!/bin/sh
-# Tests the output and exit codes of the built program, $PROGRAM. It runs in an empty folder.
-set -eu
+# Tests the output and exit codes, with large counts, the most pieces and one core.
+. "$(dirname "$0")/helpers.sh"
 
-# Runs a command, saves what it prints in the files out and err, and checks its exit code.
-expect_exit() {
-  expected_code=$1
-  shift
-  code=0
-  "$@" > out 2> err || code=$?
-  if [ "$code" != "$expected_code" ]; then
-    echo "$*: expected exit code $expected_code, but got $code: $(cat err)"
-    exit 1
-  fi
-}
-
-expect_text() {
-  grep -qF -- "$2" "$1" || { echo "expected '$2' in $1, but got: $(cat "$1")"; exit 1; }
-}
-
-examples=$(dirname "$0")/../examples
-
-expect_exit 0 "$PROGRAM" "$examples/burr.txt"
+expect_exit 0 "$PROGRAM" "$top/examples/burr.txt"
 expect_text out 'The first piece, A, comes free on move 7.'
 
 # Nine sliding tiles in a sealed tray reach half of their 10! arrangements.
@@ -46,16 +28,16 @@ hollowed() { printf "ZZZZZZZ\nZ$1Z\nZ$2Z\nZZZZZZZ\n\n"; }
 expect_exit 1 "$PROGRAM" unlike_tiles
 expect_text out 'Searched 1,814,400 positions.'
 
-expect_exit 1 "$PROGRAM" "$examples/five-cubes.txt"
+expect_exit 1 "$PROGRAM" "$top/examples/five-cubes.txt"
 expect_text out 'Searched 9,687,600 positions.'
 
 # Sixteen cubes in 23 cells have 23! / 7! positions. Two such trays, and the one position that's
 # searched to part them, have more than an Int can count.
-tray() {
+sealed_tray() {
   lid='########\n########\n########\n########\n########\n########'
   printf "$lid\n\n########\n#$2#\n#$3#\n#$4..#\n#.....##\n########\n\n$lid\n\n" | tr '#' "$1"
 }
-{ tray Z ABCDEF GHIJKL MNOP; tray z abcdef ghijkl mnop; } > two_trays
+{ sealed_tray Z ABCDEF GHIJKL MNOP; sealed_tray z abcdef ghijkl mnop; } > two_trays
 expect_exit 1 "$PROGRAM" two_trays
 expect_text out 'Searched 10,258,736,801,144,832,001 positions.'
 

@@ -1,7 +1,7 @@
 #!/bin/sh
-# However many loose pieces a sealed case has, and however they're drawn, the built program,
-# $PROGRAM, soon calls it locked. Each run takes a second or two on four cores.
-set -eu
+# However many loose pieces a sealed case has, and however they're drawn, it has to be called locked
+# soon. Each run takes a second or two on four cores.
+. "$(dirname "$0")/helpers.sh"
 
 # Draws a case, Z, around COUNT blocks in a tray of WIDTH by DEPTH places, at SCALE cells a place.
 # The blocks are KIND: cubes, unlike (each with its own pattern of hollows), or walled (cubes, with
@@ -39,13 +39,9 @@ expect_trapped() {
   alone=$1
   shift
   draw "$@"
-  code=0
-  timeout 40 "$PROGRAM" --brief drawing > out || code=$?
-  if [ "$code" != 1 ] || ! grep -qF 'is trapped by Z alone' out \
-      || ! tr -d , < out | grep -qFx "Searched $((alone * $2)) positions."; then
-    echo "$*: exit code $code: $(cat out)"
-    exit 1
-  fi
+  expect_exit 1 brief
+  expect_text out 'is trapped by Z alone'
+  [ "$(searched)" = $((alone * $2)) ] || fail "$*: expected $((alone * $2)) positions"
 }
 
 expect_trapped 1000 walled 3 1000 5 1 1  # Few pieces, with long slides
