@@ -79,7 +79,7 @@ fn main() -> u8 {
   cores.use_huge_pages()  // Page faults are a good part of a burr's few milliseconds.
   options = cli.read<Options>("apart") catch e { return cli.report(e) }
   if not options.fits and options.needing_fits() is some(name) {
-    return cli.report(cli.invalid("apart", "{name} needs --fits"))
+    return cli.report(cli.invalid("apart", "{system.unquoted_line(name)} needs --fits"))
   }
 
   drawing = io.reader_or_stdin(options.file?.path()).read_all() catch e { return complain("{e}") }

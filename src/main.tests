@@ -116,6 +116,18 @@ test "--verify changes no report" with scenarios {
   })
 }
 
+test "the refusal names the first option that needs --fits" with scenarios {
+  with_tool(() => {
+    (options, named) = each(
+      ("--max-fits 1", "--max-fits"),
+      ("--merge-mirrors", "--merge-mirrors"),
+      ("--merge-mirrors --max-fits 1", "--max-fits"),
+    )
+
+    expect run_command("{options} pair") == refusal("{named} needs --fits (see --help)")
+  })
+}
+
 test "--max-fits needs --fits, and a count of at least 1" with scenarios {
   with_tool(() => {
     ran = run_command(
