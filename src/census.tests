@@ -1,6 +1,6 @@
 import random
-import ./limits { no_limit }
 import ./group
+import ./limits { no_limit }
 import ./puzzle { Puzzle }
 import ./samples
 import ./search { Finding, Tactics }

@@ -1,5 +1,5 @@
-import ./limits { no_limit }
 import ./fit_model
+import ./limits { no_limit }
 import ./model { Cell }
 import ./puzzle { Puzzle }
 import ./samples

@@ -3,9 +3,9 @@
 // cluster that's too large to search is still locked if one of its pieces traps all the others, or
 // if it's a knot (src/knots.stet).
 import big
-import ./limits { Limits, as_limit, is_within, no_limit }
 import ./geometry { Axis, Point }
 import ./group { Group, includes, splits }
+import ./limits { Limits, as_limit, is_within, no_limit }
 import ./masks { Masks }
 import ./motion { Position, Route, as_drawn }
 import ./puzzle { Piece, Puzzle }

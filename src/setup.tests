@@ -1,9 +1,9 @@
 // What a test needs to search a puzzle.
 import big
-import ./limits { Limits, is_within, no_limit }
 import ./geometry { Point }
 import ./group { Group }
 import ./job { Job }
+import ./limits { Limits, is_within, no_limit }
 import ./masks { Masks }
 import ./puzzle { Puzzle }
 import ./rounds { Pace }

@@ -3,9 +3,9 @@
 // The first split that's found is as good as any. Every slide can be undone, and taking pieces away
 // never blocks one, so a puzzle that could come apart still can after any split.
 import big
-import ./limits { no_limit }
 import ./geometry { Axis, Bounds, Point }
 import ./group { Group }
+import ./limits { no_limit }
 import ./masks { Masks }
 import ./motion
 import ./plan { Plan }
@@ -50,7 +50,9 @@ pub fn solve(
   }
 
   claim every left in result.stuck {
-    if result.is_proved and left.ending.is_locked() { is_locked_part(puzzle, left.cluster) }
+    if result.is_proved and left.ending is not :cut_short(_) {
+      is_locked_part(puzzle, left.cluster)
+    }
   }
 
   // A cage that's named does trap each of the others, and a pair that's named is locked by itself.

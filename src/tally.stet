@@ -1,8 +1,8 @@
 // Judges each fit as if it had been drawn, and says what that means for the design.
 import ./budget { Budget }
-import ./limits { no_limit }
 import ./fit { Fit, is_fit_of }
 import ./fit_search { FitSearch }
+import ./limits { no_limit }
 import ./outline { Outline }
 import ./picture
 import ./puzzle { Puzzle }
