@@ -26,8 +26,6 @@ pub const locked_line =
 pub const locked_fits =
   "Locked against straight slides of one group at a time (twisting isn't searched)"
 
-const cut_klotski = samples.slotted_tray(["ABBC", "ABBC", "DEKF", "LGHM", "I..J"], "Z..Z")
-
 const nineteen_tiles = samples.slotted_tray(["BACDE", "FGHIJ", "KLMNO", "PQRS."], "ZZZZ.")
 
 const fifteen_tiles = samples.slotted_tray(["BACD", "EFGH", "IJKL", "MNO."], "ZZZ.")
@@ -250,7 +248,8 @@ test "a box of dice is opened in two moves, with few positions searched" with sc
 test "a block gets out from among many like ones, and the rest are locked in" with scenarios {
   set_time_limit(120s)
   with_tool(() => {
-    ran = run_command("--brief --max-positions 1000000", input: each(cut_klotski, nineteen_tiles))
+    drawing = each(samples.cut_klotski, nineteen_tiles)
+    ran = run_command("--brief --max-positions 1000000", input: drawing)
     expect ran.exit_code == 1
     expect ran.stdout.contains("The first piece, B, comes free on move 21. Nothing can come free")
     expect ran.stdout.contains("\n  21. Slide B forward ")

@@ -101,6 +101,17 @@ test "a hidden piece in another place is another fit" with scenarios {
     """)
 }
 
+test "a tray whose blocks stick as drawn has a few fits that come apart" with scenarios {
+  expect_fits("--brief", samples.slotted_tray(["BAC", "DEF", "G.."], "ZZ."), 0, """
+    8 pieces, 5 wide, 5 deep and 4 high.
+    Found 564 fits, and there are no more.
+    Level 1: 4
+    {locked_fits}: 560 (includes the drawn fit)
+    Another fit is easier than the drawn one.
+
+    """)
+}
+
 test "one fit is written as such, after any warning" with scenarios {
   expect_fits(each("", "--max-fits 1", "--verify"), "ABA", 0, """
     2 pieces, 3 wide, 1 deep and 1 high.
@@ -153,6 +164,22 @@ test "--max-positions applies to each fit" with scenarios {
     2 pieces, 8 wide, 3 deep and 3 high.
     Found 3 fits, and there are no more.
     Undecided: 3 (includes the drawn fit)
+    Undecided: not every fit was found and judged.
+
+    """)
+}
+
+test "a low limit leaves every fit of a tray of like blocks undecided" with scenarios {
+  (drawing, pieces, limit) = each(
+    (samples.fifteen_blocks, 16, 20),
+    (samples.cut_klotski, 14, 50),
+    (samples.fifteen_blocks, 16, 200),
+  )
+
+  expect_fits("--brief --max-positions {limit} --max-fits 2000", drawing, 3, """
+    {pieces} pieces, 6 wide, 7 deep and 4 high.
+    Found 2,000 fits, and stopped.
+    Undecided: 2,000 (includes the drawn fit)
     Undecided: not every fit was found and judged.
 
     """)

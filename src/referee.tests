@@ -110,6 +110,14 @@ test "what a referee remembers of its glances changes no later answer, at any li
   }
 }
 
+// A is locked with the case. B gets out through the slot, alone or with any one other block.
+test "once a block is seen to get out, the blocks after it aren't searched alone with the case" {
+  setup = Setup.parse(samples.fifteen_blocks)
+  var referee = setup.referee(Terms { max_positions: 200, max_work_to_count: 0 })
+  expect not referee.may_have_cage_or_be_knot(setup.cluster, setup.offsets)
+  expect referee.glances.keys().filter(glanced => glanced.count_ones() == 2) == [pair_of(0, 15)]
+}
+
 test "two knots that lie side by side aren't one" {
   knot = samples.knotted(["ABC."])
   other = knot.replace("Z", "Y").replace("z", "y").replace("ABC", "DEF")

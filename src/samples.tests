@@ -279,6 +279,10 @@ pub fn enlarged(drawing: Str, scale: Size) -> Text {
 // A tray that's small enough to search at many limits.
 pub const small_slotted_tray = slotted_tray(["BAC", "DEF", ".G."], "ZZ.")
 
+// These are Klotski with some of its blocks cut in two, and have thousands of fits.
+pub const cut_klotski = slotted_tray(["ABBC", "ABBC", "DEKF", "LGHM", "I..J"], "Z..Z")
+pub const fifteen_blocks = slotted_tray(["ABBC", "NBBO", "DEKF", "LGHM", "I..J"], "Z..Z")
+
 // The low block, X, has to get to the slot, and takes along a core that can never leave it. So a
 // group comes free, but no single piece does. It's drawn three times the size, to make room.
 pub fn cored_block() -> Puzzle {
