@@ -1,11 +1,14 @@
 """Times builds of apart on a puzzle maker's heavy designs, and checks that their reports agree.
 
     python3 slow/time.py [--only LOAD] PROGRAM...
+
+Each time is the best of five, with the builds run by turns.
 """
 import argparse
 import hashlib
 import itertools
 import pathlib
+import re
 import subprocess
 import sys
 import tempfile
@@ -30,6 +33,31 @@ def variants(burr, count):
         )
 
 
+def tray(*layers):
+    """Puts a floor and a lid of piece Z on some layers, which have spaces between their rows."""
+    slab = re.sub(r"\S", "Z", layers[0])
+    return "\n".join(layer.replace(" ", "\n") + "\n" for layer in (slab, *layers, slab))
+
+
+def fits_loads(folder):
+    """A low limit leaves little but the searches of two and three pieces, so it's timed too."""
+    drawings = {
+        "blocks": tray(
+            "ZZZZZZ ZABBCZ ZNBBOZ ZDEKFZ ZLGHMZ ZI..JZ ZZ..ZZ",
+            "ZZZZZZ ZA..CZ ZN..OZ ZDEKFZ ZLGHMZ ZI..JZ ZZZZZZ",
+        ),
+        "tray": tray("ZZZZZ ZBACZ ZDEFZ ZG..Z ZZZ.Z", "ZZZZZ Z.ACZ ZDEFZ ZG..Z ZZZZZ"),
+    }
+    runs = {}
+    for name, drawing in drawings.items():
+        (folder / name).write_text(drawing)
+        for limit, count in ("20", "2000"), ("200", "2000"), ("100000", "40"):
+            options = ["--fits", "--max-positions", limit, "--max-fits", count]
+            runs[f"{name}-{limit}"] = [[*options, folder / name]]
+
+    return runs
+
+
 def loads(folder):
     burrs = []
     for burr in sorted((here / "burrs").iterdir()):
@@ -43,6 +71,7 @@ def loads(folder):
         "klotski": [[here / "klotski.txt"]],
         "cubes": [[examples / "five-cubes.txt"]],
         "burrs": burrs,
+        **fits_loads(folder),
     }
 
 
@@ -63,10 +92,9 @@ with tempfile.TemporaryDirectory() as folder:
     for name, runs in loads(pathlib.Path(folder)).items():
         if options.only and name not in options.only:
             continue
-        digests = set()
-        for program in options.programs:
-            seconds, digest = measure(program, runs)
-            digests.add(digest)
-            print(f"{name:8} {seconds:7.3f} s  {digest}  {program}", flush=True)
-        if len(digests) > 1:
+        turns = [[measure(program, runs) for program in options.programs] for _ in range(5)]
+        for program, results in zip(options.programs, zip(*turns)):
+            seconds, digest = min(results)
+            print(f"{name:14} {seconds:7.3f} s  {digest}  {program}", flush=True)
+        if len({digest for turn in turns for _, digest in turn}) > 1:
             sys.exit(f"{name}: the reports differ")

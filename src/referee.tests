@@ -110,6 +110,39 @@ test "what a referee remembers of its glances changes no later answer, at any li
   }
 }
 
+// Returns what a new referee glances at, to tell whether the puzzle may have a cage or be a knot.
+fn Setup.glances(self, terms: Terms) -> Map<Group, Finding> {
+  var referee = @referee(terms)
+  _ = referee.may_have_cage_or_be_knot(@cluster, @offsets)
+  referee.glances
+}
+
+fn positions_in(glances: Map<Group, Finding>) -> Int {
+  glances.values().sum(finding => small(finding.positions))
+}
+
+// One such piece rules out a cage and a knot, so each glance has that piece or an earlier one.
+test "glances end with the first piece that none holds, and cost no more if nothing is counted" (
+  seed: u64,
+  limit: u8,
+) {
+  for puzzle in [samples.twin_maze(seed), samples.random_tray(seed), samples.mixed_case(seed)] {
+    for max_positions in [1 + Int(limit), no_limit] {
+      setup = Setup(puzzle)
+      counting = setup.glances(Terms { max_positions })
+      judging = setup.glances(Terms { max_positions, max_work_to_count: 0 })
+      expect positions_in(judging) <= positions_in(counting)
+      for glances in [counting, judging] {
+        held = glances.filter((_, finding) => finding.outcome is not :opens(_, _)).keys()
+        for piece in group.members(setup.cluster) {
+          expect are_in_one(held, group.only(piece))
+            or glances.all((glanced, _) => glanced.trailing_zeros() <= piece)
+        }
+      }
+    }
+  }
+}
+
 // A is locked with the case. B gets out through the slot, alone or with any one other block.
 test "once a block is seen to get out, the blocks after it aren't searched alone with the case" {
   setup = Setup.parse(samples.fifteen_blocks)
