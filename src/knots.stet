@@ -28,7 +28,8 @@ pub spec fn is_knot(puzzle: Puzzle, cluster: Group, pair: Group) -> Bool {
 }
 
 // Says whether each piece might be in a locked pair or three, as it is if the cluster is a knot or
-// has a cage. It's quick, and is wrong only by saying yes.
+// has a cage. It's quick, and is wrong only by saying yes. It doesn't ask whether a three's pair is
+// locked, since a glance at that can cost more than the one that it would save.
 fn Referee.may_have_cage_or_be_knot(edit self, cluster: Group, offsets: [Point]) -> Bool {
   pairs = @hemmed_pairs(cluster)
   if pairs.is_empty() { return false }
@@ -37,16 +38,8 @@ fn Referee.may_have_cage_or_be_knot(edit self, cluster: Group, offsets: [Point])
   group.members(cluster).all(piece => {
     own = group.only(piece)
     pairs.any(pair => pair & own != 0 and @may_be_locked(pair))
-      or pairs.any(pair => pair & own == 0 and pair | own != cluster and @may_hold(pair, own))
+      or pairs.any(pair => pair & own == 0 and pair | own != cluster and @may_be_locked(pair | own))
   })
-}
-
-// Says whether a pair and one more piece might be a locked three. Only a locked pair's threes join
-// a knot, so the others are passed over if no work goes into a count, as with --fits. Elsewhere
-// that could change a report, since even a wrong yes rations the search, which gives a census its
-// turn.
-fn Referee.may_hold(edit self, pair: Group, third: Group) -> Bool {
-  (@terms.max_work_to_count > 0 or @may_be_locked(pair)) and @may_be_locked(pair | third)
 }
 
 // Glances at a pair or a three, unless that has been done.
