@@ -42,6 +42,16 @@ test "positions that are examined together get the same slides, in the same orde
   }
 }
 
+// Positions that are examined together share their moves. Singly, each slide has its own.
+test "a cube's positions along a passage are examined together" {
+  job = Setup.parse(samples.sealed(["A" + ".".repeat(14)])).job(99)
+  var batch = Batch.new<1>(job)
+  start = job.packing.pack<1>(job.offsets)
+  batch.examine([start], :slides)
+  batch.examine(batch.moves.map(move => start.plus(move.change)), :slides)
+  expect batch.edges().size == 14 * 14 and batch.moves.size < 2 * 15
+}
+
 test "a full batch of a burr's positions" {
   expect walk_and_compare(Puzzle.parse(samples.big_burr_1), 1, lanes.lane_count)
 }
