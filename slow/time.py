@@ -41,17 +41,20 @@ def tray(*layers):
 
 def fits_loads(folder):
     """A low limit leaves little but the searches of two and three pieces, so it's timed too."""
+    bends = " ".join([f"Z{'.' * 15}Z {'Z' * 15}.Z Z{'.' * 15}Z Z.{'Z' * 15}"] * 15)
     drawings = {
         "blocks": tray(
             "ZZZZZZ ZABBCZ ZNBBOZ ZDEKFZ ZLGHMZ ZI..JZ ZZ..ZZ",
             "ZZZZZZ ZA..CZ ZN..OZ ZDEKFZ ZLGHMZ ZI..JZ ZZZZZZ",
         ),
         "tray": tray("ZZZZZ ZBACZ ZDEFZ ZG..Z ZZZ.Z", "ZZZZZ Z.ACZ ZDEFZ ZG..Z ZZZZZ"),
+        "passage": tray(f"{'Z' * 17} {bends.replace('.', 'A', 1)} {'Z' * 17}"),
     }
     runs = {}
     for name, drawing in drawings.items():
         (folder / name).write_text(drawing)
-        for limit, count in ("20", "2000"), ("200", "2000"), ("100000", "40"):
+        for limit in "20", "200", "100000":
+            count = "40" if (name, limit) == ("blocks", "100000") else "2000"
             options = ["--fits", "--max-positions", limit, "--max-fits", count]
             runs[f"{name}-{limit}"] = [[*options, folder / name]]
 

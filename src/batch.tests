@@ -28,17 +28,23 @@ fn walk_and_compare(puzzle: Puzzle, seed: u64, length: Size) -> Bool {
   together.examine(keys, :slides)
   expect together.openings == singly.openings
   expect slides_by_lane(together) == slides_by_lane(singly)
+  move_count = together.moves.size
   singly.examine_singly(keys, :steps)
   together.examine(keys, :steps)
   expect slides_by_lane(together).map(steps => Set.of(steps))
     == slides_by_lane(singly).map(steps => Set.of(steps))
   together.examine_together(keys, :slides) catch _ { return false }
+
+  // Whatever the cluster, only a very few positions are left to the slow way.
+  expect keys.size < 4 or move_count == together.moves.size
   true
 }
 
 test "positions that are examined together get the same slides, in the same order" (seed: u64) {
   for puzzle in [samples.random_tray(seed), samples.tricky_puzzle(seed)] {
-    expect walk_and_compare(puzzle, seed, 1 + Int(seed % lanes.lane_count))
+    for longest in [16, lanes.lane_count] {
+      expect walk_and_compare(puzzle, seed, 1 + Int(seed % u64(longest)))
+    }
   }
 }
 
