@@ -13,12 +13,8 @@ import ./wide_survey { WideSurvey }
 // A batch takes no more positions once it has this many slides.
 const ample_slides = 1 << 15
 
-// A Scout is quicker for fewer positions than this. It has little to do in a pair or a three.
-table fewest_for_wide(piece_count: Int) -> Size {
-  2    => 16
-  3    => 12
-  else => 4
-}
+// A Scout is quicker for fewer positions than this.
+const fewest_for_wide = 4
 
 // A slide, and what it adds to a key and to the key's weight.
 pub data Move<n> { slide: Slide, change: Key<n>, weight: u64 }
@@ -97,7 +93,7 @@ pub fn Batch.examine(edit self, keys: [Key<n>], listing: Listing) {
   require keys.size <= lane_count
   claim @openings.size <= keys.size, every lane, key in keys { @is_right_about(lane, key, listing) }
 
-  if keys.size < fewest_for_wide(@job.cluster.count_ones()) or not @job.packing.has_places {
+  if keys.size < fewest_for_wide or not @job.packing.has_places {
     return @examine_singly(keys, listing)
   }
 
