@@ -13,7 +13,13 @@ part proofs/contacts
 // Collisions that are further off than this are recorded as if they were here.
 pub const horizon = 255
 
-const memo_bits = 13
+// Clearing a large table of memos takes as long as a whole small search, so a small one is used
+// until this many contacts have been measured. A memo is right in any slot, so it can just grow.
+const few_contacts = 512
+const few_memo_bits = 9
+const most_memo_bits = 13
+
+type MemoBits = Int where few_memo_bits <= it <= most_memo_bits
 
 // Byte 2a says after how many cells the first of two pieces would hit the second, going along axis
 // a, and the next byte says when the second would hit the first. It's 0 if that never happens.
@@ -42,6 +48,7 @@ pub type Contacts {
   room: List<Contact> = [],
   count: Size = 0,
   memos: List<Memo> = [],
+  measured: Size = 0,  // The contacts of all the batches so far
   furthest: Distances = Distances { bytes: [1; 8] },
 }
 
@@ -335,6 +342,8 @@ simd fn Contacts.measure(edit self, job: Job) {
   claim @is_for(job.packing), are_same_pairs(@room, old @room)
   claim every contact in @room[..@count] { is_measured(contact, @spots, job.packing, @members) }
 
+  @measured += @count
+  memo_bits = if @measured <= few_contacts { few_memo_bits } else { most_memo_bits }
   @memos.grow_to(1 << memo_bits, Memo {})
   for block in 0..@count.ceil_div(64) {
     start = 64 * block
@@ -345,6 +354,7 @@ simd fn Contacts.measure(edit self, job: Job) {
       codes,
       edit @room[start..min(start + 64, @count)],
       edit @memos,
+      memo_bits,
       edit @furthest,
     )
   }
@@ -362,6 +372,7 @@ inline fn measure_part(
   codes: Codes,
   edit part: [Contact],
   edit memos: [Memo],
+  memo_bits: MemoBits,
   edit furthest: Distances,
 ) {
   spec packing = job.packing
@@ -382,7 +393,7 @@ inline fn measure_part(
     }
 
     code = codes.of(part[index])
-    memo = memos[memo_slot(code)]
+    memo = memos[memo_slot(code, memo_bits)]
     part[index].distances = memo.distances
     proof memo_is_used(memo, part[index], codes.first, codes.second, spots, packing, members)
     unknown |= u64(memo.code != code) <<% index
@@ -401,11 +412,11 @@ inline fn measure_part(
     part[index].distances = distances
     memo = Memo { code: codes.of(contact), distances }
     proof memo_is_made(memo, part[index], codes.first, codes.second, spots, packing, members)
-    memos[memo_slot(memo.code)] = memo
+    memos[memo_slot(memo.code, memo_bits)] = memo
   }
 }
 
-inline fn memo_slot(code: u64) -> Int { Int(key_set.hash_of(code) >> (64 - memo_bits)) }
+inline fn memo_slot(code: u64, bits: MemoBits) -> Int { Int(key_set.hash_of(code) >> (64 - bits)) }
 
 // No contact's distance along the axis is above this, which is at least 1.
 pub fn Contacts.furthest_along(self, a: Size) -> Size {
